@@ -1,0 +1,100 @@
+// The patterns that win, and the rule for a claim.
+import ./cards { Card, Grid, Square, Symbol }
+
+// Squares that win if they're all marked.
+pub type Shape = List<Square>
+
+// Any one of the shapes wins.
+pub data Pattern { name: Text, shapes: List<Shape> }
+
+// Decides a claim. Returns the position of a shape that the calls complete, or none if it's false.
+pub fn Pattern.completed_shape(self, card: Card, called: [Symbol]) -> Int? {
+  require @fits(card.size)
+  claim (result is not none) == any shape in @shapes { is_complete(shape, card, called) }
+  claim if result is some(at) {
+    0 <= at < @shapes.size and is_complete(@shapes[at], card, called)
+  }
+
+  @shapes.find_where(shape => shape.all(square => is_marked(card[square], called)))
+}
+
+pub spec fn is_complete(shape: [Square], card: [Symbol?], called: [Symbol]) -> Bool {
+  every square in shape {
+    square < card.size and (card[square] is none or any call in called { card[square] == call })
+  }
+}
+
+pub fn is_marked(held: Symbol?, called: [Symbol]) -> Bool {
+  if held is some(symbol) { called.has(symbol) } else { true }
+}
+
+pub fn Pattern.fits(self, square_count: Size) -> Bool {
+  @shapes.all(shape => shape.all(square => square < square_count))
+}
+
+// The patterns that a party can ask for by name.
+pub table Standard | title: Str {
+  line             | "line"
+  row              | "row"
+  column           | "column"
+  diagonal         | "diagonal"
+  four_corners     | "four corners"
+  postage_stamp    | "postage stamp"
+  x                | "X"
+  plus             | "plus"
+  frame            | "frame"
+  blackout         | "blackout"
+}
+
+// Returns none if the grid has no room for the pattern, as with a diagonal on a grid that isn't
+// square.
+pub fn Standard.on(self, grid: Grid) -> Pattern? {
+  bottom = grid.rows - 1
+  right = grid.columns - 1
+  is_square = bottom == right
+  shapes: List<Shape> = match self {
+    :line => rows(grid) + columns(grid) + diagonals(grid)
+    :row => rows(grid)
+    :column => columns(grid)
+    :diagonal if is_square => diagonals(grid)
+    :four_corners => [draw(grid, (y, x) => (y == 0 or y == bottom) and (x == 0 or x == right))]
+    :postage_stamp if bottom >= 2 and right >= 2 => [
+      draw(grid, (y, x) => y < 2 and x < 2),
+      draw(grid, (y, x) => y < 2 and x > right - 2),
+      draw(grid, (y, x) => y > bottom - 2 and x < 2),
+      draw(grid, (y, x) => y > bottom - 2 and x > right - 2),
+    ]
+    :x if is_square => [draw(grid, (y, x) => y == x or y + x == right)]
+    :plus if bottom % 2 == 0 and right % 2 == 0 => [
+      draw(grid, (y, x) => 2 * y == bottom or 2 * x == right),
+    ]
+    :frame => [draw(grid, (y, x) => y == 0 or y == bottom or x == 0 or x == right)]
+    :blackout => [draw(grid, (_, _) => true)]
+    :diagonal | :postage_stamp | :x | :plus => return none
+  }
+
+  Pattern { name: @title, shapes }
+}
+
+fn rows(grid: Grid) -> List<Shape> {
+  List.filled_by(grid.rows, row => draw(grid, (y, _) => y == row))
+}
+
+fn columns(grid: Grid) -> List<Shape> {
+  List.filled_by(grid.columns, column => draw(grid, (_, x) => x == column))
+}
+
+fn diagonals(grid: Grid) -> List<Shape> {
+  if grid.rows != grid.columns { return [] }
+  [draw(grid, (y, x) => y == x), draw(grid, (y, x) => y + x == grid.columns - 1)]
+}
+
+// Returns the squares whose row and column pass a test.
+pub fn draw(grid: Grid, is_inside: fn(Int, Int) -> Bool) -> Shape {
+  var shape = Shape()
+  for square in 0..grid.size() {
+    if is_inside(square / grid.columns, square % grid.columns) { shape.push(square) }
+  }
+
+  shape
+}

@@ -1,0 +1,32 @@
+fn shapes_on(standard: Standard, rows: cards.Count, columns: cards.Count) -> List<Shape>? {
+  standard.on(Grid { rows, columns, has_free_center: false })?.shapes
+}
+
+test "the standard patterns on a 3 by 3 card" {
+  expect shapes_on(:row, 3, 3) == [[0, 1, 2], [3, 4, 5], [6, 7, 8]]
+  expect shapes_on(:column, 3, 3) == [[0, 3, 6], [1, 4, 7], [2, 5, 8]]
+  expect shapes_on(:diagonal, 3, 3) == [[0, 4, 8], [2, 4, 6]]
+  expect shapes_on(:line, 3, 3)?.size == 8
+  expect shapes_on(:four_corners, 3, 3) == [[0, 2, 6, 8]]
+  expect shapes_on(:postage_stamp, 3, 3) == [[0, 1, 3, 4], [1, 2, 4, 5], [3, 4, 6, 7], [4, 5, 7, 8]]
+  expect shapes_on(:x, 3, 3) == [[0, 2, 4, 6, 8]]
+  expect shapes_on(:plus, 3, 3) == [[1, 3, 4, 5, 7]]
+  expect shapes_on(:frame, 3, 3) == [[0, 1, 2, 3, 5, 6, 7, 8]]
+  expect shapes_on(:blackout, 3, 3) == [[0, 1, 2, 3, 4, 5, 6, 7, 8]]
+}
+
+test "a card that's wider than it's tall has no diagonals" {
+  expect shapes_on(:line, 2, 3) == [[0, 1, 2], [3, 4, 5], [0, 3], [1, 4], [2, 5]]
+  expect shapes_on(:four_corners, 2, 3) == [[0, 2, 3, 5]]
+  expect shapes_on(each(Standard.diagonal, :x, :plus, :postage_stamp), 2, 3) is none
+}
+
+test "a claim needs every square of one shape, apart from a free one" {
+  card: Card = [10, 11, 12, 13, none, 15, 16, 17, 18]
+  line = Pattern { name: "line", shapes: [[0, 1, 2], [3, 4, 5]] }
+  expect line.completed_shape(card, []) is none
+  expect line.completed_shape(card, [10, 11, 13, 16, 17, 18]) is none
+  expect line.completed_shape(card, [10, 10, 10]) is none
+  expect line.completed_shape(card, [12, 10, 11]) == 0
+  expect line.completed_shape(card, [15, 13, 99]) == 1
+}
