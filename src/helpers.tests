@@ -1,0 +1,49 @@
+// Parties and a plain version of bingo, for the other tests. It shares no code with the engine.
+import ./cards { Card, Grid, Layout, Symbol }
+import ./patterns { Pattern, Standard }
+
+pub const classic = Layout {
+  grid: Grid { rows: 5, columns: 5, has_free_center: true },
+  symbol_count: 75,
+  is_by_column: true,
+}
+
+pub table Style | layout: Layout {
+  numbers       | classic
+  pictures      | Layout { grid: Grid { rows: 4, columns: 4, has_free_center: false }, symbol_count: 30, is_by_column: false }
+  crowded       | Layout { grid: Grid { rows: 3, columns: 3, has_free_center: true }, symbol_count: 8, is_by_column: false }
+  wide          | Layout { grid: Grid { rows: 2, columns: 3, has_free_center: false }, symbol_count: 15, is_by_column: true }
+}
+
+// Returns a standard pattern, or a line if the grid has no room for that one.
+pub fn pattern_on(layout: Layout, standard: Standard) -> Pattern {
+  standard.on(layout.grid) else Standard.line.on(layout.grid) else panic("every grid has a line")
+}
+
+pub fn all_symbols(layout: Layout) -> List<Symbol> {
+  List.filled_by(layout.symbol_count, symbol => Symbol(symbol))
+}
+
+// Returns how many calls it takes for one card to win.
+pub fn calls_to_win(card: Card, pattern: Pattern, calls: [Symbol]) -> Int {
+  var soonest = calls.size
+  for shape in pattern.shapes {
+    var latest = 0
+    for square in shape {
+      if card[square] is some(symbol) {
+        latest = max(latest, 1 + (calls.find(symbol) else panic("every symbol is called")))
+      }
+    }
+
+    soonest = min(soonest, latest)
+  }
+
+  soonest
+}
+
+// Returns how many calls a game takes, and who wins it.
+pub fn plain_game(deck: [Card], pattern: Pattern, calls: [Symbol]) -> (Int, List<Int>) {
+  times = deck.map(card => calls_to_win(card, pattern, calls))
+  length = times.min() else panic("somebody is playing")
+  (length, List.filled_by(deck.size, index => index).filter(index => times[index] == length))
+}
