@@ -1,0 +1,52 @@
+import ./cards { Grid }
+import ./games { Practice }
+import ./helpers { Style, pattern_on, plain_game }
+import ./patterns { Standard }
+
+test "the tallies are the plain version's" (
+  style: Style,
+  first: Standard,
+  second: Standard,
+  seed: Int,
+) {
+  var practice = Practice.new(seed), rng = practice.rng()
+  layout = style.layout
+  deck = cards.deal(layout, 9, edit rng).cards
+  wanted = [pattern_on(layout, first), pattern_on(layout, second)]
+  run = practice.games(40)
+  for at, tally in measure(layout, deck, wanted, run) {
+    var results = List<(Int, List<Int>)>()
+    for part in 0..games.parts {
+      run.each_order(part, layout.symbol_count, calls => {
+        results.push(plain_game(deck, wanted[at], calls))
+      })
+    }
+
+    tied = results.filter(game => game.1.size > 1)
+    expect tally.games == 40 and tally.ties == tied.size
+    for length, count in tally.by_length { expect count == results.count(game => game.0 == length) }
+    for card in 0..9 {
+      expect tally.wins_by_card[card] == results.count(game => game.1.has(card))
+      expect tally.ties_by_card[card] == tied.count(game => game.1.has(card))
+    }
+  }
+}
+
+// The two cards finish together only if the symbol that they share is the last of the three.
+test "two cards that share one of their two symbols tie in a third of the games" {
+  layout = Layout {
+    grid: Grid { rows: 1, columns: 2, has_free_center: false },
+    symbol_count: 6,
+    is_by_column: false,
+  }
+
+  var practice = Practice.new(1)
+  tallies =
+    measure(layout, [[0, 1], [1, 2]], [pattern_on(layout, :blackout)], practice.games(20_000))
+  expect (tallies[0].tie_rate() - 1.0 / 3.0).abs() < 0.01
+}
+
+test "a share of the games ends within so many calls" {
+  tally = Tally { games: 10, by_length: [0, 0, 5, 4, 0, 1], wins_by_card: [], ties_by_card: [] }
+  expect [50, 51, 90, 91, 100].map(percent => tally.calls_for(percent)) == [2, 3, 3, 5, 5]
+}
