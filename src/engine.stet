@@ -1,123 +1,122 @@
 // Plays one pattern on every card of a deck at once.
-import ./cards { Card, Layout, Square, Symbol }
-import ./lanes { Lanes, no_lanes }
-import ./patterns { Pattern, Shape }
+//
+// A word stands for one shape on 64 cards, with a bit for each card. A shape is complete exactly
+// when none of its symbols is still to be called, so a game is played backward. It starts with
+// everything called and takes the calls back, and each one blocks the cards that needed it, by one
+// OR for each word. The last cards to be blocked are the winners. Unlike marking squares, that
+// needs no pass over the shapes after each call, and the state stays in vector registers.
+import ./cards { Card, Layout, Symbol }
+import ./patterns { Pattern }
 
-// The cards of one block that have some symbol in one square. `slot` says where their marks go.
-data Placement { slot: Size, cards: Lanes }
+const group_size = 16  // This is four AVX2 vectors.
 
-// A deck that's been turned on its side for one pattern: a block of cards shares each word.
-pub type SlicedDeck {
-  pub readonly squares: List<Square>,  // the ones that the pattern uses, apart from a free one
-  pub readonly shapes: List<Shape>,    // as positions in `squares`
-  block_count: Size,
-  by_symbol: List<List<Placement>>,
+type Words = [u64; group_size]
+
+const all_bits = u64.max_value()
+
+// Words that are played together.
+type Group {
+  needed_by: List<Words>,     // for each symbol, the cards whose shape has it
+  absent: Words,              // the bits that stand for no card
+  slots: [Size; group_size],  // which 64 cards each word is for, as a position in a CardSet
 }
 
+// A bit for each card of the deck.
+pub type CardSet { words: List<u64> }
+
+pub fn CardSet.new(deck_size: Size) -> CardSet {
+  CardSet { words: List.filled(deck_size.ceil_div(64), u64(0)) }
+}
+
+pub inline fn CardSet.size(self) -> Int { @words.sum(word => word.count_ones()) }
+
+pub inline fn CardSet.each(self, visit: fn(Int)) {
+  for slot, word in @words {
+    var remaining = word
+    while remaining != 0 {
+      visit(64 * slot + remaining.trailing_zeros())
+      remaining &= remaining - 1
+    }
+  }
+}
+
+// A deck that's been turned on its side for one pattern.
+pub type SlicedDeck { groups: List<Group> }
+
 pub fn SlicedDeck.new(layout: Layout, deck: [Card], pattern: Pattern) -> SlicedDeck {
-  squares = layout.grid.filled_squares()
-    .filter(square => { pattern.shapes.any(shape => shape.has(square)) })
-
-  shapes = pattern.shapes.map(
-    shape => shape.filter_map(square => squares.find(square).map(at => Size(at)))
-  )
-  if shapes.any(shape => shape.is_empty()) { panic("a shape wins before the first call") }
-
-  block_count = deck.size.ceil_div(lanes.width)
-  var by_symbol = List.filled_by(layout.symbol_count, _ => List<Placement>())
-  for block in 0..block_count {
-    first = block * lanes.width
-    for position, square in squares {
-      slot = block * squares.size + position
-      for lane, card in deck[first..].first_items(lanes.width) {
-        edit placements = by_symbol[card[square] else panic("only a free square is empty")]
-        if placements.last()?.slot != slot { placements.push(Placement { slot, cards: no_lanes }) }
-        lanes.set(edit placements[placements.size - 1].cards, lane)
+  var groups = List<Group>(), used = 0
+  for shape in pattern.shapes {
+    for slot in 0..deck.size.ceil_div(64) {
+      k = used % group_size
+      used += 1
+      if k == 0 { groups.push(Group.new(layout.symbol_count)) }
+      edit group = groups[groups.size - 1]
+      group.slots[k] = slot
+      for bit, card in deck[64 * slot..].first_items(64) {
+        group.absent[k] ^= u64(1) << bit
+        for square in shape {
+          if card[square] is some(symbol) { group.needed_by[symbol][k] |= u64(1) << bit }
+        }
       }
     }
   }
 
-  SlicedDeck { squares, shapes, block_count, by_symbol }
+  SlicedDeck { groups }
 }
 
-// The state of play. It's reused from one game to the next, with the same deck.
-pub type Game {
-  pub readonly length: Size = 0,  // how many calls have been made
-  pub readonly winner_count: Size = 0,
-  winners: List<Lanes>,
-  marks: List<Lanes>,
-  // How many calls to mark before looking for a winner. It only affects the speed.
-  head_start: Size = 0,
-}
-
-// How far the head start backs off when a game ends inside it. It grows by one call otherwise, so
-// about one game in this many is started twice.
-const back_off = 8
-
-// The head start is kept in fractions of a call, so that it settles instead of swinging.
-const steps_per_call = 16
-
-pub fn Game.new(deck: SlicedDeck) -> Game {
-  Game {
-    winners: List.filled(deck.block_count, no_lanes),
-    marks: List.filled(deck.block_count * deck.squares.size, no_lanes),
+fn Group.new(symbol_count: Size) -> Group {
+  Group {
+    needed_by: List.filled(symbol_count, [u64(0); group_size]),
+    absent: [all_bits; group_size],
+    slots: [0; group_size],
   }
 }
 
-// Plays a new game up to the first call that makes a winner. `calls` has every symbol once.
-pub simd fn Game.play(edit self, deck: SlicedDeck, calls: [Symbol]) {
-  // Looking for a winner costs more than marking does, and the early calls seldom make one.
-  @restart(deck, calls[..@head_start / steps_per_call])
-  if @winner_count == 0 {
-    @head_start += 1
-  } else {
-    @head_start -= back_off
-    @restart(deck, calls[..0])
+// Returns how many calls a game takes, and puts the cards that win it in `winners`. `calls` has
+// every symbol once, and no shape may be all free. A card that sits out can't win.
+pub simd fn SlicedDeck.play(
+  self,
+  calls: [Symbol],
+  edit winners: CardSet,
+  sits_out: Size? = none,
+) -> Size {
+  var length = calls.size
+  winners.words.fill(0)
+  for group in @groups {
+    var blocked = group.absent
+    if sits_out is some(card) {
+      for k in 0..group_size {
+        blocked[k] |= u64(Int(group.slots[k] == card / 64)) << (card % 64)
+      }
+    }
+
+    // Only a card that's as quick as the earlier groups' winners matters.
+    for symbol in calls[length..] { blocked = either(blocked, group.needed_by[symbol]) }
+    if is_full(blocked) { continue }
+
+    to_beat = length
+    loop {
+      sooner = either(blocked, group.needed_by[calls[length - 1]])
+      if is_full(sooner) { break }
+      blocked = copy sooner
+      length -= 1
+    }
+
+    if length < to_beat { winners.words.fill(0) }
+    for k in 0..group_size { winners.words[group.slots[k]] |= ~blocked[k] }
   }
 
-  while @winner_count == 0 { @call_next(deck, calls) }
+  length
 }
 
-// Carries on until another card wins too. The deck has to have one that hasn't won yet.
-pub simd fn Game.play_on(edit self, deck: SlicedDeck, calls: [Symbol]) {
-  earlier = @winner_count
-  while @winner_count == earlier { @call_next(deck, calls) }
+inline fn either(a: Words, b: Words) -> Words {
+  var out = [u64(0); group_size]
+  for k in 0..group_size { out[k] = a[k] | b[k] }
+  out
 }
 
-pub inline fn Game.each_winner(self, visit: fn(Int)) {
-  for block, winners in @winners {
-    lanes.each_lane(winners, lane => visit(block * lanes.width + lane))
-  }
-}
-
-inline fn Game.restart(edit self, deck: SlicedDeck, called: [Symbol]) {
-  @marks.fill(no_lanes)
-  for symbol in called { mark(edit @marks, deck.by_symbol[symbol]) }
-  @length = called.size
-  @find_winners(deck)
-}
-
-inline fn Game.call_next(edit self, deck: SlicedDeck, calls: [Symbol]) {
-  placements = deck.by_symbol[calls[@length]]
-  @length += 1
-  if placements.is_empty() { return }
-  mark(edit @marks, placements)
-  @find_winners(deck)
-}
-
-inline fn mark(edit marks: [Lanes], placements: [Placement]) {
-  for placement in placements {
-    marks[placement.slot] = lanes.either(marks[placement.slot], placement.cards)
-  }
-}
-
-inline fn Game.find_winners(edit self, deck: SlicedDeck) {
-  var total = 0
-  for block in 0..@winners.size {
-    won = lanes.complete(deck.shapes, @marks[block * deck.squares.size..])
-    @winners[block] = won
-    total += lanes.count(won)
-  }
-
-  @winner_count = total
+inline fn is_full(words: Words) -> Bool {
+  var common = all_bits
+  for k in 0..group_size { common &= words[k] }
+  common == all_bits
 }

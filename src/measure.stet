@@ -1,7 +1,7 @@
 // Plays many games, on all cores, and counts how they end.
 import parallel
 import ./cards { Card, Layout }
-import ./engine { Game, SlicedDeck }
+import ./engine { CardSet, SlicedDeck }
 import ./games { Games }
 import ./patterns { Pattern }
 
@@ -30,11 +30,11 @@ pub fn measure(layout: Layout, deck: [Card], patterns: [Pattern], run: Games) ->
     games.parts,
     patterns.map(_ => empty),
     (edit tallies, part) => {
-      var states = sliced.map(each => Game.new(each))
+      var winners = CardSet.new(deck.size)
       run.each_order(part, layout.symbol_count, calls => {
-        for at, edit game in states {
-          game.play(sliced[at], calls)
-          tallies[at].record(game)
+        for at, edit tally in tallies {
+          length = sliced[at].play(calls, edit winners)
+          tally.record(length, winners)
         }
       })
     },
@@ -44,12 +44,12 @@ pub fn measure(layout: Layout, deck: [Card], patterns: [Pattern], run: Games) ->
   )
 }
 
-fn Tally.record(edit self, game: Game) {
-  tie = Int(game.winner_count > 1)
+fn Tally.record(edit self, length: Size, winners: CardSet) {
+  tie = Int(winners.size() > 1)
   @games += 1
   @ties += tie
-  @by_length[game.length] += 1
-  game.each_winner(card => {
+  @by_length[length] += 1
+  winners.each(card => {
     @wins_by_card[card] += 1
     @ties_by_card[card] += tie
   })
