@@ -7,18 +7,13 @@
 // needs no pass over the shapes after each call, and the state stays in vector registers.
 import ./cards { Card, Layout, Symbol }
 import ./patterns { Pattern }
-
-const group_size = 16  // This is four AVX2 vectors.
-
-type Words = [u64; group_size]
-
-const all_bits = u64.max_value()
+import ./words { Words, all_bits, both, either, is_full, no_bits, row_size }
 
 // Words that are played together.
 type Group {
-  needed_by: List<Words>,     // for each symbol, the cards whose shape has it
-  absent: Words,              // the bits that stand for no card
-  slots: [Size; group_size],  // which 64 cards each word is for, as a position in a CardSet
+  needed_by: List<Words>,   // for each symbol, the cards whose shape has it
+  absent: Words,            // the bits that stand for no card
+  slots: [Size; row_size],  // which 64 cards each word is for, as a position in a CardSet
 }
 
 // A bit for each card of the deck.
@@ -29,6 +24,8 @@ pub fn CardSet.new(deck_size: Size) -> CardSet {
 }
 
 pub inline fn CardSet.size(self) -> Int { @words.sum(word => word.count_ones()) }
+
+pub inline fn CardSet.has(self, card: Size) -> Bool { (@words[card / 64] >> (card % 64)) & 1 == 1 }
 
 pub inline fn CardSet.each(self, visit: fn(Int)) {
   for slot, word in @words {
@@ -47,7 +44,7 @@ pub fn SlicedDeck.new(layout: Layout, deck: [Card], pattern: Pattern) -> SlicedD
   var groups = List<Group>(), used = 0
   for shape in pattern.shapes {
     for slot in 0..deck.size.ceil_div(64) {
-      k = used % group_size
+      k = used % row_size
       used += 1
       if k == 0 { groups.push(Group.new(layout.symbol_count)) }
       edit group = groups[groups.size - 1]
@@ -65,11 +62,7 @@ pub fn SlicedDeck.new(layout: Layout, deck: [Card], pattern: Pattern) -> SlicedD
 }
 
 fn Group.new(symbol_count: Size) -> Group {
-  Group {
-    needed_by: List.filled(symbol_count, [u64(0); group_size]),
-    absent: [all_bits; group_size],
-    slots: [0; group_size],
-  }
+  Group { needed_by: List.filled(symbol_count, no_bits), absent: all_bits, slots: [0; row_size] }
 }
 
 // Returns how many calls a game takes, and puts the cards that win it in `winners`. `calls` has
@@ -85,7 +78,7 @@ pub simd fn SlicedDeck.play(
   for group in @groups {
     var blocked = group.absent
     if sits_out is some(card) {
-      for k in 0..group_size {
+      for k in 0..row_size {
         blocked[k] |= u64(Int(group.slots[k] == card / 64)) << (card % 64)
       }
     }
@@ -103,20 +96,22 @@ pub simd fn SlicedDeck.play(
     }
 
     if length < to_beat { winners.words.fill(0) }
-    for k in 0..group_size { winners.words[group.slots[k]] |= ~blocked[k] }
+    for k in 0..row_size { winners.words[group.slots[k]] |= ~blocked[k] }
   }
 
   length
 }
 
-inline fn either(a: Words, b: Words) -> Words {
-  var out = [u64(0); group_size]
-  for k in 0..group_size { out[k] = a[k] | b[k] }
-  out
-}
+// Finds the cards that have a shape with at most one of its symbols still to be called.
+pub simd fn SlicedDeck.find_close(self, uncalled: [Symbol], edit close: CardSet) {
+  close.words.fill(0)
+  for group in @groups {
+    var lacks_one = group.absent, lacks_two = group.absent
+    for symbol in uncalled {
+      lacks_two = either(lacks_two, both(lacks_one, group.needed_by[symbol]))
+      lacks_one = either(lacks_one, group.needed_by[symbol])
+    }
 
-inline fn is_full(words: Words) -> Bool {
-  var common = all_bits
-  for k in 0..group_size { common &= words[k] }
-  common == all_bits
+    for k in 0..row_size { close.words[group.slots[k]] |= ~lacks_two[k] }
+  }
 }

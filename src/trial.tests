@@ -1,0 +1,76 @@
+import ./games { Practice }
+import ./helpers { Style, pattern_on, plain_game }
+import ./patterns { Standard }
+
+// The plain version makes the swap, and plays every game again.
+fn plain_effect(
+  layout: Layout,
+  deck: [Card],
+  pattern: Pattern,
+  index: Size,
+  swap: Swap,
+  run: Games,
+) -> Effect {
+  var changed = copy deck, effect = Effect {}
+  changed[index] = cards.swapped(deck[index], swap)
+  for part in 0..games.parts {
+    run.each_order(part, layout.symbol_count, calls => {
+      was_tied = plain_game(deck, pattern, calls).1.size > 1
+      is_tied = plain_game(changed, pattern, calls).1.size > 1
+      if was_tied and not is_tied { effect.ties_ended += 1 }
+      if is_tied and not was_tied { effect.ties_made += 1 }
+    })
+  }
+
+  effect
+}
+
+fn expect_plain_effects(
+  layout: Layout,
+  standards: [Standard],
+  players: cards.Count,
+  count: Size,
+  seed: Int,
+) {
+  var practice = Practice.new(seed), rng = practice.rng()
+  deck = cards.deal(layout, players, edit rng).cards
+  wanted = standards.map(standard => pattern_on(layout, standard))
+  squares = layout.grid.filled_squares()
+  suspects = [players - 1, 0].map(index => {
+    swaps = List.filled_by(3, _ => Swap {
+      square: squares[rng.below(squares.size)],
+      symbol: Symbol(rng.below(layout.symbol_count)),
+    })
+
+    Suspect { index, swaps }
+  })
+
+  run = practice.games(count)
+  for at, effects in try_swaps(layout, deck, wanted, suspects, run) {
+    for n, suspect in suspects {
+      expect effects[n] == suspect.swaps.map(
+        swap => plain_effect(layout, deck, wanted[at], suspect.index, swap, run)
+      )
+    }
+  }
+}
+
+type Players = Int where 2 <= it <= 6
+
+test "a swap's effect is what replaying the games gives" (
+  style: Style,
+  first: Standard,
+  second: Standard,
+  players: Players,
+  seed: Int,
+) {
+  expect_plain_effects(style.layout, [first, second], players, 40, seed)
+}
+
+test "that holds when a card has more close games than are scored at once" {
+  expect_plain_effects(Style.crowded.layout, [:diagonal], 2, 700 * games.parts, 1)
+}
+
+test "and when the deck needs more than one word" {
+  expect_plain_effects(Style.pictures.layout, [:four_corners], 70, 400, 1)
+}
