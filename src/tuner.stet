@@ -1,0 +1,96 @@
+// Swaps squares on the cards that tie most often. Every pass plays new games, so that the cards
+// can't learn the luck of any one run.
+import ./cards { Card, Deck, Layout, Swap, Symbol }
+import ./games { Practice }
+import ./measure { measure }
+import ./patterns { Pattern }
+import ./trial { Effects, Suspect, try_swaps }
+
+// A pattern, and how many of the party's rounds use it.
+pub data Goal { pattern: Pattern, rounds: Int }
+
+pub type GameCount = Int where 1 <= it <= 1 << 40
+
+// `games` is for each pattern, in each pass.
+pub data Effort { passes: Size, games: GameCount }
+
+pub data Work { swaps: Int = 0, games: Int = 0 }
+
+// These were chosen by trials with 200 classic cards.
+const max_suspects = 64  // One word's worth.
+const max_swaps = 400    // A classic card has fewer. With more, each pass tries a sample.
+const ranking_share = 8  // Finding the worst cards takes far fewer games than choosing a swap.
+const caution = 1.5      // The standard errors by which a swap has to beat doing nothing.
+
+pub fn tune(
+  edit deck: Deck,
+  layout: Layout,
+  goals: [Goal],
+  effort: Effort,
+  edit practice: Practice,
+) -> Work {
+  patterns = goals.map(goal => goal.pattern)
+  var rng = practice.rng(), work = Work {}
+  for _ in 0..effort.passes {
+    ranking = practice.games(effort.games.ceil_div(ranking_share))
+    tallies = measure(layout, deck.cards, patterns, ranking)
+    work.games += ranking.count * goals.size
+
+    var ties = List.filled(deck.cards.size, 0)
+    for at, tally in tallies {
+      for card, count in tally.ties_by_card { ties[card] += goals[at].rounds * count }
+    }
+
+    suspects = worst_cards(ties).map(index => Suspect {
+      index,
+      swaps: rng.sample(possible_swaps(layout, deck.cards[index]), max_swaps),
+    })
+
+    if suspects.is_empty() { continue }
+    effects = try_swaps(layout, deck.cards, patterns, suspects, practice.games(effort.games))
+    work.games += effort.games * goals.size
+    for n, suspect in suspects {
+      merits = List.filled_by(suspect.swaps.size, swap => merit(goals, effects, n, swap))
+      best = merits.find_max_by(each => each) else continue
+      if merits[best] > 0.0 and deck.swap(suspect.index, suspect.swaps[best]) { work.swaps += 1 }
+    }
+  }
+
+  work
+}
+
+// Each swap is judged as if the other cards stood still, so at most a third change in one pass.
+fn worst_cards(ties: [Int]) -> List<Size> {
+  var worst = List.filled_by(ties.size, card => Size(card)).filter(card => ties[card] > 0)
+  worst.sort_by_int(card => -ties[card])
+  worst.truncate(min(max_suspects, ties.size.ceil_div(3)))
+  worst
+}
+
+fn possible_swaps(layout: Layout, card: Card) -> List<Swap> {
+  var swaps = List<Swap>()
+  for square in layout.grid.filled_squares() {
+    (first, count) = layout.choices(square)
+    for number in first..first + count {
+      symbol = Symbol(number)
+
+      // A trade with an earlier square has been listed already.
+      if not card[..square + 1].has(symbol) { swaps.push(Swap { square, symbol }) }
+    }
+  }
+
+  swaps
+}
+
+// Returns how many shared prizes a swap saved, less an allowance for luck.
+fn merit(goals: [Goal], effects: [Effects], suspect: Int, swap: Int) -> F64 {
+  var saved = 0.0, variance = 0.0
+  for at, goal in goals {
+    effect = effects[at][suspect][swap]
+    weight = F64(goal.rounds)
+    saved += weight * F64(effect.ties_ended - effect.ties_made)
+    variance += weight * weight * F64(effect.ties_ended + effect.ties_made)
+  }
+
+  saved - caution * variance.sqrt()
+}
