@@ -1,0 +1,70 @@
+// Deals the cards, chooses the rounds and tunes the cards for them, all on practice games.
+import ./cards { Deck }
+import ./games { Practice }
+import ./measure { measure }
+import ./party { Party }
+import ./patterns { Pattern }
+import ./schedule { Candidate }
+import ./tuner { Effort, Goal, Work }
+
+// A round is given time for this percentage of its games to end.
+const covered_percent = 90
+
+// `seconds` includes the time to hand the prize over.
+pub data Round { prize: Text, pattern: Pattern, seconds: Size }
+
+pub data Plan {
+  dealt: Deck,  // the cards before tuning, to compare with
+  deck: Deck,
+  rounds: List<Round>,
+  work: Work,
+}
+
+pub data TooLittleTime { minutes_needed: Int }
+
+pub fn make(party: Party, effort: Effort, seed: Int) -> Plan {
+  var practice = Practice.new(seed), rng = practice.rng()
+  dealt = cards.deal(party.layout, party.players, edit rng)
+  choices = choose_patterns(party, dealt, practice.games(effort.games))
+  goals = choices.map(choice => choice.goal)
+
+  var deck = copy dealt
+  work = tuner.tune(edit deck, party.layout, goals, effort, edit practice)
+
+  // Tuning helps some patterns more than others, so the prizes are matched to them afterward. The
+  // biggest prize comes last, and gets the pattern that ties least.
+  chosen = goals.map(goal => goal.pattern)
+  tallies = measure(party.layout, deck.cards, chosen, practice.games(effort.games))
+  var rounds = List<Round>()
+  for at in List.filled_by(chosen.size, at => at).sorted_by(at => -tallies[at].ties) {
+    for _ in 0..goals[at].rounds {
+      prize = party.prizes[rounds.size]
+      rounds.push(Round { prize, pattern: chosen[at], seconds: choices[at].seconds })
+    }
+  }
+
+  Plan { dealt, deck, rounds, work }
+}
+
+data Choice { goal: Goal, seconds: Size }
+
+fn choose_patterns(party: Party, deck: Deck, run: games.Games) -> List<Choice> {
+  candidates = measure(party.layout, deck.cards, party.patterns, run).map(tally => Candidate {
+    seconds: tally.calls_for(covered_percent) * party.seconds_per_call + party.seconds_per_prize,
+    ties_per_million: tally.ties * 1_000_000 / tally.games,
+  })
+
+  uses = schedule.choose(candidates, party.prizes.size, 60 * party.minutes) else {
+    quickest = candidates.map(each => each.seconds).min() else panic("a party has a pattern")
+    fail TooLittleTime { minutes_needed: (quickest * party.prizes.size).ceil_div(60) }
+  }
+
+  var choices = List<Choice>()
+  for at, rounds in uses {
+    if rounds == 0 { continue }
+    goal = Goal { pattern: party.patterns[at], rounds }
+    choices.push(Choice { goal, seconds: candidates[at].seconds })
+  }
+
+  choices
+}
