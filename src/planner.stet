@@ -25,14 +25,20 @@ pub data TooLittleTime { minutes_needed: Int }
 pub fn make(party: Party, effort: Effort, seed: Int) -> Plan {
   var practice = Practice.new(seed), rng = practice.rng()
   dealt = cards.deal(party.layout, party.players, edit rng)
-  choices = choose_patterns(party, dealt, practice.games(effort.games))
+  var deck = copy dealt, work = Work {}
+
+  // Tuning takes a quarter of the ties out of a short pattern, and hardly any out of a blackout. So
+  // a third of the passes go to all of the patterns, before any is chosen.
+  early = Effort { ..effort, passes: effort.passes / 3 }
+  every_pattern = party.patterns.map(pattern => Goal { pattern, rounds: 1 })
+  work.add(tuner.tune(edit deck, party.layout, every_pattern, early, edit practice))
+
+  choices = choose_patterns(party, deck, practice.games(effort.games))
   goals = choices.map(choice => choice.goal)
+  late = Effort { ..effort, passes: effort.passes - early.passes }
+  work.add(tuner.tune(edit deck, party.layout, goals, late, edit practice))
 
-  var deck = copy dealt
-  work = tuner.tune(edit deck, party.layout, goals, effort, edit practice)
-
-  // Tuning helps some patterns more than others, so the prizes are matched to them afterward. The
-  // biggest prize comes last, and gets the pattern that ties least.
+  // The biggest prize comes last, and gets the pattern that ties least.
   chosen = goals.map(goal => goal.pattern)
   tallies = measure(party.layout, deck.cards, chosen, practice.games(effort.games))
   var rounds = List<Round>()

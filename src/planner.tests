@@ -1,4 +1,4 @@
-const quick = Effort { passes: 1, games: 32 }
+const quick = Effort { passes: 3, games: 8 }
 
 type Prizes = Int where 1 <= it <= 7
 type Minutes = Int where 1 <= it <= 30

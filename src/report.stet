@@ -28,7 +28,7 @@ pub fn Report.new(party: Party, plan: Plan, count: GameCount, seed: Int) -> Repo
 }
 
 // Returns the order of the rounds, below a row of headings.
-pub fn Report.timetable(self, party: Party, plan: Plan) -> List<List<Text>> {
+pub fn Report.timetable(self, plan: Plan) -> List<List<Text>> {
   var rows: List<List<Text>> = [
     ["Round", "Start", "Prize", "Pattern", "Usual calls", "9 in 10 by", "Ties", "Untuned"],
   ]
@@ -71,7 +71,7 @@ pub fn Report.outlook(self, party: Party, plan: Plan) -> List<Text> {
 }
 
 pub fn Report.text(self, party: Party, plan: Plan) -> Text {
-  rounds = unicode.format_table(@timetable(party, plan), [
+  rounds = unicode.format_table(@timetable(plan), [
     :right,
     :right,
     :left,

@@ -16,6 +16,11 @@ pub data Effort { passes: Size, games: GameCount }
 
 pub data Work { swaps: Int = 0, games: Int = 0 }
 
+pub fn Work.add(edit self, more: Work) {
+  @swaps += more.swaps
+  @games += more.games
+}
+
 // These were chosen by trials with 200 classic cards.
 const max_suspects = 64  // One word's worth.
 const max_swaps = 400    // A classic card has fewer. With more, each pass tries a sample.
