@@ -4,7 +4,7 @@
 set -e
 examples=$(dirname "$0")/../examples
 
-"$PROGRAM" plan "$examples/block-party.txt" > report
+"$PROGRAM" plan "$examples/block-party.txt" party > report
 cat report
 
 # Tuning has to save at least a fifth of the shared prizes.

@@ -1,7 +1,8 @@
-// bingo plan PARTY
+// bingo plan PARTY FOLDER
 import cli
 import io
 import system
+import ./book { Book }
 import ./party { Party }
 import ./planner
 import ./report { Report }
@@ -9,7 +10,7 @@ import ./tuner { Effort }
 
 // Chooses bingo cards and patterns so that fewer prizes are shared.
 type Command =
-  | plan(party: cli.File, PlanOptions)  // make the cards and the order of rounds
+  | plan(party: cli.File, folder: cli.File, PlanOptions)  // make the cards and the order of rounds
 
 data PlanOptions {
   seed: Int = 1,               // another seed gives other cards
@@ -35,8 +36,26 @@ fn read_party(file: cli.File) -> Party {
   }
 }
 
-fn run_plan(file: cli.File, options: PlanOptions) -> u8 {
+// Cards may have been printed from a plan, so it's never replaced.
+fn refuse_to_replace(folder: cli.File) {
+  if io.exists("{folder.path()}/plan.json") {
+    fail Problem {
+      message: "{folder.text()} already has a plan. Choose another folder, or remove it",
+    }
+  }
+}
+
+fn save_plan(folder: cli.File, saved: Book) {
+  path = folder.path()
+  io.make_folders(path)
+  _lock = io.lock("{path}/")
+  refuse_to_replace(folder)
+  io.save("{path}/plan.json", saved.encode())
+}
+
+fn run_plan(file: cli.File, folder: cli.File, options: PlanOptions) -> u8 {
   wanted = read_party(file)
+  refuse_to_replace(folder)
   effort = Effort { passes: options.passes, games: options.games }
   plan = planner.make(wanted, effort, options.seed) catch e {
     fail Problem {
@@ -45,13 +64,14 @@ fn run_plan(file: cli.File, options: PlanOptions) -> u8 {
   }
 
   findings = Report.new(wanted, plan, report_factor * options.games, options.seed)
+  save_plan(folder, Book.new(wanted, plan))
   io.write_stdout(findings.text(wanted, plan))
   0
 }
 
 fn run(command: Command) -> u8 {
   match command {
-    :plan(file, options) => run_plan(file, options)
+    :plan(file, folder, options) => run_plan(file, folder, options)
   }
 }
 

@@ -1,5 +1,5 @@
 // These tests run the real main on a simulated machine.
-import server/scenarios { CommandResult, run_command, write_file }
+import server/scenarios { CommandResult, check_concurrent, read_file, run_command, write_file }
 
 const fete = """
   title: Fete
@@ -13,7 +13,7 @@ const fete = """
   pattern: X
   """
 
-const plan_fete = "plan fete --passes 2 --games 50"
+const plan_fete = "plan fete out --passes 2 --games 50"
 
 fn with_tool(scene: fn()) {
   scenarios.run(main, autostart: false, files: [("fete", fete)], scene)
@@ -29,14 +29,30 @@ test "a plan is reported, and depends only on the party and the options" with sc
     expect result.exit_code == 0 and result.stderr == ""
     expect result.stdout.starts_with("Fete: 7 cards\n")
       and result.stdout.contains("200 other games")
-    expect run_command(plan_fete) == result
-    expect run_command("{plan_fete} --seed 2") != result
+    expect run_command(plan_fete.replace("out", "again")) == result
+    expect read_file("again/plan.json") == read_file("out/plan.json")
+    expect run_command(plan_fete.replace("out", "other --seed 2")).exit_code == 0
+    expect read_file("other/plan.json") != read_file("out/plan.json")
   })
+}
+
+test "a plan is never replaced" with scenarios {
+  with_tool(() => {
+    expect run_command(plan_fete).exit_code == 0
+    saved = read_file("out/plan.json")
+    expect run_command("{plan_fete} --seed 2")
+      == refusal("out already has a plan. Choose another folder, or remove it")
+    expect saved is not none and read_file("out/plan.json") == saved
+  })
+}
+
+test "two plans for one folder act as if one ran after the other" with scenarios {
+  with_tool(() => check_concurrent(plan_fete, "{plan_fete} --seed 2"))
 }
 
 test "a party that can't be planned is refused" with scenarios {
   with_tool(() => {
-    expect run_command("plan none") == refusal(`"none": no such file or folder`)
+    expect run_command("plan none out") == refusal(`"none": no such file or folder`)
     write_file("fete", fete + "\nplayers: 8")
     expect run_command(plan_fete) == refusal(`fete:10: "players" is set twice`)
     write_file("fete", "players: 1\nnumbers: 4\ngrid: 2x2\nminutes: 2\nprize: a\npattern: blackout")

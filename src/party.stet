@@ -205,7 +205,7 @@ fn read_patterns(entries: [Entry], grid: Grid) -> List<Pattern> {
       read_drawing(entry, grid)
     }
 
-    if wins_at_once(pattern, grid) {
+    if pattern.wins_at_once(grid) {
       fail entry.mistake("this pattern would win before the first call")
     }
 
@@ -222,14 +222,10 @@ fn read_patterns(entries: [Entry], grid: Grid) -> List<Pattern> {
 
     // On a small grid, two names can mean the same thing.
     is_new = not all.any(earlier => earlier.shapes == pattern.shapes)
-    if is_new and not wins_at_once(pattern, grid) { all.push(pattern) }
+    if is_new and not pattern.wins_at_once(grid) { all.push(pattern) }
   }
 
   all
-}
-
-fn wins_at_once(pattern: Pattern, grid: Grid) -> Bool {
-  pattern.shapes.any(shape => shape.all(square => grid.is_free(square)))
 }
 
 fn read_standard(entry: Entry, grid: Grid) -> Pattern {

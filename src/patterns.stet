@@ -32,6 +32,11 @@ pub fn Pattern.fits(self, square_count: Size) -> Bool {
   @shapes.all(shape => shape.all(square => square < square_count))
 }
 
+// Returns whether some shape needs no call at all.
+pub fn Pattern.wins_at_once(self, grid: Grid) -> Bool {
+  @shapes.any(shape => shape.all(square => grid.is_free(square)))
+}
+
 // The patterns that a party can ask for by name.
 pub table Standard | title: Str {
   line             | "line"

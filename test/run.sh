@@ -3,7 +3,7 @@
 set -e
 examples=$(dirname "$0")/../examples
 
-"$PROGRAM" plan "$examples/block-party.txt" --passes 9 --games 30000 > report
+"$PROGRAM" plan "$examples/block-party.txt" party --passes 9 --games 30000 > report
 cat report
 
 # Even this much tuning has to save a tenth of the shared prizes.

@@ -1,0 +1,70 @@
+// The saved record of a party's cards and rounds, which claims are judged by.
+import json { Json }
+import ./cards { Card, Grid, Symbol, has_no_repeats }
+import ./labels { Label }
+import ./party { Party }
+import ./patterns { Pattern, is_complete }
+import ./planner { Plan }
+
+pub data Round { prize: Text, pattern: Pattern }
+
+// People number the cards and the rounds from 1.
+pub data Book { grid: Grid, labels: List<Label>, cards: List<Card>, rounds: List<Round> }
+  where labels.size <= 65_535, "has too many symbols",
+    cards.all(card => is_readable(card, grid, labels.size)), "has a damaged card",
+    rounds.all(round => is_playable(round.pattern, grid)), "has a damaged pattern"
+
+pub Book is Json { is_saved = true }
+
+fn is_readable(card: Card, grid: Grid, symbol_count: Size) -> Bool {
+  if card.size != grid.size() { return false }
+  for square, held in card {
+    if (held is none) != grid.is_free(square) { return false }
+    if held is some(symbol) and symbol >= symbol_count { return false }
+  }
+
+  true
+}
+
+fn is_playable(pattern: Pattern, grid: Grid) -> Bool {
+  not pattern.shapes.is_empty() and pattern.fits(grid.size()) and not pattern.wins_at_once(grid)
+}
+
+pub fn Book.new(party: Party, plan: Plan) -> Book {
+  claim result.cards.size == plan.deck.cards.size
+  claim every card in result.cards { has_no_repeats(card) }
+  claim every i in 0..result.cards.size {
+    every j in 0..result.cards.size { i == j or result.cards[i] != result.cards[j] }
+  }
+
+  Book {
+    grid: party.layout.grid,
+    labels: party.labels,
+    cards: plan.deck.cards,
+    rounds: plan.rounds.map(round => Round { prize: round.prize, pattern: round.pattern }),
+  }
+}
+
+pub fn Book.encode(self) -> Text {
+  claim json.try_decode<Book>(result) == self
+
+  json.encode(self)
+}
+
+pub fn Book.decode(saved: [u8]) -> Book { json.decode<Book>(saved) }
+
+pub type NotInBook = round | card
+
+// Returns whether a claim is good.
+pub fn Book.accepts(self, round: Int, card: Int, called: [Symbol]) -> Bool {
+  claim succeeds == (1 <= round <= @rounds.size and 1 <= card <= @cards.size)
+  claim if succeeds {
+    result == any shape in @rounds[round - 1].pattern.shapes {
+      is_complete(shape, @cards[card - 1], called)
+    }
+  }
+
+  if round < 1 or round > @rounds.size { fail NotInBook.round }
+  if card < 1 or card > @cards.size { fail NotInBook.card }
+  @rounds[round - 1].pattern.completed_shape(@cards[card - 1], called) is not none
+}
