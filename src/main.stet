@@ -1,16 +1,20 @@
 // bingo plan PARTY FOLDER
+// bingo check FOLDER --round N --card N CALL...
 import cli
 import io
 import system
+import unicode
 import ./book { Book }
 import ./party { Party }
 import ./planner
 import ./report { Report }
 import ./tuner { Effort }
+import ./verdict
 
 // Chooses bingo cards and patterns so that fewer prizes are shared.
 type Command =
   | plan(party: cli.File, folder: cli.File, PlanOptions)  // make the cards and the order of rounds
+  | check(folder: cli.File, calls: List<Text>, CheckOptions)  // judge a claim by the calls so far
 
 data PlanOptions {
   seed: Int = 1,               // another seed gives other cards
@@ -20,8 +24,15 @@ data PlanOptions {
 
 type PassGames = Int where 1 <= it <= 1 << 32
 
+data CheckOptions {
+  round: Int,                   // the round's number
+  card: Int,                    // the number that's printed on the card
+  calls_file: cli.FileOrDash?,  // read calls from a file too, one on each line
+}
+
 Command is cli.Cli
 PlanOptions is cli.Cli
+CheckOptions is cli.Cli { calls_file as "--calls FILE" }
 
 // The report plays this many times the games of a pass.
 const report_factor = 4
@@ -69,9 +80,32 @@ fn run_plan(file: cli.File, folder: cli.File, options: PlanOptions) -> u8 {
   0
 }
 
+fn read_calls(file: cli.FileOrDash) -> List<Text> {
+  var calls = List<Text>()
+  io.reader_or_stdin(file.path()).each_line(line => {
+    call = line.utf8() else fail Problem { message: "{file.text()} isn't UTF-8 text" }
+    if not unicode.trim(call).is_empty() { calls.push(call) }
+  })
+
+  calls
+}
+
+fn run_check(folder: cli.File, take calls: List<Text>, options: CheckOptions) -> u8 {
+  contents = io.read("{folder.path()}/plan.json")
+  saved = Book.decode(contents) catch e { fail Problem { message: "the plan is damaged: {e}" } }
+  if options.calls_file is some(file) { calls.append(read_calls(file)) }
+  answer = verdict.judge(saved, options.round, options.card, calls) catch e {
+    fail Problem { message: e.message }
+  }
+
+  io.write_stdout(answer.explanation)
+  if answer.is_accepted { 0 } else { 1 }
+}
+
 fn run(command: Command) -> u8 {
   match command {
     :plan(file, folder, options) => run_plan(file, folder, options)
+    :check(folder, calls, options) => run_check(folder, calls, options)
   }
 }
 

@@ -60,3 +60,42 @@ test "a party that can't be planned is refused" with scenarios {
       == refusal("even the quickest pattern needs 3 minutes for these prizes, and the party has 2")
   })
 }
+
+// A plan as it's saved, which later versions have to be able to read.
+const saved_plan = """
+  \{"grid":\{"rows":1,"columns":2,"has_free_center":false},
+  "labels":[\{"kind":"picture","face":"🐈","name":"cat"},\{"kind":"word","face":"big dog","name":"big dog"},
+  \{"kind":"word","face":"emu","name":"emu"}],
+  "cards":[[0,1],[1,2]],"rounds":[\{"prize":"Jam","pattern":\{"name":"row","shapes":[[0,1]]}}]}
+  """
+
+fn with_plan(scene: fn()) {
+  scenarios.run(main, autostart: false, files: [("out/plan.json", saved_plan)], scene)
+}
+
+test "check exits with 0 for a good claim, 1 for a false one and 2 for a mistake" with scenarios {
+  with_plan(() => {
+    expect run_command("check out --round 1 --card 1 🐈 'Big Dog'") == CommandResult {
+      stdout: "BINGO! Card 1 wins round 1 (row, for Jam).\n\n[cat]  [big dog]\n\nNo other card has the pattern.\n",
+    }
+
+    expect run_command("check out --round 1 --card 2 cat 'big dog'").exit_code == 1
+    expect run_command("check out --round 1 --card 1").exit_code == 1
+    expect run_command("check out --round 1 --card 1 cat big dog")
+      == refusal(`"big" isn't one of this party's symbols`)
+    expect run_command("check out --round 1 --card 3") == refusal("the cards go from 1 to 2")
+    write_file("out/plan.json", saved_plan[..40])
+    damaged = run_command("check out --round 1 --card 1")
+    expect damaged.exit_code == 2 and damaged.stderr.starts_with("bingo: the plan is damaged")
+  })
+}
+
+test "calls can come from a file or from standard input" with scenarios {
+  with_plan(() => {
+    write_file("calls", "big dog\r\n\n emu \n")
+    expect run_command("check out --round 1 --card 2 --calls calls").exit_code == 0
+    expect run_command("check out --round 1 --card 1 --calls calls").exit_code == 1
+    expect run_command("check out --round 1 --card 1 --calls - cat", input: "big dog").exit_code
+      == 0
+  })
+}

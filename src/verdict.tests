@@ -1,0 +1,48 @@
+import ./book { Round }
+import ./cards { Grid }
+
+const sample = Book {
+  grid: Grid { rows: 2, columns: 2, has_free_center: false },
+  labels: labels.numbers(12, false),
+  cards: [[0, 1, 2, 11], [1, 0, 4, 5], [6, 7, 0, 1], [8, 9, 10, 11]],
+  rounds: [Round { prize: "Jam", pattern: Pattern { name: "row", shapes: [[0, 1], [2, 3]] } }],
+}
+
+test "a good claim is accepted, with the cards that share it" {
+  expect judge(sample, 1, 1, ["2", "9", "1"]) == Verdict {
+    is_accepted: true,
+    explanation: """
+      BINGO! Card 1 wins round 1 (row, for Jam).
+
+      [1]  [2]
+       3    12
+
+      Other cards that have the pattern: 2, 3
+
+      """,
+  }
+}
+
+test "a false claim is told what it needs, and a repeated call counts once" {
+  expect judge(sample, 1, 1, ["3", "3"]) == Verdict {
+    is_accepted: false,
+    explanation: """
+      No bingo. In round 1 (row, for Jam), card 1 still needs 12.
+
+       1    2
+      [3]   12
+
+      No other card has the pattern.
+
+      """,
+  }
+}
+
+test "a mistyped claim is neither accepted nor rejected" {
+  expect judge(sample, 1, 1, ["1", "2", "13"]) fails CantJudge {
+    message: `"13" isn't one of this party's symbols`,
+  }
+
+  expect judge(sample, 2, 1, []) fails CantJudge { message: "the rounds go from 1 to 1" }
+  expect judge(sample, 1, 0, []) fails CantJudge { message: "the cards go from 1 to 4" }
+}
