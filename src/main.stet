@@ -2,11 +2,13 @@
 // bingo check FOLDER --round N --card N CALL...
 import cli
 import io
+import markup
 import system
 import unicode
 import ./book { Book }
 import ./party { Party }
 import ./planner
+import ./printing
 import ./report { Report }
 import ./tuner { Effort }
 import ./verdict
@@ -56,11 +58,15 @@ fn refuse_to_replace(folder: cli.File) {
   }
 }
 
-fn save_plan(folder: cli.File, saved: Book) {
+// plan.json goes last, so that a folder that has it is complete, and one that doesn't can be
+// reused.
+fn save_plan(folder: cli.File, saved: Book, cards_page: Html, caller_page: Html) {
   path = folder.path()
   io.make_folders(path)
   _lock = io.lock("{path}/")
   refuse_to_replace(folder)
+  io.save("{path}/cards.html", cards_page.text())
+  io.save("{path}/caller.html", caller_page.text())
   io.save("{path}/plan.json", saved.encode())
 }
 
@@ -75,8 +81,12 @@ fn run_plan(file: cli.File, folder: cli.File, options: PlanOptions) -> u8 {
   }
 
   findings = Report.new(wanted, plan, report_factor * options.games, options.seed)
-  save_plan(folder, Book.new(wanted, plan))
+  saved = Book.new(wanted, plan)
+  caller_page =
+    printing.caller_page(wanted, saved, findings.timetable(plan), findings.outlook(wanted, plan))
+  save_plan(folder, saved, printing.cards_page(wanted, saved), caller_page)
   io.write_stdout(findings.text(wanted, plan))
+  io.write_stdout("\nPrint cards.html and caller.html, and keep plan.json to check claims.\n")
   0
 }
 

@@ -1,5 +1,7 @@
 // These tests run the real main on a simulated machine.
-import server/scenarios { CommandResult, check_concurrent, read_file, run_command, write_file }
+import server/scenarios {
+  CommandResult, check_all_or_nothing, check_concurrent, read_file, run_command, write_file,
+}
 
 const fete = """
   title: Fete
@@ -14,6 +16,8 @@ const fete = """
   """
 
 const plan_fete = "plan fete out --passes 2 --games 50"
+
+const outputs: List<Text> = ["out/plan.json", "out/cards.html", "out/caller.html"]
 
 fn with_tool(scene: fn()) {
   scenarios.run(main, autostart: false, files: [("fete", fete)], scene)
@@ -39,11 +43,15 @@ test "a plan is reported, and depends only on the party and the options" with sc
 test "a plan is never replaced" with scenarios {
   with_tool(() => {
     expect run_command(plan_fete).exit_code == 0
-    saved = read_file("out/plan.json")
+    saved = outputs.map(name => read_file(name))
     expect run_command("{plan_fete} --seed 2")
       == refusal("out already has a plan. Choose another folder, or remove it")
-    expect saved is not none and read_file("out/plan.json") == saved
+    expect not saved.has(none) and outputs.map(name => read_file(name)) == saved
   })
+}
+
+test "whatever fails, there's a whole plan to check claims by, or none" with scenarios {
+  with_tool(() => check_all_or_nothing(plan_fete, reads: ["check out --round 1 --card 1"]))
 }
 
 test "two plans for one folder act as if one ran after the other" with scenarios {

@@ -1,0 +1,126 @@
+// The pages to print: the players' cards, and the caller's sheet.
+import markup
+import ./book { Book, Round }
+import ./cards { Card, Grid }
+import ./labels { Label }
+import ./party { Party }
+import ./patterns { Shape }
+
+const style: Html = embed "style.html"
+
+const cards_per_sheet = 4
+const grid_millimeters = 84.0
+
+// The cards come from the book, so that they're the ones that claims are judged by.
+pub fn cards_page(party: Party, saved: Book) -> Html {
+  var sheets = List<Html>()
+  for first in 0..saved.cards.size by cards_per_sheet {
+    var on_sheet = List<Html>()
+    for at, card in saved.cards[first..].first_items(cards_per_sheet) {
+      on_sheet.push(card_html(party, saved, card, first + at + 1))
+    }
+
+    sheets.push("<div class='sheet'>\n{on_sheet}</div>\n")
+  }
+
+  side = hundredths(grid_millimeters / F64(max(saved.grid.rows, saved.grid.columns)))
+  page(
+    party.title,
+    "<main style='--side: {side}mm; --columns: {saved.grid.columns}'>\n{sheets}</main>",
+  )
+}
+
+fn card_html(party: Party, saved: Book, card: Card, number: Int) -> Html {
+  var letters = List<Html>(), cells = List<Html>()
+  if party.has_letters {
+    for at in 0..saved.grid.columns { letters.push("<th>{labels.column_letters[at..at + 1]}</th>") }
+  }
+
+  for held in card {
+    if held is some(symbol) {
+      cells.push("<td>{label_html(saved.labels[symbol], saved.labels[symbol].face)}</td>")
+    } else {
+      cells.push("<td class='free'>FREE</td>")
+    }
+  }
+
+  heading: Html = if letters.is_empty() { "" } else { "<tr>{letters}</tr>" }
+  rows = table_rows(cells, saved.grid.columns)
+  "<div class='card'><h2>{party.title}</h2><table>{heading}{rows}</table><p>Card {number}</p></div>\n"
+}
+
+// A number is drawn as `digits`, since a slip shows its letter and a card doesn't.
+fn label_html(label: Label, digits: Str) -> Html {
+  match label.kind {
+    :number => "<span class='number' style='--fit: {fit(digits)}'>{digits}</span>"
+    :word => "<span class='word' style='--fit: {fit(label.name)}'>{label.name}</span>"
+    :picture => "<span class='picture'>{label.face}</span><span class='name' style='--fit: {fit(label.name)}'>{label.name}</span>"
+  }
+}
+
+// Returns the size of type at which a text's longest word fits a square, as a share of its side.
+// A bold letter is about two thirds as wide as it's tall.
+fn fit(text: Str) -> F64 {
+  longest = text.words().map(word => word.char_count()).max() else panic("a label isn't blank")
+  hundredths(1.35 / F64(longest))
+}
+
+fn hundredths(length: F64) -> F64 { (100.0 * length).floor() / 100.0 }
+
+// `timetable` begins with a row of headings.
+pub fn caller_page(party: Party, saved: Book, timetable: [List<Text>], outlook: [Text]) -> Html {
+  var cells = List<Html>(), notes = List<Html>(), rounds = List<Html>(), slips = List<Html>()
+  for heading in timetable[0] { cells.push("<th>{heading}</th>") }
+  for row in timetable[1..] {
+    for cell in row { cells.push("<td>{cell}</td>") }
+  }
+
+  for sentence in outlook { notes.push("<li>{sentence}</li>") }
+  for at, round in saved.rounds { rounds.push(round_html(saved.grid, round, at + 1)) }
+  for label in saved.labels {
+    slips.push("<div class='slip'>{label_html(label, label.name)}</div>")
+  }
+
+  page(party.title, """
+    <h1>{party.title}</h1>
+    <table class='timetable'>{table_rows(cells, timetable[0].size)}</table>
+    <ul>{notes}</ul>
+    <h2>What wins</h2>
+    {rounds}
+    <div class='slips'><h2>Calls</h2>
+    <p>Cut these out and draw them from a hat. Put them all back before each round.</p>
+    {slips}</div>
+    """)
+}
+
+fn round_html(grid: Grid, round: Round, number: Int) -> Html {
+  shapes = round.pattern.shapes.map(shape => shape_html(grid, shape))
+  hint = if shapes.size > 1 { ", any one of these" } else { "" }
+  "<div class='round'><h3>Round {number}, for {round.prize}: {round.pattern.name}{hint}</h3>{shapes}</div>\n"
+}
+
+fn shape_html(grid: Grid, shape: Shape) -> Html {
+  var cells = List<Html>()
+  for square in 0..grid.size() {
+    cells.push(if shape.has(square) { "<td class='needed'>●</td>" } else { "<td></td>" })
+  }
+
+  "<table class='shape'>{table_rows(cells, grid.columns)}</table>"
+}
+
+fn table_rows(cells: [Html], columns: Size) -> List<Html> {
+  var rows = List<Html>()
+  for row in cells.chunks(columns) { rows.push("<tr>{copy row}</tr>") }
+  rows
+}
+
+fn page(title: Str, body: Html) -> Html {
+  """
+    <!doctype html>
+    <html><head><meta charset='utf-8'><title>{title}</title>
+    {style}</head><body>
+    {body}
+    </body></html>
+
+    """
+}

@@ -1,0 +1,56 @@
+import html
+import ./tuner { Effort }
+import ./planner
+
+// Returns the text of each element with this tag, as a browser would read it.
+fn texts_of(tag: Str, source: Html) -> List<Text> {
+  var found = List<Text>(), is_inside = false
+  for token in html.tokens(source.text()) {
+    match token {
+      :start(opened) if opened.name == tag => {
+        found.push("")
+        is_inside = true
+      }
+      :end(name) if name == tag => is_inside = false
+      :text(text) if is_inside => found[found.size - 1].add(text)
+      else => {}
+    }
+  }
+
+  found
+}
+
+fn planned(description: Str) -> (Party, Book) {
+  wanted = party.parse("minutes: 60\nprize: Jam\n{description}")
+  (wanted, Book.new(wanted, planner.make(wanted, Effort { passes: 0, games: 4 }, 1)))
+}
+
+test "every card is printed once, square for square, under its own number" {
+  players = each(1, 4, 9)
+  (wanted, saved) = planned("players: {players}\nnumbers: 75 by column")
+  printed = cards_page(wanted, saved)
+  expect texts_of("p", printed) == List.filled_by(players, at => "Card {at + 1}")
+  expect texts_of("th", printed).join("") == "BINGO".repeat(players)
+  expect texts_of("tr", printed).size == 6 * players
+  expect texts_of("td", printed) == saved.cards.flat_map(
+    card => card.map(held => held.map(symbol => "{symbol + 1}") else "FREE")
+  )
+}
+
+test "a picture has its name below it, and nobody's words become markup" {
+  (wanted, saved) =
+    planned("title: <b>A & B\nplayers: 1\ngrid: 1x2\npicture: 🐈 cat\nword: </td><i>")
+  printed = cards_page(wanted, saved)
+  expect texts_of("h2", printed) == ["<b>A & B"] and texts_of("th", printed).is_empty()
+  expect texts_of("td", printed).sorted() == ["</td><i>", "🐈cat"]
+}
+
+test "the caller's sheet has the timetable, the shapes, and a slip for each call" {
+  (wanted, saved) =
+    planned("players: 1\ngrid: 1x5\nnumbers: 5 by column\npattern: Ends\nX...X XX...")
+  printed = caller_page(wanted, saved, [["Round"], ["first"]], ["All is well."])
+  expect texts_of("th", printed) == ["Round"] and texts_of("li", printed) == ["All is well."]
+  expect texts_of("h3", printed) == ["Round 1, for Jam: Ends, any one of these"]
+  expect texts_of("td", printed) == ["first", "●", "", "", "", "●", "●", "●", "", "", ""]
+  expect texts_of("span", printed) == ["B1", "I2", "N3", "G4", "O5"]
+}
