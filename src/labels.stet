@@ -2,9 +2,10 @@
 import unicode
 import ./cards { Count, Symbol }
 
-pub type Kind = number | word | picture
+pub type Kind = number | word | picture | image
 
-// The face is what a square shows, and the name is what the caller says.
+// The face is what a square shows, and the name is what the caller says. A picture's face is an
+// emoji or the like, and an image's is the name of its file.
 pub data Label { kind: Kind, face: Text, name: Text }
 
 pub const column_letters = "BINGO"

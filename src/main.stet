@@ -19,6 +19,7 @@ type Command =
   | check(folder: cli.File, calls: List<Text>, CheckOptions)  // judge a claim by the calls so far
 
 data PlanOptions {
+  pictures: cli.File?,         // the folder of any picture files that the party names
   seed: Int = 1,               // another seed gives other cards
   passes: Size = 30,           // how many times to swap squares on the worst cards
   games: PassGames = 250_000,  // games of each pattern in each pass
@@ -33,7 +34,7 @@ data CheckOptions {
 }
 
 Command is cli.Cli
-PlanOptions is cli.Cli
+PlanOptions is cli.Cli { pictures as "--pictures FOLDER" }
 CheckOptions is cli.Cli { calls_file as "--calls FILE" }
 
 // The report plays this many times the games of a pass.
@@ -58,20 +59,37 @@ fn refuse_to_replace(folder: cli.File) {
   }
 }
 
-// plan.json goes last, so that a folder that has it is complete, and one that doesn't can be
-// reused.
-fn save_plan(folder: cli.File, saved: Book, cards_page: Html, caller_page: Html) {
+// Returns each picture file that the party names, with its contents.
+fn read_images(wanted: Party, folder: cli.File?) -> List<(Text, List<u8>)> {
+  var images = List<(Text, List<u8>)>()
+  for label in wanted.labels {
+    if label.kind is not :image { continue }
+    source = folder
+      else fail Problem { message: "use --pictures to name the folder that has {label.face}" }
+    images.push((label.face, io.read("{source.path()}/{label.face}")))
+  }
+
+  images
+}
+
+data Printouts { cards_page: Html, caller_page: Html, images: List<(Text, List<u8>)> }
+
+// plan.json goes last, so a folder that has it is complete, and one that doesn't can be reused.
+fn save_plan(folder: cli.File, saved: Book, printouts: Printouts) {
   path = folder.path()
   io.make_folders(path)
   _lock = io.lock("{path}/")
   refuse_to_replace(folder)
-  io.save("{path}/cards.html", cards_page.text())
-  io.save("{path}/caller.html", caller_page.text())
+  if not printouts.images.is_empty() { io.make_folders("{path}/pictures") }
+  for (name, contents) in printouts.images { io.save("{path}/pictures/{name}", contents) }
+  io.save("{path}/cards.html", printouts.cards_page.text())
+  io.save("{path}/caller.html", printouts.caller_page.text())
   io.save("{path}/plan.json", saved.encode())
 }
 
 fn run_plan(file: cli.File, folder: cli.File, options: PlanOptions) -> u8 {
   wanted = read_party(file)
+  images = read_images(wanted, options.pictures)
   refuse_to_replace(folder)
   effort = Effort { passes: options.passes, games: options.games }
   plan = planner.make(wanted, effort, options.seed) catch e {
@@ -82,9 +100,18 @@ fn run_plan(file: cli.File, folder: cli.File, options: PlanOptions) -> u8 {
 
   findings = Report.new(wanted, plan, report_factor * options.games, options.seed)
   saved = Book.new(wanted, plan)
-  caller_page =
-    printing.caller_page(wanted, saved, findings.timetable(plan), findings.outlook(wanted, plan))
-  save_plan(folder, saved, printing.cards_page(wanted, saved), caller_page)
+  printouts = Printouts {
+    cards_page: printing.cards_page(wanted, saved),
+    caller_page: printing.caller_page(
+      wanted,
+      saved,
+      findings.timetable(plan),
+      findings.outlook(wanted, plan),
+    ),
+    images,
+  }
+
+  save_plan(folder, saved, printouts)
   io.write_stdout(findings.text(wanted, plan))
   io.write_stdout("\nPrint cards.html and caller.html, and keep plan.json to check claims.\n")
   0

@@ -58,6 +58,21 @@ test "two plans for one folder act as if one ran after the other" with scenarios
   with_tool(() => check_concurrent(plan_fete, "{plan_fete} --seed 2"))
 }
 
+test "picture files are copied to where the cards look for them" with scenarios {
+  with_tool(() => {
+    write_file(
+      "fete",
+      "players: 2\nminutes: 9\ngrid: 1x2\nprize: a\npicture: a#1.png ant\nword: bee",
+    )
+    expect run_command(plan_fete) == refusal("use --pictures to name the folder that has a#1.png")
+    expect run_command("{plan_fete} --pictures .").stderr.contains("no such file")
+    write_file("a#1.png", "an ant")
+    expect run_command("{plan_fete} --pictures .").exit_code == 0
+    expect read_file("out/pictures/a#1.png") == "an ant"
+    expect read_file("out/cards.html")?.contains("pictures/a%231.png") == true
+  })
+}
+
 test "a party that can't be planned is refused" with scenarios {
   with_tool(() => {
     expect run_command("plan none out") == refusal(`"none": no such file or folder`)

@@ -192,7 +192,10 @@ fn read_label(entry: Entry) -> Label {
     fail entry.mistake("expected a picture and its name, as in \"🍎 apple\"")
   }
 
-  Label { kind: :picture, face, name }
+  extension = face.cut_last('.').1 else ""
+  is_file =
+    ["png", "jpg", "jpeg", "gif", "svg", "webp"].any(each => extension.equals_no_case_ascii(each))
+  Label { kind: if is_file { :image } else { :picture }, face, name }
 }
 
 fn read_patterns(entries: [Entry], grid: Grid) -> List<Pattern> {

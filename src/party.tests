@@ -28,7 +28,7 @@ test "a file can set everything" {
 
     picture: 👩‍🚒 fire fighter
     word: big dog
-    word: cat
+    picture: Cat.JPG cat
     prize: Pie
     prize: Pie
     pattern: Blackout
@@ -51,7 +51,7 @@ test "a file can set everything" {
     labels: [
       Label { kind: :picture, face: "👩‍🚒", name: "fire fighter" },
       Label { kind: :word, face: "big dog", name: "big dog" },
-      Label { kind: :word, face: "cat", name: "cat" },
+      Label { kind: :image, face: "Cat.JPG", name: "cat" },
     ],
     prizes: ["Pie", "Pie"],
     patterns: [

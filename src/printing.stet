@@ -55,6 +55,7 @@ fn label_html(label: Label, digits: Str) -> Html {
     :number => "<span class='number' style='--fit: {fit(digits)}'>{digits}</span>"
     :word => "<span class='word' style='--fit: {fit(label.name)}'>{label.name}</span>"
     :picture => "<span class='picture'>{label.face}</span><span class='name' style='--fit: {fit(label.name)}'>{label.name}</span>"
+    :image => "<img src='pictures/{label.face}' alt=''><span class='name' style='--fit: {fit(label.name)}'>{label.name}</span>"
   }
 }
 

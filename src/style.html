@@ -18,6 +18,7 @@
   .number { font-size: calc(var(--side) * min(0.5, var(--fit))); font-weight: bold; }
   .word { font-size: calc(var(--side) * min(0.22, var(--fit))); font-weight: 600; }
   .picture { font-size: calc(var(--side) * 0.55); }
+  img { display: block; width: calc(var(--side) * 0.8); height: calc(var(--side) * 0.65); margin: 0 auto; object-fit: contain; }
   .name { font-size: calc(var(--side) * min(0.14, var(--fit))); }
   .free { background: #ffe08a; font-size: calc(var(--side) * 0.25); font-weight: bold; }
 
