@@ -54,7 +54,7 @@ fn read_party(file: cli.File) -> Party {
 fn refuse_to_replace(folder: cli.File) {
   if io.exists("{folder.path()}/plan.json") {
     fail Problem {
-      message: "{folder.text()} already has a plan. Choose another folder, or remove it",
+      message: "{folder.text()} already has a plan. Choose another folder, or remove its plan.json",
     }
   }
 }

@@ -45,7 +45,7 @@ test "a plan is never replaced" with scenarios {
     expect run_command(plan_fete).exit_code == 0
     saved = outputs.map(name => read_file(name))
     expect run_command("{plan_fete} --seed 2")
-      == refusal("out already has a plan. Choose another folder, or remove it")
+      == refusal("out already has a plan. Choose another folder, or remove its plan.json")
     expect not saved.has(none) and outputs.map(name => read_file(name)) == saved
   })
 }
