@@ -5,6 +5,8 @@
   symbols in different places, because a party with 24 pictures and 24 squares has no other choice.
 - **Is a late claim good?** Here it is. The spec accepts a claim whenever the calls complete the
   pattern, so the last call needn't be the one that completed it.
+- **Should the rounds fill the time?** Here it's only a limit. If the patterns that tie least are
+  short, the party ends early.
 
 ## Rules that must always hold
 1. No card shows a symbol twice.
@@ -14,3 +16,20 @@
 5. The tie rates that I'm told come from games that weren't used to tune my cards.
 6. The simulated games end as real ones would, on the same call and with the same winners.
 7. Every prize gets one round, and the timetable fits in the time that I have.
+
+## Other rules
+- A tie is two or more cards that first have the pattern on the same call. The figures suppose that
+  every card is in play, that nobody misses a call, and that each round starts afresh.
+- A round is given the time in which nine in ten of its games end, measured when the patterns are
+  chosen. If even the quickest pattern doesn't fit, the plan is refused, with the minutes it needs.
+- The patterns are those that share the fewest prizes. For variety, each earlier round with the same
+  pattern counts against a round as ten more points of tie rate would.
+- Rounds go from the pattern that ties most to the one that ties least, so the biggest prize is the
+  safest. Tuning counts every round the same.
+- The report plays four times `--games` for each round.
+- A folder that has a plan.json is never written to, since its cards may have been printed.
+- A call can be given by its name or by what's on the card, in any case. One that's given twice
+  counts once. Two symbols can't share a name or a picture.
+- Numbers in a party file go up to 65,535, and so does the count of symbols.
+- A party is refused if its symbols can't make a different card for each player, or if a pattern
+  would win before the first call.
