@@ -1,0 +1,44 @@
+#!/bin/sh
+# A party and a seed always give the same cards, so no change for speed may alter a byte of a plan.
+# Each checksum is of all that the first, untuned program printed and wrote.
+set -e
+examples=$(dirname "$0")/../examples
+
+check() {
+  name=$1 expected=$2
+  shift 2
+  "$PROGRAM" plan "$name.txt" "$name" "$@" > "$name.report"
+  found=$(cat "$name.report" "$name/plan.json" "$name/cards.html" "$name/caller.html" | cksum)
+  [ "${found% *}" = "$expected" ] || { echo "$name has changed: $found"; failed=1; }
+}
+
+# Takes a name, and the party's lines apart from its time and its prizes.
+party() {
+  name=$1
+  shift
+  printf '%s\n' 'minutes: 65535' 'prize: a' 'prize: b' 'prize: c' 'prize: d' "$@" > "$name.txt"
+}
+
+cp "$examples/block-party.txt" "$examples/animals.txt" .
+check block-party 1103023770 --passes 3 --games 20000
+check animals 3668159908 --passes 6 --games 9001 --seed -7
+
+party crowd 'players: 3000' 'numbers: 75 by column'
+check crowd 3259015251 --passes 3 --games 3000
+
+party alone 'players: 1' 'numbers: 1' 'grid: 1x1'
+check alone 3732320723 --passes 3 --games 1000
+
+party crowded 'players: 700' 'numbers: 8' 'grid: 3x3'
+check crowded 2015550393 --passes 3 --games 3000
+
+party wide 'players: 90' 'numbers: 90 by column' 'grid: 3x9'
+check wide 553727057 --passes 3 --games 5000
+
+party large-cards 'players: 20' 'numbers: 128' 'grid: 11x11'
+check large-cards 868364320 --passes 3 --games 2000
+
+party many-numbers 'players: 60' 'numbers: 2000' 'grid: 4x4'
+check many-numbers 895694094 --passes 3 --games 700
+
+[ -z "$failed" ]
