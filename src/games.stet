@@ -3,11 +3,17 @@
 // package.stet lets only the report ask for them.
 import random { Rng }
 import ./cards { Count, Symbol }
+import ./shuffler { Shuffler, burst, padded_size, streams }
 
 // A run is split into this many parts on any machine, so a seed always gives the same plan.
 pub const parts = 32
 
 pub type Part = Int where 0 <= it < parts
+
+// Parts are shuffled side by side, and each team of them is one core's job.
+pub const teams = parts / streams
+
+pub type Team = Int where 0 <= it < teams
 
 // A run of games. Each part of it has a stream to itself.
 pub type Games { seed: Int, pub readonly first_stream: Int, pub readonly count: Size }
@@ -48,4 +54,71 @@ pub fn Games.each_order(self, part: Part, symbol_count: Count, play: fn([Symbol]
     rng.shuffle(edit calls)
     play(calls)
   }
+}
+
+pub const max_batch = 512
+
+// The orders of the calls in some games, one after another. Each is padded as the shuffler says.
+pub type Batch {
+  pub readonly calls: [Symbol],
+  pub readonly symbol_count: Count,
+  pub readonly size: Size,
+}
+  where size <= max_batch,
+    calls.size == size * padded_size(symbol_count),
+    highest(calls) <= symbol_count
+
+// Testing the calls here, with vectors, saves the engine from testing each one for every pattern.
+simd fn highest(calls: [Symbol]) -> Symbol {
+  claim every call in calls { call <= result }
+
+  var most: Symbol = 0
+  for at, call in calls {
+    invariant every earlier in 0..at { calls[earlier] <= most }
+
+    most = max(most, call)
+  }
+
+  most
+}
+
+pub fn Batch.new(calls: [Symbol], symbol_count: Count) -> Batch {
+  Batch { calls, symbol_count, size: calls.size / padded_size(symbol_count) }
+}
+
+pub inline fn Batch.order(self, game: Size) -> [Symbol] {
+  @calls.chunk(game, padded_size(@symbol_count))
+}
+
+// Calls `play` with all of one team's games, a batch at a time.
+pub fn Games.each_batch(self, team: Team, symbol_count: Count, play: fn(Batch)) {
+  first = team * streams
+  rngs = List.filled_by(streams, k => random.stream(@seed, @stream(first + k)))
+  counts = List.filled_by(streams, k => (@count + first + k) / parts)
+  var source = Shuffler.new(symbol_count, rngs)
+
+  // With thousands of symbols, a full batch would take many megabytes.
+  capacity = min(counts.sum(), if symbol_count <= 1024 { max_batch } else { burst })
+  stride = padded_size(symbol_count)
+  var calls = List.filled(capacity * stride + shuffler.overrun, Symbol(0)), size = 0
+
+  // The first part is the shortest, and its bursts leave each part a few games to shuffle singly.
+  bursts = counts[0] / shuffler.depth
+  for _ in 0..bursts {
+    source.next_burst(edit calls[size * stride..])
+    size += burst
+    if size == capacity {
+      play(Batch.new(calls[..size * stride], symbol_count))
+      size = 0
+    }
+  }
+
+  for stream, count in counts {
+    for _ in bursts * shuffler.depth..count {
+      source.next_game(stream, edit calls[size * stride..])
+      size += 1
+    }
+  }
+
+  if size > 0 { play(Batch.new(calls[..size * stride], symbol_count)) }
 }

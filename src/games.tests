@@ -13,3 +13,19 @@ test "no game is played twice, in practice or held out" (seed: Int) {
   all = orders(practice.games(40)) + orders(practice.games(40)) + orders(held_out(seed, 40))
   expect Set.of(all).size == 120
 }
+
+fn batched_orders(games: Games, symbol_count: Count) -> List<List<Symbol>> {
+  var all = List<List<Symbol>>()
+  for team in 0..teams {
+    games.each_batch(team, symbol_count, batch => {
+      for game in 0..batch.size { all.push(copy batch.order(game)[..symbol_count]) }
+    })
+  }
+
+  all
+}
+
+test "the batches have the games that each part would shuffle by itself" {
+  run = held_out(1, each(0, 1, 31, 255, 256, 257, 2047, 2048, 2049, 2303))
+  expect batched_orders(run, 30).sorted() == orders(run).sorted()
+}

@@ -26,15 +26,17 @@ pub fn measure(layout: Layout, deck: [Card], patterns: [Pattern], run: Games) ->
   }
 
   parallel.fold(
-    games.parts,
-    games.parts,
+    games.teams,
+    games.teams,
     patterns.map(_ => empty),
-    (edit tallies, part) => {
+    (edit tallies, team) => {
       var winners = CardSet.new(deck.size)
-      run.each_order(part, layout.symbol_count, calls => {
+      run.each_batch(team, layout.symbol_count, batch => {
         for at, edit tally in tallies {
-          length = sliced[at].play(calls, edit winners)
-          tally.record(length, winners)
+          for game in 0..batch.size {
+            length = sliced[at].play(batch.order(game)[..layout.symbol_count], edit winners)
+            tally.record(length, winners)
+          }
         }
       })
     },
