@@ -7,7 +7,7 @@
 // needs no pass over the shapes after each call, and the state stays in vector registers.
 import ./cards { Card, Layout, Symbol }
 import ./patterns { Pattern }
-import ./words { Words, all_bits, both, either, is_full, no_bits, row_size }
+import ./words { Words, all_bits, either, is_full, no_bits, row_size }
 
 // Words that are played together.
 type Group {
@@ -100,18 +100,4 @@ pub simd fn SlicedDeck.play(
   }
 
   length
-}
-
-// Finds the cards that have a shape with at most one of its symbols still to be called.
-pub simd fn SlicedDeck.find_close(self, uncalled: [Symbol], edit close: CardSet) {
-  close.words.fill(0)
-  for group in @groups {
-    var lacks_one = group.absent, lacks_two = group.absent
-    for symbol in uncalled {
-      lacks_two = either(lacks_two, both(lacks_one, group.needed_by[symbol]))
-      lacks_one = either(lacks_one, group.needed_by[symbol])
-    }
-
-    for k in 0..row_size { close.words[group.slots[k]] |= ~lacks_two[k] }
-  }
 }

@@ -46,15 +46,9 @@ pub fn held_out(seed: Int, count: Size) -> Games {
 
 pub fn Games.stream(self, part: Part) -> Int { @first_stream + part }
 
-// Calls `play` with the order of the calls in each of one part's games.
-pub fn Games.each_order(self, part: Part, symbol_count: Count, play: fn([Symbol])) {
-  var rng = random.stream(@seed, @stream(part))
-  var calls = List.filled_by(symbol_count, symbol => Symbol(symbol))
-  for _ in 0..(@count + part) / parts {
-    rng.shuffle(edit calls)
-    play(calls)
-  }
-}
+pub fn Games.rng(self, part: Part) -> Rng { random.stream(@seed, @stream(part)) }
+
+pub fn Games.count_in(self, part: Part) -> Size { (@count + part) / parts }
 
 pub const max_batch = 512
 
@@ -93,8 +87,8 @@ pub inline fn Batch.order(self, game: Size) -> [Symbol] {
 // Calls `play` with all of one team's games, a batch at a time.
 pub fn Games.each_batch(self, team: Team, symbol_count: Count, play: fn(Batch)) {
   first = team * streams
-  rngs = List.filled_by(streams, k => random.stream(@seed, @stream(first + k)))
-  counts = List.filled_by(streams, k => (@count + first + k) / parts)
+  rngs = List.filled_by(streams, k => @rng(first + k))
+  counts = List.filled_by(streams, k => @count_in(first + k))
   var source = Shuffler.new(symbol_count, rngs)
 
   // With thousands of symbols, a full batch would take many megabytes.

@@ -1,6 +1,13 @@
+import ./helpers { plain_orders }
+
 fn orders(games: Games) -> List<List<Symbol>> {
   var all = List<List<Symbol>>()
-  for part in 0..parts { games.each_order(part, 30, calls => all.push(copy calls)) }
+  for team in 0..teams {
+    games.each_batch(team, 30, batch => {
+      for game in 0..batch.size { all.push(copy batch.order(game)[..30]) }
+    })
+  }
+
   all
 }
 
@@ -14,18 +21,7 @@ test "no game is played twice, in practice or held out" (seed: Int) {
   expect Set.of(all).size == 120
 }
 
-fn batched_orders(games: Games, symbol_count: Count) -> List<List<Symbol>> {
-  var all = List<List<Symbol>>()
-  for team in 0..teams {
-    games.each_batch(team, symbol_count, batch => {
-      for game in 0..batch.size { all.push(copy batch.order(game)[..symbol_count]) }
-    })
-  }
-
-  all
-}
-
 test "the batches have the games that each part would shuffle by itself" {
   run = held_out(1, each(0, 1, 31, 255, 256, 257, 2047, 2048, 2049, 2303))
-  expect batched_orders(run, 30).sorted() == orders(run).sorted()
+  expect orders(run).sorted() == plain_orders(run, 30).sorted()
 }

@@ -1,5 +1,6 @@
 // Parties and a plain version of bingo, for the other tests. It shares no code with the engine.
 import ./cards { Card, Grid, Layout, Symbol }
+import ./games { Games }
 import ./patterns { Pattern, Standard }
 
 pub const classic = Layout {
@@ -22,6 +23,20 @@ pub fn pattern_on(layout: Layout, standard: Standard) -> Pattern {
 
 pub fn all_symbols(layout: Layout) -> List<Symbol> {
   List.filled_by(layout.symbol_count, symbol => Symbol(symbol))
+}
+
+// Returns the order of the calls in every game of a run, shuffled one at a time.
+pub fn plain_orders(run: Games, symbol_count: Size) -> List<List<Symbol>> {
+  var orders = List<List<Symbol>>()
+  for part in 0..games.parts {
+    var rng = run.rng(part), calls = List.filled_by(symbol_count, symbol => Symbol(symbol))
+    for _ in 0..run.count_in(part) {
+      rng.shuffle(edit calls)
+      orders.push(calls)
+    }
+  }
+
+  orders
 }
 
 // Returns how many calls it takes for one card to win.

@@ -1,6 +1,6 @@
 import ./cards { Grid }
 import ./games { Practice }
-import ./helpers { Style, pattern_on, plain_game }
+import ./helpers { Style, pattern_on, plain_game, plain_orders }
 import ./patterns { Standard }
 
 test "the tallies are the plain version's" (
@@ -15,13 +15,8 @@ test "the tallies are the plain version's" (
   wanted = [pattern_on(layout, first), pattern_on(layout, second)]
   run = practice.games(40)
   for at, tally in measure(layout, deck, wanted, run) {
-    var results = List<(Int, List<Int>)>()
-    for part in 0..games.parts {
-      run.each_order(part, layout.symbol_count, calls => {
-        results.push(plain_game(deck, wanted[at], calls))
-      })
-    }
-
+    results =
+      plain_orders(run, layout.symbol_count).map(calls => plain_game(deck, wanted[at], calls))
     tied = results.filter(game => game.1.size > 1)
     expect tally.games == 40 and tally.ties == tied.size
     for length, count in tally.by_length { expect count == results.count(game => game.0 == length) }

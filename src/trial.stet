@@ -1,26 +1,33 @@
 // Works out what each of many swaps would do to the number of ties, without replaying the games.
 //
-// One swap changes at most one symbol of any shape. So it can only matter in a game in which its
-// card had won, or was one symbol short, when the other cards' race ended. Those close games are
-// collected for each card, and sliced the other way from the engine's, with a bit for each game.
-// Every swap is then tried on 512 of them at once.
+// A swap can only matter in a game in which its card had won, or was one symbol short, when the
+// other cards' race ended. The standings of those close games are logged for each card, and every
+// swap is then tried on 512 of them at once.
+import hint
+import masks
 import parallel
-import ./cards { Card, Layout, Square, Swap, Symbol }
+import ./cards { Card, Layout, Swap }
+import ./chances { Chances, Shapes, shapes_on }
 import ./engine { CardSet, SlicedDeck }
-import ./games { Games }
+import ./games { Batch, Games }
 import ./patterns { Pattern }
-import ./words { Words, all_bits, both, either, no_bits, row_size }
+import ./scoring { Effect, Scorer, Scores, Scratch }
+import ./standings {
+  Block, Pieces, Row, Turns, block_size, lanes, no_games, no_standing, piece_count,
+}
 
 // A card that might be changed, and the swaps to try on it.
 pub data Suspect { index: Size, swaps: List<Swap> }
 
-// What a swap does, in games.
-pub data Effect { ties_ended: Int = 0, ties_made: Int = 0 }
-
 // The effects of each suspect's swaps, with the other cards left as they are.
 pub type Effects = List<List<Effect>>
 
-// Returns the effects for each pattern. The deck needs a second card for a suspect to race.
+// Patterns share their shuffles, unless there are so many symbols that a core's logs would pass
+// this.
+const max_log_bytes = 1 << 23
+
+// Returns the effects for each pattern. The deck needs a second card for a suspect to race, and no
+// card may be a suspect twice.
 pub fn try_swaps(
   layout: Layout,
   deck: [Card],
@@ -28,144 +35,208 @@ pub fn try_swaps(
   suspects: [Suspect],
   run: Games,
 ) -> List<Effects> {
-  require deck.size >= 2
+  require deck.size >= 2, suspects.size > 0
 
-  suspect_cards = suspects.map(suspect => deck[suspect.index])
-  everyone = patterns.map(pattern => SlicedDeck.new(layout, deck, pattern))
-  only_suspects = patterns.map(pattern => SlicedDeck.new(layout, suspect_cards, pattern))
-  no_effects = suspects.map(suspect => List.filled(suspect.swaps.size, Effect {}))
-  parallel.fold(
-    games.parts,
-    games.parts,
-    patterns.map(_ => no_effects),
-    (edit effects, part) => {
-      var winners = CardSet.new(deck.size), runners_up = CardSet.new(deck.size)
-      var close = CardSet.new(suspects.size)
-      for at, pattern in patterns {
-        var logs = suspects.map(_ => CloseGames.new(layout.symbol_count))
-        run.each_order(part, layout.symbol_count, calls => {
-          length = everyone[at].play(calls, edit winners)
-          winner_count = winners.size()
-          only_suspects[at].find_close(calls[length..], edit close)
-          close.each(n => {
-            index = suspects[n].index
-            rivals = winner_count - Int(winners.has(index))
-            if rivals > 0 {
-              logs[n].add(calls[..length], rivals)
-            } else {
-              longer = everyone[at].play(calls, edit runners_up, sits_out: index)
-              logs[n].add(calls[..longer], runners_up.size())
-            }
+  lineup = Lineup.new(layout, deck, suspects)
+  log_bytes = suspects.size * piece_count(layout.symbol_count) * 4 * block_size
+  var effects = List<Effects>()
+  for together in patterns.chunks(max(1, max_log_bytes / log_bytes)) {
+    trials = parallel.map(together, pattern => Trial.new(layout, deck, pattern, suspects))
+    scores = parallel.filled_by(games.teams, team => run_team(lineup, trials, run, team))
+    effects.append(parallel.filled_by(trials.size, at => {
+      List.filled_by(suspects.size, n => {
+        var sums = List.filled(suspects[n].swaps.size, Effect {})
+        for team in scores { trials[at].scorer.add_effects(n, team[at], edit sums) }
+        sums
+      })
+    }))
+  }
 
-            if logs[n].size == capacity {
-              logs[n].score(pattern, deck[index], suspects[n].swaps, edit effects[at][n])
-            }
-          })
+  effects
+}
+
+// What's the same for every pattern.
+type Lineup {
+  layout: Layout,
+  cards: List<Size>,   // each suspect's position in the deck
+  numbers: List<u16>,  // for each card, its number among the suspects from 1, or 0
+  pool_size: Size,
+}
+
+fn Lineup.new(layout: Layout, deck: [Card], suspects: [Suspect]) -> Lineup {
+  var numbers = List.filled(deck.size, u16(0))
+  for n, suspect in suspects { numbers[suspect.index] = u16(n + 1) }
+
+  run = layout.choices(0).1
+  keeps_to_columns = suspects.all(suspect => suspect.swaps.all(swap => {
+    deck[suspect.index][swap.square] is some(held) and held / run == swap.symbol / run
+  }))
+
+  pool_size = if keeps_to_columns { run } else { layout.symbol_count }
+  Lineup { layout, cards: suspects.map(suspect => suspect.index), numbers, pool_size }
+}
+
+// What every core needs to try the swaps on one pattern.
+type Trial { deck: SlicedDeck, shapes: List<Shapes>, scorer: Scorer }
+
+fn Trial.new(layout: Layout, deck: [Card], pattern: Pattern, suspects: [Suspect]) -> Trial {
+  var scorer = Scorer.new(pattern, layout.grid.size())
+  for suspect in suspects { scorer.add(deck[suspect.index], suspect.swaps) }
+  Trial {
+    deck: SlicedDeck.new(layout, deck, pattern),
+    shapes: suspects.map(suspect => shapes_on(deck[suspect.index], pattern)),
+    scorer,
+  }
+}
+
+fn run_team(lineup: Lineup, trials: [Trial], run: Games, team: games.Team) -> List<Scores> {
+  symbol_count = lineup.layout.symbol_count
+  pieces = piece_count(symbol_count)
+  var logs = trials.map(trial => Logs.new(trial.scorer, lineup.cards.size, pieces))
+  var bench = Bench { block: Block.new(symbol_count), scratch: Scratch.new() }
+  var turns = Turns.new(), chances = Chances.new(symbol_count, lineup.pool_size)
+  var standings = List.filled(pieces, [no_standing; block_size])
+  var winners = CardSet.new(lineup.numbers.size)
+  var played = List<u16>(), lengths = List<u16>(), counts = List<u16>(), sole = List<(u16, u16)>()
+  run.each_batch(team, symbol_count, batch => {
+    turns.read(batch)
+    for at, trial in trials {
+      (played, lengths, counts, sole) = ([], [], [], [])
+      for game in 0..batch.size {
+        played.push(u16(game))
+        lengths.push(u16(trial.deck.play(batch.order(game)[..symbol_count], edit winners)))
+        counts.push(u16(winners.size()))
+        if counts[game] > 1 { continue }
+        winners.each(card => {
+          if lineup.numbers[card] > 0 { sole.push((u16(game), lineup.numbers[card] - 1)) }
         })
-
-        for n, edit log in logs {
-          log.score(pattern, suspect_cards[n], suspects[n].swaps, edit effects[at][n])
-        }
       }
-    },
-    (edit effects, take later) => {
-      for at, more in later { add_effects(edit effects[at], more) }
-    },
-  )
+
+      turns.write_standings(batch, played, lengths, counts, edit standings)
+      bench.block.read(standings)
+      chances.read(bench.block)
+      logs[at].add_close_games(trial, chances, standings, edit bench)
+
+      // If a suspect won alone, the others play on without it.
+      (played, lengths, counts) = ([], [], [])
+      for (game, n) in sole {
+        order = batch.order(game)[..symbol_count]
+        played.push(game)
+        lengths.push(u16(trial.deck.play(order, edit winners, sits_out: lineup.cards[n])))
+        counts.push(u16(winners.size() + 1))
+      }
+
+      turns.write_standings(batch, played, lengths, counts, edit standings)
+      for replay, (_, n) in sole { logs[at].add(trial.scorer, n, standings, replay, edit bench) }
+    }
+  })
+
+  var scores = List<Scores>()
+  for at, edit log in logs {
+    for n in 0..lineup.cards.size { log.score(trials[at].scorer, n, edit bench) }
+    scores.push(log.scores)
+  }
+
+  scores
 }
 
-fn add_effects(edit totals: Effects, more: Effects) {
-  for n, effects in more {
-    for at, effect in effects {
-      totals[n][at].ties_ended += effect.ties_ended
-      totals[n][at].ties_made += effect.ties_made
-    }
+// Room to score a log in.
+type Bench { block: Block, scratch: Scratch }
+
+// For one pattern, each suspect's close games that haven't been scored yet, and its scores so far.
+type Logs {
+  sizes: List<Size>,
+  standings: List<Pieces>,  // for each suspect in turn
+  scores: Scores,
+}
+
+fn Logs.new(scorer: Scorer, suspect_count: Size, pieces: Size) -> Logs {
+  Logs {
+    sizes: List.filled(suspect_count, 0),
+    standings: List.filled(suspect_count * pieces, [u32(0); block_size]),
+    scores: Scores.new(scorer),
   }
 }
 
-const half = row_size / 2
-const capacity = 64 * half
+// Scores one suspect's games, and forgets them.
+fn Logs.score(edit self, scorer: Scorer, n: Size, edit bench: Bench) {
+  hint.no_inline()
 
-// One card's close games, each cut off at the call on which some other card wins.
-type CloseGames {
-  size: Size = 0,
-  // For each symbol, the first half of the row has the games that called it before their last call.
-  // The second half has those that called it last.
-  called: List<Words>,
-  rivals_tie: [u64; half] = [0; half],  // the games in which several other cards win
+  if @sizes[n] == 0 { return }
+  edit log = @standings.chunk(n, @standings.size / @sizes.size)
+  for edit pieces in log { pieces[@sizes[n]..].fill(no_standing) }
+  bench.block.read(log)
+  scorer.score(n, bench.block, edit bench.scratch, edit @scores)
+  @sizes[n] = 0
 }
 
-fn CloseGames.new(symbol_count: Size) -> CloseGames {
-  CloseGames { called: List.filled(symbol_count, no_bits) }
-}
-
-inline fn CloseGames.add(edit self, calls: [Symbol], rivals: Int) {
-  require @size < capacity, calls.size > 0
-
-  word = @size / 64
-  bit = u64(1) << (@size % 64)
-  for symbol in calls[..calls.size - 1] { @called[symbol][word] |= bit }
-  @called[calls[calls.size - 1]][half + word] |= bit
-  if rivals > 1 { @rivals_tie[word] |= bit }
-  @size += 1
-}
-
-// Adds what each swap does in these games to its effect, and then forgets the games.
-simd fn CloseGames.score(
+inline fn Logs.add(
   edit self,
-  pattern: Pattern,
-  card: Card,
-  swaps: [Swap],
-  edit effects: [Effect],
+  scorer: Scorer,
+  n: Size,
+  standings: [Pieces],
+  game: Size,
+  edit bench: Bench,
 ) {
-  // From here on, the second half of a row has the games that called its symbol at all.
-  for edit row in @called {
-    for k in 0..half { row[half + k] |= row[k] }
+  if @sizes[n] == block_size { @score(scorer, n, edit bench) }
+  size = @sizes[n]
+  for piece, edit pieces in @standings.chunk(n, standings.size) {
+    pieces[size] = standings[piece][game]
   }
 
-  var marks = card.map(held => if held is some(symbol) { @called[symbol] } else { all_bits })
-  var homes = List<Square?>.filled(@called.size, none)
-  for square, held in card {
-    if held is some(symbol) { homes[symbol] = square }
-  }
-
-  before = tied_games(pattern, marks, @rivals_tie)
-  for at, swap in swaps {
-    home = homes[swap.symbol]
-    displaced = copy marks[swap.square]
-    if home is some(other) { marks[other] = displaced }
-    marks[swap.square] = @called[swap.symbol]
-
-    after = tied_games(pattern, marks, @rivals_tie)
-    var ended = 0, made = 0
-    for k in 0..half {
-      ended += (before[k] & ~after[k]).count_ones()
-      made += (after[k] & ~before[k]).count_ones()
-    }
-
-    effects[at].ties_ended += ended
-    effects[at].ties_made += made
-
-    if home is some(other) { marks[other] = @called[swap.symbol] }
-    marks[swap.square] = displaced
-  }
-
-  @called.fill(no_bits)
-  @rivals_tie = [0; half]
-  @size = 0
+  @sizes[n] += 1
 }
 
-// A card that wins before the last call wins alone. Otherwise the game is tied if the card wins on
-// that call, or if its rivals tie anyway.
-inline fn tied_games(pattern: Pattern, marks: [Words], rivals_tie: [u64; half]) -> [u64; half] {
-  var won = no_bits
-  for shape in pattern.shapes {
-    var full = all_bits
-    for square in shape { full = both(full, marks[square]) }
-    won = either(won, full)
-  }
+simd fn Logs.add_close_games(
+  edit self,
+  trial: Trial,
+  chances: Chances,
+  standings: [Pieces],
+  edit bench: Bench,
+) {
+  for n, shapes in trial.shapes {
+    var close = no_games, counts = no_games, count: u32 = 0
+    chances.close_games(shapes, edit close)
+    for k in 0..lanes { counts[k] = u32(close[k].count_ones()) }
+    for k in 0..lanes { count += counts[k] }
+    if @sizes[n] + count > block_size { @score(trial.scorer, n, edit bench) }
 
-  var tied = [u64(0); half]
-  for k in 0..half { tied[k] = ~won[k] & (won[half + k] | rivals_tie[k]) }
-  tied
+    // The usual sizes get loops of their own, which are unrolled.
+    edit log = @standings.chunk(n, standings.size)
+    match standings.size {
+      2 => copy_games(close, standings[..2], edit log[..2], @sizes[n])
+      3 => copy_games(close, standings[..3], edit log[..3], @sizes[n])
+      else => copy_games(close, standings, edit log, @sizes[n])
+    }
+
+    @sizes[n] += count
+  }
+}
+
+// Takes the first four games of every lane at once, so that one loop usually copies them all.
+inline fn copy_games(which: Row, from: [Pieces], edit to: [Pieces], first: Size) {
+  require to.size == from.size
+
+  var left = no_games, size = first, found = [u32(0); 4 * lanes]
+  for k in 0..lanes { left[k] = which[k] }
+  loop {
+    var has_game: u64 = 0
+    for round in 0..4 {
+      has_game |= u64(masks.bitmask_x16(k => left[k] != 0)) << (lanes * round)
+      for k in 0..lanes {
+        found[lanes * round + k] = u32(lanes * ((left[k] -% 1) & ~left[k]).count_ones() + k)
+      }
+
+      for k in 0..lanes { left[k] &= left[k] -% 1 }
+    }
+
+    while has_game != 0 {
+      game = found[has_game.trailing_zeros()]
+      for piece in 0..from.size { to[piece][size] = from[piece][game] }
+      size += 1
+      has_game = masks.clear_first_set_bit(has_game)
+    }
+
+    if masks.bitmask_x16(k => left[k] != 0) == 0 { break }
+  }
 }

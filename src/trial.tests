@@ -1,5 +1,5 @@
 import ./games { Practice }
-import ./helpers { Style, pattern_on, plain_game }
+import ./helpers { Style, pattern_on, plain_game, plain_orders }
 import ./patterns { Standard }
 
 // The plain version makes the swap, and plays every game again.
@@ -13,13 +13,11 @@ fn plain_effect(
 ) -> Effect {
   var changed = copy deck, effect = Effect {}
   changed[index] = cards.swapped(deck[index], swap)
-  for part in 0..games.parts {
-    run.each_order(part, layout.symbol_count, calls => {
-      was_tied = plain_game(deck, pattern, calls).1.size > 1
-      is_tied = plain_game(changed, pattern, calls).1.size > 1
-      if was_tied and not is_tied { effect.ties_ended += 1 }
-      if is_tied and not was_tied { effect.ties_made += 1 }
-    })
+  for calls in plain_orders(run, layout.symbol_count) {
+    was_tied = plain_game(deck, pattern, calls).1.size > 1
+    is_tied = plain_game(changed, pattern, calls).1.size > 1
+    if was_tied and not is_tied { effect.ties_ended += 1 }
+    if is_tied and not was_tied { effect.ties_made += 1 }
   }
 
   effect
@@ -31,15 +29,23 @@ fn expect_plain_effects(
   players: cards.Count,
   count: Size,
   seed: Int,
+  keeps_to_layout: Bool = false,
+  swap_count: Size = 3,
 ) {
   var practice = Practice.new(seed), rng = practice.rng()
   deck = cards.deal(layout, players, edit rng).cards
   wanted = standards.map(standard => pattern_on(layout, standard))
   squares = layout.grid.filled_squares()
   suspects = [players - 1, 0].map(index => {
-    swaps = List.filled_by(3, _ => Swap {
-      square: squares[rng.below(squares.size)],
-      symbol: Symbol(rng.below(layout.symbol_count)),
+    swaps = List.filled_by(swap_count, _ => {
+      square = squares[rng.below(squares.size)]
+      (first, choices) = if keeps_to_layout {
+        layout.choices(square)
+      } else {
+        (0, layout.symbol_count)
+      }
+
+      Swap { square, symbol: cards.Symbol(first + rng.below(choices)) }
     })
 
     Suspect { index, swaps }
@@ -63,8 +69,9 @@ test "a swap's effect is what replaying the games gives" (
   second: Standard,
   players: Players,
   seed: Int,
+  keeps_to_layout: Bool,
 ) {
-  expect_plain_effects(style.layout, [first, second], players, 40, seed)
+  expect_plain_effects(style.layout, [first, second], players, 40, seed, keeps_to_layout)
 }
 
 test "that holds when a card has more close games than are scored at once" {
@@ -73,4 +80,14 @@ test "that holds when a card has more close games than are scored at once" {
 
 test "and when the deck needs more than one word" {
   expect_plain_effects(Style.pictures.layout, [:four_corners], 70, 400, 1)
+}
+
+test "and for many swaps that keep to their columns, which lets more games be passed over" {
+  layout = each(Style.wide, :numbers).layout
+  expect_plain_effects(layout, [:line], 3, 100, 1, keeps_to_layout: true, swap_count: 35)
+}
+
+test "and when a standing fills its pieces, or just spills over" {
+  symbol_count = each(25, 26, 56, 57, 87, 88, 300)
+  expect_plain_effects(Layout { ..Style.crowded.layout, symbol_count }, [:line], 3, 100, 1)
 }

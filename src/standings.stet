@@ -1,0 +1,165 @@
+// How games stood when a card's rivals finished, which is all that it takes to try a swap on them.
+//
+// A game's standing is a string of bits, cut into pieces of 32. It begins with a bit for each
+// symbol, which is set if that was called before the last call. It ends with the last call's number
+// and two bits about the winners. Standings are copied about in that form, and are then turned on
+// their side, 512 at a time, so that there's a row of bits for each symbol.
+import masks
+import ./cards { Count, Symbol }
+import ./games { Batch }
+
+pub const block_size = games.max_batch
+pub const lanes = 16
+
+// A bit for each game of a block. Game `16 * bit + lane` has that bit of that lane.
+pub type Row = [u32; lanes]
+
+pub const no_games: Row = [0; lanes]
+pub const all_games: Row = [u32.max_value(); lanes]
+
+// One piece of the standing of each game of a block.
+pub type Pieces = [u32; block_size]
+
+// In a place that has no game, every card won before the last call, whatever is swapped.
+pub const no_standing = u32.max_value()
+
+fn call_bits(symbol_count: Count) -> Size { (symbol_count - 1).bit_width() }
+
+pub fn piece_count(symbol_count: Count) -> Size {
+  (symbol_count + call_bits(symbol_count) + 2).ceil_div(32)
+}
+
+// For each game of a batch, how many calls came before each symbol's.
+pub type Turns { turns: List<u16> = [] }
+
+pub fn Turns.new() -> Turns { Turns {} }
+
+pub fn Turns.read(edit self, batch: Batch) {
+  stride = 32 * piece_count(batch.symbol_count)
+  @turns.grow_to(max(@turns.size, batch.size * stride), u16.max_value())
+  for game in 0..batch.size {
+    edit turns = @turns.chunk(game, stride)[..batch.symbol_count + 1]
+    for turn, symbol in batch.order(game)[..batch.symbol_count] { turns[symbol] = u16(turn) }
+  }
+}
+
+// Writes the standings of some games, given the calls that each took and how many cards won it.
+pub simd fn Turns.write_standings(
+  self,
+  batch: Batch,
+  which: [u16],
+  lengths: [u16],
+  winner_counts: [u16],
+  edit standings: [Pieces],
+) {
+  require which.size <= block_size, lengths.size == which.size, winner_counts.size == which.size
+
+  stride = 32 * standings.size
+  for piece, edit pieces in standings {
+    for at, game in which {
+      turns = @turns[game * stride + 32 * piece..][..32]
+      last_turn = lengths[at] - 1
+      pieces[at] = masks.bitmask_x32(k => turns[k] < last_turn)
+    }
+
+    pieces[which.size..].fill(no_standing)
+  }
+
+  edit endings = standings[standings.size - 1]
+  shift = 30 - call_bits(batch.symbol_count)
+  for at, game in which {
+    endings[at] |= u32(batch.order(game)[lengths[at] - 1]) << shift
+  }
+
+  for at, count in winner_counts {
+    endings[at] |= u32(Int(count > 1)) << 30 | u32(Int(count > 2)) << 31
+  }
+}
+
+// A block of standings, turned on its side.
+pub type Block {
+  symbol_count: Count,
+  pub readonly before: List<Row>,  // for each symbol, the games that called it before their last
+  pub readonly last: List<Row>,    // and those that called it last
+}
+
+pub fn Block.new(symbol_count: Count) -> Block {
+  rows = List.filled(32 * piece_count(symbol_count), no_games)
+  Block { symbol_count, before: rows, last: rows }
+}
+
+pub inline fn Block.over_one_winner(self) -> Row { @before[@before.size - 2] }
+
+pub inline fn Block.over_two_winners(self) -> Row { @before[@before.size - 1] }
+
+pub simd fn Block.read(edit self, standings: [Pieces]) {
+  for piece, pieces in standings { transpose(pieces, edit @before.chunk(piece, 32)) }
+
+  // Each bit of the last call's number splits the games in two, starting from its highest.
+  bits = call_bits(@symbol_count)
+  number = @before[@before.size - 2 - bits..][..bits]
+  for first in 0..@symbol_count by 8 {
+    var rows = [all_games; 8]
+    for bit in 3..bits {
+      flip = if (first >> bit) & 1 == 1 { 0 } else { u32.max_value() }
+      for k in 0..lanes { rows[0][k] &= number[bit][k] ^ flip }
+    }
+
+    for bit in 0..3 {
+      var is_set = no_games
+      if bit < bits {
+        for k in 0..lanes { is_set[k] = number[bit][k] }
+      }
+
+      for low in 0..4 {
+        if low < 1 << bit {
+          for k in 0..lanes { rows[low + (1 << bit)][k] = rows[low][k] & is_set[k] }
+          for k in 0..lanes { rows[low][k] &= ~is_set[k] }
+        }
+      }
+    }
+
+    edit last = @last[first..first + 8]
+    for row in 0..8 {
+      for k in 0..lanes { last[row][k] = rows[row][k] }
+    }
+  }
+}
+
+// Each lane is a square of 32 by 32 bits. Its quarters are traded across the diagonal, then theirs.
+inline fn transpose(pieces: Pieces, edit turned: [Row]) {
+  require turned.size == 32
+
+  for half in 0..2 {
+    var rows = [no_games; 16]
+    for row in 0..16 {
+      for k in 0..lanes {
+        (near, far) = (pieces[lanes * row + k], pieces[lanes * (row + 16) + k])
+        rows[row][k] = if half == 0 {
+          near & 0xffff | far <<% 16
+        } else {
+          near >> 16 | far & 0xffff_0000
+        }
+      }
+    }
+
+    trade<8>(edit rows, 0x00ff_00ff)
+    trade<4>(edit rows, 0x0f0f_0f0f)
+    trade<2>(edit rows, 0x3333_3333)
+    trade<1>(edit rows, 0x5555_5555)
+    for row in 0..16 {
+      for k in 0..lanes { turned[16 * half + row][k] = rows[row][k] }
+    }
+  }
+}
+
+inline fn trade<side>(edit rows: [Row; 16], low: u32) {
+  for pair in 0..8 {
+    row = pair / side * 2 * side + pair % side
+    for k in 0..lanes {
+      (near, far) = (rows[row][k], rows[row + side][k])
+      rows[row][k] = (near & low) | ((far <<% side) & ~low)
+      rows[row + side][k] = ((near >> side) & low) | (far & ~low)
+    }
+  }
+}
