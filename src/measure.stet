@@ -1,7 +1,8 @@
 // Plays many games, on all cores, and counts how they end.
 import parallel
 import ./cards { Card, Layout }
-import ./engine { CardSet, SlicedDeck }
+import ./engine { SlicedDeck, whole_batch }
+import ./finishes { Finishes }
 import ./games { Games }
 import ./patterns { Pattern }
 
@@ -30,13 +31,12 @@ pub fn measure(layout: Layout, deck: [Card], patterns: [Pattern], run: Games) ->
     games.teams,
     patterns.map(_ => empty),
     (edit tallies, team) => {
-      var winners = CardSet.new(deck.size)
+      var finishes = Finishes.new(deck.size)
       run.each_batch(team, layout.symbol_count, batch => {
+        entries = whole_batch(batch)
         for at, edit tally in tallies {
-          for game in 0..batch.size {
-            length = sliced[at].play(batch.order(game)[..layout.symbol_count], edit winners)
-            tally.record(length, winners)
-          }
+          sliced[at].play(batch, entries, edit finishes)
+          tally.record(finishes, batch.size)
         }
       })
     },
@@ -46,15 +46,17 @@ pub fn measure(layout: Layout, deck: [Card], patterns: [Pattern], run: Games) ->
   )
 }
 
-fn Tally.record(edit self, length: Size, winners: CardSet) {
-  tie = Int(winners.size() > 1)
-  @games += 1
-  @ties += tie
-  @by_length[length] += 1
-  winners.each(card => {
-    @wins_by_card[card] += 1
-    @ties_by_card[card] += tie
-  })
+fn Tally.record(edit self, finishes: Finishes, count: Size) {
+  @games += count
+  for game in 0..count {
+    tie = Int(finishes.winner_counts[game] > 1)
+    @ties += tie
+    @by_length[finishes.lengths[game]] += 1
+    finishes.each_winner(game, card => {
+      @wins_by_card[card] += 1
+      @ties_by_card[card] += tie
+    })
+  }
 }
 
 fn Tally.add(edit self, other: Tally) {

@@ -6,6 +6,8 @@
 // their side, 512 at a time, so that there's a row of bits for each symbol.
 import masks
 import ./cards { Count, Symbol }
+import ./engine { Entry }
+import ./finishes { Finishes }
 import ./games { Batch }
 
 pub const block_size = games.max_batch
@@ -43,36 +45,33 @@ pub fn Turns.read(edit self, batch: Batch) {
   }
 }
 
-// Writes the standings of some games, given the calls that each took and how many cards won it.
+// Writes the standings of games that have been played. A card that sat out counts as a winner.
 pub simd fn Turns.write_standings(
   self,
   batch: Batch,
-  which: [u16],
-  lengths: [u16],
-  winner_counts: [u16],
+  entries: [Entry],
+  finishes: Finishes,
   edit standings: [Pieces],
 ) {
-  require which.size <= block_size, lengths.size == which.size, winner_counts.size == which.size
+  require entries.size <= block_size
 
   stride = 32 * standings.size
   for piece, edit pieces in standings {
-    for at, game in which {
-      turns = @turns[game * stride + 32 * piece..][..32]
-      last_turn = lengths[at] - 1
+    for at, entry in entries {
+      turns = @turns[entry.game * stride + 32 * piece..][..32]
+      last_turn = finishes.lengths[at] - 1
       pieces[at] = masks.bitmask_x32(k => turns[k] < last_turn)
     }
 
-    pieces[which.size..].fill(no_standing)
+    pieces[entries.size..].fill(no_standing)
   }
 
   edit endings = standings[standings.size - 1]
   shift = 30 - call_bits(batch.symbol_count)
-  for at, game in which {
-    endings[at] |= u32(batch.order(game)[lengths[at] - 1]) << shift
-  }
-
-  for at, count in winner_counts {
-    endings[at] |= u32(Int(count > 1)) << 30 | u32(Int(count > 2)) << 31
+  for at, entry in entries {
+    winners = finishes.winner_counts[at] + Int(entry.sits_out > 0)
+    endings[at] |= u32(batch.order(entry.game)[finishes.lengths[at] - 1]) << shift
+      | u32(Int(winners > 1)) << 30 | u32(Int(winners > 2)) << 31
   }
 }
 

@@ -8,7 +8,8 @@ import masks
 import parallel
 import ./cards { Card, Layout, Swap }
 import ./chances { Chances, Shapes, shapes_on }
-import ./engine { CardSet, SlicedDeck }
+import ./engine { Entry, SlicedDeck, whole_batch }
+import ./finishes { Finishes }
 import ./games { Batch, Games }
 import ./patterns { Pattern }
 import ./scoring { Effect, Scorer, Scores, Scratch }
@@ -58,7 +59,7 @@ pub fn try_swaps(
 // What's the same for every pattern.
 type Lineup {
   layout: Layout,
-  cards: List<Size>,   // each suspect's position in the deck
+  suspect_count: Size,
   numbers: List<u16>,  // for each card, its number among the suspects from 1, or 0
   pool_size: Size,
 }
@@ -73,7 +74,26 @@ fn Lineup.new(layout: Layout, deck: [Card], suspects: [Suspect]) -> Lineup {
   }))
 
   pool_size = if keeps_to_columns { run } else { layout.symbol_count }
-  Lineup { layout, cards: suspects.map(suspect => suspect.index), numbers, pool_size }
+  Lineup { layout, suspect_count: suspects.size, numbers, pool_size }
+}
+
+// Lists the games that a suspect won alone, and returns how many there are.
+fn Lineup.find_sole_winners(
+  self,
+  finishes: Finishes,
+  game_count: Size,
+  edit sole: [Entry; block_size],
+) -> Size {
+  require game_count <= block_size
+
+  var count: Size = 0
+  for game in 0..game_count {
+    number = @numbers[finishes.first_winners[game]]
+    sole[count] = Entry { game: u16(game), sits_out: number }
+    count += Int((number > 0) & (finishes.winner_counts[game] == 1))
+  }
+
+  count
 }
 
 // What every core needs to try the swaps on one pattern.
@@ -83,7 +103,7 @@ fn Trial.new(layout: Layout, deck: [Card], pattern: Pattern, suspects: [Suspect]
   var scorer = Scorer.new(pattern, layout.grid.size())
   for suspect in suspects { scorer.add(deck[suspect.index], suspect.swaps) }
   Trial {
-    deck: SlicedDeck.new(layout, deck, pattern),
+    deck: SlicedDeck.new(layout, deck, pattern, suspects.map(suspect => suspect.index)),
     shapes: suspects.map(suspect => shapes_on(deck[suspect.index], pattern)),
     scorer,
   }
@@ -92,48 +112,35 @@ fn Trial.new(layout: Layout, deck: [Card], pattern: Pattern, suspects: [Suspect]
 fn run_team(lineup: Lineup, trials: [Trial], run: Games, team: games.Team) -> List<Scores> {
   symbol_count = lineup.layout.symbol_count
   pieces = piece_count(symbol_count)
-  var logs = trials.map(trial => Logs.new(trial.scorer, lineup.cards.size, pieces))
+  var logs = trials.map(trial => Logs.new(trial.scorer, lineup.suspect_count, pieces))
   var bench = Bench { block: Block.new(symbol_count), scratch: Scratch.new() }
   var turns = Turns.new(), chances = Chances.new(symbol_count, lineup.pool_size)
   var standings = List.filled(pieces, [no_standing; block_size])
-  var winners = CardSet.new(lineup.numbers.size)
-  var played = List<u16>(), lengths = List<u16>(), counts = List<u16>(), sole = List<(u16, u16)>()
+  var finishes = Finishes.new(lineup.numbers.size), sole = [Entry { game: 0 }; block_size]
   run.each_batch(team, symbol_count, batch => {
+    entries = whole_batch(batch)
     turns.read(batch)
     for at, trial in trials {
-      (played, lengths, counts, sole) = ([], [], [], [])
-      for game in 0..batch.size {
-        played.push(u16(game))
-        lengths.push(u16(trial.deck.play(batch.order(game)[..symbol_count], edit winners)))
-        counts.push(u16(winners.size()))
-        if counts[game] > 1 { continue }
-        winners.each(card => {
-          if lineup.numbers[card] > 0 { sole.push((u16(game), lineup.numbers[card] - 1)) }
-        })
-      }
-
-      turns.write_standings(batch, played, lengths, counts, edit standings)
+      trial.deck.play(batch, entries, edit finishes)
+      turns.write_standings(batch, entries, finishes, edit standings)
       bench.block.read(standings)
       chances.read(bench.block)
       logs[at].add_close_games(trial, chances, standings, edit bench)
 
       // If a suspect won alone, the others play on without it.
-      (played, lengths, counts) = ([], [], [])
-      for (game, n) in sole {
-        order = batch.order(game)[..symbol_count]
-        played.push(game)
-        lengths.push(u16(trial.deck.play(order, edit winners, sits_out: lineup.cards[n])))
-        counts.push(u16(winners.size() + 1))
+      sole_count = lineup.find_sole_winners(finishes, batch.size, edit sole)
+      replays = sole[..sole_count]
+      trial.deck.play(batch, replays, edit finishes)
+      turns.write_standings(batch, replays, finishes, edit standings)
+      for replay, entry in replays {
+        logs[at].add(trial.scorer, entry.sits_out - 1, standings, replay, edit bench)
       }
-
-      turns.write_standings(batch, played, lengths, counts, edit standings)
-      for replay, (_, n) in sole { logs[at].add(trial.scorer, n, standings, replay, edit bench) }
     }
   })
 
   var scores = List<Scores>()
   for at, edit log in logs {
-    for n in 0..lineup.cards.size { log.score(trials[at].scorer, n, edit bench) }
+    for n in 0..lineup.suspect_count { log.score(trials[at].scorer, n, edit bench) }
     scores.push(log.scores)
   }
 
