@@ -5,10 +5,13 @@
 // be called, so a game can be played backward. It starts with everything called and takes the calls
 // back, and each one rules out the cards that needed it. The last cards left are the winners. That
 // needs no pass over the shapes after each call, and the state stays in vector registers.
-import ./cards { Card, Count, Layout, Symbol }
+//
+// A short game has too many calls to take back, so it's played forward, by counting marks.
+import masks
+import ./cards { Card, Count, Grid, Layout, Symbol }
 import ./finishes { Finishes }
 import ./games { Batch }
-import ./patterns { Pattern }
+import ./patterns { Pattern, Shape }
 import ./shuffler { padded_size }
 
 const row_size = 8
@@ -18,6 +21,7 @@ const row_bits = 64 * row_size
 type Row = [u64; row_size]
 
 const no_bits: Row = [0; row_size]
+const all_bits: Row = [u64.max_value(); row_size]
 
 // With more rows than this, a group's state wouldn't fit the registers, nor its words the cache.
 const max_width = 5
@@ -25,9 +29,11 @@ const max_width = 5
 // Rows that are played together. Their bits go through the deck once for each shape, with no gaps.
 type Group {
   width: Size,
-  needed_by: List<Row>,  // for each symbol, and then for the padding
-  in_play: List<Row>,    // for the whole deck, and then with each of the benched cards left out
-  cards: List<u16>,      // whose each bit is
+  needed_by: List<Row>,    // for each symbol, and then for the padding
+  absent: List<Row>,       // the unused bits, and then those with each of the benched cards
+  cards: List<u16>,        // whose each bit is
+  head_starts: List<Row>,  // for playing forward, or empty: each bit of each count in turn
+  is_first: Bool,
 }
 
 // A deck that's been turned on its side for one pattern.
@@ -43,12 +49,35 @@ pub fn SlicedDeck.new(
   bit_count = pattern.shapes.size * deck.size
   rows = bit_count.ceil_div(row_bits)
   group_bits = row_bits * rows.ceil_div(rows.ceil_div(max_width))
+  is_short = ends_early(layout, deck.size, pattern)
   groups = List.filled_by(bit_count.ceil_div(group_bits), at => {
     first = at * group_bits
-    Group.new(layout, deck, pattern, benched, first, min(group_bits, bit_count - first))
+    Group.new(layout, deck, pattern, benched, is_short, first, min(group_bits, bit_count - first))
   })
 
   SlicedDeck { symbol_count: layout.symbol_count, groups }
+}
+
+const max_counted = 8
+
+fn symbols_in(shape: Shape, grid: Grid) -> Int { shape.count(square => not grid.is_free(square)) }
+
+// Counting a call takes more work than taking one back, so it pays if games usually end within two
+// fifths of the calls. This only decides the speed.
+fn ends_early(layout: Layout, deck_size: Size, pattern: Pattern) -> Bool {
+  var expected_wins = 0.0
+  for shape in pattern.shapes {
+    size = symbols_in(shape, layout.grid)
+    if size > max_counted { return false }
+    var chance = 1.0
+    for taken in 0..size {
+      chance *= F64(max(0, layout.symbol_count * 2 / 5 - taken)) / F64(layout.symbol_count - taken)
+    }
+
+    expected_wins += chance * F64(deck_size)
+  }
+
+  expected_wins >= 1.0
 }
 
 fn Group.new(
@@ -56,29 +85,41 @@ fn Group.new(
   deck: [Card],
   pattern: Pattern,
   benched: [Size],
+  is_short: Bool,
   first_bit: Size,
   bit_count: Size,
 ) -> Group {
   width = bit_count.ceil_div(row_bits)
   var needed_by = List.filled((layout.symbol_count + 1) * width, no_bits)
-  var everyone = List.filled(width, no_bits), cards = List<u16>()
-  for bit in 0..bit_count {
-    (shape, index) = ((first_bit + bit) / deck.size, (first_bit + bit) % deck.size)
-    cards.push(u16(index))
-    flip(edit everyone, bit)
-    for square in pattern.shapes[shape] {
-      if deck[index][square] is some(symbol) { flip(edit needed_by.chunk(symbol, width), bit) }
+  var unused = List.filled(width, all_bits), cards = List.filled(width * row_bits, u16(0))
+  var head_starts = List.filled(if is_short { 3 * width } else { 0 }, no_bits), bit: Size = 0
+  while bit < bit_count {
+    shape = pattern.shapes[(first_bit + bit) / deck.size]
+    first_card = (first_bit + bit) % deck.size
+    head_start = if is_short { max_counted - symbols_in(shape, layout.grid) } else { 0 }
+    for at, card in deck[first_card..].first_items(bit_count - bit) {
+      cards[bit] = u16(first_card + at)
+      flip(edit unused, bit)
+      for square in shape {
+        if card[square] is some(symbol) { flip(edit needed_by.chunk(symbol, width), bit) }
+      }
+
+      for place in 0..3 {
+        if (head_start >> place) & 1 == 1 { flip(edit head_starts.chunk(place, width), bit) }
+      }
+
+      bit += 1
     }
   }
 
-  var in_play = everyone.repeat(1 + benched.size)
+  var absent = unused.repeat(1 + benched.size)
   for at, index in benched {
-    for bit in (index - first_bit).floor_mod(deck.size)..bit_count by deck.size {
-      flip(edit in_play.chunk(1 + at, width), bit)
+    for own in (index - first_bit).floor_mod(deck.size)..bit_count by deck.size {
+      flip(edit absent.chunk(1 + at, width), own)
     }
   }
 
-  Group { width, needed_by, in_play, cards }
+  Group { width, needed_by, absent, cards, head_starts, is_first: first_bit == 0 }
 }
 
 inline fn flip(edit rows: [Row], bit: Size) {
@@ -92,7 +133,18 @@ pub fn whole_batch(batch: Batch) -> List<Entry> {
   List.filled_by(batch.size, game => Entry { game: u16(game) })
 }
 
-// Finds how each entry's game ends.
+// Entries are played this many at a time, so that their leaders stay in the cache.
+const heat_size = 32
+
+// How a group did in each game of a heat. Reading this afterward keeps the branches on how many
+// cards won out of the loop that plays.
+type Leaders<width> {
+  lengths: [Int; heat_size],
+  words: [u64; heat_size],  // which words have any winners
+  losers: [[Row; width]; heat_size],
+}
+
+// Finds how each entry's game ends. Some card has to be left in play.
 pub fn SlicedDeck.play(self, batch: Batch, entries: [Entry], edit finishes: Finishes) {
   require batch.symbol_count == @symbol_count
 
@@ -108,60 +160,191 @@ pub fn SlicedDeck.play(self, batch: Batch, entries: [Entry], edit finishes: Fini
   }
 }
 
-simd fn Group.play<width>(self, batch: Batch, entries: [Entry], edit finishes: Finishes) {
-  require @needed_by.size == (batch.symbol_count + 1) * width
+fn Group.play<width>(self, batch: Batch, entries: [Entry], edit finishes: Finishes) {
+  require entries.size <= games.max_batch
 
-  var states = [[no_bits; width]; 4]
-  needed_by = @needed_by[..]
-  stride = padded_size(batch.symbol_count)
-  for at, entry in entries {
-    calls = batch.calls[Int(entry.game) * stride..][..stride]
-    in_play = @in_play[Int(entry.sits_out) * width..][..width]
-    var complete = [no_bits; width], sooner = [no_bits; width], length = calls.size
-    for row in 0..width {
-      for k in 0..row_size { sooner[row][k] = in_play[row][k] }
+  var leaders = Leaders {
+    lengths: [0; heat_size],
+    words: [0; heat_size],
+    losers: [[no_bits; width]; heat_size],
+  }
+
+  for first in 0..entries.size by heat_size {
+    heat = entries[first..].first_items(heat_size)
+    to_beat = finishes.lengths[first..first + heat.size]
+    if @head_starts.is_empty() {
+      play_backward(@needed_by, @absent, batch, heat, to_beat, edit leaders)
+    } else {
+      play_forward(@needed_by, @absent, @head_starts, batch, heat, to_beat, edit leaders)
     }
 
-    // Calls go back four at a time, until that's too far.
+    leaders.report(@cards, @is_first, first, heat.size, edit finishes)
+  }
+}
+
+// A game that can't match the calls to beat is left with no winners.
+simd fn play_backward<width>(
+  needed_by: [Row],
+  absent: [Row],
+  batch: Batch,
+  heat: [Entry],
+  to_beat: [u16],
+  edit leaders: Leaders<width>,
+) {
+  require needed_by.size == (batch.symbol_count + 1) * width
+  require heat.size <= heat_size, to_beat.size == heat.size
+
+  for at, entry in heat {
+    calls = batch.order(entry.game)
+    var ruled_out = [no_bits; width], sooner = [no_bits; width], length = calls.size
+    load(edit sooner, absent, entry.sits_out)
     loop {
-      assign(edit complete, sooner)
+      assign(edit ruled_out, sooner)
       if length < 4 { panic("a shape needs some call") }
-      for back in 1..=4 { take_back(edit sooner, needed_by, calls[length - back]) }
-      if not has_any(sooner) { break }
+      for k in 0..4 { take_back(edit sooner, needed_by, calls[length - 4 + k]) }
+      if not has_any_left(sooner) { break }
       length -= 4
     }
 
-    if length - 3 > finishes.lengths[at] { continue }
-
-    // No branch could guess which of the four it was.
-    var too_many = 0
-    assign(edit states[0], complete)
-    for back in 1..4 {
-      take_back(edit complete, needed_by, calls[length - back])
-      assign(edit states[back], complete)
-      too_many += Int(has_any(complete))
-    }
-
-    winners = states[too_many]
-    var words: u64 = 0
-    for row in 0..width { words |= words_in_use(winners[row]) << (row_size * row) }
-    while words != 0 {
-      word = words.trailing_zeros()
-      var bits = winners[word / row_size][word % row_size]
-      loop {
-        finishes.add(at, u16(length - too_many), @cards[64 * word + bits.trailing_zeros()])
-        bits &= bits -% 1
-        if bits == 0 { break }
-      }
-
-      words &= words - 1
+    if length - 3 > to_beat[at] {
+      leaders.words[at] = 0
+    } else {
+      leaders.settle(at, needed_by, calls, length, edit ruled_out)
     }
   }
 }
 
-inline fn take_back<width>(edit complete: [Row; width], needed_by: [Row], call: Symbol) {
+// A shape's count of marks has three bits, and begins so that its last mark carries out of them.
+simd fn play_forward<width>(
+  needed_by: [Row],
+  absent: [Row],
+  head_starts: [Row],
+  batch: Batch,
+  heat: [Entry],
+  to_beat: [u16],
+  edit leaders: Leaders<width>,
+) {
+  require needed_by.size == (batch.symbol_count + 1) * width, head_starts.size == 3 * width
+  require heat.size <= heat_size, to_beat.size == heat.size
+
+  for at, entry in heat {
+    calls = batch.order(entry.game)
+    var ones = [no_bits; width], twos = [no_bits; width], fours = [no_bits; width]
+    var not_playing = [no_bits; width], ruled_out = [no_bits; width], length: Size = 0
+    load(edit ones, head_starts, 0)
+    load(edit twos, head_starts, 1)
+    load(edit fours, head_starts, 2)
+    load(edit not_playing, absent, entry.sits_out)
+    leaders.words[at] = 0
+    limit = min(Int(to_beat[at]), calls.size - 3)
+    while length < limit {
+      for row in 0..width {
+        a = needed_by[Int(calls[length]) * width + row]
+        b = needed_by[Int(calls[length + 1]) * width + row]
+        c = needed_by[Int(calls[length + 2]) * width + row]
+        d = needed_by[Int(calls[length + 3]) * width + row]
+        for k in 0..row_size {
+          (halfway, first_two) = add_bits(ones[row][k], a[k], b[k])
+          (one, second_two) = add_bits(halfway, c[k], d[k])
+          (two, four) = add_bits(twos[row][k], first_two, second_two)
+          ruled_out[row][k] = ~(fours[row][k] & four) | not_playing[row][k]
+          (ones[row][k], twos[row][k], fours[row][k]) = (one, two, fours[row][k] | four)
+        }
+      }
+
+      length += 4
+      if has_any_left(ruled_out) {
+        leaders.settle(at, needed_by, calls, length, edit ruled_out)
+        break
+      }
+    }
+  }
+}
+
+// Finds which of the last four calls ended a game, without a branch, since none could guess it.
+inline fn Leaders.settle<width>(
+  edit self,
+  at: Size,
+  needed_by: [Row],
+  calls: [Symbol],
+  length: Size,
+  edit ruled_out: [Row; width],
+) {
+  var spare = 0, losers = [no_bits; width]
+  assign(edit losers, ruled_out)
+  for back in 1..4 {
+    take_back(edit ruled_out, needed_by, calls[length - back])
+    is_over = Int(has_any_left(ruled_out))
+    spare += is_over
+    for row in 0..width {
+      for k in 0..row_size { losers[row][k] |= ruled_out[row][k] & u64.wrap(-is_over) }
+    }
+  }
+
+  var words: u64 = 0
+  for row in 0..width { words |= words_left(losers[row]) << (row_size * row) }
+  assign(edit @losers[at], losers)
+  (@lengths[at], @words[at]) = (length - spare, words)
+}
+
+// `cards` says whose each bit is, and the heat's games start at `first` among the finishes.
+simd fn Leaders.report<width>(
+  self,
+  cards: [u16],
+  is_first_group: Bool,
+  first: Size,
+  count: Size,
+  edit finishes: Finishes,
+) {
+  require cards.size == width * row_bits, count <= heat_size, first + count <= games.max_batch
+
+  // Nearly always, there's nothing to do but note the first group's one winner.
+  var unusual: u64 = 0
+  if is_first_group {
+    for at in 0..count {
+      word = @words[at].trailing_zeros()
+      bits = ~@losers[at][word / row_size][word % row_size]
+      finishes.start(first + at, u16(@lengths[at]), cards[64 * word + bits.trailing_zeros()])
+      unusual |= u64(
+        Int(masks.clear_first_set_bit(@words[at]) | masks.clear_first_set_bit(bits) != 0)
+      ) << at
+    }
+  } else {
+    for at in 0..count { unusual |= u64(Int(@words[at] != 0)) << at }
+  }
+
+  each_bit(unusual, at => each_bit(@words[at], word => {
+    each_bit(~@losers[at][word / row_size][word % row_size], bit => {
+      finishes.add(first + at, u16(@lengths[at]), cards[64 * word + bit])
+    })
+  }))
+}
+
+inline fn each_bit(word: u64, visit: fn(Size)) {
+  var left = word
+  while left != 0 {
+    visit(left.trailing_zeros())
+    left &= left - 1
+  }
+}
+
+// Returns the sums and the carries.
+inline fn add_bits(count: u64, a: u64, b: u64) -> (u64, u64) {
+  sum = count ^ a ^ b
+  (sum, (a & b) | (~sum & (a | b)))
+}
+
+inline fn take_back<width>(edit ruled_out: [Row; width], needed_by: [Row], call: Symbol) {
   for row in 0..width {
-    for k in 0..row_size { complete[row][k] &= ~needed_by[Int(call) * width + row][k] }
+    for k in 0..row_size { ruled_out[row][k] |= needed_by[Int(call) * width + row][k] }
+  }
+}
+
+inline fn load<width>(edit to: [Row; width], from: [Row], number: Size) {
+  require (number + 1) * width <= from.size
+
+  for row in 0..width {
+    for k in 0..row_size { to[row][k] = from[number * width + row][k] }
   }
 }
 
@@ -172,19 +355,19 @@ inline fn assign<width>(edit to: [Row; width], from: [Row; width]) {
   }
 }
 
-inline fn has_any<width>(rows: [Row; width]) -> Bool {
-  var either = no_bits
+inline fn has_any_left<width>(ruled_out: [Row; width]) -> Bool {
+  var common = all_bits
   for row in 0..width {
-    for k in 0..row_size { either[k] |= rows[row][k] }
+    for k in 0..row_size { common[k] &= ruled_out[row][k] }
   }
 
-  words_in_use(either) != 0
+  words_left(common) != 0
 }
 
-inline fn words_in_use(row: Row) -> u64 {
+inline fn words_left(ruled_out: Row) -> u64 {
   var words: u64 = 0
   for k in 0..row_size {
-    words |= if row[k] != 0 { u64(1) << k } else { 0 }
+    words |= if ruled_out[k] != u64.max_value() { u64(1) << k } else { 0 }
   }
 
   words

@@ -1,5 +1,5 @@
 import random
-import ./helpers { Style, all_symbols, calls_to_win, pattern_on, plain_game }
+import ./helpers { Style, all_symbols, classic, pattern_on, plain_game }
 import ./patterns { Standard }
 
 // Returns each game's length and winners.
@@ -20,7 +20,7 @@ fn play_all(
       var winners = List<Int>()
       finishes.each_winner(game, card => winners.push(card))
       expect finishes.winner_counts[game] == winners.size
-      results.push((Int(finishes.lengths[game]), winners))
+      results.push((Int(finishes.lengths[game]), winners.sorted()))
     }
   }
 
@@ -62,8 +62,11 @@ test "so do games whose cards fill a word or a group, or just spill over" {
   expect_plain_results(:crowded, :x, 1025, 20, 1)
 }
 
-test "so do games with a group of each width, or with two groups" {
-  expect_plain_results(:numbers, :plus, each(512, 513, 1500, 2000, 2560, 2561), 5, 1)
+test "so do games with a group of each width, or with two groups, played in either direction" {
+  (standard, is_short) = each((Standard.frame, false), (Standard.four_corners, true))
+  players = each(512, 513, 1500, 2000, 2560, 2561)
+  expect ends_early(classic, players, pattern_on(classic, standard)) == is_short
+  expect_plain_results(:numbers, standard, players, 5, 1)
 }
 
 test "so do long runs of games with few cards" {
@@ -80,4 +83,21 @@ test "if a winner sits out, the others play on" (style: Style, standard: Standar
   sliced = SlicedDeck.new(style.layout, deck, pattern, [(winner + 1) % 70, winner])
   expect play_all(sliced, 70, [calls], sits_out: 2)
     == [(length, others.map(card => if card < winner { card } else { card + 1 }))]
+}
+
+test "even if that leaves a group with nobody in it" {
+  grid = Grid { rows: 7, columns: each(2, 9), has_free_center: false }
+  layout = Layout { grid, symbol_count: 70, is_by_column: false }
+  var rng = random.new(1), calls = all_symbols(layout)
+  deck = cards.deal(layout, 1463, edit rng).cards
+  pattern = pattern_on(layout, :row)
+  sliced = SlicedDeck.new(layout, deck, pattern, [1462])
+  expect sliced.groups.size == 5 and sliced.groups[4].cards.count(card => card > 0) == 1
+
+  // The card that sits out has the first calls in its last row.
+  for at, held in deck[1462].last_items(grid.columns) {
+    calls.swap(at, calls.find(held else continue) else continue)
+  }
+
+  expect play_all(sliced, 1463, [calls], sits_out: 1) == [plain_game(deck[..1462], pattern, calls)]
 }

@@ -80,8 +80,9 @@ pub fn Batch.new(calls: [Symbol], symbol_count: Count) -> Batch {
   Batch { calls, symbol_count, size: calls.size / padded_size(symbol_count) }
 }
 
-pub inline fn Batch.order(self, game: Size) -> [Symbol] {
-  @calls.chunk(game, padded_size(@symbol_count))
+pub inline fn Batch.order(self, game: u16) -> [Symbol] {
+  size = padded_size(@symbol_count)
+  @calls[game * size..game * size + size]
 }
 
 // Calls `play` with all of one team's games, a batch at a time.

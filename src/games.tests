@@ -4,7 +4,7 @@ fn orders(games: Games) -> List<List<Symbol>> {
   var all = List<List<Symbol>>()
   for team in 0..teams {
     games.each_batch(team, 30, batch => {
-      for game in 0..batch.size { all.push(copy batch.order(game)[..30]) }
+      for game in 0..batch.size { all.push(copy batch.order(u16(game))[..30]) }
     })
   }
 

@@ -31,7 +31,7 @@ pub type Shuffler {
 
 // The engine takes calls four at a time, so each order is padded with the number after the last
 // symbol, which is on no card.
-pub fn padded_size(symbol_count: Count) -> Size { symbol_count.round_up(4) }
+pub inline fn padded_size(symbol_count: Count) -> Size { (symbol_count + 3) / 4 * 4 }
 
 pub fn Shuffler.new(symbol_count: Count, take rngs: List<Rng>) -> Shuffler {
   require rngs.size == streams

@@ -41,7 +41,7 @@ pub fn Turns.read(edit self, batch: Batch) {
   @turns.grow_to(max(@turns.size, batch.size * stride), u16.max_value())
   for game in 0..batch.size {
     edit turns = @turns.chunk(game, stride)[..batch.symbol_count + 1]
-    for turn, symbol in batch.order(game)[..batch.symbol_count] { turns[symbol] = u16(turn) }
+    for turn, symbol in batch.order(u16(game))[..batch.symbol_count] { turns[symbol] = u16(turn) }
   }
 }
 
