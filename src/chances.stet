@@ -35,11 +35,11 @@ pub simd fn Chances.read(edit self, block: Block) {
     }
 
     for at, edit need in @needs[first..][..size] {
-      var lacking = no_games
-      for k in 0..lanes { lacking[k] = ~before[at][k] & (tied[k] | ~last[at][k]) }
-      for k in 0..lanes { need.lacking[k] = lacking[k] }
-      for k in 0..lanes { need.hopeless[k] = lacking[k] & ~can_change[k] }
-      for k in 0..lanes { need.last[k] = last[at][k] }
+      var lacking = no_games, hopeless = no_games, is_last = no_games
+      for k in 0..lanes { is_last[k] = last[at][k] }
+      for k in 0..lanes { lacking[k] = ~before[at][k] & (tied[k] | ~is_last[k]) }
+      for k in 0..lanes { hopeless[k] = lacking[k] & ~can_change[k] }
+      need = Need { lacking, hopeless, last: is_last }
     }
   }
 }

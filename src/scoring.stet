@@ -185,7 +185,7 @@ pub simd fn Scorer.score(self, n: Size, block: Block, edit scratch: Scratch, edi
   // A card that had won by the last call was counted among the winners.
   var rivals_tie = no_games, was_tied = no_games
   (over_one, over_two) = (block.over_one_winner(), block.over_two_winners())
-  for k in 0..lanes { rivals_tie[k] = over_two[k] | (over_one[k] & ~won[1][k]) }
+  for k in 0..lanes { rivals_tie[k] = over_one[k] & (over_two[k] | ~won[1][k]) }
   for k in 0..lanes { was_tied[k] = tied(won[0][k], won[1][k], rivals_tie[k]) }
 
   var done: Size = 0

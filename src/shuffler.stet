@@ -18,6 +18,11 @@ const max_fast_symbols = 128
 // A burst writes whole vectors, which can run this far past the start of its last game.
 pub const overrun = max_fast_symbols
 
+// How many positions each one can swap with. From a table, that reaches every lane by one load.
+const choices: [Choices; max_fast_symbols] = arrays.filled_by(at => u32(at + 1))
+
+type Choices = u32 where it <= max_fast_symbols
+
 type Lanes = [u8; burst]
 type Positions = [[u8; 64]; 2]
 
@@ -68,7 +73,7 @@ pub fn Shuffler.next_burst(edit self, edit calls: [Symbol]) {
 }
 
 // Runs each stream's generator, which is xoshiro256**, in a lane. A pick is the top of a draw times
-// the number of choices. The draw's high half decides that, except about once in 17 million times.
+// the number of choices. The draw's high half decides that, except about once in 33 million times.
 // Then this returns false, and leaves the generators as they were.
 simd fn draw(edit rngs: [Rng], symbol_count: Count, edit picks: [Lanes; max_fast_symbols]) -> Bool {
   require rngs.size == streams, symbol_count <= max_fast_symbols
@@ -79,7 +84,7 @@ simd fn draw(edit rngs: [Rng], symbol_count: Count, edit picks: [Lanes; max_fast
   }
 
   var a = copy state[0], b = copy state[1], c = copy state[2], d = copy state[3]
-  var in_doubt = [u64(0); streams]
+  var crossed = [u64(0); streams]
   for game in 0..depth {
     for at in reverse 1..symbol_count {
       var scaled = [u64(0); streams]
@@ -88,8 +93,8 @@ simd fn draw(edit rngs: [Rng], symbol_count: Count, edit picks: [Lanes; max_fast
         high_half = (rotated +% (rotated <<% 3)) >> 32
 
         // The low half could add up to 127, and a draw that leaves no fraction may be drawn again.
-        scaled[k] = high_half * u64(u32(at + 1)) + 128
-        in_doubt[k] = if scaled[k] & 0xffff_ff00 == 0 { 1 } else { in_doubt[k] }
+        scaled[k] = high_half * u64(choices[at])
+        crossed[k] |= (scaled[k] + 127) ^ (scaled[k] -% 1)
         (a[k], b[k], c[k], d[k]) = (
           a[k] ^ d[k] ^ b[k],
           b[k] ^ c[k] ^ a[k],
@@ -103,7 +108,7 @@ simd fn draw(edit rngs: [Rng], symbol_count: Count, edit picks: [Lanes; max_fast
   }
 
   var doubts: u64 = 0
-  for k in 0..streams { doubts |= in_doubt[k] }
+  for k in 0..streams { doubts |= crossed[k] >> 32 }
   if doubts != 0 { return false }
 
   for k in 0..streams {

@@ -2,8 +2,9 @@
 //
 // A game's standing is a string of bits, cut into pieces of 32. It begins with a bit for each
 // symbol, which is set if that was called before the last call. It ends with the last call's number
-// and two bits about the winners. Standings are copied about in that form, and are then turned on
+// and how many cards won. Standings are copied about in that form, and are then turned on
 // their side, 512 at a time, so that there's a row of bits for each symbol.
+import hint
 import masks
 import ./cards { Count, Symbol }
 import ./engine { Entry }
@@ -25,23 +26,30 @@ pub type Pieces = [u32; block_size]
 // In a place that has no game, every card won before the last call, whatever is swapped.
 pub const no_standing = u32.max_value()
 
-fn call_bits(symbol_count: Count) -> Size { (symbol_count - 1).bit_width() }
+inline fn call_bits(symbol_count: Count) -> Size { (symbol_count - 1).bit_width() }
 
 pub fn piece_count(symbol_count: Count) -> Size {
   (symbol_count + call_bits(symbol_count) + 2).ceil_div(32)
 }
 
-// For each game of a batch, how many calls came before each symbol's.
-pub type Turns { turns: List<u16> = [] }
+const max_compared = 4
+
+// For each game of a batch, how many calls came before each symbol's. Comparing those with a game's
+// length gives a whole piece at once. A byte can't count them for a standing of many pieces, so
+// that's written a call at a time.
+pub type Turns { games: List<[i8; 32 * max_compared]> = [] }
 
 pub fn Turns.new() -> Turns { Turns {} }
 
 pub fn Turns.read(edit self, batch: Batch) {
-  stride = 32 * piece_count(batch.symbol_count)
-  @turns.grow_to(max(@turns.size, batch.size * stride), u16.max_value())
+  hint.no_inline()
+
+  count = batch.symbol_count
+  if count >= 128 or piece_count(count) > max_compared { return }
+  @games.grow_to(max(@games.size, batch.size), [127; 32 * max_compared])
   for game in 0..batch.size {
-    edit turns = @turns.chunk(game, stride)[..batch.symbol_count + 1]
-    for turn, symbol in batch.order(u16(game))[..batch.symbol_count] { turns[symbol] = u16(turn) }
+    edit turns = @games[game]
+    for turn, symbol in batch.order(u16(game))[..count] { turns[symbol] = i8(turn) }
   }
 }
 
@@ -55,24 +63,60 @@ pub simd fn Turns.write_standings(
 ) {
   require entries.size <= block_size
 
-  stride = 32 * standings.size
-  for piece, edit pieces in standings {
-    for at, entry in entries {
-      turns = @turns[entry.game * stride + 32 * piece..][..32]
-      last_turn = finishes.lengths[at] - 1
-      pieces[at] = masks.bitmask_x32(k => turns[k] < last_turn)
-    }
-
-    pieces[entries.size..].fill(no_standing)
+  match standings.size {
+    1 => @compare<1>(batch, entries, finishes, edit standings)
+    2 => @compare<2>(batch, entries, finishes, edit standings)
+    3 => @compare<3>(batch, entries, finishes, edit standings)
+    4 => @compare<max_compared>(batch, entries, finishes, edit standings)
+    else => write_calls(batch, entries, finishes, edit standings)
   }
 
-  edit endings = standings[standings.size - 1]
-  shift = 30 - call_bits(batch.symbol_count)
+  for edit pieces in standings { pieces[entries.size..].fill(no_standing) }
+}
+
+inline fn Turns.compare<count>(
+  self,
+  batch: Batch,
+  entries: [Entry],
+  finishes: Finishes,
+  edit standings: [Pieces],
+) {
+  require entries.size <= block_size, standings.size == count
+
+  call_place = 30 - call_bits(batch.symbol_count)
   for at, entry in entries {
-    winners = finishes.winner_counts[at] + Int(entry.sits_out > 0)
-    endings[at] |= u32(batch.order(entry.game)[finishes.lengths[at] - 1]) << shift
-      | u32(Int(winners > 1)) << 30 | u32(Int(winners > 2)) << 31
+    turns = @games[entry.game]
+    last_turn = i8(Int(finishes.lengths[at]) - 1)
+    end = ending(batch, entry, finishes, at, call_place)
+    for piece in 0..count {
+      called = masks.bitmask_x32(k => turns[32 * piece + k] < last_turn)
+      standings[piece][at] = if piece == count - 1 { called | end } else { called }
+    }
   }
+}
+
+fn write_calls(batch: Batch, entries: [Entry], finishes: Finishes, edit standings: [Pieces]) {
+  for edit pieces in standings { pieces[..entries.size].fill(0) }
+  call_place = 30 - call_bits(batch.symbol_count)
+  for at, entry in entries {
+    standings[standings.size - 1][at] = ending(batch, entry, finishes, at, call_place)
+    for symbol in batch.order(entry.game)[..finishes.lengths[at] - 1] {
+      standings[symbol / 32][at] |= u32(1) << (symbol % 32)
+    }
+  }
+}
+
+// Returns the last call's number, and above it the count of winners, up to three.
+inline fn ending(
+  batch: Batch,
+  entry: Entry,
+  finishes: Finishes,
+  at: Size,
+  call_place: Size,
+) -> u32 {
+  winners = Int(finishes.winner_counts[at]) + Int(entry.sits_out > 0)
+  last_call = batch.order(entry.game)[Int(finishes.lengths[at]) - 1]
+  u32(min(winners, 3) << 30 | Int(last_call) << call_place)
 }
 
 // A block of standings, turned on its side.
@@ -87,9 +131,10 @@ pub fn Block.new(symbol_count: Count) -> Block {
   Block { symbol_count, before: rows, last: rows }
 }
 
-pub inline fn Block.over_one_winner(self) -> Row { @before[@before.size - 2] }
+pub inline fn Block.over_one_winner(self) -> Row { @before[@before.size - 1] }
 
-pub inline fn Block.over_two_winners(self) -> Row { @before[@before.size - 1] }
+// This is only right where there's over one.
+pub inline fn Block.over_two_winners(self) -> Row { @before[@before.size - 2] }
 
 pub simd fn Block.read(edit self, standings: [Pieces]) {
   for piece, pieces in standings { transpose(pieces, edit @before.chunk(piece, 32)) }

@@ -88,6 +88,6 @@ test "and for many swaps that keep to their columns, which lets more games be pa
 }
 
 test "and when a standing fills its pieces, or just spills over" {
-  symbol_count = each(25, 26, 56, 57, 87, 88, 300)
+  symbol_count = each(25, 26, 56, 57, 87, 88, 119, 120, 300)
   expect_plain_effects(Layout { ..Style.crowded.layout, symbol_count }, [:line], 3, 100, 1)
 }
