@@ -12,32 +12,48 @@ type Fact = [Row; 2]
 
 // Facts are numbered. One that's never so comes first, and then that each square is marked. After
 // those, each shape has one that it's complete, and one for each square that the rest of it is.
-const never_so = 0
+// Last come the unions, each of which is so if either of two earlier facts is.
+const never_so: u32 = 0
 
 fn marked(square: Square) -> u32 { u32(1 + square) }
 
-// A shape is complete after a swap if these two facts are both so.
-data Term { rest: u32, filler: u32 }
+// Shapes are taken this many at a time. More would need too many unions.
+const bundle_size = 6
 
-// Swaps that put other symbols in one square, and change nothing else in the pattern. Their terms
-// are for a symbol that's never called.
-data Refill { first_term: Size, count: Size }
+// What changing one or two squares leaves of a bundle of shapes.
+data Remains {
+  complete: u32,     // one that the change doesn't affect is complete
+  first_rest: u32,   // one that has only the first square is complete apart from that
+  second_rest: u32,  // the same for the second
+}
+
+// Where the remains begin for a pair of squares.
+data Run { second: u32, start: u32 }
+
+// Swaps that put other symbols in one square, and change nothing else in the pattern.
+data Refill { remains: u32, count: u32 }
+
+// A swap that changes two of the pattern's squares.
+data Trade { remains: u32, first_mark: u32, second_mark: u32 }
 
 type CardSwaps {
   card: Card,
   refills: List<Refill> = [],
   symbols: List<Symbol> = [],  // for each refill in turn
-  trades: List<u32> = [],      // the first term of each swap that changes two squares
-  positions: List<u32> = [],   // where each of those symbols and trades is among the given swaps
+  trades: List<Trade> = [],
+  positions: List<u32> = [],  // where each of those symbols and trades is among the given swaps
   first_score: Size,
 }
 
 // The swaps that could change one pattern's games, on some cards.
 pub type Scorer {
   pattern: Pattern,
-  shapes_with: List<List<Size>>,  // for each square
-  first_terms: Map<(Square, Square?), Size> = Map(),
-  terms: List<Term> = [],  // in runs, which have one for each shape
+  // squares that are in the same shapes have the same kind, or 0 if they're in none
+  kinds: List<Size>,
+  first_union: Size,
+  unions: Map<(u32, u32), u32> = Map(),
+  remains: List<Remains> = [],  // in runs, which have one for each bundle
+  runs: List<List<Run>>,        // for each first square
   cards: List<CardSwaps> = [],
   score_rows: Size = 0,
 }
@@ -48,7 +64,10 @@ pub fn Scorer.new(pattern: Pattern, square_count: Size) -> Scorer {
     for square in shape { shapes_with[square].push(at) }
   }
 
-  Scorer { pattern, shapes_with }
+  var seen = Map.of_pairs([(List<Size>(), Size(0))]), kinds = List<Size>()
+  for shapes in shapes_with { kinds.push(seen.get_or_insert(shapes, seen.size)) }
+  first_union = 1 + square_count + pattern.shapes.sum(shape => 1 + shape.size)
+  Scorer { pattern, kinds, first_union, runs: List.filled(square_count, []) }
 }
 
 // Adds a card, and sorts its swaps by what they'd do to the pattern. A free square can't be
@@ -58,22 +77,32 @@ pub fn Scorer.add(edit self, card: Card, swaps: [Swap]) {
   var refills = List<(Square, Symbol, u32)>(), traded = List<u32>()
   for at, swap in swaps {
     square = swap.square
-    if card.find(swap.symbol) is some(other) and not @shapes_with[other].is_empty() {
-      if @shapes_with[other] == @shapes_with[square] { continue }
-      if @shapes_with[square].is_empty() {
+    if card.find(swap.symbol) is some(other) and @kinds[other] != 0 {
+      if @kinds[other] == @kinds[square] { continue }
+      if @kinds[square] == 0 {
         refills.push((other, card[square] else panic("the square isn't free"), u32(at)))
       } else {
-        sorted.trades.push(u32(@first_term(min(square, other), max(square, other))))
+        (first, second) = (min(square, other), max(square, other))
+        remains = @remains_after(first, second)
+        sorted.trades.push(Trade {
+          remains,
+          first_mark: marked(first),
+          second_mark: marked(second),
+        })
+
         traded.push(u32(at))
       }
-    } else if not @shapes_with[square].is_empty() {
+    } else if @kinds[square] != 0 {
       refills.push((square, swap.symbol, u32(at)))
     }
   }
 
   refills.sort_by_int(refill => refill.0)
   for run in refills.chunks_by(refill => refill.0) {
-    sorted.refills.push(Refill { first_term: @first_term(run[0].0, none), count: run.size })
+    sorted.refills.push(Refill {
+      remains: @remains_after(run[0].0, run[0].0),
+      count: u32(run.size),
+    })
   }
 
   sorted.symbols = refills.map(refill => refill.1)
@@ -82,28 +111,37 @@ pub fn Scorer.add(edit self, card: Card, swaps: [Swap]) {
   @cards.push(sorted)
 }
 
-// Returns where the terms begin for trading two squares, or for emptying one. Cards share them.
-fn Scorer.first_term(edit self, square: Square, other: Square?) -> Size {
-  first = @first_terms.get_or_insert((square, other), @terms.size)
-  if first < @terms.size { return first }
+// Returns where the run begins for trading two squares, or for changing one if they're the same.
+fn Scorer.remains_after(edit self, first: Square, second: Square) -> u32 {
+  if @runs[first].first_where(run => run.second == second) is some(known) { return known.start }
+  start = u32(@remains.size)
+  @runs[first].push(Run { second: u32(second), start })
 
-  var complete = marked(@shapes_with.size)
-  for shape in @pattern.shapes {
-    here = shape.find(square)
-    there = if other is some(second) { shape.find(second) } else { none }
-    @terms.push(match (here, there) {
-      (some(at), none) => Term {
-        rest: complete + 1 + u32(at),
-        filler: other.map(marked) else never_so,
-      }
-      (none, some(at)) => Term { rest: complete + 1 + u32(at), filler: marked(square) }
-      else => Term { rest: complete, filler: complete }
-    })
+  var complete = marked(@kinds.size)
+  for at in 0..@pattern.shapes.size {
+    if at % bundle_size == 0 {
+      @remains.push(Remains { complete: never_so, first_rest: never_so, second_rest: never_so })
+    }
 
-    complete += 1 + u32(shape.size)
+    var left = @remains[@remains.size - 1]
+    here = @pattern.shapes[at].find(first)
+    there = if second == first { none } else { @pattern.shapes[at].find(second) }
+    match (here, there) {
+      (some(place), none) => left.first_rest = @either(left.first_rest, complete + 1 + u32(place))
+      (none, some(place)) => left.second_rest = @either(left.second_rest, complete + 1 + u32(place))
+      else => left.complete = @either(left.complete, complete)
+    }
+
+    @remains[@remains.size - 1] = left
+    complete += 1 + u32(@pattern.shapes[at].size)
   }
 
-  first
+  start
+}
+
+fn Scorer.either(edit self, earlier: u32, fact: u32) -> u32 {
+  if earlier == never_so { return fact }
+  @unions.get_or_insert((earlier, fact), u32(@first_union + @unions.size))
 }
 
 // What a swap does, in games.
@@ -131,28 +169,101 @@ pub type Scratch { facts: List<Fact> = [], changes: List<Row> = [] }
 
 pub fn Scratch.new() -> Scratch { Scratch {} }
 
+// Adds what each of one card's swaps does in a block's games to its scores.
 pub simd fn Scorer.score(self, n: Size, block: Block, edit scratch: Scratch, edit scores: Scores) {
   swaps = @cards[n]
-  shape_count = @pattern.shapes.size
   rows = swaps.positions.size.ceil_div(lanes)
-  fact_count = 1 + @shapes_with.size + @pattern.shapes.sum(shape => 1 + shape.size)
-  scratch.facts.grow_to(max(scratch.facts.size, fact_count), [no_games; 2])
+  scratch.facts.grow_to(max(scratch.facts.size, @first_union + @unions.size), [no_games; 2])
   scratch.changes.grow_to(max(scratch.changes.size, rows * lanes), no_games)
-  edit facts = scratch.facts[..]
-  edit changes = scratch.changes[..]
-  (before, last) = (block.before[..], block.last[..block.before.size])
+  edit ended = scores.ended[swaps.first_score..][..rows]
+  for row in 0..rows { ended.prefetch(row) }
+  edit made = scores.made[swaps.first_score..][..rows]
+  for row in 0..rows { made.prefetch(row) }
 
-  for square, held in swaps.card {
+  // A card that had won by the last call was counted among the winners.
+  var won = [no_games; 2], rivals_tie = no_games, was_tied = no_games
+  @find_facts(swaps.card, block, edit scratch.facts, edit won)
+  (over_one, over_two) = (block.over_one_winner(), block.over_two_winners())
+  for k in 0..lanes { rivals_tie[k] = over_one[k] & (over_two[k] | ~won[1][k]) }
+  for k in 0..lanes { was_tied[k] = tied(won[0][k], won[1][k], rivals_tie[k]) }
+
+  bundles = @pattern.shapes.size.ceil_div(bundle_size)
+  (facts, before, last) = (scratch.facts[..], block.before[..], block.last[..block.before.size])
+  var done: Size = 0
+  for refill in swaps.refills {
+    var others = [no_games; 2], rest = [no_games; 2]
+    for at in 0..bundles {
+      remains = @remains[refill.remains + at]
+      include(edit others, facts[remains.complete])
+      include(edit rest, facts[remains.first_rest])
+    }
+
+    // The result depends on when the new symbol is called.
+    var if_before = no_games, if_last = no_games, if_later = no_games
+    for k in 0..lanes {
+      if_before[k] = tied(others[0][k] | rest[0][k], others[1][k] | rest[1][k], rivals_tie[k])
+      if_last[k] = tied(others[0][k], others[1][k] | rest[1][k], rivals_tie[k])
+      if_later[k] = tied(others[0][k], others[1][k], rivals_tie[k])
+    }
+
+    edit changes = scratch.changes[done..done + refill.count]
+    for at, symbol in swaps.symbols[done..done + refill.count] {
+      (is_before, is_last) = (before[symbol], last[symbol])
+      var is_tied = no_games
+      for k in 0..lanes {
+        is_tied[k] = choose(is_before[k], if_before[k], choose(is_last[k], if_last[k], if_later[k]))
+      }
+
+      count_changes(was_tied, is_tied, edit changes[at])
+    }
+
+    done += refill.count
+  }
+
+  edit trade_changes = scratch.changes[done..done + swaps.trades.size]
+  for number, trade in swaps.trades {
+    var wins = [no_games; 2], is_tied = no_games
+    (first_mark, second_mark) = (facts[trade.first_mark], facts[trade.second_mark])
+    var at = Int(trade.remains)
+    loop {
+      remains = @remains[at]
+      (first_rest, second_rest) = (facts[remains.first_rest], facts[remains.second_rest])
+      include(edit wins, facts[remains.complete])
+      for h in 0..2 {
+        for k in 0..lanes { wins[h][k] |= first_rest[h][k] & second_mark[h][k] }
+        for k in 0..lanes { wins[h][k] |= second_rest[h][k] & first_mark[h][k] }
+      }
+
+      at += 1
+      if at >= trade.remains + bundles { break }
+    }
+
+    for k in 0..lanes { is_tied[k] = tied(wins[0][k], wins[1][k], rivals_tie[k]) }
+    count_changes(was_tied, is_tied, edit trade_changes[number])
+  }
+
+  scratch.changes[swaps.positions.size..rows * lanes].fill(no_games)
+  for row in 0..rows {
+    sums = sum_each(scratch.changes.chunk(row, lanes))
+    for k in 0..lanes { ended[row][k] += sums[k] >> 16 }
+    for k in 0..lanes { made[row][k] += sums[k] & 0xffff }
+  }
+}
+
+// Works out every fact about a card, and when it has won as it is.
+inline fn Scorer.find_facts(self, card: Card, block: Block, edit facts: [Fact], edit won: Fact) {
+  for square, held in card {
     edit mark = facts[marked(square)]
     if held is some(symbol) {
-      for k in 0..lanes { mark[0][k] = before[symbol][k] }
-      for k in 0..lanes { mark[1][k] = before[symbol][k] | last[symbol][k] }
+      (before, last) = (block.before[symbol], block.last[symbol])
+      for k in 0..lanes { mark[0][k] = before[k] }
+      for k in 0..lanes { mark[1][k] = before[k] | last[k] }
     } else {
       mark = [all_games; 2]
     }
   }
 
-  var won = [no_games; 2], next: Size = marked(@shapes_with.size)
+  var next: Size = marked(card.size)
   for shape in @pattern.shapes {
     var lacks_one = [no_games; 2], lacks_two = [no_games; 2]
     for square in shape {
@@ -169,77 +280,37 @@ pub simd fn Scorer.score(self, n: Size, block: Block, edit scratch: Scratch, edi
     }
 
     for at, square in shape {
+      var rest = [no_games; 2]
+      mark = facts[marked(square)]
       for h in 0..2 {
-        var rest = no_games
         for k in 0..lanes {
-          rest[k] = ~lacks_one[h][k] | (~lacks_two[h][k] & ~facts[marked(square)][h][k])
+          rest[h][k] = ~lacks_one[h][k] | ~(lacks_two[h][k] | mark[h][k])
         }
-
-        for k in 0..lanes { facts[next + 1 + at][h][k] = rest[k] }
       }
+
+      store(edit facts[next + 1 + at], rest)
     }
 
     next += 1 + shape.size
   }
 
-  // A card that had won by the last call was counted among the winners.
-  var rivals_tie = no_games, was_tied = no_games
-  (over_one, over_two) = (block.over_one_winner(), block.over_two_winners())
-  for k in 0..lanes { rivals_tie[k] = over_one[k] & (over_two[k] | ~won[1][k]) }
-  for k in 0..lanes { was_tied[k] = tied(won[0][k], won[1][k], rivals_tie[k]) }
-
-  var done: Size = 0
-  for refill in swaps.refills {
-    var filled = [no_games; 2], empty = [no_games; 2]
-    for term in @terms[refill.first_term..][..shape_count] {
-      (rest, filler) = (facts[term.rest], facts[term.filler])
-      for h in 0..2 {
-        for k in 0..lanes { filled[h][k] |= rest[h][k] }
-        for k in 0..lanes { empty[h][k] |= rest[h][k] & filler[h][k] }
-      }
-    }
-
-    var if_before = no_games, if_last = no_games, if_later = no_games
-    for k in 0..lanes {
-      if_before[k] = tied(filled[0][k], filled[1][k], rivals_tie[k])
-    }
-
-    for k in 0..lanes { if_last[k] = tied(empty[0][k], filled[1][k], rivals_tie[k]) }
-    for k in 0..lanes { if_later[k] = tied(empty[0][k], empty[1][k], rivals_tie[k]) }
-    edit out = changes[done..][..refill.count]
-    for at, symbol in swaps.symbols[done..][..refill.count] {
-      (is_before, is_last) = (before[symbol], last[symbol])
-      var is_tied = no_games
-      for k in 0..lanes {
-        is_tied[k] = choose(is_before[k], if_before[k], choose(is_last[k], if_last[k], if_later[k]))
-      }
-
-      count_changes(was_tied, is_tied, edit out[at])
-    }
-
-    done += refill.count
+  for (earlier, later), number in @unions {
+    var either = [no_games; 2]
+    include(edit either, facts[earlier])
+    include(edit either, facts[later])
+    store(edit facts[number], either)
   }
+}
 
-  for at, first_term in swaps.trades {
-    var wins = [no_games; 2], is_tied = no_games
-    for term in @terms[first_term..][..shape_count] {
-      (rest, filler) = (facts[term.rest], facts[term.filler])
-      for h in 0..2 {
-        for k in 0..lanes { wins[h][k] |= rest[h][k] & filler[h][k] }
-      }
-    }
-
-    for k in 0..lanes { is_tied[k] = tied(wins[0][k], wins[1][k], rivals_tie[k]) }
-    count_changes(was_tied, is_tied, edit changes[done + at])
+inline fn store(edit place: Fact, fact: Fact) {
+  for h in 0..2 {
+    for k in 0..lanes { place[h][k] = fact[h][k] }
   }
+}
 
-  changes[swaps.positions.size..rows * lanes].fill(no_games)
-  for row in 0..rows {
-    sums = sum_each(changes.chunk(row, lanes))
-    edit ended = scores.ended[swaps.first_score + row]
-    for k in 0..lanes { ended[k] += sums[k] >> 16 }
-    edit made = scores.made[swaps.first_score + row]
-    for k in 0..lanes { made[k] += sums[k] & 0xffff }
+inline fn include(edit union: Fact, fact: Fact) {
+  for h in 0..2 {
+    for k in 0..lanes { union[h][k] |= fact[h][k] }
   }
 }
 

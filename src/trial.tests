@@ -32,9 +32,21 @@ fn expect_plain_effects(
   keeps_to_layout: Bool = false,
   swap_count: Size = 3,
 ) {
+  wanted = standards.map(standard => pattern_on(layout, standard))
+  expect_effects_for(layout, wanted, players, count, seed, keeps_to_layout, swap_count)
+}
+
+fn expect_effects_for(
+  layout: Layout,
+  wanted: [Pattern],
+  players: cards.Count,
+  count: Size,
+  seed: Int,
+  keeps_to_layout: Bool = false,
+  swap_count: Size = 3,
+) {
   var practice = Practice.new(seed), rng = practice.rng()
   deck = cards.deal(layout, players, edit rng).cards
-  wanted = standards.map(standard => pattern_on(layout, standard))
   squares = layout.grid.filled_squares()
   suspects = [players - 1, 0].map(index => {
     swaps = List.filled_by(swap_count, _ => {
@@ -90,4 +102,16 @@ test "and for many swaps that keep to their columns, which lets more games be pa
 test "and when a standing fills its pieces, or just spills over" {
   symbol_count = each(25, 26, 56, 57, 87, 88, 119, 120, 300)
   expect_plain_effects(Layout { ..Style.crowded.layout, symbol_count }, [:line], 3, 100, 1)
+}
+
+test "and when more shapes share a square than are taken at a time" {
+  layout = Style.crowded.layout
+  shapes = List.filled_by(
+    14,
+    at => patterns.draw(
+      layout.grid,
+      (y, x) => ((at * 37 + 11) >> (3 * y + x)) & 1 == 1 or y + x == 0,
+    ),
+  )
+  expect_effects_for(layout, [Pattern { name: "many", shapes }], 2, 60, 1, swap_count: 30)
 }
