@@ -60,8 +60,10 @@ pub inline fn Chances.close_games(self, shapes: Shapes, edit close: Row) {
       need = @needs[symbol]
       for k in 0..lanes { lacks_two[k] |= lacks_one[k] & need.lacking[k] }
       for k in 0..lanes { lacks_one[k] |= need.lacking[k] }
-      for k in 0..lanes { hopeless[k] |= need.hopeless[k] }
-      for k in 0..lanes { has_last[k] |= need.last[k] }
+      if @pool_size < @needs.size {
+        for k in 0..lanes { hopeless[k] |= need.hopeless[k] }
+        for k in 0..lanes { has_last[k] |= need.last[k] }
+      }
     }
 
     for k in 0..lanes { found[k] |= ~lacks_two[k] & (has_last[k] | ~hopeless[k]) }

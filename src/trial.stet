@@ -202,6 +202,7 @@ simd fn Logs.add_close_games(
   edit bench: Bench,
 ) {
   for n, shapes in trial.shapes {
+    for pieces in @standings.chunk(n, standings.size) { pieces.prefetch(@sizes[n] + lanes) }
     var close = no_games, counts = no_games, count: u32 = 0
     chances.close_games(shapes, edit close)
     for k in 0..lanes { counts[k] = u32(close[k].count_ones()) }
