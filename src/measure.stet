@@ -19,7 +19,7 @@ pub data Tally {
 pub fn measure(layout: Layout, deck: [Card], patterns: [Pattern], run: Games) -> List<Tally> {
   require run.count > 0, deck.size > 0
 
-  sliced = patterns.map(pattern => SlicedDeck.new(layout, deck, pattern))
+  sliced = parallel.map(patterns, pattern => SlicedDeck.new(layout, deck, pattern))
   empty = Tally {
     by_length: List.filled(layout.symbol_count + 1, 0),
     wins_by_card: List.filled(deck.size, 0),

@@ -70,45 +70,64 @@ pub fn Scorer.new(pattern: Pattern, square_count: Size) -> Scorer {
   Scorer { pattern, kinds, first_union, runs: List.filled(square_count, []) }
 }
 
-// Adds a card, and sorts its swaps by what they'd do to the pattern. A free square can't be
-// swapped.
-pub fn Scorer.add(edit self, card: Card, swaps: [Swap]) {
-  var sorted = CardSwaps { card, first_score: @score_rows }
-  var refills = List<(Square, Symbol, u32)>(), traded = List<u32>()
-  for at, swap in swaps {
-    square = swap.square
-    if card.find(swap.symbol) is some(other) and @kinds[other] != 0 {
-      if @kinds[other] == @kinds[square] { continue }
-      if @kinds[square] == 0 {
-        refills.push((other, card[square] else panic("the square isn't free"), u32(at)))
-      } else {
-        (first, second) = (min(square, other), max(square, other))
-        remains = @remains_after(first, second)
-        sorted.trades.push(Trade {
-          remains,
-          first_mark: marked(first),
-          second_mark: marked(second),
-        })
+// A symbol that a swap would bring to a square, and the square that it would leave, if any.
+data Arrival { position: u32, from: u32?, symbol: Symbol }
 
-        traded.push(u32(at))
-      }
-    } else if @kinds[square] != 0 {
-      refills.push((square, swap.symbol, u32(at)))
+// A card's swaps, by the squares that they change. One that trades two squares is under both.
+pub type Arrivals { card: Card, by_square: List<List<Arrival>> }
+
+// A free square can't be swapped.
+pub fn Arrivals.new(card: Card, swaps: [Swap]) -> Arrivals {
+  var by_square = List.filled(card.size, List<Arrival>())
+  for at, swap in swaps {
+    home = card.find(swap.symbol)
+    from = home.map(square => u32(square))
+    by_square[swap.square].push(Arrival { position: u32(at), from, symbol: swap.symbol })
+    if home is some(other) {
+      symbol = card[swap.square] else panic("the square isn't free")
+      by_square[other].push(Arrival { position: u32(at), from: u32(swap.square), symbol })
     }
   }
 
-  refills.sort_by_int(refill => refill.0)
-  for run in refills.chunks_by(refill => refill.0) {
-    sorted.refills.push(Refill {
-      remains: @remains_after(run[0].0, run[0].0),
-      count: u32(run.size),
-    })
+  // In this order, each pattern's branches on them are easier to guess.
+  for edit arrivals in by_square { arrivals.sort_by(arrival => Int(arrival.from else 0)) }
+  Arrivals { card, by_square }
+}
+
+// Adds a card, and sorts its swaps by what they'd do to the pattern.
+pub fn Scorer.add(edit self, swaps: Arrivals) {
+  var sorted = CardSwaps { card: swaps.card, first_score: @score_rows }, traded = List<u32>()
+  for square, arrivals in swaps.by_square {
+    if @kinds[square] == 0 { continue }
+    earlier = sorted.symbols.size
+    for arrival in arrivals {
+      if arrival.from is some(other) and @kinds[other] != 0 {
+        if other < square or @kinds[other] == @kinds[square] { continue }
+        remains = @remains_after(square, other)
+        sorted.trades.push(Trade {
+          remains,
+          first_mark: marked(square),
+          second_mark: marked(other),
+        })
+
+        traded.push(arrival.position)
+      } else {
+        sorted.symbols.push(arrival.symbol)
+        sorted.positions.push(arrival.position)
+      }
+    }
+
+    count = u32(sorted.symbols.size - earlier)
+    if count > 0 {
+      sorted.refills.push(Refill { remains: @remains_after(square, square), count })
+    }
   }
 
-  sorted.symbols = refills.map(refill => refill.1)
-  sorted.positions = refills.map(refill => refill.2) + traded
+  sorted.positions.extend(traded)
   @score_rows += sorted.positions.size.ceil_div(lanes)
-  @cards.push(sorted)
+
+  // A copy has no room to spare.
+  @cards.push(copy sorted)
 }
 
 // Returns where the run begins for trading two squares, or for changing one if they're the same.

@@ -12,7 +12,7 @@ import ./engine { Entry, SlicedDeck, whole_batch }
 import ./finishes { Finishes }
 import ./games { Batch, Games }
 import ./patterns { Pattern }
-import ./scoring { Effect, Scorer, Scores, Scratch }
+import ./scoring { Arrivals, Effect, Scorer, Scores, Scratch }
 import ./standings {
   Block, Pieces, Row, Turns, block_size, lanes, no_games, no_standing, piece_count,
 }
@@ -20,14 +20,21 @@ import ./standings {
 // A card that might be changed, and the swaps to try on it.
 pub data Suspect { index: Size, swaps: List<Swap> }
 
-// The effects of each suspect's swaps, with the other cards left as they are.
-pub type Effects = List<List<Effect>>
+// What was found for each pattern: its scorer, and each team's scores.
+pub type Findings { scorers: List<Scorer> = [], scores: List<List<Scores>> = [] }
+
+// Returns the effects of one suspect's swaps on one pattern, with the other cards left as they are.
+pub fn Findings.effects(self, pattern: Size, suspect: Size, swap_count: Size) -> List<Effect> {
+  var effects = List.filled(swap_count, Effect {})
+  for team in @scores[pattern] { @scorers[pattern].add_effects(suspect, team, edit effects) }
+  effects
+}
 
 // Patterns share their shuffles, unless there are so many symbols that a core's logs would pass
 // this.
 const max_log_bytes = 1 << 23
 
-// Returns the effects for each pattern. The deck needs a second card for a suspect to race, and no
+// The deck needs a second card for a suspect to race, and no
 // card may be a suspect twice.
 pub fn try_swaps(
   layout: Layout,
@@ -35,25 +42,26 @@ pub fn try_swaps(
   patterns: [Pattern],
   suspects: [Suspect],
   run: Games,
-) -> List<Effects> {
+) -> Findings {
   require deck.size >= 2, suspects.size > 0
 
   lineup = Lineup.new(layout, deck, suspects)
   log_bytes = suspects.size * piece_count(layout.symbol_count) * 4 * block_size
-  var effects = List<Effects>()
+  arrivals = parallel.map(suspects, suspect => Arrivals.new(deck[suspect.index], suspect.swaps))
+  var findings = Findings { scores: List.filled(patterns.size, []) }
   for together in patterns.chunks(max(1, max_log_bytes / log_bytes)) {
-    trials = parallel.map(together, pattern => Trial.new(layout, deck, pattern, suspects))
-    scores = parallel.filled_by(games.teams, team => run_team(lineup, trials, run, team))
-    effects.append(parallel.filled_by(trials.size, at => {
-      List.filled_by(suspects.size, n => {
-        var sums = List.filled(suspects[n].swaps.size, Effect {})
-        for team in scores { trials[at].scorer.add_effects(n, team[at], edit sums) }
-        sums
-      })
-    }))
+    trials = parallel.map(together, pattern => Trial.new(layout, deck, pattern, suspects, arrivals))
+    for scores in take parallel.filled_by(
+      games.teams,
+      team => run_team(lineup, trials, run, team),
+    ) {
+      for at, each in take scores { findings.scores[findings.scorers.size + at].push(each) }
+    }
+
+    for trial in take trials { findings.scorers.push(take trial.scorer) }
   }
 
-  effects
+  findings
 }
 
 // What's the same for every pattern.
@@ -99,9 +107,15 @@ fn Lineup.find_sole_winners(
 // What every core needs to try the swaps on one pattern.
 type Trial { deck: SlicedDeck, shapes: List<Shapes>, scorer: Scorer }
 
-fn Trial.new(layout: Layout, deck: [Card], pattern: Pattern, suspects: [Suspect]) -> Trial {
+fn Trial.new(
+  layout: Layout,
+  deck: [Card],
+  pattern: Pattern,
+  suspects: [Suspect],
+  arrivals: [Arrivals],
+) -> Trial {
   var scorer = Scorer.new(pattern, layout.grid.size())
-  for suspect in suspects { scorer.add(deck[suspect.index], suspect.swaps) }
+  for swaps in arrivals { scorer.add(swaps) }
   Trial {
     deck: SlicedDeck.new(layout, deck, pattern, suspects.map(suspect => suspect.index)),
     shapes: suspects.map(suspect => shapes_on(deck[suspect.index], pattern)),
@@ -141,8 +155,9 @@ fn run_team(lineup: Lineup, trials: [Trial], run: Games, team: games.Team) -> Li
   var scores = List<Scores>()
   for at, edit log in logs {
     for n in 0..lineup.suspect_count { log.score(trials[at].scorer, n, edit bench) }
-    scores.push(log.scores)
   }
+
+  for log in take logs { scores.push(take log.scores) }
 
   scores
 }

@@ -64,9 +64,10 @@ fn expect_effects_for(
   })
 
   run = practice.games(count)
-  for at, effects in try_swaps(layout, deck, wanted, suspects, run) {
+  findings = try_swaps(layout, deck, wanted, suspects, run)
+  for at in 0..wanted.size {
     for n, suspect in suspects {
-      expect effects[n] == suspect.swaps.map(
+      expect findings.effects(at, n, swap_count) == suspect.swaps.map(
         swap => plain_effect(layout, deck, wanted[at], suspect.index, swap, run)
       )
     }

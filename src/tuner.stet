@@ -1,10 +1,12 @@
 // Swaps squares on the cards that tie most often. Every pass plays new games, so that the cards
 // can't learn the luck of any one run.
+import parallel
+import random { Rng }
 import ./cards { Card, Deck, Layout, Swap, Symbol }
 import ./games { Practice }
 import ./measure { measure }
 import ./patterns { Pattern }
-import ./trial { Effects, Suspect, try_swaps }
+import ./trial { Findings, Suspect, try_swaps }
 
 // A pattern, and how many of the party's rounds use it.
 pub data Goal { pattern: Pattern, rounds: Int }
@@ -46,18 +48,21 @@ pub fn tune(
       for card, count in tally.ties_by_card { ties[card] += goals[at].rounds * count }
     }
 
-    suspects = worst_cards(ties).map(index => Suspect {
+    worst = worst_cards(ties)
+    if worst.is_empty() { continue }
+    var suspects = parallel.map(worst, index => Suspect {
       index,
-      swaps: rng.sample(possible_swaps(layout, deck.cards[index]), max_swaps),
+      swaps: possible_swaps(layout, deck.cards[index]),
     })
 
-    if suspects.is_empty() { continue }
-    effects = try_swaps(layout, deck.cards, patterns, suspects, practice.games(effort.games))
+    for edit suspect in suspects { keep_sample(edit suspect.swaps, max_swaps, edit rng) }
+
+    findings = try_swaps(layout, deck.cards, patterns, suspects, practice.games(effort.games))
     work.games += effort.games * goals.size
-    for n, suspect in suspects {
-      merits = List.filled_by(suspect.swaps.size, swap => merit(goals, effects, n, swap))
-      best = merits.find_max_by(each => each) else continue
-      if merits[best] > 0.0 and deck.swap(suspect.index, suspect.swaps[best]) { work.swaps += 1 }
+    choices =
+      parallel.filled_by(suspects.size, n => best_swap(goals, findings, n, suspects[n].swaps))
+    for n, choice in choices {
+      if choice is some(swap) and deck.swap(worst[n], swap) { work.swaps += 1 }
     }
   }
 
@@ -87,15 +92,25 @@ fn possible_swaps(layout: Layout, card: Card) -> List<Swap> {
   swaps
 }
 
-// Returns how many shared prizes a swap saved, less an allowance for luck.
-fn merit(goals: [Goal], effects: [Effects], suspect: Int, swap: Int) -> F64 {
-  var saved = 0.0, variance = 0.0
+// Leaves just what `rng.sample` would return. This is the one step that can't use every core, and
+// working in place is several times quicker.
+fn keep_sample(edit swaps: List<Swap>, count: Size, edit rng: Rng) {
+  for at in 0..min(count, swaps.size) { swaps.swap(at, at + rng.below(swaps.size - at)) }
+  swaps = copy swaps.first_items(count)
+}
+
+// A swap's merit is how many shared prizes it saved, less an allowance for luck.
+fn best_swap(goals: [Goal], findings: Findings, suspect: Size, swaps: [Swap]) -> Swap? {
+  var saved = List.filled(swaps.size, 0.0), variance = List.filled(swaps.size, 0.0)
   for at, goal in goals {
-    effect = effects[at][suspect][swap]
     weight = F64(goal.rounds)
-    saved += weight * F64(effect.ties_ended - effect.ties_made)
-    variance += weight * weight * F64(effect.ties_ended + effect.ties_made)
+    for swap, effect in findings.effects(at, suspect, swaps.size) {
+      saved[swap] += weight * F64(effect.ties_ended - effect.ties_made)
+      variance[swap] += weight * weight * F64(effect.ties_ended + effect.ties_made)
+    }
   }
 
-  saved - caution * variance.sqrt()
+  merits = List.filled_by(swaps.size, swap => saved[swap] - caution * variance[swap].sqrt())
+  best = try merits.find_max_by(each => each)
+  if merits[best] > 0.0 { swaps[best] } else { none }
 }

@@ -40,6 +40,14 @@ fn expect_in_layout(layout: Layout, card: Card) {
   }
 }
 
+test "a sample is the library's" (size: u8, count: u8, seed: Int) {
+  var swaps = List.filled_by(size, square => Swap { square, symbol: 0 })
+  var rng = random.new(seed), plain_rng = random.new(seed)
+  expected = plain_rng.sample(swaps, count)
+  keep_sample(edit swaps, count, edit rng)
+  expect swaps == expected and rng.next() == plain_rng.next()
+}
+
 test "the worst cards come first, and a card that never ties is left alone" {
   expect worst_cards([1, 9, 0, 4, 2, 3]) == [1, 3]
   expect worst_cards([0, 0, 0, 5, 0, 0]) == [3]
