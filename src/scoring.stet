@@ -3,7 +3,7 @@
 // A shape that a swap doesn't touch is complete in the same games as it was. One that it does touch
 // is complete if the rest of it is, and the new symbol has been called. So those games are worked
 // out once for a card, and each swap only has to combine a few of them.
-import ./cards { Card, Square, Swap, Symbol }
+import ./cards { Card, Count, Square, Swap, Symbol }
 import ./patterns { Pattern }
 import ./standings { Block, Row, all_games, lanes, no_games }
 
@@ -169,9 +169,13 @@ pub data Effect { ties_ended: Int = 0, ties_made: Int = 0 }
 // The running totals for a scorer's swaps, a lane for each.
 pub type Scores { ended: List<[u32; lanes]>, made: List<[u32; lanes]> }
 
-pub fn Scores.new(scorer: Scorer) -> Scores {
-  zeros = List.filled(scorer.score_rows, no_games)
-  Scores { ended: zeros, made: zeros }
+pub fn Scores.new() -> Scores { Scores { ended: [], made: [] } }
+
+pub fn Scores.reset(edit self, scorer: Scorer) {
+  @ended.clear()
+  @ended.grow_to(scorer.score_rows, no_games)
+  @made.clear()
+  @made.grow_to(scorer.score_rows, no_games)
 }
 
 // Adds one card's totals to the effects of its swaps.
@@ -183,13 +187,13 @@ pub fn Scorer.add_effects(self, n: Size, scores: Scores, edit effects: [Effect])
   }
 }
 
-// Room to work in, which any scorer can use.
-pub type Scratch { facts: List<Fact> = [], changes: List<Row> = [] }
+// A block of games, and room for any scorer to work on it.
+pub type Scratch { pub block: Block, facts: List<Fact> = [], changes: List<Row> = [] }
 
-pub fn Scratch.new() -> Scratch { Scratch {} }
+pub fn Scratch.new(symbol_count: Count) -> Scratch { Scratch { block: Block.new(symbol_count) } }
 
-// Adds what each of one card's swaps does in a block's games to its scores.
-pub simd fn Scorer.score(self, n: Size, block: Block, edit scratch: Scratch, edit scores: Scores) {
+// Adds what each of one card's swaps does in the block's games to its scores.
+pub simd fn Scorer.score(self, n: Size, edit scratch: Scratch, edit scores: Scores) {
   swaps = @cards[n]
   rows = swaps.positions.size.ceil_div(lanes)
   scratch.facts.grow_to(max(scratch.facts.size, @first_union + @unions.size), [no_games; 2])
@@ -201,13 +205,14 @@ pub simd fn Scorer.score(self, n: Size, block: Block, edit scratch: Scratch, edi
 
   // A card that had won by the last call was counted among the winners.
   var won = [no_games; 2], rivals_tie = no_games, was_tied = no_games
-  @find_facts(swaps.card, block, edit scratch.facts, edit won)
-  (over_one, over_two) = (block.over_one_winner(), block.over_two_winners())
+  @find_facts(swaps.card, scratch.block, edit scratch.facts, edit won)
+  (over_one, over_two) = (scratch.block.over_one_winner(), scratch.block.over_two_winners())
   for k in 0..lanes { rivals_tie[k] = over_one[k] & (over_two[k] | ~won[1][k]) }
   for k in 0..lanes { was_tied[k] = tied(won[0][k], won[1][k], rivals_tie[k]) }
 
   bundles = @pattern.shapes.size.ceil_div(bundle_size)
-  (facts, before, last) = (scratch.facts[..], block.before[..], block.last[..block.before.size])
+  (facts, before) = (scratch.facts[..], scratch.block.before[..])
+  last = scratch.block.last[..before.size]
   var done: Size = 0
   for refill in swaps.refills {
     var others = [no_games; 2], rest = [no_games; 2]

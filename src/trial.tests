@@ -44,6 +44,7 @@ fn expect_effects_for(
   seed: Int,
   keeps_to_layout: Bool = false,
   swap_count: Size = 3,
+  max_log_bytes: Size = 1 << 23,
 ) {
   var practice = Practice.new(seed), rng = practice.rng()
   deck = cards.deal(layout, players, edit rng).cards
@@ -64,10 +65,19 @@ fn expect_effects_for(
   })
 
   run = practice.games(count)
-  findings = try_swaps(layout, deck, wanted, suspects, run)
+  var lab = Lab.new(max_log_bytes), found = List.filled(2, List<List<Effect>>())
+  lab.try_swaps(
+    layout,
+    deck,
+    wanted,
+    suspects,
+    run,
+    edit found,
+    (edit all, _, effects) => all.push(effects),
+  )
   for at in 0..wanted.size {
     for n, suspect in suspects {
-      expect findings.effects(at, n, swap_count) == suspect.swaps.map(
+      expect found[n][at] == suspect.swaps.map(
         swap => plain_effect(layout, deck, wanted[at], suspect.index, swap, run)
       )
     }
@@ -115,4 +125,10 @@ test "and when more shapes share a square than are taken at a time" {
     ),
   )
   expect_effects_for(layout, [Pattern { name: "many", shapes }], 2, 60, 1, swap_count: 30)
+}
+
+test "and when the patterns have to take turns with the logs" {
+  layout = Style.pictures.layout
+  wanted = [Standard.line, :x, :frame].map(standard => pattern_on(layout, standard))
+  expect_effects_for(layout, wanted, 3, 100, 1, max_log_bytes: each(1, 2 * bytes_needed(2, 30)))
 }

@@ -6,7 +6,8 @@ import ./cards { Card, Deck, Layout, Swap, Symbol }
 import ./games { Practice }
 import ./measure { measure }
 import ./patterns { Pattern }
-import ./trial { Findings, Suspect, try_swaps }
+import ./scoring { Effect }
+import ./trial { Lab, Suspect }
 
 // A pattern, and how many of the party's rounds use it.
 pub data Goal { pattern: Pattern, rounds: Int }
@@ -37,7 +38,7 @@ pub fn tune(
   edit practice: Practice,
 ) -> Work {
   patterns = goals.map(goal => goal.pattern)
-  var rng = practice.rng(), work = Work {}
+  var rng = practice.rng(), work = Work {}, lab = Lab.new()
   for _ in 0..effort.passes {
     ranking = practice.games(effort.games.ceil_div(ranking_share))
     tallies = measure(layout, deck.cards, patterns, ranking)
@@ -57,12 +58,26 @@ pub fn tune(
 
     for edit suspect in suspects { keep_sample(edit suspect.swaps, max_swaps, edit rng) }
 
-    findings = try_swaps(layout, deck.cards, patterns, suspects, practice.games(effort.games))
+    var merits = suspects.map(suspect => List.filled(suspect.swaps.size, Merit {}))
+    run = practice.games(effort.games)
+    lab.try_swaps(
+      layout,
+      deck.cards,
+      patterns,
+      suspects,
+      run,
+      edit merits,
+      (edit totals, at, effects) => {
+        for swap, effect in effects { totals[swap].add(effect, goals[at].rounds) }
+      },
+    )
+
     work.games += effort.games * goals.size
-    choices =
-      parallel.filled_by(suspects.size, n => best_swap(goals, findings, n, suspects[n].swaps))
-    for n, choice in choices {
-      if choice is some(swap) and deck.swap(worst[n], swap) { work.swaps += 1 }
+    for n, suspect in suspects {
+      best = merits[n].find_max_by(merit => merit.value()) else continue
+      if merits[n][best].value() > 0.0 and deck.swap(suspect.index, suspect.swaps[best]) {
+        work.swaps += 1
+      }
     }
   }
 
@@ -99,18 +114,13 @@ fn keep_sample(edit swaps: List<Swap>, count: Size, edit rng: Rng) {
   swaps = copy swaps.first_items(count)
 }
 
-// A swap's merit is how many shared prizes it saved, less an allowance for luck.
-fn best_swap(goals: [Goal], findings: Findings, suspect: Size, swaps: [Swap]) -> Swap? {
-  var saved = List.filled(swaps.size, 0.0), variance = List.filled(swaps.size, 0.0)
-  for at, goal in goals {
-    weight = F64(goal.rounds)
-    for swap, effect in findings.effects(at, suspect, swaps.size) {
-      saved[swap] += weight * F64(effect.ties_ended - effect.ties_made)
-      variance[swap] += weight * weight * F64(effect.ties_ended + effect.ties_made)
-    }
-  }
+// How many shared prizes a swap saved, and how much of that could be luck.
+data Merit { saved: F64 = 0.0, variance: F64 = 0.0 }
 
-  merits = List.filled_by(swaps.size, swap => saved[swap] - caution * variance[swap].sqrt())
-  best = try merits.find_max_by(each => each)
-  if merits[best] > 0.0 { swaps[best] } else { none }
+fn Merit.add(edit self, effect: Effect, rounds: Int) {
+  weight = F64(rounds)
+  @saved += weight * F64(effect.ties_ended - effect.ties_made)
+  @variance += weight * weight * F64(effect.ties_ended + effect.ties_made)
 }
+
+fn Merit.value(self) -> F64 { @saved - caution * @variance.sqrt() }
