@@ -5,7 +5,7 @@
 // out once for a card, and each swap only has to combine a few of them.
 import ./cards { Card, Count, Square, Swap, Symbol }
 import ./patterns { Pattern }
-import ./standings { Block, Row, all_games, lanes, no_games }
+import ./standings { Block, Row, all_games, block_size, lanes, no_games }
 
 // The games in which something is so before the last call, and those in which it is by the end.
 type Fact = [Row; 2]
@@ -166,24 +166,51 @@ fn Scorer.either(edit self, earlier: u32, fact: u32) -> u32 {
 // What a swap does, in games.
 pub data Effect { ties_ended: Int = 0, ties_made: Int = 0 }
 
-// The running totals for a scorer's swaps, a lane for each.
-pub type Scores { ended: List<[u32; lanes]>, made: List<[u32; lanes]> }
+// A score has the ties that a swap ended in its high half, and those that it made in its low.
+// Either could overflow after this many blocks, so they're then carried over to wider numbers.
+const max_blocks = 0xffff / block_size
 
-pub fn Scores.new() -> Scores { Scores { ended: [], made: [] } }
+// The running totals for a scorer's swaps.
+pub type Scores {
+  rows: List<Row> = [],              // a lane for each swap
+  blocks: List<Size> = [],           // how many each card's rows cover
+  carried: List<List<Effect>> = [],  // for each card, or empty, in the order of its lanes
+}
+
+pub fn Scores.new() -> Scores { Scores {} }
 
 pub fn Scores.reset(edit self, scorer: Scorer) {
-  @ended.clear()
-  @ended.grow_to(scorer.score_rows, no_games)
-  @made.clear()
-  @made.grow_to(scorer.score_rows, no_games)
+  // The size differs a little in each pass, and a list that grew by itself would double.
+  if @rows.size < scorer.score_rows {
+    @rows = List.filled(scorer.score_rows + scorer.score_rows / 16, no_games)
+  }
+
+  @rows.fill(no_games)
+  @blocks = List.filled(scorer.cards.size, 0)
+  @carried = List.filled(scorer.cards.size, [])
+}
+
+inline fn Effect.add(edit self, score: u32) {
+  @ties_ended += score >> 16
+  @ties_made += score & 0xffff
+}
+
+fn Scores.carry(edit self, n: Size, first_row: Size, row_count: Size) {
+  @carried[n].grow_to(row_count * lanes, Effect {})
+  for at, edit effect in @carried[n] { effect.add(@rows[first_row + at / lanes][at % lanes]) }
+  @rows[first_row..][..row_count].fill(no_games)
+  @blocks[n] = 0
 }
 
 // Adds one card's totals to the effects of its swaps.
 pub fn Scorer.add_effects(self, n: Size, scores: Scores, edit effects: [Effect]) {
-  for at, position in @cards[n].positions {
-    row = @cards[n].first_score + at / lanes
-    effects[position].ties_ended += scores.ended[row][at % lanes]
-    effects[position].ties_made += scores.made[row][at % lanes]
+  swaps = @cards[n]
+  rows = scores.rows[swaps.first_score..]
+  for at, position in swaps.positions { effects[position].add(rows[at / lanes][at % lanes]) }
+  if scores.carried[n].is_empty() { return }
+  for at, position in swaps.positions {
+    effects[position].ties_ended += scores.carried[n][at].ties_ended
+    effects[position].ties_made += scores.carried[n][at].ties_made
   }
 }
 
@@ -198,10 +225,10 @@ pub simd fn Scorer.score(self, n: Size, edit scratch: Scratch, edit scores: Scor
   rows = swaps.positions.size.ceil_div(lanes)
   scratch.facts.grow_to(max(scratch.facts.size, @first_union + @unions.size), [no_games; 2])
   scratch.changes.grow_to(max(scratch.changes.size, rows * lanes), no_games)
-  edit ended = scores.ended[swaps.first_score..][..rows]
-  for row in 0..rows { ended.prefetch(row) }
-  edit made = scores.made[swaps.first_score..][..rows]
-  for row in 0..rows { made.prefetch(row) }
+  if scores.blocks[n] == max_blocks { scores.carry(n, swaps.first_score, rows) }
+  scores.blocks[n] += 1
+  edit totals = scores.rows[swaps.first_score..][..rows]
+  for row in 0..rows { totals.prefetch(row) }
 
   // A card that had won by the last call was counted among the winners.
   var won = [no_games; 2], rivals_tie = no_games, was_tied = no_games
@@ -269,8 +296,7 @@ pub simd fn Scorer.score(self, n: Size, edit scratch: Scratch, edit scores: Scor
   scratch.changes[swaps.positions.size..rows * lanes].fill(no_games)
   for row in 0..rows {
     sums = sum_each(scratch.changes.chunk(row, lanes))
-    for k in 0..lanes { ended[row][k] += sums[k] >> 16 }
-    for k in 0..lanes { made[row][k] += sums[k] & 0xffff }
+    for k in 0..lanes { totals[row][k] += sums[k] }
   }
 }
 
@@ -348,7 +374,7 @@ inline fn choose(which: u32, if_set: u32, if_clear: u32) -> u32 {
   (which & if_set) | (~which & if_clear)
 }
 
-// Each lane counts the ties that were ended in its high half, and those that were made in its low.
+// Writes a score for each lane's games.
 inline fn count_changes(was_tied: Row, is_tied: Row, edit counts: Row) {
   var ended = no_games, made = no_games
   for k in 0..lanes { ended[k] = u32((was_tied[k] & ~is_tied[k]).count_ones()) }
