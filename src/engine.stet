@@ -7,7 +7,6 @@
 // needs no pass over the shapes after each call, and the state stays in vector registers.
 //
 // A short game has too many calls to take back, so it's played forward, by counting marks.
-import masks
 import ./cards { Card, Count, Grid, Layout, Symbol }
 import ./finishes { Finishes }
 import ./games { Batch }
@@ -196,6 +195,8 @@ simd fn play_backward<width>(
 
   for at, entry in heat {
     calls = batch.order(entry.game)
+    batch.calls.prefetch((entry.game + 3) * calls.size - 1)
+    batch.calls.prefetch((entry.game + 3) * calls.size - 33)
     var ruled_out = [no_bits; width], sooner = [no_bits; width], length = calls.size
     load(edit sooner, absent, entry.sits_out)
     loop {
@@ -229,6 +230,8 @@ simd fn play_forward<width>(
 
   for at, entry in heat {
     calls = batch.order(entry.game)
+    batch.calls.prefetch((entry.game + 2) * calls.size)
+    batch.calls.prefetch((entry.game + 2) * calls.size + 24)
     var ones = [no_bits; width], twos = [no_bits; width], fours = [no_bits; width]
     var not_playing = [no_bits; width], ruled_out = [no_bits; width], length: Size = 0
     load(edit ones, head_starts, 0)
@@ -289,7 +292,7 @@ inline fn Leaders.settle<width>(
 
 // `cards` says whose each bit is, and the heat's games start at `first` among the finishes.
 simd fn Leaders.report<width>(
-  self,
+  edit self,
   cards: [u16],
   is_first_group: Bool,
   first: Size,
@@ -298,26 +301,39 @@ simd fn Leaders.report<width>(
 ) {
   require cards.size == width * row_bits, count <= heat_size, first + count <= games.max_batch
 
-  // Nearly always, there's nothing to do but note the first group's one winner.
-  var unusual: u64 = 0
+  // Few games have over two winners, so the first group's first two are noted without a branch.
+  var unfinished: u64 = 0
   if is_first_group {
+    var tied: u64 = 0
     for at in 0..count {
-      word = @words[at].trailing_zeros()
-      bits = ~@losers[at][word / row_size][word % row_size]
-      finishes.start(first + at, u16(@lengths[at]), cards[64 * word + bits.trailing_zeros()])
-      unusual |= u64(
-        Int(masks.clear_first_set_bit(@words[at]) | masks.clear_first_set_bit(bits) != 0)
-      ) << at
+      finishes.start(first + at, u16(@lengths[at]), cards[@take_winner(at)])
+      tied |= u64(Int(@words[at] != 0)) << at
     }
+
+    each_bit(tied, at => {
+      finishes.add_second(first + at, cards[@take_winner(at)])
+      unfinished |= u64(Int(@words[at] != 0)) << at
+    })
   } else {
-    for at in 0..count { unusual |= u64(Int(@words[at] != 0)) << at }
+    for at in 0..count { unfinished |= u64(Int(@words[at] != 0)) << at }
   }
 
-  each_bit(unusual, at => each_bit(@words[at], word => {
-    each_bit(~@losers[at][word / row_size][word % row_size], bit => {
-      finishes.add(first + at, u16(@lengths[at]), cards[64 * word + bit])
-    })
-  }))
+  each_bit(unfinished, at => {
+    while @words[at] != 0 {
+      finishes.add(first + at, u16(@lengths[at]), cards[@take_winner(at)])
+    }
+  })
+}
+
+// Returns the position of one of a game's winning bits, and counts it among the losers from now on.
+inline fn Leaders.take_winner<width>(edit self, at: Size) -> Size {
+  words = @words[at]
+  word = words.trailing_zeros()
+  edit losers = @losers[at][word / row_size][word % row_size]
+  bit = (~losers).trailing_zeros()
+  losers |= losers +% 1
+  @words[at] = words & (words -% u64(Int(losers == u64.max_value())))
+  64 * word + bit
 }
 
 inline fn each_bit(word: u64, visit: fn(Size)) {

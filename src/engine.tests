@@ -17,8 +17,9 @@ fn play_all(
     batch = Batch.new(calls, count)
     sliced.play(batch, whole_batch(batch).map(entry => Entry { ..entry, sits_out }), edit finishes)
     for game in 0..batch.size {
-      var winners = List<Int>()
-      finishes.each_winner(game, card => winners.push(card))
+      var winners: List<Int> = [finishes.first_winners[game]]
+      if finishes.winner_counts[game] > 1 { winners.push(finishes.second_winners[game]) }
+      finishes.each_other_winner(game, card => winners.push(card))
       expect finishes.winner_counts[game] == winners.size
       results.push((Int(finishes.lengths[game]), winners.sorted()))
     }

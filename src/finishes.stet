@@ -5,7 +5,7 @@ pub type Finishes {
   pub readonly lengths: [u16; max_batch] = [0; max_batch],  // in calls
   pub readonly winner_counts: [u16; max_batch] = [0; max_batch],
   pub readonly first_winners: [u16; max_batch] = [0; max_batch],
-  second_winners: [u16; max_batch] = [0; max_batch],
+  pub readonly second_winners: [u16; max_batch] = [0; max_batch],
   // For the few games that have more than two winners, a bit for each of the others.
   crowds: List<u64> = [],
   words_each: Size,
@@ -27,13 +27,18 @@ pub inline fn Finishes.start(edit self, game: Size, length: u16, card: u16) {
   @first_winners[game] = card
 }
 
+// Notes that a card is as quick as a game's only winner so far, which may be the same card.
+pub inline fn Finishes.add_second(edit self, game: Size, card: u16) {
+  @winner_counts[game] = 1 + u16(Int(card != @first_winners[game]))
+  @second_winners[game] = card
+}
+
 // Notes that a card of a started game has a shape after this many calls. It may have others.
 pub inline fn Finishes.add(edit self, game: Size, length: u16, card: u16) {
   if length < @lengths[game] { return @start(game, length, card) }
   if length > @lengths[game] or card == @first_winners[game] { return }
   if @winner_counts[game] == 1 {
-    @winner_counts[game] = 2
-    @second_winners[game] = card
+    @add_second(game, card)
   } else if card != @second_winners[game] {
     edit crowd = @crowds.chunk(game, @words_each)
     if @winner_counts[game] == 2 { crowd.fill(0) }
@@ -43,11 +48,9 @@ pub inline fn Finishes.add(edit self, game: Size, length: u16, card: u16) {
   }
 }
 
-pub inline fn Finishes.each_winner(self, game: Size, visit: fn(Int)) {
-  visit(@first_winners[game])
-  if @winner_counts[game] == 1 { return }
-  visit(@second_winners[game])
-  if @winner_counts[game] == 2 { return }
+// Visits a game's winners apart from the first two.
+pub inline fn Finishes.each_other_winner(self, game: Size, visit: fn(Int)) {
+  if @winner_counts[game] <= 2 { return }
   for at, word in @crowds.chunk(game, @words_each) {
     var left = word
     while left != 0 {

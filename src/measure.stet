@@ -17,21 +17,42 @@ pub data Tally {
 
 // Returns a tally for each pattern. They all see the same orders of calls, which saves shuffling.
 pub fn measure(layout: Layout, deck: [Card], patterns: [Pattern], run: Games) -> List<Tally> {
-  require run.count > 0, deck.size > 0
-
   sliced = parallel.map(patterns, pattern => SlicedDeck.new(layout, deck, pattern))
+  play_all(layout, deck.size, sliced, run)
+}
+
+// Does the same for two decks of one size, which see the same orders too.
+pub fn compare(
+  layout: Layout,
+  first: [Card],
+  second: [Card],
+  patterns: [Pattern],
+  run: Games,
+) -> (List<Tally>, List<Tally>) {
+  require first.size == second.size
+
+  sliced = parallel.map(patterns, pattern => SlicedDeck.new(layout, first, pattern))
+    + parallel.map(patterns, pattern => SlicedDeck.new(layout, second, pattern))
+  var tallies = play_all(layout, first.size, sliced, run)
+  later = tallies.split_off(patterns.size)
+  (tallies, later)
+}
+
+fn play_all(layout: Layout, deck_size: Size, sliced: [SlicedDeck], run: Games) -> List<Tally> {
+  require run.count > 0, deck_size > 0
+
   empty = Tally {
     by_length: List.filled(layout.symbol_count + 1, 0),
-    wins_by_card: List.filled(deck.size, 0),
-    ties_by_card: List.filled(deck.size, 0),
+    wins_by_card: List.filled(deck_size, 0),
+    ties_by_card: List.filled(deck_size, 0),
   }
 
   parallel.fold(
     games.teams,
     games.teams,
-    patterns.map(_ => empty),
+    sliced.map(_ => empty),
     (edit tallies, team) => {
-      var finishes = Finishes.new(deck.size)
+      var finishes = Finishes.new(deck_size)
       run.each_batch(team, layout.symbol_count, batch => {
         entries = whole_batch(batch)
         for at, edit tally in tallies {
@@ -47,16 +68,29 @@ pub fn measure(layout: Layout, deck: [Card], patterns: [Pattern], run: Games) ->
 }
 
 fn Tally.record(edit self, finishes: Finishes, count: Size) {
-  @games += count
+  require count <= games.max_batch
+
+  // The ties are listed first, since a branch on each game would often be guessed wrong.
+  var tied = [u16(0); games.max_batch], tie_count: Size = 0
   for game in 0..count {
-    tie = Int(finishes.winner_counts[game] > 1)
-    @ties += tie
     @by_length[finishes.lengths[game]] += 1
-    finishes.each_winner(game, card => {
-      @wins_by_card[card] += 1
-      @ties_by_card[card] += tie
-    })
+    @wins_by_card[finishes.first_winners[game]] += 1
+    tied[tie_count] = u16(game)
+    tie_count += Int(finishes.winner_counts[game] > 1)
   }
+
+  @games += count
+  @ties += tie_count
+  for game in tied[..tie_count] {
+    @ties_by_card[finishes.first_winners[game]] += 1
+    @add_sharer(finishes.second_winners[game])
+    finishes.each_other_winner(game, card => @add_sharer(card))
+  }
+}
+
+inline fn Tally.add_sharer(edit self, card: Size) {
+  @wins_by_card[card] += 1
+  @ties_by_card[card] += 1
 }
 
 fn Tally.add(edit self, other: Tally) {

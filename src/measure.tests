@@ -27,6 +27,15 @@ test "the tallies are the plain version's" (
   }
 }
 
+test "two decks that are compared get the tallies that each would alone" {
+  layout = Style.wide.layout
+  var practice = Practice.new(1), rng = practice.rng()
+  (first, second) = (cards.deal(layout, 9, edit rng).cards, cards.deal(layout, 9, edit rng).cards)
+  (wanted, run) = ([pattern_on(layout, :row), pattern_on(layout, :frame)], practice.games(300))
+  expect compare(layout, first, second, wanted, run)
+    == (measure(layout, first, wanted, run), measure(layout, second, wanted, run))
+}
+
 // The two cards finish together only if the symbol that they share is the last of the three.
 test "two cards that share one of their two symbols tie in a third of the games" {
   layout = Layout {

@@ -1,7 +1,7 @@
 // Measures a finished plan on games that had no part in making it, and describes it.
 import unicode
 import ./games
-import ./measure { Tally, measure }
+import ./measure { Tally, compare }
 import ./party { Party }
 import ./planner { Plan }
 import ./tuner { GameCount }
@@ -18,8 +18,7 @@ pub fn Report.new(party: Party, plan: Plan, count: GameCount, seed: Int) -> Repo
   var played = plan.rounds.map(round => round.pattern)
   played.dedup()
   positions = plan.rounds.map(round => played.find(round.pattern) else panic("it was just listed"))
-  dealt = measure(party.layout, plan.dealt.cards, played, run)
-  tuned = measure(party.layout, plan.deck.cards, played, run)
+  (dealt, tuned) = compare(party.layout, plan.dealt.cards, plan.deck.cards, played, run)
   Report {
     games: count,
     dealt: positions.map(at => dealt[at]),
