@@ -346,8 +346,8 @@ inline fn each_bit(word: u64, visit: fn(Size)) {
 
 // Returns the sums and the carries.
 inline fn add_bits(count: u64, a: u64, b: u64) -> (u64, u64) {
-  sum = count ^ a ^ b
-  (sum, (a & b) | (~sum & (a | b)))
+  partial = count ^ a
+  (partial ^ b, (count & a) | (partial & b))
 }
 
 inline fn take_back<width>(edit ruled_out: [Row; width], needed_by: [Row], call: Symbol) {

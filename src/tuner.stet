@@ -1,6 +1,5 @@
 // Swaps squares on the cards that tie most often. Every pass plays new games, so that the cards
 // can't learn the luck of any one run.
-import parallel
 import random { Rng }
 import ./cards { Card, Deck, Layout, Swap, Symbol }
 import ./games { Practice }
@@ -49,15 +48,12 @@ pub fn tune(
       for card, count in tally.ties_by_card { ties[card] += goals[at].rounds * count }
     }
 
-    worst = worst_cards(ties)
-    if worst.is_empty() { continue }
-    var suspects = parallel.map(worst, index => Suspect {
+    suspects = worst_cards(ties).map(index => Suspect {
       index,
-      swaps: possible_swaps(layout, deck.cards[index]),
+      swaps: sample(possible_swaps(layout, deck.cards[index]), max_swaps, edit rng),
     })
 
-    for edit suspect in suspects { keep_sample(edit suspect.swaps, max_swaps, edit rng) }
-
+    if suspects.is_empty() { continue }
     var merits = suspects.map(suspect => List.filled(suspect.swaps.size, Merit {}))
     run = practice.games(effort.games)
     lab.try_swaps(
@@ -93,25 +89,28 @@ fn worst_cards(ties: [Int]) -> List<Size> {
 }
 
 fn possible_swaps(layout: Layout, card: Card) -> List<Swap> {
-  var swaps = List<Swap>()
-  for square in layout.grid.filled_squares() {
+  // A trade with an earlier square has been listed already.
+  var swaps = List<Swap>(), is_passed = List.filled(layout.symbol_count, false)
+  for square, held in card {
+    is_passed[held else continue] = true
     (first, count) = layout.choices(square)
+    var size = swaps.size
+    swaps.grow_by(count, Swap { square, symbol: 0 })
     for number in first..first + count {
-      symbol = Symbol(number)
-
-      // A trade with an earlier square has been listed already.
-      if not card[..square + 1].has(symbol) { swaps.push(Swap { square, symbol }) }
+      swaps[size].symbol = Symbol(number)
+      size += Int(not is_passed[number])
     }
+
+    swaps.truncate(size)
   }
 
   swaps
 }
 
-// Leaves just what `rng.sample` would return. This is the one step that can't use every core, and
-// working in place is several times quicker.
-fn keep_sample(edit swaps: List<Swap>, count: Size, edit rng: Rng) {
+// Returns just what `rng.sample` would. Working in place is several times quicker.
+fn sample(take swaps: List<Swap>, count: Size, edit rng: Rng) -> List<Swap> {
   for at in 0..min(count, swaps.size) { swaps.swap(at, at + rng.below(swaps.size - at)) }
-  swaps = copy swaps.first_items(count)
+  copy swaps.first_items(count)
 }
 
 // How many shared prizes a swap saved, and how much of that could be luck.

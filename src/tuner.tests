@@ -41,11 +41,10 @@ fn expect_in_layout(layout: Layout, card: Card) {
 }
 
 test "a sample is the library's" (size: u8, count: u8, seed: Int) {
-  var swaps = List.filled_by(size, square => Swap { square, symbol: 0 })
+  swaps = List.filled_by(size, square => Swap { square, symbol: 0 })
   var rng = random.new(seed), plain_rng = random.new(seed)
-  expected = plain_rng.sample(swaps, count)
-  keep_sample(edit swaps, count, edit rng)
-  expect swaps == expected and rng.next() == plain_rng.next()
+  expect sample(swaps, count, edit rng) == plain_rng.sample(swaps, count)
+  expect rng.next() == plain_rng.next()
 }
 
 test "the worst cards come first, and a card that never ties is left alone" {
