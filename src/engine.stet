@@ -181,7 +181,8 @@ fn Group.play<width>(self, batch: Batch, entries: [Entry], edit finishes: Finish
   }
 }
 
-// A game that can't match the calls to beat is left with no winners.
+// Takes calls back four at a time, until that rules out every card. A game that can't match the
+// calls to beat is left with no winners.
 simd fn play_backward<width>(
   needed_by: [Row],
   absent: [Row],
@@ -195,6 +196,8 @@ simd fn play_backward<width>(
 
   for at, entry in heat {
     calls = batch.order(entry.game)
+
+    // The game after next will probably need its last two cache lines.
     batch.calls.prefetch((entry.game + 3) * calls.size - 1)
     batch.calls.prefetch((entry.game + 3) * calls.size - 33)
     var ruled_out = [no_bits; width], sooner = [no_bits; width], length = calls.size
@@ -215,7 +218,8 @@ simd fn play_backward<width>(
   }
 }
 
-// A shape's count of marks has three bits, and begins so that its last mark carries out of them.
+// Does the same by adding calls four at a time, until some shape is complete. Its count of marks
+// has three bits, and begins so that its last mark carries out of them.
 simd fn play_forward<width>(
   needed_by: [Row],
   absent: [Row],
@@ -265,6 +269,7 @@ simd fn play_forward<width>(
 }
 
 // Finds which of the last four calls ended a game, without a branch, since none could guess it.
+// `ruled_out` has the shapes that are incomplete after `length` calls.
 inline fn Leaders.settle<width>(
   edit self,
   at: Size,

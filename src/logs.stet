@@ -1,5 +1,4 @@
 // Collects each suspect's close games until there's a block of them to score.
-import hint
 import masks
 import ./cards { Count }
 import ./chances { Chances, Shapes }
@@ -35,8 +34,6 @@ pub fn Logs.finish(edit self, scorer: Scorer, edit scratch: Scratch) {
 
 // Scores one suspect's games, and forgets them.
 fn Logs.score(edit self, scorer: Scorer, n: Size, edit scratch: Scratch) {
-  hint.no_inline()
-
   if @sizes[n] == 0 { return }
   edit log = @standings.chunk(n, @standings.size / @sizes.size)
   for edit pieces in log { pieces[@sizes[n]..].fill(no_standing) }

@@ -4,7 +4,6 @@
 // Swapping items is slow, since it can't use vectors. So 64 games' random picks are drawn first,
 // with a game in each lane. Comparing them shows where each position's item came from, and the
 // whole of a shuffle is then one table lookup.
-import arrays
 import random { Rng }
 import ./cards { Count, Symbol }
 
@@ -19,9 +18,15 @@ const max_fast_symbols = 128
 pub const overrun = max_fast_symbols
 
 // How many positions each one can swap with. From a table, that reaches every lane by one load.
-const choices: [Choices; max_fast_symbols] = arrays.filled_by(at => u32(at + 1))
+const choices = count_choices()
 
 type Choices = u32 where it <= max_fast_symbols
+
+fn count_choices() -> [Choices; max_fast_symbols] {
+  var counts: [Choices; max_fast_symbols] = [0; max_fast_symbols]
+  for at in 0..max_fast_symbols { counts[at] = u32(at + 1) }
+  counts
+}
 
 type Lanes = [u8; burst]
 type Positions = [[u8; 64]; 2]
@@ -43,13 +48,16 @@ pub fn Shuffler.new(symbol_count: Count, take rngs: List<Rng>) -> Shuffler {
 
   size = max(padded_size(symbol_count), max_fast_symbols)
   order = List.filled_by(size, at => Symbol(min(at, symbol_count)))
-  Shuffler {
-    symbol_count,
-    rngs,
-    orders: List.filled(streams, order),
-    picks: arrays.filled_by(at => [u8(at); burst]),
-    sources: [arrays.filled_by(half => arrays.filled_by(k => u8(64 * half + k))); burst],
+
+  // A position that's never drawn for keeps what it has.
+  var picks = [[u8(0); burst]; max_fast_symbols], in_place: Positions = [[0; 64]; 2]
+  for at in 0..max_fast_symbols {
+    picks[at] = [u8(at); burst]
+    in_place[at / 64][at % 64] = u8(at)
   }
+
+  orders = List.filled(streams, order)
+  Shuffler { symbol_count, rngs, orders, picks, sources: [in_place; burst] }
 }
 
 // Writes one stream's next game.

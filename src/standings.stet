@@ -4,7 +4,6 @@
 // symbol, which is set if that was called before the last call. It ends with the last call's number
 // and how many cards won. Standings are copied about in that form, and are then turned on
 // their side, 512 at a time, so that there's a row of bits for each symbol.
-import hint
 import masks
 import ./cards { Count, Symbol }
 import ./engine { Entry }
@@ -42,8 +41,6 @@ pub type Turns { games: List<[i8; 32 * max_compared]> = [] }
 pub fn Turns.new() -> Turns { Turns {} }
 
 pub fn Turns.read(edit self, batch: Batch) {
-  hint.no_inline()
-
   count = batch.symbol_count
   if count >= 128 or piece_count(count) > max_compared { return }
   @games.grow_to(max(@games.size, batch.size), [127; 32 * max_compared])

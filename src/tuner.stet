@@ -24,7 +24,7 @@ pub fn Work.add(edit self, more: Work) {
 }
 
 // These were chosen by trials with 200 classic cards.
-const max_suspects = 64  // One word's worth.
+const max_suspects = 64
 const max_swaps = 400    // A classic card has fewer. With more, each pass tries a sample.
 const ranking_share = 8  // Finding the worst cards takes far fewer games than choosing a swap.
 const caution = 1.5      // The standard errors by which a swap has to beat doing nothing.
