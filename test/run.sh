@@ -1,5 +1,5 @@
 #!/bin/sh
-# Plans the example party with the built program, $PROGRAM, in fewer games than slow/full-size.sh.
+# Plans the example party with the built program, $PROGRAM, in fewer games than full-size.sh.
 set -e
 examples=$(dirname "$0")/../examples
 

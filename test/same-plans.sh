@@ -23,6 +23,18 @@ cp "$examples/block-party.txt" "$examples/animals.txt" .
 check block-party 1103023770 --passes 3 --games 20000
 check animals 3668159908 --passes 6 --games 9001 --seed -7
 
+# These three are the load that the program was tuned on, at the full effort.
+cp block-party.txt load-200.txt
+sed 's/^players: .*/players: 1000/' block-party.txt > load-1000.txt
+{
+  printf '%s\n' 'title: Animal Bingo' 'players: 200' 'minutes: 60'
+  grep '^prize' block-party.txt
+  grep '^picture' animals.txt
+} > load-pictures.txt
+check load-200 759888863
+check load-1000 2707491933
+check load-pictures 2463848185
+
 party crowd 'players: 3000' 'numbers: 75 by column'
 check crowd 3259015251 --passes 3 --games 3000
 

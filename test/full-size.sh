@@ -1,6 +1,5 @@
 #!/bin/sh
-# Plans the example party with the full effort. Run it in an empty folder, with the path of an
-# optimized build in PROGRAM.
+# Plans the example party with the full effort, with the built program, $PROGRAM.
 set -e
 examples=$(dirname "$0")/../examples
 
