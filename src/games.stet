@@ -67,11 +67,7 @@ simd fn highest(calls: [Symbol]) -> Symbol {
   claim every call in calls { call <= result }
 
   var most: Symbol = 0
-  for at, call in calls {
-    invariant every earlier in 0..at { calls[earlier] <= most }
-
-    most = max(most, call)
-  }
+  for call in calls { most = max(most, call) }
 
   most
 }
