@@ -1,6 +1,8 @@
 // The saved record of a party's cards and rounds, which claims are judged by.
 import json { Json }
-import ./cards { Card, Grid, Symbol, has_no_repeats }
+import ./cards {
+  Card, Grid, Symbol, are_all_different, has_no_repeats, repeats_a_card, repeats_a_symbol,
+}
 import ./labels { Label }
 import ./party { Party }
 import ./patterns { Pattern, is_complete }
@@ -15,6 +17,11 @@ pub data Book { grid: Grid, labels: List<Label>, cards: List<Card>, rounds: List
     rounds.all(round => is_playable(round.pattern, grid)), "has a damaged pattern"
 
 pub Book is Json { is_saved = true }
+
+// No card repeats a symbol, and no two cards are the same.
+pub spec fn Book.keeps_card_rules(self) -> Bool {
+  (every card in @cards { has_no_repeats(card) }) and are_all_different(@cards)
+}
 
 fn is_readable(card: Card, grid: Grid, symbol_count: Size) -> Bool {
   if card.size != grid.size() { return false }
@@ -32,10 +39,7 @@ fn is_playable(pattern: Pattern, grid: Grid) -> Bool {
 
 pub fn Book.new(party: Party, plan: Plan) -> Book {
   claim result.cards.size == plan.deck.cards.size
-  claim every card in result.cards { has_no_repeats(card) }
-  claim every i in 0..result.cards.size {
-    every j in 0..result.cards.size { i == j or result.cards[i] != result.cards[j] }
-  }
+  claim result.keeps_card_rules()
 
   Book {
     grid: party.layout.grid,
@@ -46,12 +50,31 @@ pub fn Book.new(party: Party, plan: Plan) -> Book {
 }
 
 pub fn Book.encode(self) -> Text {
+  claim json.spells(result, self)
   claim json.try_decode<Book>(result) == self
 
   json.encode(self)
 }
 
-pub fn Book.decode(saved: [u8]) -> Book { json.decode<Book>(saved) }
+pub data Damaged { reason: Text }
+
+pub fn Book.decode(contents: [u8]) -> Book {
+  // However the file was changed, a book that breaks a card rule isn't used.
+  claim if succeeds { result.keeps_card_rules() }
+
+  // A book that keeps them reads back as it was saved.
+  claim every saved: Book {
+    if json.spells(contents, saved) and saved.keeps_card_rules() { succeeds and result == saved }
+  }
+
+  found = json.decode<Book>(contents) catch e { fail Damaged { reason: "{e}" } }
+  if found.cards.find_where(card => repeats_a_symbol(card)) is some(at) {
+    fail Damaged { reason: "card {at + 1} repeats a symbol" }
+  }
+
+  if repeats_a_card(found.cards) { fail Damaged { reason: "two of its cards are the same" } }
+  found
+}
 
 pub type NotInBook = round | card
 

@@ -17,6 +17,20 @@ test "a claim is judged by its own round and its own card" {
 
 test "a book reads back as it was saved" { expect Book.decode(sample.encode()) == sample }
 
+test "a book that breaks a card rule is refused" {
+  expect Book.decode(sample.encode().replace("[2,null,0]", "[2,null,2]")) fails Damaged {
+    reason: "card 2 repeats a symbol",
+  }
+
+  expect Book.decode(sample.encode().replace("[2,null,0]", "[0,null,1]")) fails Damaged {
+    reason: "two of its cards are the same",
+  }
+}
+
+test "cards that have the same symbols in other places are different" {
+  expect Book.decode(sample.encode().replace("[2,null,0]", "[1,null,0]")).cards[1] == [1, none, 0]
+}
+
 test "a damaged book is refused" {
   (good, bad) = each(
     ("[0,null,1]", "[0,null]"),
@@ -27,5 +41,5 @@ test "a damaged book is refused" {
     ("[[0,1]]", "[]"),
   )
 
-  expect Book.decode(sample.encode().replace(good, bad)) fails json.Error { .. }
+  expect Book.decode(sample.encode().replace(good, bad)) fails Damaged { .. }
 }

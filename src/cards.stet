@@ -86,7 +86,7 @@ pub spec fn has_no_repeats(card: [Symbol?]) -> Bool {
   }
 }
 
-fn repeats_a_symbol(card: Card) -> Bool {
+pub fn repeats_a_symbol(card: Card) -> Bool {
   claim result == not has_no_repeats(card)
 
   for square, symbol in card {
@@ -96,13 +96,31 @@ fn repeats_a_symbol(card: Card) -> Bool {
   false
 }
 
+pub spec fn are_all_different(cards: [Card]) -> Bool {
+  every i in 0..cards.size {
+    every j in 0..cards.size { i == j or cards[i] != cards[j] }
+  }
+}
+
+pub fn repeats_a_card(cards: [Card]) -> Bool {
+  claim result == not are_all_different(cards)
+
+  var seen = Set<Card>()
+  for at, card in cards {
+    invariant are_all_different(cards[..at])
+    invariant every other: Card { seen.has(other) == cards[..at].has(other) }
+
+    if not seen.add(card) { return true }
+  }
+
+  false
+}
+
 pub type Deck { pub readonly cards: List<Card> = [] }
   // No card repeats a symbol.
   claim every card in @cards { has_no_repeats(card) }
   // No two cards are the same.
-  claim every i in 0..@cards.size {
-    every j in 0..@cards.size { i == j or @cards[i] != @cards[j] }
-  }
+  claim are_all_different(@cards)
 
 pub fn Deck.new() -> Deck { Deck {} }
 

@@ -129,7 +129,10 @@ fn read_calls(file: cli.FileOrDash) -> List<Text> {
 
 fn run_check(folder: cli.File, take calls: List<Text>, options: CheckOptions) -> u8 {
   contents = io.read("{folder.path()}/plan.json")
-  saved = Book.decode(contents) catch e { fail Problem { message: "the plan is damaged: {e}" } }
+  saved = Book.decode(contents) catch e {
+    fail Problem { message: "the plan is damaged: {e.reason}" }
+  }
+
   if options.calls_file is some(file) { calls.append(read_calls(file)) }
   answer = verdict.judge(saved, options.round, options.card, calls) catch e {
     fail Problem { message: e.message }

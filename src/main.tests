@@ -113,6 +113,19 @@ test "check exits with 0 for a good claim, 1 for a false one and 2 for a mistake
   })
 }
 
+test "no claim is judged by a plan that breaks a card rule" with scenarios {
+  (cards, reason) = each(
+    ("[[0,0],[1,2]]", "card 1 repeats a symbol"),
+    ("[[0,1],[0,1]]", "two of its cards are the same"),
+  )
+
+  with_plan(() => {
+    write_file("out/plan.json", saved_plan.replace("[[0,1],[1,2]]", cards))
+    expect run_command("check out --round 1 --card 1 cat 'big dog'")
+      == refusal("the plan is damaged: {reason}")
+  })
+}
+
 test "calls can come from a file or from standard input" with scenarios {
   with_plan(() => {
     write_file("calls", "big dog\r\n\n emu \n")

@@ -11,6 +11,8 @@ pub data Verdict { is_accepted: Bool, explanation: Text }
 pub data CantJudge { message: Text }
 
 pub fn judge(saved: Book, round: Int, card: Int, calls: [Text]) -> Verdict {
+  proved require saved.keeps_card_rules()
+
   called = find_symbols(saved, calls)
   is_accepted = saved.accepts(round, card, called) catch e {
     fail CantJudge {
