@@ -38,7 +38,14 @@ fn is_playable(pattern: Pattern, grid: Grid) -> Bool {
 }
 
 pub fn Book.new(party: Party, plan: Plan) -> Book {
-  claim result.cards.size == plan.deck.cards.size
+  // The book has the plan's very cards and rounds, in order, and the party's grid and symbols.
+  claim result.cards == plan.deck.cards
+  claim result.grid == party.layout.grid and result.labels == party.labels
+  claim result.rounds.size == plan.rounds.size
+  claim every at, round in plan.rounds {
+    result.rounds[at].prize == round.prize and result.rounds[at].pattern == round.pattern
+  }
+
   claim result.keeps_card_rules()
 
   Book {

@@ -2,6 +2,7 @@
 // bingo check FOLDER --round N --card N CALL...
 import cli
 import io
+import json
 import markup
 import system
 import unicode
@@ -12,6 +13,18 @@ import ./printing
 import ./report { Report }
 import ./tuner { Effort }
 import ./verdict
+
+// The pages are drawn from the very book that's saved, and nothing else writes a file.
+claim before save_plan(_, saved, printouts) {
+  last printing.cards_page(_, on_cards) returned cards_page
+    and last printing.caller_page(_, on_sheet, _, _) returned caller_page
+    and on_cards == saved
+    and on_sheet == saved
+    and printouts.cards_page == cards_page
+    and printouts.caller_page == caller_page
+}
+
+claim never uses files except [files.read, save_plan]
 
 // Chooses bingo cards and patterns so that fewer prizes are shared.
 type Command =
@@ -50,9 +63,13 @@ fn read_party(file: cli.File) -> Party {
   }
 }
 
+fn plan_file(folder: cli.File) -> Path { "{folder.path()}/plan.json" }
+
+fn cards_file(folder: cli.File) -> Path { "{folder.path()}/cards.html" }
+
 // Cards may have been printed from a plan, so it's never replaced.
 fn refuse_to_replace(folder: cli.File) {
-  if io.exists("{folder.path()}/plan.json") {
+  if io.exists(plan_file(folder)) {
     fail Problem {
       message: "{folder.text()} already has a plan. Choose another folder, or remove its plan.json",
     }
@@ -76,15 +93,27 @@ data Printouts { cards_page: Html, caller_page: Html, images: List<(Text, List<u
 
 // plan.json goes last, so a folder that has it is complete, and one that doesn't can be reused.
 fn save_plan(folder: cli.File, saved: Book, printouts: Printouts) {
+  claim if succeeds {
+    any io.save(name, contents, _) returned _ {
+      name == cards_file(folder) and contents == printouts.cards_page.text().bytes
+    }
+  }
+
+  claim if succeeds {
+    last io.save(name, contents, _) returned _
+      and name == plan_file(folder)
+      and json.spells(contents, saved)
+  }
+
   path = folder.path()
   io.make_folders(path)
   _lock = io.lock("{path}/")
   refuse_to_replace(folder)
   if not printouts.images.is_empty() { io.make_folders("{path}/pictures") }
   for (name, contents) in printouts.images { io.save("{path}/pictures/{name}", contents) }
-  io.save("{path}/cards.html", printouts.cards_page.text())
+  io.save(cards_file(folder), printouts.cards_page.text())
   io.save("{path}/caller.html", printouts.caller_page.text())
-  io.save("{path}/plan.json", saved.encode())
+  io.save(plan_file(folder), saved.encode())
 }
 
 fn run_plan(file: cli.File, folder: cli.File, options: PlanOptions) -> u8 {
@@ -128,7 +157,7 @@ fn read_calls(file: cli.FileOrDash) -> List<Text> {
 }
 
 fn run_check(folder: cli.File, take calls: List<Text>, options: CheckOptions) -> u8 {
-  contents = io.read("{folder.path()}/plan.json")
+  contents = io.read(plan_file(folder))
   saved = Book.decode(contents) catch e {
     fail Problem { message: "the plan is damaged: {e.reason}" }
   }

@@ -13,6 +13,13 @@ const grid_millimeters = 84.0
 
 // The cards come from the book, so that they're the ones that claims are judged by.
 pub fn cards_page(party: Party, saved: Book) -> Html {
+  // Each of the book's cards is drawn once, in order, with the number that `check` knows it by.
+  claim before card_html(_, shown, card, number) {
+    shown == saved and number == card_html.calls.size + 1 and saved.cards.get(number - 1) == card
+  }
+
+  claim card_html.calls.size == saved.cards.size
+
   var sheets = List<Html>()
   for first in 0..saved.cards.size by cards_per_sheet {
     var on_sheet = List<Html>()
