@@ -24,17 +24,45 @@ pub fn numbers(count: Count, is_lettered: Bool) -> List<Label> {
   })
 }
 
+// Whether what somebody typed means this label.
+pub spec fn Label.answers_to(self, typed: Str) -> Bool { @has_key(key(typed)) }
+
+spec fn Label.has_key(self, wanted: Str) -> Bool { wanted == key(@name) or wanted == key(@face) }
+
+// Whether nothing that's typed could mean two of these labels.
+pub spec fn are_distinct(labels: [Label]) -> Bool {
+  every later in 0..labels.size {
+    every label in labels[..later] {
+      not label.answers_to(labels[later].name) and not label.answers_to(labels[later].face)
+    }
+  }
+}
+
 // Finds a symbol by its name or its face, whatever the case and the spacing.
 pub type Index { symbols: Map<Text, Symbol> = Map() }
 
 // Two labels could be taken for each other. This is the position of the later one.
 pub data Clash { position: Int }
 
+// Whether the index has the spellings of just these labels, each under its own symbol.
+pub spec fn Index.lists(self, labels: [Label]) -> Bool {
+  (every at, label in labels {
+    @symbols.get(key(label.name)) == at and @symbols.get(key(label.face)) == at
+  })
+    and every spelling, symbol in @symbols {
+      symbol < labels.size and labels[symbol].has_key(spelling)
+    }
+}
+
 pub fn Index.new(labels: [Label]) -> Index {
   require labels.size <= 65_535
+  claim succeeds == are_distinct(labels)
+  claim if succeeds { result.lists(labels) }
 
   var index = Index {}
   for position, label in labels {
+    invariant index.lists(labels[..position])
+
     for spelling in [label.name[..], label.face[..]] {
       owner = index.symbols.get_or_insert(key(spelling), Symbol(position))
       if owner != position { fail Clash { position } }
@@ -45,6 +73,34 @@ pub fn Index.new(labels: [Label]) -> Index {
 }
 
 pub fn Index.find(self, typed: Str) -> Symbol? { @symbols.get(key(typed)) }
+
+// Returns the symbol that each call means.
+pub fn find_all(labels: [Label], calls: [Text]) -> List<Symbol> {
+  require labels.size <= 65_535
+  claim succeeds
+    == (are_distinct(labels) and every call in calls {
+      any label in labels { label.answers_to(call) }
+    })
+
+  claim if succeeds {
+    every at, label in labels {
+      result.has(Symbol(at)) == any call in calls { label.answers_to(call) }
+    }
+  }
+
+  index = Index.new(labels)
+  var called = List<Symbol>()
+  for done, call in calls {
+    invariant called.size == done
+    invariant every at in 0..done { index.symbols.get(key(calls[at])) == called[at] }
+
+    called.push(index.find(call) else fail Unknown { call })
+  }
+
+  called
+}
+
+pub data Unknown { call: Text }
 
 // Some keyboards follow an emoji with U+FE0F, which is invisible, and some don't.
 pub fn key(typed: Str) -> Text {

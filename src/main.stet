@@ -157,6 +157,31 @@ fn read_calls(file: cli.FileOrDash) -> List<Text> {
 }
 
 fn run_check(folder: cli.File, take calls: List<Text>, options: CheckOptions) -> u8 {
+  // The claim that's judged is the one that was asked about, by the book in that folder.
+  claim before verdict.judge(saved, round, card, _) {
+    round == options.round
+      and card == options.card
+      and last io.read(name, _) returned contents
+      and name == plan_file(folder)
+      and last Book.decode(read) returned found
+      and read == contents
+      and found == saved
+  }
+
+  claim before verdict.judge(_, _, _, heard) {
+    if options.calls_file is none {
+      heard == old calls
+    } else {
+      last read_calls returned more and heard == old calls + more
+    }
+  }
+
+  claim if succeeds {
+    last verdict.judge returned answer
+      and result == (if answer.is_accepted { 0 } else { 1 })
+      and io.printed() == answer.explanation.bytes
+  }
+
   contents = io.read(plan_file(folder))
   saved = Book.decode(contents) catch e {
     fail Problem { message: "the plan is damaged: {e.reason}" }

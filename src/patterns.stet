@@ -10,12 +10,16 @@ pub data Pattern { name: Text, shapes: List<Shape> }
 // Decides a claim. Returns the position of a shape that the calls complete, or none if it's false.
 pub fn Pattern.completed_shape(self, card: Card, called: [Symbol]) -> Int? {
   require @fits(card.size)
-  claim (result is not none) == any shape in @shapes { is_complete(shape, card, called) }
+  claim (result is not none) == @is_won(card, called)
   claim if result is some(at) {
     0 <= at < @shapes.size and is_complete(@shapes[at], card, called)
   }
 
   @shapes.find_where(shape => shape.all(square => is_marked(card[square], called)))
+}
+
+pub spec fn Pattern.is_won(self, card: [Symbol?], called: [Symbol]) -> Bool {
+  any shape in @shapes { is_complete(shape, card, called) }
 }
 
 pub spec fn is_complete(shape: [Square], card: [Symbol?], called: [Symbol]) -> Bool {

@@ -5,13 +5,54 @@ import ./cards { Card, Symbol }
 import ./labels
 import ./patterns { Pattern, is_marked }
 
-pub data Verdict { is_accepted: Bool, explanation: Text }
+pub data Verdict {
+  is_accepted: Bool,
+  others: List<Int>,  // the other cards that have the pattern
+  explanation: Text,
+}
 
 // The claim can't be judged, which isn't the same as its being false.
 pub data CantJudge { message: Text }
 
+// The rule for a claim: in one of the round's shapes, each square is free or has been called.
+spec fn has_bingo(saved: Book, round: Int, card: Int, calls: [Text]) -> Bool {
+  require 1 <= round <= saved.rounds.size, 1 <= card <= saved.cards.size
+
+  any shape in saved.rounds[round - 1].pattern.shapes {
+    every square in shape {
+      if saved.cards[card - 1][square] is some(symbol) {
+        any call in calls { saved.labels[symbol].answers_to(call) }
+      }
+    }
+  }
+}
+
 pub fn judge(saved: Book, round: Int, card: Int, calls: [Text]) -> Verdict {
   proved require saved.keeps_card_rules()
+
+  // Every claim is judged, unless its round, its card or a call is unknown, or the labels clash.
+  claim succeeds
+    == (1 <= round <= saved.rounds.size
+      and 1 <= card <= saved.cards.size
+      and labels.are_distinct(saved.labels)
+      and every call in calls {
+        any label in saved.labels { label.answers_to(call) }
+      })
+
+  claim if succeeds { result.is_accepted == has_bingo(saved, round, card, calls) }
+  claim if succeeds {
+    result.explanation.starts_with("BINGO!") == result.is_accepted
+  }
+
+  // Nobody who shares the prize is left out, and nobody else is named.
+  claim if succeeds {
+    every other: Int {
+      result.others.has(other)
+        == (1 <= other <= saved.cards.size
+          and other != card
+          and has_bingo(saved, round, other, calls))
+    }
+  }
 
   called = find_symbols(saved, calls)
   is_accepted = saved.accepts(round, card, called) catch e {
@@ -34,34 +75,43 @@ pub fn judge(saved: Book, round: Int, card: Int, calls: [Text]) -> Verdict {
   }
 
   text.add("\n{marked_card(saved, claimed, called)}\n")
-  others = List
-    .filled_by(saved.cards.size, at => at + 1)
-    .filter(
-      other => other != card
-        and played.pattern.completed_shape(saved.cards[other - 1], called) is not none
-    )
+  others = cards_with(played.pattern, saved.cards, called).filter(other => other != card)
+  prove every other in 1..=saved.cards.size {
+    has_bingo(saved, round, other, calls) == played.pattern.is_won(saved.cards[other - 1], called)
+  }
+
   if others.is_empty() {
     text.add("No other card has the pattern.\n")
   } else {
     text.add("Other cards that have the pattern: {others.map(other => "{other}").join(", ")}\n")
   }
 
-  Verdict { is_accepted, explanation: text }
+  Verdict { is_accepted, others, explanation: text }
+}
+
+// Returns the numbers of the cards that have the pattern.
+fn cards_with(pattern: Pattern, deck: [Card], called: [Symbol]) -> List<Int> {
+  claim every number: Int {
+    result.has(number) == (1 <= number <= deck.size and pattern.is_won(deck[number - 1], called))
+  }
+
+  var numbers = List<Int>()
+  for at, card in deck {
+    if pattern.completed_shape(card, called) is not none { numbers.push(at + 1) }
+  }
+
+  numbers
 }
 
 fn find_symbols(saved: Book, calls: [Text]) -> List<Symbol> {
-  index = labels.Index.new(saved.labels) catch _ {
-    fail CantJudge { message: "the plan is damaged, and has two symbols with one name" }
+  labels.find_all(saved.labels, calls) catch e {
+    fail CantJudge {
+      message: match e {
+        labels.Clash(_) => "the plan is damaged, and has two symbols with one name"
+        labels.Unknown(unknown) => "\"{unknown.call}\" isn't one of this party's symbols"
+      },
+    }
   }
-
-  var called = List<Symbol>()
-  for call in calls {
-    symbol = index.find(call)
-      else fail CantJudge { message: "\"{call}\" isn't one of this party's symbols" }
-    called.push(symbol)
-  }
-
-  called
 }
 
 // Returns the symbols that are missing from the shape that's nearest to complete.
