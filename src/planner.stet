@@ -1,7 +1,7 @@
 // Deals the cards, chooses the rounds and tunes the cards for them, all on practice games.
 import ./cards { Deck }
 import ./games { Practice }
-import ./measure { measure }
+import ./measure { Tally, measure }
 import ./party { Party }
 import ./patterns { Pattern }
 import ./schedule { Candidate }
@@ -22,7 +22,25 @@ pub data Plan {
 
 pub data TooLittleTime { minutes_needed: Int }
 
+// The time that some rounds take, one after another.
+pub spec fn length_of(rounds: [Round]) -> Int { rounds.sum(round => round.seconds) }
+
 pub fn make(party: Party, effort: Effort, seed: Int) -> Plan {
+  // Every prize gets one round, in order, with one of the party's patterns.
+  claim if succeeds { result.rounds.size == party.prizes.size }
+  claim if succeeds {
+    every at, round in result.rounds {
+      round.prize == party.prizes[at] and party.patterns.has(round.pattern)
+    }
+  }
+
+  // The timetable fits, and a refusal never asks for time that the party has already.
+  claim if succeeds { length_of(result.rounds) <= 60 * party.minutes }
+  claim if fails TooLittleTime(e) { e.minutes_needed > party.minutes }
+
+  // Every player gets a card.
+  claim if succeeds { result.deck.cards.size == party.players }
+
   var practice = Practice.new(seed), rng = practice.rng()
   dealt = cards.deal(party.layout, party.players, edit rng)
   var deck = copy dealt, work = Work {}
@@ -41,20 +59,63 @@ pub fn make(party: Party, effort: Effort, seed: Int) -> Plan {
   // The biggest prize comes last, and gets the pattern that ties least.
   chosen = goals.map(goal => goal.pattern)
   tallies = measure(party.layout, deck.cards, chosen, practice.games(effort.games))
-  var rounds = List<Round>()
-  for at in List.filled_by(chosen.size, at => at).sorted_by(at => -tallies[at].ties) {
-    for _ in 0..goals[at].rounds {
-      prize = party.prizes[rounds.size]
-      rounds.push(Round { prize, pattern: chosen[at], seconds: choices[at].seconds })
-    }
-  }
-
-  Plan { dealt, deck, rounds, work }
+  Plan { dealt, deck, rounds: give_prizes(party.prizes, safest_last(choices, tallies)), work }
 }
 
 data Choice { goal: Goal, seconds: Size }
 
+spec fn round_count(choices: [Choice]) -> Int { choices.sum(choice => choice.goal.rounds) }
+
+spec fn time_for(choices: [Choice]) -> Int {
+  choices.sum(choice => choice.goal.rounds * choice.seconds)
+}
+
+fn safest_last(choices: [Choice], tallies: [Tally]) -> List<Choice> {
+  claim round_count(result) == round_count(choices) and time_for(result) == time_for(choices)
+  claim every choice in result { choices.has(choice) }
+
+  var ranked = List.filled_by(choices.size, at => (tallies[at].ties, choices[at]))
+  ranked.sort_by(((ties, _)) => -ties)
+  ranked.map(((_, choice)) => choice)
+}
+
+fn give_prizes(prizes: [Text], choices: [Choice]) -> List<Round> {
+  proved require every choice in choices { choice.goal.rounds > 0 }
+  claim result.size == round_count(choices) and length_of(result) == time_for(choices)
+  claim every at, round in result {
+    prizes.get(at) == round.prize and any choice in choices { choice.goal.pattern == round.pattern }
+  }
+
+  var rounds = List<Round>()
+  for done, choice in choices {
+    invariant rounds.size == round_count(choices[..done])
+    invariant length_of(rounds) == time_for(choices[..done])
+
+    for given in 0..choice.goal.rounds {
+      invariant rounds.size == round_count(choices[..done]) + given
+      invariant length_of(rounds) == time_for(choices[..done]) + given * choice.seconds
+
+      prize = prizes[rounds.size]
+      rounds.push(Round { prize, pattern: choice.goal.pattern, seconds: choice.seconds })
+    }
+  }
+
+  rounds
+}
+
 fn choose_patterns(party: Party, deck: Deck, run: games.Games) -> List<Choice> {
+  claim if succeeds {
+    round_count(result) == party.prizes.size and time_for(result) <= 60 * party.minutes
+  }
+
+  claim if succeeds {
+    every choice in result {
+      choice.goal.rounds > 0 and party.patterns.has(choice.goal.pattern)
+    }
+  }
+
+  claim if fails TooLittleTime(e) { e.minutes_needed > party.minutes }
+
   candidates = measure(party.layout, deck.cards, party.patterns, run).map(tally => Candidate {
     seconds: tally.calls_for(covered_percent) * party.seconds_per_call + party.seconds_per_prize,
     ties_per_million: tally.ties * 1_000_000 / tally.games,
@@ -67,6 +128,9 @@ fn choose_patterns(party: Party, deck: Deck, run: games.Games) -> List<Choice> {
 
   var choices = List<Choice>()
   for at, rounds in uses {
+    invariant round_count(choices) == uses[..at].sum()
+    invariant time_for(choices) == schedule.time_for(candidates, uses[..at])
+
     if rounds == 0 { continue }
     goal = Goal { pattern: party.patterns[at], rounds }
     choices.push(Choice { goal, seconds: candidates[at].seconds })

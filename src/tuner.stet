@@ -36,6 +36,8 @@ pub fn tune(
   effort: Effort,
   edit practice: Practice,
 ) -> Work {
+  claim deck.cards.size == old deck.cards.size
+
   patterns = goals.map(goal => goal.pattern)
   var rng = practice.rng(), work = Work {}, lab = Lab.new()
   for _ in 0..effort.passes {
