@@ -7,6 +7,8 @@
 // needs no pass over the shapes after each call, and the state stays in vector registers.
 //
 // A short game has too many calls to take back, so it's played forward, by counting marks.
+part proofs/race
+
 import ./cards { Card, Count, Grid, Layout, Symbol }
 import ./finishes { Finishes }
 import ./games { Batch }
@@ -193,8 +195,16 @@ simd fn play_backward<width>(
 ) {
   require needed_by.size == (batch.symbol_count + 1) * width
   require heat.size <= heat_size, to_beat.size == heat.size
+  claim every at, entry in heat {
+    leaders.agree_with(at, race(width, needed_by, absent, batch, entry), to_beat[at])
+  }
 
   for at, entry in heat {
+    invariant every done in 0..at {
+      leaders.agree_with(done, race(width, needed_by, absent, batch, heat[done]), to_beat[done])
+    }
+
+    spec game = race(width, needed_by, absent, batch, entry)
     calls = batch.order(entry.game)
 
     // The game after next will probably need its last two cache lines.
@@ -203,9 +213,22 @@ simd fn play_backward<width>(
     var ruled_out = [no_bits; width], sooner = [no_bits; width], length = calls.size
     load(edit sooner, absent, entry.sits_out)
     loop {
+      invariant length <= calls.size and game.rules_out(sooner, length)
+      invariant length == calls.size or game.is_over(length)
+
       assign(edit ruled_out, sooner)
       if length < 4 { panic("a shape needs some call") }
-      for k in 0..4 { take_back(edit sooner, needed_by, calls[length - 4 + k]) }
+      for k in 0..4 {
+        invariant every bit in 0..width * row_bits {
+          bit_of(sooner, bit)
+            == (bit_of(ruled_out, bit)
+              or any turn in length - 4..length - 4 + k { game.needs(turn, bit) })
+        }
+
+        take_back(edit sooner, needed_by, calls[length - 4 + k])
+      }
+
+      prove game.rules_out(sooner, length - 4)
       if not has_any_left(sooner) { break }
       length -= 4
     }
@@ -213,7 +236,7 @@ simd fn play_backward<width>(
     if length - 3 > to_beat[at] {
       leaders.words[at] = 0
     } else {
-      leaders.settle(at, needed_by, calls, length, edit ruled_out)
+      leaders.settle(at, needed_by, calls, length, edit ruled_out, proof_only(game))
     }
   }
 }
@@ -233,6 +256,7 @@ simd fn play_forward<width>(
   require heat.size <= heat_size, to_beat.size == heat.size
 
   for at, entry in heat {
+    spec game = race(width, needed_by, absent, batch, entry)
     calls = batch.order(entry.game)
     batch.calls.prefetch((entry.game + 2) * calls.size)
     batch.calls.prefetch((entry.game + 2) * calls.size + 24)
@@ -261,7 +285,7 @@ simd fn play_forward<width>(
 
       length += 4
       if has_any_left(ruled_out) {
-        leaders.settle(at, needed_by, calls, length, edit ruled_out)
+        leaders.settle(at, needed_by, calls, length, edit ruled_out, proof_only(game))
         break
       }
     }
@@ -277,22 +301,74 @@ inline fn Leaders.settle<width>(
   calls: [Symbol],
   length: Size,
   edit ruled_out: [Row; width],
+  game: ProofOnly<Race>,
 ) {
-  var spare = 0, losers = [no_bits; width]
-  assign(edit losers, ruled_out)
-  for back in 1..4 {
-    take_back(edit ruled_out, needed_by, calls[length - back])
-    is_over = Int(has_any_left(ruled_out))
-    spare += is_over
-    for row in 0..width {
-      for k in 0..row_size { losers[row][k] |= ruled_out[row][k] & u64.wrap(-is_over) }
+  require width <= max_width
+  proved require game.width == width and game.needed_by == needed_by and game.calls == calls
+  claim at < heat_size and @differ_only_in(old self, at)
+  claim if game.rules_out(old ruled_out, length) and not game.is_over(length - 4) {
+    if game.is_over(length) {
+      @words[at] != 0 and @agree_with(at, game, 0)
+    } else {
+      @words[at] == 0
     }
   }
 
-  var words: u64 = 0
-  for row in 0..width { words |= words_left(losers[row]) << (row_size * row) }
+  spec is_ready = game.rules_out(ruled_out, length)
+  var spare = 0, losers = [no_bits; width]
+  assign(edit losers, ruled_out)
+  for back in 1..4 {
+    invariant 0 <= spare < back
+    invariant if is_ready {
+      game.rules_out(ruled_out, length - back + 1)
+        and game.rules_out(losers, length - spare)
+        and (spare == 0 or game.is_over(length - spare))
+        and (spare == back - 1 or not game.is_over(length - spare - 1))
+    }
+
+    take_back(edit ruled_out, needed_by, calls[length - back])
+    prove if is_ready { game.rules_out(ruled_out, length - back) }
+    is_over = has_any_left(ruled_out)
+    prove if is_ready { is_over == game.is_over(length - back) }
+    spare += Int(is_over)
+    include_if(is_over, edit losers, ruled_out)
+  }
+
+  words = winning_words(losers)
   assign(edit @losers[at], losers)
   (@lengths[at], @words[at]) = (length - spare, words)
+}
+
+inline fn include_if<width>(is_wanted: Bool, edit rows: [Row; width], more: [Row; width]) {
+  claim every bit in 0..width * row_bits {
+    bit_of(rows, bit) == (bit_of(old rows, bit) or (is_wanted and bit_of(more, bit)))
+  }
+
+  for row in 0..width {
+    for k in 0..row_size { rows[row][k] |= more[row][k] & u64.wrap(-Int(is_wanted)) }
+  }
+
+  prove every row in 0..width {
+    every k in 0..row_size {
+      rows[row][k] == (old rows)[row][k] | (if is_wanted { more[row][k] } else { 0 })
+    }
+  }
+}
+
+inline fn winning_words<width>(losers: [Row; width]) -> u64 {
+  require width <= max_width
+  claim lists_words(result, losers)
+  claim (result != 0) == any bit in 0..width * row_bits { not bit_of(losers, bit) }
+
+  var words: u64 = 0
+  for row in 0..width {
+    invariant lists_words(words, losers[..row])
+
+    words |= words_left(losers[row]) << (row_size * row)
+  }
+
+  proof any_word_listed(words, losers)
+  words
 }
 
 // `cards` says whose each bit is, and the heat's games start at `first` among the finishes.
@@ -356,13 +432,20 @@ inline fn add_bits(count: u64, a: u64, b: u64) -> (u64, u64) {
 }
 
 inline fn take_back<width>(edit ruled_out: [Row; width], needed_by: [Row], call: Symbol) {
+  claim every bit in 0..width * row_bits {
+    bit_of(ruled_out, bit) == (bit_of(old ruled_out, bit) or table_bit(needed_by, width, call, bit))
+  }
+
   for row in 0..width {
     for k in 0..row_size { ruled_out[row][k] |= needed_by[Int(call) * width + row][k] }
   }
+
+  proof union_of_rows(ruled_out, old ruled_out, needed_by, width, call)
 }
 
 inline fn load<width>(edit to: [Row; width], from: [Row], number: Size) {
   require (number + 1) * width <= from.size
+  claim every bit in 0..width * row_bits { bit_of(to, bit) == table_bit(from, width, number, bit) }
 
   for row in 0..width {
     for k in 0..row_size { to[row][k] = from[number * width + row][k] }
@@ -371,12 +454,16 @@ inline fn load<width>(edit to: [Row; width], from: [Row], number: Size) {
 
 // Assigning the whole array would keep it in memory.
 inline fn assign<width>(edit to: [Row; width], from: [Row; width]) {
+  claim identical(to, from)
+
   for row in 0..width {
     for k in 0..row_size { to[row][k] = from[row][k] }
   }
 }
 
 inline fn has_any_left<width>(ruled_out: [Row; width]) -> Bool {
+  claim result == any bit in 0..width * row_bits { not bit_of(ruled_out, bit) }
+
   var common = all_bits
   for row in 0..width {
     for k in 0..row_size { common[k] &= ruled_out[row][k] }
@@ -386,6 +473,9 @@ inline fn has_any_left<width>(ruled_out: [Row; width]) -> Bool {
 }
 
 inline fn words_left(ruled_out: Row) -> u64 {
+  claim result < 1 << row_size
+  claim every k in 0..row_size { has_bit(result, k) == (ruled_out[k] != u64.max_value()) }
+
   var words: u64 = 0
   for k in 0..row_size {
     words |= if ruled_out[k] != u64.max_value() { u64(1) << k } else { 0 }

@@ -76,7 +76,19 @@ pub fn Batch.new(calls: [Symbol], symbol_count: Count) -> Batch {
   Batch { calls, symbol_count, size: calls.size / padded_size(symbol_count) }
 }
 
+// One game's calls, or none if there's no such game.
+pub spec fn Batch.calls_of(self, game: Int) -> [Symbol] {
+  size = padded_size(@symbol_count)
+  if 0 <= game and game * size + size <= @calls.size {
+    @calls[game * size..game * size + size]
+  } else {
+    []
+  }
+}
+
 pub inline fn Batch.order(self, game: u16) -> [Symbol] {
+  claim result == @calls_of(game) and result.size == padded_size(@symbol_count)
+
   size = padded_size(@symbol_count)
   @calls[game * size..game * size + size]
 }
