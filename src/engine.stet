@@ -254,8 +254,17 @@ simd fn play_forward<width>(
 ) {
   require needed_by.size == (batch.symbol_count + 1) * width, head_starts.size == 3 * width
   require heat.size <= heat_size, to_beat.size == heat.size
+  claim every at, entry in heat {
+    game = race(width, needed_by, absent, batch, entry)
+    if game.suits(head_starts) { leaders.agree_with(at, game, to_beat[at]) }
+  }
 
   for at, entry in heat {
+    invariant every done in 0..at {
+      earlier = race(width, needed_by, absent, batch, heat[done])
+      if earlier.suits(head_starts) { leaders.agree_with(done, earlier, to_beat[done]) }
+    }
+
     spec game = race(width, needed_by, absent, batch, entry)
     calls = batch.order(entry.game)
     batch.calls.prefetch((entry.game + 2) * calls.size)
@@ -268,19 +277,28 @@ simd fn play_forward<width>(
     load(edit not_playing, absent, entry.sits_out)
     leaders.words[at] = 0
     limit = min(Int(to_beat[at]), calls.size - 3)
+    spec before = leaders
     while length < limit {
-      for row in 0..width {
-        a = needed_by[Int(calls[length]) * width + row]
-        b = needed_by[Int(calls[length + 1]) * width + row]
-        c = needed_by[Int(calls[length + 2]) * width + row]
-        d = needed_by[Int(calls[length + 3]) * width + row]
-        for k in 0..row_size {
-          (halfway, first_two) = add_bits(ones[row][k], a[k], b[k])
-          (one, second_two) = add_bits(halfway, c[k], d[k])
-          (two, four) = add_bits(twos[row][k], first_two, second_two)
-          ruled_out[row][k] = ~(fours[row][k] & four) | not_playing[row][k]
-          (ones[row][k], twos[row][k], fours[row][k]) = (one, two, fours[row][k] | four)
-        }
+      invariant length % 4 == 0 and identical(leaders, before)
+      invariant if game.suits(head_starts) { game.is_counted(Marks { ones, twos, fours }, length) }
+
+      spec counted = Marks { ones, twos, fours }
+      add_calls(
+        needed_by,
+        calls,
+        length,
+        not_playing,
+        edit ones,
+        edit twos,
+        edit fours,
+        edit ruled_out,
+      )
+      prove if game.suits(head_starts) {
+        not game.is_over(length)
+          and game.rules_out(ruled_out, length + 4)
+          and (game.is_over(length + 4) or game.is_counted(Marks { ones, twos, fours }, length + 4))
+      } by {
+        counts_follow(game, length, not_playing, counted, Marks { ones, twos, fours }, ruled_out)
       }
 
       length += 4
@@ -289,6 +307,103 @@ simd fn play_forward<width>(
         break
       }
     }
+
+    prove if game.suits(head_starts) { leaders.agree_with(at, game, to_beat[at]) }
+  }
+}
+
+// Counts the four calls after the first `length`, and rules out each shape whose count doesn't
+// carry.
+inline fn add_calls<width>(
+  needed_by: [Row],
+  calls: [Symbol],
+  length: Size,
+  not_playing: [Row; width],
+  edit ones: [Row; width],
+  edit twos: [Row; width],
+  edit fours: [Row; width],
+  edit ruled_out: [Row; width],
+) {
+  claim length + 4 <= calls.size
+  claim counts_four(
+    needed_by,
+    calls,
+    length,
+    not_playing,
+    Marks { ones: old ones, twos: old twos, fours: old fours },
+    Marks { ones, twos, fours },
+    ruled_out,
+  )
+
+  spec before = Marks { ones, twos, fours }
+  for row in 0..width {
+    invariant every later in row..width {
+      ones[later] == before.ones[later]
+        and twos[later] == before.twos[later]
+        and fours[later] == before.fours[later]
+    }
+
+    invariant every done in 0..row {
+      every k in 0..row_size {
+        is_sum(
+          sum_at(needed_by, calls, length, before, done, k),
+          not_playing[done][k],
+          ones[done][k],
+          twos[done][k],
+          fours[done][k],
+          ruled_out[done][k],
+        )
+      }
+    }
+
+    a = needed_by[Int(calls[length]) * width + row]
+    b = needed_by[Int(calls[length + 1]) * width + row]
+    c = needed_by[Int(calls[length + 2]) * width + row]
+    d = needed_by[Int(calls[length + 3]) * width + row]
+    add_rows(
+      a,
+      b,
+      c,
+      d,
+      not_playing[row],
+      edit ones[row],
+      edit twos[row],
+      edit fours[row],
+      edit ruled_out[row],
+    )
+  }
+
+  proof words_are_counted(
+    needed_by,
+    calls,
+    length,
+    not_playing,
+    before,
+    Marks { ones, twos, fours },
+    ruled_out,
+  )
+}
+
+inline fn add_rows(
+  a: Row,
+  b: Row,
+  c: Row,
+  d: Row,
+  not_playing: Row,
+  edit ones: Row,
+  edit twos: Row,
+  edit fours: Row,
+  edit ruled_out: Row,
+) {
+  claim every k in 0..row_size {
+    sum = add_four((old ones)[k], (old twos)[k], (old fours)[k], a[k], b[k], c[k], d[k])
+    is_sum(sum, not_playing[k], ones[k], twos[k], fours[k], ruled_out[k])
+  }
+
+  for k in 0..row_size {
+    sum = add_four(ones[k], twos[k], fours[k], a[k], b[k], c[k], d[k])
+    ruled_out[k] = ~sum.eights | not_playing[k]
+    (ones[k], twos[k], fours[k]) = (sum.ones, sum.twos, sum.fours)
   }
 }
 
@@ -423,6 +538,17 @@ inline fn each_bit(word: u64, visit: fn(Size)) {
     visit(left.trailing_zeros())
     left &= left - 1
   }
+}
+
+// 64 counts, with a word for each of their bits. Once one has reached eight, its others mean
+// nothing.
+data Counts { ones: u64, twos: u64, fours: u64, eights: u64 }
+
+inline fn add_four(ones: u64, twos: u64, fours: u64, a: u64, b: u64, c: u64, d: u64) -> Counts {
+  (halfway, first_two) = add_bits(ones, a, b)
+  (one, second_two) = add_bits(halfway, c, d)
+  (two, four) = add_bits(twos, first_two, second_two)
+  Counts { ones: one, twos: two, fours: fours | four, eights: fours & four }
 }
 
 // Returns the sums and the carries.
