@@ -7,10 +7,10 @@
 // needs no pass over the shapes after each call, and the state stays in vector registers.
 //
 // A short game has too many calls to take back, so it's played forward, by counting marks.
-part proofs/race
+part proofs/contest, proofs/race
 
 import ./cards { Card, Count, Grid, Layout, Symbol }
-import ./finishes { Finishes }
+import ./finishes { Finish, Finishes }
 import ./games { Batch }
 import ./patterns { Pattern, Shape }
 import ./shuffler { padded_size }
@@ -39,6 +39,7 @@ type Group {
 
 // A deck that's been turned on its side for one pattern.
 pub type SlicedDeck { symbol_count: Count, groups: List<Group> }
+  claim every at, group in @groups { group.is_first == (at == 0) }
 
 // `benched` has the cards that may be asked to sit a game out. No shape may be all free.
 pub fn SlicedDeck.new(
@@ -150,7 +151,9 @@ pub fn SlicedDeck.play(self, batch: Batch, entries: [Entry], edit finishes: Fini
   require batch.symbol_count == @symbol_count
 
   finishes.reset(entries.size)
-  for group in @groups {
+  for done, group in @groups {
+    invariant done == 0 or every at in 0..entries.size { finishes.of(at).is_tidy() }
+
     match group.width {
       1 => group.play<1>(batch, entries, edit finishes)
       2 => group.play<2>(batch, entries, edit finishes)
@@ -163,6 +166,8 @@ pub fn SlicedDeck.play(self, batch: Batch, entries: [Entry], edit finishes: Fini
 
 fn Group.play<width>(self, batch: Batch, entries: [Entry], edit finishes: Finishes) {
   require entries.size <= games.max_batch
+  proved require @is_first or every at in 0..entries.size { finishes.of(at).is_tidy() }
+  claim every at in 0..entries.size { finishes.of(at).is_tidy() }
 
   var leaders = Leaders {
     lengths: [0; heat_size],
@@ -171,6 +176,10 @@ fn Group.play<width>(self, batch: Batch, entries: [Entry], edit finishes: Finish
   }
 
   for first in 0..entries.size by heat_size {
+    invariant every at in 0..entries.size {
+      (@is_first and at >= first) or finishes.of(at).is_tidy()
+    }
+
     heat = entries[first..].first_items(heat_size)
     to_beat = finishes.lengths[first..first + heat.size]
     if @head_starts.is_empty() {
@@ -195,13 +204,15 @@ simd fn play_backward<width>(
 ) {
   require needed_by.size == (batch.symbol_count + 1) * width
   require heat.size <= heat_size, to_beat.size == heat.size
+  claim every at in 0..heat.size { leaders.of(at).is_listed() }
   claim every at, entry in heat {
-    leaders.agree_with(at, race(width, needed_by, absent, batch, entry), to_beat[at])
+    race(width, needed_by, absent, batch, entry).ends_as(leaders.of(at), to_beat[at])
   }
 
   for at, entry in heat {
+    invariant every done in 0..at { leaders.of(done).is_listed() }
     invariant every done in 0..at {
-      leaders.agree_with(done, race(width, needed_by, absent, batch, heat[done]), to_beat[done])
+      race(width, needed_by, absent, batch, heat[done]).ends_as(leaders.of(done), to_beat[done])
     }
 
     spec game = race(width, needed_by, absent, batch, entry)
@@ -254,15 +265,17 @@ simd fn play_forward<width>(
 ) {
   require needed_by.size == (batch.symbol_count + 1) * width, head_starts.size == 3 * width
   require heat.size <= heat_size, to_beat.size == heat.size
+  claim every at in 0..heat.size { leaders.of(at).is_listed() }
   claim every at, entry in heat {
     game = race(width, needed_by, absent, batch, entry)
-    if game.suits(head_starts) { leaders.agree_with(at, game, to_beat[at]) }
+    if game.suits(head_starts) { game.ends_as(leaders.of(at), to_beat[at]) }
   }
 
   for at, entry in heat {
+    invariant every done in 0..at { leaders.of(done).is_listed() }
     invariant every done in 0..at {
       earlier = race(width, needed_by, absent, batch, heat[done])
-      if earlier.suits(head_starts) { leaders.agree_with(done, earlier, to_beat[done]) }
+      if earlier.suits(head_starts) { earlier.ends_as(leaders.of(done), to_beat[done]) }
     }
 
     spec game = race(width, needed_by, absent, batch, entry)
@@ -308,7 +321,7 @@ simd fn play_forward<width>(
       }
     }
 
-    prove if game.suits(head_starts) { leaders.agree_with(at, game, to_beat[at]) }
+    prove if game.suits(head_starts) { game.ends_as(leaders.of(at), to_beat[at]) }
   }
 }
 
@@ -420,10 +433,10 @@ inline fn Leaders.settle<width>(
 ) {
   require width <= max_width
   proved require game.width == width and game.needed_by == needed_by and game.calls == calls
-  claim at < heat_size and @differ_only_in(old self, at)
+  claim at < heat_size and @differ_only_in(old self, at) and @of(at).is_listed()
   claim if game.rules_out(old ruled_out, length) and not game.is_over(length - 4) {
     if game.is_over(length) {
-      @words[at] != 0 and @agree_with(at, game, 0)
+      @words[at] != 0 and game.ends_as(@of(at), 0)
     } else {
       @words[at] == 0
     }
@@ -496,48 +509,178 @@ simd fn Leaders.report<width>(
   edit finishes: Finishes,
 ) {
   require cards.size == width * row_bits, count <= heat_size, first + count <= games.max_batch
+  require width <= max_width
+  proved require every at in 0..count { @of(at).is_listed() }
+  proved require is_first_group or every at in 0..count { finishes.of(first + at).is_tidy() }
+  claim every at in 0..count {
+    contest(is_first_group, (old finishes).of(first + at), (old self).of(at), cards)
+      .ends_in(finishes.of(first + at))
+  }
+
+  claim finishes.differs_only_in_range(old finishes, first, first + count)
+
+  spec contests =
+    range_list(0, count).map(at => contest(is_first_group, finishes.of(first + at), @of(at), cards))
 
   // Few games have over two winners, so the first group's first two are noted without a branch.
   var unfinished: u64 = 0
   if is_first_group {
-    var tied: u64 = 0
-    for at in 0..count {
-      finishes.start(first + at, u16(@lengths[at]), cards[@take_winner(at)])
-      tied |= u64(Int(@words[at] != 0)) << at
-    }
+    var tied = @note_first_winners(cards, first, count, edit finishes)
+    while tied != 0 {
+      invariant finishes.differs_only_in_range(old finishes, first, first + count)
+      invariant every at in 0..count { contests[at].leads_to(finishes.of(first + at), @of(at)) }
+      invariant every at in 0..64 {
+        if has_bit(tied, at) {
+          at < count
+            and finishes.of(first + at).count == 1
+            and finishes.of(first + at).length == @of(at).length
+        }
+      }
 
-    each_bit(tied, at => {
-      finishes.add_second(first + at, cards[@take_winner(at)])
-      unfinished |= u64(Int(@words[at] != 0)) << at
-    })
+      invariant every at in 0..64 { at < count or not has_bit(unfinished, at) }
+      invariant every at in 0..count {
+        @of(at).words == 0 or has_bit(tied, at) or has_bit(unfinished, at)
+      }
+
+      at = take_lowest(edit tied)
+      @note_second(at, cards, first + at, edit finishes, proof_only(contests[at]))
+      set_if(edit unfinished, at, @words[at] != 0)
+    }
   } else {
-    for at in 0..count { unfinished |= u64(Int(@words[at] != 0)) << at }
+    for at in 0..count {
+      invariant every each in 0..64 {
+        has_bit(unfinished, each) == (each < at and @of(each).words != 0)
+      }
+
+      set_if(edit unfinished, at, @words[at] != 0)
+    }
   }
 
-  each_bit(unfinished, at => {
-    while @words[at] != 0 {
-      finishes.add(first + at, u16(@lengths[at]), cards[@take_winner(at)])
-    }
-  })
+  while unfinished != 0 {
+    invariant finishes.differs_only_in_range(old finishes, first, first + count)
+    invariant every at in 0..count { contests[at].leads_to(finishes.of(first + at), @of(at)) }
+    invariant every at in 0..64 { at < count or not has_bit(unfinished, at) }
+    invariant every at in 0..count { @of(at).words == 0 or has_bit(unfinished, at) }
+
+    at = take_lowest(edit unfinished)
+    @note_the_rest(at, cards, first + at, edit finishes, proof_only(contests[at]))
+  }
 }
 
-// Returns the position of one of a game's winning bits, and counts it among the losers from now on.
-inline fn Leaders.take_winner<width>(edit self, at: Size) -> Size {
+// Starts each game's finish with one winner. Returns a bit for each game that has more.
+inline fn Leaders.note_first_winners<width>(
+  edit self,
+  cards: [u16],
+  first: Size,
+  count: Size,
+  edit finishes: Finishes,
+) -> u64 {
+  require cards.size == width * row_bits, count <= heat_size, first + count <= games.max_batch
+  proved require every at in 0..count { @of(at).is_listed() }
+  claim finishes.differs_only_in_range(old finishes, first, first + count)
+  claim every at in 0..count {
+    is_started((old self).of(at), cards, finishes.of(first + at), @of(at))
+  }
+
+  claim every at in 0..64 { has_bit(result, at) == (at < count and @of(at).words != 0) }
+
+  var tied: u64 = 0
+  for at in 0..count {
+    invariant finishes.differs_only_in_range(old finishes, first, first + count)
+    invariant every later in at..count { @of(later) == (old self).of(later) }
+    invariant every done in 0..at {
+      is_started((old self).of(done), cards, finishes.of(first + done), @of(done))
+    }
+
+    invariant every each in 0..64 { has_bit(tied, each) == (each < at and @of(each).words != 0) }
+
+    finishes.start(first + at, u16(@lengths[at]), @take_winner(at, cards))
+    prove is_started((old self).of(at), cards, finishes.of(first + at), @of(at))
+    set_if(edit tied, at, @words[at] != 0)
+  }
+
+  tied
+}
+
+inline fn Leaders.note_second<width>(
+  edit self,
+  at: Size,
+  cards: [u16],
+  game: Size,
+  edit finishes: Finishes,
+  whole: ProofOnly<Contest>,
+) {
+  require cards.size == width * row_bits, game < games.max_batch
+  proved require whole.cards == cards and whole.leads_to(finishes.of(game), @of(at))
+  proved require finishes.of(game).count == 1 and finishes.of(game).length == @of(at).length
+  claim @differ_only_in(old self, at) and finishes.differs_only_in(old finishes, game)
+  claim whole.leads_to(finishes.of(game), @of(at))
+
+  finishes.add_second(game, @take_winner(at, cards))
+}
+
+inline fn Leaders.note_the_rest<width>(
+  edit self,
+  at: Size,
+  cards: [u16],
+  game: Size,
+  edit finishes: Finishes,
+  whole: ProofOnly<Contest>,
+) {
+  require cards.size == width * row_bits, game < games.max_batch
+  proved require whole.cards == cards and whole.leads_to(finishes.of(game), @of(at))
+  claim @differ_only_in(old self, at) and finishes.differs_only_in(old finishes, game)
+  claim whole.leads_to(finishes.of(game), @of(at)) and @of(at).words == 0
+
+  while @words[at] != 0 {
+    invariant @differ_only_in(old self, at) and finishes.differs_only_in(old finishes, game)
+    invariant whole.leads_to(finishes.of(game), @of(at))
+
+    finishes.add(game, u16(@lengths[at]), @take_winner(at, cards))
+  }
+}
+
+// Returns the card of one of a game's winning bits, and counts that among the losers from now on.
+inline fn Leaders.take_winner<width>(edit self, at: Size, cards: [u16]) -> u16 {
+  require cards.size == width * row_bits, width <= max_width
+  proved require @of(at).is_listed()
+  claim at < heat_size and @differ_only_in(old self, at) and @of(at).is_listed()
+  claim (old self).of(at).words != 0 and @of(at).length == (old self).of(at).length
+  claim every card: u16 {
+    (old self).of(at).has_winner(cards, card) == (card == result or @of(at).has_winner(cards, card))
+  }
+
   words = @words[at]
   word = words.trailing_zeros()
   edit losers = @losers[at][word / row_size][word % row_size]
   bit = (~losers).trailing_zeros()
   losers |= losers +% 1
   @words[at] = words & (words -% u64(Int(losers == u64.max_value())))
-  64 * word + bit
+  proof lowest_is_taken((old self).of(at), @of(at))
+  proof winners_are_kept((old self).of(at), @of(at), 64 * word + bit, cards)
+  cards[64 * word + bit]
 }
 
-inline fn each_bit(word: u64, visit: fn(Size)) {
-  var left = word
-  while left != 0 {
-    visit(left.trailing_zeros())
-    left &= left - 1
+// Clears a word's lowest bit, and returns its position.
+inline fn take_lowest(edit word: u64) -> Size {
+  require word != 0
+  claim result < 64 and has_bit(old word, result)
+  claim every at in 0..64 {
+    has_bit(word, at) == (at != result and has_bit(old word, at))
   }
+
+  at = word.trailing_zeros()
+  word &= word - 1
+  at
+}
+
+inline fn set_if(edit word: u64, at: Size, is_wanted: Bool) {
+  require at < 64
+  claim every each in 0..64 {
+    has_bit(word, each) == (has_bit(old word, each) or (each == at and is_wanted))
+  }
+
+  word |= u64(Int(is_wanted)) << at
 }
 
 // 64 counts, with a word for each of their bits. Once one has reached eight, its others mean

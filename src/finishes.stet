@@ -46,6 +46,10 @@ pub spec fn Finishes.differs_only_in(self, earlier: Finishes, game: Int) -> Bool
   every other in 0..max_batch { other == game or @of(other) == earlier.of(other) }
 }
 
+pub spec fn Finishes.differs_only_in_range(self, earlier: Finishes, first: Int, end: Int) -> Bool {
+  every other in 0..max_batch { first <= other < end or @of(other) == earlier.of(other) }
+}
+
 pub fn Finishes.new(deck_size: Size) -> Finishes { Finishes { words_each: deck_size.ceil_div(64) } }
 
 pub fn Finishes.reset(edit self, count: Size) {

@@ -98,24 +98,11 @@ spec fn lists_words(words: u64, losers: [Row]) -> Bool {
 
 // Whether a group's leaders are right. They may be left out if they took more than the calls to
 // beat.
-spec fn Race.ends_as(self, length: Int, words: u64, losers: [Row], to_beat: Int) -> Bool {
-  if words == 0 {
+spec fn Race.ends_as(self, lead: Lead, to_beat: Int) -> Bool {
+  if lead.words == 0 {
     not @is_over(to_beat)
   } else {
-    not @is_over(length - 1) and @rules_out(losers, length) and lists_words(words, losers)
-  }
-}
-
-spec fn Leaders.agree_with<width>(self, at: Int, game: Race, to_beat: Int) -> Bool {
-  0 <= at < heat_size and game.ends_as(@lengths[at], @words[at], @losers[at], to_beat)
-}
-
-spec fn Leaders.differ_only_in<width>(self, earlier: Leaders<width>, at: Int) -> Bool {
-  every other in 0..heat_size {
-    other == at
-      or (@lengths[other] == earlier.lengths[other]
-        and @words[other] == earlier.words[other]
-        and identical(@losers[other], earlier.losers[other]))
+    not @is_over(lead.length - 1) and @rules_out(lead.losers, lead.length)
   }
 }
 
