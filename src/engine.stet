@@ -8,9 +8,9 @@
 //
 // A short game has too many calls to take back, so it's played forward, by counting marks.
 part engine/backward, engine/forward, engine/groups, engine/leaders, engine/rows
-part proofs/contest, proofs/race
+part proofs/contest, proofs/race, proofs/tables
 
-import ./cards { Card, Count, Grid, Layout, Symbol }
+import ./cards { Card, Count, Grid, Layout, Square, Symbol }
 import ./finishes { Finish, Finishes }
 import ./games { Batch }
 import ./patterns { Pattern, Shape }
@@ -36,6 +36,20 @@ type Group {
   cards: List<u16>,        // whose each bit is
   head_starts: List<Row>,  // for playing forward, or empty: each bit of each count in turn
   is_first: Bool,
+  span: ProofOnly<Span>,
+}
+  // The tables say just what's on the cards.
+  claim @is_first == (@span.first == 0) and @span.first >= 0
+  claim @cards.size == @width * row_bits and @span.is_owned_as(@cards)
+  claim @span.is_needed_as(@needed_by, @width, @span.size)
+  claim @span.is_absent_as(@absent, @width)
+  claim @head_starts.is_empty() or @span.is_started_as(@head_starts, @width, @span.size)
+
+// The cards and the pattern that a deck was sliced from.
+pub spec data Field { symbol_count: Int, deck: List<Card>, pattern: Pattern, benched: List<Size> }
+
+spec fn is_benched(benched: [Size], sits_out: Int, card: Int) -> Bool {
+  1 <= sits_out <= benched.size and benched[sits_out - 1] == card
 }
 
 // A deck that's been turned on its side for one pattern.
