@@ -8,12 +8,12 @@
 //
 // A short game has too many calls to take back, so it's played forward, by counting marks.
 part engine/backward, engine/forward, engine/groups, engine/leaders, engine/rows
-part proofs/contest, proofs/race, proofs/tables
+part proofs/contest, proofs/endings, proofs/race, proofs/tables
 
 import ./cards { Card, Count, Grid, Layout, Square, Symbol }
 import ./finishes { Finish, Finishes }
-import ./games { Batch }
-import ./patterns { Pattern, Shape }
+import ./games { Batch, calls_each_once }
+import ./patterns { Pattern, Shape, is_complete }
 import ./shuffler { padded_size }
 
 const row_size = 8
@@ -52,9 +52,53 @@ spec fn is_benched(benched: [Size], sits_out: Int, card: Int) -> Bool {
   1 <= sits_out <= benched.size and benched[sits_out - 1] == card
 }
 
+// One real game, in which the calls are made one by one.
+pub spec data Game { field: Field, calls: List<Symbol>, sits_out: Int }
+
+pub spec fn Field.game(self, batch: Batch, entry: Entry) -> Game {
+  Game { field: self, calls: batch.calls_of(entry.game), sits_out: entry.sits_out }
+}
+
+pub spec fn Game.is_fair(self) -> Bool {
+  calls_each_once(@calls, @field.symbol_count) and 0 <= @sits_out <= @field.benched.size
+}
+
+spec fn Game.called(self, length: Int) -> [Symbol] { @calls[..length.clamp(0, @calls.size)] }
+
+// Whether a card's claim would be accepted after so many calls, by the rule that `check` uses.
+pub spec fn Game.has_won(self, card: Int, length: Int) -> Bool {
+  0 <= card < @field.deck.size
+    and not is_benched(@field.benched, @sits_out, card)
+    and @field.pattern.is_won(@field.deck[card], @called(length))
+}
+
+// Nobody had won a call sooner, and the winners are just those who have won now.
+pub spec fn Game.ends_as(self, finish: Finish) -> Bool {
+  finish.is_tidy()
+    and (every card in 0..@field.deck.size { not @has_won(card, finish.length - 1) })
+    and every card: u16 { finish.has_winner(card) == @has_won(card, finish.length) }
+}
+
 // A deck that's been turned on its side for one pattern.
-pub type SlicedDeck { symbol_count: Count, groups: List<Group> }
-  claim every at, group in @groups { group.is_first == (at == 0) }
+pub type SlicedDeck {
+  symbol_count: Count,
+  groups: List<Group>,
+  pub readonly field: ProofOnly<Field>,
+}
+  // The groups have every bit, one after another.
+  claim @groups.size > 0 and @symbol_count == @field.symbol_count
+  claim every at, group in @groups {
+    group.span.field == @field
+      and group.span.size > 0
+      and group.span.first == bits_in(@groups[..at])
+  }
+
+  claim bits_in(@groups) == @field.pattern.shapes.size * @field.deck.size
+
+spec fn bits_in(groups: [Group]) -> Int {
+  last = groups.last() else return 0
+  last.span.first + last.span.size
+}
 
 // `benched` has the cards that may be asked to sit a game out. No shape may be all free.
 pub fn SlicedDeck.new(
@@ -63,6 +107,9 @@ pub fn SlicedDeck.new(
   pattern: Pattern,
   benched: [Size] = [],
 ) -> SlicedDeck {
+  claim result.field == Field { symbol_count: layout.symbol_count, deck, pattern, benched }
+
+  spec field = Field { symbol_count: layout.symbol_count, deck, pattern, benched }
   bit_count = pattern.shapes.size * deck.size
   rows = bit_count.ceil_div(row_bits)
   group_bits = row_bits * rows.ceil_div(rows.ceil_div(max_width))
@@ -72,7 +119,7 @@ pub fn SlicedDeck.new(
     Group.new(layout, deck, pattern, benched, is_short, first, min(group_bits, bit_count - first))
   })
 
-  SlicedDeck { symbol_count: layout.symbol_count, groups }
+  SlicedDeck { symbol_count: layout.symbol_count, groups, field: proof_only(field) }
 }
 
 const max_counted = 8
@@ -111,9 +158,17 @@ const heat_size = 32
 pub fn SlicedDeck.play(self, batch: Batch, entries: [Entry], edit finishes: Finishes) {
   require batch.symbol_count == @symbol_count
 
+  // Each game ends as a real one would, on the same call and with the same winners.
+  claim every at, entry in entries {
+    game = @field.game(batch, entry)
+    if game.is_fair() { game.ends_as(finishes.of(at)) }
+  }
+
   finishes.reset(entries.size)
   for done, group in @groups {
-    invariant done == 0 or every at in 0..entries.size { finishes.of(at).is_tidy() }
+    invariant done == 0 or every at, entry in entries {
+      @field.game(batch, entry).is_played_to(finishes.of(at), bits_in(@groups[..done]))
+    }
 
     match group.width {
       1 => group.play<1>(batch, entries, edit finishes)
@@ -123,12 +178,23 @@ pub fn SlicedDeck.play(self, batch: Batch, entries: [Entry], edit finishes: Fini
       else => group.play<max_width>(batch, entries, edit finishes)
     }
   }
+
+  prove every at, entry in entries {
+    if @field.game(batch, entry).is_fair() { @field.game(batch, entry).ends_as(finishes.of(at)) }
+  } by {
+    all_spans_end_the_game(@field.game(batch, entry), finishes.of(at))
+  }
 }
 
 fn Group.play<width>(self, batch: Batch, entries: [Entry], edit finishes: Finishes) {
-  require entries.size <= games.max_batch
-  proved require @is_first or every at in 0..entries.size { finishes.of(at).is_tidy() }
-  claim every at in 0..entries.size { finishes.of(at).is_tidy() }
+  require entries.size <= games.max_batch, width == @width
+  proved require @is_first or every at, entry in entries {
+    @span.field.game(batch, entry).is_played_to(finishes.of(at), @span.first)
+  }
+
+  claim every at, entry in entries {
+    @span.field.game(batch, entry).is_played_to(finishes.of(at), @span.first + @span.size)
+  }
 
   var leaders = Leaders {
     lengths: [0; heat_size],
@@ -137,18 +203,71 @@ fn Group.play<width>(self, batch: Batch, entries: [Entry], edit finishes: Finish
   }
 
   for first in 0..entries.size by heat_size {
-    invariant every at in 0..entries.size {
-      (@is_first and at >= first) or finishes.of(at).is_tidy()
+    invariant finishes.differs_only_in_range(old finishes, 0, first)
+    invariant every at, entry in entries {
+      at >= first
+        or @span.field.game(batch, entry).is_played_to(finishes.of(at), @span.first + @span.size)
     }
 
     heat = entries[first..].first_items(heat_size)
-    to_beat = finishes.lengths[first..first + heat.size]
-    if @head_starts.is_empty() {
-      play_backward(@needed_by, @absent, batch, heat, to_beat, edit leaders)
-    } else {
-      play_forward(@needed_by, @absent, @head_starts, batch, heat, to_beat, edit leaders)
-    }
+    @play_heat(batch, heat, first, edit leaders, edit finishes)
+    prove every at in first..first + heat.size { entries[at] == heat[at - first] }
+  }
+}
 
-    leaders.report(@cards, @is_first, first, heat.size, edit finishes)
+// The heat's games start at `first` among the finishes.
+inline fn Group.play_heat<width>(
+  self,
+  batch: Batch,
+  heat: [Entry],
+  first: Size,
+  edit leaders: Leaders<width>,
+  edit finishes: Finishes,
+) {
+  require first + heat.size <= games.max_batch, width == @width
+  proved require @is_first or every at, entry in heat {
+    @span.field.game(batch, entry).is_played_to(finishes.of(first + at), @span.first)
+  }
+
+  claim finishes.differs_only_in_range(old finishes, first, first + heat.size)
+  claim every at, entry in heat {
+    @span.field.game(batch, entry).is_played_to(finishes.of(first + at), @span.first + @span.size)
+  }
+
+  to_beat = finishes.lengths[first..first + heat.size]
+  if @head_starts.is_empty() {
+    play_backward(@needed_by, @absent, batch, heat, to_beat, edit leaders)
+  } else {
+    play_forward(@needed_by, @absent, @head_starts, batch, heat, to_beat, edit leaders)
+  }
+
+  prove every at, entry in heat {
+    if @span.field.game(batch, entry).is_fair() {
+      @span.field.game(batch, entry)
+        .has_lead(@span, leaders.of(at), @cards, finishes.of(first + at).length)
+    }
+  } by {
+    game = @span.field.game(batch, entry)
+    run = race(width, @needed_by, @absent, batch, entry)
+    if not @head_starts.is_empty() { head_starts_suit(game, @span, run, @head_starts) }
+    lead_is_right(game, @span, run, leaders.of(at), @cards, to_beat[at])
+  }
+
+  spec led = leaders
+  leaders.report(@cards, @is_first, first, heat.size, edit finishes)
+  prove every at, entry in heat {
+    if @span.field.game(batch, entry).is_fair() {
+      @span.field.game(batch, entry).is_led_by(finishes.of(first + at), @span.first + @span.size)
+    }
+  } by {
+    game = @span.field.game(batch, entry)
+    one_more_span(
+      game,
+      @span,
+      (old finishes).of(first + at),
+      led.of(at),
+      @cards,
+      finishes.of(first + at),
+    )
   }
 }

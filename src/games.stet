@@ -50,6 +50,10 @@ pub fn Games.rng(self, part: Part) -> Rng { random.stream(@seed, @stream(part)) 
 
 pub fn Games.count_in(self, part: Part) -> Size { (@count + part) / parts }
 
+pub spec fn calls_each_once(calls: [Symbol], symbol_count: Int) -> Bool {
+  every symbol: Symbol { symbol >= symbol_count or calls.count_of(symbol) == 1 }
+}
+
 pub const max_batch = 512
 
 // The orders of the calls in some games, one after another. Each is padded as the shuffler says.
