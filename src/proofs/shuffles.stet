@@ -92,3 +92,117 @@ proof fn product_follows(number: Int, count: Int) {
   prove 0 <= low < 128 * (1 << 32)
   prove number * count == scaled * (1 << 32) + low
 }
+
+// Where the symbol that's at `from` had been before the positions from `above` up were swapped.
+spec fn traced(
+  picks: [Lanes; max_fast_symbols],
+  lane: Int,
+  count: Int,
+  from: Int,
+  above: Int,
+) -> Int {
+  decreases count - above
+
+  if above < 0 or above >= min(count, max_fast_symbols) or lane < 0 or lane >= burst { return from }
+  traced(picks, lane, count, if from == picks[above][lane] { above } else { from }, above + 1)
+}
+
+// Where the symbol that ends at a position came from.
+spec fn source_of(picks: [Lanes; max_fast_symbols], lane: Int, count: Int, at: Int) -> Int {
+  if at < 0 or at >= max_fast_symbols or lane < 0 or lane >= burst { return at }
+  traced(picks, lane, count, picks[at][lane], at + 1)
+}
+
+spec fn position_in(positions: Positions, at: Int) -> Int {
+  if 0 <= at < max_fast_symbols { positions[at / 64][at % 64] } else { at }
+}
+
+// Whether a row of lanes has been traced as far as `above`, for the position `at`.
+spec fn is_traced(
+  from: Lanes,
+  picks: [Lanes; max_fast_symbols],
+  count: Int,
+  at: Int,
+  above: Int,
+) -> Bool {
+  every lane in 0..burst {
+    traced(picks, lane, count, from[lane], above) == source_of(picks, lane, count, at)
+  }
+}
+
+proof fn one_more_above(
+  before: Lanes,
+  after: Lanes,
+  picks: [Lanes; max_fast_symbols],
+  count: Int,
+  at: Int,
+  above: Int,
+) {
+  require 0 <= above < max_fast_symbols, leaves_the_rest(picks, count)
+  require is_traced(before, picks, count, at, above)
+  require every k in 0..burst {
+    after[k] == if before[k] == picks[above][k] { above } else { before[k] }
+  }
+
+  claim is_traced(after, picks, count, at, above + 1)
+}
+
+// What one round of interleaving puts in a place.
+spec fn woven(rows: [Lanes; 16], row: Int, k: Int) -> u8 {
+  require 0 <= row < 16, 0 <= k < burst
+
+  rows[row / 2 + k % 2 * 8][k / 16 * 16 + row % 2 * 8 + k % 16 / 2]
+}
+
+// A place in a square has four bits for its row and four for its column. Each round rotates them.
+spec fn rotated(place: Int, rounds: Int) -> Int {
+  claim 0 <= result < 256
+
+  if place < 0 or place >= 256 { return 0 }
+  match rounds {
+    1 => place / 2 + place % 2 * 128
+    2 => place / 4 + place % 4 * 64
+    3 => place / 8 + place % 8 * 32
+    4 => place / 16 + place % 16 * 16
+    else => place
+  }
+}
+
+spec fn is_interleaved(rows: [Lanes; 16], start: [Lanes; 16], rounds: Int) -> Bool {
+  every row in 0..16 {
+    every k in 0..burst {
+      place = rotated(16 * row + k % 16, rounds)
+      rows[row][k] == start[place / 16][k / 16 * 16 + place % 16]
+    }
+  }
+}
+
+proof fn one_more_round(start: [Lanes; 16], before: [Lanes; 16], after: [Lanes; 16], round: Int) {
+  require 0 <= round < 4, is_interleaved(before, start, round)
+  require every row in 0..16 {
+    every k in 0..burst { after[row][k] == woven(before, row, k) }
+  }
+
+  claim is_interleaved(after, start, round + 1)
+
+  prove every row in 0..16 {
+    every k in 0..burst {
+      after[row][k]
+        == start[rotated(16 * row + k % 16, round + 1) / 16][
+          k / 16 * 16 + rotated(16 * row + k % 16, round + 1) % 16
+        ]
+    }
+  } by {
+    place = 16 * row + k % 16
+    from_row = row / 2 + k % 2 * 8
+    from_k = k / 16 * 16 + row % 2 * 8 + k % 16 / 2
+    prove from_k / 16 == k / 16 and 16 * from_row + from_k % 16 == rotated(place, 1)
+    rotations_add(place, round)
+    prove after[row][k] == before[from_row][from_k]
+  }
+}
+
+proof fn rotations_add(place: Int, rounds: Int) {
+  require 0 <= place < 256, 0 <= rounds < 4
+  claim rotated(rotated(place, 1), rounds) == rotated(place, rounds + 1) by { cases rounds }
+}
