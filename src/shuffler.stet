@@ -8,7 +8,9 @@ part proofs/shuffles
 
 import random { Rng }
 import ./cards { Count, Symbol }
-import ./stream { drawn, order_after, order_at, pick_at, rng_after, rng_at }
+import ./stream {
+  Place, drawn, first_order, games_are_added, has_game, order_at, pick_at, rng_after, rng_at,
+}
 
 pub const streams = 8
 pub const depth = 8  // the games that a burst takes from each stream
@@ -35,13 +37,21 @@ type Lanes = [u8; burst]
 type Positions = [[u8; 64]; 2]
 
 pub type Shuffler {
-  symbol_count: Count,
+  pub readonly symbol_count: Count,
   rngs: List<Rng>,
   orders: List<List<Symbol>>,        // each stream's last game
   picks: [Lanes; max_fast_symbols],  // the position that each one swaps with, in each game
   sources: [Positions; burst],       // for each game, where each position's symbol was before
+  pub readonly places: ProofOnly<List<Place>>,
 }
   claim leaves_the_rest(@picks, @symbol_count)
+  claim @rngs.size == streams and @orders.size == streams and @places.size == streams
+  claim every k, place in @places {
+    place.played >= 0
+      and identical(@rngs[k], place.rng(@symbol_count, 0))
+      and @orders[k].size == max(padded_size(@symbol_count), max_fast_symbols)
+      and @orders[k][..padded_size(@symbol_count)] == place.order(@symbol_count, 0)
+  }
 
 // The engine takes calls four at a time, so each order is padded with the number after the last
 // symbol, which is on no card.
@@ -49,7 +59,12 @@ pub inline fn padded_size(symbol_count: Count) -> Size { (symbol_count + 3) / 4 
 
 pub fn Shuffler.new(symbol_count: Count, take rngs: List<Rng>) -> Shuffler {
   require rngs.size == streams
+  claim result.symbol_count == symbol_count
+  claim every k, place in result.places {
+    identical(place.start, (old rngs)[k]) and place.played == 0
+  }
 
+  spec places = rngs.map(start => Place { start, played: 0 })
   size = max(padded_size(symbol_count), max_fast_symbols)
   order = List.filled_by(size, at => Symbol(min(at, symbol_count)))
 
@@ -61,26 +76,147 @@ pub fn Shuffler.new(symbol_count: Count, take rngs: List<Rng>) -> Shuffler {
   }
 
   orders = List.filled(streams, order)
-  Shuffler { symbol_count, rngs, orders, picks, sources: [in_place; burst] }
+  prove order[..padded_size(symbol_count)] == first_order(symbol_count)
+  Shuffler {
+    symbol_count,
+    rngs,
+    orders,
+    picks,
+    sources: [in_place; burst],
+    places: proof_only(places),
+  }
 }
 
 // Writes one stream's next game.
 pub fn Shuffler.next_game(edit self, stream: Size, edit calls: [Symbol]) {
+  require stream < streams
+  claim @symbol_count == old @symbol_count
+  claim has_game(calls, 0, (old @places)[stream].order(@symbol_count, 1))
+  claim every k, place in @places {
+    identical(place.start, (old @places)[k].start)
+      and place.played == (old @places)[k].played + Int(k == stream)
+  }
+
   size = padded_size(@symbol_count)
-  @rngs[stream].shuffle(edit @orders[stream][..@symbol_count])
+  spec place = @places[stream]
+  shuffle(edit @rngs[stream], edit @orders[stream][..size], @symbol_count)
   calls[..size].copy_from(@orders[stream][..size])
+  @places = proof_only(@places.with_item_at(stream, Place { ..place, played: place.played + 1 }))
+}
+
+// Does what `Rng.shuffle` would to the first `count` symbols, in steps that a claim can name.
+fn shuffle(edit rng: Rng, edit order: [Symbol], count: Count) {
+  require count <= order.size
+  claim identical(rng, rng_at(old rng, count, 1))
+    and order == order_at(old order, old rng, count, 1)
+
+  for at in reverse 1..count {
+    invariant identical(rng, rng_at(old rng, count, at))
+      and order == order_at(old order, old rng, count, at)
+
+    spec draw = drawn(rng, at + 1)
+    pick = rng.below(at + 1)
+    prove pick == draw.pick and identical(rng, draw.rng)
+    order.swap(at, pick)
+  }
 }
 
 // Writes the next eight games of the first stream, then those of the second, and so on.
 pub fn Shuffler.next_burst(edit self, edit calls: [Symbol]) {
+  claim @symbol_count == old @symbol_count
+  claim every game in 0..burst {
+    has_game(calls, game, (old @places)[game / depth].order(@symbol_count, game % depth + 1))
+  }
+
+  claim every k, place in @places {
+    identical(place.start, (old @places)[k].start)
+      and place.played == (old @places)[k].played + depth
+  }
+
   size = padded_size(@symbol_count)
   if @symbol_count <= max_fast_symbols and draw(edit @rngs, @symbol_count, edit @picks) {
     trace_sources(@picks, @symbol_count, edit @sources)
-    for stream, edit order in @orders {
-      rearrange(edit order, @sources, stream, size, edit calls[stream * depth * size..])
+    prove every k, place in @places {
+      gives_games(@sources, k, place, @symbol_count)
+        and identical(@rngs[k], place.rng(@symbol_count, depth))
+    } by {
+      sources_give_games(@picks, @sources, k, place, @symbol_count)
+      games_add_up(place.start, @symbol_count, place.played, depth)
     }
+
+    rearrange_all(edit @orders, @sources, @symbol_count, edit calls, @places)
+    @places = proof_only(@places.map(place => Place { ..place, played: place.played + depth }))
   } else {
-    for game in 0..burst { @next_game(game / depth, edit calls[game * size..]) }
+    for game in 0..burst {
+      invariant @symbol_count == old @symbol_count
+      invariant every done in 0..game {
+        has_game(calls, done, (old @places)[done / depth].order(@symbol_count, done % depth + 1))
+      }
+
+      invariant every k, place in @places {
+        identical(place.start, (old @places)[k].start)
+          and place.played == (old @places)[k].played + (game - k * depth).clamp(0, depth)
+      }
+
+      spec before = calls
+      @next_game(game / depth, edit calls[game * size..])
+      proof games_are_added(before, calls, game, size)
+    }
+  }
+}
+
+inline fn rearrange_all(
+  edit orders: [List<Symbol>],
+  sources: [Positions; burst],
+  count: Count,
+  edit calls: [Symbol],
+  places: ProofOnly<List<Place>>,
+) {
+  require count <= max_fast_symbols, orders.size == streams
+  proved require places.size == streams and every k, place in places {
+    gives_games(sources, k, place, count)
+      and orders[k].size == max_fast_symbols
+      and orders[k][..padded_size(count)] == place.order(count, 0)
+  }
+
+  claim every k, place in places {
+    orders[k].size == max_fast_symbols
+      and orders[k][..padded_size(count)] == place.order(count, depth)
+  }
+
+  claim every game in 0..burst {
+    has_game(calls, game, places[game / depth].order(count, game % depth + 1))
+  }
+
+  size = padded_size(count)
+  for stream in 0..streams {
+    invariant every k, place in places {
+      orders[k].size == max_fast_symbols
+        and orders[k][..size] == place.order(count, if k < stream { depth } else { 0 })
+    }
+
+    invariant every game in 0..stream * depth {
+      has_game(calls, game, places[game / depth].order(count, game % depth + 1))
+    }
+
+    spec before = calls
+    first = stream * depth
+    rearrange(
+      edit orders[stream],
+      sources,
+      stream,
+      count,
+      edit calls[first * size..],
+      proof_only(places[stream]),
+    )
+    proof games_are_added(before, calls, first, size)
+    prove every game in first..first + depth {
+      has_game(
+        calls[first * size..],
+        game - first,
+        places[game / depth].order(count, game % depth + 1),
+      ) and has_game(calls, game, places[game / depth].order(count, game % depth + 1))
+    }
   }
 }
 
@@ -514,32 +650,81 @@ simd fn rearrange(
   edit order: [Symbol],
   sources: [Positions; burst],
   stream: Size,
-  size: Size,
+  count: Count,
   edit calls: [Symbol],
+  place: ProofOnly<Place>,
 ) {
-  require order.size == max_fast_symbols, stream < streams, size <= max_fast_symbols
-  require calls.size >= (depth - 1) * size + overrun
+  require order.size == max_fast_symbols, stream < streams, count <= max_fast_symbols
+  require calls.size >= (depth - 1) * padded_size(count) + overrun
+  proved require gives_games(sources, stream, place, count)
+    and order[..padded_size(count)] == place.order(count, 0)
+  claim order[..padded_size(count)] == place.order(count, depth)
+  claim every game in 0..depth { has_game(calls, game, place.order(count, game + 1)) }
 
+  size = padded_size(count)
   var low = [u8(0); 64], high = [u8(0); 64]
   for k in 0..64 { low[k] = u8(order[k]) }
   for k in 0..64 { high[k] = u8(order[64 + k]) }
   for game in 0..depth {
-    from = sources[game * streams + stream]
-    var next_low = [u8(0); 64], next_high = [u8(0); 64]
-    for k in 0..64 { next_low[k] = look_up(low, high, from[0][k]) }
-    for k in 0..64 { next_high[k] = look_up(low, high, from[1][k]) }
-    for k in 0..64 { (low[k], high[k]) = (next_low[k], next_high[k]) }
-    edit out = calls[game * size..][..128]
-    for k in 0..64 { out[k] = low[k] }
-    if size > 64 {
-      for k in 0..64 { out[64 + k] = high[k] }
-    }
+    invariant holds_order(low, high, place.order(count, game))
+    invariant every done in 0..game { has_game(calls, done, place.order(count, done + 1)) }
+
+    move_symbols(
+      sources[game * streams + stream],
+      edit low,
+      edit high,
+      proof_only(place.order(count, game)),
+      proof_only(place.order(count, game + 1)),
+    )
+    spec before = calls
+    write_game(low, high, size, edit calls[game * size..], proof_only(place.order(count, game + 1)))
+    proof games_are_added(before, calls, game, size)
   }
 
-  for k in 0..64 { order[k] = low[k] }
-  for k in 0..64 { order[64 + k] = high[k] }
+  write_game(low, high, max_fast_symbols, edit order, proof_only(place.order(count, depth)))
+}
+
+inline fn move_symbols(
+  from: Positions,
+  edit low: [u8; 64],
+  edit high: [u8; 64],
+  order: ProofOnly<List<Symbol>>,
+  next: ProofOnly<List<Symbol>>,
+) {
+  proved require holds_order(low, high, order) and leads_from(from, order, next)
+  claim holds_order(low, high, next)
+
+  var next_low = [u8(0); 64], next_high = [u8(0); 64]
+  for k in 0..64 { next_low[k] = look_up(low, high, from[0][k]) }
+  for k in 0..64 { next_high[k] = look_up(low, high, from[1][k]) }
+  prove every at, symbol in next {
+    order.get(position_in(from, at)) == symbol
+      and symbol == if at < 64 { next_low[at] } else { next_high[at - 64] }
+  }
+
+  for k in 0..64 { (low[k], high[k]) = (next_low[k], next_high[k]) }
+}
+
+// Writes one vector of calls, or two if that isn't enough.
+inline fn write_game(
+  low: [u8; 64],
+  high: [u8; 64],
+  size: Size,
+  edit calls: [Symbol],
+  order: ProofOnly<List<Symbol>>,
+) {
+  proved require holds_order(low, high, order) and order.size <= size
+  claim has_game(calls, 0, order)
+
+  edit out = calls[..128]
+  for k in 0..64 { out[k] = low[k] }
+  if size > 64 {
+    for k in 0..64 { out[64 + k] = high[k] }
+  }
 }
 
 inline fn look_up(low: [u8; 64], high: [u8; 64], at: u8) -> u8 {
+  claim at >= 128 or result == if at < 64 { low[at] } else { high[at - 64] }
+
   if at < 64 { low[at & 63] } else { high[at & 63] }
 }

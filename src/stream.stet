@@ -1,6 +1,7 @@
 // What one random stream's games are, by the library's generator. The shuffler is proved to agree.
 import random { Rng }
 import ./cards { Count, Symbol }
+import ./shuffler { padded_size }
 
 pub data Draw { pick: Int, rng: Rng }
 
@@ -60,4 +61,53 @@ pub spec fn order_after(order: [Symbol], rng: Rng, count: Int, games: Int) -> Li
 
   if games <= 0 { return order }
   order_at(order_after(order, rng, count, games - 1), rng_after(rng, count, games - 1), count, 1)
+}
+
+// The symbols from 0 up, and then their padding.
+pub spec fn first_order(count: Count) -> List<Symbol> {
+  claim result.size == padded_size(count)
+  claim every at, symbol in result { symbol == min(at, count) }
+
+  range_list(0, padded_size(count)).map(at => Symbol(at.clamp(0, count)))
+}
+
+// How far a stream has got.
+pub spec data Place { start: Rng, played: Int }
+
+// The generator after this many more games.
+pub spec fn Place.rng(self, count: Count, more: Int) -> Rng {
+  rng_after(@start, count, @played + more)
+}
+
+// The order of the last of this many more games.
+pub spec fn Place.order(self, count: Count, more: Int) -> List<Symbol> {
+  order_after(first_order(count), @start, count, @played + more)
+}
+
+// Whether one of the games that lie end to end in `calls` has this order.
+pub spec fn has_game(calls: [Symbol], game: Int, order: [Symbol]) -> Bool {
+  0 <= game * order.size
+    and game * order.size + order.size <= calls.size
+    and calls[game * order.size..game * order.size + order.size] == order
+}
+
+// Writing games from the `first` on leaves the earlier ones as they were.
+pub proof fn games_are_added(before: [Symbol], after: [Symbol], first: Int, size: Int) {
+  require first >= 0, size >= 0, first * size <= before.size, after.size == before.size
+  require after[..first * size] == before[..first * size]
+  claim every game in 0..first {
+    every order: List<Symbol> {
+      if order.size == size and has_game(before, game, order) { has_game(after, game, order) }
+    }
+  } by {
+    prove game * size + size <= first * size
+  }
+
+  claim every game: Size {
+    every order: List<Symbol> {
+      if order.size == size and has_game(after[first * size..], game, order) {
+        has_game(after, first + game, order)
+      }
+    }
+  }
 }

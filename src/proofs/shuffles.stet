@@ -206,3 +206,103 @@ proof fn rotations_add(place: Int, rounds: Int) {
   require 0 <= place < 256, 0 <= rounds < 4
   claim rotated(rotated(place, 1), rounds) == rotated(place, rounds + 1) by { cases rounds }
 }
+
+// Tracing the picks gives the plain shuffle.
+proof fn tracing_shuffles(
+  order: [Symbol],
+  rng: Rng,
+  count: Int,
+  picks: [Lanes; max_fast_symbols],
+  lane: Int,
+  first: Int,
+) {
+  require 1 <= first <= count <= order.size <= max_fast_symbols
+  require has_picks(picks, lane, rng, count, 1), leaves_the_rest(picks, count)
+  decreases count - first
+  claim every at in 0..order.size {
+    from = if at < first {
+      traced(picks, lane, count, at, first)
+    } else {
+      source_of(picks, lane, count, at)
+    }
+
+    0 <= from < order.size and order_at(order, rng, count, first)[at] == order[from]
+  }
+
+  if first < count { tracing_shuffles(order, rng, count, picks, lane, first + 1) }
+}
+
+// Whether one game's sources take an order to the next.
+spec fn leads_from(positions: Positions, order: [Symbol], next: [Symbol]) -> Bool {
+  next.size == order.size
+    and every at in 0..order.size { order.get(position_in(positions, at)) == next[at] }
+}
+
+// Whether a stream's sources in a burst give its next games.
+spec fn gives_games(sources: [Positions; burst], stream: Int, place: Place, count: Count) -> Bool {
+  0 <= stream < streams and every game in 0..depth {
+    leads_from(
+      sources[game * streams + stream],
+      place.order(count, game),
+      place.order(count, game + 1),
+    )
+  }
+}
+
+proof fn sources_give_games(
+  picks: [Lanes; max_fast_symbols],
+  sources: [Positions; burst],
+  stream: Int,
+  place: Place,
+  count: Count,
+) {
+  require count <= max_fast_symbols,
+    0 <= stream < streams,
+    place.played >= 0,
+    leaves_the_rest(picks, count)
+  require every game in 0..depth {
+    has_picks(picks, game * streams + stream, rng_after(place.rng(count, 0), count, game), count, 1)
+  }
+
+  require every lane in 0..burst {
+    every at in 0..padded_size(count) {
+      position_in(sources[lane], at) == source_of(picks, lane, count, at)
+    }
+  }
+
+  claim gives_games(sources, stream, place, count)
+
+  prove every game in 0..depth {
+    leads_from(
+      sources[game * streams + stream],
+      place.order(count, game),
+      place.order(count, game + 1),
+    )
+  } by {
+    games_add_up(place.start, count, place.played, game)
+    prove place.order(count, game + 1)
+      == order_at(place.order(count, game), place.rng(count, game), count, 1)
+    tracing_shuffles(
+      place.order(count, game),
+      place.rng(count, game),
+      count,
+      picks,
+      game * streams + stream,
+      1,
+    )
+  }
+}
+
+proof fn games_add_up(rng: Rng, count: Int, first: Int, more: Int) {
+  require first >= 0, more >= 0
+  claim identical(
+    rng_after(rng_after(rng, count, first), count, more),
+    rng_after(rng, count, first + more),
+  )
+}
+
+spec fn holds_order(low: [u8; 64], high: [u8; 64], order: [Symbol]) -> Bool {
+  order.size <= max_fast_symbols and every at, symbol in order {
+    symbol == if at < 64 { low[at] } else { high[at - 64] }
+  }
+}
