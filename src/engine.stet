@@ -12,9 +12,10 @@ part proofs/contest, proofs/endings, proofs/race, proofs/tables
 
 import ./cards { Card, Count, Grid, Layout, Square, Symbol }
 import ./finishes { Finish, Finishes }
-import ./games { Batch, calls_each_once }
+import ./games { Batch }
 import ./patterns { Pattern, Shape, is_complete }
 import ./shuffler { padded_size }
+import ./stream { calls_each_once }
 
 const row_size = 8
 const row_bits = 64 * row_size
@@ -59,7 +60,7 @@ pub spec fn Field.game(self, batch: Batch, entry: Entry) -> Game {
   Game { field: self, calls: batch.calls_of(entry.game), sits_out: entry.sits_out }
 }
 
-pub spec fn Game.is_fair(self) -> Bool {
+spec fn Game.is_fair(self) -> Bool {
   calls_each_once(@calls, @field.symbol_count) and 0 <= @sits_out <= @field.benched.size
 }
 
@@ -160,8 +161,9 @@ pub fn SlicedDeck.play(self, batch: Batch, entries: [Entry], edit finishes: Fini
 
   // Each game ends as a real one would, on the same call and with the same winners.
   claim every at, entry in entries {
-    game = @field.game(batch, entry)
-    if game.is_fair() { game.ends_as(finishes.of(at)) }
+    if entry.game < batch.size and entry.sits_out <= @field.benched.size {
+      @field.game(batch, entry).ends_as(finishes.of(at))
+    }
   }
 
   finishes.reset(entries.size)

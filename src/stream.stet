@@ -111,3 +111,41 @@ pub proof fn games_are_added(before: [Symbol], after: [Symbol], first: Int, size
     }
   }
 }
+
+pub spec fn calls_each_once(calls: [Symbol], symbol_count: Int) -> Bool {
+  every symbol: Symbol { symbol >= symbol_count or calls.count_of(symbol) == 1 }
+}
+
+// No shuffle loses a symbol, or calls one twice.
+pub proof fn orders_call_each_once(rng: Rng, count: Count, games: Int) {
+  claim calls_each_once(order_after(first_order(count), rng, count, games), count)
+
+  if games <= 0 {
+    prove every symbol: Symbol { symbol >= count or first_order(count).count_of(symbol) == 1 } by {
+      if symbol < count { is_there_once(first_order(count), symbol) }
+    }
+  } else {
+    orders_call_each_once(rng, count, games - 1)
+    swaps_keep_the_symbols(
+      order_after(first_order(count), rng, count, games - 1),
+      rng_after(rng, count, games - 1),
+      count,
+      1,
+    )
+  }
+}
+
+proof fn is_there_once(order: [Symbol], symbol: Symbol) {
+  require every at, each in order { (each == symbol) == (at == symbol) }
+  decreases order.size
+  claim order.count_of(symbol) == Int(symbol < order.size)
+
+  if order.size > 0 { is_there_once(order[..order.size - 1], symbol) }
+}
+
+proof fn swaps_keep_the_symbols(order: [Symbol], rng: Rng, count: Int, at: Int) {
+  decreases count - at
+  claim is_permutation(order_at(order, rng, count, at), order)
+
+  if 1 <= at < count { swaps_keep_the_symbols(order, rng, count, at + 1) }
+}
