@@ -8,3 +8,8 @@ limits src/main.stet
 
   // Nothing that shapes the plan can see the games that the report is measured on.
   only src/report may use src/games.held_out
+
+  // Nor can it make a generator of its own, which might land on one of the report's streams.
+  only src/games may use random.stream
+  nobody may use random.new
+  only src/main may use src/report.Report.new

@@ -38,12 +38,16 @@ pub fn Practice.games(edit self, count: Size) -> Games {
 
 // Returns a generator for choices other than the calls, such as the deal.
 pub fn Practice.rng(edit self) -> Rng {
+  claim identical(result, random.stream(@seed, old @streams_used))
+  claim @streams_used == old @streams_used + 1
+
   @streams_used += 1
   random.stream(@seed, @streams_used - 1)
 }
 
 pub fn held_out(seed: Int, count: Size) -> Games {
   claim every part: Part { result.stream(part) < 0 }
+  claim result.count == count
 
   Games { seed, first_stream: -parts, count }
 }

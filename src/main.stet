@@ -117,6 +117,13 @@ fn save_plan(folder: cli.File, saved: Book, printouts: Printouts) {
 }
 
 fn run_plan(file: cli.File, folder: cli.File, options: PlanOptions) -> u8 {
+  // The plan is final before its report is made, and the cards that are saved are those it
+  // measured.
+  claim before planner.make(_, _, _) { not Report.new called }
+  claim before save_plan(_, saved, _) {
+    last Report.new(_, measured, _, _) returned _ and saved.cards == measured.deck.cards
+  }
+
   wanted = read_party(file)
   images = read_images(wanted, options.pictures)
   refuse_to_replace(folder)

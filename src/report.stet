@@ -14,6 +14,23 @@ pub type Report {
 }
 
 pub fn Report.new(party: Party, plan: Plan, count: GameCount, seed: Int) -> Report {
+  // It plays the plan's own cards, and only on held-out streams.
+  claim before compare(layout, first, second, _, run) {
+    layout == party.layout
+      and first == plan.dealt.cards
+      and second == plan.deck.cards
+      and run.count == count
+      and every part: games.Part { run.stream(part) < 0 }
+  }
+
+  // Each round gets the tallies of its own pattern.
+  claim result.tuned.size == plan.rounds.size and result.dealt.size == plan.rounds.size
+  claim last compare(_, _, _, patterns, _) returned tallies and every at, round in plan.rounds {
+    patterns.find(round.pattern) is some(position)
+      and tallies.0.get(position) == result.dealt[at]
+      and tallies.1.get(position) == result.tuned[at]
+  }
+
   run = games.held_out(seed, count)
   var played = plan.rounds.map(round => round.pattern)
   played.dedup()
