@@ -80,6 +80,36 @@ pub spec fn Game.ends_as(self, finish: Finish) -> Bool {
     and every card: u16 { finish.has_winner(card) == @has_won(card, finish.length) }
 }
 
+// Whether the first bingo comes on this call.
+pub spec fn Game.lasts(self, length: Int) -> Bool {
+  (any card: u16 { @has_won(card, length) }) and every card: u16 { not @has_won(card, length - 1) }
+}
+
+// Whether two or more cards first have the pattern on the same call.
+pub spec fn Game.is_tied(self) -> Bool {
+  any length: u16 {
+    @lasts(length) and any a: u16 {
+      any b: u16 { a != b and @has_won(a, length) and @has_won(b, length) }
+    }
+  }
+}
+
+// A finish that's right has the game's one length, and counts over one winner just if it's tied.
+pub proof fn finish_tells_all(game: Game, finishes: Finishes, at: Int) {
+  require 0 <= at < games.max_batch, game.ends_as(finishes.of(at))
+  claim every length: Size { game.lasts(length) == finishes.has_length(at, length) }
+  claim game.is_tied() == finishes.is_tie(at)
+
+  finish = finishes.of(at)
+  prove game.has_won(finishes.first_winners[at], finish.length)
+  prove finish.count == 1 or game.has_won(finishes.second_winners[at], finish.length)
+  prove game.lasts(finishes.lengths[at])
+  prove every length: Size { game.lasts(length) == (finish.length == length) } by {
+    winners_stay(game, length, finish.length - 1)
+    winners_stay(game, finish.length, length - 1)
+  }
+}
+
 // A deck that's been turned on its side for one pattern.
 pub type SlicedDeck {
   symbol_count: Count,
@@ -149,6 +179,9 @@ fn ends_early(layout: Layout, deck_size: Size, pattern: Pattern) -> Bool {
 pub data Entry { game: u16, sits_out: u16 = 0 }
 
 pub fn whole_batch(batch: Batch) -> List<Entry> {
+  claim result.size == batch.size
+    and every game, entry in result { entry.game == game and entry.sits_out == 0 }
+
   List.filled_by(batch.size, game => Entry { game: u16(game) })
 }
 

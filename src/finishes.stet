@@ -42,6 +42,12 @@ pub spec fn Finish.is_tidy(self) -> Bool {
     and (@count <= 2 or not (is_in(@crowd, @first) or is_in(@crowd, @second)))
 }
 
+pub spec fn Finishes.is_tie(self, game: Int) -> Bool { (@winner_counts.get(game) else 0) > 1 }
+
+pub spec fn Finishes.has_length(self, game: Int, length: Int) -> Bool {
+  0 <= game < max_batch and @lengths[game] == length
+}
+
 pub spec fn Finishes.differs_only_in(self, earlier: Finishes, game: Int) -> Bool {
   every other in 0..max_batch { other == game or @of(other) == earlier.of(other) }
 }

@@ -1,9 +1,9 @@
 // Plays many games, on all cores, and counts how they end.
 import parallel
 import ./cards { Card, Layout }
-import ./engine { SlicedDeck, whole_batch }
+import ./engine { Entry, Field, Game, SlicedDeck, finish_tells_all, whole_batch }
 import ./finishes { Finishes }
-import ./games { Games }
+import ./games { Batch, Games }
 import ./patterns { Pattern }
 
 // What happened in the games of one pattern.
@@ -55,10 +55,7 @@ fn play_all(layout: Layout, deck_size: Size, sliced: [SlicedDeck], run: Games) -
       var finishes = Finishes.new(deck_size)
       run.each_batch(team, layout.symbol_count, batch => {
         entries = whole_batch(batch)
-        for at, edit tally in tallies {
-          sliced[at].play(batch, entries, edit finishes)
-          tally.record(finishes, batch.size)
-        }
+        for at, edit tally in tallies { tally.play(sliced[at], batch, entries, edit finishes) }
       })
     },
     (edit tallies, take later) => {
@@ -67,12 +64,61 @@ fn play_all(layout: Layout, deck_size: Size, sliced: [SlicedDeck], run: Games) -
   )
 }
 
+// One of a batch's games as it would really go, with every card in play.
+spec fn real_game(field: Field, batch: Batch, game: Int) -> Game {
+  Game { field, calls: batch.calls_of(game), sits_out: 0 }
+}
+
+// Counts a batch's games. `entries` is the whole batch.
+fn Tally.play(
+  edit self,
+  deck: SlicedDeck,
+  batch: Batch,
+  entries: [Entry],
+  edit finishes: Finishes,
+) {
+  proved require entries.size == batch.size
+    and every game, entry in entries { entry.game == game and entry.sits_out == 0 }
+
+  spec all = range_list(0, batch.size)
+  claim @games == old @games + batch.size
+  claim @ties == old @ties + all.count(game => real_game(deck.field, batch, game).is_tied())
+  claim every length, ended in old @by_length {
+    @by_length.get(length) is some(now)
+      and now == ended + all.count(game => real_game(deck.field, batch, game).lasts(length))
+  }
+
+  deck.play(batch, entries, edit finishes)
+  prove every game in 0..batch.size {
+    real_game(deck.field, batch, game).is_tied() == finishes.is_tie(game) and every length: Size {
+      real_game(deck.field, batch, game).lasts(length) == finishes.has_length(game, length)
+    }
+  } by {
+    prove real_game(deck.field, batch, game) == deck.field.game(batch, entries[game])
+    finish_tells_all(real_game(deck.field, batch, game), finishes, game)
+  }
+
+  @record(finishes, batch.size)
+}
+
 fn Tally.record(edit self, finishes: Finishes, count: Size) {
   require count <= games.max_batch
+  claim @games == old @games + count
+  claim @ties == old @ties + range_list(0, count).count(game => finishes.is_tie(game))
+  claim @by_length.size == old @by_length.size and every length, ended in old @by_length {
+    @by_length[length]
+      == ended + range_list(0, count).count(game => finishes.has_length(game, length))
+  }
 
   // The ties are listed first, since a branch on each game would often be guessed wrong.
   var tied = [u16(0); games.max_batch], tie_count: Size = 0
   for game in 0..count {
+    invariant tie_count == range_list(0, game).count(done => finishes.is_tie(done))
+    invariant @by_length.size == old @by_length.size and every length, ended in old @by_length {
+      @by_length[length]
+        == ended + range_list(0, game).count(done => finishes.has_length(done, length))
+    }
+
     @by_length[finishes.lengths[game]] += 1
     @wins_by_card[finishes.first_winners[game]] += 1
     tied[tie_count] = u16(game)

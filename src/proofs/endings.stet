@@ -257,3 +257,13 @@ proof fn all_spans_end_the_game(game: Game, finish: Finish) {
   bits_cover_the_deck(game, finish.length - 1)
   bits_cover_the_deck(game, finish.length)
 }
+
+proof fn winners_stay(game: Game, sooner: Int, later: Int) {
+  claim every card: u16 {
+    if sooner <= later and game.has_won(card, sooner) { game.has_won(card, later) }
+  }
+
+  if sooner <= later {
+    prove every at, call in game.called(sooner) { game.called(later).get(at) == call }
+  }
+}
