@@ -102,3 +102,14 @@ test "even if that leaves a group with nobody in it" {
 
   expect play_all(sliced, 1463, [calls], sits_out: 1) == [plain_game(deck[..1462], pattern, calls)]
 }
+
+// That length is also how a finish marks a game that hasn't been played.
+test "a game can last 65,535 calls, and be won in every group" {
+  grid = Grid { rows: 1, columns: 2, has_free_center: false }
+  layout = Layout { grid, symbol_count: 65_535, is_by_column: false }
+  deck: List<Card> = List.filled_by(2561, card => [Symbol(card), 65_534])
+  sliced = SlicedDeck.new(layout, deck, pattern_on(layout, :blackout))
+  expect sliced.groups.size == 2
+  expect play_all(sliced, deck.size, [all_symbols(layout)])
+    == [(65_535, List.filled_by(deck.size, card => card))]
+}

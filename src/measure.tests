@@ -54,3 +54,17 @@ test "a share of the games ends within so many calls" {
   tally = Tally { games: 10, by_length: [0, 0, 5, 4, 0, 1], wins_by_card: [], ties_by_card: [] }
   expect [50, 51, 90, 91, 100].map(percent => tally.calls_for(percent)) == [2, 3, 3, 5, 5]
 }
+
+test "the tallies are right with too many symbols for a full batch, and with the most that a party may have" {
+  (symbol_count, count) = each((1025, 600), (65_535, 2))
+  layout = Layout { ..Style.crowded.layout, symbol_count }
+  var practice = Practice.new(1), rng = practice.rng()
+  deck = cards.deal(layout, 5, edit rng).cards
+  (wanted, run) = ([pattern_on(layout, :line)], practice.games(count))
+  results = plain_orders(run, symbol_count).map(calls => plain_game(deck, wanted[0], calls))
+  tally = measure(layout, deck, wanted, run)[0]
+  expect tally.games == count and tally.ties == results.count(game => game.1.size > 1)
+  for (length, _) in results {
+    expect tally.by_length[length] == results.count(game => game.0 == length)
+  }
+}

@@ -74,6 +74,7 @@ test "a mistake in a line is reported with its number" {
   expect complaint("grid: 4x4\nfree center: yes") == "2: this grid has no center square to spare"
   expect complaint("numbers: 74 by column") == "1: 74 numbers can't be shared equally by 5 columns"
   expect complaint("numbers: 9\nword: a") == "1: numbers can't be mixed with words or pictures"
+  expect complaint("picture: 🐈") == `1: expected a picture and its name, as in "🍎 apple"`
   expect complaint("word: Cat\npicture: 🐈 cat") == "2: this name or picture is listed already"
 }
 
@@ -92,6 +93,7 @@ test "a party that can't be held is refused" {
   expect complaint(basics) == "0: there are no numbers, words or pictures to call"
   expect complaint("numbers: 75") == `0: there's no "players:" line`
   expect complaint("numbers: 75\nplayers: 2") == `0: there's no "prize:" line`
+  expect complaint("numbers: 75\nplayers: 2\nprize: Pie") == `0: there's no "minutes:" line`
   expect complaint(basics + each("numbers: 23", "numbers: 65535\ngrid: 65535x65535"))
     == "0: there aren't enough symbols to fill a card"
   expect complaint(basics + "numbers: 4\ngrid: 1x2")

@@ -30,3 +30,31 @@ test "a claim needs every square of one shape, apart from a free one" {
   expect line.completed_shape(card, [12, 10, 11]) == 0
   expect line.completed_shape(card, [15, 13, 99]) == 1
 }
+
+// Draws a pattern's shapes as a party file would, with a slash after each row.
+fn drawing(standard: Standard, rows: cards.Count, columns: cards.Count) -> List<Text> {
+  shapes = shapes_on(standard, rows, columns) else return []
+  shapes.map(shape => {
+    marks = List.filled_by(rows * columns, square => if shape.has(square) { "X" } else { "." })
+    marks.chunks(columns).map(row => row.join("")).join("/")
+  })
+}
+
+test "the standard patterns on a classic card" {
+  expect drawing(:diagonal, 5, 5)
+    == ["X..../.X.../..X../...X./....X", "....X/...X./..X../.X.../X...."]
+  expect drawing(:line, 5, 5)
+    == drawing(:row, 5, 5) + drawing(:column, 5, 5) + drawing(:diagonal, 5, 5)
+  expect drawing(:four_corners, 5, 5) == ["X...X/...../...../...../X...X"]
+  expect drawing(:x, 5, 5) == ["X...X/.X.X./..X../.X.X./X...X"]
+  expect drawing(:plus, 5, 5) == ["..X../..X../XXXXX/..X../..X.."]
+  expect drawing(:frame, 5, 5) == ["XXXXX/X...X/X...X/X...X/XXXXX"]
+}
+
+test "rows and columns aren't mixed up on a card that isn't square" {
+  expect drawing(:plus, 3, 5) == ["..X../XXXXX/..X.."]
+  expect drawing(:plus, each(3, 4), 4).is_empty() and drawing(:plus, 4, 3).is_empty()
+  expect drawing(:frame, 3, 5) == ["XXXXX/X...X/XXXXX"]
+  expect drawing(:postage_stamp, 3, 5)
+    == ["XX.../XX.../.....", "...XX/...XX/.....", "...../XX.../XX...", "...../...XX/...XX"]
+}

@@ -1,4 +1,5 @@
 import html
+import ./patterns
 import ./tuner { Effort }
 import ./planner
 
@@ -53,4 +54,32 @@ test "the caller's sheet has the timetable, the shapes, and a slip for each call
   expect texts_of("h3", printed) == ["Round 1, for Jam: Ends, any one of these"]
   expect texts_of("td", printed) == ["first", "●", "", "", "", "●", "●", "●", "", "", ""]
   expect texts_of("span", printed) == ["B1", "I2", "N3", "G4", "O5"]
+}
+
+test "what a player reads in a square is a call that `check` takes for that square" {
+  symbols = each(
+    "numbers: 20 by column",
+    "numbers: 12",
+    "word: ant\nword: Big Dog\nword: 7\nword: a<b\nword: é\nword: B1\nword: x&y\nword: '\nword: z\nword: 0",
+  )
+
+  (wanted, saved) = planned("players: 6\ngrid: 2x5\n{symbols}")
+  squares = texts_of("td", cards_page(wanted, saved))
+  expect labels.find_all(saved.labels, squares).map(symbol => some(symbol))
+    == saved.cards.flat_map(card => card)
+
+  slips = texts_of("span", caller_page(wanted, saved, [["Round"]], []))
+  expect labels.find_all(saved.labels, slips) == List.filled_by(saved.labels.size, at => u16(at))
+}
+
+test "each round is drawn with its own prize and pattern" {
+  (wanted, saved) = planned("players: 1\ngrid: 1x2\nnumbers: 2")
+  rounds: List<Round> = [
+    Round { prize: "Jam", pattern: patterns.Pattern { name: "right", shapes: [[1]] } },
+    Round { prize: "Cake", pattern: patterns.Pattern { name: "left", shapes: [[0]] } },
+  ]
+
+  printed = caller_page(wanted, Book { ..saved, rounds }, [["Round"]], [])
+  expect texts_of("h3", printed) == ["Round 1, for Jam: right", "Round 2, for Cake: left"]
+  expect texts_of("td", printed) == ["", "●", "●", ""]
 }

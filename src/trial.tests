@@ -101,6 +101,11 @@ test "that holds when a card has more close games than are scored at once" {
   expect_plain_effects(Style.crowded.layout, [:diagonal], 2, 700 * games.parts, 1)
 }
 
+test "and when a card's log fills up with games that it won alone" {
+  layout = Layout { ..Style.crowded.layout, symbol_count: 40 }
+  expect_plain_effects(layout, [:blackout], 6, 200 * games.parts, 1)
+}
+
 test "and when the deck needs more than one word" {
   expect_plain_effects(Style.pictures.layout, [:four_corners], 70, 400, 1)
 }

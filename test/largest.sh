@@ -1,0 +1,41 @@
+#!/bin/sh
+# Plans the most players and the most symbols that a party may have, with the built program,
+# $PROGRAM, and checks claims by what was saved.
+set -e
+
+# Takes the exit code that `check` should give, and then its arguments.
+check() {
+  expected=$1 found=0
+  shift
+  "$PROGRAM" check "$@" > verdict 2>&1 || found=$?
+  [ "$found" = "$expected" ] || { echo "check $* gave $found:"; head -c 500 verdict; exit 1; }
+}
+
+plan() {
+  name=$1
+  shift
+  printf '%s\n' 'minutes: 65535' 'prize: a' 'pattern: blackout' "$@" > "$name.txt"
+  "$PROGRAM" plan "$name.txt" "$name" --passes 1 --games 50 > /dev/null
+}
+
+plan crowd 'players: 65535' 'numbers: 75 by column'
+seq 75 > calls
+check 1 crowd --round 1 --card 65535 1 2 3
+check 0 crowd --round 1 --card 65535 --calls calls
+[ "$(tail -n 1 verdict)" = "Other cards that have the pattern: $(seq -s ', ' 65534)" ]
+check 2 crowd --round 1 --card 65536
+
+# The card rules are checked to the end of the file. This makes the last card a copy of the first.
+python3 - <<'END'
+import json
+plan = json.load(open("crowd/plan.json"))
+plan["cards"][-1] = plan["cards"][0]
+json.dump(plan, open("crowd/plan.json", "w"))
+END
+check 2 crowd --round 1 --card 2
+grep -q 'two of its cards are the same' verdict
+
+plan symbols 'players: 3' 'numbers: 65535' 'seconds per call: 1'
+seq 65535 > calls
+check 1 symbols --round 1 --card 3 65535
+check 0 symbols --round 1 --card 3 --calls calls
