@@ -107,7 +107,6 @@ pub fn repeats_a_card(cards: [Card]) -> Bool {
 
   var seen = Set<Card>()
   for at, card in cards {
-    invariant are_all_different(cards[..at])
     invariant every other: Card { seen.has(other) == cards[..at].has(other) }
 
     if not seen.add(card) { return true }

@@ -103,11 +103,7 @@ pub proof fn finish_tells_all(game: Game, finishes: Finishes, at: Int) {
   finish = finishes.of(at)
   prove game.has_won(finishes.first_winners[at], finish.length)
   prove finish.count == 1 or game.has_won(finishes.second_winners[at], finish.length)
-  prove game.lasts(finishes.lengths[at])
-  prove every length: Size { game.lasts(length) == (finish.length == length) } by {
-    winners_stay(game, length, finish.length - 1)
-    winners_stay(game, finish.length, length - 1)
-  }
+  prove every length: Size { game.lasts(length) == (finish.length == length) }
 }
 
 // A deck that's been turned on its side for one pattern.
@@ -239,6 +235,8 @@ fn Group.play<width>(self, batch: Batch, entries: [Entry], edit finishes: Finish
 
   for first in 0..entries.size by heat_size {
     invariant finishes.differs_only_in_range(old finishes, 0, first)
+
+    // The earlier heats' games now take this group into account.
     invariant every at, entry in entries {
       at >= first
         or @span.field.game(batch, entry).is_played_to(finishes.of(at), @span.first + @span.size)
@@ -246,7 +244,6 @@ fn Group.play<width>(self, batch: Batch, entries: [Entry], edit finishes: Finish
 
     heat = entries[first..].first_items(heat_size)
     @play_heat(batch, heat, first, edit leaders, edit finishes)
-    prove every at in first..first + heat.size { entries[at] == heat[at - first] }
   }
 }
 

@@ -171,7 +171,6 @@ pub fn Games.each_batch(self, team: Team, symbol_count: Count, play: fn(Batch)) 
   // The first part is the shortest, and its bursts leave each part a few games to shuffle singly.
   bursts = counts[0] / depth
   for done in 0..bursts {
-    invariant @feeds(team, symbol_count, source) and @has_orders(team, symbol_count, calls, size)
     invariant every place in source.places { place.played == done * depth }
 
     @add_burst(team, symbol_count, edit source, edit calls, size)
@@ -183,11 +182,9 @@ pub fn Games.each_batch(self, team: Team, symbol_count: Count, play: fn(Batch)) 
   }
 
   for stream, count in counts {
-    invariant @feeds(team, symbol_count, source) and @has_orders(team, symbol_count, calls, size)
     invariant every k in stream..streams { source.places[k].played == bursts * depth }
 
     for played in bursts * depth..count {
-      invariant @feeds(team, symbol_count, source) and @has_orders(team, symbol_count, calls, size)
       invariant every k in stream..streams {
         source.places[k].played == if k == stream { played } else { bursts * depth }
       }
@@ -230,7 +227,6 @@ inline fn Games.add_burst(
   }
 
   source.next_burst(edit calls[size * padded_size(symbol_count)..])
-  proof earlier_games_stay(self, team, symbol_count, old calls, calls, size)
   prove every game in size..size + burst {
     @has_order(team, symbol_count, game_in(calls, symbol_count, game))
   } by {
@@ -269,17 +265,6 @@ inline fn Games.add_game(
 
   source.next_game(stream, edit calls[size * padded_size(symbol_count)..])
   proof earlier_games_stay(self, team, symbol_count, old calls, calls, size)
-  proof is_a_teams_game(
-    self,
-    team,
-    symbol_count,
-    stream,
-    (old source).places[stream],
-    1,
-    calls,
-    size,
-    0,
-  )
 }
 
 inline fn Games.batch(self, team: Team, symbol_count: Count, calls: [Symbol], size: Size) -> Batch {
@@ -288,8 +273,6 @@ inline fn Games.batch(self, team: Team, symbol_count: Count, calls: [Symbol], si
     and @has_orders(team, symbol_count, result.calls, result.size)
 
   used = calls[..size * padded_size(symbol_count)]
-  prove used.size / padded_size(symbol_count) == size
-  proof earlier_games_stay(self, team, symbol_count, calls, used, size)
   prove every game in 0..size {
     calls_each_once(game_in(used, symbol_count, game), symbol_count)
   } by {

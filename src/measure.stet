@@ -94,7 +94,6 @@ fn Tally.play(
       real_game(deck.field, batch, game).lasts(length) == finishes.has_length(game, length)
     }
   } by {
-    prove real_game(deck.field, batch, game) == deck.field.game(batch, entries[game])
     finish_tells_all(real_game(deck.field, batch, game), finishes, game)
   }
 
@@ -113,12 +112,6 @@ fn Tally.record(edit self, finishes: Finishes, count: Size) {
   // The ties are listed first, since a branch on each game would often be guessed wrong.
   var tied = [u16(0); games.max_batch], tie_count: Size = 0
   for game in 0..count {
-    invariant tie_count == range_list(0, game).count(done => finishes.is_tie(done))
-    invariant @by_length.size == old @by_length.size and every length, ended in old @by_length {
-      @by_length[length]
-        == ended + range_list(0, game).count(done => finishes.has_length(done, length))
-    }
-
     @by_length[finishes.lengths[game]] += 1
     @wins_by_card[finishes.first_winners[game]] += 1
     tied[tie_count] = u16(game)

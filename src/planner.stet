@@ -88,11 +88,7 @@ fn give_prizes(prizes: [Text], choices: [Choice]) -> List<Round> {
 
   var rounds = List<Round>()
   for done, choice in choices {
-    invariant rounds.size == round_count(choices[..done])
-    invariant length_of(rounds) == time_for(choices[..done])
-
     for given in 0..choice.goal.rounds {
-      invariant rounds.size == round_count(choices[..done]) + given
       invariant length_of(rounds) == time_for(choices[..done]) + given * choice.seconds
 
       prize = prizes[rounds.size]

@@ -8,9 +8,7 @@ part proofs/shuffles
 
 import random { Rng }
 import ./cards { Count, Symbol }
-import ./stream {
-  Place, drawn, first_order, games_are_added, has_game, order_at, pick_at, rng_after, rng_at,
-}
+import ./stream { Place, drawn, first_order, has_game, order_at, pick_at, rng_after, rng_at }
 
 pub const streams = 8
 pub const depth = 8  // the games that a burst takes from each stream
@@ -76,7 +74,6 @@ pub fn Shuffler.new(symbol_count: Count, take rngs: List<Rng>) -> Shuffler {
   }
 
   orders = List.filled(streams, order)
-  prove order[..padded_size(symbol_count)] == first_order(symbol_count)
   Shuffler {
     symbol_count,
     rngs,
@@ -111,9 +108,6 @@ fn shuffle(edit rng: Rng, edit order: [Symbol], count: Count) {
     and order == order_at(old order, old rng, count, 1)
 
   for at in reverse 1..count {
-    invariant identical(rng, rng_at(old rng, count, at))
-      and order == order_at(old order, old rng, count, at)
-
     spec draw = drawn(rng, at + 1)
     pick = rng.below(at + 1)
     prove pick == draw.pick and identical(rng, draw.rng)
@@ -148,7 +142,6 @@ pub fn Shuffler.next_burst(edit self, edit calls: [Symbol]) {
     @places = proof_only(@places.map(place => Place { ..place, played: place.played + depth }))
   } else {
     for game in 0..burst {
-      invariant @symbol_count == old @symbol_count
       invariant every done in 0..game {
         has_game(calls, done, (old @places)[done / depth].order(@symbol_count, done % depth + 1))
       }
@@ -158,9 +151,7 @@ pub fn Shuffler.next_burst(edit self, edit calls: [Symbol]) {
           and place.played == (old @places)[k].played + (game - k * depth).clamp(0, depth)
       }
 
-      spec before = calls
       @next_game(game / depth, edit calls[game * size..])
-      proof games_are_added(before, calls, game, size)
     }
   }
 }
@@ -190,16 +181,10 @@ inline fn rearrange_all(
 
   size = padded_size(count)
   for stream in 0..streams {
-    invariant every k, place in places {
-      orders[k].size == max_fast_symbols
-        and orders[k][..size] == place.order(count, if k < stream { depth } else { 0 })
-    }
-
     invariant every game in 0..stream * depth {
       has_game(calls, game, places[game / depth].order(count, game % depth + 1))
     }
 
-    spec before = calls
     first = stream * depth
     rearrange(
       edit orders[stream],
@@ -209,14 +194,6 @@ inline fn rearrange_all(
       edit calls[first * size..],
       proof_only(places[stream]),
     )
-    proof games_are_added(before, calls, first, size)
-    prove every game in first..first + depth {
-      has_game(
-        calls[first * size..],
-        game - first,
-        places[game / depth].order(count, game % depth + 1),
-      ) and has_game(calls, game, places[game / depth].order(count, game % depth + 1))
-    }
   }
 }
 
@@ -491,41 +468,20 @@ inline fn trace_block(
         )
       }
 
-      if below < row {
-        spec before = from[below]
-        follow(edit from[below], pick, u8(16 * block + row))
-        proof one_more_above(
-          before,
-          from[below],
-          picks,
-          symbol_count,
-          16 * block + below,
-          16 * block + row,
-        )
-      }
+      if below < row { follow(edit from[below], pick, u8(16 * block + row)) }
     }
 
     copy_lanes(edit from[row], pick)
   }
 
-  spec var reached = 16 * block + 16
   for above in 16 * block + 16..symbol_count {
-    invariant reached == above
-    invariant every row in 0..16 {
-      is_traced(from[row], picks, symbol_count, 16 * block + row, reached)
-    }
-
     for row in 0..16 {
       invariant every each in 0..16 {
         is_traced(from[each], picks, symbol_count, 16 * block + each, above + Int(each < row))
       }
 
-      spec before = from[row]
       follow(edit from[row], picks[above], u8(above))
-      proof one_more_above(before, from[row], picks, symbol_count, 16 * block + row, above)
     }
-
-    spec reached += 1
   }
 }
 
@@ -544,17 +500,6 @@ inline fn store_block(edit from: [Lanes; 16], block: Size, edit sources: [Positi
 
   turn_squares(edit from)
   for row in 0..16 {
-    invariant every lane in 0..burst {
-      every at in 0..16 * block + 16 {
-        position_in(sources[lane], at)
-          == if at < 16 * block or lane % 16 >= row {
-            position_in((old sources)[lane], at)
-          } else {
-            (old from)[at - 16 * block][lane]
-          }
-      }
-    }
-
     for square in 0..4 {
       invariant every lane in 0..burst {
         every at in 0..16 * block + 16 {
@@ -631,12 +576,6 @@ inline fn interleave(edit rows: [Lanes; 16]) {
     }
 
     for k in 0..burst {
-      invariant every done in 0..row {
-        every each in 0..burst { mixed[done][each] == woven(rows, done, each) }
-      }
-
-      invariant every each in 0..k { mixed[row][each] == woven(rows, row, each) }
-
       at = k / 16 * 16 + row % 2 * 8 + k % 16 / 2
       mixed[row][k] = if k % 2 == 0 { rows[row / 2][at] } else { rows[row / 2 + 8][at] }
     }
@@ -666,6 +605,7 @@ simd fn rearrange(
   for k in 0..64 { low[k] = u8(order[k]) }
   for k in 0..64 { high[k] = u8(order[64 + k]) }
   for game in 0..depth {
+    // The two vectors have the last game's order.
     invariant holds_order(low, high, place.order(count, game))
     invariant every done in 0..game { has_game(calls, done, place.order(count, done + 1)) }
 
@@ -676,9 +616,7 @@ simd fn rearrange(
       proof_only(place.order(count, game)),
       proof_only(place.order(count, game + 1)),
     )
-    spec before = calls
     write_game(low, high, size, edit calls[game * size..], proof_only(place.order(count, game + 1)))
-    proof games_are_added(before, calls, game, size)
   }
 
   write_game(low, high, max_fast_symbols, edit order, proof_only(place.order(count, depth)))
@@ -697,10 +635,6 @@ inline fn move_symbols(
   var next_low = [u8(0); 64], next_high = [u8(0); 64]
   for k in 0..64 { next_low[k] = look_up(low, high, from[0][k]) }
   for k in 0..64 { next_high[k] = look_up(low, high, from[1][k]) }
-  prove every at, symbol in next {
-    order.get(position_in(from, at)) == symbol
-      and symbol == if at < 64 { next_low[at] } else { next_high[at - 64] }
-  }
 
   for k in 0..64 { (low[k], high[k]) = (next_low[k], next_high[k]) }
 }

@@ -91,27 +91,6 @@ pub spec fn has_game(calls: [Symbol], game: Int, order: [Symbol]) -> Bool {
     and calls[game * order.size..game * order.size + order.size] == order
 }
 
-// Writing games from the `first` on leaves the earlier ones as they were.
-pub proof fn games_are_added(before: [Symbol], after: [Symbol], first: Int, size: Int) {
-  require first >= 0, size >= 0, first * size <= before.size, after.size == before.size
-  require after[..first * size] == before[..first * size]
-  claim every game in 0..first {
-    every order: List<Symbol> {
-      if order.size == size and has_game(before, game, order) { has_game(after, game, order) }
-    }
-  } by {
-    prove game * size + size <= first * size
-  }
-
-  claim every game: Size {
-    every order: List<Symbol> {
-      if order.size == size and has_game(after[first * size..], game, order) {
-        has_game(after, first + game, order)
-      }
-    }
-  }
-}
-
 pub spec fn calls_each_once(calls: [Symbol], symbol_count: Int) -> Bool {
   every symbol: Symbol { symbol >= symbol_count or calls.count_of(symbol) == 1 }
 }
@@ -121,9 +100,7 @@ pub proof fn orders_call_each_once(rng: Rng, count: Count, games: Int) {
   claim calls_each_once(order_after(first_order(count), rng, count, games), count)
 
   if games <= 0 {
-    prove every symbol: Symbol { symbol >= count or first_order(count).count_of(symbol) == 1 } by {
-      if symbol < count { is_there_once(first_order(count), symbol) }
-    }
+    prove every symbol: Symbol { symbol >= count or first_order(count).count_of(symbol) == 1 }
   } else {
     orders_call_each_once(rng, count, games - 1)
     swaps_keep_the_symbols(
@@ -133,14 +110,6 @@ pub proof fn orders_call_each_once(rng: Rng, count: Count, games: Int) {
       1,
     )
   }
-}
-
-proof fn is_there_once(order: [Symbol], symbol: Symbol) {
-  require every at, each in order { (each == symbol) == (at == symbol) }
-  decreases order.size
-  claim order.count_of(symbol) == Int(symbol < order.size)
-
-  if order.size > 0 { is_there_once(order[..order.size - 1], symbol) }
 }
 
 proof fn swaps_keep_the_symbols(order: [Symbol], rng: Rng, count: Int, at: Int) {

@@ -99,25 +99,6 @@ inline fn add_calls<width>(
 
   spec before = Marks { ones, twos, fours }
   for row in 0..width {
-    invariant every later in row..width {
-      ones[later] == before.ones[later]
-        and twos[later] == before.twos[later]
-        and fours[later] == before.fours[later]
-    }
-
-    invariant every done in 0..row {
-      every k in 0..row_size {
-        is_sum(
-          sum_at(needed_by, calls, length, before, done, k),
-          not_playing[done][k],
-          ones[done][k],
-          twos[done][k],
-          fours[done][k],
-          ruled_out[done][k],
-        )
-      }
-    }
-
     a = needed_by[Int(calls[length]) * width + row]
     b = needed_by[Int(calls[length + 1]) * width + row]
     c = needed_by[Int(calls[length + 2]) * width + row]

@@ -28,9 +28,6 @@ fn Group.new(
   var head_starts = List.filled(if is_short { 3 * width } else { 0 }, no_bits)
   var cards = List.filled(width * row_bits, u16(0))
   for bit in 0..bit_count {
-    invariant cards.size == width * row_bits and needed_by.size == (layout.symbol_count + 1) * width
-    invariant head_starts.size == if is_short { 3 * width } else { 0 }
-    invariant every done in 0..bit { cards[done] == span.card_at(done) and span.is_valid_at(done) }
     invariant span.is_needed_as(needed_by, width, bit)
     invariant if is_short { span.is_started_as(head_starts, width, bit) }
 
@@ -80,8 +77,6 @@ inline fn add_shape(
 
   var count: Size = 0
   for done, square in shape {
-    invariant count == symbols_needed(card, shape[..done])
-      and is_valid(card, shape[..done], symbol_count)
     invariant every symbol: Symbol {
       every each in 0..width * row_bits {
         table_bit(needed_by, width, symbol, each)
@@ -93,7 +88,6 @@ inline fn add_shape(
       }
     }
 
-    proof one_more_square(card, shape, done)
     symbol = card[square] else continue
     if symbol >= symbol_count { panic("a card has only the party's symbols") }
     count += Int(set_bit(edit needed_by, width, symbol, bit))
@@ -133,7 +127,6 @@ fn absent_bits(
 
   var unused = List.filled(width, no_bits)
   for bit in bit_count..width * row_bits {
-    invariant unused.size == width
     invariant every each in 0..width * row_bits {
       table_bit(unused, width, 0, each) == (bit_count <= each < bit)
     }
@@ -178,7 +171,6 @@ inline fn bench(
   }
 
   var own = (card - first_bit).floor_mod(deck_size)
-  proof first_own_bit(card, deck_size, first_bit)
   while own < bit_count {
     invariant own >= 0 and (first_bit + own) % deck_size == card
     invariant every each: Size {
@@ -192,7 +184,6 @@ inline fn bench(
     }
 
     _ = set_bit(edit absent, width, number, own)
-    proof next_own_bit(deck_size, first_bit, own)
     own += deck_size
   }
 }
@@ -211,6 +202,5 @@ inline fn set_bit(edit table: [Row], width: Size, number: Size, bit: Size) -> Bo
   edit word = table[number * width + bit / row_bits][bit / 64 % row_size]
   was_clear = (word >> (bit % 64)) & 1 == 0
   word |= u64(1) << (bit % 64)
-  proof one_bit_is_set(old table, table, width, number, bit)
   was_clear
 }

@@ -44,9 +44,7 @@ inline fn Leaders.settle<width>(
     }
 
     take_back(edit ruled_out, needed_by, calls[length - back])
-    prove if is_ready { game.rules_out(ruled_out, length - back) }
     is_over = has_any_left(ruled_out)
-    prove if is_ready { is_over == game.is_over(length - back) }
     spare += Int(is_over)
     include_if(is_over, edit losers, ruled_out)
   }
@@ -84,7 +82,6 @@ simd fn Leaders.report<width>(
   if is_first_group {
     var tied = @note_first_winners(cards, first, count, edit finishes)
     while tied != 0 {
-      invariant finishes.differs_only_in_range(old finishes, first, first + count)
       invariant every at in 0..count { contests[at].leads_to(finishes.of(first + at), @of(at)) }
       invariant every at in 0..64 {
         if has_bit(tied, at) {
@@ -94,7 +91,6 @@ simd fn Leaders.report<width>(
         }
       }
 
-      invariant every at in 0..64 { at < count or not has_bit(unfinished, at) }
       invariant every at in 0..count {
         @of(at).words == 0 or has_bit(tied, at) or has_bit(unfinished, at)
       }
@@ -114,7 +110,6 @@ simd fn Leaders.report<width>(
   }
 
   while unfinished != 0 {
-    invariant finishes.differs_only_in_range(old finishes, first, first + count)
     invariant every at in 0..count { contests[at].leads_to(finishes.of(first + at), @of(at)) }
     invariant every at in 0..64 { at < count or not has_bit(unfinished, at) }
     invariant every at in 0..count { @of(at).words == 0 or has_bit(unfinished, at) }
@@ -143,16 +138,12 @@ inline fn Leaders.note_first_winners<width>(
 
   var tied: u64 = 0
   for at in 0..count {
-    invariant finishes.differs_only_in_range(old finishes, first, first + count)
     invariant every later in at..count { @of(later) == (old self).of(later) }
     invariant every done in 0..at {
       is_started((old self).of(done), cards, finishes.of(first + done), @of(done))
     }
 
-    invariant every each in 0..64 { has_bit(tied, each) == (each < at and @of(each).words != 0) }
-
     finishes.start(first + at, u16(@lengths[at]), @take_winner(at, cards))
-    prove is_started((old self).of(at), cards, finishes.of(first + at), @of(at))
     set_if(edit tied, at, @words[at] != 0)
   }
 
@@ -190,7 +181,7 @@ inline fn Leaders.note_the_rest<width>(
   claim whole.leads_to(finishes.of(game), @of(at)) and @of(at).words == 0
 
   while @words[at] != 0 {
-    invariant @differ_only_in(old self, at) and finishes.differs_only_in(old finishes, game)
+    // Each winner that leaves the leaders is offered to the finish, so none is lost.
     invariant whole.leads_to(finishes.of(game), @of(at))
 
     finishes.add(game, u16(@lengths[at]), @take_winner(at, cards))
@@ -214,7 +205,6 @@ inline fn Leaders.take_winner<width>(edit self, at: Size, cards: [u16]) -> u16 {
   losers |= losers +% 1
   @words[at] = words & (words -% u64(Int(losers == u64.max_value())))
   proof lowest_is_taken((old self).of(at), @of(at))
-  proof winners_are_kept((old self).of(at), @of(at), 64 * word + bit, cards)
   cards[64 * word + bit]
 }
 

@@ -15,10 +15,6 @@ proof fn earlier_games_stay(
   require run.has_orders(team, count, before, size)
 
   claim run.has_orders(team, count, after, size)
-
-  prove every game in 0..size { game_in(after, count, game) == game_in(before, count, game) } by {
-    prove game * padded_size(count) + padded_size(count) <= end
-  }
 }
 
 proof fn is_a_teams_game(
@@ -37,9 +33,6 @@ proof fn is_a_teams_game(
   require 0 <= first, 0 <= game, first * padded_size(count) <= calls.size
   require has_game(calls[first * padded_size(count)..], game, place.order(count, more))
   claim run.has_order(team, count, game_in(calls, count, first + game))
-
-  prove game_in(calls, count, first + game)
-    == run.order_of(team * streams + k, place.played + more, count)
 }
 
 proof fn games_are_fair(run: Games, team: Team, count: Count, order: [Symbol]) {

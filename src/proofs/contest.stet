@@ -75,13 +75,6 @@ spec fn is_started(lead: Lead, cards: [u16], finish: Finish, left: Lead) -> Bool
     and Contest { finish: none, lead, cards }.leads_to(finish, left)
 }
 
-proof fn winners_are_kept(earlier: Lead, left: Lead, taken: Int, cards: [u16]) {
-  require left.is_left_of(earlier, taken), cards.size == left.losers.size * row_bits
-  claim every card: u16 {
-    earlier.has_winner(cards, card) == (card == cards[taken] or left.has_winner(cards, card))
-  }
-}
-
 // Setting the lowest clear bit of the first listed word takes just that winner.
 proof fn lowest_is_taken(earlier: Lead, left: Lead) {
   spec word = earlier.words.trailing_zeros()
@@ -108,7 +101,6 @@ proof fn lowest_is_taken(earlier: Lead, left: Lead) {
   prove place < 64 and not has_bit(was, place)
   prove every at in 0..64 { has_bit(now, at) == (at == place or has_bit(was, at)) }
   lowest_is_cleared(earlier.words, now == u64.max_value())
-  prove lists_words(left.words, left.losers)
   prove every bit in 0..left.losers.size * row_bits {
     bit_of(left.losers, bit) == (bit == 64 * word + place or bit_of(earlier.losers, bit))
   }
@@ -120,7 +112,5 @@ proof fn lowest_is_cleared(words: u64, is_wanted: Bool) {
   claim every at in 0..64 {
     has_bit(words & (words -% u64(Int(is_wanted))), at)
       == (has_bit(words, at) and not (is_wanted and at == words.trailing_zeros()))
-  } by {
-    cases is_wanted
   }
 }

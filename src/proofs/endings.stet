@@ -34,13 +34,6 @@ proof fn called_or_to_come(calls: [Symbol], symbol: Symbol, length: Int) {
   require calls.count_of(symbol) == 1, 0 <= length <= calls.size
   claim (any call in calls[..length] { call == symbol })
     == every turn in length..calls.size { calls[turn] != symbol }
-
-  prove calls[..length] + calls[length..] == calls
-
-  count_of_concat(calls[..length], calls[length..], symbol)
-  count_of_positive(calls[..length], symbol)
-  count_of_positive(calls[length..], symbol)
-  prove every turn in length..calls.size { calls[turn] == calls[length..][turn - length] }
 }
 
 proof fn complete_if_none_to_come(
@@ -79,9 +72,6 @@ proof fn bits_are_shapes(game: Game, span: Span, run: Race, length: Int) {
         game.field.symbol_count,
         called,
       )
-      prove every turn in 0..game.calls.size {
-        run.needs(turn, bit) == is_needed(span.held_at(bit), span.shape_at(bit), game.calls[turn])
-      }
     }
   }
 }
@@ -118,12 +108,7 @@ proof fn last_square_marks(card: [Symbol?], shape: [Square], calls: [Symbol]) {
         0
       })
 
-  one_more_square(card, shape, shape.size - 1)
-  prove shape[..shape.size] == shape
-  if calls.size > 0 {
-    last_square_marks(card, shape, calls[1..])
-    prove calls == [calls[0]] + calls[1..]
-  }
+  if calls.size > 0 { last_square_marks(card, shape, calls[1..]) }
 }
 
 proof fn marks_are_left(run: Race, card: [Symbol?], shape: [Square], length: Int, bit: Int) {
@@ -135,10 +120,7 @@ proof fn marks_are_left(run: Race, card: [Symbol?], shape: [Square], length: Int
   decreases run.calls.size - length
   claim run.marks_left(length, bit) == marks_in(card, shape, run.calls[length..])
 
-  if length < run.calls.size {
-    marks_are_left(run, card, shape, length + 1, bit)
-    prove run.calls[length..][1..] == run.calls[length + 1..]
-  }
+  if length < run.calls.size { marks_are_left(run, card, shape, length + 1, bit) }
 }
 
 proof fn head_starts_suit(game: Game, span: Span, run: Race, head_starts: [Row]) {
@@ -151,16 +133,6 @@ proof fn head_starts_suit(game: Game, span: Span, run: Race, head_starts: [Row])
   } by {
     marks_are_left(run, span.held_at(bit), span.shape_at(bit), 0, bit)
     marks_are_symbols(span.held_at(bit), span.shape_at(bit), game.calls, game.field.symbol_count)
-  }
-}
-
-proof fn done_stays_done(game: Game, sooner: Int, later: Int) {
-  claim every bit: Int {
-    if sooner <= later and game.is_done(bit, sooner) { game.is_done(bit, later) }
-  }
-
-  if sooner <= later {
-    prove every at, call in game.called(sooner) { game.called(later).get(at) == call }
   }
 }
 
@@ -183,31 +155,11 @@ proof fn lead_is_right(game: Game, span: Span, run: Race, lead: Lead, cards: [u1
   require span.is_owned_as(cards), cards.size == run.width * row_bits
   claim game.has_lead(span, lead, cards, to_beat)
 
-  end = span.first + span.size
   if lead.words == 0 {
     bits_are_shapes(game, span, run, to_beat)
-    prove every bit in span.first..end {
-      not run.is_done(to_beat, bit - span.first) and not game.is_done(bit, to_beat)
-    }
   } else {
     bits_are_shapes(game, span, run, lead.length - 1)
     bits_are_shapes(game, span, run, lead.length)
-    prove every bit in span.first..end {
-      not run.is_done(lead.length - 1, bit - span.first) and not game.is_done(bit, lead.length - 1)
-    }
-
-    prove every bit in span.first..end {
-      lead.has_bit(bit - span.first) == game.is_done(bit, lead.length)
-        and cards[bit - span.first] == game.field.card_at(bit)
-    }
-
-    prove every bit in 0..cards.size {
-      if lead.has_bit(bit) {
-        bit < span.size
-          and game.is_done(span.first + bit, lead.length)
-          and cards[bit] == game.field.card_at(span.first + bit)
-      }
-    }
   }
 }
 
@@ -223,12 +175,6 @@ proof fn one_more_span(
   require span.first == 0 or game.is_led_by(before, span.first)
   require contest(span.first == 0, before, lead, cards).ends_in(after)
   claim game.is_led_by(after, span.first + span.size)
-
-  done_stays_done(game, after.length - 1, before.length - 1)
-  done_stays_done(game, after.length - 1, before.length)
-  done_stays_done(game, after.length - 1, lead.length - 1)
-  done_stays_done(game, after.length, before.length - 1)
-  done_stays_done(game, after.length, lead.length - 1)
 }
 
 // The bits go through every shape of every card.
@@ -244,8 +190,6 @@ proof fn bits_cover_the_deck(game: Game, length: Int) {
       bit = at * size + card
       0 <= bit < end and game.field.card_at(bit) == card and game.field.shape_at(bit) == shape
     }
-
-    prove every bit in 0..end { 0 <= bit / size < game.field.pattern.shapes.size }
   }
 }
 
@@ -256,14 +200,4 @@ proof fn all_spans_end_the_game(game: Game, finish: Finish) {
 
   bits_cover_the_deck(game, finish.length - 1)
   bits_cover_the_deck(game, finish.length)
-}
-
-proof fn winners_stay(game: Game, sooner: Int, later: Int) {
-  claim every card: u16 {
-    if sooner <= later and game.has_won(card, sooner) { game.has_won(card, later) }
-  }
-
-  if sooner <= later {
-    prove every at, call in game.called(sooner) { game.called(later).get(at) == call }
-  }
 }

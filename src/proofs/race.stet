@@ -112,7 +112,6 @@ proof fn clear_bit_in(rows: [Row], row: Int, k: Int) {
   claim any bit in 0..rows.size * row_bits { not bit_of(rows, bit) }
 
   place = (~rows[row][k]).trailing_zeros()
-  prove place < 64 and not has_bit(rows[row][k], place)
   prove not bit_of(rows, row * row_bits + 64 * k + place)
 }
 
@@ -122,12 +121,7 @@ proof fn any_word_listed(words: u64, losers: [Row]) {
 
   if words != 0 {
     word = words.trailing_zeros()
-    prove has_bit(words, word)
     clear_bit_in(losers, word / row_size, word % row_size)
-  } else {
-    prove every bit in 0..losers.size * row_bits { bit_of(losers, bit) } by {
-      prove not has_bit(words, bit / 64)
-    }
   }
 }
 
@@ -142,15 +136,7 @@ proof fn union_of_rows(union: [Row], rows: [Row], table: [Row], width: Int, numb
 
   claim every bit in 0..width * row_bits {
     bit_of(union, bit) == (bit_of(rows, bit) or table_bit(table, width, number, bit))
-  } by {
-    row = bit / row_bits
-    k = bit / 64 % row_size
-    bit_of_union(rows[row][k], table[number * width + row][k], bit % 64)
   }
-}
-
-proof fn bit_of_union(a: u64, b: u64, place: Int) {
-  claim has_bit(a | b, place) == (has_bit(a, place) or has_bit(b, place))
 }
 
 // How many of the four calls after the first `length` a bit's shape needs.
@@ -277,7 +263,6 @@ proof fn words_are_counted(
     c = word_at(needed_by, calls[length + 2] * width + row, k)
     d = word_at(needed_by, calls[length + 3] * width + row, k)
     sum = add_four(before.ones[row][k], before.twos[row][k], before.fours[row][k], a, b, c, d)
-    prove sum == sum_at(needed_by, calls, length, before, row, k)
     prove is_sum(
       sum,
       absent[row][k],

@@ -90,7 +90,6 @@ proof fn product_follows(number: Int, count: Int) {
 
   low = number % (1 << 32) * count
   prove 0 <= low < 128 * (1 << 32)
-  prove number * count == scaled * (1 << 32) + low
 }
 
 // Where the symbol that's at `from` had been before the positions from `above` up were swapped.
@@ -128,23 +127,6 @@ spec fn is_traced(
   every lane in 0..burst {
     traced(picks, lane, count, from[lane], above) == source_of(picks, lane, count, at)
   }
-}
-
-proof fn one_more_above(
-  before: Lanes,
-  after: Lanes,
-  picks: [Lanes; max_fast_symbols],
-  count: Int,
-  at: Int,
-  above: Int,
-) {
-  require 0 <= above < max_fast_symbols, leaves_the_rest(picks, count)
-  require is_traced(before, picks, count, at, above)
-  require every k in 0..burst {
-    after[k] == if before[k] == picks[above][k] { above } else { before[k] }
-  }
-
-  claim is_traced(after, picks, count, at, above + 1)
 }
 
 // What one round of interleaving puts in a place.
@@ -198,13 +180,12 @@ proof fn one_more_round(start: [Lanes; 16], before: [Lanes; 16], after: [Lanes; 
     from_k = k / 16 * 16 + row % 2 * 8 + k % 16 / 2
     prove from_k / 16 == k / 16 and 16 * from_row + from_k % 16 == rotated(place, 1)
     rotations_add(place, round)
-    prove after[row][k] == before[from_row][from_k]
   }
 }
 
 proof fn rotations_add(place: Int, rounds: Int) {
   require 0 <= place < 256, 0 <= rounds < 4
-  claim rotated(rotated(place, 1), rounds) == rotated(place, rounds + 1) by { cases rounds }
+  claim rotated(rotated(place, 1), rounds) == rotated(place, rounds + 1)
 }
 
 // Tracing the picks gives the plain shuffle.
@@ -280,8 +261,6 @@ proof fn sources_give_games(
     )
   } by {
     games_add_up(place.start, count, place.played, game)
-    prove place.order(count, game + 1)
-      == order_at(place.order(count, game), place.rng(count, game), count, 1)
     tracing_shuffles(
       place.order(count, game),
       place.rng(count, game),

@@ -73,46 +73,6 @@ spec fn Span.is_owned_as(self, cards: [u16]) -> Bool {
     and every bit in 0..@size { cards[bit] == @card_at(bit) and @is_valid_at(bit) }
 }
 
-proof fn one_more_square(card: [Symbol?], shape: [Square], done: Int) {
-  require 0 <= done < shape.size
-  claim shape[..done + 1][..done] == shape[..done]
-  claim every symbol: Symbol {
-    is_needed(card, shape[..done + 1], symbol)
-      == (is_needed(card, shape[..done], symbol)
-        or (shape[done] < card.size and card[shape[done]] == symbol))
-  }
-}
-
-proof fn entries_are_apart(width: Int, a: Int, a_row: Int, b: Int, b_row: Int) {
-  require 0 <= a_row < width, 0 <= b_row < width
-  claim (a * width + a_row == b * width + b_row) == (a == b and a_row == b_row)
-}
-
-proof fn one_bit_is_set(before: [Row], after: [Row], width: Int, number: Int, bit: Int) {
-  spec changed = number * width + bit / row_bits
-
-  require 0 <= bit < width * row_bits, 0 <= changed < before.size, after.size == before.size
-  require every row in 0..before.size {
-    every k in 0..row_size {
-      after[row][k]
-        == if row == changed and k == bit / 64 % row_size {
-          before[row][k] | (u64(1) << (bit % 64))
-        } else {
-          before[row][k]
-        }
-    }
-  }
-
-  claim every each: Size {
-    every other in 0..width * row_bits {
-      table_bit(after, width, each, other)
-        == (table_bit(before, width, each, other) or (each == number and other == bit))
-    }
-  } by {
-    entries_are_apart(width, number, bit / row_bits, each, other / row_bits)
-  }
-}
-
 proof fn copies_match(rows: [Row], copies: [Row], count: Int) {
   require count >= 0, copies == rows.repeat(count)
   claim every number in 0..count {
@@ -127,23 +87,4 @@ proof fn copies_match(rows: [Row], copies: [Row], count: Int) {
 proof fn row_is_copied(rows: [Row], count: Int, number: Int, row: Int) {
   require 0 <= number < count, 0 <= row < rows.size
   claim rows.repeat(count).get(number * rows.size + row) == rows[row]
-
-  prove number * rows.size + rows.size <= count * rows.size
-  prove (number * rows.size + row) % rows.size == row
-}
-
-proof fn first_own_bit(card: Int, deck_size: Int, first_bit: Int) {
-  require 0 <= card < deck_size, first_bit >= 0
-
-  spec own = (card - first_bit).floor_mod(deck_size)
-  claim (first_bit + own) % deck_size == card
-  claim every bit in 0..own { (first_bit + bit) % deck_size != card }
-}
-
-proof fn next_own_bit(deck_size: Int, first_bit: Int, own: Int) {
-  require deck_size > 0, first_bit >= 0, own >= 0
-  claim (first_bit + own + deck_size) % deck_size == (first_bit + own) % deck_size
-  claim every bit in own + 1..own + deck_size {
-    (first_bit + bit) % deck_size != (first_bit + own) % deck_size
-  }
 }
