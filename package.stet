@@ -12,4 +12,5 @@ limits src/main.stet
   // Nor can it make a generator of its own, which might land on one of the report's streams.
   only src/games may use random.stream
   nobody may use random.new
+  only src/planner may use src/games.Practice.new
   only src/main may use src/report.Report.new

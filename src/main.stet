@@ -124,6 +124,14 @@ fn run_plan(file: cli.File, folder: cli.File, options: PlanOptions) -> u8 {
     last Report.new(_, measured, _, _) returned _ and saved.cards == measured.deck.cards
   }
 
+  // The book that's saved is the one that was made from that plan.
+  claim before save_plan(_, saved, _) {
+    last planner.make returned made
+      and last Book.new(_, source) returned written
+      and identical(source, made)
+      and written == saved
+  }
+
   wanted = read_party(file)
   images = read_images(wanted, options.pictures)
   refuse_to_replace(folder)
@@ -204,6 +212,10 @@ fn run_check(folder: cli.File, take calls: List<Text>, options: CheckOptions) ->
 }
 
 fn run(command: Command) -> u8 {
+  claim if succeeds and command is :check(_, _, _) {
+    last run_check returned code and result == code
+  }
+
   match command {
     :plan(file, folder, options) => run_plan(file, folder, options)
     :check(folder, calls, options) => run_check(folder, calls, options)
@@ -211,6 +223,10 @@ fn run(command: Command) -> u8 {
 }
 
 fn main() -> u8 {
+  // A mistake is never taken for a verdict, and a verdict's exit code is passed on.
+  claim every run(_) returned code { result == code }
+  claim if run failed _ { result == 2 }
+
   command = cli.read<Command>("bingo") catch e { return cli.report(e) }
   run(command) catch e {
     match e {
