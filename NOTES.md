@@ -28,6 +28,7 @@
   safest. Tuning counts every round the same.
 - The report plays four times `--games` for each round.
 - A folder that has a plan.json is never written to, since its cards may have been printed.
+- `check` judges no claim at all from a plan.json that breaks rule 1 or 2, even on a sound card.
 - A call can be given by its name or by what's on the card, in any case. One that's given twice
   counts once. Two symbols can't share a name or a picture.
 - Numbers in a party file go up to 65,535, and so does the count of symbols.
