@@ -54,3 +54,20 @@ test "a round is given time for its calls and its prize" {
   wanted = party.parse("players: 1\nnumbers: 4\ngrid: 2x2\nminutes: 3\nprize: a\npattern: blackout")
   expect make(wanted, quick, 1).rounds[0].seconds == 4 * 10 + 120
 }
+
+// Each card lacks one of the ten symbols, and wins alone if that's called last and no other card
+// lacks it. So at best six games in ten have one winner.
+test "tuning doesn't herd a small party's cards onto the same symbols" {
+  wanted = party.parse("""
+    players: 6
+    numbers: 10
+    grid: 3x3
+    free center: no
+    minutes: 60
+    prize: a
+    pattern: blackout
+    """)
+
+  plan = make(wanted, Effort { passes: 12, games: 2000 }, each(1, 2, 3))
+  expect Set.of(plan.deck.cards.map(card => card.filter_map(held => held).sorted())).size == 6
+}
