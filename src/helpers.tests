@@ -25,6 +25,17 @@ pub fn all_symbols(layout: Layout) -> List<Symbol> {
   List.filled_by(layout.symbol_count, symbol => Symbol(symbol))
 }
 
+pub fn every_order(symbols: Int) -> List<List<Symbol>> {
+  var orders: List<List<Symbol>> = [[]]
+  for symbol in 0..symbols {
+    orders = orders.flat_map(order => {
+      List.filled_by(symbol + 1, at => order[..at] + [Symbol(symbol)] + order[at..])
+    })
+  }
+
+  orders
+}
+
 // Returns the order of the calls in every game of a run, shuffled one at a time.
 pub fn plain_orders(run: Games, symbol_count: Size) -> List<List<Symbol>> {
   var orders = List<List<Symbol>>()

@@ -41,6 +41,28 @@ pub fn Pattern.wins_at_once(self, grid: Grid) -> Bool {
   @shapes.any(shape => shape.all(square => grid.is_free(square)))
 }
 
+// Returns whether two cards get the pattern on the same call in every game, so that neither can
+// ever win alone.
+pub fn Pattern.are_twins(self, first: Card, second: Card) -> Bool {
+  @keeps_up(first, second) and @keeps_up(second, first)
+}
+
+// Returns whether one card has the pattern whenever another has.
+fn Pattern.keeps_up(self, card: Card, rival: Card) -> Bool {
+  @shapes.all(theirs => @shapes.any(own => own.all(square => {
+    card[square] is none or theirs.any(other => rival[other] == card[square])
+  })))
+}
+
+// Whether any two cards that are twins now were twins before.
+pub spec fn Pattern.has_no_new_twins(self, before: [Card], now: [Card]) -> Bool {
+  now.size == before.size and every i in 0..now.size {
+    every j in 0..now.size {
+      i == j or not @are_twins(now[i], now[j]) or @are_twins(before[i], before[j])
+    }
+  }
+}
+
 // The patterns that a party can ask for by name.
 pub table Standard | title: Str {
   line             | "line"

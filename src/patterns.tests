@@ -1,3 +1,7 @@
+import random
+import ./cards { Layout }
+import ./helpers { calls_to_win, every_order, pattern_on }
+
 fn shapes_on(standard: Standard, rows: cards.Count, columns: cards.Count) -> List<Shape>? {
   standard.on(Grid { rows, columns, has_free_center: false })?.shapes
 }
@@ -57,4 +61,22 @@ test "rows and columns aren't mixed up on a card that isn't square" {
   expect drawing(:frame, 3, 5) == ["XXXXX/X...X/XXXXX"]
   expect drawing(:postage_stamp, 3, 5)
     == ["XX.../XX.../.....", "...XX/...XX/.....", "...../XX.../XX...", "...../...XX/...XX"]
+}
+
+test "twins are the cards that win on the same call, in every order of calls" {
+  (rows, columns, has_free_center) = each((2, 2, false), (1, 5, true))
+  layout = Layout {
+    grid: Grid { rows, columns, has_free_center },
+    symbol_count: 5,
+    is_by_column: false,
+  }
+
+  pattern = pattern_on(layout, each(Standard.all))
+  var rng = random.new(1)
+  deck = cards.deal(layout, 120, edit rng).cards
+  orders = every_order(5)
+  times = deck.map(card => orders.map(calls => calls_to_win(card, pattern, calls)))
+  for at, card in deck {
+    expect pattern.are_twins(deck[0], card) == (times[0] == times[at])
+  }
 }

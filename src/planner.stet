@@ -41,6 +41,13 @@ pub fn make(party: Party, effort: Effort, seed: Int) -> Plan {
   // Every player gets a card.
   claim if succeeds { result.deck.cards.size == party.players }
 
+  // Tuning never ties two players together, so that in some round neither could win alone.
+  claim if succeeds {
+    every round in result.rounds {
+      round.pattern.has_no_new_twins(result.dealt.cards, result.deck.cards)
+    }
+  }
+
   var practice = Practice.new(seed), rng = practice.rng()
   dealt = cards.deal(party.layout, party.players, edit rng)
   var deck = copy dealt, work = Work {}

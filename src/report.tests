@@ -1,5 +1,5 @@
-import ./cards { Card, Symbol }
-import ./helpers { plain_game }
+import ./cards { Card }
+import ./helpers { every_order, plain_game }
 import ./patterns { Pattern }
 import ./tuner { Effort }
 
@@ -18,17 +18,6 @@ const tiny_party = """
     XX
     ..
   """
-
-fn every_order(symbols: Int) -> List<List<Symbol>> {
-  var orders: List<List<Symbol>> = [[]]
-  for symbol in 0..symbols {
-    orders = orders.flat_map(order => {
-      List.filled_by(symbol + 1, at => order[..at] + [Symbol(symbol)] + order[at..])
-    })
-  }
-
-  orders
-}
 
 fn true_tie_rate(deck: [Card], pattern: Pattern) -> F64 {
   F64(every_order(6).count(calls => plain_game(deck, pattern, calls).1.size > 1)) / 720.0

@@ -37,6 +37,7 @@ pub fn tune(
   edit practice: Practice,
 ) -> Work {
   claim deck.cards.size == old deck.cards.size
+  claim every goal in goals { goal.pattern.has_no_new_twins(old deck.cards, deck.cards) }
 
   patterns = goals.map(goal => goal.pattern)
   var rng = practice.rng(), work = Work {}, lab = Lab.new()
