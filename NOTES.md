@@ -16,6 +16,7 @@
 5. The tie rates that I'm told come from games that weren't used to tune my cards.
 6. The simulated games end as real ones would, on the same call and with the same winners.
 7. Every prize gets one round, and the timetable fits in the time that I have.
+8. Tuning never gives two players cards that always win a round together.
 
 ## Other rules
 - A tie is two or more cards that first have the pattern on the same call. The figures suppose that

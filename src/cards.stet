@@ -136,6 +136,11 @@ pub fn Deck.add(edit self, card: Card) -> Bool {
 // Changes one card, unless that would give a card that the deck already has.
 pub fn Deck.swap(edit self, index: Size, swap: Swap) -> Bool {
   require index < @cards.size, swap.square < @cards[index].size
+  claim if result {
+    @cards == (old @cards).with_item_at(index, swapped((old @cards)[index], swap))
+  } else {
+    @cards == old @cards
+  }
 
   card = swapped(@cards[index], swap)
   if @cards.has(card) { return false }

@@ -49,9 +49,38 @@ pub fn Pattern.are_twins(self, first: Card, second: Card) -> Bool {
 
 // Returns whether one card has the pattern whenever another has.
 fn Pattern.keeps_up(self, card: Card, rival: Card) -> Bool {
-  @shapes.all(theirs => @shapes.any(own => own.all(square => {
-    card[square] is none or theirs.any(other => rival[other] == card[square])
-  })))
+  @shapes.all(theirs => @shapes.any(own => needs_no_more(card, own, rival, theirs)))
+}
+
+fn needs_no_more(card: Card, own: Shape, rival: Card, theirs: Shape) -> Bool {
+  own.all(square => {
+    card.get(square) is some(none) or theirs.any(other => rival.get(other) == card.get(square))
+  })
+}
+
+pub fn Pattern.has_twin(self, card: Card, deck: [Card]) -> Bool {
+  claim result == any other in deck { @are_twins(card, other) }
+
+  // A twin wins on just the calls of the card's first shape, which quickly rules out most cards.
+  var is_called = List.filled(1 << 16, false)
+  for done, square in @shapes[0] {
+    invariant every earlier in @shapes[0][..done] {
+      if card[earlier] is some(symbol) { is_called[symbol] }
+    }
+
+    if card[square] is some(symbol) { is_called[symbol] = true }
+  }
+
+  for other in deck {
+    wins = @shapes.any(shape => shape.all(square => {
+      other[square] is not some(symbol) or is_called[symbol]
+    }))
+
+    prove if @keeps_up(other, card) { wins }
+    if wins and @are_twins(card, other) { return true }
+  }
+
+  false
 }
 
 // Whether any two cards that are twins now were twins before.
@@ -59,6 +88,25 @@ pub spec fn Pattern.has_no_new_twins(self, before: [Card], now: [Card]) -> Bool 
   now.size == before.size and every i in 0..now.size {
     every j in 0..now.size {
       i == j or not @are_twins(now[i], now[j]) or @are_twins(before[i], before[j])
+    }
+  }
+}
+
+pub proof fn twins_of_twins(pattern: Pattern, a: Card, b: Card, c: Card) {
+  claim if pattern.are_twins(a, b) and pattern.are_twins(b, c) { pattern.are_twins(a, c) }
+
+  keeps_up_in_turn(pattern, a, b, c)
+  keeps_up_in_turn(pattern, c, b, a)
+}
+
+proof fn keeps_up_in_turn(pattern: Pattern, a: Card, b: Card, c: Card) {
+  claim if pattern.keeps_up(a, b) and pattern.keeps_up(b, c) { pattern.keeps_up(a, c) }
+
+  prove every x in pattern.shapes {
+    every y in pattern.shapes {
+      every z in pattern.shapes {
+        if needs_no_more(a, x, b, y) and needs_no_more(b, y, c, z) { needs_no_more(a, x, c, z) }
+      }
     }
   }
 }

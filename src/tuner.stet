@@ -4,7 +4,7 @@ import random { Rng }
 import ./cards { Card, Deck, Layout, Swap, Symbol }
 import ./games { Practice }
 import ./measure { measure }
-import ./patterns { Pattern }
+import ./patterns { Pattern, twins_of_twins }
 import ./scoring { Effect }
 import ./trial { Lab, Suspect }
 
@@ -73,14 +73,50 @@ pub fn tune(
 
     work.games += effort.games * goals.size
     for n, suspect in suspects {
-      best = merits[n].find_max_by(merit => merit.value()) else continue
-      if merits[n][best].value() > 0.0 and deck.swap(suspect.index, suspect.swaps[best]) {
-        work.swaps += 1
-      }
+      swaps = worth_making(suspect.swaps, merits[n])
+      if make_first_allowed(edit deck, patterns, suspect.index, swaps) { work.swaps += 1 }
     }
   }
 
   work
+}
+
+// Returns the swaps that beat doing nothing, with the best first.
+fn worth_making(swaps: [Swap], merits: [Merit]) -> List<Swap> {
+  var good = List.filled_by(swaps.size, at => at).filter(at => merits[at].value() > 0.0)
+  good.sort_by(at => -merits[at].value())
+  good.map(at => swaps[at])
+}
+
+// Makes the first of a card's swaps that gives it no new twin, and returns whether there was one.
+// Suspects are judged on the same games, so they often want the same place. As twins they'd then
+// get the same best swap in every pass, and never part.
+fn make_first_allowed(edit deck: Deck, patterns: [Pattern], index: Size, swaps: [Swap]) -> Bool {
+  claim deck.cards.size == old deck.cards.size
+  claim every pattern in patterns { pattern.has_no_new_twins(old deck.cards, deck.cards) }
+
+  for swap in swaps {
+    invariant deck.cards == old deck.cards
+
+    card = deck.cards[index]
+    changed = cards.swapped(card, swap)
+    makes_twins = patterns.any(pattern => {
+      not pattern.are_twins(card, changed) and pattern.has_twin(changed, deck.cards)
+    })
+
+    if makes_twins { continue }
+    prove every pattern in patterns {
+      every other in deck.cards {
+        if pattern.are_twins(changed, other) { pattern.are_twins(card, other) }
+      }
+    } by {
+      twins_of_twins(pattern, card, changed, other)
+    }
+
+    if deck.swap(index, swap) { return true }
+  }
+
+  false
 }
 
 // Each swap is judged as if the other cards stood still, so at most a third change in one pass.
