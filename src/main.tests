@@ -135,3 +135,13 @@ test "calls can come from a file or from standard input" with scenarios {
       == 0
   })
 }
+
+test "an option that's given twice is refused, so that no file of calls is dropped" with scenarios {
+  options = each("--calls first --calls second", "--card 2", "--round 1")
+  with_plan(() => {
+    write_file("first", "cat")
+    write_file("second", "big dog")
+    result = run_command("check out --round 1 --card 1 {options}")
+    expect result.exit_code == 2 and result.stdout == "" and result.stderr.contains("given twice")
+  })
+}
