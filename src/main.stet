@@ -227,7 +227,7 @@ fn main() -> u8 {
   claim every run(_) returned code { result == code }
   claim if run failed _ { result == 2 }
 
-  command = cli.read<Command>("bingo") catch e { return cli.report(e) }
+  command = cli.read<Command>("bingo", reject_repeats: true) catch e { return cli.report(e) }
   run(command) catch e {
     match e {
       Problem(problem) => io.report(2, "bingo: {system.unquoted_line(problem.message)}")
