@@ -17,3 +17,7 @@ test "labels that could be confused are refused" {
   expect Index.new([picture("🍎", "apple"), picture("🍏", "Apple")]) fails Clash { position: 1 }
   expect Index.new([picture("🍎", "apple"), picture("🍎", "fruit")]) fails Clash { position: 1 }
 }
+
+test "a name that was pasted with a no-break space is found as it's typed" {
+  expect Index.new([picture("🍦", "ice\u{a0}cream")]).find("ice cream") == 0
+}

@@ -105,3 +105,8 @@ test "a damaged file is read or refused, and never crashes" (position: u8, inser
   at = Int(position) % text.size
   _ = complaint(text[..at] + insert + text[at + 1..])
 }
+
+test "a word can't be listed again with a difference that nobody could see" {
+  again = each("ice\u{a0}cream", "ice cream\u{200b}", "\u{feff}ice cream", "ice cr\u{ad}eam")
+  expect complaint("word: ice cream\nword: {again}") == "2: this name or picture is listed already"
+}
