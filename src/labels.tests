@@ -21,3 +21,34 @@ test "labels that could be confused are refused" {
 test "a name that was pasted with a no-break space is found as it's typed" {
   expect Index.new([picture("🍦", "ice\u{a0}cream")]).find("ice cream") == 0
 }
+
+fn chars_where(is_wanted: fn(Char) -> Bool) -> List<Char> {
+  List.filled_by(0x11_0000, code => u32(code)).filter_map(code => Char.of(code)).filter(is_wanted)
+}
+
+test "every kind of space is just a space, whether it's listed or typed" {
+  for space in chars_where(c => c.is_space()) {
+    spaced = "{space}ice{space} cream{space}"
+    expect Index.new([picture("🍦", spaced)]).find("ice cream") == 0
+    expect Index.new([picture("🍦", "ice cream")]).find(spaced) == 0
+  }
+}
+
+// The tags, which spell a flag's region, are the one kind that can tell two pictures apart.
+test "a character that prints as nothing never counts, wherever it is" {
+  index = Index.new([picture("🍦", "thé vert")])
+  pieces = ["th", "e", "\u{301}", " ", "vert"]
+  for unseen in chars_where(c => unicode.is_default_ignorable(c)) {
+    if unseen is '\u{e0020}'..='\u{e007f}' { continue }
+    for at in 0..=pieces.size {
+      expect index.find("{pieces[..at].join("")}{unseen}{pieces[at..].join("")}") == 0
+    }
+  }
+}
+
+test "what looks different is different" {
+  england = "🏴\u{e0067}\u{e0062}\u{e0065}\u{e006e}\u{e0067}\u{e007f}"
+  wales = "🏴\u{e0067}\u{e0062}\u{e0077}\u{e006c}\u{e0073}\u{e007f}"
+  faces = [england, wales, "🏴", "🏴‍☠️", "👩", "👩🏽", "👩‍🚒", "1", "1️⃣", "the", "thé", "a b", "ab"]
+  expect Set.of(faces.map(face => key(face))).size == faces.size
+}

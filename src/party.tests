@@ -110,3 +110,10 @@ test "a word can't be listed again with a difference that nobody could see" {
   again = each("ice\u{a0}cream", "ice cream\u{200b}", "\u{feff}ice cream", "ice cr\u{ad}eam")
   expect complaint("word: ice cream\nword: {again}") == "2: this name or picture is listed already"
 }
+
+test "a square can't be blank" {
+  unseen = each("\u{200b}", "\u{fe0f}", "\u{ad} \u{2060}")
+  expect complaint("word: {unseen}") == "1: this symbol has nothing to show or to call"
+  expect complaint(each("picture: \u{200b} cat", "picture: 🐈 {unseen}"))
+    == "1: this symbol has nothing to show or to call"
+}
