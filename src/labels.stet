@@ -102,7 +102,16 @@ pub fn find_all(labels: [Label], calls: [Text]) -> List<Symbol> {
 
 pub data Unknown { call: Text }
 
-// Some keyboards follow an emoji with U+FE0F, which is invisible, and some don't.
+// Spellings have the same key if they differ only in case, in spacing or in unseen characters.
+// Those come with pasted text, and some keyboards put one after an emoji.
 pub fn key(typed: Str) -> Text {
-  unicode.name_key(typed.replace("\u{fe0f}", "").words().list().join(" "))
+  shown = unicode.split_where(typed, c => is_unseen(c)).join("")
+  unicode.name_key(unicode.words(shown).join(" "))
 }
+
+// A tag isn't seen itself, but it says which flag is.
+fn is_unseen(c: Char) -> Bool {
+  unicode.is_default_ignorable(c) and c is not '\u{e0020}'..='\u{e007f}'
+}
+
+pub fn Label.is_blank(self) -> Bool { key(@face).is_empty() or key(@name).is_empty() }

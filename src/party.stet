@@ -173,7 +173,15 @@ fn read_symbols(entries: [Entry], grid: Grid) -> (List<Label>, Bool, Bool) {
   }
 
   var all = List<Label>()
-  for entry in listed { all.push(read_label(entry)) }
+  for entry in listed {
+    label = read_label(entry)
+    if label.is_blank() {
+      fail entry.mistake("this symbol has nothing to show or to call")
+    }
+
+    all.push(label)
+  }
+
   _ = labels.Index.new(all) catch clash {
     fail listed[clash.position].mistake("this name or picture is listed already")
   }
