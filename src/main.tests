@@ -73,6 +73,17 @@ test "picture files are copied to where the cards look for them" with scenarios 
   })
 }
 
+test "a picture file is printed as a picture, even with a space in its name" with scenarios {
+  with_tool(() => {
+    write_file("fete", "players: 1\nminutes: 9\ngrid: 1x1\nprize: a\npicture: red ant.png ant")
+    write_file("red ant.png", "an ant")
+    expect run_command("{plan_fete} --pictures .").exit_code == 0
+    expect read_file("out/pictures/red ant.png") == "an ant"
+    expect read_file("out/cards.html")?.contains("pictures/red%20ant.png") == true
+    expect run_command("check out --round 1 --card 1 ant").exit_code == 0
+  })
+}
+
 test "a party that can't be planned is refused" with scenarios {
   with_tool(() => {
     expect run_command("plan none out") == refusal(`"none": no such file or folder`)
