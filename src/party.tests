@@ -117,3 +117,30 @@ test "a square can't be blank" {
   expect complaint(each("picture: \u{200b} cat", "picture: 🐈 {unseen}"))
     == "1: this symbol has nothing to show or to call"
 }
+
+const one_square = "players: 1\nminutes: 9\ngrid: 1x1\nprize: a\n"
+
+test "a picture is all that comes before its name" {
+  (kind, face) = if each(true, false) {
+    stem = each("ant", "red ant", "Photo 3 at 10.15.02", "ant  (1)", "🐜 v1.2", "a\u{202f}PM")
+    extension = each("png", "JPG", "jpeg", "jfif", "gif", "svg", "webp", "avif", "bmp", "ico")
+    (labels.Kind.image, "{stem}.{extension}")
+  } else {
+    (labels.Kind.picture, each("🐜", "👩‍🚒", "3.14", "png").text())
+  }
+
+  space = each(" ", " \t", "\u{a0}", "\u{3000}")
+  name = each("ant", "red ant", "St. Ant")
+  expect parse("{one_square}picture: {face}{space}{name}").labels == [Label { kind, face, name }]
+}
+
+test "a file's name is never printed in place of its picture" {
+  file = "{each("ant", "red ant")}.{each("png", "HEIC", "tiff", "pdf")}"
+  line = each("{file} ant", "{file}, ant", "\"{file}\" ant", "{file}\u{200b} ant", "ant {file}")
+  party = parse("{one_square}picture: {line}") catch e {
+    expect e.line == 5
+    return
+  }
+
+  expect party.labels[0].kind is :image and file.ends_with(".png")
+}
