@@ -33,6 +33,8 @@
 - A call can be given by its name or by what's on the card, in any case. One that's given twice
   counts once. Two symbols can't share a name or a picture.
 - In a name, every kind of space is the same, and a character that prints as nothing doesn't count.
+- A picture is a file if a word on its line has a picture's extension, and the file's name runs to
+  the end of that word. A kind that browsers may not show, such as HEIC, TIFF or PDF, is refused.
 - An option that's given twice is a mistake, so `check` takes at most one file of calls.
 - Numbers in a party file go up to 65,535, and so does the count of symbols.
 - A party is refused if its symbols can't make a different card for each player, or if a pattern

@@ -194,16 +194,43 @@ fn read_label(entry: Entry) -> Label {
     return Label { kind: :word, face: entry.value, name: entry.value }
   }
 
-  face = entry.value.words().first() else panic("a value isn't blank")
+  file = leading_file(entry.value)
+  face = file else unicode.words(entry.value)[0]
   name = unicode.trim(entry.value[face.size..])
   if name.is_empty() {
     fail entry.mistake("expected a picture and its name, as in \"🍎 apple\"")
   }
 
-  extension = face.cut_last('.').1 else ""
-  is_file =
-    ["png", "jpg", "jpeg", "gif", "svg", "webp"].any(each => extension.equals_no_case_ascii(each))
-  Label { kind: if is_file { :image } else { :picture }, face, name }
+  if file is not none and other_formats.has(extension(face)) {
+    fail entry.mistake(
+      "not every browser can show this kind of file, so save it as a PNG or a JPEG"
+    )
+  }
+
+  Label { kind: if file is none { :picture } else { :image }, face, name }
+}
+
+const browser_formats: List<Text> = [
+  "avif", "bmp", "gif", "ico", "jfif", "jpeg", "jpg", "png", "svg", "webp",
+]
+
+const other_formats: List<Text> = ["emf", "eps", "heic", "heif", "pdf", "psd", "tif", "tiff", "wmf"]
+
+// Returns the name of the picture file that a text begins with, which may have spaces in it.
+fn leading_file(text: Str) -> Str? {
+  for (at, c) in unicode.char_indices(text + " ") {
+    if not c.is_space() { continue }
+    format = extension(text[..at])
+    if browser_formats.has(format) or other_formats.has(format) { return text[..at] }
+  }
+
+  none
+}
+
+// Only the letters count, so that "ant.png," is a missing file and not a text to print.
+fn extension(name: Str) -> Text {
+  ending = name.cut_last('.').1 else ""
+  unicode.split_prefix_where(ending, c => unicode.is_letter(c)).0.lower_ascii()
 }
 
 fn read_patterns(entries: [Entry], grid: Grid) -> List<Pattern> {
