@@ -84,6 +84,26 @@ test "a picture file is printed as a picture, even with a space in its name" wit
   })
 }
 
+const two_pictures = """
+  players: 1
+  minutes: 9
+  grid: 1x2
+  prize: a
+  picture: ant.png ant
+  picture: bee.png bee
+  """
+
+test "two files can't hold the same picture" with scenarios {
+  with_tool(() => {
+    write_file("fete", two_pictures)
+    write_file("ant.png", "an ant")
+    write_file("bee.png", "an ant")
+    expect run_command("{plan_fete} --pictures .")
+      == refusal("bee.png is the same picture as ant.png")
+    expect read_file("out/plan.json") is none
+  })
+}
+
 test "a party that can't be planned is refused" with scenarios {
   with_tool(() => {
     expect run_command("plan none out") == refusal(`"none": no such file or folder`)
