@@ -78,6 +78,13 @@ fn refuse_to_replace(folder: cli.File) {
 
 // Returns each picture file that the party names, with its contents.
 fn read_images(wanted: Party, folder: cli.File?) -> List<(Text, List<u8>)> {
+  // No two symbols share a picture, whatever its files are called.
+  claim if succeeds {
+    every at, (_, contents) in result {
+      every (_, earlier) in result[..at] { earlier != contents }
+    }
+  }
+
   var images = List<(Text, List<u8>)>()
   for label in wanted.labels {
     if label.kind is not :image { continue }
