@@ -31,7 +31,7 @@
 - A folder that has a plan.json is never written to, since its cards may have been printed.
 - `check` judges no claim at all from a plan.json that breaks rule 1 or 2, even on a sound card.
 - A call can be given by its name or by what's on the card, in any case. One that's given twice
-  counts once. Two symbols can't share a name or a picture.
+  counts once. Two symbols can't share a name or a picture, even in two files with the same bytes.
 - In a name, every kind of space is the same, and a character that prints as nothing doesn't count.
 - A picture is a file if a word on its line has a picture's extension, and the file's name runs to
   the end of that word. A kind that browsers may not show, such as HEIC, TIFF or PDF, is refused.

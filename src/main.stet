@@ -90,7 +90,12 @@ fn read_images(wanted: Party, folder: cli.File?) -> List<(Text, List<u8>)> {
     if label.kind is not :image { continue }
     source = folder
       else fail Problem { message: "use --pictures to name the folder that has {label.face}" }
-    images.push((label.face, io.read("{source.path()}/{label.face}")))
+    contents = io.read("{source.path()}/{label.face}")
+    if images.first_where(((_, earlier)) => earlier == contents) is some((name, _)) {
+      fail Problem { message: "{label.face} is the same picture as {name}" }
+    }
+
+    images.push((label.face, contents))
   }
 
   images
