@@ -104,6 +104,24 @@ test "two files can't hold the same picture" with scenarios {
   })
 }
 
+test "a picture that's in the folder already is never replaced" with scenarios {
+  with_tool(() => {
+    write_file("fete", two_pictures)
+    write_file("ant.png", "an ant")
+    write_file("bee.png", "a small bee")
+    write_file("out/pictures/bee.png", "the only copy of a big bee")
+    result = run_command("{plan_fete} --pictures .")
+    expect read_file("out/pictures/bee.png") == "the only copy of a big bee"
+    expect result
+      == refusal("out/pictures already has a different bee.png. Choose another folder, or move it")
+    expect read_file("out/plan.json") is none
+
+    // The same picture is no obstacle, so a run that was cut short can be repeated.
+    write_file("bee.png", "the only copy of a big bee")
+    expect run_command("{plan_fete} --pictures .").exit_code == 0
+  })
+}
+
 test "a party that can't be planned is refused" with scenarios {
   with_tool(() => {
     expect run_command("plan none out") == refusal(`"none": no such file or folder`)
