@@ -28,7 +28,9 @@
 - Rounds go from the pattern that ties most to the one that ties least, so the biggest prize is the
   safest. Tuning counts every round the same.
 - The report plays four times `--games` for each round.
-- A folder that has a plan.json is never written to, since its cards may have been printed.
+- A folder that has a plan.json is never written to, since its cards may have been printed. In
+  any other, cards.html and caller.html are replaced, but a different picture in pictures/ stops
+  the plan.
 - `check` judges no claim at all from a plan.json that breaks rule 1 or 2, even on a sound card.
 - A call can be given by its name or by what's on the card, in any case. One that's given twice
   counts once. Two symbols can't share a name or a picture, even in two files with the same bytes.

@@ -103,6 +103,17 @@ fn read_images(wanted: Party, folder: cli.File?) -> List<(Text, List<u8>)> {
 
 data Printouts { cards_page: Html, caller_page: Html, images: List<(Text, List<u8>)> }
 
+// The folder's pictures may be the user's own, so none is replaced.
+fn save_picture(folder: cli.File, name: Str, contents: [u8]) {
+  file: Path = "{folder.path()}/pictures/{name}"
+  if not io.exists(file) { return io.save_new(file, contents) }
+  if io.read(file) != contents {
+    fail Problem {
+      message: "{folder.text()}/pictures already has a different {name}. Choose another folder, or move it",
+    }
+  }
+}
+
 // plan.json goes last, so a folder that has it is complete, and one that doesn't can be reused.
 fn save_plan(folder: cli.File, saved: Book, printouts: Printouts) {
   claim if succeeds {
@@ -122,7 +133,7 @@ fn save_plan(folder: cli.File, saved: Book, printouts: Printouts) {
   _lock = io.lock("{path}/")
   refuse_to_replace(folder)
   if not printouts.images.is_empty() { io.make_folders("{path}/pictures") }
-  for (name, contents) in printouts.images { io.save("{path}/pictures/{name}", contents) }
+  for (name, contents) in printouts.images { save_picture(folder, name, contents) }
   io.save(cards_file(folder), printouts.cards_page.text())
   io.save("{path}/caller.html", printouts.caller_page.text())
   io.save(plan_file(folder), saved.encode())

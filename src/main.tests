@@ -122,6 +122,15 @@ test "a picture that's in the folder already is never replaced" with scenarios {
   })
 }
 
+test "whatever fails, a plan with pictures is whole or absent" with scenarios {
+  with_tool(() => {
+    write_file("fete", two_pictures)
+    write_file("ant.png", "an ant")
+    write_file("bee.png", "a bee")
+    check_all_or_nothing("{plan_fete} --pictures .", reads: ["check out --round 1 --card 1"])
+  })
+}
+
 test "a party that can't be planned is refused" with scenarios {
   with_tool(() => {
     expect run_command("plan none out") == refusal(`"none": no such file or folder`)
