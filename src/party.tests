@@ -144,3 +144,9 @@ test "a file's name is never printed in place of its picture" {
 
   expect party.labels[0].kind is :image and file.ends_with(".png")
 }
+
+test "with a free center on a 3x3 card, an X is just the corners and a blackout is the frame" {
+  names = parse(basics + "grid: 3x3\nnumbers: 30").patterns.map(pattern => pattern.name)
+  expect names.has("four corners") and not names.has("X")
+  expect names.has("frame") and not names.has("blackout")
+}
