@@ -1,3 +1,4 @@
+import ./cards { Card }
 import ./helpers { classic }
 
 const basics = "players: 20\nminutes: 60\nprize: Pie\n"
@@ -149,4 +150,23 @@ test "with a free center on a 3x3 card, an X is just the corners and a blackout 
   names = parse(basics + "grid: 3x3\nnumbers: 30").patterns.map(pattern => pattern.name)
   expect names.has("four corners") and not names.has("X")
   expect names.has("frame") and not names.has("blackout")
+}
+
+// Returns whether the pattern is won, for every way that a card could be marked.
+fn outcomes(pattern: Pattern, grid: Grid) -> List<Bool> {
+  card: Card = List.filled_by(grid.size(), at => if grid.is_free(at) { none } else { u16(at) })
+  List.filled_by(1 << grid.size(), marks => {
+    called = card.filter_map(held => held).filter(symbol => (marks >> symbol) & 1 == 1)
+    pattern.completed_shape(card, called) is not none
+  })
+}
+
+test "a party that names no pattern is offered each way to win just once" {
+  center = each("", "free center: no")
+  party = parse("{basics}numbers: 30\ngrid: {each(1..4)}x{each(1..4)}\n{center}")
+  grid = party.layout.grid
+  offered = party.patterns.map(pattern => outcomes(pattern, grid))
+  possible = Standard.all.filter_map(each => each.on(grid)).map(pattern => outcomes(pattern, grid))
+  expect Set.of(offered).size == offered.size
+  expect Set.of(offered) == Set.of(possible.filter(wins => not wins[0]))
 }
