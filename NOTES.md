@@ -25,6 +25,8 @@
   chosen. If even the quickest pattern doesn't fit, the plan is refused, with the minutes it needs.
 - The patterns are those that share the fewest prizes. For variety, each earlier round with the same
   pattern counts against a round as ten more points of tie rate would.
+- If a party names no patterns, those that are the same on its grid count as one, under the first
+  name in README.md's list.
 - Rounds go from the pattern that ties most to the one that ties least, so the biggest prize is the
   safest. Tuning counts every round the same.
 - The report plays four times `--games` for each round.

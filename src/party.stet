@@ -259,7 +259,7 @@ fn read_patterns(entries: [Entry], grid: Grid) -> List<Pattern> {
     pattern = standard.on(grid) else continue
 
     // On a small grid, two names can mean the same thing.
-    is_new = not all.any(earlier => earlier.shapes == pattern.shapes)
+    is_new = not all.any(earlier => earlier.plays_like(pattern, grid))
     if is_new and not pattern.wins_at_once(grid) { all.push(pattern) }
   }
 

@@ -41,6 +41,18 @@ pub fn Pattern.wins_at_once(self, grid: Grid) -> Bool {
   @shapes.any(shape => shape.all(square => grid.is_free(square)))
 }
 
+// Returns whether the same marks win both patterns, however their shapes are drawn.
+pub fn Pattern.plays_like(self, other: Pattern, grid: Grid) -> Bool {
+  @comes_with(other, grid) and other.comes_with(self, grid)
+}
+
+// Returns whether a card has this pattern whenever it has the other.
+fn Pattern.comes_with(self, other: Pattern, grid: Grid) -> Bool {
+  other.shapes.all(theirs => {
+    @shapes.any(own => own.all(square => grid.is_free(square) or theirs.has(square)))
+  })
+}
+
 // Returns whether two cards get the pattern on the same call in every game, so that neither can
 // ever win alone.
 pub fn Pattern.are_twins(self, first: Card, second: Card) -> Bool {

@@ -39,10 +39,10 @@ party crowd 'players: 3000' 'numbers: 75 by column'
 check crowd 3072079579 --passes 3 --games 3000
 
 party alone 'players: 1' 'numbers: 1' 'grid: 1x1'
-check alone 3732320723 --passes 3 --games 1000
+check alone 313540196 --passes 3 --games 1000
 
 party crowded 'players: 700' 'numbers: 8' 'grid: 3x3'
-check crowded 2015550393 --passes 3 --games 3000
+check crowded 246033802 --passes 3 --games 3000
 
 party wide 'players: 90' 'numbers: 90 by column' 'grid: 3x9'
 check wide 553727057 --passes 3 --games 5000
