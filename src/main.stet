@@ -250,6 +250,10 @@ fn main() -> u8 {
   claim every run(_) returned code { result == code }
   claim if run failed _ { result == 2 }
 
+  // The command that was typed is the one that's run.
+  claim cli.read<Command> called
+  claim after cli.read<Command> returned typed { run(typed) called }
+
   command = cli.read<Command>("bingo", reject_repeats: true) catch e { return cli.report(e) }
   run(command) catch e {
     match e {
