@@ -3,10 +3,18 @@
 ## Open questions
 - **When are two cards the same?** Here, when every square matches. Two cards may hold the same
   symbols in different places, because a party with 24 pictures and 24 squares has no other choice.
+  A blackout there is won by everybody at once, and is still planned if it's the only pattern.
 - **Is a late claim good?** Here it is. The spec accepts a claim whenever the calls complete the
-  pattern, so the last call needn't be the one that completed it.
+  pattern, so the last call needn't be the one that completed it. `check` then lists a card that
+  won earlier just as it would one that tied.
 - **Should the rounds fill the time?** Here it's only a limit. If the patterns that tie least are
   short, the party ends early.
+- **Should every card have the same chance?** Here tuning only counts ties, and the report gives the
+  luckiest card and the unluckiest. With few symbols it widens the gap: in a blackout with 200
+  players and 29 symbols, from 1.6 times to 2.8 times.
+- **Should a card say which plan it's from?** Here it has only its number. With another plan's
+  folder, or an edited plan.json, `check` judges a different card, and only its picture of the card
+  shows that. A short code on each card and in each verdict would.
 
 ## Rules that must always hold
 1. No card shows a symbol twice.
@@ -16,7 +24,7 @@
 5. The tie rates that I'm told come from games that weren't used to tune my cards.
 6. The simulated games end as real ones would, on the same call and with the same winners.
 7. Every prize gets one round, and the timetable fits in the time that I have.
-8. Tuning never gives two players cards that always win a round together.
+8. Tuning never makes two cards need the same calls for a round.
 
 ## Other rules
 - A tie is two or more cards that first have the pattern on the same call. The figures suppose that
