@@ -103,7 +103,6 @@ pub proof fn finish_tells_all(game: Game, finishes: Finishes, at: Int) {
   finish = finishes.of(at)
   prove game.has_won(finishes.first_winners[at], finish.length)
   prove finish.count == 1 or game.has_won(finishes.second_winners[at], finish.length)
-  prove every length: Size { game.lasts(length) == (finish.length == length) }
 }
 
 // A deck that's been turned on its side for one pattern.

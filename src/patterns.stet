@@ -107,20 +107,13 @@ pub spec fn Pattern.has_no_new_twins(self, before: [Card], now: [Card]) -> Bool 
 pub proof fn twins_of_twins(pattern: Pattern, a: Card, b: Card, c: Card) {
   claim if pattern.are_twins(a, b) and pattern.are_twins(b, c) { pattern.are_twins(a, c) }
 
+  // Each has to keep up with the other.
   keeps_up_in_turn(pattern, a, b, c)
   keeps_up_in_turn(pattern, c, b, a)
 }
 
 proof fn keeps_up_in_turn(pattern: Pattern, a: Card, b: Card, c: Card) {
   claim if pattern.keeps_up(a, b) and pattern.keeps_up(b, c) { pattern.keeps_up(a, c) }
-
-  prove every x in pattern.shapes {
-    every y in pattern.shapes {
-      every z in pattern.shapes {
-        if needs_no_more(a, x, b, y) and needs_no_more(b, y, c, z) { needs_no_more(a, x, c, z) }
-      }
-    }
-  }
 }
 
 // The patterns that a party can ask for by name.

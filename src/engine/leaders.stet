@@ -139,6 +139,8 @@ inline fn Leaders.note_first_winners<width>(
   var tied: u64 = 0
   for at in 0..count {
     invariant every later in at..count { @of(later) == (old self).of(later) }
+
+    // Each earlier game has its first winner.
     invariant every done in 0..at {
       is_started((old self).of(done), cards, finishes.of(first + done), @of(done))
     }

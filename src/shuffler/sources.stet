@@ -45,6 +45,7 @@ inline fn trace_block(
   }
 
   for row in 0..16 {
+    // Each earlier row has been traced through the picks up to this one.
     invariant every done in 0..row {
       is_traced(from[done], picks, symbol_count, 16 * block + done, 16 * block + row)
     }
