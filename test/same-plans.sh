@@ -1,15 +1,22 @@
 #!/bin/sh
 # A party and a seed always give the same cards, so no change for speed may alter a byte of a plan.
-# Each checksum is of all that the program prints and writes.
+# A party's first checksum is of plan.json, and its second is of the report and the pages.
 set -e
 examples=$(dirname "$0")/../examples
 
-check() {
-  name=$1 expected=$2
+compare() {
+  what=$1 expected=$2
   shift 2
+  found=$(cat "$@" | cksum)
+  [ "${found% *}" = "$expected" ] || { echo "$what has changed: $found"; failed=1; }
+}
+
+check() {
+  name=$1 plan=$2 printout=$3
+  shift 3
   "$PROGRAM" plan "$name.txt" "$name" "$@" > "$name.report"
-  found=$(cat "$name.report" "$name/plan.json" "$name/cards.html" "$name/caller.html" | cksum)
-  [ "${found% *}" = "$expected" ] || { echo "$name has changed: $found"; failed=1; }
+  compare "$name's plan" "$plan" "$name/plan.json"
+  compare "$name's printout" "$printout" "$name.report" "$name/cards.html" "$name/caller.html"
 }
 
 # Takes a name, and the party's lines apart from its time and its prizes.
@@ -20,8 +27,8 @@ party() {
 }
 
 cp "$examples/block-party.txt" "$examples/animals.txt" .
-check block-party 1103023770 --passes 3 --games 20000
-check animals 3668159908 --passes 6 --games 9001 --seed -7
+check block-party 2509309159 163559066 --passes 3 --games 20000
+check animals 2214021949 169715830 --passes 6 --games 9001 --seed -7
 
 # These three are the load that the program was tuned on, at the full effort.
 cp block-party.txt load-200.txt
@@ -31,26 +38,26 @@ sed 's/^players: .*/players: 1000/' block-party.txt > load-1000.txt
   grep '^prize' block-party.txt
   grep '^picture' animals.txt
 } > load-pictures.txt
-check load-200 759888863
-check load-1000 4274038350
-check load-pictures 2463848185
+check load-200 2133300009 3153890070
+check load-1000 2966438623 2843874932
+check load-pictures 2228359766 1806218875
 
 party crowd 'players: 3000' 'numbers: 75 by column'
-check crowd 3072079579 --passes 3 --games 3000
+check crowd 3327290511 4128302219 --passes 3 --games 3000
 
 party alone 'players: 1' 'numbers: 1' 'grid: 1x1'
-check alone 313540196 --passes 3 --games 1000
+check alone 2519119377 1222156341 --passes 3 --games 1000
 
 party crowded 'players: 700' 'numbers: 8' 'grid: 3x3'
-check crowded 246033802 --passes 3 --games 3000
+check crowded 65573626 818935554 --passes 3 --games 3000
 
 party wide 'players: 90' 'numbers: 90 by column' 'grid: 3x9'
-check wide 553727057 --passes 3 --games 5000
+check wide 182018563 3230046638 --passes 3 --games 5000
 
 party large-cards 'players: 20' 'numbers: 128' 'grid: 11x11'
-check large-cards 868364320 --passes 3 --games 2000
+check large-cards 4258020395 1902259450 --passes 3 --games 2000
 
 party many-numbers 'players: 60' 'numbers: 2000' 'grid: 4x4'
-check many-numbers 895694094 --passes 3 --games 700
+check many-numbers 4006208249 3799766532 --passes 3 --games 700
 
 [ -z "$failed" ]
