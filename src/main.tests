@@ -203,3 +203,23 @@ test "an option that's given twice is refused, so that no file of calls is dropp
     expect result.exit_code == 2 and result.stdout == "" and result.stderr.contains("given twice")
   })
 }
+
+// `id` is what's printed after "Card".
+data PrintedCard { squares: Text, id: Text }
+
+fn printed_cards(folder: Str) -> List<PrintedCard> {
+  page = read_file("{folder}/cards.html") else panic("the party was planned")
+  page.lines().filter_map(line => {
+    (squares, rest) = (try line.cut_text("<table>").1).cut_text("<p>Card ")
+    PrintedCard { squares, id: (try rest).cut('<').0 }
+  })
+}
+
+test "a card gets no verdict from another plan's folder" with scenarios {
+  with_tool(() => {
+    expect run_command(plan_fete).exit_code == 0
+    expect run_command(plan_fete.replace("out", "other --seed 2")).exit_code == 0
+    result = run_command("check other --round 1 --card {printed_cards("out")[2].id} 1 2 3 4 5 6")
+    expect result.stdout == "" and result.exit_code == 2
+  })
+}
