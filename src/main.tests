@@ -223,3 +223,54 @@ test "a card gets no verdict from another plan's folder" with scenarios {
     expect result.stdout == "" and result.exit_code == 2
   })
 }
+
+const zoo = """
+  players: 6
+  minutes: 20
+  grid: 2x3
+  prize: Jam
+  pattern: row
+  word: ant
+  word: bee
+  word: cow
+  word: doe
+  word: elk
+  word: fox
+  picture: 🐈 cat
+  picture: 🐕 dog
+  """
+
+test "a folder judges a printed card exactly when it has that card under that number"
+    with scenarios {
+  (before, after) = each(
+    ("prize: Jam", "prize: Pie\ntitle: Zoo"),
+    ("players: 6", "players: 9"),
+    ("players: 6", "players: 4"),
+    ("2x3", "3x2"),
+    ("word: ant\nword: bee", "word: bee\nword: ant"),
+    ("word: fox", "word: fox\nword: gnu"),
+    ("elk", "emu"),
+    ("🐈", "🐆"),
+    ("dog", "hound"),
+  )
+
+  with_tool(() => {
+    for (folder, description) in [("out", zoo.text()), ("other", zoo.replace(before, after))] {
+      write_file("zoo", description)
+      expect run_command("plan zoo {folder} --passes 0 --games 50").exit_code == 0
+    }
+
+    for folder in ["out", "other"] {
+      saved = printed_cards(folder)
+      for at, card in printed_cards("out") {
+        check = "check {folder} --round 1 ant bee cow doe fox --card"
+        result = run_command("{check} {card.id}")
+        if saved.get(at)?.squares == card.squares {
+          expect result.exit_code < 2 and result == run_command("{check} {at + 1}")
+        } else {
+          expect result.exit_code == 2 and result.stdout == ""
+        }
+      }
+    }
+  })
+}
