@@ -12,9 +12,9 @@
 - **Should every card have the same chance?** Here tuning only counts ties, and the report gives the
   luckiest card and the unluckiest. With few symbols it widens the gap: in a blackout with 200
   players and 29 symbols, from 1.6 times to 2.8 times.
-- **Should a card say which plan it's from?** Here it has only its number. With another plan's
-  folder, or an edited plan.json, `check` judges a different card, and only its picture of the card
-  shows that. A short code on each card and in each verdict would.
+- **Should a card's code cover a picture file's contents?** Here it covers the file's name and the
+  caption, which are all that plan.json has. So renaming a file changes the codes, and putting
+  another picture under the same name doesn't.
 
 ## Rules that must always hold
 1. No card shows a symbol twice.
@@ -25,6 +25,8 @@
 6. The simulated games end as real ones would, on the same call and with the same winners.
 7. Every prize gets one round, and the timetable fits in the time that I have.
 8. Tuning never makes two cards need the same calls for a round.
+9. A card's printed code is always accepted by the plan that it was printed from, and a claim with
+   any other code is never judged.
 
 ## Other rules
 - A tie is two or more cards that first have the pattern on the same call. The figures suppose that
@@ -42,6 +44,10 @@
   any other, cards.html and caller.html are replaced, but a different picture in pictures/ stops
   the plan.
 - `check` judges no claim at all from a plan.json that breaks rule 1 or 2, even on a sound card.
+- A card's code is four capitals or digits, never 0, 1, I, L or O. It follows from what each square
+  shows, as it's spelled, and from where the rows break. It must stay the same in later versions.
+- A wrong code is reported before an unknown round or call, as is a code with a number that the
+  plan doesn't have. The message never gives the right code.
 - A call can be given by its name or by what's on the card, in any case. One that's given twice
   counts once. Two symbols can't share a name or a picture, even in two files with the same bytes.
 - In a name, every kind of space is the same, and a character that prints as nothing doesn't count.

@@ -1,5 +1,5 @@
 // bingo plan PARTY FOLDER
-// bingo check FOLDER --round N --card N CALL...
+// bingo check FOLDER --round N --card N-CODE CALL...
 import cli
 import io
 import json
@@ -7,6 +7,7 @@ import markup
 import system
 import unicode
 import ./book { Book }
+import ./card_ids { CardId }
 import ./party { Party }
 import ./planner
 import ./printing
@@ -42,13 +43,13 @@ type PassGames = Int where 1 <= it <= 1 << 32
 
 data CheckOptions {
   round: Int,                   // the round's number
-  card: Int,                    // the number that's printed on the card
+  card: CardId,                 // the number and the code that are printed on the card
   calls_file: cli.FileOrDash?,  // read calls from a file too, one on each line
 }
 
 Command is cli.Cli
 PlanOptions is cli.Cli { pictures as "--pictures FOLDER" }
-CheckOptions is cli.Cli { calls_file as "--calls FILE" }
+CheckOptions is cli.Cli { card as "--card N-CODE", calls_file as "--calls FILE" }
 
 // The report plays this many times the games of a pass.
 const report_factor = 4

@@ -274,3 +274,61 @@ test "a folder judges a printed card exactly when it has that card under that nu
     }
   })
 }
+
+const santa_plan = """
+  \{"grid":\{"rows":2,"columns":2,"has_free_center":false},
+  "labels":[\{"kind":"word","face":"Santa’s hat","name":"Santa’s hat"},
+  \{"kind":"word","face":"sleigh","name":"sleigh"},\{"kind":"word","face":"elf","name":"elf"},
+  \{"kind":"word","face":"“Ho ho”","name":"“Ho ho”"},\{"kind":"word","face":"star","name":"star"}],
+  "cards":[[0,1,2,3],[1,4,0,2]],
+  "rounds":[\{"prize":"Pie","pattern":\{"name":"row","shapes":[[0,1],[2,3]]}}]}
+  """
+
+fn with_santa(scene: fn()) {
+  scenarios.run(main, autostart: false, files: [("party/plan.json", santa_plan)], scene)
+}
+
+fn santa_code(number: Int) -> Text {
+  saved = Book.decode(santa_plan) catch _ { panic("it's a sound plan") }
+  card_ids.code_of(saved, saved.cards[number - 1])
+}
+
+fn wrong_code(number: Int) -> CommandResult {
+  refusal("that code doesn't match card {number} of this plan. Check the number and the folder")
+}
+
+test "a card's own code, in any case, gives just the answer that its number does" with scenarios {
+  rest = each("--round 1 sleigh star", "--round 1 elf", "--round 1 owl", "--round 2")
+  with_santa(() => {
+    for code in [santa_code(2), santa_code(2).lower_ascii()] {
+      expect run_command("check party --card 2-{code} {rest}")
+        == run_command("check party --card 2 {rest}")
+    }
+  })
+}
+
+test "any other code, or a mistyped number, gets no verdict" with scenarios {
+  code = santa_code(2)
+  with_santa(() => {
+    expect run_command("check party --round 1 --card 1-ZZZZ elf '“Ho ho”'") == wrong_code(1)
+    for typed in ["", code[..3], code[1..], "{code}2", "{code}-", "-{code}", " {code}", "é"] {
+      expect run_command("check party --round 1 --card '2-{typed}' sleigh star") == wrong_code(2)
+    }
+
+    for number in [0, 1, 3] {
+      expect run_command("check party --round 1 --card {number}-{code}") == wrong_code(number)
+    }
+
+    // The code says more about what's wrong than the round or a call would.
+    expect run_command("check party --round 9 --card 1-{code} owl") == wrong_code(1)
+  })
+}
+
+test "an edit to a card is caught by its code, and leaves the other cards alone" with scenarios {
+  (before, after) = each(("[1,4,0,2]", "[4,1,0,2]"), ("[1,4,0,2]", "[1,3,0,2]"), ("star", "moon"))
+  with_santa(() => {
+    write_file("party/plan.json", santa_plan.replace(before, after))
+    expect run_command("check party --round 1 --card 2-{santa_code(2)}") == wrong_code(2)
+    expect run_command("check party --round 1 --card 1-{santa_code(1)}").exit_code == 1
+  })
+}

@@ -1,6 +1,7 @@
 // The pages to print: the players' cards, and the caller's sheet.
 import markup
 import ./book { Book, Round }
+import ./card_ids { CardId }
 import ./cards { Card, Grid }
 import ./labels { Label }
 import ./party { Party }
@@ -13,9 +14,14 @@ const grid_millimeters = 84.0
 
 // The cards come from the book, so that they're the ones that claims are judged by.
 pub fn cards_page(party: Party, saved: Book) -> Html {
-  // Each of the book's cards is drawn once, in order, with the number that `check` knows it by.
-  claim before card_html(_, shown, card, number) {
-    shown == saved and number == card_html.calls.size + 1 and saved.cards.get(number - 1) == card
+  // Each of the book's cards is drawn once, in order, with the number that `check` knows it by
+  // and the code that it accepts.
+  claim before card_html(_, shown, card, id) {
+    shown == saved
+      and id.number == card_html.calls.size + 1
+      and saved.cards.get(id.number - 1) == card
+      and id.code is not none
+      and id.matches(saved)
   }
 
   claim card_html.calls.size == saved.cards.size
@@ -24,7 +30,7 @@ pub fn cards_page(party: Party, saved: Book) -> Html {
   for first in 0..saved.cards.size by cards_per_sheet {
     var on_sheet = List<Html>()
     for at, card in saved.cards[first..].first_items(cards_per_sheet) {
-      on_sheet.push(card_html(party, saved, card, first + at + 1))
+      on_sheet.push(card_html(party, saved, card, CardId.on_card(saved, first + at + 1)))
     }
 
     sheets.push("<div class='sheet'>\n{on_sheet}</div>\n")
@@ -37,7 +43,7 @@ pub fn cards_page(party: Party, saved: Book) -> Html {
   )
 }
 
-fn card_html(party: Party, saved: Book, card: Card, number: Int) -> Html {
+fn card_html(party: Party, saved: Book, card: Card, id: CardId) -> Html {
   var letters = List<Html>(), cells = List<Html>()
   if party.has_letters {
     for at in 0..saved.grid.columns { letters.push("<th>{labels.column_letters[at..at + 1]}</th>") }
@@ -53,10 +59,11 @@ fn card_html(party: Party, saved: Book, card: Card, number: Int) -> Html {
 
   heading: Html = if letters.is_empty() { "" } else { "<tr>{letters}</tr>" }
   rows = table_rows(cells, saved.grid.columns)
-  "<div class='card'><h2>{party.title}</h2><table>{heading}{rows}</table><p>Card {number}</p></div>\n"
+  "<div class='card'><h2>{party.title}</h2><table>{heading}{rows}</table><p>Card {id.text()}</p></div>\n"
 }
 
-// A number is drawn as `digits`, since a slip shows its letter and a card doesn't.
+// A number is drawn as `digits`, since a slip shows its letter and a card doesn't. A card's code
+// has to cover all that this shows.
 fn label_html(label: Label, digits: Str) -> Html {
   match label.kind {
     :number => "<span class='number' style='--fit: {fit(digits)}'>{digits}</span>"
@@ -93,6 +100,9 @@ pub fn caller_page(party: Party, saved: Book, timetable: [List<Text>], outlook: 
     <h1>{party.title}</h1>
     <table class='timetable'>{table_rows(cells, timetable[0].size)}</table>
     <ul>{notes}</ul>
+    <h2>Checking a claim</h2>
+    <p>Type the card's number with its code, as in <code>--card 137-KQ7M</code>. A bare number
+    doesn't notice a wrong folder, where that number is another card.</p>
     <h2>What wins</h2>
     {rounds}
     <div class='slips'><h2>Calls</h2>

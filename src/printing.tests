@@ -1,4 +1,5 @@
 import html
+import unicode
 import ./patterns
 import ./tuner { Effort }
 import ./planner
@@ -26,11 +27,12 @@ fn planned(description: Str) -> (Party, Book) {
   (wanted, Book.new(wanted, planner.make(wanted, Effort { passes: 0, games: 4 }, 1)))
 }
 
-test "every card is printed once, square for square, under its own number" {
+test "every card is printed once, square for square, under its own number and code" {
   players = each(1, 4, 9)
   (wanted, saved) = planned("players: {players}\nnumbers: 75 by column")
   printed = cards_page(wanted, saved)
-  expect texts_of("p", printed) == List.filled_by(players, at => "Card {at + 1}")
+  expect texts_of("p", printed)
+    == List.filled_by(players, at => "Card {at + 1}-{card_ids.code_of(saved, saved.cards[at])}")
   expect texts_of("th", printed).join("") == "BINGO".repeat(players)
   expect texts_of("tr", printed).size == 6 * players
   expect texts_of("td", printed) == saved.cards.flat_map(
@@ -54,6 +56,8 @@ test "the caller's sheet has the timetable, the shapes, and a slip for each call
   expect texts_of("h3", printed) == ["Round 1, for Jam: Ends, any one of these"]
   expect texts_of("td", printed) == ["first", "●", "", "", "", "●", "●", "●", "", "", ""]
   expect texts_of("span", printed) == ["B1", "I2", "N3", "G4", "O5"]
+  advice = unicode.words(texts_of("p", printed)[0]).join(" ")
+  expect advice.contains("with its code") and advice.contains("doesn't notice a wrong folder")
 }
 
 test "what a player reads in a square is a call that `check` takes for that square" {

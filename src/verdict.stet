@@ -1,6 +1,7 @@
 // Judges a claim as the caller typed it, and explains the answer.
 import unicode
 import ./book { Book }
+import ./card_ids { CardId }
 import ./cards { Card, Symbol }
 import ./labels
 import ./patterns { Pattern, is_marked }
@@ -27,19 +28,26 @@ spec fn has_bingo(saved: Book, round: Int, card: Int, calls: [Text]) -> Bool {
   }
 }
 
-pub fn judge(saved: Book, round: Int, card: Int, calls: [Text]) -> Verdict {
+pub fn judge(saved: Book, round: Int, id: CardId, calls: [Text]) -> Verdict {
   proved require saved.keeps_card_rules()
 
-  // Every claim is judged, unless its round, its card or a call is unknown, or the labels clash.
+  // Every claim is judged, unless its round, its card or a call is unknown, its code is
+  // wrong or the labels clash.
   claim succeeds
     == (1 <= round <= saved.rounds.size
-      and 1 <= card <= saved.cards.size
+      and 1 <= id.number <= saved.cards.size
+      and (if id.code is some(typed) {
+        typed.bytes.equals_no_case_ascii(card_ids.code_of(saved, saved.cards[id.number - 1]))
+      })
       and labels.are_distinct(saved.labels)
       and every call in calls {
         any label in saved.labels { label.answers_to(call) }
       })
 
-  claim if succeeds { result.is_accepted == has_bingo(saved, round, card, calls) }
+  claim if succeeds {
+    result.is_accepted == has_bingo(saved, round, id.number, calls)
+  }
+
   claim if succeeds {
     result.explanation.starts_with("BINGO!") == result.is_accepted
   }
@@ -49,11 +57,19 @@ pub fn judge(saved: Book, round: Int, card: Int, calls: [Text]) -> Verdict {
     every other: Int {
       result.others.has(other)
         == (1 <= other <= saved.cards.size
-          and other != card
+          and other != id.number
           and has_bingo(saved, round, other, calls))
     }
   }
 
+  // This comes first, since a wrong folder may also lack the round, the card or a call.
+  if not id.matches(saved) {
+    fail CantJudge {
+      message: "that code doesn't match card {id.number} of this plan. Check the number and the folder",
+    }
+  }
+
+  card = id.number
   called = find_symbols(saved, calls)
   is_accepted = saved.accepts(round, card, called) catch e {
     fail CantJudge {

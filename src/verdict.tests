@@ -9,7 +9,7 @@ const sample = Book {
 }
 
 test "a good claim is accepted, with the cards that share it" {
-  expect judge(sample, 1, 1, ["2", "9", "1"]) == Verdict {
+  expect judge(sample, 1, CardId { number: 1 }, ["2", "9", "1"]) == Verdict {
     is_accepted: true,
     others: [2, 3],
     explanation: """
@@ -25,7 +25,7 @@ test "a good claim is accepted, with the cards that share it" {
 }
 
 test "a false claim is told what it needs, and a repeated call counts once" {
-  expect judge(sample, 1, 1, ["3", "3"]) == Verdict {
+  expect judge(sample, 1, CardId { number: 1 }, ["3", "3"]) == Verdict {
     is_accepted: false,
     others: [],
     explanation: """
@@ -41,18 +41,23 @@ test "a false claim is told what it needs, and a repeated call counts once" {
 }
 
 test "a mistyped claim is neither accepted nor rejected" {
-  expect judge(sample, 1, 1, ["1", "2", "13"]) fails CantJudge {
+  expect judge(sample, 1, CardId { number: 1 }, ["1", "2", "13"]) fails CantJudge {
     message: `"13" isn't one of this party's symbols`,
   }
 
-  expect judge(sample, 2, 1, []) fails CantJudge { message: "the rounds go from 1 to 1" }
-  expect judge(sample, 1, 0, []) fails CantJudge { message: "the cards go from 1 to 4" }
+  expect judge(sample, 2, CardId { number: 1 }, []) fails CantJudge {
+    message: "the rounds go from 1 to 1",
+  }
+
+  expect judge(sample, 1, CardId { number: 0 }, []) fails CantJudge {
+    message: "the cards go from 1 to 4",
+  }
 }
 
 test "nothing is judged if a call could mean two symbols" {
   var names = copy sample.labels
   names[5].name = "1"
-  expect judge(Book { ..sample, labels: names }, 1, 1, []) fails CantJudge {
+  expect judge(Book { ..sample, labels: names }, 1, CardId { number: 1 }, []) fails CantJudge {
     message: "the plan is damaged, and has two symbols with one name",
   }
 }

@@ -24,6 +24,9 @@ check 1 crowd --round 1 --card 65535 1 2 3
 check 0 crowd --round 1 --card 65535 --calls calls
 [ "$(tail -n 1 verdict)" = "Other cards that have the pattern: $(seq -s ', ' 65534)" ]
 check 2 crowd --round 1 --card 65536
+code=$(sed -n 's/.*<p>Card 65535-\(....\)<.*/\1/p' crowd/cards.html)
+check 0 crowd --round 1 --card "65535-$code" --calls calls
+check 2 crowd --round 1 --card "65534-$code" --calls calls
 
 # The card rules are checked to the end of the file. This makes the last card a copy of the first.
 python3 - <<'END'

@@ -23,9 +23,11 @@ def cells(markup):
 
 
 def read_cards():
+    """Returns each card's squares, and its number with its code, by its number."""
     page = Path("party/cards.html").read_text()
-    found = re.findall(r"<div class='card'>(.*?)<p>Card (\d+)</p>", page)
-    return {int(number): cells(card) for card, number in found}
+    found = re.findall(r"<div class='card'>(.*?)<p>Card (\d+)-([2-9A-HJKMNP-Z]{4})</p>", page)
+    squares = {int(number): cells(card) for card, number, _ in found}
+    return squares, {int(number): f"{number}-{code}" for _, number, code in found}
 
 
 def read_rounds():
@@ -54,7 +56,10 @@ def play(needs, calls):
 
 def check_claims(round_number, calls, length, winners):
     def check(card, count):
-        return bingo("check", "party", "--round", round_number, "--card", card, *calls[:count])
+        claim = ["check", "party", "--round", round_number, *calls[:count], "--card"]
+        by_code, by_number = bingo(*claim, ids[card]), bingo(*claim, card)
+        assert (by_code.returncode, by_code.stdout) == (by_number.returncode, by_number.stdout)
+        return by_code
 
     accepted = check(winners[0], length)
     assert accepted.returncode == 0, accepted
@@ -66,7 +71,7 @@ def check_claims(round_number, calls, length, winners):
 
 planned = bingo("plan", EXAMPLE, "party", "--passes", 3, "--games", 20000)
 assert planned.returncode == 0, planned
-cards = read_cards()
+cards, ids = read_cards()
 assert sorted(cards) == list(range(1, 201))
 assert all(len(card) == len(set(card)) == 25 for card in cards.values())
 assert len(set(map(tuple, cards.values()))) == 200

@@ -27,8 +27,8 @@ party() {
 }
 
 cp "$examples/block-party.txt" "$examples/animals.txt" .
-check block-party 2509309159 163559066 --passes 3 --games 20000
-check animals 2214021949 169715830 --passes 6 --games 9001 --seed -7
+check block-party 2509309159 3232709813 --passes 3 --games 20000
+check animals 2214021949 1053219549 --passes 6 --games 9001 --seed -7
 
 # These three are the load that the program was tuned on, at the full effort.
 cp block-party.txt load-200.txt
@@ -38,26 +38,26 @@ sed 's/^players: .*/players: 1000/' block-party.txt > load-1000.txt
   grep '^prize' block-party.txt
   grep '^picture' animals.txt
 } > load-pictures.txt
-check load-200 2133300009 3153890070
-check load-1000 2966438623 2843874932
-check load-pictures 2228359766 1806218875
+check load-200 2133300009 1106835796
+check load-1000 2966438623 3384972719
+check load-pictures 2228359766 1125456519
 
 party crowd 'players: 3000' 'numbers: 75 by column'
-check crowd 3327290511 4128302219 --passes 3 --games 3000
+check crowd 3327290511 4199490391 --passes 3 --games 3000
 
 party alone 'players: 1' 'numbers: 1' 'grid: 1x1'
-check alone 2519119377 1222156341 --passes 3 --games 1000
+check alone 2519119377 2538766504 --passes 3 --games 1000
 
 party crowded 'players: 700' 'numbers: 8' 'grid: 3x3'
-check crowded 65573626 818935554 --passes 3 --games 3000
+check crowded 65573626 3082592271 --passes 3 --games 3000
 
 party wide 'players: 90' 'numbers: 90 by column' 'grid: 3x9'
-check wide 182018563 3230046638 --passes 3 --games 5000
+check wide 182018563 842279343 --passes 3 --games 5000
 
 party large-cards 'players: 20' 'numbers: 128' 'grid: 11x11'
-check large-cards 4258020395 1902259450 --passes 3 --games 2000
+check large-cards 4258020395 3280177018 --passes 3 --games 2000
 
 party many-numbers 'players: 60' 'numbers: 2000' 'grid: 4x4'
-check many-numbers 4006208249 3799766532 --passes 3 --games 700
+check many-numbers 4006208249 639092472 --passes 3 --games 700
 
 [ -z "$failed" ]
