@@ -332,3 +332,37 @@ test "an edit to a card is caught by its code, and leaves the other cards alone"
     expect run_command("check party --round 1 --card 1-{santa_code(1)}").exit_code == 1
   })
 }
+
+test "a call is found whichever apostrophe or quotes it's typed with" with scenarios {
+  with_santa(() => {
+    expect run_command(`check party --round 1 --card 1 "santa's hat" sleigh elf`) == CommandResult {
+      stdout: "BINGO! Card 1 wins round 1 (row, for Pie).\n\n[Santa’s hat]  [sleigh]\n[elf]           “Ho ho”\n\nOther cards that have the pattern: 2\n",
+    }
+
+    write_file("calls.txt", "\"HO HO\"\nSantaʼs hat\n")
+    expect run_command("check party --round 1 --card 2 --calls calls.txt") == CommandResult {
+      exit_code: 1,
+      stdout: "No bingo. In round 1 (row, for Pie), card 2 still needs elf.\n\n sleigh         star\n[Santa’s hat]   elf\n\nNo other card has the pattern.\n",
+    }
+  })
+}
+
+test "a word can't be listed again with another apostrophe" with scenarios {
+  with_tool(() => {
+    write_file(
+      "party.txt",
+      """
+        players: 2
+        minutes: 30
+        prize: Pie
+        grid: 1x2
+        pattern: blackout
+        word: Santa’s hat
+        word: sleigh
+        word: Santa's hat
+        """,
+    )
+    expect run_command("plan party.txt party --passes 0 --games 1")
+      == refusal("party.txt:8: this name or picture is listed already")
+  })
+}
