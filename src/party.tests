@@ -170,3 +170,33 @@ test "a party that names no pattern is offered each way to win just once" {
   expect Set.of(offered).size == offered.size
   expect Set.of(offered) == Set.of(possible.filter(wins => not wins[0]))
 }
+
+const apostrophes = "'‘’ʼ"
+const quotes = "\"“”"
+
+test "two spellings are one symbol, listed or called, exactly when their marks are of one kind" {
+  marks = "{apostrophes}{quotes}`,".char_list()
+  (first, second) = (each(marks), each(marks))
+  are_alike = first == second
+    or [apostrophes, quotes].any(kind => kind.contains("{first}") and kind.contains("{second}"))
+  (line, spelling) = each(
+    ("word: _", "Santa?s hat"),
+    ("word: _", "?n?"),
+    ("picture: # _", "?Ho ho?"),
+    ("picture: _ #", ":?("),
+  )
+
+  (listed, typed) = (spelling.replace("?", "{first}"), spelling.replace("?", "{second}"))
+  once = one_square + line.replace("_", listed).replace("#", "1")
+  symbols = parse(once).labels
+  expect symbols[0].name == listed or symbols[0].face == listed
+
+  twice = "{once}\n{line.replace("_", typed).replace("#", "2")}"
+  if are_alike {
+    expect labels.find_all(symbols, [typed]) == [0]
+    expect complaint(twice) == "6: this name or picture is listed already"
+  } else {
+    expect labels.find_all(symbols, [typed]) fails labels.Unknown { .. }
+    expect complaint(twice) == "none"
+  }
+}
