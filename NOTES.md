@@ -15,6 +15,9 @@
 - **Should a card's code cover a picture file's contents?** Here it covers the file's name and the
   caption, which are all that plan.json has. So renaming a file changes the codes, and putting
   another picture under the same name doesn't.
+- **What of an older plan that lists a name with two kinds of apostrophe or quote?** Its cards may
+  show that symbol twice, against rule 1. Here it's still judged, since old plans have to open, and
+  a call in either spelling marks both squares.
 
 ## Rules that must always hold
 1. No card shows a symbol twice.
@@ -51,6 +54,8 @@
 - A call can be given by its name or by what's on the card, in any case. One that's given twice
   counts once. Two symbols can't share a name or a picture, even in two files with the same bytes.
 - In a name, every kind of space is the same, and a character that prints as nothing doesn't count.
+- In a symbol or a call, ' ‘ ’ and ʼ are one character, and " “ and ” are another. Cards and verdicts
+  keep the list's spelling. A list with both spellings is refused at the later line.
 - A picture is a file if a word on its line has a picture's extension, and the file's name runs to
   the end of that word. A kind that browsers may not show, such as HEIC, TIFF or PDF, is refused.
 - An option that's given twice is a mistake, so `check` takes at most one file of calls.

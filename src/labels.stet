@@ -24,61 +24,50 @@ pub fn numbers(count: Count, is_lettered: Bool) -> List<Label> {
   })
 }
 
+// Whether straight and curly quotes count as the same, as they do in a symbol or a call.
+pub type Quotes = alike | apart
+
 // Whether what somebody typed means this label.
-pub spec fn Label.answers_to(self, typed: Str) -> Bool { @has_key(key(typed)) }
+pub spec fn Label.answers_to(self, typed: Str) -> Bool { @has_key(key(typed), :alike) }
 
-spec fn Label.has_key(self, wanted: Str) -> Bool { wanted == key(@name) or wanted == key(@face) }
+spec fn Label.has_key(self, wanted: Str, quotes: Quotes) -> Bool {
+  wanted == key(@name, quotes) or wanted == key(@face, quotes)
+}
 
-// Whether nothing that's typed could mean two of these labels.
-pub spec fn are_distinct(labels: [Label]) -> Bool {
+// Whether no two of these labels have a spelling in common.
+pub spec fn are_distinct(labels: [Label], quotes: Quotes) -> Bool {
   every later in 0..labels.size {
     every label in labels[..later] {
-      not label.answers_to(labels[later].name) and not label.answers_to(labels[later].face)
+      not label.has_key(key(labels[later].name, quotes), quotes)
+        and not label.has_key(key(labels[later].face, quotes), quotes)
     }
   }
 }
-
-// Finds a symbol by its name or its face, whatever the case and the spacing.
-pub type Index { symbols: Map<Text, Symbol> = Map() }
 
 // Two labels could be taken for each other. This is the position of the later one.
 pub data Clash { position: Int }
 
-// Whether the index has the spellings of just these labels, each under its own symbol.
-pub spec fn Index.lists(self, labels: [Label]) -> Bool {
-  (every at, label in labels {
-    @symbols.get(key(label.name)) == at and @symbols.get(key(label.face)) == at
-  })
-    and every spelling, symbol in @symbols {
-      symbol < labels.size and labels[symbol].has_key(spelling)
-    }
-}
+pub fn refuse_clashes(labels: [Label], quotes: Quotes) {
+  claim succeeds == are_distinct(labels, quotes)
 
-pub fn Index.new(labels: [Label]) -> Index {
-  require labels.size <= 65_535
-  claim succeeds == are_distinct(labels)
-  claim if succeeds { result.lists(labels) }
-
-  var index = Index {}
+  var taken = Set<Text>()
   for position, label in labels {
-    invariant index.lists(labels[..position])
-
-    for spelling in [label.name[..], label.face[..]] {
-      owner = index.symbols.get_or_insert(key(spelling), Symbol(position))
-      if owner != position { fail Clash { position } }
+    invariant every spelling: Text {
+      taken.has(spelling) == any earlier in labels[..position] { earlier.has_key(spelling, quotes) }
     }
-  }
 
-  index
+    (name, face) = (key(label.name, quotes), key(label.face, quotes))
+    if taken.has(name) or taken.has(face) { fail Clash { position } }
+    _ = taken.add(name)
+    _ = taken.add(face)
+  }
 }
 
-pub fn Index.find(self, typed: Str) -> Symbol? { @symbols.get(key(typed)) }
-
-// Returns the symbol that each call means.
+// Returns the symbols that the calls mean, by their names or their faces.
 pub fn find_all(labels: [Label], calls: [Text]) -> List<Symbol> {
   require labels.size <= 65_535
   claim succeeds
-    == (are_distinct(labels) and every call in calls {
+    == (are_distinct(labels, :apart) and every call in calls {
       any label in labels { label.answers_to(call) }
     })
 
@@ -88,13 +77,37 @@ pub fn find_all(labels: [Label], calls: [Text]) -> List<Symbol> {
     }
   }
 
-  index = Index.new(labels)
-  var called = List<Symbol>()
-  for done, call in calls {
-    invariant called.size == done
-    invariant every at in 0..done { index.symbols.get(key(calls[at])) == called[at] }
+  // An older plan may list a name with each kind of quote. Its cards are printed already, so it's
+  // still used, and a call of that name marks them all.
+  refuse_clashes(labels, :apart)
 
-    called.push(index.find(call) else fail Unknown { call })
+  heard = Set.of(calls.map(call => key(call)))
+  prove every call in calls { heard.has(key(call)) }
+  prove every spelling in heard {
+    any call in calls { key(call) == spelling }
+  }
+
+  var called = List<Symbol>(), found = Set<Text>()
+  for done, label in labels {
+    invariant every symbol in called { symbol < done }
+    invariant every at in 0..done {
+      called.has(Symbol(at)) == (heard.has(key(labels[at].name)) or heard.has(key(labels[at].face)))
+    }
+
+    invariant every spelling in heard {
+      found.has(spelling) == any earlier in labels[..done] { earlier.has_key(spelling, :alike) }
+    }
+
+    (name, face) = (key(label.name), key(label.face))
+    if heard.has(name) or heard.has(face) {
+      called.push(Symbol(done))
+      _ = found.add(name)
+      _ = found.add(face)
+    }
+  }
+
+  for call in calls {
+    if not found.has(key(call)) { fail Unknown { call } }
   }
 
   called
@@ -104,9 +117,23 @@ pub data Unknown { call: Text }
 
 // Spellings have the same key if they differ only in case, in spacing or in unseen characters.
 // Those come with pasted text, and some keyboards put one after an emoji.
-pub fn key(typed: Str) -> Text {
+pub fn key(typed: Str, quotes: Quotes = :alike) -> Text {
   shown = unicode.split_where(typed, c => is_unseen(c)).join("")
-  unicode.name_key(unicode.words(shown).join(" "))
+  folded = unicode.name_key(unicode.words(shown).join(" "))
+  if quotes is :alike { straightened(folded) } else { folded }
+}
+
+fn straightened(text: Str) -> Text {
+  var straight = ""
+  for c in text.chars {
+    straight.push_char(match c {
+      '‘' | '’' | '\u{2bc}' => '\''
+      '“' | '”' => '"'
+      else => c
+    })
+  }
+
+  straight
 }
 
 // A tag isn't seen itself, but it says which flag is.

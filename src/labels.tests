@@ -1,25 +1,33 @@
 fn picture(face: Str, name: Str) -> Label { Label { kind: :picture, face, name } }
 
+fn find(all: [Label], typed: Str) -> List<Symbol> { find_all(all, [typed.text()]) }
+
 test "a lettered number is found with or without its own letter" {
-  index = Index.new(numbers(75, true))
-  expect ["B1", "b15", "I16", "16", "N45", "G46", "O75"].map(typed => index.find(typed))
-    == [0, 14, 15, 15, 44, 45, 74]
-  expect index.find(each("B16", "76", "0", "")) is none
+  all = numbers(75, true)
+  expect ["B1", "b15", "I16", "16", "N45", "G46", "O75"].map(typed => find(all, typed))
+    == [[0], [14], [15], [15], [44], [45], [74]]
+  expect find(all, each("B16", "76", "0", "")) fails Unknown { .. }
 }
 
 test "a picture is found by its name or by itself" {
-  index = Index.new([picture("🍦", "Ice cream"), picture("☀\u{fe0f}", "sun")])
-  expect index.find(each("ice  CREAM ", "🍦")) == 0
-  expect index.find(each("sun", "☀", "☀\u{fe0f}")) == 1
+  all = [picture("🍦", "Ice cream"), picture("☀\u{fe0f}", "sun")]
+  expect find(all, each("ice  CREAM ", "🍦")) == [0]
+  expect find(all, each("sun", "☀", "☀\u{fe0f}")) == [1]
 }
 
 test "labels that could be confused are refused" {
-  expect Index.new([picture("🍎", "apple"), picture("🍏", "Apple")]) fails Clash { position: 1 }
-  expect Index.new([picture("🍎", "apple"), picture("🍎", "fruit")]) fails Clash { position: 1 }
+  expect refuse_clashes(
+    [picture("🍎", "apple"), picture("🍏", "Apple")],
+    each(Quotes.all),
+  ) fails Clash { position: 1 }
+  expect refuse_clashes(
+    [picture("🍎", "apple"), picture("🍎", "fruit")],
+    each(Quotes.all),
+  ) fails Clash { position: 1 }
 }
 
 test "a name that was pasted with a no-break space is found as it's typed" {
-  expect Index.new([picture("🍦", "ice\u{a0}cream")]).find("ice cream") == 0
+  expect find([picture("🍦", "ice\u{a0}cream")], "ice cream") == [0]
 }
 
 fn chars_where(is_wanted: fn(Char) -> Bool) -> List<Char> {
@@ -29,19 +37,19 @@ fn chars_where(is_wanted: fn(Char) -> Bool) -> List<Char> {
 test "every kind of space is just a space, whether it's listed or typed" {
   for space in chars_where(c => c.is_space()) {
     spaced = "{space}ice{space} cream{space}"
-    expect Index.new([picture("🍦", spaced)]).find("ice cream") == 0
-    expect Index.new([picture("🍦", "ice cream")]).find(spaced) == 0
+    expect find([picture("🍦", spaced)], "ice cream") == [0]
+    expect find([picture("🍦", "ice cream")], spaced) == [0]
   }
 }
 
 // The tags, which spell a flag's region, are the one kind that can tell two pictures apart.
 test "a character that prints as nothing never counts, wherever it is" {
-  index = Index.new([picture("🍦", "thé vert")])
+  all = [picture("🍦", "thé vert")]
   pieces = ["th", "e", "\u{301}", " ", "vert"]
   for unseen in chars_where(c => unicode.is_default_ignorable(c)) {
     if unseen is '\u{e0020}'..='\u{e007f}' { continue }
     for at in 0..=pieces.size {
-      expect index.find("{pieces[..at].join("")}{unseen}{pieces[at..].join("")}") == 0
+      expect find(all, "{pieces[..at].join("")}{unseen}{pieces[at..].join("")}") == [0]
     }
   }
 }

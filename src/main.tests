@@ -366,3 +366,13 @@ test "a word can't be listed again with another apostrophe" with scenarios {
       == refusal("party.txt:8: this name or picture is listed already")
   })
 }
+
+test "an old plan that has both spellings is judged, and either marks both" with scenarios {
+  call = each(`"Santa's hat"`, `"Santa’s hat"`)
+  with_santa(() => {
+    write_file("party/plan.json", santa_plan.replace("sleigh", "Santa's hat"))
+    expect run_command("check party --round 1 --card 1 {call}") == CommandResult {
+      stdout: "BINGO! Card 1 wins round 1 (row, for Pie).\n\n[Santa’s hat]  [Santa's hat]\n elf            “Ho ho”\n\nNo other card has the pattern.\n",
+    }
+  })
+}

@@ -182,7 +182,7 @@ fn read_symbols(entries: [Entry], grid: Grid) -> (List<Label>, Bool, Bool) {
     all.push(label)
   }
 
-  _ = labels.Index.new(all) catch clash {
+  labels.refuse_clashes(all, :alike) catch clash {
     fail listed[clash.position].mistake("this name or picture is listed already")
   }
 
@@ -247,7 +247,7 @@ fn read_patterns(entries: [Entry], grid: Grid) -> List<Pattern> {
       fail entry.mistake("this pattern would win before the first call")
     }
 
-    if all.any(earlier => labels.key(earlier.name) == labels.key(pattern.name)) {
+    if all.any(earlier => labels.key(earlier.name, :apart) == labels.key(pattern.name, :apart)) {
       fail entry.mistake("there's already a pattern with this name")
     }
 

@@ -200,3 +200,7 @@ test "two spellings are one symbol, listed or called, exactly when their marks a
     expect complaint(twice) == "none"
   }
 }
+
+test "patterns whose names differ only in an apostrophe are both kept" {
+  expect parse("{one_square}word: a\npattern: Al's\nX\npattern: Al’s\nX").patterns.size == 2
+}

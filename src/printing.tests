@@ -69,11 +69,13 @@ test "what a player reads in a square is a call that `check` takes for that squa
 
   (wanted, saved) = planned("players: 6\ngrid: 2x5\n{symbols}")
   squares = texts_of("td", cards_page(wanted, saved))
-  expect labels.find_all(saved.labels, squares).map(symbol => some(symbol))
-    == saved.cards.flat_map(card => card)
+  held = saved.cards.flat_map(card => card.filter_map(symbol => symbol))
+  expect squares.size == held.size
+  for at, square in squares { expect labels.find_all(saved.labels, [square]) == [held[at]] }
 
   slips = texts_of("span", caller_page(wanted, saved, [["Round"]], []))
-  expect labels.find_all(saved.labels, slips) == List.filled_by(saved.labels.size, at => u16(at))
+  expect slips.size == saved.labels.size
+  for at, slip in slips { expect labels.find_all(saved.labels, [slip]) == [u16(at)] }
 }
 
 test "each round is drawn with its own prize and pattern" {

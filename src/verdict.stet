@@ -39,7 +39,7 @@ pub fn judge(saved: Book, round: Int, id: CardId, calls: [Text]) -> Verdict {
       and (if id.code is some(typed) {
         typed.bytes.equals_no_case_ascii(card_ids.code_of(saved, saved.cards[id.number - 1]))
       })
-      and labels.are_distinct(saved.labels)
+      and labels.are_distinct(saved.labels, :apart)
       and every call in calls {
         any label in saved.labels { label.answers_to(call) }
       })
