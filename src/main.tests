@@ -376,3 +376,35 @@ test "an old plan that has both spellings is judged, and either marks both" with
     }
   })
 }
+
+test "a word called Free is refused beside a free center" with scenarios {
+  with_tool(() => {
+    words = ["a", "Free", "b", "c", "d", "e", "f", "g"].map(word => "word: {word}\n").join("")
+    write_file(
+      "party.txt",
+      "players: 2\nminutes: 30\nprize: Pie\n{words}pattern: line\ngrid: 3x3\n",
+    )
+    expect run_command("plan party.txt party --passes 0 --games 1") == refusal(
+      "party.txt:5: the center square says FREE already. Rename this, or add \"free center: no\""
+    )
+  })
+}
+
+test "an old plan that has FREE as a word is still judged" with scenarios {
+  symbols = ["FREE", "a", "b", "c", "d", "e", "f", "g"].map(
+    word => "\{\"kind\":\"word\",\"face\":\"{word}\",\"name\":\"{word}\"}"
+  )
+  with_plan(() => {
+    write_file(
+      "out/plan.json",
+      """
+        \{"grid":\{"rows":3,"columns":3,"has_free_center":true},"labels":[{symbols.join(",")}],
+        "cards":[[0,1,2,3,null,4,5,6,7]],
+        "rounds":[\{"prize":"Pie","pattern":\{"name":"diagonal","shapes":[[0,4,8],[2,4,6]]}}]}
+        """,
+    )
+    expect run_command("check out --round 1 --card 1 free g") == CommandResult {
+      stdout: "BINGO! Card 1 wins round 1 (diagonal, for Pie).\n\n[FREE]   a       b\n c      [free]   d\n e       f      [g]\n\nNo other card has the pattern.\n",
+    }
+  })
+}
