@@ -40,6 +40,11 @@ data Entry { line: Int, key: Key, value: Str, drawing: List<Str> = [] }
 fn Entry.mistake(self, message: Str) -> Mistake { Mistake { line: @line, message } }
 
 pub fn parse(text: Str) -> Party {
+  // No word or picture could be taken for the free center.
+  claim if succeeds and result.layout.grid.has_free_center {
+    every label in result.labels { label.kind is :number or not label.answers_to("free") }
+  }
+
   entries = read_entries(text)
   grid = read_grid(entries)
   (all_labels, is_by_column, has_letters) = read_symbols(entries, grid)

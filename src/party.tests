@@ -204,3 +204,19 @@ test "two spellings are one symbol, listed or called, exactly when their marks a
 test "patterns whose names differ only in an apostrophe are both kept" {
   expect parse("{one_square}word: a\npattern: Al's\nX\npattern: Al’s\nX").patterns.size == 2
 }
+
+test "a symbol that reads as FREE is refused exactly when the center is free" {
+  (grid, is_free) = each(
+    ("grid: 1x3", true),
+    ("grid: 3x1\nfree center: yes", true),
+    ("grid: 1x3\nfree center: no", false),
+    ("grid: 1x2", false),
+    ("grid: 1x1", false),
+  )
+
+  line = each("word: _", "picture: 🎁 _", "picture: gift.png _", "picture: _ gift")
+  party = "word: a\n{line}\nword: b\nplayers: 1\nminutes: 9\nprize: a\n{grid}"
+  found = complaint(party.replace("_", each("FREE", "free", "fRee", "fr\u{ad}ee\u{200b}")))
+  expect if is_free { found.starts_with("2: the center square says FREE") } else { found == "none" }
+  expect complaint(party.replace("_", each("freed", "free!", "carefree"))) == "none"
+}
