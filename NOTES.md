@@ -20,7 +20,7 @@
   a call in either spelling marks both squares.
 
 ## Rules that must always hold
-1. No card shows a symbol twice.
+1. No card shows a symbol twice, or a second FREE.
 2. No two players get the same card.
 3. A claim is accepted exactly when the called symbols complete the round's pattern.
 4. The card that's checked is the card that was printed.
@@ -46,7 +46,8 @@
 - A folder that has a plan.json is never written to, since its cards may have been printed. In
   any other, cards.html and caller.html are replaced, but a different picture in pictures/ stops
   the plan.
-- `check` judges no claim at all from a plan.json that breaks rule 1 or 2, even on a sound card.
+- `check` judges no claim at all from a plan.json in which a card repeats a symbol or two cards are
+  the same, even on a sound card.
 - A card's code is four capitals or digits, never 0, 1, I, L or O. It follows from what each square
   shows, as it's spelled, and from where the rows break. It must stay the same in later versions.
 - A wrong code is reported before an unknown round or call, as is a code with a number that the
@@ -56,6 +57,9 @@
 - In a name, every kind of space is the same, and a character that prints as nothing doesn't count.
 - In a symbol or a call, ' ‘ ’ and ʼ are one character, and " “ and ” are another. Cards and verdicts
   keep the list's spelling. A list with both spellings is refused at the later line.
+- Where the center is free, a word or a picture that's named "free", in any spelling that counts as
+  the same, is refused at its line. So is a picture that is that word, as in `picture: FREE gift`.
+  An older plan that has one is still judged.
 - A picture is a file if a word on its line has a picture's extension, and the file's name runs to
   the end of that word. A kind that browsers may not show, such as HEIC, TIFF or PDF, is refused.
 - An option that's given twice is a mistake, so `check` takes at most one file of calls.

@@ -142,3 +142,7 @@ fn is_unseen(c: Char) -> Bool {
 }
 
 pub fn Label.is_blank(self) -> Bool { key(@face).is_empty() or key(@name).is_empty() }
+
+pub fn Label.reads_as(self, text: Str) -> Bool {
+  key(@face) == key(text) or key(@name) == key(text)
+}

@@ -184,6 +184,12 @@ fn read_symbols(entries: [Entry], grid: Grid) -> (List<Label>, Bool, Bool) {
       fail entry.mistake("this symbol has nothing to show or to call")
     }
 
+    if grid.has_free_center and label.reads_as("free") {
+      fail entry.mistake(
+        "the center square says FREE already. Rename this, or add \"free center: no\""
+      )
+    }
+
     all.push(label)
   }
 
