@@ -408,3 +408,20 @@ test "an old plan that has FREE as a word is still judged" with scenarios {
     }
   })
 }
+
+const block_party = """
+  players: 200
+  minutes: 60
+  numbers: 75 by column
+  prize: Tomato plant
+  pattern: four corners
+  """
+
+test "four corners ties about 23% of the time with untuned cards, even at --games 1"
+    with scenarios {
+  with_tool(() => {
+    write_file("fete", block_party)
+    row = run_command("plan fete out --games 1 --passes 0").stdout.lines()[3].words().list()
+    expect row[row.size - 1].trim_suffix("%").to_float() is some(ties) and 21.0 < ties < 25.0
+  })
+}
