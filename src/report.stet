@@ -14,6 +14,9 @@ pub type Report {
 }
 
 pub fn Report.new(party: Party, plan: Plan, count: GameCount, seed: Int) -> Report {
+  // A rate from fewer games could mislead.
+  proved require count >= 4000
+
   // It plays the plan's own cards, and only on held-out streams.
   claim before compare(layout, first, second, _, run) {
     layout == party.layout
