@@ -24,7 +24,7 @@
 2. No two players get the same card.
 3. A claim is accepted exactly when the called symbols complete the round's pattern.
 4. The card that's checked is the card that was printed.
-5. The tie rates that I'm told come from games that weren't used to tune my cards.
+5. The tie rates that I'm told come from at least 4,000 games that weren't used to tune my cards.
 6. The simulated games end as real ones would, on the same call and with the same winners.
 7. Every prize gets one round, and the timetable fits in the time that I have.
 8. Tuning never makes two cards need the same calls for a round.
@@ -42,7 +42,8 @@
   name in README.md's list.
 - Rounds go from the pattern that ties most to the one that ties least, so the biggest prize is the
   safest. Tuning counts every round the same.
-- The report plays four times `--games` for each round.
+- The report plays four times `--games` for each round, or 4,000 games if that's more, and says how
+  many it played.
 - A folder that has a plan.json is never written to, since its cards may have been printed. In
   any other, cards.html and caller.html are replaced, but a different picture in pictures/ stops
   the plan.

@@ -51,8 +51,9 @@ Command is cli.Cli
 PlanOptions is cli.Cli { pictures as "--pictures FOLDER" }
 CheckOptions is cli.Cli { card as "--card N-CODE", calls_file as "--calls FILE" }
 
-// The report plays this many times the games of a pass.
+// The report plays this many times the games of a pass, or the minimum if that's more.
 const report_factor = 4
+const min_report_games = 4000
 
 // Something that the user has to put right.
 data Problem { message: Text }
@@ -166,7 +167,8 @@ fn run_plan(file: cli.File, folder: cli.File, options: PlanOptions) -> u8 {
     }
   }
 
-  findings = Report.new(wanted, plan, report_factor * options.games, options.seed)
+  report_games = max(report_factor * options.games, min_report_games)
+  findings = Report.new(wanted, plan, report_games, options.seed)
   saved = Book.new(wanted, plan)
   printouts = Printouts {
     cards_page: printing.cards_page(wanted, saved),

@@ -32,7 +32,7 @@ test "a plan is reported, and depends only on the party and the options" with sc
     result = run_command(plan_fete)
     expect result.exit_code == 0 and result.stderr == ""
     expect result.stdout.starts_with("Fete: 7 cards\n")
-      and result.stdout.contains("200 other games")
+      and result.stdout.contains("4,000 other games")
     expect run_command(plan_fete.replace("out", "again")) == result
     expect read_file("again/plan.json") == read_file("out/plan.json")
     expect run_command(plan_fete.replace("out", "other --seed 2")).exit_code == 0
@@ -423,5 +423,40 @@ test "four corners ties about 23% of the time with untuned cards, even at --game
     write_file("fete", block_party)
     row = run_command("plan fete out --games 1 --passes 0").stdout.lines()[3].words().list()
     expect row[row.size - 1].trim_suffix("%").to_float() is some(ties) and 21.0 < ties < 25.0
+  })
+}
+
+test "the report plays four times --games, or 4,000 if that's more, and says so" with scenarios {
+  (games, played) = each((999, "4,000"), (1000, "4,000"), (1001, "4,004"))
+  with_tool(() => {
+    sentence = "The figures come from {played} other games of each round."
+    expect run_command("plan fete out --passes 0 --games {games}").stdout.contains(sentence)
+    expect read_file("out/caller.html")?.contains(sentence) == true
+  })
+}
+
+test "with no free center, FREE is a word like any other" with scenarios {
+  with_tool(() => {
+    write_file(
+      "party.txt",
+      "players: 1\nminutes: 30\nprize: Pie\ngrid: 1x1\nfree center: no\npattern: blackout\nword: FREE\n",
+    )
+    expect run_command("plan party.txt party --games 1 --passes 0") == CommandResult {
+      stdout: """
+        Bingo: 1 card
+
+        Round  Start  Prize  Pattern   Usual calls  9 in 10 by        Ties     Untuned
+            1   0:00  Pie    blackout            1           1  under 0.1%  under 0.1%
+
+        Shared prizes: 0.00 of 1 on average, against 0.00 with untuned cards.
+        The timetable ends at 0:03. The chance of finishing within 30 minutes is over 99.9%.
+        A card wins or shares 100.00% to 100.00% of rounds, from the unluckiest card to the luckiest.
+        Tuning played 0 games and made 0 swaps.
+        The figures come from 4,000 other games of each round. Tie rates are good to 1.6 points.
+
+        Print cards.html and caller.html, and keep plan.json to check claims.
+
+        """,
+    }
   })
 }

@@ -58,6 +58,6 @@ party large-cards 'players: 20' 'numbers: 128' 'grid: 11x11'
 check large-cards 4258020395 3280177018 --passes 3 --games 2000
 
 party many-numbers 'players: 60' 'numbers: 2000' 'grid: 4x4'
-check many-numbers 4006208249 639092472 --passes 3 --games 700
+check many-numbers 4006208249 292076722 --passes 3 --games 700
 
 [ -z "$failed" ]
