@@ -1,17 +1,6 @@
 # Notes
 
 ## Open questions
-- **When are two cards the same?** Here, when every square matches. Two cards may hold the same
-  symbols in different places, because a party with 24 pictures and 24 squares has no other choice.
-  A blackout there is won by everybody at once, and is still planned if it's the only pattern.
-- **Is a late claim good?** Here it is. The spec accepts a claim whenever the calls complete the
-  pattern, so the last call needn't be the one that completed it. `check` then lists a card that
-  won earlier just as it would one that tied.
-- **Should the rounds fill the time?** Here it's only a limit. If the patterns that tie least are
-  short, the party ends early.
-- **Should every card have the same chance?** Here tuning only counts ties, and the report gives the
-  luckiest card and the unluckiest. With few symbols it widens the gap: in a blackout with 200
-  players and 29 symbols, from 1.6 times to 2.8 times.
 - **Should a card's code cover a picture file's contents?** Here it covers the file's name and the
   caption, which are all that plan.json has. So renaming a file changes the codes, and putting
   another picture under the same name doesn't.
@@ -32,6 +21,13 @@
    any other code is never judged.
 
 ## Other rules
+- Two cards are the same only when every square matches, so two may hold the same symbols in
+  different places. A blackout that everybody wins at once is still planned if it's the only pattern.
+- A late claim is good: the last call needn't be the one that completed the pattern. `check` lists a
+  card that won earlier just as it would one that tied.
+- The party's time is only a limit. If the patterns that tie least are short, the party ends early.
+- Tuning counts only ties, so it may make some cards luckier than others. The report gives the
+  luckiest card and the unluckiest.
 - A tie is two or more cards that first have the pattern on the same call. The figures suppose that
   every card is in play, that nobody misses a call, and that each round starts afresh.
 - A round is given the time in which nine in ten of its games end, measured when the patterns are
