@@ -51,7 +51,12 @@ test "a plan is never replaced" with scenarios {
 }
 
 test "whatever fails, there's a whole plan to check claims by, or none" with scenarios {
-  with_tool(() => check_all_or_nothing(plan_fete, reads: ["check out --round 1 --card 1"]))
+  with_tool(() => {
+    write_file("fete", "players: 1\nminutes: 9\ngrid: 1x1\nnumbers: 1\nprize: a\npattern: row")
+    check_all_or_nothing("plan fete out --passes 0 --games 1", reads: [
+      "check out --round 1 --card 1",
+    ])
+  })
 }
 
 test "two plans for one folder act as if one ran after the other" with scenarios {
@@ -127,7 +132,20 @@ test "whatever fails, a plan with pictures is whole or absent" with scenarios {
     write_file("fete", two_pictures)
     write_file("ant.png", "an ant")
     write_file("bee.png", "a bee")
-    check_all_or_nothing("{plan_fete} --pictures .", reads: ["check out --round 1 --card 1"])
+    check_all_or_nothing("plan fete out --passes 0 --games 1 --pictures .", reads: [
+      "check out --round 1 --card 1",
+    ])
+  })
+}
+
+// With two pictures there are more faults than a run has time for, so this tries them all on one.
+test "whatever fails, a plan with one picture is whole or absent" with scenarios {
+  with_tool(() => {
+    write_file("fete", "players: 1\nminutes: 9\ngrid: 1x1\nprize: a\npicture: ant.png ant")
+    write_file("ant.png", "an ant")
+    check_all_or_nothing("plan fete out --passes 0 --games 1 --pictures .", reads: [
+      "check out --round 1 --card 1",
+    ])
   })
 }
 
