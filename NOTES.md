@@ -1,12 +1,8 @@
 # Notes
 
 ## Open questions
-- **Should a card's code cover a picture file's contents?** Here it covers the file's name and the
-  caption, which are all that plan.json has. So renaming a file changes the codes, and putting
-  another picture under the same name doesn't.
-- **What of an older plan that lists a name with two kinds of apostrophe or quote?** Its cards may
-  show that symbol twice, against rule 1. Here it's still judged, since old plans have to open, and
-  a call in either spelling marks both squares.
+- **Should there be a way to take back a mistyped call or award?** Here there's none, by rule 11.
+  The caller has to remove the round's record, and give the right calls again.
 
 ## Rules that must always hold
 1. No card shows a symbol twice, or a second FREE.
@@ -19,6 +15,10 @@
 8. Tuning never makes two cards need the same calls for a round.
 9. A card's printed code is always accepted by the plan that it was printed from, and a claim with
    any other code is never judged.
+10. No symbol is called twice in a round.
+11. A call or an award that has been shown is never lost, even after a crash or with two terminals
+    at once.
+12. A prize is awarded once, and only to cards that the recorded calls complete.
 
 ## Other rules
 - Two cards are the same only when every square matches, so two may hold the same symbols in
@@ -28,8 +28,9 @@
 - The party's time is only a limit. If the patterns that tie least are short, the party ends early.
 - Tuning counts only ties, so it may make some cards luckier than others. The report gives the
   luckiest card and the unluckiest.
-- A tie is two or more cards that first have the pattern on the same call. The figures suppose that
-  every card is in play, that nobody misses a call, and that each round starts afresh.
+- In the report, a tie is two or more cards that first have the pattern on the same call, even if
+  `award` would settle it. The figures suppose that every card is in play, that nobody misses a
+  call, and that each round starts afresh.
 - A round is given the time in which nine in ten of its games end, measured when the patterns are
   chosen. If even the quickest pattern doesn't fit, the plan is refused, with the minutes it needs.
 - The patterns are those that share the fewest prizes. For variety, each earlier round with the same
@@ -40,20 +41,26 @@
   safest. Tuning counts every round the same.
 - The report plays four times `--games` for each round, or 4,000 games if that's more, and says how
   many it played.
-- A folder that has a plan.json is never written to, since its cards may have been printed. In
+- `plan` never writes to a folder that has a plan.json, since its cards may have been printed. In
   any other, cards.html and caller.html are replaced, but a different picture in pictures/ stops
   the plan.
 - `check` judges no claim at all from a plan.json in which a card repeats a symbol or two cards are
   the same, even on a sound card.
 - A card's code is four capitals or digits, never 0, 1, I, L or O. It follows from what each square
   shows, as it's spelled, and from where the rows break. It must stay the same in later versions.
+- A code covers a picture file's name and its caption, and not its contents. So renaming a file
+  changes the codes, and putting another picture under the same name doesn't.
 - A wrong code is reported before an unknown round or call, as is a code with a number that the
   plan doesn't have. The message never gives the right code.
-- A call can be given by its name or by what's on the card, in any case. One that's given twice
-  counts once. Two symbols can't share a name or a picture, even in two files with the same bytes.
+- A call can be given by its name or by what's on the card, in any case. One that's given to
+  `check` twice counts once. Two symbols can't share a name or a picture, even in two files with the
+  same bytes.
 - In a name, every kind of space is the same, and a character that prints as nothing doesn't count.
 - In a symbol or a call, ' ‘ ’ and ʼ are one character, and " “ and ” are another. Cards and verdicts
   keep the list's spelling. A list with both spellings is refused at the later line.
+- An older plan that lists a name with two kinds of apostrophe or quote is still used, though a card
+  may show that name twice. It's one call, which marks both squares and is drawn no more often than
+  any other. Typed in either spelling, it's recorded in the one that's listed first.
 - Where the center is free, a word or a picture that's named "free", in any spelling that counts as
   the same, is refused at its line. So is a picture that is that word, as in `picture: FREE gift`.
   An older plan that has one is still judged.
@@ -63,3 +70,12 @@
 - Numbers in a party file go up to 65,535, and so does the count of symbols.
 - A party is refused if its symbols can't make a different card for each player, or if a pattern
   would win before the first call.
+- A call is recorded as its symbol's name, however it was typed, and marks just what that name would.
+- Of the cards that are named to `award`, the earliest finish wins, and then the most squares marked
+  at that call, counting a free one. Cards that are still level share.
+- A record belongs to one round of one plan: its grid, symbols, cards and all of its rounds, however
+  plan.json is laid out. A change to what a record says is damage. A record that's refused stops
+  only its own round, and `plan` leaves records alone.
+- A record that's refused is reported first, then a prize that's awarded, and then any other mistake.
+- `call` and `award` wait for each other, and record before they print. So one that was cut short,
+  or couldn't print, may still have counted, as `calls` will show.
