@@ -11,6 +11,7 @@ import ./card_ids { CardId }
 import ./party { Party }
 import ./planner
 import ./printing
+import ./problems { Problem }
 import ./report { Report }
 import ./tuner { Effort }
 import ./verdict
@@ -54,9 +55,6 @@ CheckOptions is cli.Cli { card as "--card N-CODE", calls_file as "--calls FILE" 
 // The report plays this many times the games of a pass, or the minimum if that's more.
 const report_factor = 4
 const min_report_games = 4000
-
-// Something that the user has to put right.
-data Problem { message: Text }
 
 fn read_party(file: cli.File) -> Party {
   party.parse(io.read_text(file.path())) catch party.Mistake(mistake) {
@@ -229,10 +227,7 @@ fn run_check(folder: cli.File, take calls: List<Text>, options: CheckOptions) ->
   }
 
   if options.calls_file is some(file) { calls.append(read_calls(file)) }
-  answer = verdict.judge(saved, options.round, options.card, calls) catch e {
-    fail Problem { message: e.message }
-  }
-
+  answer = verdict.judge(saved, options.round, options.card, calls)
   io.write_stdout(answer.explanation)
   if answer.is_accepted { 0 } else { 1 }
 }

@@ -5,15 +5,13 @@ import ./card_ids { CardId }
 import ./cards { Card, Symbol }
 import ./labels
 import ./patterns { Pattern, is_marked }
+import ./problems
 
 pub data Verdict {
   is_accepted: Bool,
   others: List<Int>,  // the other cards that have the pattern
   explanation: Text,
 }
-
-// The claim can't be judged, which isn't the same as its being false.
-pub data CantJudge { message: Text }
 
 // The rule for a claim: in one of the round's shapes, each square is free or has been called.
 spec fn has_bingo(saved: Book, round: Int, card: Int, calls: [Text]) -> Bool {
@@ -63,20 +61,14 @@ pub fn judge(saved: Book, round: Int, id: CardId, calls: [Text]) -> Verdict {
   }
 
   // This comes first, since a wrong folder may also lack the round, the card or a call.
-  if not id.matches(saved) {
-    fail CantJudge {
-      message: "that code doesn't match card {id.number} of this plan. Check the number and the folder",
-    }
-  }
+  if not id.matches(saved) { fail problems.wrong_code(id.number) }
 
   card = id.number
   called = find_symbols(saved, calls)
   is_accepted = saved.accepts(round, card, called) catch e {
-    fail CantJudge {
-      message: match e {
-        :round => "the rounds go from 1 to {saved.rounds.size}"
-        :card => "the cards go from 1 to {saved.cards.size}"
-      },
+    fail match e {
+      :round => problems.unknown_round(saved)
+      :card => problems.unknown_card(saved)
     }
   }
 
@@ -121,11 +113,9 @@ fn cards_with(pattern: Pattern, deck: [Card], called: [Symbol]) -> List<Int> {
 
 fn find_symbols(saved: Book, calls: [Text]) -> List<Symbol> {
   labels.find_all(saved.labels, calls) catch e {
-    fail CantJudge {
-      message: match e {
-        labels.Clash(_) => "the plan is damaged, and has two symbols with one name"
-        labels.Unknown(unknown) => "\"{unknown.call}\" isn't one of this party's symbols"
-      },
+    fail match e {
+      labels.Clash(_) => problems.clashing_labels()
+      labels.Unknown(unknown) => problems.unknown_call(unknown.call)
     }
   }
 }

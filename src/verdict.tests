@@ -1,5 +1,6 @@
 import ./book { Round }
 import ./cards { Grid }
+import ./problems { Problem }
 
 const sample = Book {
   grid: Grid { rows: 2, columns: 2, has_free_center: false },
@@ -41,15 +42,15 @@ test "a false claim is told what it needs, and a repeated call counts once" {
 }
 
 test "a mistyped claim is neither accepted nor rejected" {
-  expect judge(sample, 1, CardId { number: 1 }, ["1", "2", "13"]) fails CantJudge {
+  expect judge(sample, 1, CardId { number: 1 }, ["1", "2", "13"]) fails Problem {
     message: `"13" isn't one of this party's symbols`,
   }
 
-  expect judge(sample, 2, CardId { number: 1 }, []) fails CantJudge {
+  expect judge(sample, 2, CardId { number: 1 }, []) fails Problem {
     message: "the rounds go from 1 to 1",
   }
 
-  expect judge(sample, 1, CardId { number: 0 }, []) fails CantJudge {
+  expect judge(sample, 1, CardId { number: 0 }, []) fails Problem {
     message: "the cards go from 1 to 4",
   }
 }
@@ -57,7 +58,7 @@ test "a mistyped claim is neither accepted nor rejected" {
 test "nothing is judged if a call could mean two symbols" {
   var names = copy sample.labels
   names[5].name = "1"
-  expect judge(Book { ..sample, labels: names }, 1, CardId { number: 1 }, []) fails CantJudge {
+  expect judge(Book { ..sample, labels: names }, 1, CardId { number: 1 }, []) fails Problem {
     message: "the plan is damaged, and has two symbols with one name",
   }
 }
