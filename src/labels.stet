@@ -115,6 +115,45 @@ pub fn find_all(labels: [Label], calls: [Text]) -> List<Symbol> {
 
 pub data Unknown { call: Text }
 
+// Returns the list's name for each of the calls.
+pub fn names_of(labels: [Label], calls: [Text]) -> List<Text> {
+  refuse_clashes(labels, :apart)
+
+  // Where an older plan's spellings differ only in their quotes, a name comes before a face, and
+  // an earlier label before a later one.
+  var positions = Map<Text, Int>()
+  for at, label in reverse labels { positions[key(label.face)] = at }
+  for at, label in reverse labels { positions[key(label.name)] = at }
+
+  var names = List<Text>()
+  for call in calls {
+    at = positions.get(key(call)) else fail Unknown { call }
+    names.push(labels[at].name)
+  }
+
+  names
+}
+
+pub spec fn are_different_calls(names: [Text]) -> Bool {
+  every later in 0..names.size {
+    every earlier in 0..later { key(names[earlier]) != key(names[later]) }
+  }
+}
+
+// Finds the first name that repeats an earlier one, and returns the earlier one's position.
+pub fn find_repeat(names: [Text]) -> Int? {
+  claim (result is none) == are_different_calls(names)
+
+  var positions = Map<Text, Int>()
+  for at, name in names {
+    spelling = key(name)
+    if positions.get(spelling) is some(earlier) { return earlier }
+    positions[spelling] = at
+  }
+
+  none
+}
+
 // Spellings have the same key if they differ only in case, in spacing or in unseen characters.
 // Those come with pasted text, and some keyboards put one after an emoji.
 pub fn key(typed: Str, quotes: Quotes = :alike) -> Text {

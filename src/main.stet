@@ -1,4 +1,6 @@
 // bingo plan PARTY FOLDER
+// bingo call FOLDER --round N CALL...
+// bingo calls FOLDER --round N
 // bingo check FOLDER --round N --card N-CODE CALL...
 import cli
 import io
@@ -12,11 +14,12 @@ import ./party { Party }
 import ./planner
 import ./printing
 import ./problems { Problem }
+import ./records { Record }
 import ./report { Report }
 import ./tuner { Effort }
 import ./verdict
 
-// The pages are drawn from the very book that's saved, and nothing else writes a file.
+// The pages are drawn from the very book that's saved.
 claim before save_plan(_, saved, printouts) {
   last printing.cards_page(_, on_cards) returned cards_page
     and last printing.caller_page(_, on_sheet, _, _) returned caller_page
@@ -26,11 +29,13 @@ claim before save_plan(_, saved, printouts) {
     and printouts.caller_page == caller_page
 }
 
-claim never uses files except [files.read, save_plan]
+claim never uses files except [files.read, save_plan, change_record]
 
 // Chooses bingo cards and patterns so that fewer prizes are shared.
 type Command =
   | plan(party: cli.File, folder: cli.File, PlanOptions)  // make the cards and the order of rounds
+  | call(folder: cli.File, calls: List<Text>, RoundOptions)  // record calls
+  | calls(folder: cli.File, RoundOptions)  // list a round's calls
   | check(folder: cli.File, calls: List<Text>, CheckOptions)  // judge a claim by the calls so far
 
 data PlanOptions {
@@ -41,6 +46,10 @@ data PlanOptions {
 }
 
 type PassGames = Int where 1 <= it <= 1 << 32
+
+data RoundOptions {
+  round: Int,  // the round's number
+}
 
 data CheckOptions {
   round: Int,                   // the round's number
@@ -185,6 +194,50 @@ fn run_plan(file: cli.File, folder: cli.File, options: PlanOptions) -> u8 {
   0
 }
 
+fn read_plan(folder: cli.File) -> Book {
+  contents = io.read(plan_file(folder))
+  Book.decode(contents) catch e { fail Problem { message: "the plan is damaged: {e.reason}" } }
+}
+
+fn record_file(folder: cli.File, round: Int) -> Path { "{folder.path()}/round-{round}.json" }
+
+fn read_record(folder: cli.File, saved: Book, round: Int) -> Record {
+  file = record_file(folder, round)
+  contents = io.read(file) catch io.Error { reason: :missing, .. } { return Record.new(round) }
+  Record.decode(contents, saved, round) catch e {
+    fail Problem { message: "{file.display()} {e.reason}. Remove it to start round {round} again" }
+  }
+}
+
+// Every change to a record goes through here, one run at a time. Returns what was saved.
+fn change_record<E>(
+  folder: cli.File,
+  saved: Book,
+  round: Int,
+  change: fn(edit Record) fails E,
+) -> Record {
+  _lock = io.lock("{folder.path()}/")
+  var record = read_record(folder, saved, round)
+  change(edit record)
+  io.save(record_file(folder, round), record.encode(saved))
+  record
+}
+
+fn run_call(folder: cli.File, calls: [Text], round: Int) -> u8 {
+  saved = read_plan(folder)
+  changed = change_record(folder, saved, round, (edit record) => record.call(saved, calls))
+  io.write_stdout(changed.last_calls(calls.size))
+  0
+}
+
+fn run_calls(folder: cli.File, round: Int) -> u8 {
+  saved = read_plan(folder)
+  record = read_record(folder, saved, round)
+  records.refuse_unknown_round(saved, round)
+  io.write_stdout(record.history())
+  0
+}
+
 fn read_calls(file: cli.FileOrDash) -> List<Text> {
   var calls = List<Text>()
   io.reader_or_stdin(file.path()).each_line(line => {
@@ -221,11 +274,7 @@ fn run_check(folder: cli.File, take calls: List<Text>, options: CheckOptions) ->
       and io.printed() == answer.explanation.bytes
   }
 
-  contents = io.read(plan_file(folder))
-  saved = Book.decode(contents) catch e {
-    fail Problem { message: "the plan is damaged: {e.reason}" }
-  }
-
+  saved = read_plan(folder)
   if options.calls_file is some(file) { calls.append(read_calls(file)) }
   answer = verdict.judge(saved, options.round, options.card, calls)
   io.write_stdout(answer.explanation)
@@ -239,6 +288,8 @@ fn run(command: Command) -> u8 {
 
   match command {
     :plan(file, folder, options) => run_plan(file, folder, options)
+    :call(folder, calls, options) => run_call(folder, calls, options.round)
+    :calls(folder, options) => run_calls(folder, options.round)
     :check(folder, calls, options) => run_check(folder, calls, options)
   }
 }

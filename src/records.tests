@@ -1,0 +1,142 @@
+// These tests play rounds through the real main, on a simulated machine.
+import server/scenarios { CommandResult, read_file, remove_file, run_command, write_file }
+import ./main as bingo
+
+const animals: List<Text> = [
+  "ant", "bee", "cat", "dog", "eel", "fox", "gnu", "hen", "imp", "jay", "koi", "owl",
+]
+
+fn word_json(word: Str) -> Text { `{"kind":"word","face":"?","name":"?"}`.replace("?", word) }
+
+const animal_plan = """
+  \{"grid":\{"rows":3,"columns":3,"has_free_center":true},
+  "labels":[{animals.map(animal => word_json(animal)).join(",")}],
+  "cards":[[0,1,2,3,null,4,5,6,7],[3,9,10,2,null,8,11,7,6],[9,0,1,8,null,7,5,2,3],
+  [3,4,6,0,null,5,7,10,11],[2,1,8,3,null,6,0,4,7]],
+  "rounds":[\{"prize":"Pie","pattern":\{"name":"row","shapes":[[0,1,2],[3,4,5],[6,7,8]]}},
+  \{"prize":"Bicycle","pattern":\{"name":"row","shapes":[[0,1,2],[3,4,5],[6,7,8]]}}]}
+  """
+
+const record_file = "party/round-1.json"
+
+fn with_party(scene: fn()) {
+  scenarios.run(bingo.main, autostart: false, files: [("party/plan.json", animal_plan)], scene)
+}
+
+// Runs a command on the first round.
+fn play(command: Str, rest: Str = "") -> CommandResult {
+  run_command("{command} party --round 1 {rest}")
+}
+
+fn printed(lines: [Text]) -> CommandResult { CommandResult { stdout: "{lines.join("\n")}\n" } }
+
+fn refusal(message: Str) -> CommandResult {
+  CommandResult { exit_code: 2, stderr: "bingo: {message}\n" }
+}
+
+fn repeat(name: Str, earlier: Int) -> CommandResult {
+  refusal("{name} would repeat call {earlier}, so nothing was recorded")
+}
+
+test "calls are kept in order under the list's names, and each round has its own" with scenarios {
+  with_party(() => {
+    expect run_command("call party --round 2 ant") == printed(["Call 1: ant"])
+    expect play("calls") == printed(["No calls yet."])
+    expect play("call", "fox ' ANT'") == printed(["Call 1: fox", "Call 2: ant"])
+    expect play("call", "bee") == printed(["Call 3: bee"])
+    expect play("calls") == printed(["Call 1: fox", "Call 2: ant", "Call 3: bee"])
+    expect run_command("calls party --round 2") == printed(["Call 1: ant"])
+    expect read_file("party/plan.json") == animal_plan
+  })
+}
+
+test "a repeat or an unknown call records none of the command's calls" with scenarios {
+  with_party(() => {
+    write_file(
+      "party/plan.json",
+      animal_plan.replace(`"word","face":"ant"`, `"picture","face":"🐜"`),
+    )
+    expect play("call", "fox 🐜") == printed(["Call 1: fox", "Call 2: ant"])
+    expect play("call", "dog Ant") == repeat("ant", 2)
+    expect play("call", "dog 🐜") == repeat("ant", 2)
+    expect play("call", "dog eel DOG") == repeat("dog", 3)
+    expect play("call", "dog yak") == refusal(`"yak" isn't one of this party's symbols`)
+    expect play("calls") == printed(["Call 1: fox", "Call 2: ant"])
+  })
+}
+
+const two_spellings = animal_plan.replace("ant", "Santa’s hat").replace("bee", "Santa's hat")
+
+test "a name that an old plan spells two ways is one call" with scenarios {
+  spellings = [`"Santa's hat"`, `"Santa’s hat"`]
+  with_party(() => {
+    write_file("party/plan.json", two_spellings)
+    expect play("call", spellings[0]) == printed(["Call 1: Santa’s hat"])
+    for spelling in spellings { expect play("call", spelling) == repeat("Santa’s hat", 1) }
+  })
+}
+
+// Each way to use a record, as a command and what follows its round.
+const uses: List<(Text, Text)> = [("calls", ""), ("call", "owl")]
+
+test "an unknown round is refused" with scenarios {
+  with_party(
+    () => for (command, rest) in uses {
+      for round in [-1, 0, 3] {
+        expect run_command("{command} party --round {round} {rest}")
+          == refusal("the rounds go from 1 to 2")
+      }
+    }
+  )
+}
+
+fn expect_unusable(reason: Str) {
+  contents = read_file(record_file)
+  for (command, rest) in uses {
+    expect play(command, rest)
+      == refusal("{record_file} {reason}. Remove it to start round 1 again")
+  }
+
+  expect read_file(record_file) == contents
+}
+
+test "a record is refused once the plan's symbols, cards or rounds differ" with scenarios {
+  (before, after) = each(
+    ("koi", "kid"),
+    ("[3,4,6,0", "[4,3,6,0"),
+    (`"rows":3,"columns":3`, `"rows":1,"columns":9`),
+    ("Bicycle", "Scooter"),
+    ("[6,7,8]", "[6,7]"),
+  )
+
+  with_party(() => {
+    expect play("call", "fox").exit_code == 0
+    write_file("party/plan.json", animal_plan.replace(before, after))
+    expect_unusable("belongs to another plan")
+    remove_file(record_file)
+    expect play("call", "fox") == printed(["Call 1: fox"])
+  })
+}
+
+test "a plan that's only laid out anew keeps its records" with scenarios {
+  with_party(() => {
+    expect play("call", "fox").exit_code == 0
+    write_file("party/plan.json", animal_plan.replace(",", " ,\n"))
+    expect play("call", "ant") == printed(["Call 2: ant"])
+  })
+}
+
+test "a damaged record, or another round's, stops just its own round" with scenarios {
+  with_party(() => {
+    expect play("call", "fox ant").exit_code == 0
+    sound = read_file(record_file) else panic("the calls were recorded")
+    for damaged in [sound.replace("fox", "dog"), sound.replace(`,"ant"`, ""), sound + "x", ""] {
+      write_file(record_file, damaged)
+      expect_unusable("is damaged")
+    }
+
+    expect run_command("call party --round 2 owl") == printed(["Call 1: owl"])
+    write_file(record_file, read_file("party/round-2.json") else panic("the call was recorded"))
+    expect_unusable("belongs to another round")
+  })
+}
