@@ -29,7 +29,7 @@ claim before save_plan(_, saved, printouts) {
     and printouts.caller_page == caller_page
 }
 
-claim never uses files except [files.read, save_plan, change_record]
+claim never uses files except [files.read, io.sync_parent, save_plan, change_record]
 
 // Chooses bingo cards and patterns so that fewer prizes are shared.
 type Command =
@@ -204,6 +204,9 @@ fn record_file(folder: cli.File, round: Int) -> Path { "{folder.path()}/round-{r
 fn read_record(folder: cli.File, saved: Book, round: Int) -> Record {
   file = record_file(folder, round)
   contents = io.read(file) catch io.Error { reason: :missing, .. } { return Record.new(round) }
+
+  // The run that wrote this may not have synced its name, and what's shown has to last.
+  io.sync_parent(file)
   Record.decode(contents, saved, round) catch e {
     fail Problem { message: "{file.display()} {e.reason}. Remove it to start round {round} again" }
   }

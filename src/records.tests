@@ -1,5 +1,9 @@
 // These tests play rounds through the real main, on a simulated machine.
-import server/scenarios { CommandResult, read_file, remove_file, run_command, write_file }
+import server/scenarios {
+  CommandResult, check_all_or_nothing, check_concurrent, kill, power_loss, read_file, remove_file,
+  run_command, write_file,
+}
+import sim
 import ./main as bingo
 
 const animals: List<Text> = [
@@ -138,5 +142,44 @@ test "a damaged record, or another round's, stops just its own round" with scena
     expect run_command("call party --round 2 owl") == printed(["Call 1: owl"])
     write_file(record_file, read_file("party/round-2.json") else panic("the call was recorded"))
     expect_unusable("belongs to another round")
+  })
+}
+
+const show_calls = "calls party --round 1"
+
+// The commands that change a record.
+const changes: List<Text> = ["call party --round 1 dog eel"]
+
+test "whatever fails, a change is recorded whole or not at all" with scenarios {
+  change = each(changes)
+  with_party(() => {
+    expect play("call", "ant bee cat imp").exit_code == 0
+    check_all_or_nothing(change, reads: [show_calls])
+  })
+}
+
+test "whatever fails, a round's first calls are recorded whole or not at all" with scenarios {
+  with_party(() => check_all_or_nothing("call party --round 1 ant bee", reads: [show_calls]))
+}
+
+test "two terminals act as if one ran after the other" with scenarios {
+  first = each(changes)
+  second = each("call party --round 1 owl", "call party --round 1 eel", show_calls)
+  with_party(() => {
+    expect play("call", "ant bee cat imp").exit_code == 0
+    check_concurrent(first, second, reads: [show_calls])
+  })
+}
+
+test "what's shown of a change that was killed outlasts a power cut" with scenarios {
+  change = each(changes)
+  operation = each(1..=40)
+  with_party(() => {
+    expect play("call", "ant bee cat imp").exit_code == 0
+    (_, killed) = sim.pause_at_file_operation(operation, 1m, () => run_command(change), _ => kill())
+    if operation == 40 { expect killed is none }  // So no operation was left out.
+    shown = play("calls")
+    power_loss()
+    expect shown.exit_code == 0 and play("calls") == shown
   })
 }
