@@ -134,6 +134,16 @@ pub fn names_of(labels: [Label], calls: [Text]) -> List<Text> {
   names
 }
 
+// Returns the names that haven't been called. One that's spelled two ways is there once.
+pub fn uncalled_names(labels: [Label], called: [Text]) -> List<Text> {
+  var taken = Set.of(called.map(name => key(name))), names = List<Text>()
+  for label in labels {
+    if taken.add(key(label.name)) { names.push(label.name) }
+  }
+
+  names
+}
+
 pub spec fn are_different_calls(names: [Text]) -> Bool {
   every later in 0..names.size {
     every earlier in 0..later { key(names[earlier]) != key(names[later]) }

@@ -1,5 +1,5 @@
 // bingo plan PARTY FOLDER
-// bingo call FOLDER --round N CALL...
+// bingo call FOLDER --round N [CALL...]
 // bingo calls FOLDER --round N
 // bingo check FOLDER --round N --card N-CODE CALL...
 import cli
@@ -34,7 +34,7 @@ claim never uses files except [files.read, io.sync_parent, save_plan, change_rec
 // Chooses bingo cards and patterns so that fewer prizes are shared.
 type Command =
   | plan(party: cli.File, folder: cli.File, PlanOptions)  // make the cards and the order of rounds
-  | call(folder: cli.File, calls: List<Text>, RoundOptions)  // record calls
+  | call(folder: cli.File, calls: List<Text>, RoundOptions)  // record calls, or draw one
   | calls(folder: cli.File, RoundOptions)  // list a round's calls
   | check(folder: cli.File, calls: List<Text>, CheckOptions)  // judge a claim by the calls so far
 
@@ -228,8 +228,11 @@ fn change_record<E>(
 
 fn run_call(folder: cli.File, calls: [Text], round: Int) -> u8 {
   saved = read_plan(folder)
-  changed = change_record(folder, saved, round, (edit record) => record.call(saved, calls))
-  io.write_stdout(changed.last_calls(calls.size))
+  changed = change_record(folder, saved, round, (edit record) => {
+    if calls.is_empty() { record.draw(saved) } else { record.call(saved, calls) }
+  })
+
+  io.write_stdout(changed.last_calls(if calls.is_empty() { 1 } else { calls.size }))
   0
 }
 

@@ -23,6 +23,16 @@ pub fn Record.call(edit self, saved: Book, typed: [Text]) {
   @calls = calls
 }
 
+// Calls a symbol at random. The system chooses it, so nothing in the folder gives it away.
+pub fn Record.draw(edit self, saved: Book) {
+  uncalled = labels.uncalled_names(saved.labels, @calls)
+  if uncalled.is_empty() {
+    fail Problem { message: "there's nothing left to draw in round {@round}" }
+  }
+
+  @call(saved, [uncalled[Random.below(uncalled.size)]])
+}
+
 pub fn refuse_unknown_round(saved: Book, round: Int) {
   if round < 1 or round > saved.rounds.size { fail problems.unknown_round(saved) }
 }

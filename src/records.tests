@@ -4,6 +4,7 @@ import server/scenarios {
   run_command, write_file,
 }
 import sim
+import tasks
 import ./main as bingo
 
 const animals: List<Text> = [
@@ -80,8 +81,35 @@ test "a name that an old plan spells two ways is one call" with scenarios {
   })
 }
 
+test "draws go on from the typed calls, until each symbol has been called once" with scenarios {
+  (plan, count) = each((animal_plan.text(), 12), (two_spellings, 11))
+  with_party(() => {
+    write_file("party/plan.json", plan)
+    var shown = play("call", "fox owl").stdout
+    for _ in 2..count { shown.add(play("call").stdout) }
+    expect play("call") == refusal("there's nothing left to draw in round 1")
+    expect play("calls").stdout == shown
+    expect Set.of(shown.lines().filter_map(line => line.cut(':').1?.text())).size == count
+  })
+}
+
+test "each uncalled name is drawn by just one of the system's random numbers" {
+  saved = Book.decode(two_spellings)
+  var drawn = List<Text>()
+  for number in 0..4 {
+    var record = Record.new(1)
+    record.call(saved, animals[3..10])
+    Random.below.answer_next(number)
+    record.draw(saved)
+    drawn.push(record.calls[7])
+  }
+
+  expect Random.below.calls.map(call => call.args.n) == [4, 4, 4, 4]
+  expect drawn == ["Santa’s hat", "cat", "koi", "owl"]
+}
+
 // Each way to use a record, as a command and what follows its round.
-const uses: List<(Text, Text)> = [("calls", ""), ("call", "owl")]
+const uses: List<(Text, Text)> = [("calls", ""), ("call", "owl"), ("call", "")]
 
 test "an unknown round is refused" with scenarios {
   with_party(
@@ -168,6 +196,14 @@ test "two terminals act as if one ran after the other" with scenarios {
   with_party(() => {
     expect play("call", "ant bee cat imp").exit_code == 0
     check_concurrent(first, second, reads: [show_calls])
+  })
+}
+
+test "several terminals that draw at once each get a call of their own" with scenarios {
+  with_party(() => {
+    results = simulate(only: [], () => tasks.map([1, 2, 3], _ => play("call")))
+    expect results.all(result => result.exit_code == 0)
+    expect results.map(result => result.stdout).sorted().join("") == play("calls").stdout
   })
 }
 
