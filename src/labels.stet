@@ -144,6 +144,17 @@ pub fn uncalled_names(labels: [Label], called: [Text]) -> List<Text> {
   names
 }
 
+// Returns the number of the first call that means each label. For a label that hasn't been called,
+// it's the number after the last.
+pub fn turns_of(labels: [Label], calls: [Text]) -> List<Int> {
+  var turns = Map<Text, Int>()
+  for at, call in reverse calls { turns[key(call)] = at + 1 }
+  not_yet = calls.size + 1
+  labels.map(label => {
+    min(turns.get(key(label.name)) else not_yet, turns.get(key(label.face)) else not_yet)
+  })
+}
+
 pub spec fn are_different_calls(names: [Text]) -> Bool {
   every later in 0..names.size {
     every earlier in 0..later { key(names[earlier]) != key(names[later]) }

@@ -1,7 +1,7 @@
 // bingo plan PARTY FOLDER
 // bingo call FOLDER --round N [CALL...]
 // bingo calls FOLDER --round N
-// bingo check FOLDER --round N --card N-CODE CALL...
+// bingo check FOLDER --round N --card N-CODE [CALL...]
 import cli
 import io
 import json
@@ -13,6 +13,7 @@ import ./card_ids { CardId }
 import ./party { Party }
 import ./planner
 import ./printing
+import ./prizes
 import ./problems { Problem }
 import ./records { Record }
 import ./report { Report }
@@ -36,7 +37,8 @@ type Command =
   | plan(party: cli.File, folder: cli.File, PlanOptions)  // make the cards and the order of rounds
   | call(folder: cli.File, calls: List<Text>, RoundOptions)  // record calls, or draw one
   | calls(folder: cli.File, RoundOptions)  // list a round's calls
-  | check(folder: cli.File, calls: List<Text>, CheckOptions)  // judge a claim by the calls so far
+  // judge a claim by the record or CALLS
+  | check(folder: cli.File, calls: List<Text>, CheckOptions)
 
 data PlanOptions {
   pictures: cli.File?,         // the folder of any picture files that the party names
@@ -287,15 +289,39 @@ fn run_check(folder: cli.File, take calls: List<Text>, options: CheckOptions) ->
   if answer.is_accepted { 0 } else { 1 }
 }
 
+fn run_check_by_record(folder: cli.File, round: Int, card: CardId) -> u8 {
+  saved = read_plan(folder)
+  record = read_record(folder, saved, round)
+  answer = verdict.judge(saved, round, card, record.calls)
+  if not answer.is_accepted {
+    io.write_stdout(answer.explanation)
+    return 1
+  }
+
+  finishes = prizes.finishes_of(saved, round, [card.number], record.calls) catch _ {
+    panic("a card whose claim is good has finished")
+  }
+
+  io.write_stdout(answer.explanation + finishes[0].line())
+  0
+}
+
 fn run(command: Command) -> u8 {
-  claim if succeeds and command is :check(_, _, _) {
-    last run_check returned code and result == code
+  claim if succeeds and command is :check(_, calls, options) {
+    if calls.is_empty() and options.calls_file is none {
+      last run_check_by_record returned code and result == code
+    } else {
+      last run_check returned code and result == code
+    }
   }
 
   match command {
     :plan(file, folder, options) => run_plan(file, folder, options)
     :call(folder, calls, options) => run_call(folder, calls, options.round)
     :calls(folder, options) => run_calls(folder, options.round)
+    :check(folder, [], options) if options.calls_file is none => {
+      run_check_by_record(folder, options.round, options.card)
+    }
     :check(folder, calls, options) => run_check(folder, calls, options)
   }
 }

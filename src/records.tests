@@ -108,8 +108,60 @@ test "each uncalled name is drawn by just one of the system's random numbers" {
   expect drawn == ["Santa’s hat", "cat", "koi", "owl"]
 }
 
+const eight_calls = "fox ant bee imp CAT jay koi owl"
+
+test "check judges by the record, and says when a good claim's card finished" with scenarios {
+  with_party(() => {
+    expect play("call", eight_calls).exit_code == 0
+    expect play("check", "--card 2") == printed([
+      "BINGO! Card 2 wins round 1 (row, for Pie).",
+      "",
+      " dog   [jay]   [koi]",
+      "[cat]  [free]  [imp]",
+      "[owl]   hen     gnu",
+      "",
+      "Other cards that have the pattern: 1, 3, 4, 5",
+      "Card 2 finished on call 5 with 3 marked.",
+    ])
+  })
+}
+
+test "a false claim or a mistake gets just the answer that typed calls would" with scenarios {
+  (card, exit_code) = each(("1", 1), ("6", 2), ("3-ZZZZ", 2))
+  with_party(() => {
+    expect play("call", "imp hen").exit_code == 0
+    result = play("check", "--card {card}")
+    expect result.exit_code == exit_code and result == play("check", "--card {card} imp hen")
+  })
+}
+
+test "with typed calls or a file of them, even an empty one, check ignores the record"
+    with scenarios {
+  rest = each("--card 1 ant", "--card 1 dog eel", "--card 1 --calls -")
+  with_party(() => {
+    unrecorded = play("check", rest)
+    expect play("call", eight_calls).exit_code == 0
+    expect play("check", rest) == unrecorded
+    write_file(record_file, "damaged")
+    expect play("check", rest) == unrecorded
+  })
+}
+
+test "one call of a name that's spelled two ways marks both squares" with scenarios {
+  with_party(() => {
+    write_file("party/plan.json", two_spellings)
+    expect play("call", `cat "Santa's hat" dog`).exit_code == 0
+    expect play("check", "--card 1").stdout.ends_with("Card 1 finished on call 2 with 4 marked.\n")
+  })
+}
+
 // Each way to use a record, as a command and what follows its round.
-const uses: List<(Text, Text)> = [("calls", ""), ("call", "owl"), ("call", "")]
+const uses: List<(Text, Text)> = [
+  ("calls", ""),
+  ("call", "owl"),
+  ("call", ""),
+  ("check", "--card 1"),
+]
 
 test "an unknown round is refused" with scenarios {
   with_party(
