@@ -2,6 +2,7 @@
 // bingo call FOLDER --round N [CALL...]
 // bingo calls FOLDER --round N
 // bingo check FOLDER --round N --card N-CODE [CALL...]
+// bingo award FOLDER --round N N-CODE...
 import cli
 import io
 import json
@@ -39,6 +40,7 @@ type Command =
   | calls(folder: cli.File, RoundOptions)  // list a round's calls
   // judge a claim by the record or CALLS
   | check(folder: cli.File, calls: List<Text>, CheckOptions)
+  | award(folder: cli.File, cards: List<CardId>, RoundOptions)  // give the prize to the best card
 
 data PlanOptions {
   pictures: cli.File?,         // the folder of any picture files that the party names
@@ -241,8 +243,7 @@ fn run_call(folder: cli.File, calls: [Text], round: Int) -> u8 {
 fn run_calls(folder: cli.File, round: Int) -> u8 {
   saved = read_plan(folder)
   record = read_record(folder, saved, round)
-  records.refuse_unknown_round(saved, round)
-  io.write_stdout(record.history())
+  io.write_stdout(record.history(saved))
   0
 }
 
@@ -306,6 +307,20 @@ fn run_check_by_record(folder: cli.File, round: Int, card: CardId) -> u8 {
   0
 }
 
+fn run_award(folder: cli.File, cards: [CardId], round: Int) -> u8 {
+  saved = read_plan(folder)
+  var finishes = List<prizes.Finish>()
+  changed = change_record(folder, saved, round, (edit record) => {
+    finishes = record.award(saved, cards)
+  }) catch prizes.NoBingo(lacking) {
+    io.write_stdout(lacking.cards.map(card => "No bingo for card {card}.\n").join(""))
+    return 1
+  }
+
+  io.write_stdout(finishes.map(finish => finish.line()).join("") + changed.award_line(saved))
+  0
+}
+
 fn run(command: Command) -> u8 {
   claim if succeeds and command is :check(_, calls, options) {
     if calls.is_empty() and options.calls_file is none {
@@ -323,6 +338,7 @@ fn run(command: Command) -> u8 {
       run_check_by_record(folder, options.round, options.card)
     }
     :check(folder, calls, options) => run_check(folder, calls, options)
+    :award(folder, cards, options) => run_award(folder, cards, options.round)
   }
 }
 

@@ -1,4 +1,4 @@
-// When cards finished a round.
+// When cards finished a round, and which of them get its prize.
 import ./book { Book }
 import ./labels
 
@@ -32,4 +32,14 @@ fn finish_by(saved: Book, round: Int, card: Int, turns: [Int]) -> Finish {
 
   call = completed_on.min() else panic("a pattern has a shape")
   Finish { card, call, marked: marked_on.count(turn => turn <= call) }
+}
+
+// The earliest finish wins, and then the most marked. Cards that are still level share.
+pub fn winners_among(finishes: [Finish]) -> List<Int> {
+  require not finishes.is_empty()
+
+  best = finishes.min_by(finish => (finish.call, -finish.marked)) else panic("there's a finish")
+  finishes
+    .filter(finish => finish.call == best.call and finish.marked == best.marked)
+    .map(finish => finish.card)
 }

@@ -2,11 +2,16 @@
 import json { Json }
 import xxh
 import ./book { Book }
+import ./card_ids { CardId }
 import ./labels
+import ./prizes { Finish }
 import ./problems { Problem }
 
-// Each call is a symbol's name, as the plan spells it.
-pub type Record { pub readonly round: Int, pub readonly calls: List<Text> = [] }
+pub type Record {
+  pub readonly round: Int,
+  pub readonly calls: List<Text> = [],   // symbols' names, as the plan spells them
+  pub readonly winners: List<Int> = [],  // the cards that were awarded the prize
+}
   // No symbol is called twice in a round.
   claim labels.are_different_calls(@calls)
 
@@ -14,6 +19,7 @@ pub fn Record.new(round: Int) -> Record { Record { round } }
 
 // Adds all of the calls, or none of them.
 pub fn Record.call(edit self, saved: Book, typed: [Text]) {
+  @refuse_if_awarded()
   refuse_unknown_round(saved, @round)
   calls = @calls + find_names(saved, typed)
   if labels.find_repeat(calls) is some(at) {
@@ -25,6 +31,7 @@ pub fn Record.call(edit self, saved: Book, typed: [Text]) {
 
 // Calls a symbol at random. The system chooses it, so nothing in the folder gives it away.
 pub fn Record.draw(edit self, saved: Book) {
+  @refuse_if_awarded()
   uncalled = labels.uncalled_names(saved.labels, @calls)
   if uncalled.is_empty() {
     fail Problem { message: "there's nothing left to draw in round {@round}" }
@@ -33,7 +40,40 @@ pub fn Record.draw(edit self, saved: Book) {
   @call(saved, [uncalled[Random.below(uncalled.size)]])
 }
 
-pub fn refuse_unknown_round(saved: Book, round: Int) {
+// Gives the prize to the best of these cards, and returns each one's finish, by rising number.
+pub fn Record.award(edit self, saved: Book, ids: [CardId]) -> List<Finish> {
+  @refuse_if_awarded()
+  cards = find_cards(saved, ids)
+  refuse_unknown_round(saved, @round)
+  labels.refuse_clashes(saved.labels, :apart) catch _ { fail problems.clashing_labels() }
+  finishes = prizes.finishes_of(saved, @round, cards, @calls)
+  @winners = prizes.winners_among(finishes)
+  finishes
+}
+
+pub fn Record.is_awarded(self) -> Bool { not @winners.is_empty() }
+
+fn Record.refuse_if_awarded(self) {
+  if @is_awarded() {
+    fail Problem { message: "the prize is awarded, so round {@round} is closed" }
+  }
+}
+
+// Returns the cards' numbers, each once, in rising order.
+fn find_cards(saved: Book, ids: [CardId]) -> List<Int> {
+  if ids.is_empty() {
+    fail Problem { message: "name the cards of those who shouted" }
+  }
+
+  for id in ids {
+    if not id.matches(saved) { fail problems.wrong_code(id.number) }
+    if id.number < 1 or id.number > saved.cards.size { fail problems.unknown_card(saved) }
+  }
+
+  Set.of(ids.map(id => id.number)).keys().sorted()
+}
+
+fn refuse_unknown_round(saved: Book, round: Int) {
   if round < 1 or round > saved.rounds.size { fail problems.unknown_round(saved) }
 }
 
@@ -55,13 +95,23 @@ pub fn Record.last_calls(self, count: Size) -> Text {
   lines
 }
 
-pub fn Record.history(self) -> Text {
+pub fn Record.award_line(self, saved: Book) -> Text {
+  require @is_awarded(), 1 <= @round <= saved.rounds.size
+
+  prize = saved.rounds[@round - 1].prize
+  if @winners is [card] { return "{prize} goes to card {card}.\n" }
+  "{prize} is shared by cards {@winners.map(card => "{card}").join(", ")}.\n"
+}
+
+pub fn Record.history(self, saved: Book) -> Text {
+  refuse_unknown_round(saved, @round)
   if @calls.is_empty() { return "No calls yet.\n" }
-  @last_calls(@calls.size)
+  lines = @last_calls(@calls.size)
+  if @is_awarded() { lines + @award_line(saved) } else { lines }
 }
 
 // A record as it's saved. `plan` is the checksum of the book that it belongs to.
-data Entries is Json { plan: Text, round: Int, calls: List<Text> }
+data Entries is Json { plan: Text, round: Int, calls: List<Text>, winners: List<Int> }
 
 // The checksum catches damage that still reads as a record, such as B12 turned into B13.
 data RecordFile { entries: Entries, checksum: Text }
@@ -71,7 +121,13 @@ RecordFile is Json { is_saved = true }
 fn checksum_of(text: Str) -> Text { xxh.xxh64(text).hex(16) }
 
 pub fn Record.encode(self, saved: Book) -> Text {
-  entries = Entries { plan: checksum_of(saved.encode()), round: @round, calls: @calls }
+  entries = Entries {
+    plan: checksum_of(saved.encode()),
+    round: @round,
+    calls: @calls,
+    winners: @winners,
+  }
+
   json.encode(RecordFile { entries, checksum: checksum_of(json.encode(entries)) })
 }
 
@@ -88,5 +144,5 @@ pub fn Record.decode(contents: [u8], saved: Book, round: Int) -> Record {
   if entries.plan != checksum_of(saved.encode()) { fail Unusable.other_plan }
   if entries.round != round { fail Unusable.other_round }
   if labels.find_repeat(entries.calls) is not none { fail Unusable.damaged }
-  Record { round, calls: entries.calls }
+  Record { round, calls: entries.calls, winners: entries.winners }
 }

@@ -155,12 +155,103 @@ test "one call of a name that's spelled two ways marks both squares" with scenar
   })
 }
 
+test "the earliest finish wins, and then the most marked" with scenarios {
+  with_party(() => {
+    called = play("call", eight_calls)
+    expect called.stdout
+      == "Call 1: fox\nCall 2: ant\nCall 3: bee\nCall 4: imp\nCall 5: cat\nCall 6: jay\nCall 7: koi\nCall 8: owl\n"
+    expect play("award", "3 2 1 2") == printed([
+      "Card 1 finished on call 5 with 5 marked.",
+      "Card 2 finished on call 5 with 3 marked.",
+      "Card 3 finished on call 6 with 7 marked.",
+      "Pie goes to card 1.",
+    ])
+
+    expect play("calls") == CommandResult { stdout: "{called.stdout}Pie goes to card 1.\n" }
+  })
+}
+
+test "one false claim awards nothing, and cards that are level share" with scenarios {
+  with_party(() => {
+    expect run_command("call party --round 2 imp fox bee ant cat")
+      == printed(["Call 1: imp", "Call 2: fox", "Call 3: bee", "Call 4: ant", "Call 5: cat"])
+    expect run_command("award party --round 2 3 1")
+      == CommandResult { exit_code: 1, stdout: "No bingo for card 3.\n" }
+    expect play("call", "ant bee cat").exit_code == 0
+    expect play("award", "4 1 3 4")
+      == CommandResult { exit_code: 1, stdout: "No bingo for card 3.\nNo bingo for card 4.\n" }
+    expect run_command("award party --round 2 5 2 1") == printed([
+      "Card 1 finished on call 5 with 5 marked.",
+      "Card 2 finished on call 5 with 3 marked.",
+      "Card 5 finished on call 5 with 5 marked.",
+      "Bicycle is shared by cards 1, 5.",
+    ])
+  })
+}
+
+test "a card that isn't named never wins, and an award closes just its own round" with scenarios {
+  calls = each(eight_calls.text(), "{eight_calls} dog eel gnu hen")
+  id = CardId.on_card(Book.decode(animal_plan), 3).text()
+  with_party(() => {
+    expect play("call", calls).exit_code == 0
+    checked = play("check", "--card 1")
+    expect play("award", "3 {id} {id.lower_ascii()}")
+      == printed(["Card 3 finished on call 6 with 7 marked.", "Pie goes to card 3."])
+    for result in [play("award", "1"), play("award", "3"), play("call", "dog"), play("call")] {
+      expect result == refusal("the prize is awarded, so round 1 is closed")
+    }
+
+    expect play("check", "--card 1") == checked
+    expect run_command("call party --round 2 dog") == printed(["Call 1: dog"])
+  })
+}
+
+test "an award with no cards, an unknown one or a wrong code is a mistake" with scenarios {
+  with_party(() => {
+    called = play("call", "ant bee cat")
+    expect play("award") == refusal("name the cards of those who shouted")
+    for cards in ["1 2 6", "0 1"] {
+      expect play("award", cards) == refusal("the cards go from 1 to 5")
+    }
+
+    for round in [1, 3] {
+      expect run_command("award party --round {round} 1 2 1-ZZZZ")
+        == refusal("that code doesn't match card 1 of this plan. Check the number and the folder")
+    }
+
+    expect play("calls") == called
+  })
+}
+
+test "nothing is called or awarded by a plan in which two symbols share a name" with scenarios {
+  with_party(() => {
+    write_file("party/plan.json", animal_plan.replace("bee", "ant"))
+    for result in [play("call", "dog"), play("call"), play("award", "1")] {
+      expect result == refusal("the plan is damaged, and has two symbols with one name")
+    }
+  })
+}
+
+// A record as it's saved, which later versions have to be able to read.
+const saved_record = """
+  \{"entries":\{"plan":"41a37f82fd7328c6","round":1,"calls":["dog","eel"],"winners":[1]},
+  "checksum":"4b460ec7d19b55a9"}
+  """
+
+test "a record that was saved by an earlier version is read" with scenarios {
+  with_party(() => {
+    write_file(record_file, saved_record)
+    expect play("calls") == printed(["Call 1: dog", "Call 2: eel", "Pie goes to card 1."])
+  })
+}
+
 // Each way to use a record, as a command and what follows its round.
 const uses: List<(Text, Text)> = [
   ("calls", ""),
   ("call", "owl"),
   ("call", ""),
   ("check", "--card 1"),
+  ("award", "1"),
 ]
 
 test "an unknown round is refused" with scenarios {
@@ -228,7 +319,7 @@ test "a damaged record, or another round's, stops just its own round" with scena
 const show_calls = "calls party --round 1"
 
 // The commands that change a record.
-const changes: List<Text> = ["call party --round 1 dog eel"]
+const changes: List<Text> = ["call party --round 1 dog eel", "award party --round 1 1"]
 
 test "whatever fails, a change is recorded whole or not at all" with scenarios {
   change = each(changes)
@@ -244,7 +335,12 @@ test "whatever fails, a round's first calls are recorded whole or not at all" wi
 
 test "two terminals act as if one ran after the other" with scenarios {
   first = each(changes)
-  second = each("call party --round 1 owl", "call party --round 1 eel", show_calls)
+  second = each(
+    "call party --round 1 owl",
+    "call party --round 1 eel",
+    "award party --round 1 2",
+    show_calls,
+  )
   with_party(() => {
     expect play("call", "ant bee cat imp").exit_code == 0
     check_concurrent(first, second, reads: [show_calls])
