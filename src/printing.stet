@@ -100,6 +100,17 @@ pub fn caller_page(party: Party, saved: Book, timetable: [List<Text>], outlook: 
     <h1>{party.title}</h1>
     <table class='timetable'>{table_rows(cells, timetable[0].size)}</table>
     <ul>{notes}</ul>
+    <h2>Read this out beforehand</h2>
+    <p>Shout when you have the pattern, since only those who shout can win. If several of you have
+    it, the card that finished on the earliest call wins. Among those, the card that had the most
+    squares marked at that call wins, counting a free one. Cards that are still level share.</p>
+    <h2>Running a round</h2>
+    <p><code>bingo call FOLDER --round N</code> draws a call and records it. If you draw from a hat,
+    put what you drew after that command.</p>
+    <p><code>bingo calls FOLDER --round N</code> lists the calls so far.</p>
+    <p><code>bingo check FOLDER --round N --card CARD</code> judges a claim by those calls.</p>
+    <p><code>bingo award FOLDER --round N CARDS...</code> takes the cards of all who shouted, says
+    who gets the prize, and closes the round.</p>
     <h2>Checking a claim</h2>
     <p>Type the card's number with its code, as in <code>--card 137-KQ7M</code>. A bare number
     doesn't notice a wrong folder, where that number is another card.</p>

@@ -22,6 +22,8 @@ fn texts_of(tag: Str, source: Html) -> List<Text> {
   found
 }
 
+fn prose_of(source: Html) -> Text { unicode.words(texts_of("p", source).join(" ")).join(" ") }
+
 fn planned(description: Str) -> (Party, Book) {
   wanted = party.parse("minutes: 60\nprize: Jam\n{description}")
   (wanted, Book.new(wanted, planner.make(wanted, Effort { passes: 0, games: 4 }, 1)))
@@ -56,8 +58,24 @@ test "the caller's sheet has the timetable, the shapes, and a slip for each call
   expect texts_of("h3", printed) == ["Round 1, for Jam: Ends, any one of these"]
   expect texts_of("td", printed) == ["first", "●", "", "", "", "●", "●", "●", "", "", ""]
   expect texts_of("span", printed) == ["B1", "I2", "N3", "G4", "O5"]
-  advice = unicode.words(texts_of("p", printed)[0]).join(" ")
+  advice = prose_of(printed)
   expect advice.contains("with its code") and advice.contains("doesn't notice a wrong folder")
+}
+
+test "the caller's sheet gives the day's commands and the tie-break" {
+  (wanted, saved) = planned("players: 1\ngrid: 1x2\nnumbers: 2")
+  printed = caller_page(wanted, saved, [["Round"]], [])
+  expect texts_of("code", printed) == [
+    "bingo call FOLDER --round N",
+    "bingo calls FOLDER --round N",
+    "bingo check FOLDER --round N --card CARD",
+    "bingo award FOLDER --round N CARDS...",
+    "--card 137-KQ7M",
+  ]
+
+  for rule in ["earliest call wins", "most squares marked at that call wins", "still level share"] {
+    expect prose_of(printed).contains(rule)
+  }
 }
 
 test "what a player reads in a square is a call that `check` takes for that square" {
