@@ -115,19 +115,45 @@ pub fn find_all(labels: [Label], calls: [Text]) -> List<Symbol> {
 
 pub data Unknown { call: Text }
 
+pub spec fn are_names_of(names: [Text], labels: [Label], calls: [Text]) -> Bool {
+  names.size == calls.size and every at, call in calls {
+    any label in labels { label.answers_to(call) and names[at] == label.name }
+  }
+}
+
+spec fn points_to_owners(positions: Map<Text, Int>, labels: [Label]) -> Bool {
+  every spelling, at in positions {
+    0 <= at < labels.size and labels[at].has_key(spelling, :alike)
+  }
+}
+
 // Returns the list's name for each of the calls.
 pub fn names_of(labels: [Label], calls: [Text]) -> List<Text> {
+  claim if succeeds { are_names_of(result, labels, calls) }
+
   refuse_clashes(labels, :apart)
 
   // Where an older plan's spellings differ only in their quotes, a name comes before a face, and
   // an earlier label before a later one.
   var positions = Map<Text, Int>()
-  for at, label in reverse labels { positions[key(label.face)] = at }
-  for at, label in reverse labels { positions[key(label.name)] = at }
+  for at, label in reverse labels {
+    invariant points_to_owners(positions, labels)
+
+    positions[key(label.face)] = at
+  }
+
+  for at, label in reverse labels {
+    invariant points_to_owners(positions, labels)
+
+    positions[key(label.name)] = at
+  }
 
   var names = List<Text>()
-  for call in calls {
+  for done, call in calls {
+    invariant are_names_of(names, labels, calls[..done])
+
     at = positions.get(key(call)) else fail Unknown { call }
+    prove labels[at].answers_to(call)
     names.push(labels[at].name)
   }
 
@@ -167,6 +193,10 @@ pub fn find_repeat(names: [Text]) -> Int? {
 
   var positions = Map<Text, Int>()
   for at, name in names {
+    invariant every other: Text {
+      positions.has(other) == any earlier in 0..at { key(names[earlier]) == other }
+    }
+
     spelling = key(name)
     if positions.get(spelling) is some(earlier) { return earlier }
     positions[spelling] = at

@@ -31,7 +31,16 @@ claim before save_plan(_, saved, printouts) {
     and printouts.caller_page == caller_page
 }
 
-claim never uses files except [files.read, io.sync_parent, save_plan, change_record]
+// No command drops a call, or changes a round whose prize is awarded.
+claim before save_record(folder, saved, now) {
+  last read_record(from, by, round) returned was
+    and from == folder
+    and by == saved
+    and now.round == round
+    and now.follows(was)
+}
+
+claim never uses files except [files.read, io.lock, io.sync_parent, save_plan, save_record]
 
 // Chooses bingo cards and patterns so that fewer prizes are shared.
 type Command =
@@ -216,6 +225,16 @@ fn read_record(folder: cli.File, saved: Book, round: Int) -> Record {
   }
 }
 
+fn save_record(folder: cli.File, saved: Book, record: Record) {
+  claim before io.save(name, contents, is_durable) {
+    name == record_file(folder, record.round)
+      and contents == record.encode(saved).bytes
+      and is_durable
+  }
+
+  io.save(record_file(folder, record.round), record.encode(saved))
+}
+
 // Every change to a record goes through here, one run at a time. Returns what was saved.
 fn change_record<E>(
   folder: cli.File,
@@ -226,11 +245,14 @@ fn change_record<E>(
   _lock = io.lock("{folder.path()}/")
   var record = read_record(folder, saved, round)
   change(edit record)
-  io.save(record_file(folder, round), record.encode(saved))
+  save_record(folder, saved, record)
   record
 }
 
 fn run_call(folder: cli.File, calls: [Text], round: Int) -> u8 {
+  // No call is shown until it's saved.
+  claim before io.write_stdout(_) { io.save returned _ }
+
   saved = read_plan(folder)
   changed = change_record(folder, saved, round, (edit record) => {
     if calls.is_empty() { record.draw(saved) } else { record.call(saved, calls) }

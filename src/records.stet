@@ -15,10 +15,24 @@ pub type Record {
   // No symbol is called twice in a round.
   claim labels.are_different_calls(@calls)
 
+// Whether this has all that an earlier record had. A round that was closed stays just as it was.
+pub spec fn Record.follows(self, earlier: Record) -> Bool {
+  @round == earlier.round
+    and earlier.calls.size <= @calls.size
+    and @calls[..earlier.calls.size] == earlier.calls
+    and (earlier.winners.is_empty() or (@calls == earlier.calls and @winners == earlier.winners))
+}
+
 pub fn Record.new(round: Int) -> Record { Record { round } }
 
 // Adds all of the calls, or none of them.
 pub fn Record.call(edit self, saved: Book, typed: [Text]) {
+  claim if succeeds {
+    @follows(old self) and labels.are_names_of(@calls[(old @calls).size..], saved.labels, typed)
+  } else {
+    @calls == old @calls
+  }
+
   @refuse_if_awarded()
   refuse_unknown_round(saved, @round)
   calls = @calls + find_names(saved, typed)
@@ -145,4 +159,8 @@ pub fn Record.decode(contents: [u8], saved: Book, round: Int) -> Record {
   if entries.round != round { fail Unusable.other_round }
   if labels.find_repeat(entries.calls) is not none { fail Unusable.damaged }
   Record { round, calls: entries.calls, winners: entries.winners }
+}
+
+pub proof fn reads_back(record: Record, saved: Book) {
+  claim Record.decode(record.encode(saved), saved, record.round) == record
 }
