@@ -28,7 +28,10 @@ pub fn numbers(count: Count, is_lettered: Bool) -> List<Label> {
 pub type Quotes = alike | apart
 
 // Whether what somebody typed means this label.
-pub spec fn Label.answers_to(self, typed: Str) -> Bool { @has_key(key(typed), :alike) }
+pub spec fn Label.answers_to(self, typed: Str) -> Bool {
+  opaque
+  @has_key(key(typed), :alike)
+}
 
 spec fn Label.has_key(self, wanted: Str, quotes: Quotes) -> Bool {
   wanted == key(@name, quotes) or wanted == key(@face, quotes)
@@ -170,11 +173,32 @@ pub fn uncalled_names(labels: [Label], called: [Text]) -> List<Text> {
   names
 }
 
+pub spec fn are_turns_of(turns: [Int], labels: [Label], calls: [Text]) -> Bool {
+  turns.size == labels.size and every symbol, turn in turns {
+    1 <= turn <= calls.size + 1
+      and (turn > calls.size or labels[symbol].answers_to(calls[turn - 1]))
+      and every at in 0..turn - 1 { not labels[symbol].answers_to(calls[at]) }
+  }
+}
+
 // Returns the number of the first call that means each label. For a label that hasn't been called,
 // it's the number after the last.
 pub fn turns_of(labels: [Label], calls: [Text]) -> List<Int> {
+  claim are_turns_of(result, labels, calls)
+
   var turns = Map<Text, Int>()
-  for at, call in reverse calls { turns[key(call)] = at + 1 }
+  for at, call in reverse calls {
+    invariant every spelling, turn in turns {
+      at < turn <= calls.size and key(calls[turn - 1]) == spelling
+    }
+
+    invariant every later in at..calls.size {
+      turns.get(key(calls[later])) is some(turn) and turn <= later + 1
+    }
+
+    turns[key(call)] = at + 1
+  }
+
   not_yet = calls.size + 1
   labels.map(label => {
     min(turns.get(key(label.name)) else not_yet, turns.get(key(label.face)) else not_yet)

@@ -40,6 +40,9 @@ claim before save_record(folder, saved, now) {
     and now.follows(was)
 }
 
+// No prize is saved for a card that the recorded calls don't complete.
+claim before save_record(_, saved, now) { now.has_true_winners(saved) }
+
 claim never uses files except [files.read, io.lock, io.sync_parent, save_plan, save_record]
 
 // Chooses bingo cards and patterns so that fewer prizes are shared.
@@ -313,6 +316,23 @@ fn run_check(folder: cli.File, take calls: List<Text>, options: CheckOptions) ->
 }
 
 fn run_check_by_record(folder: cli.File, round: Int, card: CardId) -> u8 {
+  // The claim that was asked about is judged by that folder's book, and its record of that round.
+  claim before verdict.judge(saved, judged_round, judged_card, heard) {
+    judged_round == round
+      and judged_card == card
+      and last read_plan(folder) returned found
+      and found == saved
+      and last read_record(folder, saved, round) returned record
+      and heard == record.calls
+  }
+
+  claim if succeeds {
+    last verdict.judge returned answer
+      and result == (if answer.is_accepted { 0 } else { 1 })
+      and io.printed() is some(output)
+      and output.starts_with(answer.explanation)
+  }
+
   saved = read_plan(folder)
   record = read_record(folder, saved, round)
   answer = verdict.judge(saved, round, card, record.calls)
@@ -330,6 +350,9 @@ fn run_check_by_record(folder: cli.File, round: Int, card: CardId) -> u8 {
 }
 
 fn run_award(folder: cli.File, cards: [CardId], round: Int) -> u8 {
+  // No award is shown until it's saved.
+  claim before io.write_stdout(_) { io.save returned _ or Record.award failed _ }
+
   saved = read_plan(folder)
   var finishes = List<prizes.Finish>()
   changed = change_record(folder, saved, round, (edit record) => {

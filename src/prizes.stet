@@ -1,9 +1,31 @@
 // When cards finished a round, and which of them get its prize.
 import ./book { Book }
+import ./cards { Symbol }
 import ./labels
+import ./proofs/call_turns { fits_turns, turns_tell_the_finish }
+import ./verdict { has_bingo }
 
 // `call` is the first at which the card had the pattern, and `marked` counts its squares just then.
 pub data Finish { card: Int, call: Int, marked: Int }
+
+// Whether `check` would accept the card from that call on and never before, with those marks.
+pub spec fn Finish.is_true(self, saved: Book, round: Int, calls: [Text]) -> Bool {
+  1 <= round <= saved.rounds.size
+    and 1 <= @card <= saved.cards.size
+    and 0 <= @call <= calls.size
+    and (every count in 0..=calls.size {
+      has_bingo(saved, round, @card, calls[..count]) == (@call <= count)
+    })
+    and @marked == saved.cards[@card - 1].count(held => is_marked(saved, held, calls[..@call]))
+}
+
+pub spec fn is_marked(saved: Book, held: Symbol?, calls: [Text]) -> Bool {
+  if held is some(symbol) {
+    symbol < saved.labels.size and any call in calls { saved.labels[symbol].answers_to(call) }
+  } else {
+    true
+  }
+}
 
 pub fn Finish.line(self) -> Text {
   "Card {@card} finished on call {@call} with {@marked} marked.\n"
@@ -12,11 +34,24 @@ pub fn Finish.line(self) -> Text {
 // These cards lack the pattern.
 pub data NoBingo { cards: List<Int> }
 
-pub fn finishes_of(saved: Book, round: Int, cards: [Int], calls: [Text]) -> List<Finish> {
-  require 1 <= round <= saved.rounds.size, cards.all(card => 1 <= card <= saved.cards.size)
+pub fn finishes_of(saved: Book, round: Int, numbers: [Int], calls: [Text]) -> List<Finish> {
+  require 1 <= round <= saved.rounds.size, numbers.all(card => 1 <= card <= saved.cards.size)
+  claim succeeds == every card in numbers { has_bingo(saved, round, card, calls) }
+  claim if succeeds {
+    result.size == numbers.size and every at, finish in result {
+      finish.card == numbers[at] and finish.is_true(saved, round, calls)
+    }
+  }
 
   turns = labels.turns_of(saved.labels, calls)
-  finishes = cards.map(card => finish_by(saved, round, card, turns))
+  finishes = numbers.map(card => finish_by(saved, round, card, turns))
+  prove every finish in finishes {
+    has_bingo(saved, round, finish.card, calls) == (finish.call <= calls.size)
+      and (finish.call > calls.size or finish.is_true(saved, round, calls))
+  } by {
+    turns_tell_the_finish(saved, round, calls, turns, finish)
+  }
+
   lacking = finishes.filter(finish => finish.call > calls.size)
   if not lacking.is_empty() { fail NoBingo { cards: lacking.map(finish => finish.card) } }
   finishes
@@ -24,6 +59,11 @@ pub fn finishes_of(saved: Book, round: Int, cards: [Int], calls: [Text]) -> List
 
 // `turns` has the number of the call that marks each symbol.
 fn finish_by(saved: Book, round: Int, card: Int, turns: [Int]) -> Finish {
+  require 1 <= round <= saved.rounds.size,
+    1 <= card <= saved.cards.size,
+    turns.size == saved.labels.size
+  claim result.card == card and fits_turns(result, saved, round, turns)
+
   marked_on =
     saved.cards[card - 1].map(held => if held is some(symbol) { turns[symbol] } else { 0 })
   completed_on = saved.rounds[round - 1].pattern.shapes.map(shape => {
@@ -34,9 +74,19 @@ fn finish_by(saved: Book, round: Int, card: Int, turns: [Int]) -> Finish {
   Finish { card, call, marked: marked_on.count(turn => turn <= call) }
 }
 
+pub spec fn is_unbeaten(card: Int, finishes: [Finish]) -> Bool {
+  any own in finishes {
+    own.card == card and every rival in finishes {
+      own.call < rival.call or (own.call == rival.call and own.marked >= rival.marked)
+    }
+  }
+}
+
 // The earliest finish wins, and then the most marked. Cards that are still level share.
 pub fn winners_among(finishes: [Finish]) -> List<Int> {
   require not finishes.is_empty()
+  claim not result.is_empty()
+  claim every card: Int { result.has(card) == is_unbeaten(card, finishes) }
 
   best = finishes.min_by(finish => (finish.call, -finish.marked)) else panic("there's a finish")
   finishes

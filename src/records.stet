@@ -6,6 +6,7 @@ import ./card_ids { CardId }
 import ./labels
 import ./prizes { Finish }
 import ./problems { Problem }
+import ./verdict
 
 pub type Record {
   pub readonly round: Int,
@@ -21,6 +22,14 @@ pub spec fn Record.follows(self, earlier: Record) -> Bool {
     and earlier.calls.size <= @calls.size
     and @calls[..earlier.calls.size] == earlier.calls
     and (earlier.winners.is_empty() or (@calls == earlier.calls and @winners == earlier.winners))
+}
+
+pub spec fn Record.has_true_winners(self, saved: Book) -> Bool {
+  every card in @winners {
+    1 <= @round <= saved.rounds.size
+      and 1 <= card <= saved.cards.size
+      and verdict.has_bingo(saved, @round, card, @calls)
+  }
 }
 
 pub fn Record.new(round: Int) -> Record { Record { round } }
@@ -56,6 +65,35 @@ pub fn Record.draw(edit self, saved: Book) {
 
 // Gives the prize to the best of these cards, and returns each one's finish, by rising number.
 pub fn Record.award(edit self, saved: Book, ids: [CardId]) -> List<Finish> {
+  // A prize is awarded once, and only to cards that were named and that the calls complete.
+  claim if succeeds {
+    not (old self).is_awarded() and @is_awarded()
+  } else {
+    @winners == old @winners
+  }
+
+  claim if succeeds { @has_true_winners(saved) }
+  claim if succeeds {
+    every card in @winners {
+      any id in ids { id.number == card }
+    }
+  }
+
+  // Each card that's named is placed by its true finish, and those that nobody beats win.
+  claim if succeeds {
+    every id in ids {
+      id.matches(saved) and any finish in result { finish.card == id.number }
+    }
+  }
+
+  claim if succeeds {
+    every finish in result { finish.is_true(saved, @round, @calls) }
+  }
+
+  claim if succeeds {
+    every card: Int { @winners.has(card) == prizes.is_unbeaten(card, result) }
+  }
+
   @refuse_if_awarded()
   cards = find_cards(saved, ids)
   refuse_unknown_round(saved, @round)
@@ -75,6 +113,16 @@ fn Record.refuse_if_awarded(self) {
 
 // Returns the cards' numbers, each once, in rising order.
 fn find_cards(saved: Book, ids: [CardId]) -> List<Int> {
+  claim if succeeds {
+    every id in ids { id.matches(saved) and result.has(id.number) }
+  }
+
+  claim if succeeds {
+    every card in result {
+      any id in ids { id.number == card }
+    }
+  }
+
   if ids.is_empty() {
     fail Problem { message: "name the cards of those who shouted" }
   }

@@ -14,7 +14,7 @@ pub data Verdict {
 }
 
 // The rule for a claim: in one of the round's shapes, each square is free or has been called.
-spec fn has_bingo(saved: Book, round: Int, card: Int, calls: [Text]) -> Bool {
+pub spec fn has_bingo(saved: Book, round: Int, card: Int, calls: [Text]) -> Bool {
   require 1 <= round <= saved.rounds.size, 1 <= card <= saved.cards.size
 
   any shape in saved.rounds[round - 1].pattern.shapes {
