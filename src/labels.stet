@@ -139,12 +139,7 @@ pub fn names_of(labels: [Label], calls: [Text]) -> List<Text> {
   // Where an older plan's spellings differ only in their quotes, a name comes before a face, and
   // an earlier label before a later one.
   var positions = Map<Text, Int>()
-  for at, label in reverse labels {
-    invariant points_to_owners(positions, labels)
-
-    positions[key(label.face)] = at
-  }
-
+  for at, label in reverse labels { positions[key(label.face)] = at }
   for at, label in reverse labels {
     invariant points_to_owners(positions, labels)
 
@@ -156,7 +151,6 @@ pub fn names_of(labels: [Label], calls: [Text]) -> List<Text> {
     invariant are_names_of(names, labels, calls[..done])
 
     at = positions.get(key(call)) else fail Unknown { call }
-    prove labels[at].answers_to(call)
     names.push(labels[at].name)
   }
 

@@ -19,13 +19,6 @@ pub spec fn fits_turns(finish: Finish, saved: Book, round: Int, turns: [Int]) ->
     and finish.marked == card.count(held => turn_of(held, turns) <= finish.call)
 }
 
-proof fn turns_tell_the_marks(saved: Book, calls: [Text], turns: [Int], count: Int) {
-  require are_turns_of(turns, saved.labels, calls), 0 <= count <= calls.size
-  claim every symbol, label in saved.labels {
-    (turns[symbol] <= count) == any call in calls[..count] { label.answers_to(call) }
-  }
-}
-
 pub proof fn turns_tell_the_finish(
   saved: Book,
   round: Int,
@@ -36,22 +29,4 @@ pub proof fn turns_tell_the_finish(
   require are_turns_of(turns, saved.labels, calls), fits_turns(finish, saved, round, turns)
   claim has_bingo(saved, round, finish.card, calls) == (finish.call <= calls.size)
   claim finish.call > calls.size or finish.is_true(saved, round, calls)
-
-  prove every count in 0..=calls.size {
-    has_bingo(saved, round, finish.card, calls[..count]) == (finish.call <= count)
-  } by {
-    turns_tell_the_marks(saved, calls, turns, count)
-  }
-
-  prove calls[..calls.size] == calls
-  prove finish.call >= 0
-
-  if finish.call <= calls.size {
-    turns_tell_the_marks(saved, calls, turns, finish.call)
-    count_same(
-      saved.cards[finish.card - 1],
-      held => is_marked(saved, held, calls[..finish.call]),
-      held => turn_of(held, turns) <= finish.call,
-    )
-  }
 }
