@@ -1,6 +1,6 @@
 #!/bin/sh
 # Plans the most players and the most symbols that a party may have, with the built program,
-# $PROGRAM, and checks claims by what was saved.
+# $PROGRAM, and checks claims and plays a round by what was saved.
 set -e
 
 # Takes the exit code that `check` should give, and then its arguments.
@@ -28,6 +28,13 @@ code=$(sed -n 's/.*<p>Card 65535-\(....\)<.*/\1/p' crowd/cards.html)
 check 0 crowd --round 1 --card "65535-$code" --calls calls
 check 2 crowd --round 1 --card "65534-$code" --calls calls
 
+"$PROGRAM" call crowd --round 1 $(seq 74) > /dev/null
+[ "$("$PROGRAM" call crowd --round 1)" = "Call 75: O75" ]
+check 0 crowd --round 1 --card "65535-$code"
+"$PROGRAM" award crowd --round 1 $(sed -n 's/.*<p>Card \([^<]*\)<.*/\1/p' crowd/cards.html) > awarded
+[ "$(sed -n 65535p awarded)" = "$(tail -n 1 verdict)" ]
+[ "$("$PROGRAM" calls crowd --round 1 | sed -n 76p)" = "$(tail -n 1 awarded)" ]
+
 # The card rules are checked to the end of the file. This makes the last card a copy of the first.
 python3 - <<'END'
 import json
@@ -42,3 +49,9 @@ plan symbols 'players: 3' 'numbers: 65535' 'seconds per call: 1'
 seq 65535 > calls
 check 1 symbols --round 1 --card 3 65535
 check 0 symbols --round 1 --card 3 --calls calls
+
+"$PROGRAM" call symbols --round 1 $(seq 65534) > /dev/null
+[ "$("$PROGRAM" call symbols --round 1)" = "Call 65535: 65535" ]
+check 0 symbols --round 1 --card 3
+"$PROGRAM" award symbols --round 1 3 > /dev/null
+[ "$("$PROGRAM" calls symbols --round 1 | sed -n 65536p)" = "a goes to card 3." ]

@@ -1,11 +1,12 @@
 #!/usr/bin/env python3
 """Plays the example party from the printed pages alone, as its guests would, and compares what
-happens with the report and with the check command. The built program is $PROGRAM."""
+happens with the report and with the day's commands. The built program is $PROGRAM."""
 import math
 import os
 import random
 import re
 import subprocess
+from concurrent.futures import ThreadPoolExecutor
 from pathlib import Path
 
 GAMES = 3000
@@ -69,6 +70,34 @@ def check_claims(round_number, calls, length, winners):
     assert check(min(set(range(1, 201)) - set(winners)), length).returncode == 1
 
 
+def draw_all(round_number):
+    """Draws from four terminals at once until nothing is left, and returns the calls in order."""
+    with ThreadPoolExecutor(4) as terminals:
+        draws = list(terminals.map(lambda _: bingo("call", "party", "--round", round_number), range(77)))
+    assert sorted(draw.returncode for draw in draws) == [0] * 75 + [2] * 2
+    lines = bingo("calls", "party", "--round", round_number).stdout.splitlines(keepends=True)
+    assert sorted(draw.stdout for draw in draws) == ["", ""] + sorted(lines)
+    drawn = [re.fullmatch(rf"Call {n}: [BINGO](\d+)\n", line)[1] for n, line in enumerate(lines, 1)]
+    assert sorted(map(int, drawn)) == list(range(1, 76))
+    return drawn
+
+
+def check_award(round_number, needs, drawn):
+    shouted = rng.sample(sorted(needs), 150)
+    ranks, expected = {}, []
+    for card in sorted(shouted):
+        call, _ = play({card: needs[card]}, drawn)
+        marked = len(set(cards[card]) & {"FREE", *drawn[:call]})
+        ranks[card] = (call, -marked)
+        expected.append(f"Card {card} finished on call {call} with {marked} marked.")
+
+    awarded = bingo("award", "party", "--round", round_number, *map(ids.get, shouted))
+    *finishes, last = awarded.stdout.splitlines()
+    assert awarded.returncode == 0 and finishes == expected, (drawn, awarded)
+    winners = [card for card, rank in ranks.items() if rank == min(ranks.values())]
+    assert [int(n) for n in re.findall(r"\d+", last)] == winners, (drawn, awarded)
+
+
 planned = bingo("plan", EXAMPLE, "party", "--passes", 3, "--games", 20000)
 assert planned.returncode == 0, planned
 cards, ids = read_cards()
@@ -93,3 +122,10 @@ for round_number, (shapes, reported) in enumerate(read_rounds(), 1):
 
     standard_error = math.sqrt(reported * (1 - reported) / GAMES)
     assert abs(ties / GAMES - reported) < 4 * standard_error, (round_number, ties, reported)
+
+    # A rehearsal that's cleared leaves the folder as it was, and yet the draws differ.
+    rehearsal = draw_all(round_number)
+    Path(f"party/round-{round_number}.json").unlink()
+    drawn = draw_all(round_number)
+    assert drawn != rehearsal
+    check_award(round_number, needs, drawn)
