@@ -1,8 +1,12 @@
 # Notes
 
 ## Open questions
-- **Should there be a way to take back a mistyped call or award?** Here there's none, by rule 11.
-  The caller has to remove the round's record, and give the right calls again.
+- **Should a correction be allowed to leave a prize with a card that lacks the pattern?** The ticket
+  says that any call can be corrected, and that the award stands. If a winner needed the mistaken
+  call, those two together break rule 12. Here that correction is refused, and the award stands.
+- **Should two calls be able to trade places?** By rule 10, a call can't be corrected to a symbol
+  that's another call. So correct one of them to an uncalled symbol first, which stays in its "was"
+  list. Once every symbol has been called, there's none to use.
 
 ## Rules that must always hold
 1. No card shows a symbol twice, or a second FREE.
@@ -16,9 +20,11 @@
 9. A card's printed code is always accepted by the plan that it was printed from, and a claim with
    any other code is never judged.
 10. No symbol is called twice in a round.
-11. A call or an award that has been shown is never lost, even after a crash or with two terminals
-    at once.
+11. A call, a correction or an award that has been shown is never lost, even after a crash or with
+    two terminals at once.
 12. A prize is awarded once, and only to cards that the recorded calls complete.
+13. A correction changes no other call, and no call's number.
+14. `calls` always shows what a corrected call was before.
 
 ## Other rules
 - Two cards are the same only when every square matches, so two may hold the same symbols in
@@ -73,9 +79,16 @@
 - A call is recorded as its symbol's name, however it was typed, and marks just what that name would.
 - Of the cards that are named to `award`, the earliest finish wins, and then the most squares marked
   at that call, counting a free one. Cards that are still level share.
+- Nothing removes a call or takes back an award. A corrected call counts as its new symbol, at the
+  same number. The mistaken one marks nothing, and can be called or drawn later.
+- A corrected call lists all that it was, oldest first, even if it has come back to one of those.
+  Correcting it to what it already is, in any spelling, changes nothing.
+- A closed round can be corrected, and stays closed. Its award stands even if another card now
+  finishes first, though `check` goes by the corrected calls.
 - A record belongs to one round of one plan: its grid, symbols, cards and all of its rounds, however
   plan.json is laid out. A change to what a record says is damage. A record that's refused stops
   only its own round, and `plan` leaves records alone.
 - A record that's refused is reported first, then a prize that's awarded, and then any other mistake.
-- `call` and `award` wait for each other, and record before they print. So one that was cut short,
-  or couldn't print, may still have counted, as `calls` will show.
+  For `correct`, an awarded prize isn't a mistake.
+- `call`, `correct` and `award` wait for each other, and record before they print. So one that was
+  cut short, or couldn't print, may still have counted, as `calls` will show.
