@@ -1,5 +1,6 @@
 // bingo plan PARTY FOLDER
 // bingo call FOLDER --round N [CALL...]
+// bingo correct FOLDER --round N --call K CALL
 // bingo calls FOLDER --round N
 // bingo check FOLDER --round N --card N-CODE [CALL...]
 // bingo award FOLDER --round N N-CODE...
@@ -31,7 +32,7 @@ claim before save_plan(_, saved, printouts) {
     and printouts.caller_page == caller_page
 }
 
-// No command drops a call, or changes a round whose prize is awarded.
+// No command drops a call or forgets what one was, or changes a round whose prize is awarded.
 claim before save_record(folder, saved, now) {
   last read_record(from, by, round) returned was
     and from == folder
@@ -49,6 +50,7 @@ claim never uses files except [files.read, io.lock, io.sync_parent, save_plan, s
 type Command =
   | plan(party: cli.File, folder: cli.File, PlanOptions)  // make the cards and the order of rounds
   | call(folder: cli.File, calls: List<Text>, RoundOptions)  // record calls, or draw one
+  | correct(folder: cli.File, call: Text, CorrectOptions)  // put a mistyped call right
   | calls(folder: cli.File, RoundOptions)  // list a round's calls
   // judge a claim by the record or CALLS
   | check(folder: cli.File, calls: List<Text>, CheckOptions)
@@ -67,6 +69,11 @@ data RoundOptions {
   round: Int,  // the round's number
 }
 
+data CorrectOptions {
+  round: Int,  // the round's number
+  call: Int,   // the number of the call to correct
+}
+
 data CheckOptions {
   round: Int,                   // the round's number
   card: CardId,                 // the number and the code that are printed on the card
@@ -75,6 +82,7 @@ data CheckOptions {
 
 Command is cli.Cli
 PlanOptions is cli.Cli { pictures as "--pictures FOLDER" }
+CorrectOptions is cli.Cli { call as "--call K" }
 CheckOptions is cli.Cli { card as "--card N-CODE", calls_file as "--calls FILE" }
 
 // The report plays this many times the games of a pass, or the minimum if that's more.
@@ -238,7 +246,7 @@ fn save_record(folder: cli.File, saved: Book, record: Record) {
   io.save(record_file(folder, record.round), record.encode(saved))
 }
 
-// Every change to a record goes through here, one run at a time. Returns what was saved.
+// Every change to a record goes through here, one run at a time. Returns what's now saved.
 fn change_record<E>(
   folder: cli.File,
   saved: Book,
@@ -246,9 +254,10 @@ fn change_record<E>(
   change: fn(edit Record) fails E,
 ) -> Record {
   _lock = io.lock("{folder.path()}/")
-  var record = read_record(folder, saved, round)
+  before = read_record(folder, saved, round)
+  var record = copy before
   change(edit record)
-  save_record(folder, saved, record)
+  if record != before { save_record(folder, saved, record) }
   record
 }
 
@@ -262,6 +271,16 @@ fn run_call(folder: cli.File, calls: [Text], round: Int) -> u8 {
   })
 
   io.write_stdout(changed.last_calls(if calls.is_empty() { 1 } else { calls.size }))
+  0
+}
+
+fn run_correct(folder: cli.File, call: Str, options: CorrectOptions) -> u8 {
+  saved = read_plan(folder)
+  changed = change_record(folder, saved, options.round, (edit record) => {
+    record.correct(saved, options.call, call)
+  })
+
+  io.write_stdout(changed.call_line(options.call))
   0
 }
 
@@ -378,6 +397,7 @@ fn run(command: Command) -> u8 {
   match command {
     :plan(file, folder, options) => run_plan(file, folder, options)
     :call(folder, calls, options) => run_call(folder, calls, options.round)
+    :correct(folder, call, options) => run_correct(folder, call, options)
     :calls(folder, options) => run_calls(folder, options.round)
     :check(folder, [], options) if options.calls_file is none => {
       run_check_by_record(folder, options.round, options.card)

@@ -12,15 +12,23 @@ pub type Record {
   pub readonly round: Int,
   pub readonly calls: List<Text> = [],   // symbols' names, as the plan spells them
   pub readonly winners: List<Int> = [],  // the cards that were awarded the prize
+  // What each corrected call was before, oldest first, by the call's number.
+  pub readonly mistakes: Map<Int, List<Text>> = Map(),
 }
   // No symbol is called twice in a round.
   claim labels.are_different_calls(@calls)
 
-// Whether this has all that an earlier record had. A round that was closed stays just as it was.
+pub spec fn Record.mistakes_at(self, number: Int) -> [Text] { @mistakes.get(number) else [] }
+
+// Whether this has all that an earlier record had. A call is just as it was, or else what it was
+// has joined its mistakes. A round that was closed stays just as it was.
 pub spec fn Record.follows(self, earlier: Record) -> Bool {
   @round == earlier.round
     and earlier.calls.size <= @calls.size
-    and @calls[..earlier.calls.size] == earlier.calls
+    and (every at, name in earlier.calls {
+      @mistakes_at(at + 1)
+        == earlier.mistakes_at(at + 1) + if @calls[at] == name { [] } else { [name] }
+    })
     and (earlier.winners.is_empty() or (@calls == earlier.calls and @winners == earlier.winners))
 }
 
@@ -37,7 +45,9 @@ pub fn Record.new(round: Int) -> Record { Record { round } }
 // Adds all of the calls, or none of them.
 pub fn Record.call(edit self, saved: Book, typed: [Text]) {
   claim if succeeds {
-    @follows(old self) and labels.are_names_of(@calls[(old @calls).size..], saved.labels, typed)
+    @follows(old self)
+      and @calls[..(old @calls).size] == old @calls
+      and labels.are_names_of(@calls[(old @calls).size..], saved.labels, typed)
   } else {
     @calls == old @calls
   }
@@ -45,10 +55,7 @@ pub fn Record.call(edit self, saved: Book, typed: [Text]) {
   @refuse_if_awarded()
   refuse_unknown_round(saved, @round)
   calls = @calls + find_names(saved, typed)
-  if labels.find_repeat(calls) is some(at) {
-    fail Problem { message: "{calls[at]} would repeat call {at + 1}, so nothing was recorded" }
-  }
-
+  if labels.find_repeat(calls) is some(at) { fail repeated_call(calls[at], at + 1) }
   @calls = calls
 }
 
@@ -61,6 +68,25 @@ pub fn Record.draw(edit self, saved: Book) {
   }
 
   @call(saved, [uncalled[Random.below(uncalled.size)]])
+}
+
+// Makes a call another symbol, and keeps what it was.
+pub fn Record.correct(edit self, saved: Book, number: Int, typed: Str) {
+  @refuse_if_awarded()
+  refuse_unknown_round(saved, @round)
+  if number < 1 or number > @calls.size {
+    fail Problem { message: "round {@round} has no call {number}" }
+  }
+
+  name = find_names(saved, [typed])[0]
+  spelling = labels.key(name)
+  if @calls.find_where(call => labels.key(call) == spelling) is some(at) {
+    if at + 1 == number { return }
+    fail repeated_call(@calls[at], at + 1)
+  }
+
+  @mistakes.get_or_insert(number, []).push(@calls[number - 1])
+  @calls[number - 1] = name
 }
 
 // Gives the prize to the best of these cards, and returns each one's finish, by rising number.
@@ -139,6 +165,10 @@ fn refuse_unknown_round(saved: Book, round: Int) {
   if round < 1 or round > saved.rounds.size { fail problems.unknown_round(saved) }
 }
 
+fn repeated_call(name: Str, number: Int) -> Problem {
+  Problem { message: "{name} would repeat call {number}, so nothing was recorded" }
+}
+
 fn find_names(saved: Book, typed: [Text]) -> List<Text> {
   labels.names_of(saved.labels, typed) catch e {
     fail match e {
@@ -148,12 +178,19 @@ fn find_names(saved: Book, typed: [Text]) -> List<Text> {
   }
 }
 
+pub fn Record.call_line(self, number: Int) -> Text {
+  require 1 <= number <= @calls.size
+
+  was = if @mistakes.get(number) is some(names) { " (was {names.join(", ")})" } else { "" }
+  "Call {number}: {@calls[number - 1]}{was}\n"
+}
+
 // Returns a line for each of the latest calls.
 pub fn Record.last_calls(self, count: Size) -> Text {
   require count <= @calls.size
 
   var lines = ""
-  for at in @calls.size - count..@calls.size { lines.add("Call {at + 1}: {@calls[at]}\n") }
+  for at in @calls.size - count..@calls.size { lines.add(@call_line(at + 1)) }
   lines
 }
 
@@ -173,7 +210,14 @@ pub fn Record.history(self, saved: Book) -> Text {
 }
 
 // A record as it's saved. `plan` is the checksum of the book that it belongs to.
-data Entries is Json { plan: Text, round: Int, calls: List<Text>, winners: List<Int> }
+data Entries is Json {
+  plan: Text,
+  round: Int,
+  calls: List<Text>,
+  winners: List<Int>,
+  // This is left out if there are none, so that older records still match their checksums.
+  mistakes: Map<Int, List<Text>>?,
+}
 
 // The checksum catches damage that still reads as a record, such as B12 turned into B13.
 data RecordFile { entries: Entries, checksum: Text }
@@ -188,6 +232,7 @@ pub fn Record.encode(self, saved: Book) -> Text {
     round: @round,
     calls: @calls,
     winners: @winners,
+    mistakes: if @mistakes.is_empty() { none } else { @mistakes },
   }
 
   json.encode(RecordFile { entries, checksum: checksum_of(json.encode(entries)) })
@@ -206,7 +251,12 @@ pub fn Record.decode(contents: [u8], saved: Book, round: Int) -> Record {
   if entries.plan != checksum_of(saved.encode()) { fail Unusable.other_plan }
   if entries.round != round { fail Unusable.other_round }
   if labels.find_repeat(entries.calls) is not none { fail Unusable.damaged }
-  Record { round, calls: entries.calls, winners: entries.winners }
+  Record {
+    round,
+    calls: entries.calls,
+    winners: entries.winners,
+    mistakes: entries.mistakes else Map(),
+  }
 }
 
 pub proof fn reads_back(record: Record, saved: Book) {

@@ -232,6 +232,74 @@ test "nothing is called or awarded by a plan in which two symbols share a name" 
   })
 }
 
+test "a corrected call keeps its place, and lists all that it was" with scenarios {
+  with_party(() => {
+    expect play("call", "fox ant hen").exit_code == 0
+    expect run_command("call party --round 2 fox ant").exit_code == 0
+    expect play("correct", "--call 2 ' BEE'") == printed(["Call 2: bee (was ant)"])
+    expect play("correct", "--call 2 cat") == printed(["Call 2: cat (was ant, bee)"])
+    expect play("correct", "--call 2 ant") == printed(["Call 2: ant (was ant, bee, cat)"])
+    expect play("correct", "--call 1 bee") == printed(["Call 1: bee (was fox)"])
+    expect play("calls")
+      == printed(["Call 1: bee (was fox)", "Call 2: ant (was ant, bee, cat)", "Call 3: hen"])
+    expect run_command("calls party --round 2") == printed(["Call 1: fox", "Call 2: ant"])
+    expect read_file("party/plan.json") == animal_plan
+  })
+}
+
+test "a mistaken call marks nothing, and can be drawn later" with scenarios {
+  with_party(() => {
+    expect play("call", animals[..11].join(" ")).exit_code == 0
+    expect play("correct", "--call 1 owl") == printed(["Call 1: owl (was ant)"])
+    expect play("check", "--card 1").stdout
+      .starts_with("BINGO! Card 1 wins round 1 (row, for Pie).\n\n ant   [bee]   [cat]\n")
+    expect play("call") == printed(["Call 12: ant"])
+    expect play("check", "--card 1").stdout.ends_with("Card 1 finished on call 5 with 5 marked.\n")
+  })
+}
+
+test "correcting a call to what it is, in any spelling, changes nothing" with scenarios {
+  plan = two_spellings.replace(`"word","face":"Santa's hat"`, `"picture","face":"🎅"`)
+  with_party(() => {
+    write_file("party/plan.json", plan)
+    expect play("call", "fox dog").exit_code == 0
+    expect play("correct", "--call 2 🎅") == printed(["Call 2: Santa's hat (was dog)"])
+
+    // Saving the record again would lose this space.
+    contents = (read_file(record_file) else panic("the calls were recorded")) + " "
+    write_file(record_file, contents)
+    expect play("correct", "--call 1 FOX") == printed(["Call 1: fox"])
+    for spelling in ["🎅", `"Santa's hat"`, `"santa’s hat"`] {
+      expect play("correct", "--call 2 {spelling}") == printed(["Call 2: Santa's hat (was dog)"])
+      expect play("correct", "--call 1 {spelling}") == repeat("Santa's hat", 2)
+    }
+
+    expect read_file(record_file) == contents
+  })
+}
+
+test "a correction that's a mistake, or would repeat another call, changes nothing" with scenarios {
+  with_party(() => {
+    expect play("correct", "--call 1 dog") == refusal("round 1 has no call 1")
+    expect read_file(record_file) is none
+    expect play("call", "fox ant hen").exit_code == 0
+    contents = read_file(record_file)
+    for number in [Int.min_value(), -1, 0, 4, Int.max_value()] {
+      expect play("correct", "--call {number} dog") == refusal("round 1 has no call {number}")
+    }
+
+    expect play("correct", "--call 2 yak") == refusal(`"yak" isn't one of this party's symbols`)
+    expect play("correct", "--call 2 FOX") == repeat("fox", 1)
+    expect play("correct", "--call 2 hen") == repeat("hen", 3)
+    for rest in ["--call 2", "--call 2 dog eel", "dog", "--call two dog", "--call 1 --call 2 dog"] {
+      result = play("correct", rest)
+      expect result.exit_code == 2 and result.stdout == ""
+    }
+
+    expect read_file(record_file) == contents
+  })
+}
+
 // A record as it's saved, which later versions have to be able to read.
 const saved_record = """
   \{"entries":\{"plan":"41a37f82fd7328c6","round":1,"calls":["dog","eel"],"winners":[1]},
@@ -250,6 +318,7 @@ const uses: List<(Text, Text)> = [
   ("calls", ""),
   ("call", "owl"),
   ("call", ""),
+  ("correct", "--call 1 owl"),
   ("check", "--card 1"),
   ("award", "1"),
 ]
@@ -313,6 +382,22 @@ test "a damaged record, or another round's, stops just its own round" with scena
     expect run_command("call party --round 2 owl") == printed(["Call 1: owl"])
     write_file(record_file, read_file("party/round-2.json") else panic("the call was recorded"))
     expect_unusable("belongs to another round")
+  })
+}
+
+test "a change to what a call was is damage" with scenarios {
+  with_party(() => {
+    expect play("call", "fox ant").exit_code == 0
+    expect play("correct", "--call 2 bee").exit_code == 0
+    sound = read_file(record_file) else panic("the calls were recorded")
+    for damaged in [
+      sound.replace("ant", "dog"),
+      sound.replace("[2,", "[1,"),
+      sound.replace("mistakes", "m"),
+    ] {
+      write_file(record_file, damaged)
+      expect_unusable("is damaged")
+    }
   })
 }
 
