@@ -32,7 +32,7 @@ claim before save_plan(_, saved, printouts) {
     and printouts.caller_page == caller_page
 }
 
-// No command drops a call or forgets what one was, or changes a round whose prize is awarded.
+// No command drops a call or forgets what one was, reopens a round or changes an award.
 claim before save_record(folder, saved, now) {
   last read_record(from, by, round) returned was
     and from == folder

@@ -21,7 +21,7 @@ pub type Record {
 pub spec fn Record.mistakes_at(self, number: Int) -> [Text] { @mistakes.get(number) else [] }
 
 // Whether this has all that an earlier record had. A call is just as it was, or else what it was
-// has joined its mistakes. A round that was closed stays just as it was.
+// has joined its mistakes. A round that was closed gains no call, and keeps its winners.
 pub spec fn Record.follows(self, earlier: Record) -> Bool {
   @round == earlier.round
     and earlier.calls.size <= @calls.size
@@ -29,7 +29,8 @@ pub spec fn Record.follows(self, earlier: Record) -> Bool {
       @mistakes_at(at + 1)
         == earlier.mistakes_at(at + 1) + if @calls[at] == name { [] } else { [name] }
     })
-    and (earlier.winners.is_empty() or (@calls == earlier.calls and @winners == earlier.winners))
+    and (earlier.winners.is_empty()
+      or (@calls.size == earlier.calls.size and @winners == earlier.winners))
 }
 
 pub spec fn Record.has_true_winners(self, saved: Book) -> Bool {
@@ -70,9 +71,8 @@ pub fn Record.draw(edit self, saved: Book) {
   @call(saved, [uncalled[Random.below(uncalled.size)]])
 }
 
-// Makes a call another symbol, and keeps what it was.
+// Makes a call another symbol, and keeps what it was. The round may be closed.
 pub fn Record.correct(edit self, saved: Book, number: Int, typed: Str) {
-  @refuse_if_awarded()
   refuse_unknown_round(saved, @round)
   if number < 1 or number > @calls.size {
     fail Problem { message: "round {@round} has no call {number}" }
@@ -85,8 +85,22 @@ pub fn Record.correct(edit self, saved: Book, number: Int, typed: Str) {
     fail repeated_call(@calls[at], at + 1)
   }
 
+  var calls = @calls
+  calls[number - 1] = name
+  @refuse_false_winners(saved, calls)
   @mistakes.get_or_insert(number, []).push(@calls[number - 1])
-  @calls[number - 1] = name
+  @calls = calls
+}
+
+// An award is never taken back, so its winners have to keep the pattern under any new calls.
+fn Record.refuse_false_winners(self, saved: Book, calls: [Text]) {
+  if not @is_awarded() { return }
+  if not @winners.all(card => 1 <= card <= saved.cards.size) { fail problems.unknown_card(saved) }
+  _ = prizes.finishes_of(saved, @round, @winners, calls) catch lacking {
+    fail Problem {
+      message: "card {lacking.cards[0]} has the prize and would lack the pattern, so nothing was recorded",
+    }
+  }
 }
 
 // Gives the prize to the best of these cards, and returns each one's finish, by rising number.

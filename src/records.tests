@@ -300,6 +300,52 @@ test "a correction that's a mistake, or would repeat another call, changes nothi
   })
 }
 
+test "a correction leaves a round closed, and its award stands though another card is now first"
+    with scenarios {
+  with_party(() => {
+    expect play("call", "fox cat bee ant").exit_code == 0
+    expect play("award", "1").stdout.ends_with("Pie goes to card 1.\n")
+    expect play("correct", "--call 1 hen") == printed(["Call 1: hen (was fox)"])
+    expect play("correct", "--call 1 imp") == printed(["Call 1: imp (was fox, hen)"])
+    expect play("check", "--card 2").stdout.ends_with("Card 2 finished on call 2 with 3 marked.\n")
+    for result in [play("award", "2"), play("call", "fox"), play("call")] {
+      expect result == refusal("the prize is awarded, so round 1 is closed")
+    }
+
+    expect play("calls") == printed([
+      "Call 1: imp (was fox, hen)",
+      "Call 2: cat",
+      "Call 3: bee",
+      "Call 4: ant",
+      "Pie goes to card 1.",
+    ])
+  })
+}
+
+fn false_winner(card: Int) -> CommandResult {
+  refusal("card {card} has the prize and would lack the pattern, so nothing was recorded")
+}
+
+test "a call that a winner needs can't be corrected, unless it has the pattern anyway"
+    with scenarios {
+  with_party(() => {
+    expect play("call", "imp fox bee ant cat owl").exit_code == 0
+    expect play("award", "1 5").stdout.ends_with("Pie is shared by cards 1, 5.\n")
+    contents = read_file(record_file)
+    expect play("correct", "--call 4 koi") == false_winner(1)
+    expect play("correct", "--call 1 koi") == false_winner(5)
+    expect play("correct", "--call 1 imp") == printed(["Call 1: imp"])
+    expect read_file(record_file) == contents
+
+    // These complete the middle row of each card.
+    expect play("correct", "--call 2 dog") == printed(["Call 2: dog (was fox)"])
+    expect play("correct", "--call 1 gnu") == printed(["Call 1: gnu (was imp)"])
+    expect play("correct", "--call 6 eel") == printed(["Call 6: eel (was owl)"])
+    expect play("correct", "--call 4 koi") == printed(["Call 4: koi (was ant)"])
+    expect play("calls").stdout.ends_with("Pie is shared by cards 1, 5.\n")
+  })
+}
+
 // A record as it's saved, which later versions have to be able to read.
 const saved_record = """
   \{"entries":\{"plan":"41a37f82fd7328c6","round":1,"calls":["dog","eel"],"winners":[1]},
@@ -310,6 +356,50 @@ test "a record that was saved by an earlier version is read" with scenarios {
   with_party(() => {
     write_file(record_file, saved_record)
     expect play("calls") == printed(["Call 1: dog", "Call 2: eel", "Pie goes to card 1."])
+  })
+}
+
+const uncorrected_record = """
+  \{"entries":\{"plan":"41a37f82fd7328c6","round":1,"calls":["fox","ant","hen","imp","cat","owl"],
+  "winners":[]},"checksum":"b4569142ae2d05d3"}
+  """
+
+test "a record from before there were corrections is corrected, before and after its award"
+    with scenarios {
+  with_party(() => {
+    write_file(record_file, uncorrected_record)
+    expect play("correct", "--call 3 BEE") == printed(["Call 3: bee (was hen)"])
+    expect play("check", "--card 1") == printed([
+      "BINGO! Card 1 wins round 1 (row, for Pie).",
+      "",
+      "[ant]  [bee]   [cat]",
+      " dog   [free]   eel",
+      "[fox]   gnu     hen",
+      "",
+      "Other cards that have the pattern: 2, 4, 5",
+      "Card 1 finished on call 5 with 5 marked.",
+    ])
+
+    expect play("call", "hen") == printed(["Call 7: hen"])
+    expect play("correct", "--call 8 dog") == refusal("round 1 has no call 8")
+    expect play("correct", "--call 6 koi") == printed(["Call 6: koi (was owl)"])
+    expect play("award", "3 1") == printed([
+      "Card 1 finished on call 5 with 5 marked.",
+      "Card 3 finished on call 7 with 7 marked.",
+      "Pie goes to card 1.",
+    ])
+
+    expect play("correct", "--call 6 jay") == printed(["Call 6: jay (was owl, koi)"])
+    expect play("calls") == printed([
+      "Call 1: fox",
+      "Call 2: ant",
+      "Call 3: bee (was hen)",
+      "Call 4: imp",
+      "Call 5: cat",
+      "Call 6: jay (was owl, koi)",
+      "Call 7: hen",
+      "Pie goes to card 1.",
+    ])
   })
 }
 
