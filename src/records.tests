@@ -491,10 +491,87 @@ test "a change to what a call was is damage" with scenarios {
   })
 }
 
+type Animal = Int where 0 <= it < 12
+type Step = call(Animal) | correct(number: Animal, Animal) | award
+
+// What the rules say of a round in which only card 1 shouts. Each call has all of its names so far.
+data PlainRound { calls: List<List<Text>> = [], is_awarded: Bool = false }
+
+fn PlainRound.has(self, name: Str) -> Bool { @calls.any(names => names[names.size - 1] == name) }
+
+fn PlainRound.has_row(self) -> Bool {
+  ["ant bee cat", "dog eel", "fox gnu hen"].any(row => row.words().all(name => @has(name)))
+}
+
+// Returns none if the step is refused.
+fn PlainRound.after(self, step: Step) -> PlainRound? {
+  var next = self
+  match step {
+    :call(animal) => {
+      if @is_awarded or @has(animals[animal]) { return none }
+      next.calls.push([animals[animal]])
+    }
+    :correct(number, animal) => {
+      names = try @calls.get(number - 1)
+      if names[names.size - 1] == animals[animal] { return next }
+      if @has(animals[animal]) { return none }
+      next.calls[number - 1].push(animals[animal])
+    }
+    :award => {
+      if @is_awarded { return none }
+      next.is_awarded = true
+    }
+  }
+
+  if next.is_awarded and not next.has_row() { none } else { next }
+}
+
+fn PlainRound.history(self) -> Text {
+  var text = ""
+  for at, names in @calls {
+    text.add("Call {at + 1}: {names[names.size - 1]}")
+    if names.size > 1 { text.add(" (was {names[..names.size - 1].join(", ")})") }
+    text.add("\n")
+  }
+
+  if @is_awarded { text + "Pie goes to card 1.\n" } else { text }
+}
+
+fn is_taken(edit record: Record, saved: Book, step: Step) -> Bool {
+  {
+    match step {
+      :call(animal) => record.call(saved, [animals[animal]])
+      :correct(number, animal) => record.correct(saved, number, animals[animal])
+      :award => _ = record.award(saved, [CardId.on_card(saved, 1)])
+    }
+  } catch _ {
+    return false
+  }
+
+  true
+}
+
+test "calls, corrections and an award in any order agree with a plain version" (steps: List<Step>) {
+  saved = Book.decode(animal_plan)
+  var record = Record.new(1), plain = PlainRound {}
+  opening: List<Step> = [:call(3), :call(0), :call(4), :call(1)]
+  for step in opening + steps {
+    next = plain.after(step)
+    expect is_taken(edit record, saved, step) == (next is not none)
+    if next is some(changed) { plain = changed }
+    record = Record.decode(record.encode(saved), saved, 1)
+    expect record.history(saved) == plain.history()
+  }
+}
+
 const show_calls = "calls party --round 1"
 
 // The commands that change a record.
-const changes: List<Text> = ["call party --round 1 dog eel", "award party --round 1 1"]
+const changes: List<Text> = [
+  "call party --round 1 dog eel",
+  "correct party --round 1 --call 3 owl",
+  "award party --round 1 1",
+]
 
 test "whatever fails, a change is recorded whole or not at all" with scenarios {
   change = each(changes)
@@ -513,6 +590,7 @@ test "two terminals act as if one ran after the other" with scenarios {
   second = each(
     "call party --round 1 owl",
     "call party --round 1 eel",
+    "correct party --round 1 --call 3 eel",
     "award party --round 1 2",
     show_calls,
   )
@@ -540,5 +618,19 @@ test "what's shown of a change that was killed outlasts a power cut" with scenar
     shown = play("calls")
     power_loss()
     expect shown.exit_code == 0 and play("calls") == shown
+  })
+}
+
+test "a correction that was killed and is given again counts once, and outlasts a power cut"
+    with scenarios {
+  operation = each(1..=40)
+  with_party(() => {
+    expect play("call", "ant").exit_code == 0
+    (_, killed) =
+      sim.pause_at_file_operation(operation, 1m, () => play("correct", "--call 1 owl"), _ => kill())
+    if operation == 40 { expect killed is none }  // So no operation was left out.
+    expect play("correct", "--call 1 owl") == printed(["Call 1: owl (was ant)"])
+    power_loss()
+    expect play("calls") == printed(["Call 1: owl (was ant)"])
   })
 }
