@@ -107,6 +107,8 @@ pub fn caller_page(party: Party, saved: Book, timetable: [List<Text>], outlook: 
     <h2>Running a round</h2>
     <p><code>bingo call FOLDER --round N</code> draws a call and records it. If you draw from a hat,
     put what you drew after that command.</p>
+    <p><code>bingo correct FOLDER --round N --call K CALL</code> puts a mistyped call right. K is its
+    number in the round, and CALL is what it should have been.</p>
     <p><code>bingo calls FOLDER --round N</code> lists the calls so far.</p>
     <p><code>bingo check FOLDER --round N --card CARD</code> judges a claim by those calls.</p>
     <p><code>bingo award FOLDER --round N CARDS...</code> takes the cards of all who shouted, says

@@ -67,6 +67,7 @@ test "the caller's sheet gives the day's commands and the tie-break" {
   printed = caller_page(wanted, saved, [["Round"]], [])
   expect texts_of("code", printed) == [
     "bingo call FOLDER --round N",
+    "bingo correct FOLDER --round N --call K CALL",
     "bingo calls FOLDER --round N",
     "bingo check FOLDER --round N --card CARD",
     "bingo award FOLDER --round N CARDS...",

@@ -28,8 +28,8 @@ party() {
 }
 
 cp "$examples/block-party.txt" "$examples/animals.txt" .
-check block-party 2509309159 2999433844 2419221213 --passes 3 --games 20000
-check animals 2214021949 1909867023 363313621 --passes 6 --games 9001 --seed -7
+check block-party 2509309159 2999433844 3643955674 --passes 3 --games 20000
+check animals 2214021949 1909867023 1254049792 --passes 6 --games 9001 --seed -7
 
 # These three are the load that the program was tuned on, at the full effort.
 cp block-party.txt load-200.txt
@@ -39,26 +39,26 @@ sed 's/^players: .*/players: 1000/' block-party.txt > load-1000.txt
   grep '^prize' block-party.txt
   grep '^picture' animals.txt
 } > load-pictures.txt
-check load-200 2133300009 3018857506 795166555
-check load-1000 2966438623 3633523543 2896888706
-check load-pictures 2228359766 3128925608 633275180
+check load-200 2133300009 3018857506 1986796571
+check load-1000 2966438623 3633523543 2654706003
+check load-pictures 2228359766 3128925608 567300610
 
 party crowd 'players: 3000' 'numbers: 75 by column'
-check crowd 3327290511 3531571684 1159054428 --passes 3 --games 3000
+check crowd 3327290511 3531571684 3252665224 --passes 3 --games 3000
 
 party alone 'players: 1' 'numbers: 1' 'grid: 1x1'
-check alone 2519119377 887388184 1024817513 --passes 3 --games 1000
+check alone 2519119377 887388184 126558316 --passes 3 --games 1000
 
 party crowded 'players: 700' 'numbers: 8' 'grid: 3x3'
-check crowded 65573626 417685560 2001912252 --passes 3 --games 3000
+check crowded 65573626 417685560 1749295098 --passes 3 --games 3000
 
 party wide 'players: 90' 'numbers: 90 by column' 'grid: 3x9'
-check wide 182018563 3708522511 3682853310 --passes 3 --games 5000
+check wide 182018563 3708522511 255242267 --passes 3 --games 5000
 
 party large-cards 'players: 20' 'numbers: 128' 'grid: 11x11'
-check large-cards 4258020395 2904551422 985395470 --passes 3 --games 2000
+check large-cards 4258020395 2904551422 520164538 --passes 3 --games 2000
 
 party many-numbers 'players: 60' 'numbers: 2000' 'grid: 4x4'
-check many-numbers 4006208249 2404613732 9150387 --passes 3 --games 700
+check many-numbers 4006208249 2404613732 3517159002 --passes 3 --games 700
 
 [ -z "$failed" ]
