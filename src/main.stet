@@ -41,6 +41,12 @@ claim before save_record(folder, saved, now) {
     and now.follows(was)
 }
 
+// Only a correction changes a call that's recorded.
+claim before save_record(_, _, now) {
+  Record.correct returned _
+    or (last read_record returned was and now.calls[..was.calls.size] == was.calls)
+}
+
 // No prize is saved for a card that the recorded calls don't complete.
 claim before save_record(_, saved, now) { now.has_true_winners(saved) }
 
@@ -275,6 +281,15 @@ fn run_call(folder: cli.File, calls: [Text], round: Int) -> u8 {
 }
 
 fn run_correct(folder: cli.File, call: Str, options: CorrectOptions) -> u8 {
+  // The correction that's made is the one that was asked for.
+  claim before Record.correct(_, _, number, typed) { number == options.call and typed == call }
+
+  // The line that's shown is from a record that has been saved, by this run or an earlier one.
+  claim before io.write_stdout(shown) {
+    (last save_record(_, _, now) returned _ and shown == now.call_line(options.call).bytes)
+      or (last read_record returned was and shown == was.call_line(options.call).bytes)
+  }
+
   saved = read_plan(folder)
   changed = change_record(folder, saved, options.round, (edit record) => {
     record.correct(saved, options.call, call)

@@ -73,6 +73,24 @@ pub fn Record.draw(edit self, saved: Book) {
 
 // Makes a call another symbol, and keeps what it was. The round may be closed.
 pub fn Record.correct(edit self, saved: Book, number: Int, typed: Str) {
+  claim if fails { identical(self, old self) }
+
+  // The call becomes the symbol that was typed, and what it was is kept.
+  claim if succeeds {
+    1 <= number <= @calls.size and any label in saved.labels {
+      label.answers_to(typed) and labels.key(@calls[number - 1]) == labels.key(label.name)
+    }
+  }
+
+  claim @follows(old self)
+
+  // No other call changes, and nor does any call's number or the award.
+  claim @calls.size == (old @calls).size and @winners == old @winners
+  claim every at, name in old @calls { at + 1 == number or @calls[at] == name }
+
+  // No correction leaves the prize with a card that lacks the pattern.
+  claim identical(self, old self) or @has_true_winners(saved)
+
   refuse_unknown_round(saved, @round)
   if number < 1 or number > @calls.size {
     fail Problem { message: "round {@round} has no call {number}" }
@@ -230,7 +248,7 @@ data Entries is Json {
   calls: List<Text>,
   winners: List<Int>,
   // This is left out if there are none, so that older records still match their checksums.
-  mistakes: Map<Int, List<Text>>?,
+  mistakes: List<(Int, List<Text>)>?,
 }
 
 // The checksum catches damage that still reads as a record, such as B12 turned into B13.
@@ -246,7 +264,11 @@ pub fn Record.encode(self, saved: Book) -> Text {
     round: @round,
     calls: @calls,
     winners: @winners,
-    mistakes: if @mistakes.is_empty() { none } else { @mistakes },
+    mistakes: if @mistakes.is_empty() {
+      none
+    } else {
+      @mistakes.map((number, names) => (number, names))
+    },
   }
 
   json.encode(RecordFile { entries, checksum: checksum_of(json.encode(entries)) })
@@ -269,10 +291,25 @@ pub fn Record.decode(contents: [u8], saved: Book, round: Int) -> Record {
     round,
     calls: entries.calls,
     winners: entries.winners,
-    mistakes: entries.mistakes else Map(),
+    mistakes: Map.of_pairs(entries.mistakes else []),
   }
 }
 
 pub proof fn reads_back(record: Record, saved: Book) {
   claim Record.decode(record.encode(saved), saved, record.round) == record
+
+  spec pairs = record.mistakes.map((number, names) => (number, names))
+  prove Map.of_pairs(pairs) == record.mistakes
+  spec entries = Entries {
+    plan: checksum_of(saved.encode()),
+    round: record.round,
+    calls: record.calls,
+    winners: record.winners,
+    mistakes: if record.mistakes.is_empty() { none } else { pairs },
+  }
+
+  spec file = RecordFile { entries, checksum: checksum_of(json.encode(entries)) }
+  prove json.spells(record.encode(saved), file)
+  prove json.decode_saved<RecordFile>(record.encode(saved)) == file
+  prove identical(json.decode_saved<RecordFile>(record.encode(saved)), file)
 }
