@@ -35,6 +35,12 @@ check 0 crowd --round 1 --card "65535-$code"
 [ "$(sed -n 65535p awarded)" = "$(tail -n 1 verdict)" ]
 [ "$("$PROGRAM" calls crowd --round 1 | sed -n 76p)" = "$(tail -n 1 awarded)" ]
 
+# A correction after an award looks at every winner. Here, thousands share who need the 74.
+rm crowd/round-1.json
+"$PROGRAM" call crowd --round 1 $(seq 74) > /dev/null
+"$PROGRAM" award crowd --round 1 $(sed -n 's/^Card \([0-9]*\) .* call 74 .*/\1/p' awarded) > /dev/null
+"$PROGRAM" correct crowd --round 1 --call 74 75 2>&1 | grep -q 'would lack the pattern'
+
 # The card rules are checked to the end of the file. This makes the last card a copy of the first.
 python3 - <<'END'
 import json
@@ -51,7 +57,10 @@ check 1 symbols --round 1 --card 3 65535
 check 0 symbols --round 1 --card 3 --calls calls
 
 "$PROGRAM" call symbols --round 1 $(seq 65534) > /dev/null
+[ "$("$PROGRAM" correct symbols --round 1 --call 65534 65535)" = "Call 65534: 65535 (was 65534)" ]
+"$PROGRAM" correct symbols --round 1 --call 65534 65534 > /dev/null
 [ "$("$PROGRAM" call symbols --round 1)" = "Call 65535: 65535" ]
 check 0 symbols --round 1 --card 3
 "$PROGRAM" award symbols --round 1 3 > /dev/null
 [ "$("$PROGRAM" calls symbols --round 1 | sed -n 65536p)" = "a goes to card 3." ]
+[ "$("$PROGRAM" calls symbols --round 1 | sed -n 65534p)" = "Call 65534: 65534 (was 65534, 65535)" ]
