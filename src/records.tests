@@ -359,6 +359,19 @@ test "a record that was saved by an earlier version is read" with scenarios {
   })
 }
 
+const corrected_record = """
+  \{"entries":\{"plan":"41a37f82fd7328c6","round":1,
+  "calls":["fox","ant","bee","imp","cat","jay","hen"],"winners":[1],
+  "mistakes":[[3,["hen"]],[6,["owl","koi"]]]},"checksum":"64c8804fd7c5bde2"}
+  """
+
+test "a record that was saved with corrections is read, and can have more" with scenarios {
+  with_party(() => {
+    write_file(record_file, corrected_record)
+    expect play("correct", "--call 6 dog") == printed(["Call 6: dog (was owl, koi, jay)"])
+  })
+}
+
 const uncorrected_record = """
   \{"entries":\{"plan":"41a37f82fd7328c6","round":1,"calls":["fox","ant","hen","imp","cat","owl"],
   "winners":[]},"checksum":"b4569142ae2d05d3"}
