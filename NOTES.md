@@ -1,13 +1,5 @@
 # Notes
 
-## Open questions
-- **Should a correction be allowed to leave a prize with a card that lacks the pattern?** The ticket
-  says that any call can be corrected, and that the award stands. If a winner needed the mistaken
-  call, those two together break rule 12. Here that correction is refused, and the award stands.
-- **Should two calls be able to trade places?** By rule 10, a call can't be corrected to a symbol
-  that's another call. So correct one of them to an uncalled symbol first, which stays in its "was"
-  list. Once every symbol has been called, there's none to use.
-
 ## Rules that must always hold
 1. No card shows a symbol twice, or a second FREE.
 2. No two players get the same card.
@@ -85,6 +77,8 @@
   Correcting it to what it already is, in any spelling, changes nothing.
 - A closed round can be corrected, and stays closed. Its award stands even if another card now
   finishes first, though `check` goes by the corrected calls.
+- A correction that would leave a winner without the pattern is refused.
+- Two calls can't trade places, since a call can't be corrected to a symbol that's another call.
 - A record belongs to one round of one plan: its grid, symbols, cards and all of its rounds, however
   plan.json is laid out. A change to what a record says is damage. A record that's refused stops
   only its own round, and `plan` leaves records alone.
