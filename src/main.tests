@@ -395,6 +395,26 @@ test "an old plan that has both spellings is judged, and either marks both" with
   })
 }
 
+test "a call is found whichever hyphen it's typed with" with scenarios {
+  with_santa(() => {
+    plan = santa_plan.replace("Santa’s hat", "x\u{2011}ray").replace("sleigh", "yo-yo")
+    write_file("party/plan.json", plan.replace("“Ho ho”", "owl").replace("star", "cat"))
+    expect run_command("check party --round 1 --card 1 X-RAY yo\u{2013}yo") == CommandResult {
+      stdout: "BINGO! Card 1 wins round 1 (row, for Pie).\n\n[x\u{2011}ray]  [yo-yo]\n elf      owl\n\nNo other card has the pattern.\n",
+    }
+  })
+}
+
+const pair_party = "players: 2\nminutes: 30\nprize: Pie\ngrid: 1x2\n"
+
+test "a word can't be listed again with another hyphen" with scenarios {
+  with_tool(() => {
+    write_file("party.txt", "{pair_party}word: x-ray\nword: elf\nword: x\u{2011}ray\n")
+    expect run_command("plan party.txt party --passes 0 --games 1")
+      == refusal("party.txt:7: this name or picture is listed already")
+  })
+}
+
 test "a word called Free is refused beside a free center" with scenarios {
   with_tool(() => {
     words = ["a", "Free", "b", "c", "d", "e", "f", "g"].map(word => "word: {word}\n").join("")
