@@ -45,6 +45,11 @@ pub fn parse(text: Str) -> Party {
     every label in result.labels { label.kind is :number or not label.answers_to("free") }
   }
 
+  // No word or picture is listed twice, in any spellings that count as the same.
+  claim if succeeds {
+    result.labels.all(label => label.kind is :number) or labels.are_distinct(result.labels, :alike)
+  }
+
   entries = read_entries(text)
   grid = read_grid(entries)
   (all_labels, is_by_column, has_letters) = read_symbols(entries, grid)

@@ -173,12 +173,15 @@ test "a party that names no pattern is offered each way to win just once" {
 
 const apostrophes = "'‘’ʼ"
 const quotes = "\"“”"
+const hyphens = "-\u{2010}\u{2011}\u{2012}\u{2013}\u{2212}"
 
 test "two spellings are one symbol, listed or called, exactly when their marks are of one kind" {
-  marks = "{apostrophes}{quotes}`,".char_list()
+  marks = "{apostrophes}{quotes}{hyphens}`,\u{2014}".char_list()
   (first, second) = (each(marks), each(marks))
   are_alike = first == second
-    or [apostrophes, quotes].any(kind => kind.contains("{first}") and kind.contains("{second}"))
+    or [apostrophes, quotes, hyphens].any(
+      kind => kind.contains("{first}") and kind.contains("{second}")
+    )
   (line, spelling) = each(
     ("word: _", "Santa?s hat"),
     ("word: _", "?n?"),
