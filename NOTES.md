@@ -1,7 +1,7 @@
 # Notes
 
 ## Rules that must always hold
-1. No card shows a symbol twice, or a second FREE.
+1. No card in a new plan shows a symbol twice, whichever hyphens it's spelled with, or a second FREE.
 2. No two players get the same card.
 3. A claim is accepted exactly when the called symbols complete the round's pattern.
 4. The card that's checked is the card that was printed.
@@ -11,12 +11,13 @@
 8. Tuning never makes two cards need the same calls for a round.
 9. A card's printed code is always accepted by the plan that it was printed from, and a claim with
    any other code is never judged.
-10. No symbol is called twice in a round.
+10. No symbol is called twice in a round, though an older record may have one with two hyphens.
 11. A call, a correction or an award that has been shown is never lost, even after a crash or with
     two terminals at once.
 12. A prize is awarded once, and only to cards that the recorded calls complete.
 13. A correction changes no other call, and no call's number.
 14. `calls` always shows what a corrected call was before.
+15. Plans and records that I already have still open, and their printed codes are still accepted.
 
 ## Other rules
 - Two cards are the same only when every square matches, so two may hold the same symbols in
@@ -54,11 +55,14 @@
   `check` twice counts once. Two symbols can't share a name or a picture, even in two files with the
   same bytes.
 - In a name, every kind of space is the same, and a character that prints as nothing doesn't count.
-- In a symbol or a call, ' ‘ ’ and ʼ are one character, and " “ and ” are another. Cards and verdicts
-  keep the list's spelling. A list with both spellings is refused at the later line.
-- An older plan that lists a name with two kinds of apostrophe or quote is still used, though a card
-  may show that name twice. It's one call, which marks both squares and is drawn no more often than
-  any other. Typed in either spelling, it's recorded in the one that's listed first.
+- In a symbol or a call, ' ‘ ’ and ʼ are one character, " “ and ” are another, and the hyphens -,
+  U+2010 to U+2013 and U+2212 are a third. Cards and verdicts keep the list's spelling. A list with
+  both spellings is refused at the later line.
+- An older plan that lists a name with two kinds of apostrophe, quote or hyphen is still used, though
+  a card may show that name twice. It's one call, which marks both squares and is drawn no more often
+  than any other. Typed in either spelling, it's recorded in the one that's listed first.
+- An older record that called a name with two kinds of hyphen keeps both calls and their numbers. The
+  earlier one marks both squares, and either can be corrected.
 - Where the center is free, a word or a picture that's named "free", in any spelling that counts as
   the same, is refused at its line. So is a picture that is that word, as in `picture: FREE gift`.
   An older plan that has one is still judged.

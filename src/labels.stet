@@ -24,8 +24,9 @@ pub fn numbers(count: Count, is_lettered: Bool) -> List<Label> {
   })
 }
 
-// Whether straight and curly quotes count as the same, as they do in a symbol or a call.
-pub type Quotes = alike | apart
+// Whether the kinds of quote count as the same, and the kinds of hyphen, as they do in a symbol or
+// a call. An older record may have told the hyphens apart, and an older plan the quotes too.
+pub type Marks = alike | hyphens_apart | apart
 
 // Whether what somebody typed means this label.
 pub spec fn Label.answers_to(self, typed: Str) -> Bool {
@@ -33,16 +34,16 @@ pub spec fn Label.answers_to(self, typed: Str) -> Bool {
   @has_key(key(typed), :alike)
 }
 
-spec fn Label.has_key(self, wanted: Str, quotes: Quotes) -> Bool {
-  wanted == key(@name, quotes) or wanted == key(@face, quotes)
+spec fn Label.has_key(self, wanted: Str, marks: Marks) -> Bool {
+  wanted == key(@name, marks) or wanted == key(@face, marks)
 }
 
 // Whether no two of these labels have a spelling in common.
-pub spec fn are_distinct(labels: [Label], quotes: Quotes) -> Bool {
+pub spec fn are_distinct(labels: [Label], marks: Marks) -> Bool {
   every later in 0..labels.size {
     every label in labels[..later] {
-      not label.has_key(key(labels[later].name, quotes), quotes)
-        and not label.has_key(key(labels[later].face, quotes), quotes)
+      not label.has_key(key(labels[later].name, marks), marks)
+        and not label.has_key(key(labels[later].face, marks), marks)
     }
   }
 }
@@ -50,16 +51,16 @@ pub spec fn are_distinct(labels: [Label], quotes: Quotes) -> Bool {
 // Two labels could be taken for each other. This is the position of the later one.
 pub data Clash { position: Int }
 
-pub fn refuse_clashes(labels: [Label], quotes: Quotes) {
-  claim succeeds == are_distinct(labels, quotes)
+pub fn refuse_clashes(labels: [Label], marks: Marks) {
+  claim succeeds == are_distinct(labels, marks)
 
   var taken = Set<Text>()
   for position, label in labels {
     invariant every spelling: Text {
-      taken.has(spelling) == any earlier in labels[..position] { earlier.has_key(spelling, quotes) }
+      taken.has(spelling) == any earlier in labels[..position] { earlier.has_key(spelling, marks) }
     }
 
-    (name, face) = (key(label.name, quotes), key(label.face, quotes))
+    (name, face) = (key(label.name, marks), key(label.face, marks))
     if taken.has(name) or taken.has(face) { fail Clash { position } }
     _ = taken.add(name)
     _ = taken.add(face)
@@ -80,8 +81,8 @@ pub fn find_all(labels: [Label], calls: [Text]) -> List<Symbol> {
     }
   }
 
-  // An older plan may list a name with each kind of quote. Its cards are printed already, so it's
-  // still used, and a call of that name marks them all.
+  // An older plan may list a name with each kind of quote or hyphen. Its cards are printed already,
+  // so it's still used, and a call of that name marks them all.
   refuse_clashes(labels, :apart)
 
   heard = Set.of(calls.map(call => key(call)))
@@ -136,7 +137,7 @@ pub fn names_of(labels: [Label], calls: [Text]) -> List<Text> {
 
   refuse_clashes(labels, :apart)
 
-  // Where an older plan's spellings differ only in their quotes, a name comes before a face, and
+  // Where an older plan's spellings differ only in those marks, a name comes before a face, and
   // an earlier label before a later one.
   var positions = Map<Text, Int>()
   for at, label in reverse labels { positions[key(label.face)] = at }
@@ -199,25 +200,31 @@ pub fn turns_of(labels: [Label], calls: [Text]) -> List<Int> {
   })
 }
 
-pub spec fn are_different_calls(names: [Text]) -> Bool {
-  every later in 0..names.size {
-    every earlier in 0..later { key(names[earlier]) != key(names[later]) }
+pub spec fn are_different_calls(names: [Text], marks: Marks, start: Size) -> Bool {
+  every later in start..names.size {
+    every earlier in 0..later { key(names[earlier], marks) != key(names[later], marks) }
   }
 }
 
-// Finds the first name that repeats an earlier one, and returns the earlier one's position.
-pub fn find_repeat(names: [Text]) -> Int? {
-  claim (result is none) == are_different_calls(names)
+// Finds the first name from `start` on that's a repeat, and returns the position that had it first.
+pub fn find_repeat(names: [Text], marks: Marks, start: Size = 0) -> Int? {
+  claim (result is none) == are_different_calls(names, marks, start)
+  claim if result is none {
+    every name in names { key(name, marks) returns _ }
+  }
 
   var positions = Map<Text, Int>()
   for at, name in names {
     invariant every other: Text {
-      positions.has(other) == any earlier in 0..at { key(names[earlier]) == other }
+      positions.has(other) == any earlier in 0..at { key(names[earlier], marks) == other }
     }
 
-    spelling = key(name)
-    if positions.get(spelling) is some(earlier) { return earlier }
-    positions[spelling] = at
+    spelling = key(name, marks)
+    if positions.get(spelling) is some(earlier) {
+      if at >= start { return earlier }
+    } else {
+      positions[spelling] = at
+    }
   }
 
   none
@@ -225,10 +232,14 @@ pub fn find_repeat(names: [Text]) -> Int? {
 
 // Spellings have the same key if they differ only in case, in spacing or in unseen characters.
 // Those come with pasted text, and some keyboards put one after an emoji.
-pub fn key(typed: Str, quotes: Quotes = :alike) -> Text {
+pub fn key(typed: Str, marks: Marks = :alike) -> Text {
   shown = unicode.split_where(typed, c => is_unseen(c)).join("")
   folded = unicode.name_key(unicode.words(shown).join(" "))
-  if quotes is :alike { straightened(folded) } else { folded }
+  match marks {
+    :alike => with_plain_hyphens(straightened(folded))
+    :hyphens_apart => straightened(folded)
+    :apart => folded
+  }
 }
 
 fn straightened(text: Str) -> Text {
@@ -243,6 +254,10 @@ fn straightened(text: Str) -> Text {
 
   straight
 }
+
+fn with_plain_hyphens(text: Str) -> Text { unicode.split_where(text, c => is_hyphen(c)).join("-") }
+
+fn is_hyphen(c: Char) -> Bool { c is '-' | '\u{2010}'..='\u{2013}' | '\u{2212}' }
 
 // A tag isn't seen itself, but it says which flag is.
 fn is_unseen(c: Char) -> Bool {

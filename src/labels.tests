@@ -18,11 +18,11 @@ test "a picture is found by its name or by itself" {
 test "labels that could be confused are refused" {
   expect refuse_clashes(
     [picture("🍎", "apple"), picture("🍏", "Apple")],
-    each(Quotes.all),
+    each(Marks.all),
   ) fails Clash { position: 1 }
   expect refuse_clashes(
     [picture("🍎", "apple"), picture("🍎", "fruit")],
-    each(Quotes.all),
+    each(Marks.all),
   ) fails Clash { position: 1 }
 }
 

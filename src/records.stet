@@ -15,19 +15,25 @@ pub type Record {
   // What each corrected call was before, oldest first, by the call's number.
   pub readonly mistakes: Map<Int, List<Text>> = Map(),
 }
-  // No symbol is called twice in a round.
-  claim labels.are_different_calls(@calls)
+  // No symbol is called twice in a round, except that an older record may have called it with two
+  // kinds of hyphen. `follows` rules out any new call like that.
+  claim labels.are_different_calls(@calls, :hyphens_apart, 0)
 
 pub spec fn Record.mistakes_at(self, number: Int) -> [Text] { @mistakes.get(number) else [] }
 
 // Whether this has all that an earlier record had. A call is just as it was, or else what it was
-// has joined its mistakes. A round that was closed gains no call, and keeps its winners.
+// has joined its mistakes. One that's new or changed repeats no other. A round that was closed
+// gains no call, and keeps its winners.
 pub spec fn Record.follows(self, earlier: Record) -> Bool {
   @round == earlier.round
     and earlier.calls.size <= @calls.size
     and (every at, name in earlier.calls {
       @mistakes_at(at + 1)
         == earlier.mistakes_at(at + 1) + if @calls[at] == name { [] } else { [name] }
+    })
+    and (every at, name in @calls {
+      earlier.calls.get(at) == name
+        or every place, other in @calls { place == at or labels.key(other) != labels.key(name) }
     })
     and (earlier.winners.is_empty()
       or (@calls.size == earlier.calls.size and @winners == earlier.winners))
@@ -56,7 +62,11 @@ pub fn Record.call(edit self, saved: Book, typed: [Text]) {
   @refuse_if_awarded()
   refuse_unknown_round(saved, @round)
   calls = @calls + find_names(saved, typed)
-  if labels.find_repeat(calls) is some(at) { fail repeated_call(calls[at], at + 1) }
+  if labels.find_repeat(calls, :alike, start: @calls.size) is some(at) {
+    fail repeated_call(calls[at], at + 1)
+  }
+
+  prove every name in calls { labels.key(name, :hyphens_apart) returns _ }
   @calls = calls
 }
 
@@ -98,8 +108,8 @@ pub fn Record.correct(edit self, saved: Book, number: Int, typed: Str) {
 
   name = find_names(saved, [typed])[0]
   spelling = labels.key(name)
+  if labels.key(@calls[number - 1]) == spelling { return }
   if @calls.find_where(call => labels.key(call) == spelling) is some(at) {
-    if at + 1 == number { return }
     fail repeated_call(@calls[at], at + 1)
   }
 
@@ -286,7 +296,7 @@ pub fn Record.decode(contents: [u8], saved: Book, round: Int) -> Record {
   if file.checksum != checksum_of(json.encode(entries)) { fail Unusable.damaged }
   if entries.plan != checksum_of(saved.encode()) { fail Unusable.other_plan }
   if entries.round != round { fail Unusable.other_round }
-  if labels.find_repeat(entries.calls) is not none { fail Unusable.damaged }
+  if labels.find_repeat(entries.calls, :hyphens_apart) is not none { fail Unusable.damaged }
   Record {
     round,
     calls: entries.calls,

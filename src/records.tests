@@ -416,6 +416,80 @@ test "a record from before there were corrections is corrected, before and after
   })
 }
 
+const ray_words: List<Text> = ["x-ray", "x\u{2011}ray", "elf", "owl", "cat"]
+
+const ray_plan = """
+  \{"grid":\{"rows":2,"columns":2,"has_free_center":false},
+  "labels":[{ray_words.map(word => word_json(word)).join(",")}],"cards":[[1,4,2,3],[0,2,3,4]],
+  "rounds":[\{"prize":"Pie","pattern":\{"name":"row","shapes":[[0,1],[2,3]]}}]}
+  """
+
+test "a name that an old plan spells with two hyphens is called or drawn once" with scenarios {
+  with_party(() => {
+    write_file("party/plan.json", ray_plan)
+    expect play("call", "x-ray x\u{2011}ray") == repeat("x-ray", 1)
+    expect play("call", "x\u{2011}ray elf owl")
+      == printed(["Call 1: x-ray", "Call 2: elf", "Call 3: owl"])
+    expect play("correct", "--call 2 x\u{2011}ray") == repeat("x-ray", 1)
+    expect play("call") == printed(["Call 4: cat"])
+    expect play("call") == refusal("there's nothing left to draw in round 1")
+  })
+}
+
+const both_rays_record = """
+  \{"entries":\{"plan":"925e3f93dbd01818","round":1,"calls":["x-ray","cat","x\u{2011}ray"],
+  "winners":[]},"checksum":"d7d086278a78787f"}
+  """
+
+fn with_both_rays(scene: fn()) {
+  with_party(() => {
+    write_file("party/plan.json", ray_plan)
+    write_file(record_file, both_rays_record)
+    scene()
+  })
+}
+
+test "an old record that called both hyphens plays on, and the earlier call marks both"
+    with scenarios {
+  with_both_rays(() => {
+    expect play("check", "--card 1") == printed([
+      "BINGO! Card 1 wins round 1 (row, for Pie).",
+      "",
+      "[x\u{2011}ray]  [cat]",
+      " elf      owl",
+      "",
+      "No other card has the pattern.",
+      "Card 1 finished on call 2 with 2 marked.",
+    ])
+
+    expect play("call", "x\u{2011}ray") == repeat("x-ray", 1)
+    expect play("call", "elf") == printed(["Call 4: elf"])
+    expect play("call") == printed(["Call 5: owl"])
+    expect play("award", "1 2").exit_code == 0
+    expect play("calls") == printed([
+      "Call 1: x-ray",
+      "Call 2: cat",
+      "Call 3: x\u{2011}ray",
+      "Call 4: elf",
+      "Call 5: owl",
+      "Pie goes to card 1.",
+    ])
+  })
+}
+
+test "an old record that called both hyphens can be corrected" with scenarios {
+  with_both_rays(() => {
+    expect play("correct", "--call 1 x\u{2011}ray") == printed(["Call 1: x-ray"])
+    expect play("correct", "--call 3 x-ray") == printed(["Call 3: x\u{2011}ray"])
+    expect play("correct", "--call 2 x\u{2011}ray") == repeat("x-ray", 1)
+    expect read_file(record_file) == both_rays_record
+
+    expect play("correct", "--call 2 elf") == printed(["Call 2: elf (was cat)"])
+    expect play("correct", "--call 1 owl") == printed(["Call 1: owl (was x-ray)"])
+    expect play("check", "--card 2").stdout.ends_with("Card 2 finished on call 3 with 3 marked.\n")
+  })
+}
+
 // Each way to use a record, as a command and what follows its round.
 const uses: List<(Text, Text)> = [
   ("calls", ""),
