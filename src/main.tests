@@ -415,6 +415,22 @@ test "a word can't be listed again with another hyphen" with scenarios {
   })
 }
 
+test "a picture file of an unknown kind is refused at its line" with scenarios {
+  (lines, number) = each(
+    ("picture: cat.jxl cat\npicture: IMG_0042.DNG dog", 5),
+    ("picture: 🐶 St.Bernard\npicture: 0.5 half\npicture: my cat.pgn cat", 7),
+  )
+
+  with_tool(() => {
+    write_file("party.txt", pair_party + lines)
+    write_file("pics/cat.jxl", "a")
+    write_file("pics/IMG_0042.DNG", "b")
+    expect run_command("plan party.txt party --pictures pics --passes 0 --games 1") == refusal(
+      "party.txt:{number}: not every browser can show this kind of file, so save it as a PNG or a JPEG"
+    )
+  })
+}
+
 test "a word called Free is refused beside a free center" with scenarios {
   with_tool(() => {
     words = ["a", "Free", "b", "c", "d", "e", "f", "g"].map(word => "word: {word}\n").join("")
