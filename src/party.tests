@@ -146,6 +146,27 @@ test "a file's name is never printed in place of its picture" {
   expect party.labels[0].kind is :image and file.ends_with(".png")
 }
 
+type Letter = u8 where it.is_letter()
+
+test "nor is it with any other extension" (first: Letter, rest: List<Letter>) {
+  ending = "{Char(first)}{rest.map(letter => "{Char(letter)}").join("")}" + each("", "2")
+  file = "{each("ant", "red ant", "0042", "蟻", "my.ant")}.{ending}"
+  line = each("{file} ant", "\"{file}\" ant", "ant {file}", "7 {file} ant", copy file)
+  party = parse("{one_square}picture: {line}") catch e {
+    expect e.line == 5
+    return
+  }
+
+  expect party.labels[0].kind is :image
+}
+
+test "a dot doesn't make a file of an emoji, a number or an abbreviation" {
+  (face, name) = each(("🐶", "St.Bernard"), ("0.5", "half"), ("Dr.", "doctor"), ("A", "St.Émile"))
+  expect parse("{one_square}picture: {face} {name}").labels
+    == [Label { kind: :picture, face, name }]
+  expect complaint("{one_square}word: cat.jxl") == "none"
+}
+
 test "with a free center on a 3x3 card, an X is just the corners and a blackout is the frame" {
   names = parse(basics + "grid: 3x3\nnumbers: 30").patterns.map(pattern => pattern.name)
   expect names.has("four corners") and not names.has("X")
