@@ -68,6 +68,8 @@
   An older plan that has one is still judged.
 - A picture is a file if a word on its line has a picture's extension, and the file's name runs to
   the end of that word. A kind that browsers may not show, such as HEIC, TIFF or PDF, is refused.
+- A picture with no known extension is refused in the same words, if its first word has an ASCII
+  letter or digit, and its line has a dot followed by an ASCII letter.
 - An option that's given twice is a mistake, so `check` takes at most one file of calls.
 - Numbers in a party file go up to 65,535, and so does the count of symbols.
 - A party is refused if its symbols can't make a different card for each player, or if a pattern

@@ -217,7 +217,13 @@ fn read_label(entry: Entry) -> Label {
     fail entry.mistake("expected a picture and its name, as in \"🍎 apple\"")
   }
 
-  if file is not none and other_formats.has(extension(face)) {
+  is_unshowable = if file is none {
+    looks_like_file(entry.value)
+  } else {
+    other_formats.has(extension(face))
+  }
+
+  if is_unshowable {
     fail entry.mistake(
       "not every browser can show this kind of file, so save it as a PNG or a JPEG"
     )
@@ -241,6 +247,13 @@ fn leading_file(text: Str) -> Str? {
   }
 
   none
+}
+
+// Whether a text seems to name a file, whatever its extension. "🐶 St.Bernard" and "0.5 half"
+// don't.
+fn looks_like_file(text: Str) -> Bool {
+  unicode.words(text)[0].bytes.any(c => c.is_letter() or c.is_digit())
+    and text.split('.').list()[1..].any(ending => ending.get(0) is some(c) and c.is_letter())
 }
 
 // Only the letters count, so that "ant.png," is a missing file and not a text to print.
