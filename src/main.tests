@@ -431,6 +431,16 @@ test "a picture file of an unknown kind is refused at its line" with scenarios {
   })
 }
 
+test "a picture in another folder is refused at its line" with scenarios {
+  file = each("sub/c.png", "../x.png")
+  with_tool(() => {
+    write_file("party.txt", "{pair_party}word: dog\npicture: {file} cat\n")
+    write_file("pics/sub/c.png", "a")
+    expect run_command("plan party.txt party --pictures pics")
+      == refusal("party.txt:6: the file must be directly in the pictures' folder")
+  })
+}
+
 test "a word called Free is refused beside a free center" with scenarios {
   with_tool(() => {
     words = ["a", "Free", "b", "c", "d", "e", "f", "g"].map(word => "word: {word}\n").join("")
