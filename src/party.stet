@@ -50,6 +50,11 @@ pub fn parse(text: Str) -> Party {
     result.labels.all(label => label.kind is :number) or labels.are_distinct(result.labels, :alike)
   }
 
+  // Each picture file is named without a folder.
+  claim if succeeds {
+    every label in result.labels { label.kind is not :image or not label.face.has('/') }
+  }
+
   entries = read_entries(text)
   grid = read_grid(entries)
   (all_labels, is_by_column, has_letters) = read_symbols(entries, grid)
