@@ -234,6 +234,10 @@ fn read_label(entry: Entry) -> Label {
     )
   }
 
+  if file is not none and face.has('/') {
+    fail entry.mistake("the file must be directly in the pictures' folder")
+  }
+
   Label { kind: if file is none { :picture } else { :image }, face, name }
 }
 
