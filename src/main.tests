@@ -499,6 +499,18 @@ test "the report plays four times --games, or 4,000 if that's more, and says so"
   })
 }
 
+test "one swap, or one game, is reported in the singular" with scenarios {
+  (lines, games, ending) = each(
+    ("players: 3\npattern: four corners", 4000, " games and made 1 swap.\n"),
+    ("players: 1\npattern: line", 1, "Tuning played 1 game and made 0 swaps.\n"),
+  )
+
+  with_tool(() => {
+    write_file("fete", "minutes: 60\nnumbers: 75\nprize: Pie\n{lines}")
+    expect run_command("plan fete out --passes 1 --games {games}").stdout.contains(ending)
+  })
+}
+
 test "with no free center, FREE is a word like any other" with scenarios {
   with_tool(() => {
     write_file(

@@ -86,7 +86,7 @@ test "a pattern has to fit the card, and need a call" {
   expect complaint(small + each("column", "a\n.X.", "a\nX.. ..."))
     == "6: this pattern would win before the first call"
   expect complaint(small + "a\n" + each("XX", "X.o", "X..\nX..", "X.. X"))
-    == "6: each shape needs 1 rows of 3 squares, each an X or a period"
+    == "6: each shape needs 1 row of 3 squares, each an X or a period"
   expect complaint(small + "row\npattern: Row") == "7: there's already a pattern with this name"
 }
 
@@ -99,6 +99,14 @@ test "a party that can't be held is refused" {
     == "0: there aren't enough symbols to fill a card"
   expect complaint(basics + "numbers: 4\ngrid: 1x2")
     == "0: these symbols make only 12 different cards, for 20 players"
+}
+
+test "a refusal counts one thing in the singular" {
+  expect complaint(basics + "numbers: 1\ngrid: 1x1")
+    == "0: these symbols make only 1 different card, for 20 players"
+  expect complaint("numbers: 1 by column") == "1: 1 number can't be shared equally by 5 columns"
+  expect complaint(basics + "numbers: 9\ngrid: 2x1\npattern: a\nX")
+    == "6: each shape needs 2 rows of 1 square, each an X or a period"
 }
 
 test "a damaged file is read or refused, and never crashes" (position: u8, insert: Text) {
