@@ -68,7 +68,7 @@ pub fn parse(text: Str) -> Party {
 
   if possible < players {
     fail Mistake {
-      message: "these symbols make only {possible} different cards, for {players} players",
+      message: "these symbols make only {counted(possible, "different card")}, for {players} players",
     }
   }
 
@@ -90,6 +90,11 @@ pub fn parse(text: Str) -> Party {
 }
 
 fn missing(key: Key) -> Mistake { Mistake { message: "there's no \"{key.text}:\" line" } }
+
+// Unlike `with_noun`, this writes the number as a party file does, with no commas.
+fn counted(count: Int, noun: Str) -> Text {
+  if count == 1 { "1 {noun}" } else { "{count} {noun}s" }
+}
 
 fn read_entries(text: Str) -> List<Entry> {
   var entries = List<Entry>()
@@ -172,7 +177,9 @@ fn read_symbols(entries: [Entry], grid: Grid) -> (List<Label>, Bool, Bool) {
     count = parse_count(value.trim_suffix(" by column"))
       else fail entry.mistake("expected a count from 1 to 65535, as in \"40\" or \"75 by column\"")
     if is_by_column and count % grid.columns != 0 {
-      fail entry.mistake("{count} numbers can't be shared equally by {grid.columns} columns")
+      fail entry.mistake(
+        "{counted(count, "number")} can't be shared equally by {grid.columns} columns"
+      )
     }
 
     has_letters = is_by_column and grid.columns == labels.column_letters.size
@@ -327,7 +334,7 @@ fn read_drawing(entry: Entry, grid: Grid) -> Pattern {
 
   if not is_well_drawn {
     fail entry.mistake(
-      "each shape needs {grid.rows} rows of {grid.columns} squares, each an X or a period"
+      "each shape needs {counted(grid.rows, "row")} of {counted(grid.columns, "square")}, each an X or a period"
     )
   }
 

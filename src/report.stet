@@ -84,7 +84,7 @@ pub fn Report.outlook(self, party: Party, plan: Plan) -> List<Text> {
     "Shared prizes: {shared_prizes(@tuned).to_fixed(2)} of {plan.rounds.size} on average, against {shared_prizes(@dealt).to_fixed(2)} with untuned cards.",
     "The timetable ends at {ending}. The chance of finishing within {allowed} is {percent(@chance_on_time(party))}.",
     "A card wins or shares {(100.0 * unluckiest).to_fixed(2)}% to {(100.0 * luckiest).to_fixed(2)}% of rounds, from the unluckiest card to the luckiest.",
-    "Tuning played {plan.work.games.with_commas()} games and made {plan.work.swaps.with_commas()} swaps.",
+    "Tuning played {plan.work.games.with_noun("game")} and made {plan.work.swaps.with_noun("swap")}.",
     "The figures come from {@games.with_commas()} other games of each round. Tie rates are good to {margin.to_fixed(1)} points.",
   ]
 }
