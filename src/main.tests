@@ -189,6 +189,13 @@ test "check exits with 0 for a good claim, 1 for a false one and 2 for a mistake
   })
 }
 
+test "a plan with no cards says so" with scenarios {
+  with_plan(() => {
+    write_file("out/plan.json", saved_plan.replace("[[0,1],[1,2]]", "[]"))
+    expect run_command("check out --round 1 --card 1 cat") == refusal("the plan has no cards")
+  })
+}
+
 test "no claim is judged by a plan that breaks a card rule" with scenarios {
   (cards, reason) = each(
     ("[[0,0],[1,2]]", "card 1 repeats a symbol"),
