@@ -511,6 +511,21 @@ test "an unknown round is refused" with scenarios {
   )
 }
 
+test "no command offers a range of cards or rounds that's empty" with scenarios {
+  saved = Book.decode(animal_plan)
+  with_party(() => {
+    write_file("party/plan.json", Book { ..saved, cards: [] }.encode())
+    for result in [play("check", "--card 1"), play("check", "--card 0 ant"), play("award", "1")] {
+      expect result == refusal("the plan has no cards")
+    }
+
+    write_file("party/plan.json", Book { ..saved, rounds: [] }.encode())
+    for (command, rest) in uses {
+      expect play(command, rest) == refusal("the plan has no rounds")
+    }
+  })
+}
+
 fn expect_unusable(reason: Str) {
   contents = read_file(record_file)
   for (command, rest) in uses {
