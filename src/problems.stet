@@ -10,12 +10,13 @@ pub fn wrong_code(card: Int) -> Problem {
   }
 }
 
-pub fn unknown_round(saved: Book) -> Problem {
-  Problem { message: "the rounds go from 1 to {saved.rounds.size}" }
-}
+pub fn unknown_round(saved: Book) -> Problem { out_of_range("rounds", saved.rounds.size) }
 
-pub fn unknown_card(saved: Book) -> Problem {
-  Problem { message: "the cards go from 1 to {saved.cards.size}" }
+pub fn unknown_card(saved: Book) -> Problem { out_of_range("cards", saved.cards.size) }
+
+fn out_of_range(things: Str, count: Size) -> Problem {
+  if count == 0 { return Problem { message: "the plan has no {things}" } }
+  Problem { message: "the {things} go from 1 to {count}" }
 }
 
 pub fn unknown_call(call: Str) -> Problem {
