@@ -506,6 +506,17 @@ test "the report plays four times --games, or 4,000 if that's more, and says so"
   })
 }
 
+test "a party that needs more time is refused, even at --games 1" with scenarios {
+  with_tool(() => {
+    write_file(
+      "fete",
+      "players: 1\nminutes: 5\nprize: Pie\ngrid: 1x1\nfree center: no\nnumbers: 4\nseconds per call: 60\n",
+    )
+    expect run_command("plan fete out --games 1 --seed 2")
+      == refusal("even the quickest pattern needs 6 minutes for these prizes, and the party has 5")
+  })
+}
+
 test "one swap, or one game, is reported in the singular" with scenarios {
   (lines, games, ending) = each(
     ("players: 3\npattern: four corners", 4000, " games and made 1 swap.\n"),
