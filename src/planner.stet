@@ -38,6 +38,12 @@ pub fn make(party: Party, effort: Effort, seed: Int) -> Plan {
   claim if succeeds { length_of(result.rounds) <= 60 * party.minutes }
   claim if fails TooLittleTime(e) { e.minutes_needed > party.minutes }
 
+  // The patterns are never chosen, timed or ordered on so few games that luck could decide.
+  claim before choose_patterns(_, _, run) { run.count >= 20_000 }
+  claim before safest_last(_, tallies) {
+    last measure(_, _, _, run) returned found and found == tallies and run.count >= 20_000
+  }
+
   // Every player gets a card.
   claim if succeeds { result.deck.cards.size == party.players }
 
