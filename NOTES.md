@@ -38,6 +38,8 @@
   name in README.md's list.
 - Rounds go from the pattern that ties most to the one that ties least, so the biggest prize is the
   safest. Tuning counts every round the same.
+- Patterns are chosen, timed and ordered on `--games` games of each, or 20,000 if that's more. The
+  report's "Tuning played" leaves those out.
 - The report plays four times `--games` for each round, or 4,000 games if that's more, and says how
   many it played.
 - `plan` never writes to a folder that has a plan.json, since its cards may have been printed. In

@@ -138,7 +138,6 @@ test "whatever fails, a plan with pictures is whole or absent" with scenarios {
   })
 }
 
-// With two pictures there are more faults than a run has time for, so this tries them all on one.
 test "whatever fails, a plan with one picture is whole or absent" with scenarios {
   with_tool(() => {
     write_file("fete", "players: 1\nminutes: 9\ngrid: 1x1\nprize: a\npicture: ant.png ant")
@@ -146,6 +145,23 @@ test "whatever fails, a plan with one picture is whole or absent" with scenarios
     check_all_or_nothing("plan fete out --passes 0 --games 1 --pictures .", reads: [
       "check out --round 1 --card 1",
     ])
+  })
+}
+
+// This is `main`, except that `plan` saves a plan that's ready, and plays no games.
+fn main_without_games() -> u8 {
+  command = cli.read<Command>("bingo") catch e { return cli.report(e) }
+  :plan(_, folder, _) = command else return main()
+  images: List<(Text, List<u8>)> = [("ant.png", [1]), ("bee.png", [2])]
+  printouts = Printouts { cards_page: "cards", caller_page: "caller", images }
+  save_plan(folder, Book.decode(saved_plan), printouts) catch _ { return 2 }
+  0
+}
+
+// A real plan's games leave the tests above time for only some of the faults. This tries them all.
+test "whatever fails as a plan is saved, it's whole or absent" with scenarios {
+  scenarios.run(main_without_games, autostart: false, () => {
+    check_all_or_nothing("plan fete out", reads: ["check out --round 1 --card 1"])
   })
 }
 

@@ -10,6 +10,9 @@ import ./tuner { Effort, Goal, Work }
 // A round is given time for this percentage of its games to end.
 const covered_percent = 90
 
+// Patterns are chosen, timed and ordered on at least this many games of each, whatever the effort.
+const min_deciding_games = 20_000
+
 // `seconds` includes the time to hand the prize over.
 pub data Round { prize: Text, pattern: Pattern, seconds: Size }
 
@@ -64,14 +67,15 @@ pub fn make(party: Party, effort: Effort, seed: Int) -> Plan {
   every_pattern = party.patterns.map(pattern => Goal { pattern, rounds: 1 })
   work.add(tuner.tune(edit deck, party.layout, every_pattern, early, edit practice))
 
-  choices = choose_patterns(party, deck, practice.games(effort.games))
+  deciding_games = max(effort.games, min_deciding_games)
+  choices = choose_patterns(party, deck, practice.games(deciding_games))
   goals = choices.map(choice => choice.goal)
   late = Effort { ..effort, passes: effort.passes - early.passes }
   work.add(tuner.tune(edit deck, party.layout, goals, late, edit practice))
 
   // The biggest prize comes last, and gets the pattern that ties least.
   chosen = goals.map(goal => goal.pattern)
-  tallies = measure(party.layout, deck.cards, chosen, practice.games(effort.games))
+  tallies = measure(party.layout, deck.cards, chosen, practice.games(deciding_games))
   Plan { dealt, deck, rounds: give_prizes(party.prizes, safest_last(choices, tallies)), work }
 }
 

@@ -44,7 +44,7 @@ check load-1000 2966438623 3633523543 2654706003
 check load-pictures 2228359766 3128925608 567300610
 
 party crowd 'players: 3000' 'numbers: 75 by column'
-check crowd 3327290511 3531571684 3252665224 --passes 3 --games 3000
+check crowd 3327290511 1548518201 3203045354 --passes 3 --games 3000
 
 party alone 'players: 1' 'numbers: 1' 'grid: 1x1'
 check alone 2519119377 887388184 126558316 --passes 3 --games 1000
@@ -56,9 +56,9 @@ party wide 'players: 90' 'numbers: 90 by column' 'grid: 3x9'
 check wide 182018563 3708522511 255242267 --passes 3 --games 5000
 
 party large-cards 'players: 20' 'numbers: 128' 'grid: 11x11'
-check large-cards 4258020395 2904551422 520164538 --passes 3 --games 2000
+check large-cards 2410235087 208233483 471846999 --passes 3 --games 2000
 
 party many-numbers 'players: 60' 'numbers: 2000' 'grid: 4x4'
-check many-numbers 4006208249 2404613732 3517159002 --passes 3 --games 700
+check many-numbers 49994133 2873673766 362516339 --passes 3 --games 700
 
 [ -z "$failed" ]
