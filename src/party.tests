@@ -157,7 +157,8 @@ test "a file's name is never printed in place of its picture" {
 type Letter = u8 where it.is_letter()
 
 test "nor is it with any other extension" (first: Letter, rest: List<Letter>) {
-  ending = "{Char(first)}{rest.map(letter => "{Char(letter)}").join("")}" + each("", "2")
+  letters = "{Char(first)}{rest.map(letter => "{Char(letter)}").join("")}"
+  ending = each(copy letters, "{letters}2", "{letters}.png")
   file = "{each("ant", "red ant", "0042", "蟻", "my.ant")}.{ending}"
   line = each("{file} ant", "\"{file}\" ant", "ant {file}", "7 {file} ant", copy file)
   party = parse("{one_square}picture: {line}") catch e {
