@@ -1,7 +1,7 @@
 // Deals the cards, chooses the rounds and tunes the cards for them, all on practice games.
 import ./cards { Deck }
 import ./games { Practice }
-import ./measure { Tally, measure }
+import ./measure { Tally, compare, measure }
 import ./party { Party }
 import ./patterns { Pattern }
 import ./schedule { Candidate }
@@ -47,6 +47,18 @@ pub fn make(party: Party, effort: Effort, seed: Int) -> Plan {
     last measure(_, _, _, run) returned found and found == tallies and run.count >= 20_000
   }
 
+  // In the last practice games, the plan's cards share no more prizes than the dealt ones, and its
+  // rounds are ordered by its own cards' ties.
+  claim if succeeds {
+    last compare(_, first, second, played, _) returned found
+      and last safest_last(choices, tallies) returned _
+      and played == choices.map(choice => choice.goal.pattern)
+      and first == result.dealt.cards
+      and ((result.deck.cards == first and tallies == found.0)
+        or (result.deck.cards == second and tallies == found.1))
+      and shared_prizes(choices, tallies) <= shared_prizes(choices, found.0)
+  }
+
   // Every player gets a card.
   claim if succeeds { result.deck.cards.size == party.players }
 
@@ -85,6 +97,11 @@ spec fn round_count(choices: [Choice]) -> Int { choices.sum(choice => choice.goa
 
 spec fn time_for(choices: [Choice]) -> Int {
   choices.sum(choice => choice.goal.rounds * choice.seconds)
+}
+
+// A pattern's ties count once for each round that it's played in.
+fn shared_prizes(choices: [Choice], tallies: [Tally]) -> Int {
+  List.filled_by(choices.size, at => choices[at].goal.rounds * tallies[at].ties).sum()
 }
 
 fn safest_last(choices: [Choice], tallies: [Tally]) -> List<Choice> {
