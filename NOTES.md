@@ -5,7 +5,8 @@
 2. No two players get the same card.
 3. A claim is accepted exactly when the called symbols complete the round's pattern.
 4. The card that's checked is the card that was printed.
-5. The tie rates that I'm told come from at least 4,000 games that weren't used to tune my cards.
+5. The tie rates that I'm told come from at least 4,000 games that had no part in tuning or
+   choosing my cards.
 6. The simulated games end as real ones would, on the same call and with the same winners.
 7. Every prize gets one round, and the timetable fits in the time that I have.
 8. Tuning never makes two cards need the same calls for a round.
@@ -27,6 +28,9 @@
 - The party's time is only a limit. If the patterns that tie least are short, the party ends early.
 - Tuning counts only ties, so it may make some cards luckier than others. The report gives the
   luckiest card and the unluckiest.
+- If the tuned cards share more prizes than the untuned ones, in the games that order the rounds, the
+  untuned ones are saved, and the report says "0 swaps". So with the default effort, the saved cards
+  tie at most half a point more, averaged over the rounds. One round may be worse by more.
 - In the report, a tie is two or more cards that first have the pattern on the same call, even if
   `award` would settle it. The figures suppose that every card is in play, that nobody misses a
   call, and that each round starts afresh.

@@ -43,9 +43,7 @@ pub fn make(party: Party, effort: Effort, seed: Int) -> Plan {
 
   // The patterns are never chosen, timed or ordered on so few games that luck could decide.
   claim before choose_patterns(_, _, run) { run.count >= 20_000 }
-  claim before safest_last(_, tallies) {
-    last measure(_, _, _, run) returned found and found == tallies and run.count >= 20_000
-  }
+  claim before compare(_, _, _, _, run) { run.count >= 20_000 }
 
   // In the last practice games, the plan's cards share no more prizes than the dealt ones, and its
   // rounds are ordered by its own cards' ties.
@@ -84,10 +82,22 @@ pub fn make(party: Party, effort: Effort, seed: Int) -> Plan {
   goals = choices.map(choice => choice.goal)
   late = Effort { ..effort, passes: effort.passes - early.passes }
   work.add(tuner.tune(edit deck, party.layout, goals, late, edit practice))
+  prove every choice in choices {
+    choice.goal.pattern.has_no_new_twins(dealt.cards, deck.cards)
+  }
+
+  // Swaps that each help can do harm together, and a small party may end up worse than it began.
+  chosen = choices.map(choice => choice.goal.pattern)
+  (untuned, tuned) =
+    compare(party.layout, dealt.cards, deck.cards, chosen, practice.games(deciding_games))
+  var tallies = tuned
+  if shared_prizes(choices, tallies) > shared_prizes(choices, untuned) {
+    deck = dealt
+    tallies = untuned
+    work.swaps = 0
+  }
 
   // The biggest prize comes last, and gets the pattern that ties least.
-  chosen = goals.map(goal => goal.pattern)
-  tallies = measure(party.layout, deck.cards, chosen, practice.games(deciding_games))
   Plan { dealt, deck, rounds: give_prizes(party.prizes, safest_last(choices, tallies)), work }
 }
 

@@ -71,3 +71,11 @@ test "tuning doesn't herd a small party's cards onto the same symbols" {
   plan = make(wanted, Effort { passes: 12, games: 2000 }, each(1, 2, 3))
   expect Set.of(plan.deck.cards.map(card => card.filter_map(held => held).sorted())).size == 6
 }
+
+test "a plan that keeps its untuned cards counts no swaps" {
+  set_time_limit(120s)
+  wanted =
+    party.parse("players: 6\nnumbers: 14\ngrid: 3x3\nminutes: 60\nprize: a\npattern: diagonal")
+  plan = make(wanted, Effort { passes: 30, games: 250_000 }, 1)
+  expect plan.deck.cards == plan.dealt.cards and plan.work.swaps == 0
+}

@@ -59,6 +59,6 @@ party large-cards 'players: 20' 'numbers: 128' 'grid: 11x11'
 check large-cards 2410235087 208233483 471846999 --passes 3 --games 2000
 
 party many-numbers 'players: 60' 'numbers: 2000' 'grid: 4x4'
-check many-numbers 49994133 2873673766 362516339 --passes 3 --games 700
+check many-numbers 574141923 2282369996 955157994 --passes 3 --games 700
 
 [ -z "$failed" ]
