@@ -108,3 +108,45 @@ test "each round is drawn with its own prize and pattern" {
   expect texts_of("h3", printed) == ["Round 1, for Jam: right", "Round 2, for Cake: left"]
   expect texts_of("td", printed) == ["", "●", "●", ""]
 }
+
+fn text_after(marker: Str, source: Str) -> Text {
+  source.cut_text(marker).1 else panic("the page has this")
+}
+
+fn number_after(marker: Str, source: Str) -> F64 {
+  rest = text_after(marker, source)
+  digits = unicode.split_prefix_where(rest, c => c is '0'..='9' | '.').0
+  digits.to_float() else panic("a number follows")
+}
+
+// Returns the cards and the caller's sheet of a party that has just this symbol.
+fn pages_with(label: Label) -> List<Text> {
+  wanted = party.parse("minutes: 60\nprize: Jam\nplayers: 1\ngrid: 1x1\nword: a")
+  saved = Book { grid: wanted.layout.grid, labels: [label], cards: [[0]], rounds: [] }
+  [cards_page(wanted, saved).text(), caller_page(wanted, saved, [["Round"]], []).text()]
+}
+
+// The size of a page's first word or caption, as a share of the side of its square or its slip.
+fn type_size(class: Str, source: Str) -> F64 {
+  largest = number_after(".{class} \{ font-size: calc(var(--side) * min(", source)
+  min(largest, number_after("class='{class}' style='--fit: ", source))
+}
+
+fn word_size(text: Str) -> F64 {
+  type_size("word", pages_with(Label { kind: :word, face: text, name: text })[0])
+}
+
+test "a phrase with hyphens, or with no spaces, is large enough to read on a 5x5 card" {
+  side_in_points = 16.8 * 72.0 / 25.4
+  for phrase in ["海外旅行に三回以上行ったことがある人", "คนที่เคยไปเที่ยวต่างประเทศ"] {
+    expect word_size(phrase) * side_in_points >= 7.0
+  }
+
+  expect word_size("great-great-grandmother") == 0.12 and word_size("grandmother") == 0.12
+}
+
+// A slip is 26 mm, or 74 points, on a side. At 16 points it has four lines of about nine letters.
+test "a long sentence of short words is set small enough for its slip" {
+  sentence = "Has a cat and a dog and has been to the top of a very big hill in a car."
+  expect 7.0 <= word_size(sentence) * 74.0 <= 10.0
+}
