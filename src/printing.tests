@@ -150,3 +150,93 @@ test "a long sentence of short words is set small enough for its slip" {
   sentence = "Has a cat and a dog and has been to the top of a very big hill in a car."
   expect 7.0 <= word_size(sentence) * 74.0 <= 10.0
 }
+
+type Length = Int where 1 <= it <= 12
+type Word = latin(Length) | digits(Length) | japanese(Length) | thai(Length)
+
+table Joint    | text: Str {
+  space        | " "
+  hyphen       | "-"
+  non_breaking | "\u{2011}"
+  en_dash      | "\u{2013}"
+  minus        | "\u{2212}"
+}
+
+const thai_words: List<Text> = [
+  "คน", "เคย", "ไป", "เที่ยว", "ต่างประเทศ", "กับ", "เพื่อน", "มหาวิทยาลัย", "และ", "ชอบ", "กิน", "ขนม",
+]
+
+fn Word.text(self) -> Text {
+  match self {
+    :latin(length) => "n".repeat(length)
+    :digits(length) => "7".repeat(length)
+    :japanese(length) => "海".repeat(length)
+    :thai(length) => thai_words[..length].join("")
+  }
+}
+
+// In ems, as a usual font has it.
+fn width_of(text: Str) -> F64 {
+  text.char_list().sum(c => match c {
+    ' ' => 0.3
+    '海' => 1.0
+    else => 0.6 * F64(unicode.char_width(c))
+  })
+}
+
+// Puts a | wherever a browser may break a line in these tests' phrases.
+fn with_breaks(source: Str) -> Text {
+  var marked = source.replace("<wbr>", "|")
+  for ending in thai_words + [" ", "海", "-", "\u{2013}"] {
+    marked = marked.replace(ending, "{ending}|")
+  }
+
+  for joint in Joint.all { marked = marked.replace("|{joint.text}", joint.text) }
+  marked.replace("-|7", "-7")
+}
+
+// Sets a text as a browser would, in a square whose side is 1.
+fn is_inside(marked: Str, size: F64, height: F64) -> Bool {
+  var lines: List<Text> = [""]
+  for piece in marked.split('|') {
+    if width_of((lines[lines.size - 1] + piece).trim()) * size > 1.0 { lines.push("") }
+    lines[lines.size - 1].add(piece)
+  }
+
+  F64(lines.size) * line_height() * size <= height
+    and lines.all(line => width_of(line.trim()) * size <= 1.0)
+}
+
+fn line_height() -> F64 { number_after("display: block; line-height: ", style.text()) }
+
+test "any word or caption fits its square and its slip, and wouldn't at twice the size" (
+  first: Word,
+  rest: List<(Joint, Word)>,
+) {
+  name = first.text() + rest.map(((joint, word)) => joint.text + word.text()).join("")
+  (kind, class, taken) = each(
+    (labels.Kind.word, "word", 0.0),
+    (
+      labels.Kind.picture,
+      "name",
+      line_height() * number_after(".picture \{ font-size: calc(var(--side) * ", style.text()),
+    ),
+    (labels.Kind.image, "name", number_after("; height: calc(var(--side) * ", style.text())),
+  )
+
+  largest = type_size(class, pages_with(Label { kind, face: "a", name: "a" })[0])
+  for source in pages_with(Label { kind, face: "a", name }) {
+    span = text_after(">", text_after("<span class='{class}'", source))
+    shown = span.cut_text("</span>").0
+    size = type_size(class, source)
+    expect shown.replace("<wbr>", "") == name
+    expect is_inside(with_breaks(shown), size, 1.0 - taken)
+    expect 2.0 * size > largest or not is_inside(with_breaks(shown), 2.0 * size, 1.0 - taken)
+  }
+}
+
+test "a line can break after any kind of hyphen" {
+  hyphen = each("-\u{2010}\u{2011}\u{2012}\u{2013}\u{2212}".char_list())
+  expect word_size("great{hyphen}great{hyphen}grandmother") == word_size("grandmother")
+  expect word_size("1234567{hyphen}7654321") == word_size("12345678")
+}
