@@ -76,6 +76,9 @@
   the end of that word. A kind that browsers may not show, such as HEIC, TIFF or PDF, is refused.
 - A picture with no known extension is refused in the same words, if its first word has an ASCII
   letter or digit, and its line has a dot followed by an ASCII letter.
+- A word or a caption gets the largest type, up to the usual size, at which its longest word fits the
+  width of its square and its slip, and its lines fit their height. A line can end after any kind of
+  hyphen, even a non-breaking one, though a word of up to six letters is never made to.
 - An option that's given twice is a mistake, so `check` takes at most one file of calls.
 - Numbers in a party file go up to 65,535, and so does the count of symbols.
 - A party is refused if its symbols can't make a different card for each player, or if a pattern

@@ -257,7 +257,7 @@ fn straightened(text: Str) -> Text {
 
 fn with_plain_hyphens(text: Str) -> Text { unicode.split_where(text, c => is_hyphen(c)).join("-") }
 
-fn is_hyphen(c: Char) -> Bool { c is '-' | '\u{2010}'..='\u{2013}' | '\u{2212}' }
+pub fn is_hyphen(c: Char) -> Bool { c is '-' | '\u{2010}'..='\u{2013}' | '\u{2212}' }
 
 // A tag isn't seen itself, but it says which flag is.
 fn is_unseen(c: Char) -> Bool {

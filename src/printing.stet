@@ -4,6 +4,7 @@ import ./book { Book, Round }
 import ./card_ids { CardId }
 import ./cards { Card, Grid }
 import ./labels { Label }
+import ./lettering
 import ./party { Party }
 import ./patterns { Shape }
 
@@ -12,12 +13,19 @@ const style: Html = embed "style.html"
 const cards_per_sheet = 4
 const grid_millimeters = 84.0
 
+// These follow style.html, and are shares of the side of a square or a slip.
+const inner_height = 0.97  // within its borders
+const picture_height = 0.605
+const image_height = 0.65
+
 // The cards come from the book, so that they're the ones that claims are judged by.
 pub fn cards_page(party: Party, saved: Book) -> Html {
   // Each of the book's cards is drawn once, in order, with the number that `check` knows it by
   // and the code that it accepts.
-  claim before card_html(_, shown, card, id) {
+  claim before card_html(_, shown, squares, card, id) {
     shown == saved
+      and last squares_of(saved) returned drawn
+      and squares == drawn
       and id.number == card_html.calls.size + 1
       and saved.cards.get(id.number - 1) == card
       and id.code is not none
@@ -26,11 +34,12 @@ pub fn cards_page(party: Party, saved: Book) -> Html {
 
   claim card_html.calls.size == saved.cards.size
 
+  symbols = squares_of(saved)
   var sheets = List<Html>()
   for first in 0..saved.cards.size by cards_per_sheet {
     var on_sheet = List<Html>()
     for at, card in saved.cards[first..].first_items(cards_per_sheet) {
-      on_sheet.push(card_html(party, saved, card, CardId.on_card(saved, first + at + 1)))
+      on_sheet.push(card_html(party, saved, symbols, card, CardId.on_card(saved, first + at + 1)))
     }
 
     sheets.push("<div class='sheet'>\n{on_sheet}</div>\n")
@@ -43,7 +52,12 @@ pub fn cards_page(party: Party, saved: Book) -> Html {
   )
 }
 
-fn card_html(party: Party, saved: Book, card: Card, id: CardId) -> Html {
+// Fitting a text takes a while, so each symbol is drawn once for all of the cards.
+fn squares_of(saved: Book) -> List<Html> {
+  saved.labels.map(label => label_html(label, label.face))
+}
+
+fn card_html(party: Party, saved: Book, symbols: [Html], card: Card, id: CardId) -> Html {
   var letters = List<Html>(), cells = List<Html>()
   if party.has_letters {
     for at in 0..saved.grid.columns { letters.push("<th>{labels.column_letters[at..at + 1]}</th>") }
@@ -51,7 +65,7 @@ fn card_html(party: Party, saved: Book, card: Card, id: CardId) -> Html {
 
   for held in card {
     if held is some(symbol) {
-      cells.push("<td>{label_html(saved.labels[symbol], saved.labels[symbol].face)}</td>")
+      cells.push("<td>{symbols[symbol]}</td>")
     } else {
       cells.push("<td class='free'>FREE</td>")
     }
@@ -66,18 +80,28 @@ fn card_html(party: Party, saved: Book, card: Card, id: CardId) -> Html {
 // has to cover all that this shows.
 fn label_html(label: Label, digits: Str) -> Html {
   match label.kind {
-    :number => "<span class='number' style='--fit: {fit(digits)}'>{digits}</span>"
-    :word => "<span class='word' style='--fit: {fit(label.name)}'>{label.name}</span>"
-    :picture => "<span class='picture'>{label.face}</span><span class='name' style='--fit: {fit(label.name)}'>{label.name}</span>"
-    :image => "<img src='pictures/{label.face}' alt=''><span class='name' style='--fit: {fit(label.name)}'>{label.name}</span>"
+    :number => text_html("number", digits, inner_height)
+    :word => text_html("word", label.name, inner_height)
+    :picture => {
+      caption = text_html("name", label.name, inner_height - picture_height)
+      "<span class='picture'>{label.face}</span>{caption}"
+    }
+    :image => {
+      caption = text_html("name", label.name, inner_height - image_height)
+      "<img src='pictures/{label.face}' alt=''>{caption}"
+    }
   }
 }
 
-// Returns the size of type at which a text's longest word fits a square, as a share of its side.
-// A bold letter is about two thirds as wide as it's tall.
-fn fit(text: Str) -> F64 {
-  longest = text.words().map(word => word.char_count()).max() else panic("a label isn't blank")
-  hundredths(1.35 / F64(longest))
+fn text_html(class: Str, text: Str, height: F64) -> Html {
+  fitted = lettering.fit(text, height)
+  var parts: List<Html> = ["{fitted.parts[0]}"]
+  for part in fitted.parts[1..] { parts.push("<wbr>{part}") }
+  if fitted.may_cut_words {
+    "<span class='{class}' style='--fit: {fitted.size}; overflow-wrap: anywhere'>{parts}</span>"
+  } else {
+    "<span class='{class}' style='--fit: {fitted.size}'>{parts}</span>"
+  }
 }
 
 fn hundredths(length: F64) -> F64 { (100.0 * length).floor() / 100.0 }

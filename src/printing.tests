@@ -192,7 +192,9 @@ fn with_breaks(source: Str) -> Text {
   }
 
   for joint in Joint.all { marked = marked.replace("|{joint.text}", joint.text) }
-  marked.replace("-|7", "-7")
+
+  // Unicode's rules take these hyphens for the signs of what follows them.
+  marked.replace("-|7", "-7").replace("海\u{2212}", "海|\u{2212}")
 }
 
 // Sets a text as a browser would, in a square whose side is 1.
@@ -231,12 +233,43 @@ test "any word or caption fits its square and its slip, and wouldn't at twice th
     size = type_size(class, source)
     expect shown.replace("<wbr>", "") == name
     expect is_inside(with_breaks(shown), size, 1.0 - taken)
-    expect 2.0 * size > largest or not is_inside(with_breaks(shown), 2.0 * size, 1.0 - taken)
+
+    // Sizes are rounded down to hundredths, which by itself can nearly halve the smallest.
+    larger = max(2.0 * size, 0.03)
+    expect larger > largest or not is_inside(with_breaks(shown), larger, 1.0 - taken)
   }
+}
+
+test "a run of Thai can begin on the line before it" {
+  caption = "海 {Word.thai(11).text()} ".repeat(5)
+  expect not is_inside(with_breaks(caption), 2.0 * lettering.fit(caption, 0.32).size, 0.35)
+}
+
+test "even a caption of thousands of words fits" {
+  caption = "nnnn ".repeat(2000)
+  expect is_inside(with_breaks(caption), lettering.fit(caption, 0.3).size, 0.3)
 }
 
 test "a line can break after any kind of hyphen" {
   hyphen = each("-\u{2010}\u{2011}\u{2012}\u{2013}\u{2212}".char_list())
   expect word_size("great{hyphen}great{hyphen}grandmother") == word_size("grandmother")
   expect word_size("1234567{hyphen}7654321") == word_size("12345678")
+}
+
+test "a word stays whole if it's short, or if only some browsers would break it" {
+  expect pages_with(Label { kind: :word, face: "a", name: "x\u{2011}ray" })[0]
+    .contains(">x\u{2011}ray<")
+  expect word_size(each("uncle/niece", "\u{2212}1234567890", "apple\u{a0}juice")) == 0.12
+}
+
+test "a browser may cut a word only where one could be too wide" {
+  expect lettering.fit(each("คนที่เคยไปเที่ยวต่างประเทศ".text(), "n".repeat(136)), 1.0).may_cut_words
+  expect not lettering.fit(each("แมว", "grandmother", "海外旅行に三回以上"), 1.0).may_cut_words
+}
+
+test "any text is printed whole, in type that has a size" (text: Text, copies: u8) {
+  name = text.repeat(copies)
+  if labels.key(name).is_empty() { return }
+  fitted = lettering.fit(name, inner_height - image_height)
+  expect fitted.parts.join("") == name and fitted.size > 0.0
 }
