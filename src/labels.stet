@@ -209,6 +209,8 @@ pub spec fn are_different_calls(names: [Text], marks: Marks, start: Size) -> Boo
 // Finds the first name from `start` on that's a repeat, and returns the position that had it first.
 pub fn find_repeat(names: [Text], marks: Marks, start: Size = 0) -> Int? {
   claim (result is none) == are_different_calls(names, marks, start)
+
+  // A proof needs this to tell that names which differ also do so with more marks kept apart.
   claim if result is none {
     every name in names { key(name, marks) returns _ }
   }

@@ -66,7 +66,6 @@ pub fn Record.call(edit self, saved: Book, typed: [Text]) {
     fail repeated_call(calls[at], at + 1)
   }
 
-  prove every name in calls { labels.key(name, :hyphens_apart) returns _ }
   @calls = calls
 }
 
