@@ -1,7 +1,6 @@
 // Sizes a text for a square. The browser chooses the font and breaks the lines, so this goes by
 // generous widths, and counts only on the breaks that every browser allows.
 import unicode
-import extra/ucd/breaks
 import ./labels
 
 // Widths are in thirds of an em. A bold letter is about two thirds as wide as it's tall.
@@ -49,22 +48,67 @@ pub fn fit(text: Str, height: F64) -> Lettering {
 
 // A browser won't end a line at a non-breaking hyphen, a minus sign or a hyphen before a digit.
 fn cut_after_hyphens(text: Str) -> List<Str> {
-  var parts = List<Str>(), start = 0
-  for segment in breaks.line_segments(text) {
-    if width_of(segment.text) <= short_word_width { continue }
-    var follows_hyphen = false
-    for (at, c) in unicode.char_indices(segment.text) {
-      if follows_hyphen and (unicode.is_letter(c) or unicode.is_digit(c)) {
-        parts.push(text[start..segment.offset + at])
-        start = segment.offset + at
+  var parts = List<Str>(), start = 0, offset = 0
+  for word in text.split(' ') {
+    if width_of(word) > short_word_width {
+      for at in places_where(word, (left, right) => needs_a_hint(left, right)) {
+        parts.push(text[start..offset + at])
+        start = offset + at
       }
-
-      follows_hyphen = at > 0 and labels.is_hyphen(c)
     }
+
+    offset += word.size + 1
   }
 
   parts.push(text[start..])
   parts
+}
+
+fn needs_a_hint(left: Char, right: Char) -> Bool {
+  (labels.is_hyphen(left) and unicode.is_digit(right))
+    or (left is '\u{2011}' | '\u{2212}' and unicode.is_letter(right))
+}
+
+// Whether a browser may end a line between these characters by itself.
+fn allows_break(left: Char, right: Char) -> Bool {
+  if labels.is_hyphen(left) {
+    return unicode.is_letter(right) and not needs_a_hint(left, right)
+  }
+
+  // A zero-width space, or the dot after a Tibetan syllable.
+  if left is '\u{200b}' | '\u{f0b}' { return unicode.is_letter(right) }
+  (is_wide(left) or is_wide(right)) and can_end_line(left) and can_start_line(right)
+}
+
+fn can_end_line(c: Char) -> Bool {
+  match unicode.category(c) {
+    :close_punctuation | :other_punctuation | :other_symbol | :space_separator => is_wide(c)
+    else => unicode.is_letter(c) or unicode.is_digit(c)
+  }
+}
+
+const small_kana = "ぁぃぅぇぉっゃゅょゎゕゖァィゥェォッャュョヮヵヶ".char_list()
+
+fn can_start_line(c: Char) -> Bool {
+  match unicode.category(c) {
+    :open_punctuation | :other_symbol => is_wide(c)
+    :modifier_letter => false
+    else => (unicode.is_letter(c) and not small_kana.has(c)) or unicode.is_digit(c)
+  }
+}
+
+// Returns the offsets between a word's characters that pass a test. A hyphen that begins the word
+// is a sign, and stays with what follows.
+fn places_where(word: Str, is_wanted: fn(Char, Char) -> Bool) -> List<Int> {
+  var places = List<Int>(), at = 0, previous: Char? = none
+  for grapheme in unicode.graphemes(word) {
+    right = grapheme.char_list()[0]
+    if previous is some(left) and is_wanted(left, right) { places.push(at) }
+    previous = if at == 0 and labels.is_hyphen(right) { none } else { right }
+    at += grapheme.size
+  }
+
+  places
 }
 
 // The text between two places where a line may end. `gap` is the width of any space before it.
@@ -84,14 +128,7 @@ fn pieces_of(text: Str) -> List<Piece> {
   var pieces = List<Piece>()
   for word in text.words() {
     var start = 0
-    for segment in breaks.line_segments(word) {
-      end = segment.offset + segment.text.size + segment.trailing_space.size
-
-      // Between two ASCII characters, as after a slash, browsers agree only about a hyphen.
-      if end < word.size and word.bytes[end - 1..end + 1].is_ascii() and word[end - 1] != '-' {
-        continue
-      }
-
+    for end in places_where(word, (left, right) => allows_break(left, right)) + [word.size] {
       pieces.push(Piece.new(word[start..end], start == 0 and not pieces.is_empty()))
       start = end
     }
@@ -127,7 +164,7 @@ fn width_of(text: Str) -> Int {
 
 fn grapheme_width(grapheme: Str) -> Int {
   chars = grapheme.char_list()
-  if unicode.char_width(chars[0]) == 2 {
+  if is_wide(chars[0]) {
     if unicode.is_letter(chars[0]) { ideograph_width } else { emoji_width }
   } else if hides_words(chars[0]) {
     // Most of these scripts' marks go above or below their letter.
@@ -136,6 +173,9 @@ fn grapheme_width(grapheme: Str) -> Int {
     letter_width * chars.size
   }
 }
+
+// Chinese, Japanese and Korean characters are, and so are emoji.
+fn is_wide(c: Char) -> Bool { unicode.char_width(c) == 2 }
 
 // These scripts have no spaces, and yet a line may end only between words.
 fn hides_words(c: Char) -> Bool { unicode.script(c) is :thai | :lao | :khmer | :myanmar }
