@@ -1,17 +1,7 @@
 import random
-import ./cards { Grid }
-import ./helpers { classic }
-
-fn book_of(rows: Int, columns: Int, symbols: [Label], deck: [Card]) -> Book {
-  grid = Grid { rows, columns, has_free_center: deck[0].has(none) }
-  Book { grid, labels: copy symbols, cards: copy deck, rounds: [] }
-}
+import ./helpers { book_of, classic, picture, word }
 
 fn first_code(saved: Book) -> Text { code_of(saved, saved.cards[0]) }
-
-fn word(text: Str) -> Label { Label { kind: :word, face: text, name: text } }
-
-fn picture(face: Str, name: Str) -> Label { Label { kind: :picture, face, name } }
 
 fn image(face: Str, name: Str) -> Label { Label { kind: :image, face, name } }
 

@@ -1,8 +1,4 @@
-const classic = Layout {
-  grid: Grid { rows: 5, columns: 5, has_free_center: true },
-  symbol_count: 75,
-  is_by_column: true,
-}
+import ./helpers { classic }
 
 fn two_by_two(symbol_count: Count, is_by_column: Bool) -> Layout {
   Layout { grid: Grid { rows: 2, columns: 2, has_free_center: false }, symbol_count, is_by_column }

@@ -1,6 +1,9 @@
-// Parties and a plain version of bingo, for the other tests. It shares no code with the engine.
+// Sample layouts and books for the other tests, and a plain version of bingo that shares no code
+// with the engine.
+import ./book { Book, Round }
 import ./cards { Card, Grid, Layout, Symbol }
 import ./games { Games }
+import ./labels { Label }
 import ./patterns { Pattern, Standard }
 
 pub const classic = Layout {
@@ -19,6 +22,19 @@ pub table Style | layout: Layout {
 // Returns a standard pattern, or a line if the grid has no room for that one.
 pub fn pattern_on(layout: Layout, standard: Standard) -> Pattern {
   standard.on(layout.grid) else Standard.line.on(layout.grid) else panic("every grid has a line")
+}
+
+pub fn word(text: Str) -> Label { Label { kind: :word, face: text, name: text } }
+
+pub fn words(texts: [Text]) -> List<Label> { texts.map(text => word(text)) }
+
+pub fn picture(face: Str, name: Str) -> Label { Label { kind: :picture, face, name } }
+
+// Returns a book with one round, in which any row wins a Pie.
+pub fn book_of(rows: Int, columns: Int, symbols: [Label], deck: [Card]) -> Book {
+  grid = Grid { rows, columns, has_free_center: deck[0].has(none) }
+  pattern = Standard.row.on(grid) else panic("every grid has a row")
+  Book { grid, labels: copy symbols, cards: copy deck, rounds: [Round { prize: "Pie", pattern }] }
 }
 
 pub fn all_symbols(layout: Layout) -> List<Symbol> {

@@ -1,4 +1,4 @@
-fn picture(face: Str, name: Str) -> Label { Label { kind: :picture, face, name } }
+import ./helpers { picture }
 
 fn find(all: [Label], typed: Str) -> List<Symbol> { find_all(all, [typed.text()]) }
 
