@@ -5,62 +5,26 @@ import server/scenarios {
 }
 import sim
 import tasks
-import ./main as bingo
-
-const animals: List<Text> = [
-  "ant", "bee", "cat", "dog", "eel", "fox", "gnu", "hen", "imp", "jay", "koi", "owl",
-]
-
-fn word_json(word: Str) -> Text { `{"kind":"word","face":"?","name":"?"}`.replace("?", word) }
-
-const animal_plan = """
-  \{"grid":\{"rows":3,"columns":3,"has_free_center":true},
-  "labels":[{animals.map(animal => word_json(animal)).join(",")}],
-  "cards":[[0,1,2,3,null,4,5,6,7],[3,9,10,2,null,8,11,7,6],[9,0,1,8,null,7,5,2,3],
-  [3,4,6,0,null,5,7,10,11],[2,1,8,3,null,6,0,4,7]],
-  "rounds":[\{"prize":"Pie","pattern":\{"name":"row","shapes":[[0,1,2],[3,4,5],[6,7,8]]}},
-  \{"prize":"Bicycle","pattern":\{"name":"row","shapes":[[0,1,2],[3,4,5],[6,7,8]]}}]}
-  """
-
-const record_file = "party/round-1.json"
-
-fn with_party(scene: fn()) {
-  scenarios.run(bingo.main, autostart: false, files: [("party/plan.json", animal_plan)], scene)
-}
-
-// Runs a command on the first round.
-fn play(command: Str, rest: Str = "") -> CommandResult {
-  run_command("{command} party --round 1 {rest}")
-}
-
-fn printed(lines: [Text]) -> CommandResult { CommandResult { stdout: "{lines.join("\n")}\n" } }
-
-fn refusal(message: Str) -> CommandResult {
-  CommandResult { exit_code: 2, stderr: "bingo: {message}\n" }
-}
-
-fn repeat(name: Str, earlier: Int) -> CommandResult {
-  refusal("{name} would repeat call {earlier}, so nothing was recorded")
+import ./helpers { picture, word }
+import ./scenes {
+  animal_book, animal_plan, animal_plan_with, animals, plan_file, play, printed, record_file,
+  refusal, repeat, with_plan, wrong_code,
 }
 
 test "calls are kept in order under the list's names, and each round has its own" with scenarios {
-  with_party(() => {
+  with_plan(animal_plan, () => {
     expect run_command("call party --round 2 ant") == printed(["Call 1: ant"])
     expect play("calls") == printed(["No calls yet."])
     expect play("call", "fox ' ANT'") == printed(["Call 1: fox", "Call 2: ant"])
     expect play("call", "bee") == printed(["Call 3: bee"])
     expect play("calls") == printed(["Call 1: fox", "Call 2: ant", "Call 3: bee"])
     expect run_command("calls party --round 2") == printed(["Call 1: ant"])
-    expect read_file("party/plan.json") == animal_plan
+    expect read_file(plan_file) == animal_plan
   })
 }
 
 test "a repeat or an unknown call records none of the command's calls" with scenarios {
-  with_party(() => {
-    write_file(
-      "party/plan.json",
-      animal_plan.replace(`"word","face":"ant"`, `"picture","face":"🐜"`),
-    )
+  with_plan(animal_plan_with([picture("🐜", "ant")]), () => {
     expect play("call", "fox 🐜") == printed(["Call 1: fox", "Call 2: ant"])
     expect play("call", "dog Ant") == repeat("ant", 2)
     expect play("call", "dog 🐜") == repeat("ant", 2)
@@ -70,12 +34,11 @@ test "a repeat or an unknown call records none of the command's calls" with scen
   })
 }
 
-const two_spellings = animal_plan.replace("ant", "Santa’s hat").replace("bee", "Santa's hat")
+const two_spellings = animal_plan_with([word("Santa’s hat"), word("Santa's hat")])
 
 test "a name that an old plan spells two ways is one call" with scenarios {
   spellings = [`"Santa's hat"`, `"Santa’s hat"`]
-  with_party(() => {
-    write_file("party/plan.json", two_spellings)
+  with_plan(two_spellings, () => {
     expect play("call", spellings[0]) == printed(["Call 1: Santa’s hat"])
     for spelling in spellings { expect play("call", spelling) == repeat("Santa’s hat", 1) }
   })
@@ -83,8 +46,7 @@ test "a name that an old plan spells two ways is one call" with scenarios {
 
 test "draws go on from the typed calls, until each symbol has been called once" with scenarios {
   (plan, count) = each((animal_plan.text(), 12), (two_spellings, 11))
-  with_party(() => {
-    write_file("party/plan.json", plan)
+  with_plan(plan, () => {
     var shown = play("call", "fox owl").stdout
     for _ in 2..count { shown.add(play("call").stdout) }
     expect play("call") == refusal("there's nothing left to draw in round 1")
@@ -111,7 +73,7 @@ test "each uncalled name is drawn by just one of the system's random numbers" {
 const eight_calls = "fox ant bee imp CAT jay koi owl"
 
 test "check judges by the record, and says when a good claim's card finished" with scenarios {
-  with_party(() => {
+  with_plan(animal_plan, () => {
     expect play("call", eight_calls).exit_code == 0
     expect play("check", "--card 2") == printed([
       "BINGO! Card 2 wins round 1 (row, for Pie).",
@@ -128,7 +90,7 @@ test "check judges by the record, and says when a good claim's card finished" wi
 
 test "a false claim or a mistake gets just the answer that typed calls would" with scenarios {
   (card, exit_code) = each(("1", 1), ("6", 2), ("3-ZZZZ", 2))
-  with_party(() => {
+  with_plan(animal_plan, () => {
     expect play("call", "imp hen").exit_code == 0
     result = play("check", "--card {card}")
     expect result.exit_code == exit_code and result == play("check", "--card {card} imp hen")
@@ -138,7 +100,7 @@ test "a false claim or a mistake gets just the answer that typed calls would" wi
 test "with typed calls or a file of them, even an empty one, check ignores the record"
     with scenarios {
   rest = each("--card 1 ant", "--card 1 dog eel", "--card 1 --calls -")
-  with_party(() => {
+  with_plan(animal_plan, () => {
     unrecorded = play("check", rest)
     expect play("call", eight_calls).exit_code == 0
     expect play("check", rest) == unrecorded
@@ -148,15 +110,14 @@ test "with typed calls or a file of them, even an empty one, check ignores the r
 }
 
 test "one call of a name that's spelled two ways marks both squares" with scenarios {
-  with_party(() => {
-    write_file("party/plan.json", two_spellings)
+  with_plan(two_spellings, () => {
     expect play("call", `cat "Santa's hat" dog`).exit_code == 0
     expect play("check", "--card 1").stdout.ends_with("Card 1 finished on call 2 with 4 marked.\n")
   })
 }
 
 test "the earliest finish wins, and then the most marked" with scenarios {
-  with_party(() => {
+  with_plan(animal_plan, () => {
     called = play("call", eight_calls)
     expect called.stdout
       == "Call 1: fox\nCall 2: ant\nCall 3: bee\nCall 4: imp\nCall 5: cat\nCall 6: jay\nCall 7: koi\nCall 8: owl\n"
@@ -172,7 +133,7 @@ test "the earliest finish wins, and then the most marked" with scenarios {
 }
 
 test "one false claim awards nothing, and cards that are level share" with scenarios {
-  with_party(() => {
+  with_plan(animal_plan, () => {
     expect run_command("call party --round 2 imp fox bee ant cat")
       == printed(["Call 1: imp", "Call 2: fox", "Call 3: bee", "Call 4: ant", "Call 5: cat"])
     expect run_command("award party --round 2 3 1")
@@ -191,8 +152,8 @@ test "one false claim awards nothing, and cards that are level share" with scena
 
 test "a card that isn't named never wins, and an award closes just its own round" with scenarios {
   calls = each(eight_calls.text(), "{eight_calls} dog eel gnu hen")
-  id = CardId.on_card(Book.decode(animal_plan), 3).text()
-  with_party(() => {
+  id = CardId.on_card(animal_book, 3).text()
+  with_plan(animal_plan, () => {
     expect play("call", calls).exit_code == 0
     checked = play("check", "--card 1")
     expect play("award", "3 {id} {id.lower_ascii()}")
@@ -207,7 +168,7 @@ test "a card that isn't named never wins, and an award closes just its own round
 }
 
 test "an award with no cards, an unknown one or a wrong code is a mistake" with scenarios {
-  with_party(() => {
+  with_plan(animal_plan, () => {
     called = play("call", "ant bee cat")
     expect play("award") == refusal("name the cards of those who shouted")
     for cards in ["1 2 6", "0 1"] {
@@ -215,8 +176,7 @@ test "an award with no cards, an unknown one or a wrong code is a mistake" with 
     }
 
     for round in [1, 3] {
-      expect run_command("award party --round {round} 1 2 1-ZZZZ")
-        == refusal("that code doesn't match card 1 of this plan. Check the number and the folder")
+      expect run_command("award party --round {round} 1 2 1-ZZZZ") == wrong_code(1)
     }
 
     expect play("calls") == called
@@ -224,8 +184,7 @@ test "an award with no cards, an unknown one or a wrong code is a mistake" with 
 }
 
 test "nothing is called or awarded by a plan in which two symbols share a name" with scenarios {
-  with_party(() => {
-    write_file("party/plan.json", animal_plan.replace("bee", "ant"))
+  with_plan(animal_plan_with([word("ant"), word("ant")]), () => {
     for result in [play("call", "dog"), play("call"), play("award", "1")] {
       expect result == refusal("the plan is damaged, and has two symbols with one name")
     }
@@ -233,7 +192,7 @@ test "nothing is called or awarded by a plan in which two symbols share a name" 
 }
 
 test "a corrected call keeps its place, and lists all that it was" with scenarios {
-  with_party(() => {
+  with_plan(animal_plan, () => {
     expect play("call", "fox ant hen").exit_code == 0
     expect run_command("call party --round 2 fox ant").exit_code == 0
     expect play("correct", "--call 2 ' BEE'") == printed(["Call 2: bee (was ant)"])
@@ -243,12 +202,12 @@ test "a corrected call keeps its place, and lists all that it was" with scenario
     expect play("calls")
       == printed(["Call 1: bee (was fox)", "Call 2: ant (was ant, bee, cat)", "Call 3: hen"])
     expect run_command("calls party --round 2") == printed(["Call 1: fox", "Call 2: ant"])
-    expect read_file("party/plan.json") == animal_plan
+    expect read_file(plan_file) == animal_plan
   })
 }
 
 test "a mistaken call marks nothing, and can be drawn later" with scenarios {
-  with_party(() => {
+  with_plan(animal_plan, () => {
     expect play("call", animals[..11].join(" ")).exit_code == 0
     expect play("correct", "--call 1 owl") == printed(["Call 1: owl (was ant)"])
     expect play("check", "--card 1").stdout
@@ -259,9 +218,8 @@ test "a mistaken call marks nothing, and can be drawn later" with scenarios {
 }
 
 test "correcting a call to what it is, in any spelling, changes nothing" with scenarios {
-  plan = two_spellings.replace(`"word","face":"Santa's hat"`, `"picture","face":"🎅"`)
-  with_party(() => {
-    write_file("party/plan.json", plan)
+  plan = animal_plan_with([word("Santa’s hat"), picture("🎅", "Santa's hat")])
+  with_plan(plan, () => {
     expect play("call", "fox dog").exit_code == 0
     expect play("correct", "--call 2 🎅") == printed(["Call 2: Santa's hat (was dog)"])
 
@@ -279,7 +237,7 @@ test "correcting a call to what it is, in any spelling, changes nothing" with sc
 }
 
 test "a correction that's a mistake, or would repeat another call, changes nothing" with scenarios {
-  with_party(() => {
+  with_plan(animal_plan, () => {
     expect play("correct", "--call 1 dog") == refusal("round 1 has no call 1")
     expect read_file(record_file) is none
     expect play("call", "fox ant hen").exit_code == 0
@@ -302,7 +260,7 @@ test "a correction that's a mistake, or would repeat another call, changes nothi
 
 test "a correction leaves a round closed, and its award stands though another card is now first"
     with scenarios {
-  with_party(() => {
+  with_plan(animal_plan, () => {
     expect play("call", "fox cat bee ant").exit_code == 0
     expect play("award", "1").stdout.ends_with("Pie goes to card 1.\n")
     expect play("correct", "--call 1 hen") == printed(["Call 1: hen (was fox)"])
@@ -328,7 +286,7 @@ fn false_winner(card: Int) -> CommandResult {
 
 test "a call that a winner needs can't be corrected, unless it has the pattern anyway"
     with scenarios {
-  with_party(() => {
+  with_plan(animal_plan, () => {
     expect play("call", "imp fox bee ant cat owl").exit_code == 0
     expect play("award", "1 5").stdout.ends_with("Pie is shared by cards 1, 5.\n")
     contents = read_file(record_file)
@@ -353,7 +311,7 @@ const saved_record = """
   """
 
 test "a record that was saved by an earlier version is read" with scenarios {
-  with_party(() => {
+  with_plan(animal_plan, () => {
     write_file(record_file, saved_record)
     expect play("calls") == printed(["Call 1: dog", "Call 2: eel", "Pie goes to card 1."])
   })
@@ -366,7 +324,7 @@ const corrected_record = """
   """
 
 test "a record that was saved with corrections is read, and can have more" with scenarios {
-  with_party(() => {
+  with_plan(animal_plan, () => {
     write_file(record_file, corrected_record)
     expect play("correct", "--call 6 dog") == printed(["Call 6: dog (was owl, koi, jay)"])
   })
@@ -379,7 +337,7 @@ const uncorrected_record = """
 
 test "a record from before there were corrections is corrected, before and after its award"
     with scenarios {
-  with_party(() => {
+  with_plan(animal_plan, () => {
     write_file(record_file, uncorrected_record)
     expect play("correct", "--call 3 BEE") == printed(["Call 3: bee (was hen)"])
     expect play("check", "--card 1") == printed([
@@ -416,17 +374,17 @@ test "a record from before there were corrections is corrected, before and after
   })
 }
 
-const ray_words: List<Text> = ["x-ray", "x\u{2011}ray", "elf", "owl", "cat"]
-
 const ray_plan = """
-  \{"grid":\{"rows":2,"columns":2,"has_free_center":false},
-  "labels":[{ray_words.map(word => word_json(word)).join(",")}],"cards":[[1,4,2,3],[0,2,3,4]],
+  \{"grid":\{"rows":2,"columns":2,"has_free_center":false},"labels":[
+  \{"kind":"word","face":"x-ray","name":"x-ray"},
+  \{"kind":"word","face":"x\u{2011}ray","name":"x\u{2011}ray"},
+  \{"kind":"word","face":"elf","name":"elf"},\{"kind":"word","face":"owl","name":"owl"},
+  \{"kind":"word","face":"cat","name":"cat"}],"cards":[[1,4,2,3],[0,2,3,4]],
   "rounds":[\{"prize":"Pie","pattern":\{"name":"row","shapes":[[0,1],[2,3]]}}]}
   """
 
 test "a name that an old plan spells with two hyphens is called or drawn once" with scenarios {
-  with_party(() => {
-    write_file("party/plan.json", ray_plan)
+  with_plan(ray_plan, () => {
     expect play("call", "x-ray x\u{2011}ray") == repeat("x-ray", 1)
     expect play("call", "x\u{2011}ray elf owl")
       == printed(["Call 1: x-ray", "Call 2: elf", "Call 3: owl"])
@@ -442,8 +400,7 @@ const both_rays_record = """
   """
 
 fn with_both_rays(scene: fn()) {
-  with_party(() => {
-    write_file("party/plan.json", ray_plan)
+  with_plan(ray_plan, () => {
     write_file(record_file, both_rays_record)
     scene()
   })
@@ -501,25 +458,24 @@ const uses: List<(Text, Text)> = [
 ]
 
 test "an unknown round is refused" with scenarios {
-  with_party(
-    () => for (command, rest) in uses {
+  with_plan(animal_plan, () => {
+    for (command, rest) in uses {
       for round in [-1, 0, 3] {
         expect run_command("{command} party --round {round} {rest}")
           == refusal("the rounds go from 1 to 2")
       }
     }
-  )
+  })
 }
 
 test "no command offers a range of cards or rounds that's empty" with scenarios {
-  saved = Book.decode(animal_plan)
-  with_party(() => {
-    write_file("party/plan.json", Book { ..saved, cards: [] }.encode())
+  with_plan(animal_plan, () => {
+    write_file(plan_file, Book { ..animal_book, cards: [] }.encode())
     for result in [play("check", "--card 1"), play("check", "--card 0 ant"), play("award", "1")] {
       expect result == refusal("the plan has no cards")
     }
 
-    write_file("party/plan.json", Book { ..saved, rounds: [] }.encode())
+    write_file(plan_file, Book { ..animal_book, rounds: [] }.encode())
     for (command, rest) in uses {
       expect play(command, rest) == refusal("the plan has no rounds")
     }
@@ -545,9 +501,9 @@ test "a record is refused once the plan's symbols, cards or rounds differ" with 
     ("[6,7,8]", "[6,7]"),
   )
 
-  with_party(() => {
+  with_plan(animal_plan, () => {
     expect play("call", "fox").exit_code == 0
-    write_file("party/plan.json", animal_plan.replace(before, after))
+    write_file(plan_file, animal_plan.replace(before, after))
     expect_unusable("belongs to another plan")
     remove_file(record_file)
     expect play("call", "fox") == printed(["Call 1: fox"])
@@ -555,15 +511,15 @@ test "a record is refused once the plan's symbols, cards or rounds differ" with 
 }
 
 test "a plan that's only laid out anew keeps its records" with scenarios {
-  with_party(() => {
+  with_plan(animal_plan, () => {
     expect play("call", "fox").exit_code == 0
-    write_file("party/plan.json", animal_plan.replace(",", " ,\n"))
+    write_file(plan_file, animal_plan.replace(",", " ,\n"))
     expect play("call", "ant") == printed(["Call 2: ant"])
   })
 }
 
 test "a damaged record, or another round's, stops just its own round" with scenarios {
-  with_party(() => {
+  with_plan(animal_plan, () => {
     expect play("call", "fox ant").exit_code == 0
     sound = read_file(record_file) else panic("the calls were recorded")
     for damaged in [sound.replace("fox", "dog"), sound.replace(`,"ant"`, ""), sound + "x", ""] {
@@ -578,7 +534,7 @@ test "a damaged record, or another round's, stops just its own round" with scena
 }
 
 test "a change to what a call was is damage" with scenarios {
-  with_party(() => {
+  with_plan(animal_plan, () => {
     expect play("call", "fox ant").exit_code == 0
     expect play("correct", "--call 2 bee").exit_code == 0
     sound = read_file(record_file) else panic("the calls were recorded")
@@ -654,7 +610,7 @@ fn is_taken(edit record: Record, saved: Book, step: Step) -> Bool {
 }
 
 test "calls, corrections and an award in any order agree with a plain version" (steps: List<Step>) {
-  saved = Book.decode(animal_plan)
+  saved = animal_book
   var record = Record.new(1), plain = PlainRound {}
   opening: List<Step> = [:call(3), :call(0), :call(4), :call(1)]
   for step in opening + steps {
@@ -677,14 +633,16 @@ const changes: List<Text> = [
 
 test "whatever fails, a change is recorded whole or not at all" with scenarios {
   change = each(changes)
-  with_party(() => {
+  with_plan(animal_plan, () => {
     expect play("call", "ant bee cat imp").exit_code == 0
     check_all_or_nothing(change, reads: [show_calls])
   })
 }
 
 test "whatever fails, a round's first calls are recorded whole or not at all" with scenarios {
-  with_party(() => check_all_or_nothing("call party --round 1 ant bee", reads: [show_calls]))
+  with_plan(animal_plan, () => check_all_or_nothing("call party --round 1 ant bee", reads: [
+    show_calls,
+  ]))
 }
 
 test "two terminals act as if one ran after the other" with scenarios {
@@ -696,14 +654,14 @@ test "two terminals act as if one ran after the other" with scenarios {
     "award party --round 1 2",
     show_calls,
   )
-  with_party(() => {
+  with_plan(animal_plan, () => {
     expect play("call", "ant bee cat imp").exit_code == 0
     check_concurrent(first, second, reads: [show_calls])
   })
 }
 
 test "several terminals that draw at once each get a call of their own" with scenarios {
-  with_party(() => {
+  with_plan(animal_plan, () => {
     results = simulate(only: [], () => tasks.map([1, 2, 3], _ => play("call")))
     expect results.all(result => result.exit_code == 0)
     expect results.map(result => result.stdout).sorted().join("") == play("calls").stdout
@@ -713,7 +671,7 @@ test "several terminals that draw at once each get a call of their own" with sce
 test "what's shown of a change that was killed outlasts a power cut" with scenarios {
   change = each(changes)
   operation = each(1..=40)
-  with_party(() => {
+  with_plan(animal_plan, () => {
     expect play("call", "ant bee cat imp").exit_code == 0
     (_, killed) = sim.pause_at_file_operation(operation, 1m, () => run_command(change), _ => kill())
     if operation == 40 { expect killed is none }  // So no operation was left out.
@@ -726,7 +684,7 @@ test "what's shown of a change that was killed outlasts a power cut" with scenar
 test "a correction that was killed and is given again counts once, and outlasts a power cut"
     with scenarios {
   operation = each(1..=40)
-  with_party(() => {
+  with_plan(animal_plan, () => {
     expect play("call", "ant").exit_code == 0
     (_, killed) =
       sim.pause_at_file_operation(operation, 1m, () => play("correct", "--call 1 owl"), _ => kill())

@@ -1,0 +1,60 @@
+// For the tests that run the real main on a simulated machine. Each starts from a party file,
+// party.txt, or from a plan in the folder party.
+import server/scenarios { CommandResult, run_command }
+import ./book { Book }
+import ./labels { Label }
+import ./main as bingo
+
+pub const party_file = "party.txt"
+pub const plan_file = "party/plan.json"
+pub const record_file = "party/round-1.json"
+
+pub fn with_party(description: Str, scene: fn()) {
+  scenarios.run(bingo.main, autostart: false, files: [(party_file, description)], scene)
+}
+
+pub fn with_plan(plan: Str, scene: fn()) {
+  scenarios.run(bingo.main, autostart: false, files: [(plan_file, plan)], scene)
+}
+
+// Runs a command on the first round.
+pub fn play(command: Str, rest: Str = "") -> CommandResult {
+  run_command("{command} party --round 1 {rest}")
+}
+
+pub fn printed(lines: [Text]) -> CommandResult { CommandResult { stdout: "{lines.join("\n")}\n" } }
+
+pub fn refusal(message: Str) -> CommandResult {
+  CommandResult { exit_code: 2, stderr: "bingo: {message}\n" }
+}
+
+pub fn repeat(name: Str, earlier: Int) -> CommandResult {
+  refusal("{name} would repeat call {earlier}, so nothing was recorded")
+}
+
+pub fn wrong_code(number: Int) -> CommandResult {
+  refusal("that code doesn't match card {number} of this plan. Check the number and the folder")
+}
+
+// This is as an earlier version saved it, and the tests' older records belong to it.
+pub const animal_plan = """
+  \{"grid":\{"rows":3,"columns":3,"has_free_center":true},"labels":[
+  \{"kind":"word","face":"ant","name":"ant"},\{"kind":"word","face":"bee","name":"bee"},
+  \{"kind":"word","face":"cat","name":"cat"},\{"kind":"word","face":"dog","name":"dog"},
+  \{"kind":"word","face":"eel","name":"eel"},\{"kind":"word","face":"fox","name":"fox"},
+  \{"kind":"word","face":"gnu","name":"gnu"},\{"kind":"word","face":"hen","name":"hen"},
+  \{"kind":"word","face":"imp","name":"imp"},\{"kind":"word","face":"jay","name":"jay"},
+  \{"kind":"word","face":"koi","name":"koi"},\{"kind":"word","face":"owl","name":"owl"}],
+  "cards":[[0,1,2,3,null,4,5,6,7],[3,9,10,2,null,8,11,7,6],[9,0,1,8,null,7,5,2,3],
+  [3,4,6,0,null,5,7,10,11],[2,1,8,3,null,6,0,4,7]],
+  "rounds":[\{"prize":"Pie","pattern":\{"name":"row","shapes":[[0,1,2],[3,4,5],[6,7,8]]}},
+  \{"prize":"Bicycle","pattern":\{"name":"row","shapes":[[0,1,2],[3,4,5],[6,7,8]]}}]}
+  """
+
+pub const animal_book = Book.decode(animal_plan) catch _ { panic("it's a sound plan") }
+pub const animals = animal_book.labels.map(label => copy label.name)
+
+// Returns the animals' plan, with these in place of its first symbols.
+pub fn animal_plan_with(first: [Label]) -> Text {
+  Book { ..animal_book, labels: first + animal_book.labels[first.size..] }.encode()
+}
