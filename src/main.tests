@@ -2,6 +2,8 @@
 import server/scenarios {
   CommandResult, check_all_or_nothing, check_concurrent, read_file, run_command, write_file,
 }
+import ./helpers { book_of, picture, word, words }
+import ./scenes { party_file, play, refusal, with_party, with_plan, wrong_code }
 
 const fete = """
   title: Fete
@@ -15,77 +17,66 @@ const fete = """
   pattern: X
   """
 
-const plan_fete = "plan fete out --passes 2 --games 50"
+const quick_plan = "plan party.txt party --passes 2 --games 50"
 
-const outputs: List<Text> = ["out/plan.json", "out/cards.html", "out/caller.html"]
-
-fn with_tool(scene: fn()) {
-  scenarios.run(main, autostart: false, files: [("fete", fete)], scene)
-}
-
-fn refusal(message: Str) -> CommandResult {
-  CommandResult { exit_code: 2, stderr: "bingo: {message}\n" }
-}
+const outputs: List<Text> = ["party/plan.json", "party/cards.html", "party/caller.html"]
 
 test "a plan is reported, and depends only on the party and the options" with scenarios {
-  with_tool(() => {
-    result = run_command(plan_fete)
+  with_party(fete, () => {
+    result = run_command(quick_plan)
     expect result.exit_code == 0 and result.stderr == ""
     expect result.stdout.starts_with("Fete: 7 cards\n")
       and result.stdout.contains("4,000 other games")
-    expect run_command(plan_fete.replace("out", "again")) == result
-    expect read_file("again/plan.json") == read_file("out/plan.json")
-    expect run_command(plan_fete.replace("out", "other --seed 2")).exit_code == 0
-    expect read_file("other/plan.json") != read_file("out/plan.json")
+    expect run_command("plan party.txt again --passes 2 --games 50") == result
+    expect read_file("again/plan.json") == read_file(scenes.plan_file)
+    expect run_command("plan party.txt other --passes 2 --games 50 --seed 2").exit_code == 0
+    expect read_file("other/plan.json") != read_file(scenes.plan_file)
   })
 }
 
 test "a plan is never replaced" with scenarios {
-  with_tool(() => {
-    expect run_command(plan_fete).exit_code == 0
+  with_party(fete, () => {
+    expect run_command(quick_plan).exit_code == 0
     saved = outputs.map(name => read_file(name))
-    expect run_command("{plan_fete} --seed 2")
-      == refusal("out already has a plan. Choose another folder, or remove its plan.json")
+    expect run_command("{quick_plan} --seed 2")
+      == refusal("party already has a plan. Choose another folder, or remove its plan.json")
     expect not saved.has(none) and outputs.map(name => read_file(name)) == saved
   })
 }
 
 test "whatever fails, there's a whole plan to check claims by, or none" with scenarios {
-  with_tool(() => {
-    write_file("fete", "players: 1\nminutes: 9\ngrid: 1x1\nnumbers: 1\nprize: a\npattern: row")
-    check_all_or_nothing("plan fete out --passes 0 --games 1", reads: [
-      "check out --round 1 --card 1",
+  description = "players: 1\nminutes: 9\ngrid: 1x1\nnumbers: 1\nprize: a\npattern: row"
+  with_party(description, () => {
+    check_all_or_nothing("plan party.txt party --passes 0 --games 1", reads: [
+      "check party --round 1 --card 1",
     ])
   })
 }
 
 test "two plans for one folder act as if one ran after the other" with scenarios {
-  with_tool(() => check_concurrent(plan_fete, "{plan_fete} --seed 2"))
+  with_party(fete, () => check_concurrent(quick_plan, "{quick_plan} --seed 2"))
 }
 
 test "picture files are copied to where the cards look for them" with scenarios {
-  with_tool(() => {
-    write_file(
-      "fete",
-      "players: 2\nminutes: 9\ngrid: 1x2\nprize: a\npicture: a#1.png ant\nword: bee",
-    )
-    expect run_command(plan_fete) == refusal("use --pictures to name the folder that has a#1.png")
-    expect run_command("{plan_fete} --pictures .").stderr.contains("no such file")
+  description = "players: 2\nminutes: 9\ngrid: 1x2\nprize: a\npicture: a#1.png ant\nword: bee"
+  with_party(description, () => {
+    expect run_command(quick_plan) == refusal("use --pictures to name the folder that has a#1.png")
+    expect run_command("{quick_plan} --pictures .").stderr.contains("no such file")
     write_file("a#1.png", "an ant")
-    expect run_command("{plan_fete} --pictures .").exit_code == 0
-    expect read_file("out/pictures/a#1.png") == "an ant"
-    expect read_file("out/cards.html")?.contains("pictures/a%231.png") == true
+    expect run_command("{quick_plan} --pictures .").exit_code == 0
+    expect read_file("party/pictures/a#1.png") == "an ant"
+    expect read_file("party/cards.html")?.contains("pictures/a%231.png") == true
   })
 }
 
 test "a picture file is printed as a picture, even with a space in its name" with scenarios {
-  with_tool(() => {
-    write_file("fete", "players: 1\nminutes: 9\ngrid: 1x1\nprize: a\npicture: red ant.png ant")
+  description = "players: 1\nminutes: 9\ngrid: 1x1\nprize: a\npicture: red ant.png ant"
+  with_party(description, () => {
     write_file("red ant.png", "an ant")
-    expect run_command("{plan_fete} --pictures .").exit_code == 0
-    expect read_file("out/pictures/red ant.png") == "an ant"
-    expect read_file("out/cards.html")?.contains("pictures/red%20ant.png") == true
-    expect run_command("check out --round 1 --card 1 ant").exit_code == 0
+    expect run_command("{quick_plan} --pictures .").exit_code == 0
+    expect read_file("party/pictures/red ant.png") == "an ant"
+    expect read_file("party/cards.html")?.contains("pictures/red%20ant.png") == true
+    expect play("check", "--card 1 ant").exit_code == 0
   })
 }
 
@@ -99,51 +90,49 @@ const two_pictures = """
   """
 
 test "two files can't hold the same picture" with scenarios {
-  with_tool(() => {
-    write_file("fete", two_pictures)
+  with_party(two_pictures, () => {
     write_file("ant.png", "an ant")
     write_file("bee.png", "an ant")
-    expect run_command("{plan_fete} --pictures .")
+    expect run_command("{quick_plan} --pictures .")
       == refusal("bee.png is the same picture as ant.png")
-    expect read_file("out/plan.json") is none
+    expect read_file(scenes.plan_file) is none
   })
 }
 
 test "a picture that's in the folder already is never replaced" with scenarios {
-  with_tool(() => {
-    write_file("fete", two_pictures)
+  with_party(two_pictures, () => {
     write_file("ant.png", "an ant")
     write_file("bee.png", "a small bee")
-    write_file("out/pictures/bee.png", "the only copy of a big bee")
-    result = run_command("{plan_fete} --pictures .")
-    expect read_file("out/pictures/bee.png") == "the only copy of a big bee"
-    expect result
-      == refusal("out/pictures already has a different bee.png. Choose another folder, or move it")
-    expect read_file("out/plan.json") is none
+    write_file("party/pictures/bee.png", "the only copy of a big bee")
+    result = run_command("{quick_plan} --pictures .")
+    expect read_file("party/pictures/bee.png") == "the only copy of a big bee"
+    expect result == refusal(
+      "party/pictures already has a different bee.png. Choose another folder, or move it"
+    )
+    expect read_file(scenes.plan_file) is none
 
     // The same picture is no obstacle, so a run that was cut short can be repeated.
     write_file("bee.png", "the only copy of a big bee")
-    expect run_command("{plan_fete} --pictures .").exit_code == 0
+    expect run_command("{quick_plan} --pictures .").exit_code == 0
   })
 }
 
 test "whatever fails, a plan with pictures is whole or absent" with scenarios {
-  with_tool(() => {
-    write_file("fete", two_pictures)
+  with_party(two_pictures, () => {
     write_file("ant.png", "an ant")
     write_file("bee.png", "a bee")
-    check_all_or_nothing("plan fete out --passes 0 --games 1 --pictures .", reads: [
-      "check out --round 1 --card 1",
+    check_all_or_nothing("plan party.txt party --passes 0 --games 1 --pictures .", reads: [
+      "check party --round 1 --card 1",
     ])
   })
 }
 
 test "whatever fails, a plan with one picture is whole or absent" with scenarios {
-  with_tool(() => {
-    write_file("fete", "players: 1\nminutes: 9\ngrid: 1x1\nprize: a\npicture: ant.png ant")
+  description = "players: 1\nminutes: 9\ngrid: 1x1\nprize: a\npicture: ant.png ant"
+  with_party(description, () => {
     write_file("ant.png", "an ant")
-    check_all_or_nothing("plan fete out --passes 0 --games 1 --pictures .", reads: [
-      "check out --round 1 --card 1",
+    check_all_or_nothing("plan party.txt party --passes 0 --games 1 --pictures .", reads: [
+      "check party --round 1 --card 1",
     ])
   })
 }
@@ -154,24 +143,27 @@ fn main_without_games() -> u8 {
   :plan(_, folder, _) = command else return main()
   images: List<(Text, List<u8>)> = [("ant.png", [1]), ("bee.png", [2])]
   printouts = Printouts { cards_page: "cards", caller_page: "caller", images }
-  save_plan(folder, Book.decode(saved_plan), printouts) catch _ { return 2 }
+  save_plan(folder, pet_book, printouts) catch _ { return 2 }
   0
 }
 
 // A real plan's games leave the tests above time for only some of the faults. This tries them all.
 test "whatever fails as a plan is saved, it's whole or absent" with scenarios {
   scenarios.run(main_without_games, autostart: false, () => {
-    check_all_or_nothing("plan fete out", reads: ["check out --round 1 --card 1"])
+    check_all_or_nothing("plan party.txt party", reads: ["check party --round 1 --card 1"])
   })
 }
 
 test "a party that can't be planned is refused" with scenarios {
-  with_tool(() => {
-    expect run_command("plan none out") == refusal(`"none": no such file or folder`)
-    write_file("fete", fete + "\nplayers: 8")
-    expect run_command(plan_fete) == refusal(`fete:10: "players" is set twice`)
-    write_file("fete", "players: 1\nnumbers: 4\ngrid: 2x2\nminutes: 2\nprize: a\npattern: blackout")
-    expect run_command(plan_fete)
+  with_party(fete, () => {
+    expect run_command("plan none party") == refusal(`"none": no such file or folder`)
+    write_file(party_file, fete + "\nplayers: 8")
+    expect run_command(quick_plan) == refusal(`party.txt:10: "players" is set twice`)
+    write_file(
+      party_file,
+      "players: 1\nnumbers: 4\ngrid: 2x2\nminutes: 2\nprize: a\npattern: blackout",
+    )
+    expect run_command(quick_plan)
       == refusal("even the quickest pattern needs 3 minutes for these prizes, and the party has 2")
   })
 }
@@ -184,63 +176,69 @@ const saved_plan = """
   "cards":[[0,1],[1,2]],"rounds":[\{"prize":"Jam","pattern":\{"name":"row","shapes":[[0,1]]}}]}
   """
 
-fn with_plan(scene: fn()) {
-  scenarios.run(main, autostart: false, files: [("out/plan.json", saved_plan)], scene)
-}
-
-test "check exits with 0 for a good claim, 1 for a false one and 2 for a mistake" with scenarios {
-  with_plan(() => {
-    expect run_command("check out --round 1 --card 1 🐈 'Big Dog'") == CommandResult {
+test "a plan that was saved by an earlier version is judged" with scenarios {
+  with_plan(saved_plan, () => {
+    expect play("check", "--card 1 🐈 'Big Dog'") == CommandResult {
       stdout: "BINGO! Card 1 wins round 1 (row, for Jam).\n\n[cat]  [big dog]\n\nNo other card has the pattern.\n",
     }
 
-    expect run_command("check out --round 1 --card 2 cat 'big dog'").exit_code == 1
-    expect run_command("check out --round 1 --card 1").exit_code == 1
-    expect run_command("check out --round 1 --card 1 cat big dog")
+    expect play("check", "--card 2 cat 'big dog'").exit_code == 1
+  })
+}
+
+const pet_book =
+  book_of(1, 2, [picture("🐈", "cat"), word("big dog"), word("emu")], [[0, 1], [1, 2]])
+
+test "check exits with 0 for a good claim, 1 for a false one and 2 for a mistake" with scenarios {
+  with_plan(pet_book.encode(), () => {
+    expect play("check", "--card 1 🐈 'Big Dog'") == CommandResult {
+      stdout: "BINGO! Card 1 wins round 1 (row, for Pie).\n\n[cat]  [big dog]\n\nNo other card has the pattern.\n",
+    }
+
+    expect play("check", "--card 2 cat 'big dog'").exit_code == 1
+    expect play("check", "--card 1").exit_code == 1
+    expect play("check", "--card 1 cat big dog")
       == refusal(`"big" isn't one of this party's symbols`)
-    expect run_command("check out --round 1 --card 3") == refusal("the cards go from 1 to 2")
-    write_file("out/plan.json", saved_plan[..40])
-    damaged = run_command("check out --round 1 --card 1")
+    expect play("check", "--card 3") == refusal("the cards go from 1 to 2")
+    write_file(scenes.plan_file, pet_book.encode()[..40])
+    damaged = play("check", "--card 1")
     expect damaged.exit_code == 2 and damaged.stderr.starts_with("bingo: the plan is damaged")
   })
 }
 
 test "a plan with no cards says so" with scenarios {
-  with_plan(() => {
-    write_file("out/plan.json", saved_plan.replace("[[0,1],[1,2]]", "[]"))
-    expect run_command("check out --round 1 --card 1 cat") == refusal("the plan has no cards")
+  with_plan(Book { ..pet_book, cards: [] }.encode(), () => {
+    expect play("check", "--card 1 cat") == refusal("the plan has no cards")
   })
 }
 
 test "no claim is judged by a plan that breaks a card rule" with scenarios {
-  (cards, reason) = each(
-    ("[[0,0],[1,2]]", "card 1 repeats a symbol"),
-    ("[[0,1],[0,1]]", "two of its cards are the same"),
+  (broken, reason) = each(
+    (Book { ..pet_book, cards: [[0, 0], [1, 2]] }, "card 1 repeats a symbol"),
+    (Book { ..pet_book, cards: [[0, 1], [0, 1]] }, "two of its cards are the same"),
   )
 
-  with_plan(() => {
-    write_file("out/plan.json", saved_plan.replace("[[0,1],[1,2]]", cards))
-    expect run_command("check out --round 1 --card 1 cat 'big dog'")
-      == refusal("the plan is damaged: {reason}")
+  with_plan(broken.encode(), () => {
+    expect play("check", "--card 1 cat 'big dog'") == refusal("the plan is damaged: {reason}")
   })
 }
 
 test "calls can come from a file or from standard input" with scenarios {
-  with_plan(() => {
+  with_plan(pet_book.encode(), () => {
     write_file("calls", "big dog\r\n\n emu \n")
-    expect run_command("check out --round 1 --card 2 --calls calls").exit_code == 0
-    expect run_command("check out --round 1 --card 1 --calls calls").exit_code == 1
-    expect run_command("check out --round 1 --card 1 --calls - cat", input: "big dog").exit_code
+    expect play("check", "--card 2 --calls calls").exit_code == 0
+    expect play("check", "--card 1 --calls calls").exit_code == 1
+    expect run_command("check party --round 1 --card 1 --calls - cat", input: "big dog").exit_code
       == 0
   })
 }
 
 test "an option that's given twice is refused, so that no file of calls is dropped" with scenarios {
   options = each("--calls first --calls second", "--card 2", "--round 1")
-  with_plan(() => {
+  with_plan(pet_book.encode(), () => {
     write_file("first", "cat")
     write_file("second", "big dog")
-    result = run_command("check out --round 1 --card 1 {options}")
+    result = play("check", "--card 1 {options}")
     expect result.exit_code == 2 and result.stdout == "" and result.stderr.contains("given twice")
   })
 }
@@ -257,10 +255,10 @@ fn printed_cards(folder: Str) -> List<PrintedCard> {
 }
 
 test "a card gets no verdict from another plan's folder" with scenarios {
-  with_tool(() => {
-    expect run_command(plan_fete).exit_code == 0
-    expect run_command(plan_fete.replace("out", "other --seed 2")).exit_code == 0
-    result = run_command("check other --round 1 --card {printed_cards("out")[2].id} 1 2 3 4 5 6")
+  with_party(fete, () => {
+    expect run_command(quick_plan).exit_code == 0
+    expect run_command("plan party.txt other --passes 2 --games 50 --seed 2").exit_code == 0
+    result = run_command("check other --round 1 --card {printed_cards("party")[2].id} 1 2 3 4 5 6")
     expect result.stdout == "" and result.exit_code == 2
   })
 }
@@ -295,15 +293,13 @@ test "a folder judges a printed card exactly when it has that card under that nu
     ("dog", "hound"),
   )
 
-  with_tool(() => {
-    for (folder, description) in [("out", zoo.text()), ("other", zoo.replace(before, after))] {
-      write_file("zoo", description)
-      expect run_command("plan zoo {folder} --passes 0 --games 50").exit_code == 0
-    }
-
-    for folder in ["out", "other"] {
+  with_party(zoo, () => {
+    expect run_command("plan party.txt party --passes 0 --games 50").exit_code == 0
+    write_file(party_file, zoo.replace(before, after))
+    expect run_command("plan party.txt other --passes 0 --games 50").exit_code == 0
+    for folder in ["party", "other"] {
       saved = printed_cards(folder)
-      for at, card in printed_cards("out") {
+      for at, card in printed_cards("party") {
         check = "check {folder} --round 1 ant bee cow doe fox --card"
         result = run_command("{check} {card.id}")
         if saved.get(at)?.squares == card.squares {
@@ -316,31 +312,16 @@ test "a folder judges a printed card exactly when it has that card under that nu
   })
 }
 
-const santa_plan = """
-  \{"grid":\{"rows":2,"columns":2,"has_free_center":false},
-  "labels":[\{"kind":"word","face":"Santa’s hat","name":"Santa’s hat"},
-  \{"kind":"word","face":"sleigh","name":"sleigh"},\{"kind":"word","face":"elf","name":"elf"},
-  \{"kind":"word","face":"“Ho ho”","name":"“Ho ho”"},\{"kind":"word","face":"star","name":"star"}],
-  "cards":[[0,1,2,3],[1,4,0,2]],
-  "rounds":[\{"prize":"Pie","pattern":\{"name":"row","shapes":[[0,1],[2,3]]}}]}
-  """
+const santa_book = book_of(2, 2, words(["Santa’s hat", "sleigh", "elf", "“Ho ho”", "star"]), [
+  [0, 1, 2, 3],
+  [1, 4, 0, 2],
+])
 
-fn with_santa(scene: fn()) {
-  scenarios.run(main, autostart: false, files: [("party/plan.json", santa_plan)], scene)
-}
-
-fn santa_code(number: Int) -> Text {
-  saved = Book.decode(santa_plan) catch _ { panic("it's a sound plan") }
-  card_ids.code_of(saved, saved.cards[number - 1])
-}
-
-fn wrong_code(number: Int) -> CommandResult {
-  refusal("that code doesn't match card {number} of this plan. Check the number and the folder")
-}
+fn santa_code(number: Int) -> Text { card_ids.code_of(santa_book, santa_book.cards[number - 1]) }
 
 test "a card's own code, in any case, gives just the answer that its number does" with scenarios {
   rest = each("--round 1 sleigh star", "--round 1 elf", "--round 1 owl", "--round 2")
-  with_santa(() => {
+  with_plan(santa_book.encode(), () => {
     for code in [santa_code(2), santa_code(2).lower_ascii()] {
       expect run_command("check party --card 2-{code} {rest}")
         == run_command("check party --card 2 {rest}")
@@ -350,14 +331,14 @@ test "a card's own code, in any case, gives just the answer that its number does
 
 test "any other code, or a mistyped number, gets no verdict" with scenarios {
   code = santa_code(2)
-  with_santa(() => {
-    expect run_command("check party --round 1 --card 1-ZZZZ elf '“Ho ho”'") == wrong_code(1)
+  with_plan(santa_book.encode(), () => {
+    expect play("check", "--card 1-ZZZZ elf '“Ho ho”'") == wrong_code(1)
     for typed in ["", code[..3], code[1..], "{code}2", "{code}-", "-{code}", " {code}", "é"] {
-      expect run_command("check party --round 1 --card '2-{typed}' sleigh star") == wrong_code(2)
+      expect play("check", "--card '2-{typed}' sleigh star") == wrong_code(2)
     }
 
     for number in [0, 1, 3] {
-      expect run_command("check party --round 1 --card {number}-{code}") == wrong_code(number)
+      expect play("check", "--card {number}-{code}") == wrong_code(number)
     }
 
     // The code says more about what's wrong than the round or a call would.
@@ -366,22 +347,26 @@ test "any other code, or a mistyped number, gets no verdict" with scenarios {
 }
 
 test "an edit to a card is caught by its code, and leaves the other cards alone" with scenarios {
-  (before, after) = each(("[1,4,0,2]", "[4,1,0,2]"), ("[1,4,0,2]", "[1,3,0,2]"), ("star", "moon"))
-  with_santa(() => {
-    write_file("party/plan.json", santa_plan.replace(before, after))
-    expect run_command("check party --round 1 --card 2-{santa_code(2)}") == wrong_code(2)
-    expect run_command("check party --round 1 --card 1-{santa_code(1)}").exit_code == 1
+  edited = each(
+    Book { ..santa_book, cards: [santa_book.cards[0], [4, 1, 0, 2]] },
+    Book { ..santa_book, cards: [santa_book.cards[0], [1, 3, 0, 2]] },
+    Book { ..santa_book, labels: santa_book.labels[..4] + [word("moon")] },
+  )
+
+  with_plan(edited.encode(), () => {
+    expect play("check", "--card 2-{santa_code(2)}") == wrong_code(2)
+    expect play("check", "--card 1-{santa_code(1)}").exit_code == 1
   })
 }
 
 test "a call is found whichever apostrophe or quotes it's typed with" with scenarios {
-  with_santa(() => {
-    expect run_command(`check party --round 1 --card 1 "santa's hat" sleigh elf`) == CommandResult {
+  with_plan(santa_book.encode(), () => {
+    expect play("check", `--card 1 "santa's hat" sleigh elf`) == CommandResult {
       stdout: "BINGO! Card 1 wins round 1 (row, for Pie).\n\n[Santa’s hat]  [sleigh]\n[elf]           “Ho ho”\n\nOther cards that have the pattern: 2\n",
     }
 
     write_file("calls.txt", "\"HO HO\"\nSantaʼs hat\n")
-    expect run_command("check party --round 1 --card 2 --calls calls.txt") == CommandResult {
+    expect play("check", "--card 2 --calls calls.txt") == CommandResult {
       exit_code: 1,
       stdout: "No bingo. In round 1 (row, for Pie), card 2 still needs elf.\n\n sleigh         star\n[Santa’s hat]   elf\n\nNo other card has the pattern.\n",
     }
@@ -389,40 +374,35 @@ test "a call is found whichever apostrophe or quotes it's typed with" with scena
 }
 
 test "a word can't be listed again with another apostrophe" with scenarios {
-  with_tool(() => {
-    write_file(
-      "party.txt",
-      """
-        players: 2
-        minutes: 30
-        prize: Pie
-        grid: 1x2
-        pattern: blackout
-        word: Santa’s hat
-        word: sleigh
-        word: Santa's hat
-        """,
-    )
+  description = "{pair_party}pattern: blackout\nword: Santa’s hat\nword: sleigh\nword: Santa's hat"
+  with_party(description, () => {
     expect run_command("plan party.txt party --passes 0 --games 1")
       == refusal("party.txt:8: this name or picture is listed already")
   })
 }
 
+const both_hats_plan = """
+  \{"grid":\{"rows":2,"columns":2,"has_free_center":false},"labels":[
+  \{"kind":"word","face":"Santa’s hat","name":"Santa’s hat"},
+  \{"kind":"word","face":"Santa's hat","name":"Santa's hat"},\{"kind":"word","face":"elf","name":"elf"},
+  \{"kind":"word","face":"“Ho ho”","name":"“Ho ho”"},\{"kind":"word","face":"star","name":"star"}],
+  "cards":[[0,1,2,3],[1,4,0,2]],
+  "rounds":[\{"prize":"Pie","pattern":\{"name":"row","shapes":[[0,1],[2,3]]}}]}
+  """
+
 test "an old plan that has both spellings is judged, and either marks both" with scenarios {
   call = each(`"Santa's hat"`, `"Santa’s hat"`)
-  with_santa(() => {
-    write_file("party/plan.json", santa_plan.replace("sleigh", "Santa's hat"))
-    expect run_command("check party --round 1 --card 1 {call}") == CommandResult {
+  with_plan(both_hats_plan, () => {
+    expect play("check", "--card 1 {call}") == CommandResult {
       stdout: "BINGO! Card 1 wins round 1 (row, for Pie).\n\n[Santa’s hat]  [Santa's hat]\n elf            “Ho ho”\n\nNo other card has the pattern.\n",
     }
   })
 }
 
 test "a call is found whichever hyphen it's typed with" with scenarios {
-  with_santa(() => {
-    plan = santa_plan.replace("Santa’s hat", "x\u{2011}ray").replace("sleigh", "yo-yo")
-    write_file("party/plan.json", plan.replace("“Ho ho”", "owl").replace("star", "cat"))
-    expect run_command("check party --round 1 --card 1 X-RAY yo\u{2013}yo") == CommandResult {
+  symbols = words(["x\u{2011}ray", "yo-yo", "elf", "owl", "cat"])
+  with_plan(book_of(2, 2, symbols, [[0, 1, 2, 3], [1, 4, 0, 2]]).encode(), () => {
+    expect play("check", "--card 1 X-RAY yo\u{2013}yo") == CommandResult {
       stdout: "BINGO! Card 1 wins round 1 (row, for Pie).\n\n[x\u{2011}ray]  [yo-yo]\n elf      owl\n\nNo other card has the pattern.\n",
     }
   })
@@ -431,8 +411,7 @@ test "a call is found whichever hyphen it's typed with" with scenarios {
 const pair_party = "players: 2\nminutes: 30\nprize: Pie\ngrid: 1x2\n"
 
 test "a word can't be listed again with another hyphen" with scenarios {
-  with_tool(() => {
-    write_file("party.txt", "{pair_party}word: x-ray\nword: elf\nword: x\u{2011}ray\n")
+  with_party("{pair_party}word: x-ray\nword: elf\nword: x\u{2011}ray\n", () => {
     expect run_command("plan party.txt party --passes 0 --games 1")
       == refusal("party.txt:7: this name or picture is listed already")
   })
@@ -444,8 +423,7 @@ test "a picture file of an unknown kind is refused at its line" with scenarios {
     ("picture: 🐶 St.Bernard\npicture: 0.5 half\npicture: my cat.pgn cat", 7),
   )
 
-  with_tool(() => {
-    write_file("party.txt", pair_party + lines)
+  with_party(pair_party + lines, () => {
     write_file("pics/cat.jxl", "a")
     write_file("pics/IMG_0042.DNG", "b")
     expect run_command("plan party.txt party --pictures pics --passes 0 --games 1") == refusal(
@@ -456,8 +434,7 @@ test "a picture file of an unknown kind is refused at its line" with scenarios {
 
 test "a picture in another folder is refused at its line" with scenarios {
   file = each("sub/c.png", "../x.png")
-  with_tool(() => {
-    write_file("party.txt", "{pair_party}word: dog\npicture: {file} cat\n")
+  with_party("{pair_party}word: dog\npicture: {file} cat\n", () => {
     write_file("pics/sub/c.png", "a")
     expect run_command("plan party.txt party --pictures pics")
       == refusal("party.txt:6: the file must be directly in the pictures' folder")
@@ -465,32 +442,27 @@ test "a picture in another folder is refused at its line" with scenarios {
 }
 
 test "a word called Free is refused beside a free center" with scenarios {
-  with_tool(() => {
-    words = ["a", "Free", "b", "c", "d", "e", "f", "g"].map(word => "word: {word}\n").join("")
-    write_file(
-      "party.txt",
-      "players: 2\nminutes: 30\nprize: Pie\n{words}pattern: line\ngrid: 3x3\n",
-    )
+  lines = ["a", "Free", "b", "c", "d", "e", "f", "g"].map(name => "word: {name}\n").join("")
+  with_party("players: 2\nminutes: 30\nprize: Pie\n{lines}pattern: line\ngrid: 3x3\n", () => {
     expect run_command("plan party.txt party --passes 0 --games 1") == refusal(
       "party.txt:5: the center square says FREE already. Rename this, or add \"free center: no\""
     )
   })
 }
 
+const free_word_plan = """
+  \{"grid":\{"rows":3,"columns":3,"has_free_center":true},"labels":[
+  \{"kind":"word","face":"FREE","name":"FREE"},\{"kind":"word","face":"a","name":"a"},
+  \{"kind":"word","face":"b","name":"b"},\{"kind":"word","face":"c","name":"c"},
+  \{"kind":"word","face":"d","name":"d"},\{"kind":"word","face":"e","name":"e"},
+  \{"kind":"word","face":"f","name":"f"},\{"kind":"word","face":"g","name":"g"}],
+  "cards":[[0,1,2,3,null,4,5,6,7]],
+  "rounds":[\{"prize":"Pie","pattern":\{"name":"diagonal","shapes":[[0,4,8],[2,4,6]]}}]}
+  """
+
 test "an old plan that has FREE as a word is still judged" with scenarios {
-  symbols = ["FREE", "a", "b", "c", "d", "e", "f", "g"].map(
-    word => "\{\"kind\":\"word\",\"face\":\"{word}\",\"name\":\"{word}\"}"
-  )
-  with_plan(() => {
-    write_file(
-      "out/plan.json",
-      """
-        \{"grid":\{"rows":3,"columns":3,"has_free_center":true},"labels":[{symbols.join(",")}],
-        "cards":[[0,1,2,3,null,4,5,6,7]],
-        "rounds":[\{"prize":"Pie","pattern":\{"name":"diagonal","shapes":[[0,4,8],[2,4,6]]}}]}
-        """,
-    )
-    expect run_command("check out --round 1 --card 1 free g") == CommandResult {
+  with_plan(free_word_plan, () => {
+    expect play("check", "--card 1 free g") == CommandResult {
       stdout: "BINGO! Card 1 wins round 1 (diagonal, for Pie).\n\n[FREE]   a       b\n c      [free]   d\n e       f      [g]\n\nNo other card has the pattern.\n",
     }
   })
@@ -506,29 +478,25 @@ const block_party = """
 
 test "four corners ties about 23% of the time with untuned cards, even at --games 1"
     with scenarios {
-  with_tool(() => {
-    write_file("fete", block_party)
-    row = run_command("plan fete out --games 1 --passes 0").stdout.lines()[3].words().list()
+  with_party(block_party, () => {
+    row = run_command("plan party.txt party --games 1 --passes 0").stdout.lines()[3].words().list()
     expect row[row.size - 1].trim_suffix("%").to_float() is some(ties) and 21.0 < ties < 25.0
   })
 }
 
 test "the report plays four times --games, or 4,000 if that's more, and says so" with scenarios {
   (games, played) = each((999, "4,000"), (1000, "4,000"), (1001, "4,004"))
-  with_tool(() => {
+  with_party(fete, () => {
     sentence = "The figures come from {played} other games of each round."
-    expect run_command("plan fete out --passes 0 --games {games}").stdout.contains(sentence)
-    expect read_file("out/caller.html")?.contains(sentence) == true
+    expect run_command("plan party.txt party --passes 0 --games {games}").stdout.contains(sentence)
+    expect read_file("party/caller.html")?.contains(sentence) == true
   })
 }
 
 test "a party that needs more time is refused, even at --games 1" with scenarios {
-  with_tool(() => {
-    write_file(
-      "fete",
-      "players: 1\nminutes: 5\nprize: Pie\ngrid: 1x1\nfree center: no\nnumbers: 4\nseconds per call: 60\n",
-    )
-    expect run_command("plan fete out --games 1 --seed 2")
+  description = "players: 1\nminutes: 5\nprize: Pie\ngrid: 1x1\nfree center: no\nnumbers: 4\nseconds per call: 60\n"
+  with_party(description, () => {
+    expect run_command("plan party.txt party --games 1 --seed 2")
       == refusal("even the quickest pattern needs 6 minutes for these prizes, and the party has 5")
   })
 }
@@ -539,18 +507,15 @@ test "one swap, or one game, is reported in the singular" with scenarios {
     ("players: 1\npattern: line", 1, "Tuning played 1 game and made 0 swaps.\n"),
   )
 
-  with_tool(() => {
-    write_file("fete", "minutes: 60\nnumbers: 75\nprize: Pie\n{lines}")
-    expect run_command("plan fete out --passes 1 --games {games}").stdout.contains(ending)
+  description = "minutes: 60\nnumbers: 75\nprize: Pie\n{lines}"
+  with_party(description, () => {
+    expect run_command("plan party.txt party --passes 1 --games {games}").stdout.contains(ending)
   })
 }
 
 test "with no free center, FREE is a word like any other" with scenarios {
-  with_tool(() => {
-    write_file(
-      "party.txt",
-      "players: 1\nminutes: 30\nprize: Pie\ngrid: 1x1\nfree center: no\npattern: blackout\nword: FREE\n",
-    )
+  description = "players: 1\nminutes: 30\nprize: Pie\ngrid: 1x1\nfree center: no\npattern: blackout\nword: FREE\n"
+  with_party(description, () => {
     expect run_command("plan party.txt party --games 1 --passes 0") == CommandResult {
       stdout: """
         Bingo: 1 card
