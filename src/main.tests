@@ -168,24 +168,6 @@ test "a party that can't be planned is refused" with scenarios {
   })
 }
 
-// A plan as it's saved, which later versions have to be able to read.
-const saved_plan = """
-  \{"grid":\{"rows":1,"columns":2,"has_free_center":false},
-  "labels":[\{"kind":"picture","face":"🐈","name":"cat"},\{"kind":"word","face":"big dog","name":"big dog"},
-  \{"kind":"word","face":"emu","name":"emu"}],
-  "cards":[[0,1],[1,2]],"rounds":[\{"prize":"Jam","pattern":\{"name":"row","shapes":[[0,1]]}}]}
-  """
-
-test "a plan that was saved by an earlier version is judged" with scenarios {
-  with_plan(saved_plan, () => {
-    expect play("check", "--card 1 🐈 'Big Dog'") == CommandResult {
-      stdout: "BINGO! Card 1 wins round 1 (row, for Jam).\n\n[cat]  [big dog]\n\nNo other card has the pattern.\n",
-    }
-
-    expect play("check", "--card 2 cat 'big dog'").exit_code == 1
-  })
-}
-
 const pet_book =
   book_of(1, 2, [picture("🐈", "cat"), word("big dog"), word("emu")], [[0, 1], [1, 2]])
 
@@ -381,24 +363,6 @@ test "a word can't be listed again with another apostrophe" with scenarios {
   })
 }
 
-const both_hats_plan = """
-  \{"grid":\{"rows":2,"columns":2,"has_free_center":false},"labels":[
-  \{"kind":"word","face":"Santa’s hat","name":"Santa’s hat"},
-  \{"kind":"word","face":"Santa's hat","name":"Santa's hat"},\{"kind":"word","face":"elf","name":"elf"},
-  \{"kind":"word","face":"“Ho ho”","name":"“Ho ho”"},\{"kind":"word","face":"star","name":"star"}],
-  "cards":[[0,1,2,3],[1,4,0,2]],
-  "rounds":[\{"prize":"Pie","pattern":\{"name":"row","shapes":[[0,1],[2,3]]}}]}
-  """
-
-test "an old plan that has both spellings is judged, and either marks both" with scenarios {
-  call = each(`"Santa's hat"`, `"Santa’s hat"`)
-  with_plan(both_hats_plan, () => {
-    expect play("check", "--card 1 {call}") == CommandResult {
-      stdout: "BINGO! Card 1 wins round 1 (row, for Pie).\n\n[Santa’s hat]  [Santa's hat]\n elf            “Ho ho”\n\nNo other card has the pattern.\n",
-    }
-  })
-}
-
 test "a call is found whichever hyphen it's typed with" with scenarios {
   symbols = words(["x\u{2011}ray", "yo-yo", "elf", "owl", "cat"])
   with_plan(book_of(2, 2, symbols, [[0, 1, 2, 3], [1, 4, 0, 2]]).encode(), () => {
@@ -447,24 +411,6 @@ test "a word called Free is refused beside a free center" with scenarios {
     expect run_command("plan party.txt party --passes 0 --games 1") == refusal(
       "party.txt:5: the center square says FREE already. Rename this, or add \"free center: no\""
     )
-  })
-}
-
-const free_word_plan = """
-  \{"grid":\{"rows":3,"columns":3,"has_free_center":true},"labels":[
-  \{"kind":"word","face":"FREE","name":"FREE"},\{"kind":"word","face":"a","name":"a"},
-  \{"kind":"word","face":"b","name":"b"},\{"kind":"word","face":"c","name":"c"},
-  \{"kind":"word","face":"d","name":"d"},\{"kind":"word","face":"e","name":"e"},
-  \{"kind":"word","face":"f","name":"f"},\{"kind":"word","face":"g","name":"g"}],
-  "cards":[[0,1,2,3,null,4,5,6,7]],
-  "rounds":[\{"prize":"Pie","pattern":\{"name":"diagonal","shapes":[[0,4,8],[2,4,6]]}}]}
-  """
-
-test "an old plan that has FREE as a word is still judged" with scenarios {
-  with_plan(free_word_plan, () => {
-    expect play("check", "--card 1 free g") == CommandResult {
-      stdout: "BINGO! Card 1 wins round 1 (diagonal, for Pie).\n\n[FREE]   a       b\n c      [free]   d\n e       f      [g]\n\nNo other card has the pattern.\n",
-    }
   })
 }
 

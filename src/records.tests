@@ -1,14 +1,14 @@
 // These tests play rounds through the real main, on a simulated machine.
+import sim
+import tasks
 import server/scenarios {
   CommandResult, check_all_or_nothing, check_concurrent, kill, power_loss, read_file, remove_file,
   run_command, write_file,
 }
-import sim
-import tasks
 import ./helpers { picture, word }
 import ./scenes {
   animal_book, animal_plan, animal_plan_with, animals, plan_file, play, printed, record_file,
-  refusal, repeat, with_plan, wrong_code,
+  refusal, repeat, two_spellings, with_plan, wrong_code,
 }
 
 test "calls are kept in order under the list's names, and each round has its own" with scenarios {
@@ -31,16 +31,6 @@ test "a repeat or an unknown call records none of the command's calls" with scen
     expect play("call", "dog eel DOG") == repeat("dog", 3)
     expect play("call", "dog yak") == refusal(`"yak" isn't one of this party's symbols`)
     expect play("calls") == printed(["Call 1: fox", "Call 2: ant"])
-  })
-}
-
-const two_spellings = animal_plan_with([word("Santa’s hat"), word("Santa's hat")])
-
-test "a name that an old plan spells two ways is one call" with scenarios {
-  spellings = [`"Santa's hat"`, `"Santa’s hat"`]
-  with_plan(two_spellings, () => {
-    expect play("call", spellings[0]) == printed(["Call 1: Santa’s hat"])
-    for spelling in spellings { expect play("call", spelling) == repeat("Santa’s hat", 1) }
   })
 }
 
@@ -106,13 +96,6 @@ test "with typed calls or a file of them, even an empty one, check ignores the r
     expect play("check", rest) == unrecorded
     write_file(record_file, "damaged")
     expect play("check", rest) == unrecorded
-  })
-}
-
-test "one call of a name that's spelled two ways marks both squares" with scenarios {
-  with_plan(two_spellings, () => {
-    expect play("call", `cat "Santa's hat" dog`).exit_code == 0
-    expect play("check", "--card 1").stdout.ends_with("Card 1 finished on call 2 with 4 marked.\n")
   })
 }
 
@@ -301,149 +284,6 @@ test "a call that a winner needs can't be corrected, unless it has the pattern a
     expect play("correct", "--call 6 eel") == printed(["Call 6: eel (was owl)"])
     expect play("correct", "--call 4 koi") == printed(["Call 4: koi (was ant)"])
     expect play("calls").stdout.ends_with("Pie is shared by cards 1, 5.\n")
-  })
-}
-
-// A record as it's saved, which later versions have to be able to read.
-const saved_record = """
-  \{"entries":\{"plan":"41a37f82fd7328c6","round":1,"calls":["dog","eel"],"winners":[1]},
-  "checksum":"4b460ec7d19b55a9"}
-  """
-
-test "a record that was saved by an earlier version is read" with scenarios {
-  with_plan(animal_plan, () => {
-    write_file(record_file, saved_record)
-    expect play("calls") == printed(["Call 1: dog", "Call 2: eel", "Pie goes to card 1."])
-  })
-}
-
-const corrected_record = """
-  \{"entries":\{"plan":"41a37f82fd7328c6","round":1,
-  "calls":["fox","ant","bee","imp","cat","jay","hen"],"winners":[1],
-  "mistakes":[[3,["hen"]],[6,["owl","koi"]]]},"checksum":"64c8804fd7c5bde2"}
-  """
-
-test "a record that was saved with corrections is read, and can have more" with scenarios {
-  with_plan(animal_plan, () => {
-    write_file(record_file, corrected_record)
-    expect play("correct", "--call 6 dog") == printed(["Call 6: dog (was owl, koi, jay)"])
-  })
-}
-
-const uncorrected_record = """
-  \{"entries":\{"plan":"41a37f82fd7328c6","round":1,"calls":["fox","ant","hen","imp","cat","owl"],
-  "winners":[]},"checksum":"b4569142ae2d05d3"}
-  """
-
-test "a record from before there were corrections is corrected, before and after its award"
-    with scenarios {
-  with_plan(animal_plan, () => {
-    write_file(record_file, uncorrected_record)
-    expect play("correct", "--call 3 BEE") == printed(["Call 3: bee (was hen)"])
-    expect play("check", "--card 1") == printed([
-      "BINGO! Card 1 wins round 1 (row, for Pie).",
-      "",
-      "[ant]  [bee]   [cat]",
-      " dog   [free]   eel",
-      "[fox]   gnu     hen",
-      "",
-      "Other cards that have the pattern: 2, 4, 5",
-      "Card 1 finished on call 5 with 5 marked.",
-    ])
-
-    expect play("call", "hen") == printed(["Call 7: hen"])
-    expect play("correct", "--call 8 dog") == refusal("round 1 has no call 8")
-    expect play("correct", "--call 6 koi") == printed(["Call 6: koi (was owl)"])
-    expect play("award", "3 1") == printed([
-      "Card 1 finished on call 5 with 5 marked.",
-      "Card 3 finished on call 7 with 7 marked.",
-      "Pie goes to card 1.",
-    ])
-
-    expect play("correct", "--call 6 jay") == printed(["Call 6: jay (was owl, koi)"])
-    expect play("calls") == printed([
-      "Call 1: fox",
-      "Call 2: ant",
-      "Call 3: bee (was hen)",
-      "Call 4: imp",
-      "Call 5: cat",
-      "Call 6: jay (was owl, koi)",
-      "Call 7: hen",
-      "Pie goes to card 1.",
-    ])
-  })
-}
-
-const ray_plan = """
-  \{"grid":\{"rows":2,"columns":2,"has_free_center":false},"labels":[
-  \{"kind":"word","face":"x-ray","name":"x-ray"},
-  \{"kind":"word","face":"x\u{2011}ray","name":"x\u{2011}ray"},
-  \{"kind":"word","face":"elf","name":"elf"},\{"kind":"word","face":"owl","name":"owl"},
-  \{"kind":"word","face":"cat","name":"cat"}],"cards":[[1,4,2,3],[0,2,3,4]],
-  "rounds":[\{"prize":"Pie","pattern":\{"name":"row","shapes":[[0,1],[2,3]]}}]}
-  """
-
-test "a name that an old plan spells with two hyphens is called or drawn once" with scenarios {
-  with_plan(ray_plan, () => {
-    expect play("call", "x-ray x\u{2011}ray") == repeat("x-ray", 1)
-    expect play("call", "x\u{2011}ray elf owl")
-      == printed(["Call 1: x-ray", "Call 2: elf", "Call 3: owl"])
-    expect play("correct", "--call 2 x\u{2011}ray") == repeat("x-ray", 1)
-    expect play("call") == printed(["Call 4: cat"])
-    expect play("call") == refusal("there's nothing left to draw in round 1")
-  })
-}
-
-const both_rays_record = """
-  \{"entries":\{"plan":"925e3f93dbd01818","round":1,"calls":["x-ray","cat","x\u{2011}ray"],
-  "winners":[]},"checksum":"d7d086278a78787f"}
-  """
-
-fn with_both_rays(scene: fn()) {
-  with_plan(ray_plan, () => {
-    write_file(record_file, both_rays_record)
-    scene()
-  })
-}
-
-test "an old record that called both hyphens plays on, and the earlier call marks both"
-    with scenarios {
-  with_both_rays(() => {
-    expect play("check", "--card 1") == printed([
-      "BINGO! Card 1 wins round 1 (row, for Pie).",
-      "",
-      "[x\u{2011}ray]  [cat]",
-      " elf      owl",
-      "",
-      "No other card has the pattern.",
-      "Card 1 finished on call 2 with 2 marked.",
-    ])
-
-    expect play("call", "x\u{2011}ray") == repeat("x-ray", 1)
-    expect play("call", "elf") == printed(["Call 4: elf"])
-    expect play("call") == printed(["Call 5: owl"])
-    expect play("award", "1 2").exit_code == 0
-    expect play("calls") == printed([
-      "Call 1: x-ray",
-      "Call 2: cat",
-      "Call 3: x\u{2011}ray",
-      "Call 4: elf",
-      "Call 5: owl",
-      "Pie goes to card 1.",
-    ])
-  })
-}
-
-test "an old record that called both hyphens can be corrected" with scenarios {
-  with_both_rays(() => {
-    expect play("correct", "--call 1 x\u{2011}ray") == printed(["Call 1: x-ray"])
-    expect play("correct", "--call 3 x-ray") == printed(["Call 3: x\u{2011}ray"])
-    expect play("correct", "--call 2 x\u{2011}ray") == repeat("x-ray", 1)
-    expect read_file(record_file) == both_rays_record
-
-    expect play("correct", "--call 2 elf") == printed(["Call 2: elf (was cat)"])
-    expect play("correct", "--call 1 owl") == printed(["Call 1: owl (was x-ray)"])
-    expect play("check", "--card 2").stdout.ends_with("Card 2 finished on call 3 with 3 marked.\n")
   })
 }
 

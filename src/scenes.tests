@@ -2,6 +2,7 @@
 // party.txt, or from a plan in the folder party.
 import server/scenarios { CommandResult, run_command }
 import ./book { Book }
+import ./helpers { word }
 import ./labels { Label }
 import ./main as bingo
 
@@ -58,3 +59,6 @@ pub const animals = animal_book.labels.map(label => copy label.name)
 pub fn animal_plan_with(first: [Label]) -> Text {
   Book { ..animal_book, labels: first + animal_book.labels[first.size..] }.encode()
 }
+
+// An older plan could list a name with two kinds of apostrophe.
+pub const two_spellings = animal_plan_with([word("Santa’s hat"), word("Santa's hat")])
