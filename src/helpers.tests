@@ -4,6 +4,7 @@ import ./book { Book, Round }
 import ./cards { Card, Grid, Layout, Symbol }
 import ./games { Games }
 import ./labels { Label }
+import ./party
 import ./patterns { Pattern, Standard }
 
 pub const classic = Layout {
@@ -35,6 +36,20 @@ pub fn book_of(rows: Int, columns: Int, symbols: [Label], deck: [Card]) -> Book 
   grid = Grid { rows, columns, has_free_center: deck[0].has(none) }
   pattern = Standard.row.on(grid) else panic("every grid has a row")
   Book { grid, labels: copy symbols, cards: copy deck, rounds: [Round { prize: "Pie", pattern }] }
+}
+
+// The first lines of a party file, to which a test adds its symbols.
+pub const one_square = "players: 1\nminutes: 9\ngrid: 1x1\nprize: a\n"
+pub const pair_party = "players: 2\nminutes: 30\nprize: Pie\ngrid: 1x2\n"
+
+// Returns the line and the message that a party file is refused with, or "none".
+pub fn complaint(text: Str) -> Text {
+  _ = party.parse(text) catch e { return "{e.line else 0}: {e.message}" }
+  "none"
+}
+
+pub fn symbols_called(all: [Label], typed: Str) -> List<Symbol> {
+  labels.find_all(all, [typed.text()])
 }
 
 pub fn all_symbols(layout: Layout) -> List<Symbol> {

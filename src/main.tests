@@ -2,8 +2,8 @@
 import server/scenarios {
   CommandResult, check_all_or_nothing, check_concurrent, read_file, run_command, write_file,
 }
-import ./helpers { book_of, picture, word, words }
-import ./scenes { party_file, play, refusal, with_party, with_plan, wrong_code }
+import ./helpers { book_of, pair_party, picture, word }
+import ./scenes { party_file, play, refusal, santa_book, with_party, with_plan, wrong_code }
 
 const fete = """
   title: Fete
@@ -294,11 +294,6 @@ test "a folder judges a printed card exactly when it has that card under that nu
   })
 }
 
-const santa_book = book_of(2, 2, words(["Santa’s hat", "sleigh", "elf", "“Ho ho”", "star"]), [
-  [0, 1, 2, 3],
-  [1, 4, 0, 2],
-])
-
 fn santa_code(number: Int) -> Text { card_ids.code_of(santa_book, santa_book.cards[number - 1]) }
 
 test "a card's own code, in any case, gives just the answer that its number does" with scenarios {
@@ -338,46 +333,6 @@ test "an edit to a card is caught by its code, and leaves the other cards alone"
   with_plan(edited.encode(), () => {
     expect play("check", "--card 2-{santa_code(2)}") == wrong_code(2)
     expect play("check", "--card 1-{santa_code(1)}").exit_code == 1
-  })
-}
-
-test "a call is found whichever apostrophe or quotes it's typed with" with scenarios {
-  with_plan(santa_book.encode(), () => {
-    expect play("check", `--card 1 "santa's hat" sleigh elf`) == CommandResult {
-      stdout: "BINGO! Card 1 wins round 1 (row, for Pie).\n\n[Santa’s hat]  [sleigh]\n[elf]           “Ho ho”\n\nOther cards that have the pattern: 2\n",
-    }
-
-    write_file("calls.txt", "\"HO HO\"\nSantaʼs hat\n")
-    expect play("check", "--card 2 --calls calls.txt") == CommandResult {
-      exit_code: 1,
-      stdout: "No bingo. In round 1 (row, for Pie), card 2 still needs elf.\n\n sleigh         star\n[Santa’s hat]   elf\n\nNo other card has the pattern.\n",
-    }
-  })
-}
-
-test "a word can't be listed again with another apostrophe" with scenarios {
-  description = "{pair_party}pattern: blackout\nword: Santa’s hat\nword: sleigh\nword: Santa's hat"
-  with_party(description, () => {
-    expect run_command("plan party.txt party --passes 0 --games 1")
-      == refusal("party.txt:8: this name or picture is listed already")
-  })
-}
-
-test "a call is found whichever hyphen it's typed with" with scenarios {
-  symbols = words(["x\u{2011}ray", "yo-yo", "elf", "owl", "cat"])
-  with_plan(book_of(2, 2, symbols, [[0, 1, 2, 3], [1, 4, 0, 2]]).encode(), () => {
-    expect play("check", "--card 1 X-RAY yo\u{2013}yo") == CommandResult {
-      stdout: "BINGO! Card 1 wins round 1 (row, for Pie).\n\n[x\u{2011}ray]  [yo-yo]\n elf      owl\n\nNo other card has the pattern.\n",
-    }
-  })
-}
-
-const pair_party = "players: 2\nminutes: 30\nprize: Pie\ngrid: 1x2\n"
-
-test "a word can't be listed again with another hyphen" with scenarios {
-  with_party("{pair_party}word: x-ray\nword: elf\nword: x\u{2011}ray\n", () => {
-    expect run_command("plan party.txt party --passes 0 --games 1")
-      == refusal("party.txt:7: this name or picture is listed already")
   })
 }
 

@@ -1,13 +1,8 @@
 import ./cards { Card }
-import ./helpers { classic }
+import ./helpers { classic, complaint, one_square }
 
 const basics = "players: 20\nminutes: 60\nprize: Pie\n"
 const with_numbers = "players: 20\nminutes: 60\nprize: Pie\nnumbers: 75 by column\n"
-
-fn complaint(text: Str) -> Text {
-  _ = parse(text) catch e { return "{e.line else 0}: {e.message}" }
-  "none"
-}
 
 test "a short file gets the classic card and every standard pattern" {
   party = parse(with_numbers)
@@ -115,19 +110,12 @@ test "a damaged file is read or refused, and never crashes" (position: u8, inser
   _ = complaint(text[..at] + insert + text[at + 1..])
 }
 
-test "a word can't be listed again with a difference that nobody could see" {
-  again = each("ice\u{a0}cream", "ice cream\u{200b}", "\u{feff}ice cream", "ice cr\u{ad}eam")
-  expect complaint("word: ice cream\nword: {again}") == "2: this name or picture is listed already"
-}
-
 test "a square can't be blank" {
   unseen = each("\u{200b}", "\u{fe0f}", "\u{ad} \u{2060}")
   expect complaint("word: {unseen}") == "1: this symbol has nothing to show or to call"
   expect complaint(each("picture: \u{200b} cat", "picture: 🐈 {unseen}"))
     == "1: this symbol has nothing to show or to call"
 }
-
-const one_square = "players: 1\nminutes: 9\ngrid: 1x1\nprize: a\n"
 
 test "a picture is all that comes before its name" {
   (kind, face) = if each(true, false) {
@@ -199,43 +187,6 @@ test "a party that names no pattern is offered each way to win just once" {
   possible = Standard.all.filter_map(each => each.on(grid)).map(pattern => outcomes(pattern, grid))
   expect Set.of(offered).size == offered.size
   expect Set.of(offered) == Set.of(possible.filter(wins => not wins[0]))
-}
-
-const apostrophes = "'‘’ʼ"
-const quotes = "\"“”"
-const hyphens = "-\u{2010}\u{2011}\u{2012}\u{2013}\u{2212}"
-
-test "two spellings are one symbol, listed or called, exactly when their marks are of one kind" {
-  marks = "{apostrophes}{quotes}{hyphens}`,\u{2014}".char_list()
-  (first, second) = (each(marks), each(marks))
-  are_alike = first == second
-    or [apostrophes, quotes, hyphens].any(
-      kind => kind.contains("{first}") and kind.contains("{second}")
-    )
-  (line, spelling) = each(
-    ("word: _", "Santa?s hat"),
-    ("word: _", "?n?"),
-    ("picture: # _", "?Ho ho?"),
-    ("picture: _ #", ":?("),
-  )
-
-  (listed, typed) = (spelling.replace("?", "{first}"), spelling.replace("?", "{second}"))
-  once = one_square + line.replace("_", listed).replace("#", "1")
-  symbols = parse(once).labels
-  expect symbols[0].name == listed or symbols[0].face == listed
-
-  twice = "{once}\n{line.replace("_", typed).replace("#", "2")}"
-  if are_alike {
-    expect labels.find_all(symbols, [typed]) == [0]
-    expect complaint(twice) == "6: this name or picture is listed already"
-  } else {
-    expect labels.find_all(symbols, [typed]) fails labels.Unknown { .. }
-    expect complaint(twice) == "none"
-  }
-}
-
-test "patterns whose names differ only in an apostrophe are both kept" {
-  expect parse("{one_square}word: a\npattern: Al's\nX\npattern: Al’s\nX").patterns.size == 2
 }
 
 test "a symbol that reads as FREE is refused exactly when the center is free" {

@@ -2,7 +2,7 @@
 // party.txt, or from a plan in the folder party.
 import server/scenarios { CommandResult, run_command }
 import ./book { Book }
-import ./helpers { word }
+import ./helpers { book_of, word, words }
 import ./labels { Label }
 import ./main as bingo
 
@@ -59,6 +59,11 @@ pub const animals = animal_book.labels.map(label => copy label.name)
 pub fn animal_plan_with(first: [Label]) -> Text {
   Book { ..animal_book, labels: first + animal_book.labels[first.size..] }.encode()
 }
+
+pub const santa_book = book_of(2, 2, words(["Santa’s hat", "sleigh", "elf", "“Ho ho”", "star"]), [
+  [0, 1, 2, 3],
+  [1, 4, 0, 2],
+])
 
 // An older plan could list a name with two kinds of apostrophe.
 pub const two_spellings = animal_plan_with([word("Santa’s hat"), word("Santa's hat")])
