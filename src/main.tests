@@ -2,8 +2,10 @@
 import server/scenarios {
   CommandResult, check_all_or_nothing, check_concurrent, read_file, run_command, write_file,
 }
-import ./helpers { book_of, pair_party, picture, word }
-import ./scenes { party_file, play, refusal, santa_book, with_party, with_plan, wrong_code }
+import ./helpers { book_of, picture, word }
+import ./scenes {
+  party_file, play, quick_plan, refusal, santa_book, with_party, with_plan, wrong_code,
+}
 
 const fete = """
   title: Fete
@@ -16,8 +18,6 @@ const fete = """
   pattern: line
   pattern: X
   """
-
-const quick_plan = "plan party.txt party --passes 2 --games 50"
 
 const outputs: List<Text> = ["party/plan.json", "party/cards.html", "party/caller.html"]
 
@@ -55,86 +55,6 @@ test "whatever fails, there's a whole plan to check claims by, or none" with sce
 
 test "two plans for one folder act as if one ran after the other" with scenarios {
   with_party(fete, () => check_concurrent(quick_plan, "{quick_plan} --seed 2"))
-}
-
-test "picture files are copied to where the cards look for them" with scenarios {
-  description = "players: 2\nminutes: 9\ngrid: 1x2\nprize: a\npicture: a#1.png ant\nword: bee"
-  with_party(description, () => {
-    expect run_command(quick_plan) == refusal("use --pictures to name the folder that has a#1.png")
-    expect run_command("{quick_plan} --pictures .").stderr.contains("no such file")
-    write_file("a#1.png", "an ant")
-    expect run_command("{quick_plan} --pictures .").exit_code == 0
-    expect read_file("party/pictures/a#1.png") == "an ant"
-    expect read_file("party/cards.html")?.contains("pictures/a%231.png") == true
-  })
-}
-
-test "a picture file is printed as a picture, even with a space in its name" with scenarios {
-  description = "players: 1\nminutes: 9\ngrid: 1x1\nprize: a\npicture: red ant.png ant"
-  with_party(description, () => {
-    write_file("red ant.png", "an ant")
-    expect run_command("{quick_plan} --pictures .").exit_code == 0
-    expect read_file("party/pictures/red ant.png") == "an ant"
-    expect read_file("party/cards.html")?.contains("pictures/red%20ant.png") == true
-    expect play("check", "--card 1 ant").exit_code == 0
-  })
-}
-
-const two_pictures = """
-  players: 1
-  minutes: 9
-  grid: 1x2
-  prize: a
-  picture: ant.png ant
-  picture: bee.png bee
-  """
-
-test "two files can't hold the same picture" with scenarios {
-  with_party(two_pictures, () => {
-    write_file("ant.png", "an ant")
-    write_file("bee.png", "an ant")
-    expect run_command("{quick_plan} --pictures .")
-      == refusal("bee.png is the same picture as ant.png")
-    expect read_file(scenes.plan_file) is none
-  })
-}
-
-test "a picture that's in the folder already is never replaced" with scenarios {
-  with_party(two_pictures, () => {
-    write_file("ant.png", "an ant")
-    write_file("bee.png", "a small bee")
-    write_file("party/pictures/bee.png", "the only copy of a big bee")
-    result = run_command("{quick_plan} --pictures .")
-    expect read_file("party/pictures/bee.png") == "the only copy of a big bee"
-    expect result == refusal(
-      "party/pictures already has a different bee.png. Choose another folder, or move it"
-    )
-    expect read_file(scenes.plan_file) is none
-
-    // The same picture is no obstacle, so a run that was cut short can be repeated.
-    write_file("bee.png", "the only copy of a big bee")
-    expect run_command("{quick_plan} --pictures .").exit_code == 0
-  })
-}
-
-test "whatever fails, a plan with pictures is whole or absent" with scenarios {
-  with_party(two_pictures, () => {
-    write_file("ant.png", "an ant")
-    write_file("bee.png", "a bee")
-    check_all_or_nothing("plan party.txt party --passes 0 --games 1 --pictures .", reads: [
-      "check party --round 1 --card 1",
-    ])
-  })
-}
-
-test "whatever fails, a plan with one picture is whole or absent" with scenarios {
-  description = "players: 1\nminutes: 9\ngrid: 1x1\nprize: a\npicture: ant.png ant"
-  with_party(description, () => {
-    write_file("ant.png", "an ant")
-    check_all_or_nothing("plan party.txt party --passes 0 --games 1 --pictures .", reads: [
-      "check party --round 1 --card 1",
-    ])
-  })
 }
 
 // This is `main`, except that `plan` saves a plan that's ready, and plays no games.
@@ -333,30 +253,6 @@ test "an edit to a card is caught by its code, and leaves the other cards alone"
   with_plan(edited.encode(), () => {
     expect play("check", "--card 2-{santa_code(2)}") == wrong_code(2)
     expect play("check", "--card 1-{santa_code(1)}").exit_code == 1
-  })
-}
-
-test "a picture file of an unknown kind is refused at its line" with scenarios {
-  (lines, number) = each(
-    ("picture: cat.jxl cat\npicture: IMG_0042.DNG dog", 5),
-    ("picture: 🐶 St.Bernard\npicture: 0.5 half\npicture: my cat.pgn cat", 7),
-  )
-
-  with_party(pair_party + lines, () => {
-    write_file("pics/cat.jxl", "a")
-    write_file("pics/IMG_0042.DNG", "b")
-    expect run_command("plan party.txt party --pictures pics --passes 0 --games 1") == refusal(
-      "party.txt:{number}: not every browser can show this kind of file, so save it as a PNG or a JPEG"
-    )
-  })
-}
-
-test "a picture in another folder is refused at its line" with scenarios {
-  file = each("sub/c.png", "../x.png")
-  with_party("{pair_party}word: dog\npicture: {file} cat\n", () => {
-    write_file("pics/sub/c.png", "a")
-    expect run_command("plan party.txt party --pictures pics")
-      == refusal("party.txt:6: the file must be directly in the pictures' folder")
   })
 }
 

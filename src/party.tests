@@ -1,5 +1,5 @@
 import ./cards { Card }
-import ./helpers { classic, complaint, one_square }
+import ./helpers { classic, complaint }
 
 const basics = "players: 20\nminutes: 60\nprize: Pie\n"
 const with_numbers = "players: 20\nminutes: 60\nprize: Pie\nnumbers: 75 by column\n"
@@ -115,53 +115,6 @@ test "a square can't be blank" {
   expect complaint("word: {unseen}") == "1: this symbol has nothing to show or to call"
   expect complaint(each("picture: \u{200b} cat", "picture: 🐈 {unseen}"))
     == "1: this symbol has nothing to show or to call"
-}
-
-test "a picture is all that comes before its name" {
-  (kind, face) = if each(true, false) {
-    stem = each("ant", "red ant", "Photo 3 at 10.15.02", "ant  (1)", "🐜 v1.2", "a\u{202f}PM")
-    extension = each("png", "JPG", "jpeg", "jfif", "gif", "svg", "webp", "avif", "bmp", "ico")
-    (labels.Kind.image, "{stem}.{extension}")
-  } else {
-    (labels.Kind.picture, each("🐜", "👩‍🚒", "3.14", "png").text())
-  }
-
-  space = each(" ", " \t", "\u{a0}", "\u{3000}")
-  name = each("ant", "red ant", "St. Ant")
-  expect parse("{one_square}picture: {face}{space}{name}").labels == [Label { kind, face, name }]
-}
-
-test "a file's name is never printed in place of its picture" {
-  file = "{each("ant", "red ant")}.{each("png", "HEIC", "tiff", "pdf")}"
-  line = each("{file} ant", "{file}, ant", "\"{file}\" ant", "{file}\u{200b} ant", "ant {file}")
-  party = parse("{one_square}picture: {line}") catch e {
-    expect e.line == 5
-    return
-  }
-
-  expect party.labels[0].kind is :image and file.ends_with(".png")
-}
-
-type Letter = u8 where it.is_letter()
-
-test "nor is it with any other extension" (first: Letter, rest: List<Letter>) {
-  letters = "{Char(first)}{rest.map(letter => "{Char(letter)}").join("")}"
-  ending = each(copy letters, "{letters}2", "{letters}.png")
-  file = "{each("ant", "red ant", "0042", "蟻", "my.ant")}.{ending}"
-  line = each("{file} ant", "\"{file}\" ant", "ant {file}", "7 {file} ant", copy file)
-  party = parse("{one_square}picture: {line}") catch e {
-    expect e.line == 5
-    return
-  }
-
-  expect party.labels[0].kind is :image
-}
-
-test "a dot doesn't make a file of an emoji, a number or an abbreviation" {
-  (face, name) = each(("🐶", "St.Bernard"), ("0.5", "half"), ("Dr.", "doctor"), ("A", "St.Émile"))
-  expect parse("{one_square}picture: {face} {name}").labels
-    == [Label { kind: :picture, face, name }]
-  expect complaint("{one_square}word: cat.jxl") == "none"
 }
 
 test "with a free center on a 3x3 card, an X is just the corners and a blackout is the frame" {

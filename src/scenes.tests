@@ -10,6 +10,8 @@ pub const party_file = "party.txt"
 pub const plan_file = "party/plan.json"
 pub const record_file = "party/round-1.json"
 
+pub const quick_plan = "plan party.txt party --passes 2 --games 50"
+
 pub fn with_party(description: Str, scene: fn()) {
   scenarios.run(bingo.main, autostart: false, files: [(party_file, description)], scene)
 }
