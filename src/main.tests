@@ -3,21 +3,7 @@ import server/scenarios {
   CommandResult, check_all_or_nothing, check_concurrent, read_file, run_command, write_file,
 }
 import ./helpers { book_of, picture, word }
-import ./scenes {
-  party_file, play, quick_plan, refusal, santa_book, with_party, with_plan, wrong_code,
-}
-
-const fete = """
-  title: Fete
-  players: 7
-  minutes: 20
-  grid: 3x3
-  numbers: 18 by column
-  prize: Jam
-  prize: Cake
-  pattern: line
-  pattern: X
-  """
+import ./scenes { fete, party_file, play, quick_plan, refusal, with_party, with_plan }
 
 const outputs: List<Text> = ["party/plan.json", "party/cards.html", "party/caller.html"]
 
@@ -142,117 +128,6 @@ test "an option that's given twice is refused, so that no file of calls is dropp
     write_file("second", "big dog")
     result = play("check", "--card 1 {options}")
     expect result.exit_code == 2 and result.stdout == "" and result.stderr.contains("given twice")
-  })
-}
-
-// `id` is what's printed after "Card".
-data PrintedCard { squares: Text, id: Text }
-
-fn printed_cards(folder: Str) -> List<PrintedCard> {
-  page = read_file("{folder}/cards.html") else panic("the party was planned")
-  page.lines().filter_map(line => {
-    (squares, rest) = (try line.cut_text("<table>").1).cut_text("<p>Card ")
-    PrintedCard { squares, id: (try rest).cut('<').0 }
-  })
-}
-
-test "a card gets no verdict from another plan's folder" with scenarios {
-  with_party(fete, () => {
-    expect run_command(quick_plan).exit_code == 0
-    expect run_command("plan party.txt other --passes 2 --games 50 --seed 2").exit_code == 0
-    result = run_command("check other --round 1 --card {printed_cards("party")[2].id} 1 2 3 4 5 6")
-    expect result.stdout == "" and result.exit_code == 2
-  })
-}
-
-const zoo = """
-  players: 6
-  minutes: 20
-  grid: 2x3
-  prize: Jam
-  pattern: row
-  word: ant
-  word: bee
-  word: cow
-  word: doe
-  word: elk
-  word: fox
-  picture: 🐈 cat
-  picture: 🐕 dog
-  """
-
-test "a folder judges a printed card exactly when it has that card under that number"
-    with scenarios {
-  (before, after) = each(
-    ("prize: Jam", "prize: Pie\ntitle: Zoo"),
-    ("players: 6", "players: 9"),
-    ("players: 6", "players: 4"),
-    ("2x3", "3x2"),
-    ("word: ant\nword: bee", "word: bee\nword: ant"),
-    ("word: fox", "word: fox\nword: gnu"),
-    ("elk", "emu"),
-    ("🐈", "🐆"),
-    ("dog", "hound"),
-  )
-
-  with_party(zoo, () => {
-    expect run_command("plan party.txt party --passes 0 --games 50").exit_code == 0
-    write_file(party_file, zoo.replace(before, after))
-    expect run_command("plan party.txt other --passes 0 --games 50").exit_code == 0
-    for folder in ["party", "other"] {
-      saved = printed_cards(folder)
-      for at, card in printed_cards("party") {
-        check = "check {folder} --round 1 ant bee cow doe fox --card"
-        result = run_command("{check} {card.id}")
-        if saved.get(at)?.squares == card.squares {
-          expect result.exit_code < 2 and result == run_command("{check} {at + 1}")
-        } else {
-          expect result.exit_code == 2 and result.stdout == ""
-        }
-      }
-    }
-  })
-}
-
-fn santa_code(number: Int) -> Text { card_ids.code_of(santa_book, santa_book.cards[number - 1]) }
-
-test "a card's own code, in any case, gives just the answer that its number does" with scenarios {
-  rest = each("--round 1 sleigh star", "--round 1 elf", "--round 1 owl", "--round 2")
-  with_plan(santa_book.encode(), () => {
-    for code in [santa_code(2), santa_code(2).lower_ascii()] {
-      expect run_command("check party --card 2-{code} {rest}")
-        == run_command("check party --card 2 {rest}")
-    }
-  })
-}
-
-test "any other code, or a mistyped number, gets no verdict" with scenarios {
-  code = santa_code(2)
-  with_plan(santa_book.encode(), () => {
-    expect play("check", "--card 1-ZZZZ elf '“Ho ho”'") == wrong_code(1)
-    for typed in ["", code[..3], code[1..], "{code}2", "{code}-", "-{code}", " {code}", "é"] {
-      expect play("check", "--card '2-{typed}' sleigh star") == wrong_code(2)
-    }
-
-    for number in [0, 1, 3] {
-      expect play("check", "--card {number}-{code}") == wrong_code(number)
-    }
-
-    // The code says more about what's wrong than the round or a call would.
-    expect run_command("check party --round 9 --card 1-{code} owl") == wrong_code(1)
-  })
-}
-
-test "an edit to a card is caught by its code, and leaves the other cards alone" with scenarios {
-  edited = each(
-    Book { ..santa_book, cards: [santa_book.cards[0], [4, 1, 0, 2]] },
-    Book { ..santa_book, cards: [santa_book.cards[0], [1, 3, 0, 2]] },
-    Book { ..santa_book, labels: santa_book.labels[..4] + [word("moon")] },
-  )
-
-  with_plan(edited.encode(), () => {
-    expect play("check", "--card 2-{santa_code(2)}") == wrong_code(2)
-    expect play("check", "--card 1-{santa_code(1)}").exit_code == 1
   })
 }
 

@@ -10,6 +10,18 @@ pub const party_file = "party.txt"
 pub const plan_file = "party/plan.json"
 pub const record_file = "party/round-1.json"
 
+pub const fete = """
+  title: Fete
+  players: 7
+  minutes: 20
+  grid: 3x3
+  numbers: 18 by column
+  prize: Jam
+  prize: Cake
+  pattern: line
+  pattern: X
+  """
+
 pub const quick_plan = "plan party.txt party --passes 2 --games 50"
 
 pub fn with_party(description: Str, scene: fn()) {
