@@ -2,8 +2,7 @@
 import server/scenarios {
   CommandResult, check_all_or_nothing, check_concurrent, read_file, run_command, write_file,
 }
-import ./helpers { book_of, picture, word }
-import ./scenes { fete, party_file, play, quick_plan, refusal, with_party, with_plan }
+import ./scenes { fete, party_file, pet_book, play, quick_plan, refusal, with_party, with_plan }
 
 const outputs: List<Text> = ["party/plan.json", "party/cards.html", "party/caller.html"]
 
@@ -74,9 +73,6 @@ test "a party that can't be planned is refused" with scenarios {
   })
 }
 
-const pet_book =
-  book_of(1, 2, [picture("🐈", "cat"), word("big dog"), word("emu")], [[0, 1], [1, 2]])
-
 test "check exits with 0 for a good claim, 1 for a false one and 2 for a mistake" with scenarios {
   with_plan(pet_book.encode(), () => {
     expect play("check", "--card 1 🐈 'Big Dog'") == CommandResult {
@@ -91,23 +87,6 @@ test "check exits with 0 for a good claim, 1 for a false one and 2 for a mistake
     write_file(scenes.plan_file, pet_book.encode()[..40])
     damaged = play("check", "--card 1")
     expect damaged.exit_code == 2 and damaged.stderr.starts_with("bingo: the plan is damaged")
-  })
-}
-
-test "a plan with no cards says so" with scenarios {
-  with_plan(Book { ..pet_book, cards: [] }.encode(), () => {
-    expect play("check", "--card 1 cat") == refusal("the plan has no cards")
-  })
-}
-
-test "no claim is judged by a plan that breaks a card rule" with scenarios {
-  (broken, reason) = each(
-    (Book { ..pet_book, cards: [[0, 0], [1, 2]] }, "card 1 repeats a symbol"),
-    (Book { ..pet_book, cards: [[0, 1], [0, 1]] }, "two of its cards are the same"),
-  )
-
-  with_plan(broken.encode(), () => {
-    expect play("check", "--card 1 cat 'big dog'") == refusal("the plan is damaged: {reason}")
   })
 }
 

@@ -2,7 +2,7 @@
 // party.txt, or from a plan in the folder party.
 import server/scenarios { CommandResult, run_command }
 import ./book { Book }
-import ./helpers { book_of, word, words }
+import ./helpers { book_of, picture, word, words }
 import ./labels { Label }
 import ./main as bingo
 
@@ -81,3 +81,16 @@ pub const santa_book = book_of(2, 2, words(["Santa’s hat", "sleigh", "elf", "�
 
 // An older plan could list a name with two kinds of apostrophe.
 pub const two_spellings = animal_plan_with([word("Santa’s hat"), word("Santa's hat")])
+
+// Each way to use a record, as a command and what follows its round.
+pub const record_uses: List<(Text, Text)> = [
+  ("calls", ""),
+  ("call", "owl"),
+  ("call", ""),
+  ("correct", "--call 1 owl"),
+  ("check", "--card 1"),
+  ("award", "1"),
+]
+
+pub const pet_book =
+  book_of(1, 2, [picture("🐈", "cat"), word("big dog"), word("emu")], [[0, 1], [1, 2]])
