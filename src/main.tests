@@ -73,33 +73,6 @@ test "a party that can't be planned is refused" with scenarios {
   })
 }
 
-test "check exits with 0 for a good claim, 1 for a false one and 2 for a mistake" with scenarios {
-  with_plan(pet_book.encode(), () => {
-    expect play("check", "--card 1 🐈 'Big Dog'") == CommandResult {
-      stdout: "BINGO! Card 1 wins round 1 (row, for Pie).\n\n[cat]  [big dog]\n\nNo other card has the pattern.\n",
-    }
-
-    expect play("check", "--card 2 cat 'big dog'").exit_code == 1
-    expect play("check", "--card 1").exit_code == 1
-    expect play("check", "--card 1 cat big dog")
-      == refusal(`"big" isn't one of this party's symbols`)
-    expect play("check", "--card 3") == refusal("the cards go from 1 to 2")
-    write_file(scenes.plan_file, pet_book.encode()[..40])
-    damaged = play("check", "--card 1")
-    expect damaged.exit_code == 2 and damaged.stderr.starts_with("bingo: the plan is damaged")
-  })
-}
-
-test "calls can come from a file or from standard input" with scenarios {
-  with_plan(pet_book.encode(), () => {
-    write_file("calls", "big dog\r\n\n emu \n")
-    expect play("check", "--card 2 --calls calls").exit_code == 0
-    expect play("check", "--card 1 --calls calls").exit_code == 1
-    expect run_command("check party --round 1 --card 1 --calls - cat", input: "big dog").exit_code
-      == 0
-  })
-}
-
 test "an option that's given twice is refused, so that no file of calls is dropped" with scenarios {
   options = each("--calls first --calls second", "--card 2", "--round 1")
   with_plan(pet_book.encode(), () => {

@@ -69,6 +69,9 @@ pub const animal_plan = """
 pub const animal_book = Book.decode(animal_plan) catch _ { panic("it's a sound plan") }
 pub const animals = animal_book.labels.map(label => copy label.name)
 
+// These complete a row on each of the animals' cards.
+pub const eight_calls = "fox ant bee imp CAT jay koi owl"
+
 // Returns the animals' plan, with these in place of its first symbols.
 pub fn animal_plan_with(first: [Label]) -> Text {
   Book { ..animal_book, labels: first + animal_book.labels[first.size..] }.encode()
