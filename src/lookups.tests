@@ -3,8 +3,8 @@ import server/scenarios { run_command, write_file }
 import ./book { Book }
 import ./helpers { word }
 import ./scenes {
-  animal_book, animal_plan, animal_plan_with, pet_book, plan_file, play, record_uses, refusal,
-  with_plan,
+  animal_book, animal_plan, animal_plan_with, number_plan, pet_book, plan_file, play, record_uses,
+  refusal, with_plan, wrong_code,
 }
 
 test "an unknown round is refused" with scenarios {
@@ -43,5 +43,39 @@ test "nothing is called or awarded by a plan in which two symbols share a name" 
     for result in [play("call", "dog"), play("call"), play("award", "1")] {
       expect result == refusal("the plan is damaged, and has two symbols with one name")
     }
+  })
+}
+
+const no_such_round = "the rounds go from 1 to 2"
+const no_such_card = "the cards go from 1 to 2"
+const no_such_call = `"yak" isn't one of this party's symbols`
+
+test "of several mistakes, each command reports the same one first" with scenarios {
+  (command, first) = each(
+    ("check party --round 9 --card 3-ZZZZ yak", wrong_code(3)),
+    ("check party --round 9 --card 1 yak", refusal(no_such_call)),
+    ("check party --round 9 --card 3 B1", refusal(no_such_round)),
+    ("call party --round 9 yak", refusal(no_such_round)),
+    ("call party --round 1 B1 yak", refusal(no_such_call)),
+    ("correct party --round 9 --call 2 yak", refusal(no_such_round)),
+    ("correct party --round 1 --call 2 yak", refusal("round 1 has no call 2")),
+    ("award party --round 9 3-ZZZZ", wrong_code(3)),
+    ("award party --round 9 3 1-ZZZZ", refusal(no_such_card)),
+  )
+
+  with_plan(number_plan, () => {
+    expect play("call", "B1").exit_code == 0
+    expect run_command(command) == first
+  })
+}
+
+test "symbols that share a name come before a round only in check, and always before a call"
+    with scenarios {
+  clash = refusal("the plan is damaged, and has two symbols with one name")
+  with_plan(animal_plan_with([word("ant"), word("ant")]), () => {
+    expect run_command("check party --round 9 --card 9 yak") == clash
+    expect play("call", "yak") == clash
+    expect run_command("call party --round 9 yak") == refusal(no_such_round)
+    expect run_command("award party --round 9 1") == refusal(no_such_round)
   })
 }

@@ -77,6 +77,18 @@ pub fn animal_plan_with(first: [Label]) -> Text {
   Book { ..animal_book, labels: first + animal_book.labels[first.size..] }.encode()
 }
 
+pub const number_plan = """
+  \{"grid":\{"rows":1,"columns":5,"has_free_center":true},"labels":[
+  \{"kind":"number","face":"1","name":"B1"},\{"kind":"number","face":"2","name":"B2"},
+  \{"kind":"number","face":"3","name":"I3"},\{"kind":"number","face":"4","name":"I4"},
+  \{"kind":"number","face":"5","name":"N5"},\{"kind":"number","face":"6","name":"N6"},
+  \{"kind":"number","face":"7","name":"G7"},\{"kind":"number","face":"8","name":"G8"},
+  \{"kind":"number","face":"9","name":"O9"},\{"kind":"number","face":"10","name":"O10"}],
+  "cards":[[0,2,null,6,8],[1,2,null,7,9]],
+  "rounds":[\{"prize":"Pie","pattern":\{"name":"row","shapes":[[0,1,2,3,4]]}},
+  \{"prize":"Bicycle","pattern":\{"name":"row","shapes":[[0,1,2,3,4]]}}]}
+  """
+
 pub const santa_book = book_of(2, 2, words(["Santa’s hat", "sleigh", "elf", "“Ho ho”", "star"]), [
   [0, 1, 2, 3],
   [1, 4, 0, 2],

@@ -7,7 +7,8 @@ import server/scenarios {
 }
 import ./book { Book }
 import ./scenes {
-  animal_plan, pet_book, plan_file, play, printed, record_file, record_uses, refusal, with_plan,
+  animal_plan, number_plan, pet_book, plan_file, play, printed, record_file, record_uses, refusal,
+  with_plan,
 }
 
 test "no claim is judged by a plan that breaks a card rule" with scenarios {
@@ -69,6 +70,18 @@ test "a damaged record, or another round's, stops just its own round" with scena
     expect run_command("call party --round 2 owl") == printed(["Call 1: owl"])
     write_file(record_file, read_file("party/round-2.json") else panic("the call was recorded"))
     expect_unusable("belongs to another round")
+  })
+}
+
+test "a record whose last call was edited is damaged" with scenarios {
+  record = """
+    \{"entries":\{"plan":"8817bf02a1f44f68","round":1,
+    "calls":["B2","I3","G8","B1","G7","N5","O10","O9","N6"],"winners":[]},
+    "checksum":"da797a869aa823d0"}
+    """
+  with_plan(number_plan, () => {
+    write_file(record_file, record)
+    expect_unusable("is damaged")
   })
 }
 

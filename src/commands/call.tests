@@ -1,8 +1,8 @@
-import server/scenarios { read_file, run_command }
+import server/scenarios { read_file, run_command, write_file }
 import ../helpers { picture }
 import ../scenes {
-  animal_plan, animal_plan_with, plan_file, play, printed, refusal, repeat, two_spellings,
-  with_plan,
+  animal_plan, animal_plan_with, number_plan, plan_file, play, printed, record_file, refusal,
+  repeat, two_spellings, with_plan,
 }
 
 test "calls are kept in order under the list's names, and each round has its own" with scenarios {
@@ -36,5 +36,19 @@ test "draws go on from the typed calls, until each symbol has been called once" 
     expect play("call") == refusal("there's nothing left to draw in round 1")
     expect play("calls").stdout == shown
     expect Set.of(shown.lines().filter_map(line => line.cut(':').1?.text())).size == count
+  })
+}
+
+test "the last number is drawn from a saved record, and the next round has no calls"
+    with scenarios {
+  record = """
+    \{"entries":\{"plan":"8817bf02a1f44f68","round":1,
+    "calls":["B2","I3","G8","B1","G7","N5","O10","O9","I4"],"winners":[]},
+    "checksum":"da797a869aa823d0"}
+    """
+  with_plan(number_plan, () => {
+    write_file(record_file, record)
+    expect play("call") == printed(["Call 10: N6"])
+    expect run_command("calls party --round 2") == printed(["No calls yet."])
   })
 }

@@ -1,6 +1,7 @@
 import server/scenarios { CommandResult, run_command, write_file }
 import ../scenes {
-  animal_plan, eight_calls, pet_book, plan_file, play, printed, record_file, refusal, with_plan,
+  animal_plan, eight_calls, number_plan, pet_book, plan_file, play, printed, record_file, refusal,
+  with_plan,
 }
 
 test "check exits with 0 for a good claim, 1 for a false one and 2 for a mistake" with scenarios {
@@ -64,5 +65,19 @@ test "with typed calls or a file of them, even an empty one, check ignores the r
     expect play("check", rest) == unrecorded
     write_file(record_file, "damaged")
     expect play("check", rest) == unrecorded
+  })
+}
+
+test "numbers are called with or without their letters, some typed and some in a file"
+    with scenarios {
+  with_plan(number_plan, () => {
+    expect run_command("check party --round 1 --card 1 --calls - b1", input: "3\n\ng7\nO9\n")
+      == printed([
+        "BINGO! Card 1 wins round 1 (row, for Pie).",
+        "",
+        "[B1]  [I3]  [free]  [G7]  [O9]",
+        "",
+        "No other card has the pattern.",
+      ])
   })
 }

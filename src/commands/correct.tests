@@ -1,8 +1,8 @@
 import server/scenarios { CommandResult, read_file, run_command, write_file }
 import ../helpers { picture, word }
 import ../scenes {
-  animal_plan, animal_plan_with, animals, plan_file, play, printed, record_file, refusal, repeat,
-  with_plan,
+  animal_plan, animal_plan_with, animals, number_plan, plan_file, play, printed, record_file,
+  refusal, repeat, with_plan,
 }
 
 test "a corrected call keeps its place, and lists all that it was" with scenarios {
@@ -115,5 +115,17 @@ test "a call that a winner needs can't be corrected, unless it has the pattern a
     expect play("correct", "--call 6 eel") == printed(["Call 6: eel (was owl)"])
     expect play("correct", "--call 4 koi") == printed(["Call 4: koi (was ant)"])
     expect play("calls").stdout.ends_with("Pie is shared by cards 1, 5.\n")
+  })
+}
+
+test "the winner in a saved record keeps the numbers that it needs" with scenarios {
+  record = """
+    \{"entries":\{"plan":"8817bf02a1f44f68","round":1,
+    "calls":["B1","I3","G7","O9"],"winners":[1]},
+    "checksum":"282a7d65ac063f86"}
+    """
+  with_plan(number_plan, () => {
+    write_file(record_file, record)
+    expect play("correct", "--call 2 I4") == false_winner(1)
   })
 }

@@ -1,5 +1,5 @@
 import server/scenarios { CommandResult, read_file, run_command, write_file }
-import ../scenes { fete, party_file, plan_file, quick_plan, refusal, with_party }
+import ../scenes { fete, number_plan, party_file, plan_file, quick_plan, refusal, with_party }
 
 test "a plan is reported, and depends only on the party and the options" with scenarios {
   with_party(fete, () => {
@@ -23,6 +23,15 @@ test "a plan is never replaced" with scenarios {
     expect run_command("{quick_plan} --seed 2")
       == refusal("party already has a plan. Choose another folder, or remove its plan.json")
     expect not saved.has(none) and outputs.map(name => read_file(name)) == saved
+  })
+}
+
+test "a folder that has just a plan.json gets no pages" with scenarios {
+  with_party("players: 2\nminutes: 30\nprize: Pie\ngrid: 1x5\nnumbers: 10 by column\n", () => {
+    write_file(plan_file, number_plan)
+    expect run_command("plan party.txt party")
+      == refusal("party already has a plan. Choose another folder, or remove its plan.json")
+    expect outputs.map(name => read_file(name)) == [number_plan.text(), none, none]
   })
 }
 
