@@ -4,7 +4,8 @@ stet 55 sha384:26ddffcae810c9e652173bd82c143449b901fbec22662ef3d37be99e9c436ea6b
 limits src/main.stet
   may read args
   may edit args
-  only src/main may use files
+  only src/storage may use files
+  only src/main may use src/storage.stet
 
   // Nothing that shapes the plan can see the games that the report is measured on.
   only src/report may use src/games.held_out

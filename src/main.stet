@@ -6,24 +6,21 @@
 // bingo award FOLDER --round N N-CODE...
 import cli
 import io
-import json
-import markup
 import system
-import unicode
 import ./book { Book }
 import ./card_ids { CardId }
-import ./party { Party }
 import ./planner
 import ./printing
 import ./prizes
 import ./problems { Problem }
 import ./records { Record }
 import ./report { Report }
+import ./storage
 import ./tuner { Effort }
 import ./verdict
 
 // The pages are drawn from the very book that's saved.
-claim before save_plan(_, saved, printouts) {
+claim before storage.save_plan(_, saved, printouts) {
   last printing.cards_page(_, on_cards) returned cards_page
     and last printing.caller_page(_, on_sheet, _, _) returned caller_page
     and on_cards == saved
@@ -33,8 +30,8 @@ claim before save_plan(_, saved, printouts) {
 }
 
 // No command drops a call or forgets what one was, reopens a round or changes an award.
-claim before save_record(folder, saved, now) {
-  last read_record(from, by, round) returned was
+claim before storage.save_record(folder, saved, now) {
+  last storage.read_record(from, by, round) returned was
     and from == folder
     and by == saved
     and now.round == round
@@ -42,15 +39,21 @@ claim before save_record(folder, saved, now) {
 }
 
 // Only a correction changes a call that's recorded.
-claim before save_record(_, _, now) {
+claim before storage.save_record(_, _, now) {
   Record.correct returned _
-    or (last read_record returned was and now.calls[..was.calls.size] == was.calls)
+    or (last storage.read_record returned was and now.calls[..was.calls.size] == was.calls)
 }
 
 // No prize is saved for a card that the recorded calls don't complete.
-claim before save_record(_, saved, now) { now.has_true_winners(saved) }
+claim before storage.save_record(_, saved, now) { now.has_true_winners(saved) }
 
-claim never uses files except [files.read, io.lock, io.sync_parent, save_plan, save_record]
+claim never uses files except [
+  files.read,
+  io.lock,
+  io.sync_parent,
+  storage.save_plan,
+  storage.save_record,
+]
 
 // Chooses bingo cards and patterns so that fewer prizes are shared.
 type Command =
@@ -95,108 +98,25 @@ CheckOptions is cli.Cli { card as "--card N-CODE", calls_file as "--calls FILE" 
 const report_factor = 4
 const min_report_games = 4000
 
-fn read_party(file: cli.File) -> Party {
-  party.parse(io.read_text(file.path())) catch party.Mistake(mistake) {
-    place = if mistake.line is some(line) { "{file.text()}:{line}" } else { copy file.text() }
-    fail Problem { message: "{place}: {mistake.message}" }
-  }
-}
-
-fn plan_file(folder: cli.File) -> Path { "{folder.path()}/plan.json" }
-
-fn cards_file(folder: cli.File) -> Path { "{folder.path()}/cards.html" }
-
-// Cards may have been printed from a plan, so it's never replaced.
-fn refuse_to_replace(folder: cli.File) {
-  if io.exists(plan_file(folder)) {
-    fail Problem {
-      message: "{folder.text()} already has a plan. Choose another folder, or remove its plan.json",
-    }
-  }
-}
-
-// Returns each picture file that the party names, with its contents.
-fn read_images(wanted: Party, folder: cli.File?) -> List<(Text, List<u8>)> {
-  // No two symbols share a picture, whatever its files are called.
-  claim if succeeds {
-    every at, (_, contents) in result {
-      every (_, earlier) in result[..at] { earlier != contents }
-    }
-  }
-
-  var images = List<(Text, List<u8>)>()
-  for label in wanted.labels {
-    if label.kind is not :image { continue }
-    source = folder
-      else fail Problem { message: "use --pictures to name the folder that has {label.face}" }
-    contents = io.read("{source.path()}/{label.face}")
-    if images.first_where(((_, earlier)) => earlier == contents) is some((name, _)) {
-      fail Problem { message: "{label.face} is the same picture as {name}" }
-    }
-
-    images.push((label.face, contents))
-  }
-
-  images
-}
-
-data Printouts { cards_page: Html, caller_page: Html, images: List<(Text, List<u8>)> }
-
-// The folder's pictures may be the user's own, so none is replaced.
-fn save_picture(folder: cli.File, name: Str, contents: [u8]) {
-  file: Path = "{folder.path()}/pictures/{name}"
-  if not io.exists(file) { return io.save_new(file, contents) }
-  if io.read(file) != contents {
-    fail Problem {
-      message: "{folder.text()}/pictures already has a different {name}. Choose another folder, or move it",
-    }
-  }
-}
-
-// plan.json goes last, so a folder that has it is complete, and one that doesn't can be reused.
-fn save_plan(folder: cli.File, saved: Book, printouts: Printouts) {
-  claim if succeeds {
-    any io.save(name, contents, _) returned _ {
-      name == cards_file(folder) and contents == printouts.cards_page.text().bytes
-    }
-  }
-
-  claim if succeeds {
-    last io.save(name, contents, _) returned _
-      and name == plan_file(folder)
-      and json.spells(contents, saved)
-  }
-
-  path = folder.path()
-  io.make_folders(path)
-  _lock = io.lock("{path}/")
-  refuse_to_replace(folder)
-  if not printouts.images.is_empty() { io.make_folders("{path}/pictures") }
-  for (name, contents) in printouts.images { save_picture(folder, name, contents) }
-  io.save(cards_file(folder), printouts.cards_page.text())
-  io.save("{path}/caller.html", printouts.caller_page.text())
-  io.save(plan_file(folder), saved.encode())
-}
-
 fn run_plan(file: cli.File, folder: cli.File, options: PlanOptions) -> u8 {
   // The plan is final before its report is made, and the cards that are saved are those it
   // measured.
   claim before planner.make(_, _, _) { not Report.new called }
-  claim before save_plan(_, saved, _) {
+  claim before storage.save_plan(_, saved, _) {
     last Report.new(_, measured, _, _) returned _ and saved.cards == measured.deck.cards
   }
 
   // The book that's saved is the one that was made from that plan.
-  claim before save_plan(_, saved, _) {
+  claim before storage.save_plan(_, saved, _) {
     last planner.make returned made
       and last Book.new(_, source) returned written
       and identical(source, made)
       and written == saved
   }
 
-  wanted = read_party(file)
-  images = read_images(wanted, options.pictures)
-  refuse_to_replace(folder)
+  wanted = storage.read_party(file)
+  images = storage.read_images(wanted, options.pictures)
+  storage.refuse_to_replace(folder)
   effort = Effort { passes: options.passes, games: options.games }
   plan = planner.make(wanted, effort, options.seed) catch e {
     fail Problem {
@@ -207,7 +127,7 @@ fn run_plan(file: cli.File, folder: cli.File, options: PlanOptions) -> u8 {
   report_games = max(report_factor * options.games, min_report_games)
   findings = Report.new(wanted, plan, report_games, options.seed)
   saved = Book.new(wanted, plan)
-  printouts = Printouts {
+  printouts = storage.Printouts {
     cards_page: printing.cards_page(wanted, saved),
     caller_page: printing.caller_page(
       wanted,
@@ -218,61 +138,18 @@ fn run_plan(file: cli.File, folder: cli.File, options: PlanOptions) -> u8 {
     images,
   }
 
-  save_plan(folder, saved, printouts)
+  storage.save_plan(folder, saved, printouts)
   io.write_stdout(findings.text(wanted, plan))
   io.write_stdout("\nPrint cards.html and caller.html, and keep plan.json to check claims.\n")
   0
-}
-
-fn read_plan(folder: cli.File) -> Book {
-  contents = io.read(plan_file(folder))
-  Book.decode(contents) catch e { fail Problem { message: "the plan is damaged: {e.reason}" } }
-}
-
-fn record_file(folder: cli.File, round: Int) -> Path { "{folder.path()}/round-{round}.json" }
-
-fn read_record(folder: cli.File, saved: Book, round: Int) -> Record {
-  file = record_file(folder, round)
-  contents = io.read(file) catch io.Error { reason: :missing, .. } { return Record.new(round) }
-
-  // The run that wrote this may not have synced its name, and what's shown has to last.
-  io.sync_parent(file)
-  Record.decode(contents, saved, round) catch e {
-    fail Problem { message: "{file.display()} {e.reason}. Remove it to start round {round} again" }
-  }
-}
-
-fn save_record(folder: cli.File, saved: Book, record: Record) {
-  claim before io.save(name, contents, is_durable) {
-    name == record_file(folder, record.round)
-      and contents == record.encode(saved).bytes
-      and is_durable
-  }
-
-  io.save(record_file(folder, record.round), record.encode(saved))
-}
-
-// Every change to a record goes through here, one run at a time. Returns what's now saved.
-fn change_record<E>(
-  folder: cli.File,
-  saved: Book,
-  round: Int,
-  change: fn(edit Record) fails E,
-) -> Record {
-  _lock = io.lock("{folder.path()}/")
-  before = read_record(folder, saved, round)
-  var record = copy before
-  change(edit record)
-  if record != before { save_record(folder, saved, record) }
-  record
 }
 
 fn run_call(folder: cli.File, calls: [Text], round: Int) -> u8 {
   // No call is shown until it's saved.
   claim before io.write_stdout(_) { io.save returned _ }
 
-  saved = read_plan(folder)
-  changed = change_record(folder, saved, round, (edit record) => {
+  saved = storage.read_plan(folder)
+  changed = storage.change_record(folder, saved, round, (edit record) => {
     if calls.is_empty() { record.draw(saved) } else { record.call(saved, calls) }
   })
 
@@ -286,12 +163,12 @@ fn run_correct(folder: cli.File, call: Str, options: CorrectOptions) -> u8 {
 
   // The line that's shown is from a record that has been saved, by this run or an earlier one.
   claim before io.write_stdout(shown) {
-    (last save_record(_, _, now) returned _ and shown == now.call_line(options.call).bytes)
-      or (last read_record returned was and shown == was.call_line(options.call).bytes)
+    (last storage.save_record(_, _, now) returned _ and shown == now.call_line(options.call).bytes)
+      or (last storage.read_record returned was and shown == was.call_line(options.call).bytes)
   }
 
-  saved = read_plan(folder)
-  changed = change_record(folder, saved, options.round, (edit record) => {
+  saved = storage.read_plan(folder)
+  changed = storage.change_record(folder, saved, options.round, (edit record) => {
     record.correct(saved, options.call, call)
   })
 
@@ -300,20 +177,10 @@ fn run_correct(folder: cli.File, call: Str, options: CorrectOptions) -> u8 {
 }
 
 fn run_calls(folder: cli.File, round: Int) -> u8 {
-  saved = read_plan(folder)
-  record = read_record(folder, saved, round)
+  saved = storage.read_plan(folder)
+  record = storage.read_record(folder, saved, round)
   io.write_stdout(record.history(saved))
   0
-}
-
-fn read_calls(file: cli.FileOrDash) -> List<Text> {
-  var calls = List<Text>()
-  io.reader_or_stdin(file.path()).each_line(line => {
-    call = line.utf8() else fail Problem { message: "{file.text()} isn't UTF-8 text" }
-    if not unicode.trim(call).is_empty() { calls.push(call) }
-  })
-
-  calls
 }
 
 fn run_check(folder: cli.File, take calls: List<Text>, options: CheckOptions) -> u8 {
@@ -322,7 +189,7 @@ fn run_check(folder: cli.File, take calls: List<Text>, options: CheckOptions) ->
     round == options.round
       and card == options.card
       and last io.read(name, _) returned contents
-      and name == plan_file(folder)
+      and name == storage.plan_file(folder)
       and last Book.decode(read) returned found
       and read == contents
       and found == saved
@@ -332,7 +199,7 @@ fn run_check(folder: cli.File, take calls: List<Text>, options: CheckOptions) ->
     if options.calls_file is none {
       heard == old calls
     } else {
-      last read_calls returned more and heard == old calls + more
+      last storage.read_calls returned more and heard == old calls + more
     }
   }
 
@@ -342,8 +209,8 @@ fn run_check(folder: cli.File, take calls: List<Text>, options: CheckOptions) ->
       and io.printed() == answer.explanation.bytes
   }
 
-  saved = read_plan(folder)
-  if options.calls_file is some(file) { calls.append(read_calls(file)) }
+  saved = storage.read_plan(folder)
+  if options.calls_file is some(file) { calls.append(storage.read_calls(file)) }
   answer = verdict.judge(saved, options.round, options.card, calls)
   io.write_stdout(answer.explanation)
   if answer.is_accepted { 0 } else { 1 }
@@ -354,9 +221,9 @@ fn run_check_by_record(folder: cli.File, round: Int, card: CardId) -> u8 {
   claim before verdict.judge(saved, judged_round, judged_card, heard) {
     judged_round == round
       and judged_card == card
-      and last read_plan(folder) returned found
+      and last storage.read_plan(folder) returned found
       and found == saved
-      and last read_record(folder, saved, round) returned record
+      and last storage.read_record(folder, saved, round) returned record
       and heard == record.calls
   }
 
@@ -367,8 +234,8 @@ fn run_check_by_record(folder: cli.File, round: Int, card: CardId) -> u8 {
       and output.starts_with(answer.explanation)
   }
 
-  saved = read_plan(folder)
-  record = read_record(folder, saved, round)
+  saved = storage.read_plan(folder)
+  record = storage.read_record(folder, saved, round)
   answer = verdict.judge(saved, round, card, record.calls)
   if not answer.is_accepted {
     io.write_stdout(answer.explanation)
@@ -387,9 +254,9 @@ fn run_award(folder: cli.File, cards: [CardId], round: Int) -> u8 {
   // No award is shown until it's saved.
   claim before io.write_stdout(_) { io.save returned _ or Record.award failed _ }
 
-  saved = read_plan(folder)
+  saved = storage.read_plan(folder)
   var finishes = List<prizes.Finish>()
-  changed = change_record(folder, saved, round, (edit record) => {
+  changed = storage.change_record(folder, saved, round, (edit record) => {
     finishes = record.award(saved, cards)
   }) catch prizes.NoBingo(lacking) {
     io.write_stdout(lacking.cards.map(card => "No bingo for card {card}.\n").join(""))

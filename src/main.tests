@@ -19,8 +19,8 @@ fn main_without_games() -> u8 {
   command = cli.read<Command>("bingo") catch e { return cli.report(e) }
   :plan(_, folder, _) = command else return main()
   images: List<(Text, List<u8>)> = [("ant.png", [1]), ("bee.png", [2])]
-  printouts = Printouts { cards_page: "cards", caller_page: "caller", images }
-  save_plan(folder, pet_book, printouts) catch _ { return 2 }
+  printouts = storage.Printouts { cards_page: "cards", caller_page: "caller", images }
+  storage.save_plan(folder, pet_book, printouts) catch _ { return 2 }
   0
 }
 

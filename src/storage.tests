@@ -7,8 +7,7 @@ import server/scenarios {
 }
 import ./book { Book }
 import ./scenes {
-  animal_plan, number_plan, pet_book, plan_file, play, printed, record_file, record_uses, refusal,
-  with_plan,
+  animal_plan, number_plan, pet_book, play, printed, record_uses, refusal, with_plan,
 }
 
 test "no claim is judged by a plan that breaks a card rule" with scenarios {
@@ -23,13 +22,13 @@ test "no claim is judged by a plan that breaks a card rule" with scenarios {
 }
 
 fn expect_unusable(reason: Str) {
-  contents = read_file(record_file)
+  contents = read_file(scenes.record_file)
   for (command, rest) in record_uses {
     expect play(command, rest)
-      == refusal("{record_file} {reason}. Remove it to start round 1 again")
+      == refusal("{scenes.record_file} {reason}. Remove it to start round 1 again")
   }
 
-  expect read_file(record_file) == contents
+  expect read_file(scenes.record_file) == contents
 }
 
 test "a record is refused once the plan's symbols, cards or rounds differ" with scenarios {
@@ -43,9 +42,9 @@ test "a record is refused once the plan's symbols, cards or rounds differ" with 
 
   with_plan(animal_plan, () => {
     expect play("call", "fox").exit_code == 0
-    write_file(plan_file, animal_plan.replace(before, after))
+    write_file(scenes.plan_file, animal_plan.replace(before, after))
     expect_unusable("belongs to another plan")
-    remove_file(record_file)
+    remove_file(scenes.record_file)
     expect play("call", "fox") == printed(["Call 1: fox"])
   })
 }
@@ -53,7 +52,7 @@ test "a record is refused once the plan's symbols, cards or rounds differ" with 
 test "a plan that's only laid out anew keeps its records" with scenarios {
   with_plan(animal_plan, () => {
     expect play("call", "fox").exit_code == 0
-    write_file(plan_file, animal_plan.replace(",", " ,\n"))
+    write_file(scenes.plan_file, animal_plan.replace(",", " ,\n"))
     expect play("call", "ant") == printed(["Call 2: ant"])
   })
 }
@@ -61,14 +60,17 @@ test "a plan that's only laid out anew keeps its records" with scenarios {
 test "a damaged record, or another round's, stops just its own round" with scenarios {
   with_plan(animal_plan, () => {
     expect play("call", "fox ant").exit_code == 0
-    sound = read_file(record_file) else panic("the calls were recorded")
+    sound = read_file(scenes.record_file) else panic("the calls were recorded")
     for damaged in [sound.replace("fox", "dog"), sound.replace(`,"ant"`, ""), sound + "x", ""] {
-      write_file(record_file, damaged)
+      write_file(scenes.record_file, damaged)
       expect_unusable("is damaged")
     }
 
     expect run_command("call party --round 2 owl") == printed(["Call 1: owl"])
-    write_file(record_file, read_file("party/round-2.json") else panic("the call was recorded"))
+    write_file(
+      scenes.record_file,
+      read_file("party/round-2.json") else panic("the call was recorded"),
+    )
     expect_unusable("belongs to another round")
   })
 }
@@ -80,7 +82,7 @@ test "a record whose last call was edited is damaged" with scenarios {
     "checksum":"da797a869aa823d0"}
     """
   with_plan(number_plan, () => {
-    write_file(record_file, record)
+    write_file(scenes.record_file, record)
     expect_unusable("is damaged")
   })
 }
@@ -89,13 +91,13 @@ test "a change to what a call was is damage" with scenarios {
   with_plan(animal_plan, () => {
     expect play("call", "fox ant").exit_code == 0
     expect play("correct", "--call 2 bee").exit_code == 0
-    sound = read_file(record_file) else panic("the calls were recorded")
+    sound = read_file(scenes.record_file) else panic("the calls were recorded")
     for damaged in [
       sound.replace("ant", "dog"),
       sound.replace("[2,", "[1,"),
       sound.replace("mistakes", "m"),
     ] {
-      write_file(record_file, damaged)
+      write_file(scenes.record_file, damaged)
       expect_unusable("is damaged")
     }
   })
