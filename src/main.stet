@@ -1,9 +1,6 @@
-// bingo plan PARTY FOLDER
-// bingo call FOLDER --round N [CALL...]
-// bingo correct FOLDER --round N --call K CALL
-// bingo calls FOLDER --round N
-// bingo check FOLDER --round N --card N-CODE [CALL...]
-// bingo award FOLDER --round N N-CODE...
+// The command line, the exit codes and the rules that every command has to keep.
+part commands/award, commands/call, commands/check, commands/correct, commands/plan
+
 import cli
 import io
 import system
@@ -93,179 +90,6 @@ Command is cli.Cli
 PlanOptions is cli.Cli { pictures as "--pictures FOLDER" }
 CorrectOptions is cli.Cli { call as "--call K" }
 CheckOptions is cli.Cli { card as "--card N-CODE", calls_file as "--calls FILE" }
-
-// The report plays this many times the games of a pass, or the minimum if that's more.
-const report_factor = 4
-const min_report_games = 4000
-
-fn run_plan(file: cli.File, folder: cli.File, options: PlanOptions) -> u8 {
-  // The plan is final before its report is made, and the cards that are saved are those it
-  // measured.
-  claim before planner.make(_, _, _) { not Report.new called }
-  claim before storage.save_plan(_, saved, _) {
-    last Report.new(_, measured, _, _) returned _ and saved.cards == measured.deck.cards
-  }
-
-  // The book that's saved is the one that was made from that plan.
-  claim before storage.save_plan(_, saved, _) {
-    last planner.make returned made
-      and last Book.new(_, source) returned written
-      and identical(source, made)
-      and written == saved
-  }
-
-  wanted = storage.read_party(file)
-  images = storage.read_images(wanted, options.pictures)
-  storage.refuse_to_replace(folder)
-  effort = Effort { passes: options.passes, games: options.games }
-  plan = planner.make(wanted, effort, options.seed) catch e {
-    fail Problem {
-      message: "even the quickest pattern needs {e.minutes_needed} minutes for these prizes, and the party has {wanted.minutes}",
-    }
-  }
-
-  report_games = max(report_factor * options.games, min_report_games)
-  findings = Report.new(wanted, plan, report_games, options.seed)
-  saved = Book.new(wanted, plan)
-  printouts = storage.Printouts {
-    cards_page: printing.cards_page(wanted, saved),
-    caller_page: printing.caller_page(
-      wanted,
-      saved,
-      findings.timetable(plan),
-      findings.outlook(wanted, plan),
-    ),
-    images,
-  }
-
-  storage.save_plan(folder, saved, printouts)
-  io.write_stdout(findings.text(wanted, plan))
-  io.write_stdout("\nPrint cards.html and caller.html, and keep plan.json to check claims.\n")
-  0
-}
-
-fn run_call(folder: cli.File, calls: [Text], round: Int) -> u8 {
-  // No call is shown until it's saved.
-  claim before io.write_stdout(_) { io.save returned _ }
-
-  saved = storage.read_plan(folder)
-  changed = storage.change_record(folder, saved, round, (edit record) => {
-    if calls.is_empty() { record.draw(saved) } else { record.call(saved, calls) }
-  })
-
-  io.write_stdout(changed.last_calls(if calls.is_empty() { 1 } else { calls.size }))
-  0
-}
-
-fn run_correct(folder: cli.File, call: Str, options: CorrectOptions) -> u8 {
-  // The correction that's made is the one that was asked for.
-  claim before Record.correct(_, _, number, typed) { number == options.call and typed == call }
-
-  // The line that's shown is from a record that has been saved, by this run or an earlier one.
-  claim before io.write_stdout(shown) {
-    (last storage.save_record(_, _, now) returned _ and shown == now.call_line(options.call).bytes)
-      or (last storage.read_record returned was and shown == was.call_line(options.call).bytes)
-  }
-
-  saved = storage.read_plan(folder)
-  changed = storage.change_record(folder, saved, options.round, (edit record) => {
-    record.correct(saved, options.call, call)
-  })
-
-  io.write_stdout(changed.call_line(options.call))
-  0
-}
-
-fn run_calls(folder: cli.File, round: Int) -> u8 {
-  saved = storage.read_plan(folder)
-  record = storage.read_record(folder, saved, round)
-  io.write_stdout(record.history(saved))
-  0
-}
-
-fn run_check(folder: cli.File, take calls: List<Text>, options: CheckOptions) -> u8 {
-  // The claim that's judged is the one that was asked about, by the book in that folder.
-  claim before verdict.judge(saved, round, card, _) {
-    round == options.round
-      and card == options.card
-      and last io.read(name, _) returned contents
-      and name == storage.plan_file(folder)
-      and last Book.decode(read) returned found
-      and read == contents
-      and found == saved
-  }
-
-  claim before verdict.judge(_, _, _, heard) {
-    if options.calls_file is none {
-      heard == old calls
-    } else {
-      last storage.read_calls returned more and heard == old calls + more
-    }
-  }
-
-  claim if succeeds {
-    last verdict.judge returned answer
-      and result == (if answer.is_accepted { 0 } else { 1 })
-      and io.printed() == answer.explanation.bytes
-  }
-
-  saved = storage.read_plan(folder)
-  if options.calls_file is some(file) { calls.append(storage.read_calls(file)) }
-  answer = verdict.judge(saved, options.round, options.card, calls)
-  io.write_stdout(answer.explanation)
-  if answer.is_accepted { 0 } else { 1 }
-}
-
-fn run_check_by_record(folder: cli.File, round: Int, card: CardId) -> u8 {
-  // The claim that was asked about is judged by that folder's book, and its record of that round.
-  claim before verdict.judge(saved, judged_round, judged_card, heard) {
-    judged_round == round
-      and judged_card == card
-      and last storage.read_plan(folder) returned found
-      and found == saved
-      and last storage.read_record(folder, saved, round) returned record
-      and heard == record.calls
-  }
-
-  claim if succeeds {
-    last verdict.judge returned answer
-      and result == (if answer.is_accepted { 0 } else { 1 })
-      and io.printed() is some(output)
-      and output.starts_with(answer.explanation)
-  }
-
-  saved = storage.read_plan(folder)
-  record = storage.read_record(folder, saved, round)
-  answer = verdict.judge(saved, round, card, record.calls)
-  if not answer.is_accepted {
-    io.write_stdout(answer.explanation)
-    return 1
-  }
-
-  finishes = prizes.finishes_of(saved, round, [card.number], record.calls) catch _ {
-    panic("a card whose claim is good has finished")
-  }
-
-  io.write_stdout(answer.explanation + finishes[0].line())
-  0
-}
-
-fn run_award(folder: cli.File, cards: [CardId], round: Int) -> u8 {
-  // No award is shown until it's saved.
-  claim before io.write_stdout(_) { io.save returned _ or Record.award failed _ }
-
-  saved = storage.read_plan(folder)
-  var finishes = List<prizes.Finish>()
-  changed = storage.change_record(folder, saved, round, (edit record) => {
-    finishes = record.award(saved, cards)
-  }) catch prizes.NoBingo(lacking) {
-    io.write_stdout(lacking.cards.map(card => "No bingo for card {card}.\n").join(""))
-    return 1
-  }
-
-  io.write_stdout(finishes.map(finish => finish.line()).join("") + changed.award_line(saved))
-  0
-}
 
 fn run(command: Command) -> u8 {
   claim if succeeds and command is :check(_, calls, options) {

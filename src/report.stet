@@ -4,7 +4,13 @@ import ./games
 import ./measure { Tally, compare }
 import ./party { Party }
 import ./planner { Plan }
-import ./tuner { GameCount }
+import ./tuner { Effort, GameCount }
+
+// The report plays this many times the games of a pass, or the minimum if that's more.
+const games_factor = 4
+const min_games = 4000
+
+pub fn games_for(effort: Effort) -> GameCount { max(games_factor * effort.games, min_games) }
 
 // The fields are private, so the only way to get a Report is to play the held-out games.
 pub type Report {

@@ -1,7 +1,6 @@
 import ./cards { Card }
 import ./helpers { every_order, plain_game }
 import ./patterns { Pattern }
-import ./tuner { Effort }
 
 // Six symbols have only 720 orders, so the true figures can be counted.
 const tiny_party = """

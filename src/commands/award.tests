@@ -1,5 +1,4 @@
 import server/scenarios { CommandResult, run_command }
-import ../card_ids { CardId }
 import ../scenes {
   animal_book, animal_plan, eight_calls, play, printed, refusal, with_plan, wrong_code,
 }

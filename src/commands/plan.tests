@@ -1,5 +1,9 @@
-import server/scenarios { CommandResult, read_file, run_command, write_file }
-import ../scenes { fete, number_plan, party_file, plan_file, quick_plan, refusal, with_party }
+import server/scenarios {
+  CommandResult, check_all_or_nothing, check_concurrent, read_file, run_command, write_file,
+}
+import ../scenes {
+  fete, number_plan, party_file, pet_book, plan_file, quick_plan, refusal, with_party,
+}
 
 test "a plan is reported, and depends only on the party and the options" with scenarios {
   with_party(fete, () => {
@@ -123,5 +127,35 @@ test "one swap, or one game, is reported in the singular" with scenarios {
   description = "minutes: 60\nnumbers: 75\nprize: Pie\n{lines}"
   with_party(description, () => {
     expect run_command("plan party.txt party --passes 1 --games {games}").stdout.contains(ending)
+  })
+}
+
+test "two plans for one folder act as if one ran after the other" with scenarios {
+  with_party(fete, () => check_concurrent(quick_plan, "{quick_plan} --seed 2"))
+}
+
+test "whatever fails, there's a whole plan to check claims by, or none" with scenarios {
+  description = "players: 1\nminutes: 9\ngrid: 1x1\nnumbers: 1\nprize: a\npattern: row"
+  with_party(description, () => {
+    check_all_or_nothing("plan party.txt party --passes 0 --games 1", reads: [
+      "check party --round 1 --card 1",
+    ])
+  })
+}
+
+// This is `main`, except that `plan` saves a plan that's ready, and plays no games.
+fn main_without_games() -> u8 {
+  command = cli.read<Command>("bingo") catch e { return cli.report(e) }
+  :plan(_, folder, _) = command else return main()
+  images: List<(Text, List<u8>)> = [("ant.png", [1]), ("bee.png", [2])]
+  printouts = storage.Printouts { cards_page: "cards", caller_page: "caller", images }
+  storage.save_plan(folder, pet_book, printouts) catch _ { return 2 }
+  0
+}
+
+// A real plan's games leave the other tests time for only some of the faults. This tries them all.
+test "whatever fails as a plan is saved, it's whole or absent" with scenarios {
+  scenarios.run(main_without_games, autostart: false, () => {
+    check_all_or_nothing("plan party.txt party", reads: ["check party --round 1 --card 1"])
   })
 }
