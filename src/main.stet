@@ -92,12 +92,8 @@ CorrectOptions is cli.Cli { call as "--call K" }
 CheckOptions is cli.Cli { card as "--card N-CODE", calls_file as "--calls FILE" }
 
 fn run(command: Command) -> u8 {
-  claim if succeeds and command is :check(_, calls, options) {
-    if calls.is_empty() and options.calls_file is none {
-      last run_check_by_record returned code and result == code
-    } else {
-      last run_check returned code and result == code
-    }
+  claim if succeeds and command is :check(_, _, _) {
+    last run_check returned code and result == code
   }
 
   match command {
@@ -105,9 +101,6 @@ fn run(command: Command) -> u8 {
     :call(folder, calls, options) => run_call(folder, calls, options.round)
     :correct(folder, call, options) => run_correct(folder, call, options)
     :calls(folder, options) => run_calls(folder, options.round)
-    :check(folder, [], options) if options.calls_file is none => {
-      run_check_by_record(folder, options.round, options.card)
-    }
     :check(folder, calls, options) => run_check(folder, calls, options)
     :award(folder, cards, options) => run_award(folder, cards, options.round)
   }

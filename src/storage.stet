@@ -12,7 +12,7 @@ import ./party { Party }
 import ./problems { Problem }
 import ./records { Record }
 
-pub fn plan_file(folder: cli.File) -> Path { "{folder.path()}/plan.json" }
+fn plan_file(folder: cli.File) -> Path { "{folder.path()}/plan.json" }
 
 fn cards_file(folder: cli.File) -> Path { "{folder.path()}/cards.html" }
 
@@ -55,6 +55,15 @@ pub fn save_plan(folder: cli.File, saved: Book, printouts: Printouts) {
 }
 
 pub fn read_plan(folder: cli.File) -> Book {
+  // The book is the one in that folder's plan.json.
+  claim if succeeds {
+    last io.read(name, _) returned contents
+      and name == plan_file(folder)
+      and last Book.decode(read) returned found
+      and read == contents
+      and found == result
+  }
+
   contents = io.read(plan_file(folder))
   Book.decode(contents) catch e { fail Problem { message: "the plan is damaged: {e.reason}" } }
 }
