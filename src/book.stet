@@ -83,18 +83,12 @@ pub fn Book.decode(contents: [u8]) -> Book {
   found
 }
 
-pub type NotInBook = round | card
-
 // Returns whether a claim is good.
 pub fn Book.accepts(self, round: Int, card: Int, called: [Symbol]) -> Bool {
-  claim succeeds == (1 <= round <= @rounds.size and 1 <= card <= @cards.size)
-  claim if succeeds {
-    result == any shape in @rounds[round - 1].pattern.shapes {
-      is_complete(shape, @cards[card - 1], called)
-    }
+  proved require 1 <= round <= @rounds.size, 1 <= card <= @cards.size
+  claim result == any shape in @rounds[round - 1].pattern.shapes {
+    is_complete(shape, @cards[card - 1], called)
   }
 
-  if round < 1 or round > @rounds.size { fail NotInBook.round }
-  if card < 1 or card > @cards.size { fail NotInBook.card }
   @rounds[round - 1].pattern.completed_shape(@cards[card - 1], called) is not none
 }

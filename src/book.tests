@@ -11,8 +11,6 @@ const sample = Book {
 test "a claim is judged by its own round and its own card" {
   expect sample.accepts(1, 1, [0]) and not sample.accepts(1, 2, [0])
   expect not sample.accepts(2, 1, [0]) and sample.accepts(2, 1, [1, 0])
-  expect sample.accepts(each(0, 3), 1, []) fails :round
-  expect sample.accepts(1, each(0, 3), []) fails :card
 }
 
 test "a book reads back as it was saved" { expect Book.decode(sample.encode()) == sample }

@@ -67,23 +67,19 @@ pub fn refuse_clashes(labels: [Label], marks: Marks) {
   }
 }
 
-// Returns the symbols that the calls mean, by their names or their faces.
+// Returns the symbols that the calls mean, by their names or their faces. Where an older plan lists
+// a name in two spellings, a call of it means both.
 pub fn find_all(labels: [Label], calls: [Text]) -> List<Symbol> {
   require labels.size <= 65_535
-  claim succeeds
-    == (are_distinct(labels, :apart) and every call in calls {
-      any label in labels { label.answers_to(call) }
-    })
+  claim succeeds == every call in calls {
+    any label in labels { label.answers_to(call) }
+  }
 
   claim if succeeds {
     every at, label in labels {
       result.has(Symbol(at)) == any call in calls { label.answers_to(call) }
     }
   }
-
-  // An older plan may list a name with each kind of quote or hyphen. Its cards are printed already,
-  // so it's still used, and a call of that name marks them all.
-  refuse_clashes(labels, :apart)
 
   heard = Set.of(calls.map(call => key(call)))
   prove every call in calls { heard.has(key(call)) }
@@ -134,8 +130,6 @@ spec fn points_to_owners(positions: Map<Text, Int>, labels: [Label]) -> Bool {
 // Returns the list's name for each of the calls.
 pub fn names_of(labels: [Label], calls: [Text]) -> List<Text> {
   claim if succeeds { are_names_of(result, labels, calls) }
-
-  refuse_clashes(labels, :apart)
 
   // Where an older plan's spellings differ only in those marks, a name comes before a face, and
   // an earlier label before a later one.

@@ -1,6 +1,5 @@
 // What every command says of a round, a card or a call that its plan doesn't have.
 import server/scenarios { run_command, write_file }
-import ./book { Book }
 import ./helpers { word }
 import ./scenes {
   animal_book, animal_plan, animal_plan_with, number_plan, pet_book, plan_file, play, record_uses,
@@ -49,6 +48,15 @@ test "nothing is called or awarded by a plan in which two symbols share a name" 
 const no_such_round = "the rounds go from 1 to 2"
 const no_such_card = "the cards go from 1 to 2"
 const no_such_call = `"yak" isn't one of this party's symbols`
+
+test "rounds and cards are numbered from 1" {
+  saved = Book.decode(number_plan)
+  (inside, outside) = (each(1, 2), each(0, 3))
+  expect refuse_unknown_round(saved, inside) succeeds
+  expect refuse_unknown_card(saved, inside) succeeds
+  expect refuse_unknown_round(saved, outside) fails Problem { message: no_such_round }
+  expect refuse_unknown_card(saved, outside) fails Problem { message: no_such_card }
+}
 
 test "of several mistakes, each command reports the same one first" with scenarios {
   (command, first) = each(

@@ -4,6 +4,7 @@ import xxh
 import ./book { Book }
 import ./card_ids { CardId }
 import ./labels
+import ./lookups
 import ./prizes { Finish }
 import ./problems { Problem }
 import ./verdict
@@ -60,8 +61,8 @@ pub fn Record.call(edit self, saved: Book, typed: [Text]) {
   }
 
   @refuse_if_awarded()
-  refuse_unknown_round(saved, @round)
-  calls = @calls + find_names(saved, typed)
+  lookups.refuse_unknown_round(saved, @round)
+  calls = @calls + lookups.find_names(saved, typed)
   if labels.find_repeat(calls, :alike, start: @calls.size) is some(at) {
     fail repeated_call(calls[at], at + 1)
   }
@@ -100,12 +101,12 @@ pub fn Record.correct(edit self, saved: Book, number: Int, typed: Str) {
   // No correction leaves the prize with a card that lacks the pattern.
   claim identical(self, old self) or @has_true_winners(saved)
 
-  refuse_unknown_round(saved, @round)
+  lookups.refuse_unknown_round(saved, @round)
   if number < 1 or number > @calls.size {
     fail Problem { message: "round {@round} has no call {number}" }
   }
 
-  name = find_names(saved, [typed])[0]
+  name = lookups.find_names(saved, [typed])[0]
   spelling = labels.key(name)
   if labels.key(@calls[number - 1]) == spelling { return }
   if @calls.find_where(call => labels.key(call) == spelling) is some(at) {
@@ -122,7 +123,7 @@ pub fn Record.correct(edit self, saved: Book, number: Int, typed: Str) {
 // An award is never taken back, so its winners have to keep the pattern under any new calls.
 fn Record.refuse_false_winners(self, saved: Book, calls: [Text]) {
   if not @is_awarded() { return }
-  if not @winners.all(card => 1 <= card <= saved.cards.size) { fail problems.unknown_card(saved) }
+  for card in @winners { lookups.refuse_unknown_card(saved, card) }
   _ = prizes.finishes_of(saved, @round, @winners, calls) catch lacking {
     fail Problem {
       message: "card {lacking.cards[0]} has the prize and would lack the pattern, so nothing was recorded",
@@ -163,8 +164,8 @@ pub fn Record.award(edit self, saved: Book, ids: [CardId]) -> List<Finish> {
 
   @refuse_if_awarded()
   cards = find_cards(saved, ids)
-  refuse_unknown_round(saved, @round)
-  labels.refuse_clashes(saved.labels, :apart) catch _ { fail problems.clashing_labels() }
+  lookups.refuse_unknown_round(saved, @round)
+  lookups.refuse_clashing_labels(saved)
   finishes = prizes.finishes_of(saved, @round, cards, @calls)
   @winners = prizes.winners_among(finishes)
   finishes
@@ -195,28 +196,15 @@ fn find_cards(saved: Book, ids: [CardId]) -> List<Int> {
   }
 
   for id in ids {
-    if not id.matches(saved) { fail problems.wrong_code(id.number) }
-    if id.number < 1 or id.number > saved.cards.size { fail problems.unknown_card(saved) }
+    lookups.refuse_wrong_code(saved, id)
+    lookups.refuse_unknown_card(saved, id.number)
   }
 
   Set.of(ids.map(id => id.number)).keys().sorted()
 }
 
-fn refuse_unknown_round(saved: Book, round: Int) {
-  if round < 1 or round > saved.rounds.size { fail problems.unknown_round(saved) }
-}
-
 fn repeated_call(name: Str, number: Int) -> Problem {
   Problem { message: "{name} would repeat call {number}, so nothing was recorded" }
-}
-
-fn find_names(saved: Book, typed: [Text]) -> List<Text> {
-  labels.names_of(saved.labels, typed) catch e {
-    fail match e {
-      labels.Clash(_) => problems.clashing_labels()
-      labels.Unknown(unknown) => problems.unknown_call(unknown.call)
-    }
-  }
 }
 
 pub fn Record.call_line(self, number: Int) -> Text {
@@ -244,7 +232,7 @@ pub fn Record.award_line(self, saved: Book) -> Text {
 }
 
 pub fn Record.history(self, saved: Book) -> Text {
-  refuse_unknown_round(saved, @round)
+  lookups.refuse_unknown_round(saved, @round)
   if @calls.is_empty() { return "No calls yet.\n" }
   lines = @last_calls(@calls.size)
   if @is_awarded() { lines + @award_line(saved) } else { lines }

@@ -4,8 +4,8 @@ import ./book { Book }
 import ./card_ids { CardId }
 import ./cards { Card, Symbol }
 import ./labels
+import ./lookups
 import ./patterns { Pattern, is_marked }
-import ./problems
 
 pub data Verdict {
   is_accepted: Bool,
@@ -60,18 +60,14 @@ pub fn judge(saved: Book, round: Int, id: CardId, calls: [Text]) -> Verdict {
     }
   }
 
-  // This comes first, since a wrong folder may also lack the round, the card or a call.
-  if not id.matches(saved) { fail problems.wrong_code(id.number) }
-
+  // The code comes first, since a wrong folder may also lack the round, the card or a call.
   card = id.number
-  called = find_symbols(saved, calls)
-  is_accepted = saved.accepts(round, card, called) catch e {
-    fail match e {
-      :round => problems.unknown_round(saved)
-      :card => problems.unknown_card(saved)
-    }
-  }
+  lookups.refuse_wrong_code(saved, id)
+  called = lookups.find_symbols(saved, calls)
+  lookups.refuse_unknown_round(saved, round)
+  lookups.refuse_unknown_card(saved, card)
 
+  is_accepted = saved.accepts(round, card, called)
   played = saved.rounds[round - 1]
   claimed = saved.cards[card - 1]
   subject = "round {round} ({played.pattern.name}, for {played.prize})"
@@ -109,15 +105,6 @@ fn cards_with(pattern: Pattern, deck: [Card], called: [Symbol]) -> List<Int> {
   }
 
   numbers
-}
-
-fn find_symbols(saved: Book, calls: [Text]) -> List<Symbol> {
-  labels.find_all(saved.labels, calls) catch e {
-    fail match e {
-      labels.Clash(_) => problems.clashing_labels()
-      labels.Unknown(unknown) => problems.unknown_call(unknown.call)
-    }
-  }
 }
 
 // Returns the symbols that are missing from the shape that's nearest to complete.
