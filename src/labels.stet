@@ -1,6 +1,6 @@
 // How symbols are shown to people, and found again from what people type.
-import unicode
 import ./cards { Count, Symbol }
+import ./spellings { Rules, key }
 
 pub type Kind = number | word | picture | image
 
@@ -24,26 +24,22 @@ pub fn numbers(count: Count, is_lettered: Bool) -> List<Label> {
   })
 }
 
-// Whether the kinds of quote count as the same, and the kinds of hyphen, as they do in a symbol or
-// a call. An older record may have told the hyphens apart, and an older plan the quotes too.
-pub type Marks = alike | hyphens_apart | apart
-
 // Whether what somebody typed means this label.
 pub spec fn Label.answers_to(self, typed: Str) -> Bool {
   opaque
-  @has_key(key(typed), :alike)
+  @has_key(key(typed), :current)
 }
 
-spec fn Label.has_key(self, wanted: Str, marks: Marks) -> Bool {
-  wanted == key(@name, marks) or wanted == key(@face, marks)
+spec fn Label.has_key(self, wanted: Str, rules: Rules) -> Bool {
+  wanted == key(@name, rules) or wanted == key(@face, rules)
 }
 
 // Whether no two of these labels have a spelling in common.
-pub spec fn are_distinct(labels: [Label], marks: Marks) -> Bool {
+pub spec fn are_distinct(labels: [Label], rules: Rules) -> Bool {
   every later in 0..labels.size {
     every label in labels[..later] {
-      not label.has_key(key(labels[later].name, marks), marks)
-        and not label.has_key(key(labels[later].face, marks), marks)
+      not label.has_key(key(labels[later].name, rules), rules)
+        and not label.has_key(key(labels[later].face, rules), rules)
     }
   }
 }
@@ -51,16 +47,16 @@ pub spec fn are_distinct(labels: [Label], marks: Marks) -> Bool {
 // Two labels could be taken for each other. This is the position of the later one.
 pub data Clash { position: Int }
 
-pub fn refuse_clashes(labels: [Label], marks: Marks) {
-  claim succeeds == are_distinct(labels, marks)
+pub fn refuse_clashes(labels: [Label], rules: Rules) {
+  claim succeeds == are_distinct(labels, rules)
 
   var taken = Set<Text>()
   for position, label in labels {
     invariant every spelling: Text {
-      taken.has(spelling) == any earlier in labels[..position] { earlier.has_key(spelling, marks) }
+      taken.has(spelling) == any earlier in labels[..position] { earlier.has_key(spelling, rules) }
     }
 
-    (name, face) = (key(label.name, marks), key(label.face, marks))
+    (name, face) = (key(label.name, rules), key(label.face, rules))
     if taken.has(name) or taken.has(face) { fail Clash { position } }
     _ = taken.add(name)
     _ = taken.add(face)
@@ -95,7 +91,7 @@ pub fn find_all(labels: [Label], calls: [Text]) -> List<Symbol> {
     }
 
     invariant every spelling in heard {
-      found.has(spelling) == any earlier in labels[..done] { earlier.has_key(spelling, :alike) }
+      found.has(spelling) == any earlier in labels[..done] { earlier.has_key(spelling, :current) }
     }
 
     (name, face) = (key(label.name), key(label.face))
@@ -123,7 +119,7 @@ pub spec fn are_names_of(names: [Text], labels: [Label], calls: [Text]) -> Bool 
 
 spec fn points_to_owners(positions: Map<Text, Int>, labels: [Label]) -> Bool {
   every spelling, at in positions {
-    0 <= at < labels.size and labels[at].has_key(spelling, :alike)
+    0 <= at < labels.size and labels[at].has_key(spelling, :current)
   }
 }
 
@@ -131,7 +127,7 @@ spec fn points_to_owners(positions: Map<Text, Int>, labels: [Label]) -> Bool {
 pub fn names_of(labels: [Label], calls: [Text]) -> List<Text> {
   claim if succeeds { are_names_of(result, labels, calls) }
 
-  // Where an older plan's spellings differ only in those marks, a name comes before a face, and
+  // Where an older plan's spellings differ only in punctuation, a name comes before a face, and
   // an earlier label before a later one.
   var positions = Map<Text, Int>()
   for at, label in reverse labels { positions[key(label.face)] = at }
@@ -194,28 +190,28 @@ pub fn turns_of(labels: [Label], calls: [Text]) -> List<Int> {
   })
 }
 
-pub spec fn are_different_calls(names: [Text], marks: Marks, start: Size) -> Bool {
+pub spec fn are_different_calls(names: [Text], rules: Rules, start: Size) -> Bool {
   every later in start..names.size {
-    every earlier in 0..later { key(names[earlier], marks) != key(names[later], marks) }
+    every earlier in 0..later { key(names[earlier], rules) != key(names[later], rules) }
   }
 }
 
 // Finds the first name from `start` on that's a repeat, and returns the position that had it first.
-pub fn find_repeat(names: [Text], marks: Marks, start: Size = 0) -> Int? {
-  claim (result is none) == are_different_calls(names, marks, start)
+pub fn find_repeat(names: [Text], rules: Rules, start: Size = 0) -> Int? {
+  claim (result is none) == are_different_calls(names, rules, start)
 
-  // A proof needs this to tell that names which differ also do so with more marks kept apart.
+  // A proof needs this to tell that names which differ also do so by older rules.
   claim if result is none {
-    every name in names { key(name, marks) returns _ }
+    every name in names { key(name, rules) returns _ }
   }
 
   var positions = Map<Text, Int>()
   for at, name in names {
     invariant every other: Text {
-      positions.has(other) == any earlier in 0..at { key(names[earlier], marks) == other }
+      positions.has(other) == any earlier in 0..at { key(names[earlier], rules) == other }
     }
 
-    spelling = key(name, marks)
+    spelling = key(name, rules)
     if positions.get(spelling) is some(earlier) {
       if at >= start { return earlier }
     } else {
@@ -224,40 +220,6 @@ pub fn find_repeat(names: [Text], marks: Marks, start: Size = 0) -> Int? {
   }
 
   none
-}
-
-// Spellings have the same key if they differ only in case, in spacing or in unseen characters.
-// Those come with pasted text, and some keyboards put one after an emoji.
-pub fn key(typed: Str, marks: Marks = :alike) -> Text {
-  shown = unicode.split_where(typed, c => is_unseen(c)).join("")
-  folded = unicode.name_key(unicode.words(shown).join(" "))
-  match marks {
-    :alike => with_plain_hyphens(straightened(folded))
-    :hyphens_apart => straightened(folded)
-    :apart => folded
-  }
-}
-
-fn straightened(text: Str) -> Text {
-  var straight = ""
-  for c in text.chars {
-    straight.push_char(match c {
-      '‘' | '’' | '\u{2bc}' => '\''
-      '“' | '”' => '"'
-      else => c
-    })
-  }
-
-  straight
-}
-
-fn with_plain_hyphens(text: Str) -> Text { unicode.split_where(text, c => is_hyphen(c)).join("-") }
-
-pub fn is_hyphen(c: Char) -> Bool { c is '-' | '\u{2010}'..='\u{2013}' | '\u{2212}' }
-
-// A tag isn't seen itself, but it says which flag is.
-fn is_unseen(c: Char) -> Bool {
-  unicode.is_default_ignorable(c) and c is not '\u{e0020}'..='\u{e007f}'
 }
 
 pub fn Label.is_blank(self) -> Bool { key(@face).is_empty() or key(@name).is_empty() }

@@ -16,10 +16,10 @@ test "a picture is found by its name or by itself" {
 test "labels that could be confused are refused" {
   expect refuse_clashes(
     [picture("🍎", "apple"), picture("🍏", "Apple")],
-    each(Marks.all),
+    each(Rules.all),
   ) fails Clash { position: 1 }
   expect refuse_clashes(
     [picture("🍎", "apple"), picture("🍎", "fruit")],
-    each(Marks.all),
+    each(Rules.all),
   ) fails Clash { position: 1 }
 }

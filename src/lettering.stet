@@ -1,7 +1,7 @@
 // Sizes a text for a square. The browser chooses the font and breaks the lines, so this goes by
 // generous widths, and counts only on the breaks that every browser allows.
 import unicode
-import ./labels
+import ./spellings
 
 // Widths are in thirds of an em. A bold letter is about two thirds as wide as it's tall.
 const letter_width = 2
@@ -65,13 +65,13 @@ fn cut_after_hyphens(text: Str) -> List<Str> {
 }
 
 fn needs_a_hint(left: Char, right: Char) -> Bool {
-  (labels.is_hyphen(left) and unicode.is_digit(right))
+  (spellings.is_hyphen(left) and unicode.is_digit(right))
     or (left is '\u{2011}' | '\u{2212}' and unicode.is_letter(right))
 }
 
 // Whether a browser may end a line between these characters by itself.
 fn allows_break(left: Char, right: Char) -> Bool {
-  if labels.is_hyphen(left) {
+  if spellings.is_hyphen(left) {
     return unicode.is_letter(right) and not needs_a_hint(left, right)
   }
 
@@ -104,7 +104,7 @@ fn places_where(word: Str, is_wanted: fn(Char, Char) -> Bool) -> List<Int> {
   for grapheme in unicode.graphemes(word) {
     right = grapheme.char_list()[0]
     if previous is some(left) and is_wanted(left, right) { places.push(at) }
-    previous = if at == 0 and labels.is_hyphen(right) { none } else { right }
+    previous = if at == 0 and spellings.is_hyphen(right) { none } else { right }
     at += grapheme.size
   }
 

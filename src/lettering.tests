@@ -106,7 +106,7 @@ test "a browser may cut a word only where one could be too wide" {
 
 test "any text is printed whole, in type that has a size" (text: Text, copies: u8) {
   name = text.repeat(copies)
-  if labels.key(name).is_empty() { return }
+  if spellings.key(name).is_empty() { return }
   fitted = fit(name, printing.height_below_image)
   expect fitted.parts.join("") == name and fitted.size > 0.0
 }

@@ -4,6 +4,7 @@ import ./book { Book }
 import ./card_ids { CardId }
 import ./cards { Symbol }
 import ./labels
+import ./older_files
 import ./problems { Problem }
 
 pub fn refuse_unknown_round(saved: Book, round: Int) {
@@ -33,7 +34,7 @@ pub fn refuse_wrong_code(saved: Book, id: CardId) {
 }
 
 pub fn refuse_clashing_labels(saved: Book) {
-  labels.refuse_clashes(saved.labels, :apart) catch _ {
+  if not older_files.allows_labels(saved.labels) {
     fail Problem { message: "the plan is damaged, and has two symbols with one name" }
   }
 }

@@ -3,6 +3,7 @@ import unicode
 import ./cards { Count, Grid, Layout }
 import ./labels { Label }
 import ./patterns { Pattern, Shape, Standard }
+import ./spellings
 
 pub data Party {
   title: Text,
@@ -47,7 +48,8 @@ pub fn parse(text: Str) -> Party {
 
   // No word or picture is listed twice, in any spellings that count as the same.
   claim if succeeds {
-    result.labels.all(label => label.kind is :number) or labels.are_distinct(result.labels, :alike)
+    result.labels.all(label => label.kind is :number)
+      or labels.are_distinct(result.labels, :current)
   }
 
   // Each picture file is named without a folder.
@@ -115,7 +117,7 @@ fn read_entries(text: Str) -> List<Entry> {
       continue
     }
 
-    key = Key.all.first_where(each => each.text == labels.key(word))
+    key = Key.all.first_where(each => each.text == spellings.key(word))
       else fail Mistake { line, message: "\"{word}\" isn't a setting" }
     value = unicode.trim(rest)
     if value.is_empty() {
@@ -172,7 +174,7 @@ fn read_symbols(entries: [Entry], grid: Grid) -> (List<Label>, Bool, Bool) {
       fail entry.mistake("numbers can't be mixed with words or pictures")
     }
 
-    value = labels.key(entry.value)
+    value = spellings.key(entry.value)
     is_by_column = value.ends_with(" by column")
     count = parse_count(value.trim_suffix(" by column"))
       else fail entry.mistake("expected a count from 1 to 65535, as in \"40\" or \"75 by column\"")
@@ -210,7 +212,7 @@ fn read_symbols(entries: [Entry], grid: Grid) -> (List<Label>, Bool, Bool) {
     all.push(label)
   }
 
-  labels.refuse_clashes(all, :alike) catch clash {
+  labels.refuse_clashes(all, :current) catch clash {
     fail listed[clash.position].mistake("this name or picture is listed already")
   }
 
@@ -292,7 +294,8 @@ fn read_patterns(entries: [Entry], grid: Grid) -> List<Pattern> {
       fail entry.mistake("this pattern would win before the first call")
     }
 
-    if all.any(earlier => labels.key(earlier.name, :apart) == labels.key(pattern.name, :apart)) {
+    // Nobody types a pattern's name on the day, so its punctuation is enough to tell it apart.
+    if all.any(earlier => spellings.folded(earlier.name) == spellings.folded(pattern.name)) {
       fail entry.mistake("there's already a pattern with this name")
     }
 
@@ -313,7 +316,7 @@ fn read_patterns(entries: [Entry], grid: Grid) -> List<Pattern> {
 
 fn read_standard(entry: Entry, grid: Grid) -> Pattern {
   standard = Standard.all.first_where(
-    each => labels.key(each.title) == labels.key(entry.value)
+    each => spellings.key(each.title) == spellings.key(entry.value)
   ) else {
     names = Standard.all.map(each => each.title).join(", ")
     fail entry.mistake("draw this pattern below its name, or choose from: {names}")

@@ -5,8 +5,10 @@ import ./book { Book }
 import ./card_ids { CardId }
 import ./labels
 import ./lookups
+import ./older_files
 import ./prizes { Finish }
 import ./problems { Problem }
+import ./spellings
 import ./verdict
 
 pub type Record {
@@ -16,9 +18,9 @@ pub type Record {
   // What each corrected call was before, oldest first, by the call's number.
   pub readonly mistakes: Map<Int, List<Text>> = Map(),
 }
-  // No symbol is called twice in a round, except that an older record may have called it with two
-  // kinds of hyphen. `follows` rules out any new call like that.
-  claim labels.are_different_calls(@calls, :hyphens_apart, 0)
+  // No symbol is called twice in a round, except as it may be in an older record. `follows` rules
+  // out any new call like that.
+  claim older_files.are_usable_calls(@calls)
 
 pub spec fn Record.mistakes_at(self, number: Int) -> [Text] { @mistakes.get(number) else [] }
 
@@ -33,8 +35,9 @@ pub spec fn Record.follows(self, earlier: Record) -> Bool {
         == earlier.mistakes_at(at + 1) + if @calls[at] == name { [] } else { [name] }
     })
     and (every at, name in @calls {
-      earlier.calls.get(at) == name
-        or every place, other in @calls { place == at or labels.key(other) != labels.key(name) }
+      earlier.calls.get(at) == name or every place, other in @calls {
+        place == at or spellings.key(other) != spellings.key(name)
+      }
     })
     and (earlier.winners.is_empty()
       or (@calls.size == earlier.calls.size and @winners == earlier.winners))
@@ -63,7 +66,7 @@ pub fn Record.call(edit self, saved: Book, typed: [Text]) {
   @refuse_if_awarded()
   lookups.refuse_unknown_round(saved, @round)
   calls = @calls + lookups.find_names(saved, typed)
-  if labels.find_repeat(calls, :alike, start: @calls.size) is some(at) {
+  if labels.find_repeat(calls, :current, start: @calls.size) is some(at) {
     fail repeated_call(calls[at], at + 1)
   }
 
@@ -88,7 +91,7 @@ pub fn Record.correct(edit self, saved: Book, number: Int, typed: Str) {
   // The call becomes the symbol that was typed, and what it was is kept.
   claim if succeeds {
     1 <= number <= @calls.size and any label in saved.labels {
-      label.answers_to(typed) and labels.key(@calls[number - 1]) == labels.key(label.name)
+      label.answers_to(typed) and spellings.key(@calls[number - 1]) == spellings.key(label.name)
     }
   }
 
@@ -107,9 +110,9 @@ pub fn Record.correct(edit self, saved: Book, number: Int, typed: Str) {
   }
 
   name = lookups.find_names(saved, [typed])[0]
-  spelling = labels.key(name)
-  if labels.key(@calls[number - 1]) == spelling { return }
-  if @calls.find_where(call => labels.key(call) == spelling) is some(at) {
+  spelling = spellings.key(name)
+  if spellings.key(@calls[number - 1]) == spelling { return }
+  if @calls.find_where(call => spellings.key(call) == spelling) is some(at) {
     fail repeated_call(@calls[at], at + 1)
   }
 
@@ -283,7 +286,7 @@ pub fn Record.decode(contents: [u8], saved: Book, round: Int) -> Record {
   if file.checksum != checksum_of(json.encode(entries)) { fail Unusable.damaged }
   if entries.plan != checksum_of(saved.encode()) { fail Unusable.other_plan }
   if entries.round != round { fail Unusable.other_round }
-  if labels.find_repeat(entries.calls, :hyphens_apart) is not none { fail Unusable.damaged }
+  if not older_files.allows_calls(entries.calls) { fail Unusable.damaged }
   Record {
     round,
     calls: entries.calls,

@@ -38,7 +38,7 @@ test "what looks different is different" {
   england = "🏴\u{e0067}\u{e0062}\u{e0065}\u{e006e}\u{e0067}\u{e007f}"
   wales = "🏴\u{e0067}\u{e0062}\u{e0077}\u{e006c}\u{e0073}\u{e007f}"
   faces = [england, wales, "🏴", "🏴‍☠️", "👩", "👩🏽", "👩‍🚒", "1", "1️⃣", "the", "thé", "a b", "ab"]
-  expect Set.of(faces.map(face => labels.key(face))).size == faces.size
+  expect Set.of(faces.map(face => key(face))).size == faces.size
 }
 
 test "a word can't be listed again with a difference that nobody could see" {

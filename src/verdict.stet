@@ -3,8 +3,8 @@ import unicode
 import ./book { Book }
 import ./card_ids { CardId }
 import ./cards { Card, Symbol }
-import ./labels
 import ./lookups
+import ./older_files
 import ./patterns { Pattern, is_marked }
 
 pub data Verdict {
@@ -37,7 +37,7 @@ pub fn judge(saved: Book, round: Int, id: CardId, calls: [Text]) -> Verdict {
       and (if id.code is some(typed) {
         typed.bytes.equals_no_case_ascii(card_ids.code_of(saved, saved.cards[id.number - 1]))
       })
-      and labels.are_distinct(saved.labels, :apart)
+      and older_files.are_usable_labels(saved.labels)
       and every call in calls {
         any label in saved.labels { label.answers_to(call) }
       })

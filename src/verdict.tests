@@ -1,6 +1,7 @@
 import ./book { Round }
 import ./cards { Grid }
 import ./problems { Problem }
+import ./labels
 
 const sample = Book {
   grid: Grid { rows: 2, columns: 2, has_free_center: false },
