@@ -1,5 +1,5 @@
 // Deals the cards, chooses the rounds and tunes the cards for them, all on practice games.
-import ./cards { Deck }
+import ./cards { Deck, Layout }
 import ./games { Practice }
 import ./measure { Tally, compare, measure }
 import ./party { Party }
@@ -69,36 +69,59 @@ pub fn make(party: Party, effort: Effort, seed: Int) -> Plan {
 
   var practice = Practice.new(seed), rng = practice.rng()
   dealt = cards.deal(party.layout, party.players, edit rng)
-  var deck = copy dealt, work = Work {}
+  tuned = tune_and_choose(party, dealt, effort, edit practice)
+  kept = better_deck(party.layout, dealt, tuned, deciding_games(effort, edit practice))
+
+  // The biggest prize comes last, and gets the pattern that ties least.
+  rounds = give_prizes(party.prizes, safest_last(tuned.choices, kept.tallies))
+  Plan { dealt, deck: kept.deck, rounds, work: Work { swaps: kept.swaps, games: tuned.work.games } }
+}
+
+fn deciding_games(effort: Effort, edit practice: Practice) -> games.Games {
+  practice.games(max(effort.games, min_deciding_games))
+}
+
+// The patterns to play, and the cards as they were tuned for them.
+data Tuned { choices: List<Choice>, deck: Deck, work: Work }
+
+fn tune_and_choose(party: Party, dealt: Deck, effort: Effort, edit practice: Practice) -> Tuned {
+  claim if succeeds {
+    suit(result.choices, party) and result.deck.cards.size == dealt.cards.size
+  }
+
+  claim if fails TooLittleTime(e) { e.minutes_needed > party.minutes }
+  claim if succeeds {
+    every choice in result.choices {
+      choice.goal.pattern.has_no_new_twins(dealt.cards, result.deck.cards)
+    }
+  }
 
   // Tuning takes a quarter of the ties out of a short pattern, and hardly any out of a blackout. So
   // a third of the passes go to all of the patterns, before any is chosen.
+  var deck = copy dealt, work = Work {}
   early = Effort { ..effort, passes: effort.passes / 3 }
   every_pattern = party.patterns.map(pattern => Goal { pattern, rounds: 1 })
   work.add(tuner.tune(edit deck, party.layout, every_pattern, early, edit practice))
 
-  deciding_games = max(effort.games, min_deciding_games)
-  choices = choose_patterns(party, deck, practice.games(deciding_games))
+  choices = choose_patterns(party, deck, deciding_games(effort, edit practice))
   goals = choices.map(choice => choice.goal)
   late = Effort { ..effort, passes: effort.passes - early.passes }
   work.add(tuner.tune(edit deck, party.layout, goals, late, edit practice))
-  prove every choice in choices {
-    choice.goal.pattern.has_no_new_twins(dealt.cards, deck.cards)
-  }
+  Tuned { choices, deck, work }
+}
 
-  // Swaps that each help can do harm together, and a small party may end up worse than it began.
-  chosen = choices.map(choice => choice.goal.pattern)
-  (untuned, tuned) =
-    compare(party.layout, dealt.cards, deck.cards, chosen, practice.games(deciding_games))
-  var tallies = tuned
-  if shared_prizes(choices, tallies) > shared_prizes(choices, untuned) {
-    deck = dealt
-    tallies = untuned
-    work.swaps = 0
-  }
+// A deck that could be saved, the swaps that made it, and its tally for each chosen pattern.
+data Contender { deck: Deck, swaps: Int, tallies: List<Tally> }
 
-  // The biggest prize comes last, and gets the pattern that ties least.
-  Plan { dealt, deck, rounds: give_prizes(party.prizes, safest_last(choices, tallies)), work }
+// Swaps that each help can do harm together, and a small party may end up worse than it began.
+fn better_deck(layout: Layout, dealt: Deck, tuned: Tuned, run: games.Games) -> Contender {
+  chosen = tuned.choices.map(choice => choice.goal.pattern)
+  (before, after) = compare(layout, dealt.cards, tuned.deck.cards, chosen, run)
+  if shared_prizes(tuned.choices, after) > shared_prizes(tuned.choices, before) {
+    Contender { deck: dealt, swaps: 0, tallies: before }
+  } else {
+    Contender { deck: tuned.deck, swaps: tuned.work.swaps, tallies: after }
+  }
 }
 
 data Choice { goal: Goal, seconds: Size }
@@ -107,6 +130,15 @@ spec fn round_count(choices: [Choice]) -> Int { choices.sum(choice => choice.goa
 
 spec fn time_for(choices: [Choice]) -> Int {
   choices.sum(choice => choice.goal.rounds * choice.seconds)
+}
+
+// Whether these give each prize a round, with one of the party's patterns, in the party's time.
+spec fn suit(choices: [Choice], party: Party) -> Bool {
+  round_count(choices) == party.prizes.size
+    and time_for(choices) <= 60 * party.minutes
+    and every choice in choices {
+      choice.goal.rounds > 0 and party.patterns.has(choice.goal.pattern)
+    }
 }
 
 // A pattern's ties count once for each round that it's played in.
@@ -144,16 +176,7 @@ fn give_prizes(prizes: [Text], choices: [Choice]) -> List<Round> {
 }
 
 fn choose_patterns(party: Party, deck: Deck, run: games.Games) -> List<Choice> {
-  claim if succeeds {
-    round_count(result) == party.prizes.size and time_for(result) <= 60 * party.minutes
-  }
-
-  claim if succeeds {
-    every choice in result {
-      choice.goal.rounds > 0 and party.patterns.has(choice.goal.pattern)
-    }
-  }
-
+  claim if succeeds { suit(result, party) }
   claim if fails TooLittleTime(e) { e.minutes_needed > party.minutes }
 
   candidates = measure(party.layout, deck.cards, party.patterns, run).map(tally => Candidate {
