@@ -11,7 +11,7 @@ part engine/backward, engine/forward, engine/groups, engine/leaders, engine/rows
 part proofs/contest, proofs/endings, proofs/race, proofs/tables
 
 import ./cards { Card, Count, Grid, Layout, Square, Symbol }
-import ./finishes { Finish, Finishes }
+import ./finishes { GameFinish, Finishes }
 import ./games { Batch }
 import ./patterns { Pattern, Shape, is_complete }
 import ./shuffler { padded_size }
@@ -74,7 +74,7 @@ pub spec fn Game.has_won(self, card: Int, length: Int) -> Bool {
 }
 
 // Nobody had won a call sooner, and the winners are just those who have won now.
-pub spec fn Game.ends_as(self, finish: Finish) -> Bool {
+pub spec fn Game.ends_as(self, finish: GameFinish) -> Bool {
   finish.is_tidy()
     and (every card in 0..@field.deck.size { not @has_won(card, finish.length - 1) })
     and every card: u16 { finish.has_winner(card) == @has_won(card, finish.length) }

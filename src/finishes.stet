@@ -12,13 +12,13 @@ pub type Finishes {
 }
 
 // One game's part of that.
-pub spec data Finish { length: Int, count: Int, first: Int, second: Int, crowd: List<u64> }
+pub spec data GameFinish { length: Int, count: Int, first: Int, second: Int, crowd: List<u64> }
 
-pub spec fn Finishes.of(self, game: Int) -> Finish {
+pub spec fn Finishes.of(self, game: Int) -> GameFinish {
   require 0 <= game < max_batch
 
   has_crowd = (game + 1) * @words_each <= @crowds.size
-  Finish {
+  GameFinish {
     length: @lengths[game],
     count: @winner_counts[game],
     first: @first_winners[game],
@@ -31,12 +31,12 @@ spec fn is_in(crowd: [u64], card: Int) -> Bool {
   0 <= card < 64 * crowd.size and has_bit(crowd[card / 64], card % 64)
 }
 
-pub spec fn Finish.has_winner(self, card: Int) -> Bool {
+pub spec fn GameFinish.has_winner(self, card: Int) -> Bool {
   card == @first or (@count > 1 and card == @second) or (@count > 2 and is_in(@crowd, card))
 }
 
 // Whether there's a winner, and none is listed twice. So a count over 1 means a tie.
-pub spec fn Finish.is_tidy(self) -> Bool {
+pub spec fn GameFinish.is_tidy(self) -> Bool {
   @count >= 1
     and (@count == 1 or @first != @second)
     and (@count <= 2 or not (is_in(@crowd, @first) or is_in(@crowd, @second)))

@@ -13,20 +13,21 @@ const covered_percent = 90
 // Patterns are chosen, timed and ordered on at least this many games of each, whatever the effort.
 const min_deciding_games = 20_000
 
-// `seconds` includes the time to hand the prize over.
-pub data Round { prize: Text, pattern: Pattern, seconds: Size }
+// A round with the time that it's given, which includes handing the prize over. The book saves the
+// rest.
+pub data TimedRound { prize: Text, pattern: Pattern, seconds: Size }
 
 pub data Plan {
   dealt: Deck,  // the cards before tuning, to compare with
   deck: Deck,
-  rounds: List<Round>,
+  rounds: List<TimedRound>,
   work: Work,
 }
 
 pub data TooLittleTime { minutes_needed: Int }
 
 // The time that some rounds take, one after another.
-pub spec fn length_of(rounds: [Round]) -> Int { rounds.sum(round => round.seconds) }
+pub spec fn length_of(rounds: [TimedRound]) -> Int { rounds.sum(round => round.seconds) }
 
 pub fn make(party: Party, effort: Effort, seed: Int) -> Plan {
   // Every prize gets one round, in order, with one of the party's patterns.
@@ -155,20 +156,20 @@ fn safest_last(choices: [Choice], tallies: [Tally]) -> List<Choice> {
   ranked.map(((_, choice)) => choice)
 }
 
-fn give_prizes(prizes: [Text], choices: [Choice]) -> List<Round> {
+fn give_prizes(prizes: [Text], choices: [Choice]) -> List<TimedRound> {
   proved require every choice in choices { choice.goal.rounds > 0 }
   claim result.size == round_count(choices) and length_of(result) == time_for(choices)
   claim every at, round in result {
     prizes.get(at) == round.prize and any choice in choices { choice.goal.pattern == round.pattern }
   }
 
-  var rounds = List<Round>()
+  var rounds = List<TimedRound>()
   for done, choice in choices {
     for given in 0..choice.goal.rounds {
       invariant length_of(rounds) == time_for(choices[..done]) + given * choice.seconds
 
       prize = prizes[rounds.size]
-      rounds.push(Round { prize, pattern: choice.goal.pattern, seconds: choice.seconds })
+      rounds.push(TimedRound { prize, pattern: choice.goal.pattern, seconds: choice.seconds })
     }
   }
 

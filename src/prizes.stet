@@ -6,10 +6,10 @@ import ./proofs/call_turns { fits_turns, turns_tell_the_finish }
 import ./verdict { has_bingo }
 
 // `call` is the first at which the card had the pattern, and `marked` counts its squares just then.
-pub data Finish { card: Int, call: Int, marked: Int }
+pub data CardFinish { card: Int, call: Int, marked: Int }
 
 // Whether `check` would accept the card from that call on and never before, with those marks.
-pub spec fn Finish.is_true(self, saved: Book, round: Int, calls: [Text]) -> Bool {
+pub spec fn CardFinish.is_true(self, saved: Book, round: Int, calls: [Text]) -> Bool {
   1 <= round <= saved.rounds.size
     and 1 <= @card <= saved.cards.size
     and 0 <= @call <= calls.size
@@ -27,14 +27,14 @@ pub spec fn is_marked(saved: Book, held: Symbol?, calls: [Text]) -> Bool {
   }
 }
 
-pub fn Finish.line(self) -> Text {
+pub fn CardFinish.line(self) -> Text {
   "Card {@card} finished on call {@call} with {@marked} marked.\n"
 }
 
 // These cards lack the pattern.
 pub data NoBingo { cards: List<Int> }
 
-pub fn finishes_of(saved: Book, round: Int, numbers: [Int], calls: [Text]) -> List<Finish> {
+pub fn finishes_of(saved: Book, round: Int, numbers: [Int], calls: [Text]) -> List<CardFinish> {
   require 1 <= round <= saved.rounds.size, numbers.all(card => 1 <= card <= saved.cards.size)
   claim succeeds == every card in numbers { has_bingo(saved, round, card, calls) }
   claim if succeeds {
@@ -58,7 +58,7 @@ pub fn finishes_of(saved: Book, round: Int, numbers: [Int], calls: [Text]) -> Li
 }
 
 // `turns` has the number of the call that marks each symbol.
-fn finish_by(saved: Book, round: Int, card: Int, turns: [Int]) -> Finish {
+fn finish_by(saved: Book, round: Int, card: Int, turns: [Int]) -> CardFinish {
   require 1 <= round <= saved.rounds.size,
     1 <= card <= saved.cards.size,
     turns.size == saved.labels.size
@@ -71,10 +71,10 @@ fn finish_by(saved: Book, round: Int, card: Int, turns: [Int]) -> Finish {
   })
 
   call = completed_on.min() else panic("a pattern has a shape")
-  Finish { card, call, marked: marked_on.count(turn => turn <= call) }
+  CardFinish { card, call, marked: marked_on.count(turn => turn <= call) }
 }
 
-pub spec fn is_unbeaten(card: Int, finishes: [Finish]) -> Bool {
+pub spec fn is_unbeaten(card: Int, finishes: [CardFinish]) -> Bool {
   any own in finishes {
     own.card == card and every rival in finishes {
       own.call < rival.call or (own.call == rival.call and own.marked >= rival.marked)
@@ -83,7 +83,7 @@ pub spec fn is_unbeaten(card: Int, finishes: [Finish]) -> Bool {
 }
 
 // The earliest finish wins, and then the most marked. Cards that are still level share.
-pub fn winners_among(finishes: [Finish]) -> List<Int> {
+pub fn winners_among(finishes: [CardFinish]) -> List<Int> {
   require not finishes.is_empty()
   claim not result.is_empty()
   claim every card: Int { result.has(card) == is_unbeaten(card, finishes) }

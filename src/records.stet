@@ -6,7 +6,7 @@ import ./card_ids { CardId }
 import ./labels
 import ./lookups
 import ./older_files
-import ./prizes { Finish }
+import ./prizes { CardFinish }
 import ./problems { Problem }
 import ./spellings
 import ./verdict
@@ -135,7 +135,7 @@ fn Record.refuse_false_winners(self, saved: Book, calls: [Text]) {
 }
 
 // Gives the prize to the best of these cards, and returns each one's finish, by rising number.
-pub fn Record.award(edit self, saved: Book, ids: [CardId]) -> List<Finish> {
+pub fn Record.award(edit self, saved: Book, ids: [CardId]) -> List<CardFinish> {
   // A prize is awarded once, and only to cards that were named and that the calls complete.
   claim if succeeds {
     not (old self).is_awarded() and @is_awarded()

@@ -41,9 +41,9 @@ fn tally(by_length: List<Int>, ties: Int, wins_by_card: List<Int>) -> Tally {
 
 test "a report gives each round, and then the whole party" {
   wanted = party.parse(tiny_party)
-  rounds: List<planner.Round> = [
-    planner.Round { prize: "a", pattern: wanted.patterns[0], seconds: 35 },
-    planner.Round { prize: "b", pattern: wanted.patterns[1], seconds: 25 },
+  rounds: List<planner.TimedRound> = [
+    planner.TimedRound { prize: "a", pattern: wanted.patterns[0], seconds: 35 },
+    planner.TimedRound { prize: "b", pattern: wanted.patterns[1], seconds: 25 },
   ]
 
   work = tuner.Work { swaps: 7, games: 1234 }

@@ -6,7 +6,7 @@ fn run_award(folder: cli.File, cards: [CardId], round: Int) -> u8 {
   claim before io.write_stdout(_) { io.save returned _ or Record.award failed _ }
 
   saved = storage.read_plan(folder)
-  var finishes = List<prizes.Finish>()
+  var finishes = List<prizes.CardFinish>()
   changed = storage.change_record(folder, saved, round, (edit record) => {
     finishes = record.award(saved, cards)
   }) catch prizes.NoBingo(lacking) {

@@ -2,7 +2,7 @@
 import ../book { Book }
 import ../cards { Symbol }
 import ../labels { are_turns_of }
-import ../prizes { Finish, is_marked }
+import ../prizes { CardFinish, is_marked }
 import ../verdict { has_bingo }
 
 spec fn turn_of(held: Symbol?, turns: [Int]) -> Int {
@@ -10,7 +10,7 @@ spec fn turn_of(held: Symbol?, turns: [Int]) -> Int {
 }
 
 // Some shape is complete by the finish's call, and none is before it.
-pub spec fn fits_turns(finish: Finish, saved: Book, round: Int, turns: [Int]) -> Bool {
+pub spec fn fits_turns(finish: CardFinish, saved: Book, round: Int, turns: [Int]) -> Bool {
   if not (1 <= round <= saved.rounds.size and 1 <= finish.card <= saved.cards.size) { return false }
   card = saved.cards[finish.card - 1]
   shapes = saved.rounds[round - 1].pattern.shapes
@@ -24,7 +24,7 @@ pub proof fn turns_tell_the_finish(
   round: Int,
   calls: [Text],
   turns: [Int],
-  finish: Finish,
+  finish: CardFinish,
 ) {
   require are_turns_of(turns, saved.labels, calls), fits_turns(finish, saved, round, turns)
   claim has_bingo(saved, round, finish.card, calls) == (finish.call <= calls.size)

@@ -36,7 +36,7 @@ spec fn Lead.is_left_of(self, earlier: Lead, taken: Int) -> Bool {
 
 // A game's finish so far, if it has one, and the leaders that haven't been offered to it yet.
 // Offering one changes neither the length nor the winners of the two together.
-spec data Contest { finish: Finish?, lead: Lead, cards: List<u16> }
+spec data Contest { finish: GameFinish?, lead: Lead, cards: List<u16> }
 
 spec fn Contest.length(self) -> Int {
   finish = @finish else return @lead.length
@@ -48,7 +48,7 @@ spec fn Contest.has_winner(self, card: Int) -> Bool {
     or (@lead.length == @length() and @lead.has_winner(@cards, card))
 }
 
-spec fn Contest.leads_to(self, finish: Finish, lead: Lead) -> Bool {
+spec fn Contest.leads_to(self, finish: GameFinish, lead: Lead) -> Bool {
   later = Contest { finish, lead, cards: @cards }
   finish.is_tidy()
     and lead.is_listed()
@@ -56,19 +56,19 @@ spec fn Contest.leads_to(self, finish: Finish, lead: Lead) -> Bool {
     and every card: u16 { later.has_winner(card) == @has_winner(card) }
 }
 
-spec fn Contest.ends_in(self, finish: Finish) -> Bool {
+spec fn Contest.ends_in(self, finish: GameFinish) -> Bool {
   finish.is_tidy()
     and (@finish is not none or @lead.words != 0)
     and finish.length == @length()
     and every card: u16 { finish.has_winner(card) == @has_winner(card) }
 }
 
-spec fn contest(is_first: Bool, finish: Finish, lead: Lead, cards: [u16]) -> Contest {
+spec fn contest(is_first: Bool, finish: GameFinish, lead: Lead, cards: [u16]) -> Contest {
   Contest { finish: if is_first { none } else { finish }, lead, cards }
 }
 
 // Whether a finish has just one of a lead's winners, and what's left of the lead has the others.
-spec fn is_started(lead: Lead, cards: [u16], finish: Finish, left: Lead) -> Bool {
+spec fn is_started(lead: Lead, cards: [u16], finish: GameFinish, left: Lead) -> Bool {
   lead.words != 0
     and finish.count == 1
     and finish.length == left.length

@@ -7,14 +7,14 @@ spec fn Game.is_done(self, bit: Int, length: Int) -> Bool {
 }
 
 // Whether a finish is right for the bits before `end`.
-spec fn Game.is_led_by(self, finish: Finish, end: Int) -> Bool {
+spec fn Game.is_led_by(self, finish: GameFinish, end: Int) -> Bool {
   (every bit in 0..end { not @is_done(bit, finish.length - 1) }) and every card: u16 {
     finish.has_winner(card)
       == any bit in 0..end { @field.card_at(bit) == card and @is_done(bit, finish.length) }
   }
 }
 
-spec fn Game.is_played_to(self, finish: Finish, end: Int) -> Bool {
+spec fn Game.is_played_to(self, finish: GameFinish, end: Int) -> Bool {
   finish.is_tidy() and (not @is_fair() or @is_led_by(finish, end))
 }
 
@@ -166,10 +166,10 @@ proof fn lead_is_right(game: Game, span: Span, run: Race, lead: Lead, cards: [u1
 proof fn one_more_span(
   game: Game,
   span: Span,
-  before: Finish,
+  before: GameFinish,
   lead: Lead,
   cards: [u16],
-  after: Finish,
+  after: GameFinish,
 ) {
   require span.first >= 0, span.size >= 0, game.has_lead(span, lead, cards, before.length)
   require span.first == 0 or game.is_led_by(before, span.first)
@@ -193,7 +193,7 @@ proof fn bits_cover_the_deck(game: Game, length: Int) {
   }
 }
 
-proof fn all_spans_end_the_game(game: Game, finish: Finish) {
+proof fn all_spans_end_the_game(game: Game, finish: GameFinish) {
   require finish.is_tidy(),
     game.is_led_by(finish, game.field.pattern.shapes.size * game.field.deck.size)
   claim game.ends_as(finish)
