@@ -1,6 +1,9 @@
 // Plans and records as earlier versions saved them, which every later one has to be able to read.
 // Keep them literal, so that they don't follow a change in what the program writes.
 import server/scenarios { CommandResult, read_file, write_file }
+import ./book { Book }
+import ./helpers { book_of, one_square }
+import ./party
 import ./scenes {
   animal_plan, play, printed, record_file, refusal, repeat, two_spellings, with_plan,
 }
@@ -20,6 +23,21 @@ test "a plan that was saved by an earlier version is judged" with scenarios {
 
     expect play("check", "--card 2 cat 'big dog'").exit_code == 1
   })
+}
+
+const every_kind_plan = """
+  \{"grid":\{"rows":1,"columns":3,"has_free_center":false},"labels":[
+  \{"kind":"picture","face":"🐈","name":"cat"},\{"kind":"image","face":"ant.png","name":"ant"},
+  \{"kind":"word","face":"emu","name":"emu"}],
+  "cards":[[0,1,2]],"rounds":[\{"prize":"Pie","pattern":\{"name":"row","shapes":[[0,1,2]]}}]}
+  """
+
+// A record's checksum of its plan depends on this too.
+test "plan.json calls a picture a picture if it's text, and an image if it's a file" {
+  wanted = party.parse("{one_square}picture: 🐈 cat\npicture: ant.png ant\nword: emu")
+  saved = book_of(1, 3, wanted.labels, [[0, 1, 2]])
+  expect Book.decode(every_kind_plan) == saved
+  expect saved.encode() == every_kind_plan.replace("\n", "")
 }
 
 const free_word_plan = """
