@@ -67,6 +67,6 @@ fn shown(label: Label) -> List<Str> {
   match label.kind {
     :number => [label.face]
     :word => [label.name]
-    :picture | :image => [label.face, label.name]
+    :text_picture | :picture_file => [label.face, label.name]
   }
 }

@@ -7,7 +7,7 @@ import ./scenes {
 
 fn first_code(saved: Book) -> Text { code_of(saved, saved.cards[0]) }
 
-fn image(face: Str, name: Str) -> Label { Label { kind: :image, face, name } }
+fn picture_file(face: Str, name: Str) -> Label { Label { kind: :picture_file, face, name } }
 
 fn row_code(squares: [Label]) -> Text {
   first_code(book_of(1, squares.size, squares, [List.filled_by(squares.size, at => u16(at))]))
@@ -15,7 +15,8 @@ fn row_code(squares: [Label]) -> Text {
 
 test "a card that has been printed keeps its code in every later version" {
   expect first_code(book_of(1, 3, labels.numbers(75, true), [[1, none, 69]])) == "BDDF"
-  expect row_code([word("Santa’s hat"), picture("🐈", "cat"), image("a.png", "ant")]) == "SEM4"
+  expect row_code([word("Santa’s hat"), picture("🐈", "cat"), picture_file("a.png", "ant")])
+    == "SEM4"
 }
 
 test "a code follows from what the card shows, and from nothing else" {
@@ -37,9 +38,9 @@ test "whatever shows differently changes the code" {
     row_code([picture("🐈", "cat")]),
     row_code([picture("🐈", "pet")]),
     row_code([picture("🐆", "cat")]),
-    row_code([image("a.png", "cat")]),
-    row_code([image("b.png", "cat")]),
-    row_code([image("b.png", "pet")]),
+    row_code([picture_file("a.png", "cat")]),
+    row_code([picture_file("b.png", "cat")]),
+    row_code([picture_file("b.png", "pet")]),
     row_code([word("cat")]),
     row_code([a, word("FREE"), b]),
     first_code(book_of(1, 3, [a, b], [[0, none, 1]])),

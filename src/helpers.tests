@@ -29,7 +29,7 @@ pub fn word(text: Str) -> Label { Label { kind: :word, face: text, name: text } 
 
 pub fn words(texts: [Text]) -> List<Label> { texts.map(text => word(text)) }
 
-pub fn picture(face: Str, name: Str) -> Label { Label { kind: :picture, face, name } }
+pub fn picture(face: Str, name: Str) -> Label { Label { kind: :text_picture, face, name } }
 
 // Returns a book with one round, in which any row wins a Pie.
 pub fn book_of(rows: Int, columns: Int, symbols: [Label], deck: [Card]) -> Book {

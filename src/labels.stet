@@ -1,11 +1,18 @@
 // How symbols are shown to people, and found again from what people type.
+import json { Json }
 import ./cards { Count, Symbol }
 import ./spellings { Rules, key }
 
-pub type Kind = number | word | picture | image
+pub type Kind = number | word | text_picture | picture_file
 
-// The face is what a square shows, and the name is what the caller says. A picture's face is an
-// emoji or the like, and an image's is the name of its file.
+// Saved plans have these words.
+pub Kind is Json {
+  text_picture as "picture"
+  picture_file as "image"
+}
+
+// The face is what a square shows, and the name is what the caller says. A text picture's face is
+// an emoji or the like, and a picture file's is the file's name.
 pub data Label { kind: Kind, face: Text, name: Text }
 
 pub const column_letters = "BINGO"

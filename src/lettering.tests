@@ -56,11 +56,11 @@ test "any word or caption fits its square and its slip, and wouldn't at twice th
   (kind, class, taken) = each(
     (labels.Kind.word, "word", 0.0),
     (
-      labels.Kind.picture,
+      labels.Kind.text_picture,
       "name",
       typesetter.line_height() * number_after(".picture \{ font-size: calc(var(--side) * ", style),
     ),
-    (labels.Kind.image, "name", number_after("; height: calc(var(--side) * ", style)),
+    (labels.Kind.picture_file, "name", number_after("; height: calc(var(--side) * ", style)),
   )
 
   largest = type_size(class, pages_with(Label { kind, face: "a", name: "a" })[0])
@@ -107,7 +107,7 @@ test "a browser may cut a word only where one could be too wide" {
 test "any text is printed whole, in type that has a size" (text: Text, copies: u8) {
   name = text.repeat(copies)
   if spellings.key(name).is_empty() { return }
-  fitted = fit(name, printing.height_below_image)
+  fitted = fit(name, printing.height_below_file)
   expect fitted.parts.join("") == name and fitted.size > 0.0
 }
 

@@ -54,7 +54,7 @@ pub fn parse(text: Str) -> Party {
 
   // Each picture file is named without a folder.
   claim if succeeds {
-    every label in result.labels { label.kind is not :image or not label.face.has('/') }
+    every label in result.labels { label.kind is not :picture_file or not label.face.has('/') }
   }
 
   entries = read_entries(text)
@@ -247,7 +247,7 @@ fn read_label(entry: Entry) -> Label {
     fail entry.mistake("the file must be directly in the pictures' folder")
   }
 
-  Label { kind: if file is none { :picture } else { :image }, face, name }
+  Label { kind: if file is none { :text_picture } else { :picture_file }, face, name }
 }
 
 const browser_formats: List<Text> = [

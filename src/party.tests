@@ -45,9 +45,9 @@ test "a file can set everything" {
     },
     has_letters: false,
     labels: [
-      Label { kind: :picture, face: "👩‍🚒", name: "fire fighter" },
+      Label { kind: :text_picture, face: "👩‍🚒", name: "fire fighter" },
       Label { kind: :word, face: "big dog", name: "big dog" },
-      Label { kind: :image, face: "Cat.JPG", name: "cat" },
+      Label { kind: :picture_file, face: "Cat.JPG", name: "cat" },
     ],
     prizes: ["Pie", "Pie"],
     patterns: [

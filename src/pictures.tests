@@ -9,9 +9,9 @@ test "a picture is all that comes before its name" {
   (kind, face) = if each(true, false) {
     stem = each("ant", "red ant", "Photo 3 at 10.15.02", "ant  (1)", "🐜 v1.2", "a\u{202f}PM")
     extension = each("png", "JPG", "jpeg", "jfif", "gif", "svg", "webp", "avif", "bmp", "ico")
-    (labels.Kind.image, "{stem}.{extension}")
+    (labels.Kind.picture_file, "{stem}.{extension}")
   } else {
-    (labels.Kind.picture, each("🐜", "👩‍🚒", "3.14", "png").text())
+    (labels.Kind.text_picture, each("🐜", "👩‍🚒", "3.14", "png").text())
   }
 
   space = each(" ", " \t", "\u{a0}", "\u{3000}")
@@ -28,7 +28,7 @@ test "a file's name is never printed in place of its picture" {
     return
   }
 
-  expect wanted.labels[0].kind is :image and file.ends_with(".png")
+  expect wanted.labels[0].kind is :picture_file and file.ends_with(".png")
 }
 
 type Letter = u8 where it.is_letter()
@@ -43,13 +43,13 @@ test "nor is it with any other extension" (first: Letter, rest: List<Letter>) {
     return
   }
 
-  expect wanted.labels[0].kind is :image
+  expect wanted.labels[0].kind is :picture_file
 }
 
 test "a dot doesn't make a file of an emoji, a number or an abbreviation" {
   (face, name) = each(("🐶", "St.Bernard"), ("0.5", "half"), ("Dr.", "doctor"), ("A", "St.Émile"))
   expect party.parse("{one_square}picture: {face} {name}").labels
-    == [Label { kind: :picture, face, name }]
+    == [Label { kind: :text_picture, face, name }]
   expect complaint("{one_square}word: cat.jxl") == "none"
 }
 

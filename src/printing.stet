@@ -15,8 +15,8 @@ const grid_millimeters = 84.0
 
 // These follow style.html, and are shares of the side of a square or a slip.
 const inner_height = 0.97  // within its borders
-const picture_height = 0.605
-const image_height = 0.65
+const text_picture_height = 0.605
+const picture_file_height = 0.65
 
 // The cards come from the book, so that they're the ones that claims are judged by.
 pub fn cards_page(party: Party, saved: Book) -> Html {
@@ -82,12 +82,12 @@ fn label_html(label: Label, digits: Str) -> Html {
   match label.kind {
     :number => text_html("number", digits, inner_height)
     :word => text_html("word", label.name, inner_height)
-    :picture => {
-      caption = text_html("name", label.name, inner_height - picture_height)
+    :text_picture => {
+      caption = text_html("name", label.name, inner_height - text_picture_height)
       "<span class='picture'>{label.face}</span>{caption}"
     }
-    :image => {
-      caption = text_html("name", label.name, inner_height - image_height)
+    :picture_file => {
+      caption = text_html("name", label.name, inner_height - picture_file_height)
       "<img src='pictures/{label.face}' alt=''>{caption}"
     }
   }

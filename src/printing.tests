@@ -110,4 +110,4 @@ test "each round is drawn with its own prize and pattern" {
 }
 
 // The least height that a text is given, for lettering.tests.
-pub const height_below_image = inner_height - image_height
+pub const height_below_file = inner_height - picture_file_height

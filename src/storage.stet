@@ -27,7 +27,7 @@ pub fn refuse_to_replace(folder: cli.File) {
   }
 }
 
-pub data Printouts { cards_page: Html, caller_page: Html, images: List<(Text, List<u8>)> }
+pub data Printouts { cards_page: Html, caller_page: Html, picture_files: List<(Text, List<u8>)> }
 
 // plan.json goes last, so a folder that has it is complete, and one that doesn't can be reused.
 pub fn save_plan(folder: cli.File, saved: Book, printouts: Printouts) {
@@ -47,8 +47,8 @@ pub fn save_plan(folder: cli.File, saved: Book, printouts: Printouts) {
   io.make_folders(path)
   _lock = io.lock("{path}/")
   refuse_to_replace(folder)
-  if not printouts.images.is_empty() { io.make_folders("{path}/pictures") }
-  for (name, contents) in printouts.images { save_picture(folder, name, contents) }
+  if not printouts.picture_files.is_empty() { io.make_folders("{path}/pictures") }
+  for (name, contents) in printouts.picture_files { save_picture(folder, name, contents) }
   io.save(cards_file(folder), printouts.cards_page.text())
   io.save("{path}/caller.html", printouts.caller_page.text())
   io.save(plan_file(folder), saved.encode())

@@ -18,7 +18,7 @@ fn run_plan(file: cli.File, folder: cli.File, options: PlanOptions) -> u8 {
   }
 
   wanted = storage.read_party(file)
-  images = storage.read_images(wanted, options.pictures)
+  picture_files = storage.read_picture_files(wanted, options.pictures)
   storage.refuse_to_replace(folder)
   effort = Effort { passes: options.passes, games: options.games }
   plan = planner.make(wanted, effort, options.seed) catch e {
@@ -37,7 +37,7 @@ fn run_plan(file: cli.File, folder: cli.File, options: PlanOptions) -> u8 {
       findings.timetable(plan),
       findings.outlook(wanted, plan),
     ),
-    images,
+    picture_files,
   }
 
   storage.save_plan(folder, saved, printouts)

@@ -147,8 +147,8 @@ test "whatever fails, there's a whole plan to check claims by, or none" with sce
 fn main_without_games() -> u8 {
   command = cli.read<Command>("bingo") catch e { return cli.report(e) }
   :plan(_, folder, _) = command else return main()
-  images: List<(Text, List<u8>)> = [("ant.png", [1]), ("bee.png", [2])]
-  printouts = storage.Printouts { cards_page: "cards", caller_page: "caller", images }
+  picture_files: List<(Text, List<u8>)> = [("ant.png", [1]), ("bee.png", [2])]
+  printouts = storage.Printouts { cards_page: "cards", caller_page: "caller", picture_files }
   storage.save_plan(folder, pet_book, printouts) catch _ { return 2 }
   0
 }

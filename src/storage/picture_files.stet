@@ -2,7 +2,7 @@
 part of storage
 
 // Returns each picture file that the party names, with its contents.
-pub fn read_images(wanted: Party, folder: cli.File?) -> List<(Text, List<u8>)> {
+pub fn read_picture_files(wanted: Party, folder: cli.File?) -> List<(Text, List<u8>)> {
   // No two symbols share a picture, whatever its files are called.
   claim if succeeds {
     every at, (_, contents) in result {
@@ -10,20 +10,20 @@ pub fn read_images(wanted: Party, folder: cli.File?) -> List<(Text, List<u8>)> {
     }
   }
 
-  var images = List<(Text, List<u8>)>()
+  var picture_files = List<(Text, List<u8>)>()
   for label in wanted.labels {
-    if label.kind is not :image { continue }
+    if label.kind is not :picture_file { continue }
     source = folder
       else fail Problem { message: "use --pictures to name the folder that has {label.face}" }
     contents = io.read("{source.path()}/{label.face}")
-    if images.first_where(((_, earlier)) => earlier == contents) is some((name, _)) {
+    if picture_files.first_where(((_, earlier)) => earlier == contents) is some((name, _)) {
       fail Problem { message: "{label.face} is the same picture as {name}" }
     }
 
-    images.push((label.face, contents))
+    picture_files.push((label.face, contents))
   }
 
-  images
+  picture_files
 }
 
 // The folder's pictures may be the user's own, so none is replaced.
