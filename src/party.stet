@@ -3,6 +3,7 @@ import unicode
 import ./cards { Count, Grid, Layout }
 import ./labels { Label }
 import ./patterns { Pattern, Shape, Standard }
+import ./pictures
 import ./spellings
 
 pub data Party {
@@ -224,60 +225,7 @@ fn read_label(entry: Entry) -> Label {
     return Label { kind: :word, face: entry.value, name: entry.value }
   }
 
-  file = leading_file(entry.value)
-  face = file else unicode.words(entry.value)[0]
-  name = unicode.trim(entry.value[face.size..])
-  if name.is_empty() {
-    fail entry.mistake("expected a picture and its name, as in \"🍎 apple\"")
-  }
-
-  is_unshowable = if file is none {
-    looks_like_file(entry.value)
-  } else {
-    other_formats.has(extension(face))
-  }
-
-  if is_unshowable {
-    fail entry.mistake(
-      "not every browser can show this kind of file, so save it as a PNG or a JPEG"
-    )
-  }
-
-  if file is not none and face.has('/') {
-    fail entry.mistake("the file must be directly in the pictures' folder")
-  }
-
-  Label { kind: if file is none { :text_picture } else { :picture_file }, face, name }
-}
-
-const browser_formats: List<Text> = [
-  "avif", "bmp", "gif", "ico", "jfif", "jpeg", "jpg", "png", "svg", "webp",
-]
-
-const other_formats: List<Text> = ["emf", "eps", "heic", "heif", "pdf", "psd", "tif", "tiff", "wmf"]
-
-// Returns the name of the picture file that a text begins with, which may have spaces in it.
-fn leading_file(text: Str) -> Str? {
-  for (at, c) in unicode.char_indices(text + " ") {
-    if not c.is_space() { continue }
-    format = extension(text[..at])
-    if browser_formats.has(format) or other_formats.has(format) { return text[..at] }
-  }
-
-  none
-}
-
-// Whether a text seems to name a file, whatever its extension. "🐶 St.Bernard" and "0.5 half"
-// don't.
-fn looks_like_file(text: Str) -> Bool {
-  unicode.words(text)[0].bytes.any(c => c.is_letter() or c.is_digit())
-    and text.split('.').list()[1..].any(ending => ending.get(0) is some(c) and c.is_letter())
-}
-
-// Only the letters count, so that "ant.png," is a missing file and not a text to print.
-fn extension(name: Str) -> Text {
-  ending = name.cut_last('.').1 else ""
-  unicode.split_prefix_where(ending, c => unicode.is_letter(c)).0.lower_ascii()
+  pictures.parse(entry.value) catch refusal { fail entry.mistake(refusal.message) }
 }
 
 fn read_patterns(entries: [Entry], grid: Grid) -> List<Pattern> {

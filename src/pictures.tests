@@ -1,7 +1,6 @@
 // How a picture's line is read, and how its file gets into the party's folder.
 import server/scenarios { check_all_or_nothing, read_file, run_command, write_file }
 import ./helpers { complaint, one_square, pair_party }
-import ./labels { Label }
 import ./party
 import ./scenes { plan_file, play, quick_plan, refusal, with_party }
 
