@@ -60,8 +60,8 @@ pub fn parse(text: Str) -> Party {
 
   entries = read_entries(text)
   grid = read_grid(entries)
-  (all_labels, is_by_column, has_letters) = read_symbols(entries, grid)
-  layout = Layout { grid, symbol_count: all_labels.size, is_by_column }
+  symbols = read_symbols(entries, grid)
+  layout = Layout { grid, symbol_count: symbols.labels.size, is_by_column: symbols.is_by_column }
 
   players = read_number(entries, :players, 1) else fail missing(:players)
   possible = layout.possible_cards(players)
@@ -85,8 +85,8 @@ pub fn parse(text: Str) -> Party {
     seconds_per_call: read_number(entries, :seconds_per_call, 1) else 10,
     seconds_per_prize: read_number(entries, :seconds_per_prize, 0) else 120,
     layout,
-    has_letters,
-    labels: all_labels,
+    has_letters: symbols.has_letters,
+    labels: symbols.labels,
     prizes,
     patterns: read_patterns(entries, grid),
   }
@@ -167,28 +167,38 @@ fn read_grid(entries: [Entry]) -> Grid {
   }
 }
 
-// Returns the labels, whether they go by column, and whether the columns have letters.
-fn read_symbols(entries: [Entry], grid: Grid) -> (List<Label>, Bool, Bool) {
+data Symbols {
+  labels: List<Label>,
+  is_by_column: Bool = false,  // whether each column has a range of numbers to itself
+  has_letters: Bool = false,
+}
+
+fn read_symbols(entries: [Entry], grid: Grid) -> Symbols {
   listed = entries.filter(entry => entry.key is :word | :picture)
-  if find(entries, :numbers) is some(entry) {
-    if not listed.is_empty() {
-      fail entry.mistake("numbers can't be mixed with words or pictures")
-    }
-
-    value = spellings.key(entry.value)
-    is_by_column = value.ends_with(" by column")
-    count = parse_count(value.trim_suffix(" by column"))
-      else fail entry.mistake("expected a count from 1 to 65535, as in \"40\" or \"75 by column\"")
-    if is_by_column and count % grid.columns != 0 {
-      fail entry.mistake(
-        "{counted(count, "number")} can't be shared equally by {grid.columns} columns"
-      )
-    }
-
-    has_letters = is_by_column and grid.columns == labels.column_letters.size
-    return (labels.numbers(count, has_letters), is_by_column, has_letters)
+  entry = find(entries, :numbers) else return Symbols { labels: read_labels(listed, grid) }
+  if not listed.is_empty() {
+    fail entry.mistake("numbers can't be mixed with words or pictures")
   }
 
+  read_numbered(entry, grid)
+}
+
+fn read_numbered(entry: Entry, grid: Grid) -> Symbols {
+  value = spellings.key(entry.value)
+  is_by_column = value.ends_with(" by column")
+  count = parse_count(value.trim_suffix(" by column"))
+    else fail entry.mistake("expected a count from 1 to 65535, as in \"40\" or \"75 by column\"")
+  if is_by_column and count % grid.columns != 0 {
+    fail entry.mistake(
+      "{counted(count, "number")} can't be shared equally by {grid.columns} columns"
+    )
+  }
+
+  has_letters = is_by_column and grid.columns == labels.column_letters.size
+  Symbols { labels: labels.numbers(count, has_letters), is_by_column, has_letters }
+}
+
+fn read_labels(listed: [Entry], grid: Grid) -> List<Label> {
   if listed.is_empty() {
     fail Mistake { message: "there are no numbers, words or pictures to call" }
   }
@@ -217,7 +227,7 @@ fn read_symbols(entries: [Entry], grid: Grid) -> (List<Label>, Bool, Bool) {
     fail listed[clash.position].mistake("this name or picture is listed already")
   }
 
-  (all, false, false)
+  all
 }
 
 fn read_label(entry: Entry) -> Label {
