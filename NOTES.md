@@ -4,8 +4,8 @@
 1. No card in a new plan shows a symbol twice, however it's spelled, or a second FREE.
 2. No two players get the same card.
 3. A claim is accepted exactly when the called symbols complete the round's pattern.
-4. The card that's checked is the card that was printed. Its code is always accepted by the plan that
-   it was printed from, and a claim with any other code is never judged.
+4. The card that's checked is the card that was printed. Its code is always accepted by the plan
+   that it was printed from, and a claim with any other code is never judged.
 5. The tie rates that I'm told come from at least 4,000 games that had no part in tuning or
    choosing my cards.
 6. The simulated games end as real ones would, on the same call and with the same winners.
@@ -37,7 +37,8 @@
 
 ### Planning
 - Two cards are the same only when every square matches, so two may hold the same symbols in
-  different places. A blackout that everybody wins at once is still planned if it's the only pattern.
+  different places. A blackout that everybody wins at once is still planned if it's the only
+  pattern.
 - A round is given the time in which nine in ten of its games end, measured when the patterns are
   chosen. If even the quickest pattern doesn't fit, the plan is refused, with the minutes it needs.
 - The patterns are those that share the fewest prizes, even if the party then ends early. For
@@ -64,8 +65,8 @@
 - A card's code is four capitals or digits, never 0, 1, I, L or O. It follows from where the rows
   break and from what each square shows, as it's spelled. For a picture file, that's its name and
   its caption, and not its contents.
-- A word or a caption gets the largest type that fits, up to the usual size. A line can end after any
-  kind of hyphen, even a non-breaking one, though a word of up to six letters is never made to.
+- A word or a caption gets the largest type that fits, up to the usual size. A line can end after
+  any kind of hyphen, even a non-breaking one, though a word of up to six letters is never made to.
 
 ### On the day
 - A call can be given by its name or by what's on the card, in any case. Every kind of space is the
@@ -88,8 +89,8 @@
 - An option that's given twice is a mistake, so `check` takes at most one file of calls.
 
 ### Older plans and records
-- An older plan is still used if it has "free" beside a free center, or lists a name with two kinds of
-  apostrophe, quote or hyphen. Such a name is one call, which marks both squares, is drawn no more
-  often than any other, and is recorded in the spelling that's listed first. An older record that
-  called it with two kinds of hyphen keeps both calls and their numbers. The earlier one marks both
-  squares, and either can be corrected.
+- An older plan is still used if it has "free" beside a free center, or lists a name with two kinds
+  of apostrophe, quote or hyphen. Such a name is one call, which marks both squares, is drawn no
+  more often than any other, and is recorded in the spelling that's listed first. An older record
+  that called it with two kinds of hyphen keeps both calls and their numbers. The earlier one marks
+  both squares, and either can be corrected.
