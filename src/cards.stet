@@ -115,7 +115,11 @@ pub fn repeats_a_card(cards: [Card]) -> Bool {
   false
 }
 
-pub type Deck { pub readonly cards: List<Card> = [] }
+pub type Deck {
+  pub readonly cards: List<Card> = [],
+  lookup: Set<Card> = Set(),  // the same cards, so that a crowd's needn't be searched one by one
+}
+  claim every card: Card { @lookup.has(card) == @cards.has(card) }
   // No card repeats a symbol.
   claim every card in @cards { has_no_repeats(card) }
   // No two cards are the same.
@@ -128,7 +132,7 @@ pub fn Deck.add(edit self, card: Card) -> Bool {
   claim result == (has_no_repeats(card) and not (old @cards).has(card))
   claim @cards == if result { old @cards + [card] } else { old @cards }
 
-  if repeats_a_symbol(card) or @cards.has(card) { return false }
+  if repeats_a_symbol(card) or not @lookup.add(card) { return false }
   @cards.push(card)
   true
 }
@@ -143,7 +147,8 @@ pub fn Deck.swap(edit self, index: Size, swap: Swap) -> Bool {
   }
 
   card = swapped(@cards[index], swap)
-  if @cards.has(card) { return false }
+  if not @lookup.add(card) { return false }
+  _ = @lookup.swap_remove(@cards[index])
   @cards[index] = card
   true
 }
@@ -152,12 +157,8 @@ pub fn deal(layout: Layout, players: Count, edit rng: Rng) -> Deck {
   require layout.possible_cards(players) == players
   claim result.cards.size == players
 
-  // When most of the possible cards are wanted, most draws are repeats, which a Set finds quickly.
-  var deck = Deck.new(), seen = Set<Card>()
-  while deck.cards.size < players {
-    card = layout.random_card(edit rng)
-    if seen.add(card) { _ = deck.add(card) }
-  }
+  var deck = Deck.new()
+  while deck.cards.size < players { _ = deck.add(layout.random_card(edit rng)) }
 
   deck
 }
